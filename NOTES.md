@@ -1,0 +1,36 @@
+# Notes
+
+## Open questions for the owner
+- **What should a shopper hear when the records catch a can that the published notice doesn't cover yet?** That happens when staff add or correct a batch after publication. Only a manager may widen the notice, but "clear" would be false. So the shopper is told that the can is being checked, and to put it aside.
+- **Should shoppers be warned before anything is published?** They aren't. A flag on a delivery is internal, so until a manager publishes, its cans are reported as not recalled.
+- **Can a batch fill no cans, or several ranges?** The brief gives each batch a range, so each has exactly one. A batch that was dumped needs a spare can number to be recorded.
+
+## Rules that must always hold
+### Who may do what
+- A shopper needs no account. They can check a can and read published notices. They never see a supplier, a flag, a batch's ingredients or a member of staff.
+- A viewer, such as an inspector or someone who answers the phone, can read all of the desk's records, and change none.
+- Quality staff can also record and correct tanks, deliveries and batches, and flag a delivery as suspect.
+- A manager can also publish, update and withdraw notices, dismiss flags, and invite and manage people. Nobody joins without an invitation.
+
+### The trace
+- A batch is caught if it used the suspect delivery, took leftovers from a caught batch, or followed a caught batch in its tank with no recorded cleaning between them. No other batch is caught.
+- Suspicion stays in a tank until a recorded cleaning, however much time passes. A cleaning doesn't clear what's put in the tank afterward.
+- The ranges cover every can of every caught batch, and no other can. They're in order, and ranges that touch are joined.
+
+### The records
+- No can number belongs to two batches.
+- A batch's tank, deliveries and leftovers are all on record, and its leftovers come from batches that started earlier.
+- No two batches start in one tank at the same moment.
+- Every change to a batch is kept, with who made it and when, and that history is never rewritten.
+
+### Notices
+- Only a manager can change what a published notice covers or says. Correcting the records never does.
+- A notice covers exactly the cans that the trace caught when it was published, which are the ones that the manager was shown.
+- Every earlier version of a notice is kept.
+
+### Checking a can
+- A can that a notice in force covers is reported as recalled, whatever has happened to its batch's record since.
+- An unrecognized number is reported as unknown, never as clear.
+- A can is never reported as clear while the records trace it to a delivery whose notice is in force.
+
+## Other rules that a user would notice
