@@ -1,0 +1,42 @@
+// The tanks that batches are cooked in.
+import calls { Edit }
+import unicode
+import server/backend { Tx, User }
+import ./access
+import ./records { Code, Tank }
+import ./state { State }
+
+pub data ListedTank { key id: Text, name: Code }
+
+export query list(user: User, db: State) -> List<ListedTank> {
+  access.tanks(db, user).map((id, tank) => ListedTank { id, name: tank.name })
+}
+
+export mutation add(_user: User, edit db: State, edit tx: Tx, name: Code) -> Text {
+  access.permit(tx.role, :record)
+  id = tx.new_id()
+  save(edit db, id, name)
+  id
+}
+
+export mutation rename(
+  user: User,
+  edit db: State,
+  edit tx: Tx,
+  id: Text,
+  name: Edit<Code>,
+) -> Code {
+  access.permit(tx.role, :record)
+  new_name = name.over(access.tank(db, user, id).name)
+  save(edit db, id, new_name)
+  new_name
+}
+
+fn save(edit db: State, id: Str, name: Code) {
+  if db.tanks.find(it => it.name, unicode.name_key(name)) is some((other_id, other))
+      and other_id != id {
+    fail calls.invalid("There's already a tank called {other.name}.", field: "name")
+  }
+
+  db.tanks.put(id, Tank { name })
+}
