@@ -1,6 +1,6 @@
 // Joining, signing in, and a user's own account.
-import calls
-import server/backend { Password, Session, Tx, User }
+import calls { Edit }
+import server/backend { Password, Session, User }
 import ../share/joining { anyone_may_join }
 import ./access
 import ./account_mail
@@ -11,12 +11,16 @@ pub type UserName = state.UserName
 
 pub fn name_of(db: State, user_id: Str) -> Text { db.names.get(user_id) else "" }
 
+fn own_name(db: State, user: User) -> UserName {
+  db.names.get(user.id) else panic("every account has a name")
+}
+
 // The page goes by this to offer only what the server would allow.
-pub data Me { name: Text, role: Role, may_record: Bool, may_decide: Bool }
+pub data Me { name: UserName, role: Role, may_record: Bool, may_decide: Bool }
 
 export query me(user: User, db: State) -> Me {
   Me {
-    name: name_of(db, user.id),
+    name: own_name(db, user),
     role: roles.with_rank(user.role),
     may_record: access.may(user.role, :record),
     may_decide: access.may(user.role, :decide),
@@ -44,8 +48,10 @@ export mutation join(
 }
 
 // The first manager's account comes from the server's settings, so it starts with no real name.
-export mutation rename(_user: User, edit db: State, edit tx: Tx, name: UserName) {
-  db.names.put(tx.user_id, name)
+export mutation rename(user: User, edit db: State, name: Edit<UserName>) -> UserName {
+  new_name = name.over(own_name(db, user))
+  db.names.put(user.id, new_name)
+  new_name
 }
 
 export mutation sign_in(edit session: Session, email: Text, password: Password) by anyone {

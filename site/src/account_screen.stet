@@ -1,22 +1,26 @@
 // A user's own account.
+import editing { Draft }
 import widgets/toasts
 import ../../src/account
 import ./layout { Desk, Field }
 
 view AccountScreen() at "/account" in Desk {
   live me = await Server.account.me()
+  var name = Draft.of(@me.name)
 
   <title>"Your account"</title>
   <h1>"Your account"</h1>
   <div class="columns">
     <form
       class="card"
+      edits={edit @name}
+      key={1}
       on.submit={
         await Server.account.rename(form)
         toasts.show("Your name has been changed.", kind: :success)
       }
     >
-      <Field label="Your name" name="name" value={@me.name} required autocomplete="name"/>
+      <Field label="Your name" value={edit @name} required autocomplete="name"/>
       <p class="muted">"Colleagues see this beside what you record. Shoppers never do."</p>
       <button>"Change name"</button>
     </form>
