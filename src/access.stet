@@ -3,9 +3,10 @@
 // themselves.
 import calls
 import server/backend { User }
+import server/private_rows { Private }
 import ./records { Tank }
 import ./roles { Role }
-import ./state { State }
+import ./state { SavedDelivery, State }
 
 // Recording covers tanks, deliveries, batches and flags. Deciding is what becomes of a recall.
 pub type Action = record | decide
@@ -29,8 +30,20 @@ pub fn permit(rank: Int, action: Action) {
 // ## Reading
 // Each of these takes a User, which an export that's open to shoppers doesn't have.
 
+pub fn inside<T: Copy + Owned>(_user: User, row: Private<T>) -> T {
+  copy (row.read(private_rows.read_as(row.owner)) else panic("its owner can read a row"))
+}
+
 pub fn tanks(db: State, _user: User) -> Map<Text, Tank> { db.tanks.all().to_map() }
 
 pub fn tank(db: State, _user: User, id: Str) -> Tank {
   db.tanks.get(id) else fail calls.not_found("That tank isn't on record.")
+}
+
+pub fn deliveries(db: State, user: User) -> List<(Text, SavedDelivery)> {
+  db.deliveries.all().map(row => (row.key(), inside(user, row.value())))
+}
+
+pub fn delivery(db: State, user: User, id: Str) -> SavedDelivery {
+  inside(user, db.deliveries.get(id) else fail calls.not_found("That delivery isn't on record."))
 }

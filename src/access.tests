@@ -13,6 +13,7 @@ test "each route keeps users apart" with scenarios {
     :shared("/_calls/account/join"),
     :shared("/_calls/reset/*"),
     :shared("/_calls/tanks/list"),
+    :shared("/_calls/deliveries/list /_calls/deliveries/one"),
   ])
 }
 
@@ -32,9 +33,11 @@ test "only a manager can tell what someone's email address is" with scenarios {
 }
 
 // List what a lower role may use after `except`, so that a route that's added later is refused too.
-const not_for_viewers = """
-  /_calls/tanks/* except /_calls/tanks/list
-  """
+const not_for_viewers: List<Text> = [
+  "/_calls/people/*",
+  "/_calls/tanks/* except /_calls/tanks/list",
+  "/_calls/deliveries/* except /_calls/deliveries/list /_calls/deliveries/one",
+]
 
 // This is called for each of two users, on one server. If the test can't make an export work, it
 // prints a line to add here, and a release waits for that.
@@ -46,7 +49,7 @@ fn set_up_users(name: Str) -> Customer {
   Customer {
     people: [user],
     staff: [copy manager, copy clerk],  // They may see every user's data.
-    staff_only: ["/_calls/people/*", not_for_viewers],
+    staff_only: not_for_viewers,
     refused: [(signed_out, "/_calls/account/me"), (clerk, "/_calls/people/*")],
     leavers: [(leaver, manager.new_call(Server.people.set_disabled(leaver_id, true)))],
   }

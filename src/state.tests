@@ -1,9 +1,17 @@
 // These tests break each rule on purpose. The mutations never do, so nothing else would notice if a
 // rule were weakened or removed.
+import time
+
+fn beans(code: records.Code) -> Private<SavedDelivery> {
+  received_on = time.date(Moment.epoch())
+  details = Delivery { code, produce: "Beans", supplier: "A farm", received_on }
+  Private(cannery, SavedDelivery { details })
+}
 
 fn sample_state() -> State {
   var sample = State {}
   sample.tanks.insert("tank", Tank { name: "Tank A" })
+  sample.deliveries.insert("beans", beans("D-1"))
   sample
 }
 
@@ -26,5 +34,11 @@ test "a viewer can't change a tank" {
   tank = Tank { name: "Tank B" }
   expect broken_rule(:quality, db => db.tanks.put("tank", tank)) is none
   expect broken_rule(:viewer, db => db.tanks.put(each("tank", "new"), tank))
+    == "only quality staff and managers can change the records"
+}
+
+test "a viewer can't change a delivery" {
+  expect broken_rule(:quality, db => db.deliveries.put("beans", beans("D-2"))) is none
+  expect broken_rule(:viewer, db => db.deliveries.put(each("beans", "new"), beans("D-2")))
     == "only quality staff and managers can change the records"
 }

@@ -4,6 +4,8 @@ import calls { CallError }
 import site
 import ./layout { Layout }
 import ./account_screen
+import ./deliveries_screen
+import ./delivery_screen
 import ./people_screen
 import ./reset_screens
 import ./sign_in { SignInForm }

@@ -24,7 +24,6 @@ pub view Layout(children: view()) {
 // Goes around the screens that need an account.
 pub view Desk(children: view()) in Layout {
   live me = await Server.account.me()
-  live section = router.segments().get(1) else ""
 
   // Shows what colleagues have done meanwhile.
   task live { await Server.follow_changes() }
@@ -33,13 +32,10 @@ pub view Desk(children: view()) in Layout {
     <header>
       <a class="brand" href="/desk/tanks"><Icon name={icons.bean}/>"Recall desk"</a>
       <nav>
-        <a href="/desk/tanks" aria-current={if @section == "tanks" { "page" }}>
-          <Icon name={icons.cylinder}/>"Tanks"
-        </a>
+        <SectionLink section="deliveries"><Icon name={icons.truck}/>"Deliveries"</SectionLink>
+        <SectionLink section="tanks"><Icon name={icons.cylinder}/>"Tanks"</SectionLink>
         if @me.may_decide {
-          <a href="/desk/people" aria-current={if @section == "people" { "page" }}>
-            <Icon name={icons.users}/>"People"
-          </a>
+          <SectionLink section="people"><Icon name={icons.users}/>"People"</SectionLink>
         }
       </nav>
       <div class="row me">
@@ -50,6 +46,12 @@ pub view Desk(children: view()) in Layout {
     </header>
     <main class="flow">children()</main>
   </div>
+}
+
+view SectionLink(section: Str, children: view()) {
+  <a href="/desk/{section}" aria-current={if router.segments().get(1) == section { "page" }}>
+    children()
+  </a>
 }
 
 // An input and its label. If what's typed is refused, Stet puts the reason after the label, inside

@@ -1,0 +1,28 @@
+// One delivery.
+import locale
+import ../../src/account
+import ../../src/deliveries
+import ./delivery_forms { CorrectDeliveryDialog }
+import ./layout { Desk }
+
+view DeliveryScreen(id: Text) at "/desk/deliveries/{id}" in Desk {
+  live me = await Server.account.me()
+  live delivery = await Server.deliveries.one(id)
+  var is_correcting = false
+
+  <title>"Delivery {@delivery.code}"</title>
+  <header>
+    <hgroup>
+      <h1>"Delivery {@delivery.code}"</h1>
+      <p>
+        "{@delivery.produce} from {@delivery.supplier}, received {locale.date(@delivery.received_on)}"
+      </p>
+    </hgroup>
+    if @me.may_record {
+      <button class="ghost" on.click={@is_correcting = true}>"Correct details"</button>
+    }
+  </header>
+  if @is_correcting {
+    <CorrectDeliveryDialog id={id} delivery={@delivery} on.close={@is_correcting = false}/>
+  }
+}

@@ -1,0 +1,80 @@
+// The vegetables that arrive from suppliers.
+import calls { Edit }
+import fields
+import text_search
+import time
+import unicode
+import extra/data_table { Query, ServerPage }
+import server/backend { Tx, User }
+import server/private_rows { Private }
+import ./access
+import ./records
+import ./state { cannery, SavedDelivery, State }
+
+pub type Delivery = records.Delivery
+
+pub data DeliveryRow { id: Text, code: Text, produce: Text, supplier: Text, received_on: time.Date }
+
+pub DeliveryRow is fields.Fields
+
+export query list(user: User, db: State, query: Query) -> ServerPage<DeliveryRow> {
+  words = query.search_words()
+  var rows = List<DeliveryRow>()
+  for (id, saved) in access.deliveries(db, user) {
+    Delivery { code, produce, supplier, received_on } = saved.details
+    if not words.all(word => text_search.contains("{code} {produce} {supplier}", word)) { continue }
+    rows.push(DeliveryRow { id, code, produce, supplier, received_on })
+  }
+
+  order = query.order("-received_on")
+  match order.field {
+    "code" => rows.sort_by(row => row.code[..])
+    "produce" => rows.sort_by(row => row.produce[..])
+    "supplier" => rows.sort_by(row => row.supplier[..])
+    else => rows.sort_by(row => row.received_on)
+  }
+
+  if order.is_descending { rows.reverse() }
+  query.page_of(rows)
+}
+
+export query one(user: User, db: State, id: Text) -> Delivery {
+  access.delivery(db, user, id).details
+}
+
+export mutation add(_user: User, edit db: State, edit tx: Tx, delivery: Delivery) -> Text {
+  access.permit(tx.role, :record)
+  id = tx.new_id()
+  check_details(db, tx.now, id, delivery)
+  db.deliveries.insert(id, Private(cannery, SavedDelivery { details: delivery }))
+  id
+}
+
+export mutation correct(
+  user: User,
+  edit db: State,
+  edit tx: Tx,
+  id: Text,
+  change: Edit<Delivery>,
+) -> Delivery {
+  access.permit(tx.role, :record)
+  var saved = access.delivery(db, user, id)
+  saved.details = change.over(saved.details)
+  check_details(db, tx.now, id, saved.details)
+  db.deliveries.put(id, Private(cannery, saved))
+  saved.details
+}
+
+// No time zone is further ahead of UTC than this.
+const furthest_zone = 14h
+
+fn check_details(db: State, now: Moment, id: Str, delivery: Delivery) {
+  namesake = db.deliveries.find(it => it.code, unicode.name_key(delivery.code))
+  if namesake is some((other_id, _)) and other_id != id {
+    fail calls.invalid("Delivery {delivery.code} is already on record.", field: "code")
+  }
+
+  if delivery.received_on > time.date(now + furthest_zone) {
+    fail calls.invalid("That day hasn't come yet.", field: "received_on")
+  }
+}
