@@ -1,0 +1,73 @@
+// The numbers that are stamped on cans, and ranges of them.
+
+pub type CanNumber = Int where 1 <= it <= 999_999_999_999, "Enter a can number of up to 12 digits."
+
+// Both ends are included.
+pub data CanRange { first: CanNumber, last: CanNumber }
+  where first <= last, "The last can's number can't be lower than the first's."
+
+pub fn CanRange.has(self, number: Int) -> Bool {
+  // The other claims rest on this function, so only this one would notice a mistake in it.
+  claim result == not (number < @first or number > @last)
+
+  @first <= number <= @last
+}
+
+pub fn CanRange.count(self) -> Int { @last - @first + 1 }
+
+pub fn CanRange.label(self) -> Text {
+  if @first == @last { "{@first}" } else { "{@first}–{@last}" }
+}
+
+pub fn covers(ranges: [CanRange], number: Int) -> Bool {
+  claim result == any range in ranges { range.has(number) }
+
+  ranges.any(range => range.has(number))
+}
+
+// The ranges mustn't overlap.
+pub fn total(ranges: [CanRange]) -> Int { ranges.sum(range => range.count()) }
+
+// Returns the shortest list of ranges that has the same cans.
+pub fn merge(ranges: [CanRange]) -> List<CanRange> {
+  claim every number: Int { covers(result, number) == covers(ranges, number) }
+  claim every i in 1..result.size { result[i - 1].last + 1 < result[i].first }
+
+  in_order = ranges.sorted_by(range => range.first)
+  var merged = List<CanRange>()
+  for done, range in in_order {
+    invariant every number: Int { covers(merged, number) == covers(in_order[..done], number) }
+    invariant every i in 1..merged.size { merged[i - 1].last + 1 < merged[i].first }
+    invariant if merged.last() is some(latest) {
+      done > 0 and latest.first <= in_order[done - 1].first
+    }
+
+    extend(edit merged, range)
+  }
+
+  merged
+}
+
+// Adds a range at the end, as part of the last one if the two touch.
+fn extend(edit merged: List<CanRange>, range: CanRange) {
+  proved require if merged.last() is some(latest) { latest.first <= range.first }
+  claim every number: Int {
+    covers(merged, number) == (covers(old merged, number) or range.has(number))
+  }
+
+  if merged.last() is some(previous) and range.first <= previous.last + 1 {
+    merged[merged.size - 1] = CanRange {
+      first: previous.first,
+      last: max(previous.last, range.last),
+    }
+  } else {
+    merged.push(range)
+  }
+}
+
+// Reads a number as someone copies it from a can, perhaps with spaces. Anything else is refused,
+// since a guess could give them the answer for a different can.
+pub fn read_number(typed: Str) -> CanNumber? {
+  digits = typed.trim().replace(" ", "")
+  CanNumber.of(try digits.parse_digits(10))
+}

@@ -1,0 +1,32 @@
+fn ranges_of(ends: [(Int, Int)]) -> List<CanRange> {
+  ends.map(((first, last)) => CanRange { first, last })
+}
+
+test "ranges that touch or overlap are joined, and a gap of one can is kept" {
+  expect merge([]).is_empty()
+  expect merge(ranges_of([(11, 20), (1, 10), (22, 30)])) == ranges_of([(1, 20), (22, 30)])
+  expect merge(ranges_of([(1, 50), (5, 6), (51, 51)])) == ranges_of([(1, 51)])
+}
+
+test "merged ranges count each can once" (pieces: List<(u8, u8)>) {
+  ranges = ranges_of(pieces.map(((start, length)) => (Int(start) + 1, Int(start) + 1 + length % 9)))
+  var numbers = Set<Int>()
+  for range in ranges {
+    for number in range.first..=range.last { _ = numbers.add(number) }
+  }
+
+  expect total(merge(ranges)) == numbers.size
+}
+
+test "a range of one can is shown as that number" {
+  expect ranges_of([(7, 7), (8, 1200)]).map(range => range.label()) == ["7", "8–1200"]
+}
+
+test "a typed number may have spaces and leading zeros, and nothing else" {
+  expect read_number(each("104200", " 104 200 ", "00104200")) == 104200
+  expect read_number("999999999999") == 999_999_999_999
+  expect read_number(
+    each("", "0", "-5", "+5", "104-200", "1O4200", "1.5", "1e3", "1_0", "1000000000000")
+  ) is none
+  expect read_number("9".repeat(40)) is none
+}
