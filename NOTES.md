@@ -34,3 +34,8 @@
 - A can is never reported as clear while the records trace it to a delivery whose notice is in force.
 
 ## Other rules that a user would notice
+- Batches are ordered by when they started, and not by when they were typed in. A start can't be before 2000, or over ten minutes ahead of the server's clock.
+- A batch needs at least one delivery or some leftovers, and can have up to 50 of each.
+- A can number is a whole number of up to 12 digits.
+- Tanks' names, deliveries' codes and batches' codes are each unique, ignoring case. Tanks and deliveries can be corrected but not removed.
+- A delivery's date can't be in the future. It plays no part in the trace.

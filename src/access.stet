@@ -4,9 +4,9 @@
 import calls
 import server/backend { User }
 import server/private_rows { Private }
-import ./records { Tank }
+import ./records { SavedDelivery, Tank }
 import ./roles { Role }
-import ./state { SavedDelivery, State }
+import ./state { State }
 
 // Recording covers tanks, deliveries, batches and flags. Deciding is what becomes of a recall.
 pub type Action = record | decide

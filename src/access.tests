@@ -1,9 +1,15 @@
+import time
 import server/access_test { Customer }
-import server/scenarios { anonymous }
+import server/scenarios { TestClient, anonymous }
 import server/two_worlds
+import ../share/cans { CanRange }
 import ./account { joined, signed_in }
 import ./main { play }
 import ./people { invited }
+import ./records { Delivery, Sheet }
+import ./tanks
+import ./deliveries
+import ./batches
 
 // This finds each export by itself, and fails if a role can use one that isn't meant for it. What
 // everyone with an account may read is listed as shared.
@@ -35,6 +41,7 @@ test "only a manager can tell what someone's email address is" with scenarios {
 // List what a lower role may use after `except`, so that a route that's added later is refused too.
 const not_for_viewers: List<Text> = [
   "/_calls/people/*",
+  "/_calls/batches/*",
   "/_calls/tanks/* except /_calls/tanks/list",
   "/_calls/deliveries/* except /_calls/deliveries/list /_calls/deliveries/one",
 ]
@@ -46,6 +53,7 @@ fn set_up_users(name: Str) -> Customer {
   expect signed_out.post("/_calls/sign_out", "").status() == 204
   ((clerk, _), (leaver, leaver_id)) =
     (invited("clerk-{name}", :quality), invited("left-{name}", :quality))
+  keep_records(clerk, name)
   Customer {
     people: [user],
     staff: [copy manager, copy clerk],  // They may see every user's data.
@@ -53,4 +61,26 @@ fn set_up_users(name: Str) -> Customer {
     refused: [(signed_out, "/_calls/account/me"), (clerk, "/_calls/people/*")],
     leavers: [(leaver, manager.new_call(Server.people.set_disabled(leaver_id, true)))],
   }
+}
+
+fn keep_records(clerk: TestClient, name: Str) {
+  delivery = Delivery {
+    code: name,
+    produce: "Beans",
+    supplier: name,
+    received_on: time.date(Clock.now()),
+  }
+
+  sheet = Sheet {
+    code: name,
+    product: "Beans",
+    tank_id: clerk.send(Server.tanks.add(name)),
+    started_at: Clock.now(),
+    was_cleaned: true,
+    delivery_ids: [clerk.send(Server.deliveries.add(delivery))],
+    leftover_ids: [],
+    cans: CanRange { first: name[0], last: name[0] },  // The two users' initials differ.
+  }
+
+  _ = clerk.send(Server.batches.record(sheet))
 }

@@ -8,8 +8,8 @@ import extra/data_table { Query, ServerPage }
 import server/backend { Tx, User }
 import server/private_rows { Private }
 import ./access
-import ./records
-import ./state { cannery, SavedDelivery, State }
+import ./records { SavedDelivery }
+import ./state { cannery, State }
 
 pub type Delivery = records.Delivery
 

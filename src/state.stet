@@ -1,33 +1,17 @@
 // What the server saves, and the rules that it follows. Rows are held in memory, and each change is
 // synced to a log on disk before the reply is sent.
-import unicode
 import server/members
 import server/private_rows { Private }
 import server/saved_state
 import server/store
-import ./records { Delivery, Tank }
+import ../share/cans { CanRange }
+import ./indexes { BatchIndexes, DeliveryIndexes, TankIndexes }
+import ./records { Batch, Entry, SavedDelivery, Sheet, Tank }
 import ./roles { Role }
 
 // A form shows the message that follows each `where`.
 pub type UserName = Text
   where not it.is_blank() and it.char_count() <= 100, "Enter a name of up to 100 characters."
-
-pub data TankIndexes { name: store.Index<Text> }
-
-pub TankIndexes is store.Indexes<Text, Tank> {
-  fn add_keys(edit self, _id: Text, tank: Tank) { @name.add_unique(unicode.name_key(tank.name)) }
-}
-
-pub data SavedDelivery { details: Delivery }
-
-pub data DeliveryIndexes { code: store.Index<Text> }
-
-pub DeliveryIndexes is store.Indexes<Text, Private<SavedDelivery>> {
-  fn add_keys(edit self, _id: Text, row: Private<SavedDelivery>) {
-    code = unicode.name_key(row.read_for_index(@code).details.code)
-    @code.add_unique(code)
-  }
-}
 
 // The owner of every private row. Only access.stet can look inside one, for someone who is signed
 // in.
@@ -40,6 +24,10 @@ pub type State {
   pub tanks: store.Table<Text, Tank, store.InMemory, TankIndexes> = store.Table(),
   pub deliveries: store.Table<Text, Private<SavedDelivery>, store.InMemory, DeliveryIndexes> =
     store.Table(),
+  pub batches: store.Table<Text, Batch, store.InMemory, BatchIndexes> = store.Table(),
+
+  // By the batch's id, and the entry's place in its history, from 0.
+  pub history: store.Table<(Text, Int), Entry> = store.Table(),
 }
 
 pub State is store.Tables
@@ -64,7 +52,7 @@ pub State is saved_state.Stored {
   // This runs after every change, whichever mutation, job or sign-up made it. If a rule is broken,
   // nothing is saved. Each `proved require` shows that no mutation can break that rule.
   fn rules(before: State, after: State, edit tx: saved_state.Tx) {
-    State { names, tanks, deliveries } = after
+    State { names, tanks, deliveries, batches, history } = after
     is_manager = tx.role >= Role.manager.rank()
 
     only_own_name = names.all_changes(before.names, (member_id, _, _) => member_id == tx.user_id)
@@ -72,10 +60,77 @@ pub State is saved_state.Stored {
 
     records_unchanged = tanks.all_changes(before.tanks, (_, _, _) => false)
       and deliveries.all_changes(before.deliveries, (_, _, _) => false)
+      and batches.all_changes(before.batches, (_, _, _) => false)
     kept_records = tx.keeps_rule(
       "only quality staff and managers can change the records",
       tx.role >= Role.quality.rank() or records_unchanged,
     )
     proved require kept_records
+
+    is_in_history = batches.all_changes(before.batches, (id, _, batch) => {
+      entry = history.get((id, before.history.count_under(id))) else return false
+      is_faithful = if batch is some(saved) {
+        entry.sheet == saved.sheet
+      } else {
+        entry.kind is :removed
+      }
+
+      is_faithful and entry.author_id == tx.user_id and entry.at == tx.now
+    })
+
+    tx.guard_rule("each change to a batch goes in its history", is_in_history)
+
+    kept_history = tx.keeps_rule(
+      "a batch's history is never rewritten",
+      history.all_old_rows(before.history, _ => false),
+    )
+    proved require kept_history
   }
+
+  // These hold of all the rows. The trace relies on them.
+  fn invariants(before: State, after: State, edit checks: saved_state.Checks) {
+    State { tanks, deliveries, batches, .. } = after
+    are_kept = tanks.all_changes(before.tanks, (id, _, _) => tanks.has(id))
+      and deliveries.all_changes(before.deliveries, (id, _, _) => deliveries.has(id))
+    checks.guard_rule("tanks and deliveries stay on record", are_kept)
+
+    has_sources = batches.all_new_values(
+      before.batches,
+      batch => copy batch.sheet,
+      sheet => after.has_sources_of(sheet),
+    )
+    checks.guard_rule("a batch's tank, deliveries and earlier leftovers are on record", has_sources)
+
+    stays_earlier = batches.all_old_rows(before.batches, source => {
+      after.users_of_leftovers(source.id).all(batch => after.has_sources_of(batch.sheet))
+    })
+
+    checks.guard_rule("a batch stays ahead of those that took its leftovers", stays_earlier)
+
+    has_own_cans = batches.all_changes(before.batches, (id, _, batch) => {
+      saved = batch else return true
+      saved.id == id and after.batch_with_cans(saved.sheet.cans, except_id: id) is none
+    })
+
+    checks.guard_rule("no can number belongs to two batches", has_own_cans)
+  }
+}
+
+fn State.has_sources_of(self, sheet: Sheet) -> Bool {
+  @tanks.has(sheet.tank_id)
+    and sheet.delivery_ids.all(id => @deliveries.has(id))
+    and sheet.leftover_ids.all(
+      id => @batches.get(id) is some(source) and source.sheet.started_at < sheet.started_at
+    )
+}
+
+pub fn State.users_of_leftovers(self, source_id: Text) -> List<Batch> {
+  @batches.all().values().filter(batch => batch.sheet.leftover_ids.has(source_id))
+}
+
+// Returns a batch that has any of these cans. Batches' ranges don't overlap, so if the first that
+// ends late enough starts too late, all the others do too.
+pub fn State.batch_with_cans(self, range: CanRange, except_id: Str = "") -> Batch? {
+  nearest = @batches.all_by(it => it.last_can).from(range.first).limit(2).values()
+  nearest.first_where(batch => batch.id != except_id and batch.sheet.cans.first <= range.last)
 }

@@ -1,6 +1,7 @@
 // These tests break each rule on purpose. The mutations never do, so nothing else would notice if a
 // rule were weakened or removed.
 import time
+import ./records { Delivery }
 
 fn beans(code: records.Code) -> Private<SavedDelivery> {
   received_on = time.date(Moment.epoch())
@@ -8,10 +9,42 @@ fn beans(code: records.Code) -> Private<SavedDelivery> {
   Private(cannery, SavedDelivery { details })
 }
 
+// A batch that starts at that hour, and has the hundred cans from that hundred on.
+fn sheet_at(hour: Int) -> Sheet {
+  Sheet {
+    code: "B-{hour}",
+    product: "Beans",
+    tank_id: "tank",
+    started_at: Moment.epoch() + 1h * hour,
+    was_cleaned: false,
+    delivery_ids: ["beans"],
+    leftover_ids: [],
+    cans: CanRange { first: hour * 100, last: hour * 100 + 99 },
+  }
+}
+
+fn entry_for(sheet: Sheet) -> Entry {
+  Entry { kind: :recorded, sheet, reason: "", author_id: "ann", at: Moment.epoch() }
+}
+
+// Saves a batch and its history, without any of a mutation's checks.
+fn force_batch(edit db: State, id: Text, sheet: Sheet) {
+  db.batches.put(id, Batch { id, sheet })
+  db.history.insert((id, db.history.count_under(id)), entry_for(sheet))
+}
+
+fn force_removal(edit db: State, id: Text) {
+  db.batches.remove(id)
+  db.history.insert((id, 1), Entry { ..entry_for(sheet_at(1)), kind: :removed })
+}
+
+// The second batch took the first's leftovers.
 fn sample_state() -> State {
   var sample = State {}
   sample.tanks.insert("tank", Tank { name: "Tank A" })
   sample.deliveries.insert("beans", beans("D-1"))
+  force_batch(edit sample, "first", sheet_at(1))
+  force_batch(edit sample, "second", Sheet { ..sheet_at(2), leftover_ids: ["first"] })
   sample
 }
 
@@ -41,4 +74,60 @@ test "a viewer can't change a delivery" {
   expect broken_rule(:quality, db => db.deliveries.put("beans", beans("D-2"))) is none
   expect broken_rule(:viewer, db => db.deliveries.put(each("beans", "new"), beans("D-2")))
     == "only quality staff and managers can change the records"
+}
+
+test "a viewer can't record a batch" {
+  expect broken_rule(:quality, db => force_batch(edit db, "new", sheet_at(3))) is none
+  expect broken_rule(:viewer, db => force_batch(edit db, "new", sheet_at(3)))
+    == "only quality staff and managers can change the records"
+}
+
+test "each change to a batch goes in its history, as it was made" {
+  rule = "each change to a batch goes in its history"
+  expect broken_rule(:manager, db => db.batches.remove("second")) == rule
+  true_entry = entry_for(sheet_at(3))
+  entry = each(
+    entry_for(sheet_at(4)),
+    Entry { ..true_entry, author_id: "bo" },
+    Entry { ..true_entry, at: Moment.epoch() + 1h },
+  )
+  expect broken_rule(:manager, db => {
+    db.batches.put("new", Batch { id: "new", sheet: sheet_at(3) })
+    db.history.put(("new", 0), entry)
+  }) == rule
+}
+
+test "a batch's history is never rewritten" {
+  expect broken_rule(:manager, db => db.history.put(("first", 0), entry_for(sheet_at(9))))
+    == "a batch's history is never rewritten"
+}
+
+test "what a batch refers to is on record, and stays there" {
+  expect broken_rule(:manager, db => db.tanks.remove("tank"))
+    == "tanks and deliveries stay on record"
+  expect broken_rule(:manager, db => db.deliveries.remove("beans"))
+    == "tanks and deliveries stay on record"
+  sheet = each(
+    Sheet { ..sheet_at(3), tank_id: "gone" },
+    Sheet { ..sheet_at(3), delivery_ids: ["gone"] },
+    Sheet { ..sheet_at(3), leftover_ids: ["gone"] },
+    Sheet { ..sheet_at(3), leftover_ids: ["new"] },
+    Sheet { ..sheet_at(3), leftover_ids: ["first"], started_at: Moment.epoch() },
+  )
+  expect broken_rule(:manager, db => force_batch(edit db, "new", sheet))
+    == "a batch's tank, deliveries and earlier leftovers are on record"
+}
+
+test "a batch stays ahead of those that took its leftovers" {
+  rule = "a batch stays ahead of those that took its leftovers"
+  expect broken_rule(:manager, db => force_batch(edit db, "first", sheet_at(3))) == rule
+  expect broken_rule(:manager, db => force_removal(edit db, "first")) == rule
+  expect broken_rule(:manager, db => force_removal(edit db, "second")) is none
+}
+
+test "no can number belongs to two batches" {
+  (first, last) = each((1, 100), (299, 400), (150, 160), (1, 999))
+  sheet = Sheet { ..sheet_at(3), cans: CanRange { first, last } }
+  expect broken_rule(:manager, db => force_batch(edit db, "new", sheet))
+    == "no can number belongs to two batches"
 }

@@ -1,0 +1,35 @@
+// How saved rows are found by something other than their ids. `add_unique` also keeps two rows from
+// sharing a key.
+import unicode
+import server/private_rows { Private }
+import server/store
+import ./records { Batch, SavedDelivery, Tank }
+
+pub data TankIndexes { name: store.Index<Text> }
+
+pub TankIndexes is store.Indexes<Text, Tank> {
+  fn add_keys(edit self, _id: Text, tank: Tank) { @name.add_unique(unicode.name_key(tank.name)) }
+}
+
+pub data DeliveryIndexes { code: store.Index<Text> }
+
+pub DeliveryIndexes is store.Indexes<Text, Private<SavedDelivery>> {
+  fn add_keys(edit self, _id: Text, row: Private<SavedDelivery>) {
+    code = unicode.name_key(row.read_for_index(@code).details.code)
+    @code.add_unique(code)
+  }
+}
+
+pub data BatchIndexes {
+  code: store.Index<Text>,
+  tank_and_start: store.Index<(Text, Moment)>,
+  last_can: store.Index<Int>,
+}
+
+pub BatchIndexes is store.Indexes<Text, Batch> {
+  fn add_keys(edit self, _id: Text, batch: Batch) {
+    @code.add_unique(unicode.name_key(batch.sheet.code))
+    @tank_and_start.add_unique((batch.sheet.tank_id, batch.sheet.started_at))
+    @last_can.add(batch.sheet.cans.last)
+  }
+}

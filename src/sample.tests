@@ -1,0 +1,92 @@
+// Two days at a cannery, which the scenes share. D-41 is the delivery that turns out to be bad.
+//
+//     Batch  Tank  Cleaned  Made from        Cans       Caught?
+//     B-1    A     yes      D-40             1000-1999
+//     B-2    A     no       D-41             2000-2499  by the delivery
+//     B-3    A     no       D-42             2500-2899  by the tank
+//     B-4    B     yes      D-42             2900-3499
+//     B-5    B     yes      D-42, B-3's      3500-3799  by leftovers, despite the cleaning
+//     B-6    A     yes      D-42             3800-4499
+//     B-7    B     no       D-40             4500-4699  by the tank
+//     B-8    C     yes      B-6's            4700-4999
+//     B-9    C     no       D-41, B-7's      6000-6099  by the delivery and by leftovers
+//     B-10   B     yes      D-42             6100-6999
+import time
+import server/scenarios { TestClient }
+import ../share/cans { CanRange }
+import ./account { signed_in }
+import ./people { invited }
+import ./records { Delivery, Sheet }
+import ./batches
+import ./deliveries
+import ./tanks
+
+// Ann is on the quality staff. `ids` has each tank's, delivery's and batch's id, by its name.
+pub data Cannery { manager: TestClient, ann: TestClient, ids: Map<Text, Text> = Map() }
+
+pub fn Cannery.id(self, name: Str) -> Text { @ids.get(name) else panic("it isn't in the sample") }
+
+// Batch B-`number` starts four hours after the one before it. `sources` has the codes of its
+// deliveries and of the batches that gave it leftovers.
+pub fn Cannery.sheet(
+  self,
+  number: Int,
+  tank: Str,
+  was_cleaned: Bool,
+  sources: [Str],
+  first: Int,
+  last: Int,
+) -> Sheet {
+  Sheet {
+    code: "B-{number}",
+    product: if tank == "A" { "Cut green beans" } else { "Mixed vegetables" },
+    tank_id: @id("Tank {tank}"),
+    started_at: (time.parse("2027-02-22T02:00:00Z") else never) + 4h * number,
+    was_cleaned,
+    delivery_ids: sources.filter(code => code.starts_with("D")).map(code => @id(code)),
+    leftover_ids: sources.filter(code => code.starts_with("B")).map(code => @id(code)),
+    cans: CanRange { first, last },
+  }
+}
+
+pub fn Cannery.record(
+  edit self,
+  number: Int,
+  tank: Str,
+  was_cleaned: Bool,
+  sources: [Str],
+  first: Int,
+  last: Int,
+) {
+  sheet = @sheet(number, tank, was_cleaned, sources, first, last)
+  @ids[sheet.code] = @ann.send(Server.batches.record(sheet))
+}
+
+fn Cannery.receive(edit self, code: Str, produce: Str, supplier: Str) {
+  received_on = time.Date.parse("2027-02-21") else never
+  @ids[code] = @ann.send(Server.deliveries.add(Delivery { code, produce, supplier, received_on }))
+}
+
+pub fn sample_cannery() -> Cannery {
+  var cannery = Cannery { manager: signed_in("manager"), ann: invited("Ann", :quality).0 }
+  for name in ["Tank A", "Tank B", "Tank C"] {
+    cannery.ids[name] = cannery.ann.send(Server.tanks.add(name))
+  }
+
+  cannery.receive("D-40", "Green beans", "Vale Growers")
+  cannery.receive("D-41", "Green beans", "Moor Farm")
+  cannery.receive("D-42", "Beans and carrots", "Ash Farm")
+  cannery.record(1, "A", true, ["D-40"], 1000, 1999)
+
+  // These two are recorded out of order, since the trace has to go by when each started.
+  cannery.record(3, "A", false, ["D-42"], 2500, 2899)
+  cannery.record(2, "A", false, ["D-41"], 2000, 2499)
+  cannery.record(4, "B", true, ["D-42"], 2900, 3499)
+  cannery.record(5, "B", true, ["D-42", "B-3"], 3500, 3799)
+  cannery.record(6, "A", true, ["D-42"], 3800, 4499)
+  cannery.record(7, "B", false, ["D-40"], 4500, 4699)
+  cannery.record(8, "C", true, ["B-6"], 4700, 4999)
+  cannery.record(9, "C", false, ["D-41", "B-7"], 6000, 6099)
+  cannery.record(10, "B", true, ["D-42"], 6100, 6999)
+  cannery
+}

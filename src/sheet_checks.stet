@@ -1,0 +1,69 @@
+// Says what's wrong with a batch's sheet, at the field that it's in. `State.invariants` would stop
+// most of these too, but couldn't tell the person why.
+import calls
+import time
+import unicode
+import ./records { Sheet }
+import ./state { State }
+
+// A clock on the factory floor may be a little ahead of the server's.
+const clock_allowance = 10m
+
+// An earlier year is a slip, and would put the batch in the wrong place in its tank's history.
+const earliest_year = 2000
+
+pub fn check_sheet(db: State, now: Moment, id: Text, sheet: Sheet) {
+  namesake = db.batches.find(it => it.code, unicode.name_key(sheet.code))
+  if namesake is some((other_id, _)) and other_id != id {
+    fail calls.invalid("Batch {sheet.code} is already on record.", field: "code")
+  }
+
+  check_start(db, now, id, sheet)
+  check_ingredients(db, id, sheet)
+  if db.batch_with_cans(sheet.cans, except_id: id) is some(other) {
+    fail calls.invalid(
+      "Cans {other.sheet.cans.label()} already belong to {other.sheet.code}.",
+      field: "cans.first",
+    )
+  }
+}
+
+fn check_start(db: State, now: Moment, id: Text, sheet: Sheet) {
+  tank = db.tanks.get(sheet.tank_id) else fail calls.invalid("Choose a tank.", field: "tank_id")
+  if sheet.started_at > now + clock_allowance {
+    fail calls.invalid("That time hasn't come yet.", field: "started_at")
+  }
+
+  if time.date(sheet.started_at).year < earliest_year {
+    fail calls.invalid("That's too long ago. Check the year.", field: "started_at")
+  }
+
+  rival = db.batches.find(it => it.tank_and_start, (sheet.tank_id, sheet.started_at))
+  if rival is some((other_id, other)) and other_id != id {
+    fail calls.invalid(
+      "{other.sheet.code} started in {tank.name} at that very time.",
+      field: "started_at",
+    )
+  }
+}
+
+fn check_ingredients(db: State, id: Str, sheet: Sheet) {
+  if sheet.delivery_ids.is_empty() and sheet.leftover_ids.is_empty() {
+    fail calls.invalid("Choose at least one delivery, or some leftovers.", field: "delivery_ids")
+  }
+
+  if not sheet.delivery_ids.all(delivery_id => db.deliveries.has(delivery_id)) {
+    fail calls.invalid("One of those deliveries isn't on record.", field: "delivery_ids")
+  }
+
+  for source_id in sheet.leftover_ids {
+    source = db.batches.get(source_id)
+      else fail calls.invalid("One of those batches is no longer on record.", field: "leftover_ids")
+    if source_id == id or source.sheet.started_at >= sheet.started_at {
+      fail calls.invalid(
+        "{source.sheet.code} didn't start before this batch, so it had no leftovers to give.",
+        field: "leftover_ids",
+      )
+    }
+  }
+}
