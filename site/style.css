@@ -3,7 +3,11 @@
 /* Bean green on the warm paper of a can's label. Red is kept for what's suspect. */
 @palette { color: #2f6b3a; gray: warm }
 
-:root { --font-stamp: ui-monospace, "SF Mono", Menlo, Consolas, "DejaVu Sans Mono", monospace }
+:root {
+  --font-stamp: ui-monospace, "SF Mono", Menlo, Consolas, "DejaVu Sans Mono", monospace;
+  --water: light-dark(#14618f, #86c8f0);
+  --water-soft: light-dark(#e3f1fa, #15303f);
+}
 
 /* Signing in */
 .sign-in { width: 100%; max-width: 24rem; margin-inline: auto }
@@ -20,3 +24,12 @@ fieldset[name=code] { display: contents }
 .me a { display: grid; min-width: 0; color: inherit; text-decoration: none; line-height: 1.25 }
 .me small { color: var(--muted-foreground); text-transform: capitalize }
 .tanks { display: grid; grid-template-columns: repeat(auto-fill, minmax(17rem, 1fr)); gap: 1rem; padding: 0; list-style: none }
+.stamp { font-family: var(--font-stamp); font-size: .95em; white-space: nowrap }
+.badge.cleaned { color: var(--water); background: var(--water-soft) }
+
+/* A batch's sheet */
+form.batch-sheet { max-width: 48rem; gap: 1.75rem }
+.batch-sheet fieldset { display: grid; grid-template-columns: repeat(auto-fit, minmax(min(18rem, 100%), 1fr)); gap: 1rem; align-items: start }
+.batch-sheet legend { width: 100%; margin-bottom: .75rem; padding-bottom: .4rem; border-bottom: 1px solid var(--border); font-size: 1.05rem; font-weight: 600 }
+.whole-row { grid-column: 1 / -1 }
+.picker { display: grid; gap: .375rem }

@@ -4,7 +4,7 @@
 import calls
 import server/backend { User }
 import server/private_rows { Private }
-import ./records { SavedDelivery, Tank }
+import ./records { Batch, SavedDelivery, Tank }
 import ./roles { Role }
 import ./state { State }
 
@@ -46,4 +46,12 @@ pub fn deliveries(db: State, user: User) -> List<(Text, SavedDelivery)> {
 
 pub fn delivery(db: State, user: User, id: Str) -> SavedDelivery {
   inside(user, db.deliveries.get(id) else fail calls.not_found("That delivery isn't on record."))
+}
+
+// Oldest first.
+pub fn batches(db: State, _user: User) -> List<Batch> { db.batches_in_order() }
+
+pub fn batch(db: State, _user: User, id: Str) -> Batch {
+  db.batches.get(id)
+    else fail calls.not_found("That batch isn't on record. It may have been removed.")
 }

@@ -19,6 +19,7 @@ test "each route keeps users apart" with scenarios {
     :shared("/_calls/account/join"),
     :shared("/_calls/reset/*"),
     :shared("/_calls/tanks/list"),
+    :shared("/_calls/batch_lists/*"),
     :shared("/_calls/deliveries/list /_calls/deliveries/one"),
   ])
 }

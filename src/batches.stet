@@ -5,6 +5,7 @@ import ./records { Batch, Entry, EntryKind }
 import ./sheet_checks { check_sheet }
 import ./state { State }
 
+pub type Ids = records.Ids
 pub type Sheet = records.Sheet
 
 export mutation record(_user: User, edit db: State, edit tx: Tx, sheet: Sheet) -> Text {

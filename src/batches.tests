@@ -1,5 +1,6 @@
 import tasks
-import server/scenarios
+import test_tabs { BrowserTab, css }
+import server/scenarios { wait }
 import ../share/cans { CanRange }
 import ./main { play }
 import ./sample { sample_cannery }
@@ -59,5 +60,89 @@ test "of two people who claim the same can at once, only one succeeds" with scen
       expect replies.count(reply => reply.status() == 200) == 1
       expect replies.count(reply => reply.contains("already belong to")) == 1
     })
+  })
+}
+
+// ## Through the page
+
+fn fill_in_sheet(tab: BrowserTab) {
+  tab.type("Batch code", "B-11")
+  tab.type("Product", "Bean salad")
+  tab.type("Tank", "Tank C")
+  tab.type("Started", "2027-02-24T06:30")
+  tab.type("Deliveries used", "40")
+  tab.click("D-40 · Green beans")
+  tab.type("Leftovers from", "B-6")
+  tab.click("B-6 · Cut green beans")
+  tab.type("First can", "7000")
+  tab.type("Last can", "7249")
+}
+
+test "a batch is recorded once, whatever the network does" with scenarios, test_tabs {
+  play(() => {
+    tab = sample_cannery().ann.open_tab("/desk/batches/new")
+    fill_in_sheet(tab)
+    expect tab.is_visible("That's 250 cans.")
+    tab.set_network(each(:ok, :lost_request(1), :lost_reply(1)))
+    tab.click("Save batch")
+    wait(45s)
+    tab.visit("/desk/batches")
+    expect tab.count(css("tbody tr")) == 11
+    expect tab.texts(css("tbody td"))[..7] == [
+      "B-11",
+      "Bean salad",
+      "Feb 24, 2027, 6:30 AM",
+      "Tank C",
+      "No",
+      "D-40, B-6 leftovers",
+      "7000–7249",
+    ]
+  })
+}
+
+test "a refused sheet says why, and keeps what was typed" with scenarios, test_tabs {
+  play(() => {
+    tab = sample_cannery().ann.open_tab("/desk/batches/new")
+    fill_in_sheet(tab)
+    tab.type("First can", "7300")
+    tab.click("Save batch")
+    expect tab.has_text(css("form"), "The last can's number can't be lower than the first's.")
+    tab.type("First can", "6999")
+    tab.click("Save batch")
+    expect tab.is_visible("Cans 6100–6999 already belong to B-10.")
+    expect tab.value("Batch code") == "B-11"
+  })
+}
+
+test "an ingredient that was typed but not picked isn't silently left out"
+    with scenarios, test_tabs {
+  play(() => {
+    tab = sample_cannery().ann.open_tab("/desk/batches/new")
+    fill_in_sheet(tab)
+    tab.type("Deliveries used", "D-41")
+    tab.click("Save batch")
+    expect tab.is_visible("Pick that from the list, or clear it.")
+  })
+}
+
+test "Enter picks the code that was typed, and not a newer one that begins with it"
+    with scenarios, test_tabs {
+  play(() => {
+    tab = sample_cannery().ann.open_tab("/desk/batches/new")
+    tab.type("Leftovers from", "b-1")
+    tab.press("enter")
+    expect tab.has_text(css(".chip"), "B-1 · Cut green beans")
+  })
+}
+
+test "batches are listed newest first, and can be found by a can or a tank"
+    with scenarios, test_tabs {
+  play(() => {
+    cannery = sample_cannery()
+    tab = cannery.ann.open_tab("/desk/batches?filter=tank:{cannery.id("Tank A")}")
+    expect tab.texts(css("tbody strong")) == ["B-6", "B-3", "B-2", "B-1"]
+    tab.type("Batch, product or can", "2500")
+    wait(1s)
+    expect tab.texts(css("tbody strong")) == ["B-3"]
   })
 }

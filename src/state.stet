@@ -124,6 +124,12 @@ fn State.has_sources_of(self, sheet: Sheet) -> Bool {
     )
 }
 
+pub fn State.batches_in_order(self) -> List<Batch> {
+  var batches = @batches.all().values()
+  batches.sort_by(batch => batch.sheet.started_at)
+  batches
+}
+
 pub fn State.users_of_leftovers(self, source_id: Text) -> List<Batch> {
   @batches.all().values().filter(batch => batch.sheet.leftover_ids.has(source_id))
 }

@@ -4,6 +4,8 @@ import calls { CallError }
 import site
 import ./layout { Layout }
 import ./account_screen
+import ./batch_form
+import ./batches_screen
 import ./deliveries_screen
 import ./delivery_screen
 import ./people_screen

@@ -33,6 +33,7 @@ pub view Desk(children: view()) in Layout {
       <a class="brand" href="/desk/tanks"><Icon name={icons.bean}/>"Recall desk"</a>
       <nav>
         <SectionLink section="deliveries"><Icon name={icons.truck}/>"Deliveries"</SectionLink>
+        <SectionLink section="batches"><Icon name={icons.clipboard_list}/>"Batches"</SectionLink>
         <SectionLink section="tanks"><Icon name={icons.cylinder}/>"Tanks"</SectionLink>
         if @me.may_decide {
           <SectionLink section="people"><Icon name={icons.users}/>"People"</SectionLink>

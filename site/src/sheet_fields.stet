@@ -1,0 +1,91 @@
+// The fields of a batch's sheet.
+import calls
+import editing { Draft }
+import widgets/combobox { MultiSelect, Option }
+import ../../src/batch_lists { Ingredient }
+import ../../src/batches { Ids, Sheet }
+import ../../src/tanks { ListedTank }
+import ./layout { Field }
+
+pub view SheetFields(edit sheet: Draft<Sheet>, all_tanks: List<ListedTank>) {
+  <fieldset>
+    <legend>"The batch"</legend>
+    <Field label="Batch code" value={edit @sheet.code} required/>
+    <Field
+      label="Product"
+      value={edit @sheet.product}
+      placeholder="As shoppers see it on the label"
+      required
+    />
+    <div>
+      <label>
+        "Tank"
+        <select value={edit @sheet.tank_id} required>
+          <option value="">"Choose a tank"</option>
+          for tank in all_tanks { <option value={tank.id}>{tank.name}</option> }
+        </select>
+      </label>
+    </div>
+    <Field label="Started" type="datetime-local" value={edit @sheet.started_at} required/>
+    <div class="whole-row">
+      <label>
+        <input type="checkbox" checked={edit @sheet.was_cleaned}/>"The tank was cleaned first"
+      </label>
+      <small class="muted">
+        "Tick this only if you're sure. A cleaning stops a recall from reaching this batch through its tank."
+      </small>
+    </div>
+  </fieldset>
+  <fieldset>
+    <legend>"What went in"</legend>
+    <IngredientPicker
+      label="Deliveries used"
+      ingredient={:delivery}
+      ids={edit @sheet.delivery_ids}
+    />
+    <IngredientPicker
+      label="Leftovers from"
+      ingredient={:leftovers}
+      ids={edit @sheet.leftover_ids}
+    />
+  </fieldset>
+  <fieldset>
+    <legend>"What came out"</legend>
+    <Field label="First can" inputmode="numeric" value={edit @sheet.cans.first} required/>
+    <Field label="Last can" inputmode="numeric" value={edit @sheet.cans.last} required/>
+    <output class="muted whole-row">
+      if @sheet.cans.value() is some(range) {
+        "That's {range.count().with_noun("can", "cans")}."
+      } else {
+        "The first and the last are both included."
+      }
+    </output>
+  </fieldset>
+}
+
+view IngredientPicker(label: Str, ingredient: Ingredient, edit ids: Draft<Ids>) {
+  var search = ""
+  live chosen_ids: List<Text> = @ids.filter_map(id => id.value())
+  live found = Server.batch_lists.choices(ingredient, @search, @chosen_ids)
+  live latest = calls.keep_previous(@found)
+  live options =
+    @found.map(choices => choices.map(choice => Option { value: choice.id, label: choice.label }))
+  live labels = Map.of(@latest.value else [], choice => (copy choice.id, copy choice.label))
+  live chosen = @chosen_ids.map(id => Option { value: id, label: @labels.get(id) else "…" })
+
+  <div class="picker">
+    <label for="pick-{ingredient.name}">{label}</label>
+    <MultiSelect
+      id="pick-{ingredient.name}"
+      placeholder="Search by code"
+      form-problem={if not @search.is_blank() { "Pick that from the list, or clear it." }}
+      form-part={edit @ids}
+      chosen={@chosen}
+      options={@options}
+      on.search={@search = value}
+      on.change={
+        if Ids.of(value.map(option => copy option.value)) is some(picked) { @ids.set(picked) }
+      }
+    />
+  </div>
+}
