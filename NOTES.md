@@ -39,3 +39,4 @@
 - A can number is a whole number of up to 12 digits.
 - Tanks' names, deliveries' codes and batches' codes are each unique, ignoring case. Tanks and deliveries can be corrected but not removed.
 - A delivery's date can't be in the future. It plays no part in the trace.
+- Correcting or removing a batch takes a reason. A batch can't be removed while another lists its leftovers.

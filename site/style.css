@@ -33,3 +33,14 @@ form.batch-sheet { max-width: 48rem; gap: 1.75rem }
 .batch-sheet legend { width: 100%; margin-bottom: .75rem; padding-bottom: .4rem; border-bottom: 1px solid var(--border); font-size: 1.05rem; font-weight: 600 }
 .whole-row { grid-column: 1 / -1 }
 .picker { display: grid; gap: .375rem }
+.facts { display: flex; flex-wrap: wrap; justify-content: space-between; gap: 1rem 2.5rem }
+.facts dt { color: var(--muted-foreground); font-size: .85rem }
+.facts dd { margin: .15rem 0 0; font-weight: 500 }
+
+/* Who did what, newest first */
+.timeline { display: grid; padding: 0; list-style: none }
+.timeline li { position: relative; display: grid; gap: .15rem; margin: 0 0 0 .3rem; padding: 0 0 1.25rem 1.25rem; border-inline-start: 2px solid var(--border); overflow-wrap: anywhere }
+.timeline li:last-child { border-color: transparent; padding-bottom: 0 }
+.timeline li::before { content: ""; position: absolute; inset-inline-start: -6px; top: .35rem; width: 10px; height: 10px; border-radius: 50%; background: var(--input) }
+.timeline small { color: var(--muted-foreground) }
+.timeline q { font-style: italic }

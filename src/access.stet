@@ -4,7 +4,7 @@
 import calls
 import server/backend { User }
 import server/private_rows { Private }
-import ./records { Batch, SavedDelivery, Tank }
+import ./records { Batch, Entry, SavedDelivery, Tank }
 import ./roles { Role }
 import ./state { State }
 
@@ -54,4 +54,11 @@ pub fn batches(db: State, _user: User) -> List<Batch> { db.batches_in_order() }
 pub fn batch(db: State, _user: User, id: Str) -> Batch {
   db.batches.get(id)
     else fail calls.not_found("That batch isn't on record. It may have been removed.")
+}
+
+// Oldest first. A batch that has been removed still has one.
+pub fn history(db: State, _user: User, batch_id: Str) -> List<Entry> {
+  entries = db.history.all().under(batch_id).values()
+  if entries.is_empty() { fail calls.not_found("That batch isn't on record.") }
+  entries
 }

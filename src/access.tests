@@ -19,7 +19,7 @@ test "each route keeps users apart" with scenarios {
     :shared("/_calls/account/join"),
     :shared("/_calls/reset/*"),
     :shared("/_calls/tanks/list"),
-    :shared("/_calls/batch_lists/*"),
+    :shared("/_calls/batch_lists/* /_calls/batch_history/* /_calls/batches/sheet_of"),
     :shared("/_calls/deliveries/list /_calls/deliveries/one"),
   ])
 }
@@ -42,7 +42,7 @@ test "only a manager can tell what someone's email address is" with scenarios {
 // List what a lower role may use after `except`, so that a route that's added later is refused too.
 const not_for_viewers: List<Text> = [
   "/_calls/people/*",
-  "/_calls/batches/*",
+  "/_calls/batches/* except /_calls/batches/sheet_of",
   "/_calls/tanks/* except /_calls/tanks/list",
   "/_calls/deliveries/* except /_calls/deliveries/list /_calls/deliveries/one",
 ]

@@ -140,9 +140,9 @@ test "batches are listed newest first, and can be found by a can or a tank"
   play(() => {
     cannery = sample_cannery()
     tab = cannery.ann.open_tab("/desk/batches?filter=tank:{cannery.id("Tank A")}")
-    expect tab.texts(css("tbody strong")) == ["B-6", "B-3", "B-2", "B-1"]
+    expect tab.texts(css(".row-link")) == ["B-6", "B-3", "B-2", "B-1"]
     tab.type("Batch, product or can", "2500")
     wait(1s)
-    expect tab.texts(css("tbody strong")) == ["B-3"]
+    expect tab.texts(css(".row-link")) == ["B-3"]
   })
 }

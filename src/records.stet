@@ -7,6 +7,9 @@ pub type Code = Text where not it.is_blank() and it.char_count() <= 20, "Enter 1
 
 pub type Name = Text where not it.is_blank() and it.char_count() <= 80, "Enter 1 to 80 characters."
 
+pub type Reason = Text
+  where not it.is_blank() and it.char_count() <= 1_000, "Enter 1 to 1,000 characters."
+
 pub data Tank { name: Code }
 pub data Delivery { code: Code, produce: Name, supplier: Name, received_on: time.Date }
 pub data SavedDelivery { details: Delivery }

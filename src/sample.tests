@@ -11,6 +11,7 @@
 //     B-8    C     yes      B-6's            4700-4999
 //     B-9    C     no       D-41, B-7's      6000-6099  by the delivery and by leftovers
 //     B-10   B     yes      D-42             6100-6999
+import calls { Edit, Seen }
 import time
 import server/scenarios { TestClient }
 import ../share/cans { CanRange }
@@ -60,6 +61,18 @@ pub fn Cannery.record(
 ) {
   sheet = @sheet(number, tank, was_cleaned, sources, first, last)
   @ids[sheet.code] = @ann.send(Server.batches.record(sheet))
+}
+
+// Ann corrects whether a batch's tank was cleaned first.
+pub fn Cannery.set_cleaned(self, code: Str, was_cleaned: Bool) {
+  sheet = @ann.send(Server.batches.sheet_of(@id(code)))
+  change = Edit.of(sheet, Sheet { ..sheet, was_cleaned })
+  _ = @ann.send(Server.batches.correct(@id(code), change, "Checked against the cleaning log"))
+}
+
+pub fn Cannery.remove(self, code: Str) {
+  sheet = @ann.send(Server.batches.sheet_of(@id(code)))
+  @ann.send(Server.batches.remove(@id(code), Seen.of(sheet), "Entered twice"))
 }
 
 fn Cannery.receive(edit self, code: Str, produce: Str, supplier: Str) {

@@ -5,6 +5,7 @@ import site
 import ./layout { Layout }
 import ./account_screen
 import ./batch_form
+import ./batch_screen
 import ./batches_screen
 import ./deliveries_screen
 import ./delivery_screen

@@ -1,10 +1,10 @@
-// The screen that records a batch.
+// The screens that record a batch and correct one.
 import editing { Draft }
 import router
 import widgets/toasts
 import ../../src/batches { Sheet }
 import ../../src/tanks
-import ./layout { Desk }
+import ./layout { Desk, Field }
 import ./sheet_fields { SheetFields }
 
 view NewBatchScreen() at "/desk/batches/new" in Desk {
@@ -23,16 +23,41 @@ view NewBatchScreen() at "/desk/batches/new" in Desk {
     edits={edit @draft}
     key={1}
     on.submit={
-      _ = await Server.batches.record(form)
+      id = await Server.batches.record(form)
       form.reset()
       toasts.show("The batch has been recorded.", kind: :success)
-      router.push("/desk/batches")
+      router.push("/desk/batches/{id}")
     }
   >
     <SheetFields sheet={edit @draft} all_tanks={@all_tanks}/>
     <footer>
       <button type="button" on.click={router.push("/desk/batches")}>"Cancel"</button>
       <button class="primary">"Save batch"</button>
+    </footer>
+  </form>
+}
+
+view CorrectBatchScreen(id: Text) at "/desk/batches/{id}/correct" in Desk {
+  live all_tanks = await Server.tanks.list()
+  live sheet = await Server.batches.sheet_of(id)
+  var draft = Draft.of(@sheet)
+
+  <title>"Correct batch {@sheet.code}"</title>
+  <h1>"Correct batch {@sheet.code}"</h1>
+  <form
+    class="batch-sheet"
+    edits={edit @draft}
+    key={id}
+    on.submit={
+      await Server.batches.correct(id, form)
+      router.push("/desk/batches/{id}")
+    }
+  >
+    <SheetFields sheet={edit @draft} all_tanks={@all_tanks}/>
+    <Field label="Why is it being corrected?" name="reason" required/>
+    <footer>
+      <button type="button" on.click={router.push("/desk/batches/{id}")}>"Cancel"</button>
+      <button class="primary">"Save correction"</button>
     </footer>
   </form>
 }

@@ -58,7 +58,7 @@ view BatchesScreen(
   <data_table.Table table={@table} label="All batches" empty="No batches have been recorded yet.">
     view cell(row, field) {
       match field {
-        "code" => <strong>{row.code}</strong>
+        "code" => <a class="row-link" href="/desk/batches/{row.id}">{row.code}</a>
         "was_cleaned" => <Cleaning was_cleaned={row.was_cleaned}/>
         "cans" => <span class="stamp">{row.cans}</span>
         else => "{@table.cell_text(row, field)}"

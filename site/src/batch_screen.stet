@@ -1,0 +1,118 @@
+// One batch, and the history of its sheet.
+import calls
+import locale
+import ../../src/account
+import ../../src/batch_history { Version }
+import ../../src/batches { Sheet }
+import ./layout { Desk }
+import ./reason_dialog { ReasonDialog }
+
+view BatchScreen(id: Text) at "/desk/batches/{id}" in Desk {
+  live me = await Server.account.me()
+  live versions = await Server.batch_history.versions(id)
+  live latest = @versions[@versions.size - 1]
+
+  <title>"Batch {@latest.sheet.code}"</title>
+  <header>
+    <hgroup><h1>"Batch {@latest.sheet.code}"</h1><p>{@latest.sheet.product}</p></hgroup>
+    if @me.may_record and @latest.kind is not :removed {
+      <BatchButtons id={id} sheet={@latest.sheet}/>
+    }
+  </header>
+  if @latest.kind is :removed {
+    <p class="alert warning">"This batch has been removed, and plays no part in any trace."</p>
+  }
+  <Facts version={@latest}/>
+  <section>
+    <h2>"History"</h2>
+    <ol class="timeline">
+      for i, version in reverse @versions key i {
+        <HistoryEntry version={version} previous={@versions.get(i - 1)}/>
+      }
+    </ol>
+  </section>
+}
+
+view BatchButtons(id: Str, sheet: Sheet) {
+  live decision = calls.deciding_on(sheet)
+  var is_removing = false
+
+  <button class="ghost" on.click={@is_removing = true}>"Remove"</button>
+  <a class="button" href="/desk/batches/{id}/correct">"Correct"</a>
+  if @is_removing {
+    <ReasonDialog
+      title="Remove batch {sheet.code}?"
+      question="Why is it being removed?"
+      accept="Remove batch"
+      on.accept={await Server.batches.remove(id, @decision.seen, value)}
+      on.close={@is_removing = false}
+    >
+      "Do this only if the batch was never made. It leaves every trace, and its history is kept."
+    </ReasonDialog>
+  }
+}
+
+view Facts(version: Version) {
+  live sheet = version.sheet
+
+  <dl class="facts card">
+    <div><dt>"Started"</dt><dd>{locale.date_time(@sheet.started_at)}</dd></div>
+    <div><dt>"Tank"</dt><dd>"{version.tank}, {cleaning(@sheet)}"</dd></div>
+    <div>
+      <dt>"Made from"</dt>
+      for link in version.deliveries {
+        <dd><a href="/desk/deliveries/{link.id}">{link.code}</a></dd>
+      }
+      for link in version.leftovers {
+        <dd><a href="/desk/batches/{link.id}">{link.code}</a> " leftovers"</dd>
+      }
+    </div>
+    <div>
+      <dt>{@sheet.cans.count().with_noun("can", "cans")}</dt>
+      <dd class="stamp">{@sheet.cans.label()}</dd>
+    </div>
+  </dl>
+}
+
+view HistoryEntry(version: Version, previous: Version?) {
+  <li>
+    <strong>"{version.author} {version.kind.name} it"</strong>
+    <small>{locale.date_time(version.at)}</small>
+    if not version.reason.is_empty() { <q>{version.reason}</q> }
+    if previous is some(earlier) {
+      for change in changes(earlier, version) { <p class="change">{change}</p> }
+    }
+  </li>
+}
+
+fn changes(earlier: Version, later: Version) -> List<Text> {
+  earlier_parts = parts_of(earlier)
+  var found = List<Text>()
+  for i, (label, text) in parts_of(later) {
+    if text != earlier_parts[i].1 { found.push("{label}: {earlier_parts[i].1} → {text}") }
+  }
+
+  found
+}
+
+fn parts_of(version: Version) -> List<(Text, Text)> {
+  sheet = version.sheet
+  [
+    ("Code", sheet.code),
+    ("Product", sheet.product),
+    ("Started", locale.date_time(sheet.started_at)),
+    ("Tank", version.tank),
+    ("Cleaning", cleaning(sheet)),
+    ("Deliveries", codes(version.deliveries)),
+    ("Leftovers", codes(version.leftovers)),
+    ("Cans", sheet.cans.label()),
+  ]
+}
+
+fn cleaning(sheet: Sheet) -> Text {
+  if sheet.was_cleaned { "cleaned first" } else { "not cleaned first" }
+}
+
+fn codes(links: [batch_history.Link]) -> Text {
+  if links.is_empty() { "none" } else { links.map(link => copy link.code).join(", ") }
+}

@@ -1,0 +1,82 @@
+import calls { Edit, Seen }
+import test_tabs { css }
+import server/scenarios
+import ./batches
+import ./main { play }
+import ./people { invited }
+import ./sample { sample_cannery }
+
+test "a correction shows on the batch, with who made it, why, and what it changed"
+    with scenarios, test_tabs {
+  play(() => {
+    cannery = sample_cannery()
+    tab = cannery.manager.open_tab("/desk/batches/{cannery.id("B-5")}")
+    tab.click("Correct")
+    tab.click("The tank was cleaned first")
+    tab.type("Last can", "3700")
+    tab.type("Why is it being corrected?", "Misread the sheet")
+    tab.click("Save correction")
+    expect tab.texts(css(".facts dd")) == [
+      "Feb 22, 2027, 10:00 PM",
+      "Tank B, not cleaned first",
+      "D-42",
+      "B-3 leftovers",
+      "3500–3700",
+    ]
+    expect tab.is_visible("201 cans") and tab.is_visible("Misread the sheet")
+    expect tab.texts(css(".timeline strong")) == ["Manager corrected it", "Ann recorded it"]
+    expect tab.texts(css(".change"))
+      == ["Cleaning: cleaned first → not cleaned first", "Cans: 3500–3799 → 3500–3700"]
+  })
+}
+
+test "a batch can be removed once nothing uses its leftovers, and its history stays"
+    with scenarios, test_tabs {
+  play(() => {
+    cannery = sample_cannery()
+    tab = cannery.ann.open_tab("/desk/batches/{cannery.id("B-6")}")
+    tab.click("Remove")
+    tab.type("Why is it being removed?", "Never made")
+    tab.click("Remove batch")
+    expect tab.is_visible("B-8 took this batch's leftovers, so correct that one first.")
+    cannery.remove("B-8")
+    tab.click("Remove batch")
+    expect tab.texts(css(".timeline strong")) == ["Ann removed it", "Ann recorded it"]
+    tab.visit("/desk/batches/{cannery.id("B-8")}")
+    expect tab.is_visible("B-6 leftovers") and not tab.is_visible("Correct")
+  })
+}
+
+test "a batch can't be moved after one that took its leftovers, or take its own" with scenarios {
+  play(() => {
+    cannery = sample_cannery()
+    id = cannery.id("B-3")
+    sheet = cannery.ann.send(Server.batches.sheet_of(id))
+    too_late = Edit.of(sheet, Sheet { ..sheet, started_at: sheet.started_at + 8h })
+    expect cannery.ann.send(Server.batches.correct(id, too_late, "Why not")) fails e
+      and e.message == "This batch has to start before B-5, which took its leftovers."
+    circular =
+      Edit.of(sheet, Sheet { ..sheet, started_at: sheet.started_at + 1h, leftover_ids: [id] })
+    expect cannery.ann.send(Server.batches.correct(id, circular, "Why not")) fails e
+      and e.message.starts_with("B-3 didn't start before this batch")
+  })
+}
+
+test "a batch isn't corrected or removed by a viewer, or from a screen that's behind"
+    with scenarios {
+  play(() => {
+    cannery = sample_cannery()
+    id = cannery.id("B-4")
+    seen = cannery.manager.send(Server.batches.sheet_of(id))
+    correction =
+      Server.batches.correct(id, Edit.of(seen, Sheet { ..seen, product: "Peas" }), "A slip")
+    removal = Server.batches.remove(id, Seen.of(seen), "A slip")
+    (viewer, _) = invited("vic")
+    expect viewer.send(correction) fails e and e.kind is :forbidden
+    expect viewer.send(removal) fails e and e.kind is :forbidden
+
+    cannery.set_cleaned("B-4", false)
+    expect cannery.manager.send(correction) fails e and e.code == "changed_elsewhere"
+    expect cannery.manager.send(removal) fails e and e.code == "changed_elsewhere"
+  })
+}
