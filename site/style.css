@@ -44,3 +44,18 @@ form.batch-sheet { max-width: 48rem; gap: 1.75rem }
 .timeline li::before { content: ""; position: absolute; inset-inline-start: -6px; top: .35rem; width: 10px; height: 10px; border-radius: 50%; background: var(--input) }
 .timeline small { color: var(--muted-foreground) }
 .timeline q { font-style: italic }
+
+/* A trace */
+.ranges { display: flex; flex-wrap: wrap; gap: .5rem; padding: 0; list-style: none }
+.ranges li { margin: 0; padding: .35rem .75rem; border: 1px solid color-mix(in srgb, var(--destructive) 30%, transparent); border-radius: var(--radius); background: var(--destructive-soft); color: var(--destructive); font-size: 1.1rem; font-weight: 600 }
+.steps > li { display: grid; grid-template-columns: minmax(0, 4fr) minmax(0, 5fr) minmax(max-content, 2fr); align-items: start; gap: .5rem 1.5rem }
+.steps a { font-weight: 600 }
+.steps .cans { text-align: end }
+.causes p { display: flex; align-items: center; gap: .5rem }
+.causes svg { flex: none; color: var(--destructive) }
+.spared .causes svg { color: var(--water) }
+
+@media (width < 48rem) {
+  .steps > li { grid-template-columns: 1fr }
+  .steps .cans { text-align: start }
+}

@@ -5,6 +5,7 @@ import ../../src/account
 import ../../src/batch_history { Version }
 import ../../src/batches { Sheet }
 import ./layout { Desk }
+import ./ranges { count_cans }
 import ./reason_dialog { ReasonDialog }
 
 view BatchScreen(id: Text) at "/desk/batches/{id}" in Desk {
@@ -68,7 +69,7 @@ view Facts(version: Version) {
       }
     </div>
     <div>
-      <dt>{@sheet.cans.count().with_noun("can", "cans")}</dt>
+      <dt>{count_cans([@sheet.cans])}</dt>
       <dd class="stamp">{@sheet.cans.label()}</dd>
     </div>
   </dl>

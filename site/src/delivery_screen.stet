@@ -1,13 +1,16 @@
-// One delivery.
+// One delivery, and where it went.
 import locale
 import ../../src/account
 import ../../src/deliveries
+import ../../src/traces
 import ./delivery_forms { CorrectDeliveryDialog }
 import ./layout { Desk }
+import ./trace_report { TraceReport }
 
 view DeliveryScreen(id: Text) at "/desk/deliveries/{id}" in Desk {
   live me = await Server.account.me()
   live delivery = await Server.deliveries.one(id)
+  live traced = await Server.traces.of_delivery(id)
   var is_correcting = false
 
   <title>"Delivery {@delivery.code}"</title>
@@ -22,6 +25,11 @@ view DeliveryScreen(id: Text) at "/desk/deliveries/{id}" in Desk {
       <button class="ghost" on.click={@is_correcting = true}>"Correct details"</button>
     }
   </header>
+  if @traced.steps.is_empty() {
+    <p class="empty">"No batch on record has used this delivery."</p>
+  } else {
+    <TraceReport trace={@traced} delivery_code={@delivery.code}/>
+  }
   if @is_correcting {
     <CorrectDeliveryDialog id={id} delivery={@delivery} on.close={@is_correcting = false}/>
   }

@@ -6,6 +6,7 @@ import ../../src/batch_lists { Ingredient }
 import ../../src/batches { Ids, Sheet }
 import ../../src/tanks { ListedTank }
 import ./layout { Field }
+import ./ranges { count_cans }
 
 pub view SheetFields(edit sheet: Draft<Sheet>, all_tanks: List<ListedTank>) {
   <fieldset>
@@ -55,7 +56,7 @@ pub view SheetFields(edit sheet: Draft<Sheet>, all_tanks: List<ListedTank>) {
     <Field label="Last can" inputmode="numeric" value={edit @sheet.cans.last} required/>
     <output class="muted whole-row">
       if @sheet.cans.value() is some(range) {
-        "That's {range.count().with_noun("can", "cans")}."
+        "That's {count_cans([range])}."
       } else {
         "The first and the last are both included."
       }

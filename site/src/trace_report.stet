@@ -1,0 +1,94 @@
+// What a delivery's trace found.
+import icons { Icon }
+import locale
+import ../../share/cans
+import ../../src/traces { Cause, Step, Trace }
+import ./ranges { count_cans, Ranges }
+
+pub view TraceReport(trace: Trace, delivery_code: Str) {
+  live caught = trace.steps.filter(step => not step.causes.is_empty())
+  live spared = trace.steps.filter(step => step.causes.is_empty())
+  live suspect_tanks = trace.tanks.filter(tank => tank.is_suspect).map(tank => copy tank.name)
+
+  <dl class="stats">
+    <div><dt>"Batches caught"</dt><dd>"{@caught.size}"</dd></div>
+    <div><dt>"Cans affected"</dt><dd>{cans.total(trace.ranges).with_commas()}</dd></div>
+    <div>
+      <dt>"Tanks still to clean"</dt>
+      <dd>
+        if @suspect_tanks.is_empty() { "None" } else { {@suspect_tanks.join(", ")} }
+      </dd>
+    </div>
+  </dl>
+  <section>
+    <h2>"Affected can numbers"</h2>
+    <Ranges ranges={trace.ranges} label="Affected can numbers"/>
+  </section>
+  <section class="caught">
+    <h2>"Why each batch is caught"</h2>
+    <ul class="list steps">
+      for step in @caught {
+        <StepRow trace={trace} step={step} delivery_code={delivery_code}/>
+      }
+    </ul>
+  </section>
+  if not @spared.is_empty() {
+    <section class="spared">
+      <h2>"Where a cleaning stopped it"</h2>
+      <ul class="list steps">
+        for step in @spared {
+          <StepRow trace={trace} step={step} delivery_code={delivery_code}/>
+        }
+      </ul>
+    </section>
+  }
+}
+
+view StepRow(trace: Trace, step: Step, delivery_code: Str) {
+  live sheet = step.sheet
+
+  <li>
+    <div>
+      <span><a href="/desk/batches/{step.id}">{@sheet.code}</a> " · {@sheet.product}"</span>
+      <small>"{tank_name(trace, step)} · {locale.date_time(@sheet.started_at)}"</small>
+    </div>
+    <div class="causes">
+      for i, cause in step.causes key i {
+        <p><CauseIcon cause={cause}/>{cause_text(trace, cause, delivery_code)}</p>
+      }
+      if step.causes.is_empty() and step.cleaned_after is some(source) {
+        <p>
+          <Icon name={icons.droplets}/>
+          "{tank_name(trace, step)} was cleaned after {trace.steps[source].sheet.code}"
+        </p>
+      }
+    </div>
+    <div class="cans">
+      <span class="stamp">{@sheet.cans.label()}</span><small>{count_cans([@sheet.cans])}</small>
+    </div>
+  </li>
+}
+
+view CauseIcon(cause: Cause) {
+  match cause {
+    :delivery => <Icon name={icons.truck}/>
+    :leftovers(_) => <Icon name={icons.recycle}/>
+    :tank(_) => <Icon name={icons.cylinder}/>
+  }
+}
+
+fn cause_text(trace: Trace, cause: Cause, delivery_code: Str) -> Text {
+  match cause {
+    :delivery => "Used delivery {delivery_code}"
+    :leftovers(source) => "Took leftovers from {trace.steps[source].sheet.code}"
+    :tank(source) => {
+      earlier = trace.steps[source]
+      "Followed {earlier.sheet.code} in {tank_name(trace, earlier)}, with no cleaning"
+    }
+  }
+}
+
+fn tank_name(trace: Trace, step: Step) -> Text {
+  trace.tanks.first_where(tank => tank.id == step.sheet.tank_id)?.name
+    else panic("a trace has each step's tank")
+}

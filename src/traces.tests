@@ -1,0 +1,42 @@
+import test_tabs { BrowserTab, css }
+import server/scenarios { wait }
+import ./main { play }
+import ./sample { Cannery, sample_cannery }
+
+fn open_trace(cannery: Cannery) -> BrowserTab {
+  cannery.ann.open_tab("/desk/deliveries/{cannery.id("D-41")}")
+}
+
+test "a trace shows its totals, its ranges, and why each batch is caught or spared"
+    with scenarios, test_tabs {
+  play(() => {
+    tab = open_trace(sample_cannery())
+    expect tab.texts(css(".stats dd")) == ["5", "1,500", "Tank C"]
+    expect tab.texts(css(".ranges li")) == ["2000–2899", "3500–3799", "4500–4699", "6000–6099"]
+    expect tab.texts(css(".caught a")) == ["B-2", "B-3", "B-5", "B-7", "B-9"]
+    expect tab.texts(css(".caught .cans small"))
+      == ["500 cans", "400 cans", "300 cans", "200 cans", "100 cans"]
+    expect tab.texts(css(".caught .causes p")) == [
+      "Used delivery D-41",
+      "Followed B-2 in Tank A, with no cleaning",
+      "Took leftovers from B-3",
+      "Followed B-5 in Tank B, with no cleaning",
+      "Used delivery D-41",
+      "Took leftovers from B-7",
+    ]
+    expect tab.texts(css(".spared a")) == ["B-6", "B-10"]
+    expect tab.texts(css(".spared .causes p"))
+      == ["Tank A was cleaned after B-3", "Tank B was cleaned after B-7"]
+  })
+}
+
+test "an open trace follows a correction to the records" with scenarios, test_tabs {
+  play(() => {
+    cannery = sample_cannery()
+    tab = open_trace(cannery)
+    cannery.set_cleaned("B-6", false)
+    wait(15s)
+    expect tab.texts(css(".stats dd")) == ["7", "2,500", "Tank A, Tank C"]
+    expect tab.texts(css(".ranges li")) == ["2000–2899", "3500–4999", "6000–6099"]
+  })
+}
