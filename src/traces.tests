@@ -40,3 +40,21 @@ test "an open trace follows a correction to the records" with scenarios, test_ta
     expect tab.texts(css(".ranges li")) == ["2000–2899", "3500–4999", "6000–6099"]
   })
 }
+
+test "the map puts each batch in its tank's lane, and joins it to its causes"
+    with scenarios, test_tabs {
+  play(() => {
+    tab = open_trace(sample_cannery())
+    expect tab.texts(css(".lane-name")) == ["Tank A", "Tank B", "Tank C"]
+    expect tab.texts(css(".batch")) == ["B-2", "B-3", "B-5", "B-6", "B-7", "B-9", "B-10"]
+    expect tab.texts(css(".batch.direct")) == ["B-2", "B-9"]
+    expect tab.texts(css(".batch.indirect")) == ["B-3", "B-5", "B-7"]
+    expect tab.count(css("path.by-tank")) == 2 and tab.count(css("path.by-leftovers")) == 2
+    expect tab.count(css("path.stopped")) == 2 and tab.count(css("path.drop")) == 3
+
+    // B-3's leftovers go down from the first lane, and into the top of B-5 in the second.
+    expect tab.attribute(css(".batch", text: "B-3"), "transform") == "translate(288 42)"
+    expect tab.attribute(css(".batch", text: "B-5"), "transform") == "translate(404 126)"
+    expect tab.count(css(`path.by-leftovers[d="M304 42V84H396V106"]`)) == 1
+  })
+}

@@ -4,6 +4,7 @@ import locale
 import ../../share/cans
 import ../../src/traces { Cause, Step, Trace }
 import ./ranges { count_cans, Ranges }
+import ./trace_map { TraceMap }
 
 pub view TraceReport(trace: Trace, delivery_code: Str) {
   live caught = trace.steps.filter(step => not step.causes.is_empty())
@@ -23,6 +24,10 @@ pub view TraceReport(trace: Trace, delivery_code: Str) {
   <section>
     <h2>"Affected can numbers"</h2>
     <Ranges ranges={trace.ranges} label="Affected can numbers"/>
+  </section>
+  <section>
+    <h2>"How it spread"</h2>
+    <TraceMap trace={trace} delivery_code={delivery_code}/>
   </section>
   <section class="caught">
     <h2>"Why each batch is caught"</h2>
