@@ -40,3 +40,4 @@
 - Tanks' names, deliveries' codes and batches' codes are each unique, ignoring case. Tanks and deliveries can be corrected but not removed.
 - A delivery's date can't be in the future. It plays no part in the trace.
 - Correcting or removing a batch takes a reason. A batch can't be removed while another lists its leftovers.
+- A delivery has at most one notice, which needs at least one can. Withdrawing it takes a public reason, and it then covers nothing until it's published again.

@@ -4,7 +4,7 @@
 import calls
 import server/backend { User }
 import server/private_rows { Private }
-import ./records { Batch, Entry, SavedDelivery, Tank }
+import ./records { Batch, Entry, Notice, SavedDelivery, Tank }
 import ./roles { Role }
 import ./state { State }
 
@@ -62,3 +62,7 @@ pub fn history(db: State, _user: User, batch_id: Str) -> List<Entry> {
   if entries.is_empty() { fail calls.not_found("That batch isn't on record.") }
   entries
 }
+
+// ## What's public
+
+pub fn notice(db: State, delivery_id: Str) -> Notice? { db.notices.get(delivery_id) }

@@ -7,6 +7,7 @@ import ./account { joined, signed_in }
 import ./main { play }
 import ./people { invited }
 import ./records { Delivery, Sheet }
+import ./sample { publication }
 import ./tanks
 import ./deliveries
 import ./batches
@@ -21,6 +22,7 @@ test "each route keeps users apart" with scenarios {
     :shared("/_calls/tanks/list /_calls/traces/*"),
     :shared("/_calls/batch_lists/* /_calls/batch_history/* /_calls/batches/sheet_of"),
     :shared("/_calls/deliveries/list /_calls/deliveries/one"),
+    :shared("/_calls/notices/proposal /_calls/notices/wording"),
   ])
 }
 
@@ -40,8 +42,12 @@ test "only a manager can tell what someone's email address is" with scenarios {
 }
 
 // List what a lower role may use after `except`, so that a route that's added later is refused too.
+const only_for_managers = """
+  /_calls/people/* /_calls/notices/* except /_calls/notices/proposal /_calls/notices/wording
+  """
+
 const not_for_viewers: List<Text> = [
-  "/_calls/people/*",
+  only_for_managers,
   "/_calls/batches/* except /_calls/batches/sheet_of",
   "/_calls/tanks/* except /_calls/tanks/list",
   "/_calls/deliveries/* except /_calls/deliveries/list /_calls/deliveries/one",
@@ -54,17 +60,18 @@ fn set_up_users(name: Str) -> Customer {
   expect signed_out.post("/_calls/sign_out", "").status() == 204
   ((clerk, _), (leaver, leaver_id)) =
     (invited("clerk-{name}", :quality), invited("left-{name}", :quality))
-  keep_records(clerk, name)
+  _ = manager.send(publication(manager, keep_records(clerk, name)))
   Customer {
     people: [user],
     staff: [copy manager, copy clerk],  // They may see every user's data.
     staff_only: not_for_viewers,
-    refused: [(signed_out, "/_calls/account/me"), (clerk, "/_calls/people/*")],
+    refused: [(signed_out, "/_calls/account/me"), (clerk, only_for_managers)],
     leavers: [(leaver, manager.new_call(Server.people.set_disabled(leaver_id, true)))],
   }
 }
 
-fn keep_records(clerk: TestClient, name: Str) {
+// Records a batch, and returns the id of its delivery.
+fn keep_records(clerk: TestClient, name: Str) -> Text {
   delivery = Delivery {
     code: name,
     produce: "Beans",
@@ -84,4 +91,5 @@ fn keep_records(clerk: TestClient, name: Str) {
   }
 
   _ = clerk.send(Server.batches.record(sheet))
+  sheet.delivery_ids[0]
 }

@@ -1,4 +1,4 @@
-// What quality staff write down. A form shows the message that follows each `where`.
+// What the cannery writes down. A form shows the message that follows each `where`.
 import time
 import ../share/cans { CanRange }
 
@@ -37,3 +37,23 @@ pub type EntryKind = recorded | corrected | removed
 // One entry in a batch's history. It has the sheet as it was saved, or as it was when it was
 // removed.
 pub data Entry { kind: EntryKind, sheet: Sheet, reason: Text, author_id: Text, at: Moment }
+
+pub data Wording { headline: Name, hazard: Reason, advice: Reason }
+
+// A notice as it was published. It has its own copy of everything, so that later changes to the
+// records can't alter it. One that's withdrawn says why, and covers no cans.
+pub data Edition {
+  wording: Wording,
+  products: List<Text>,
+  ranges: List<CanRange>,
+  withdrawal: Reason?,
+  author_id: Text,
+  at: Moment,
+} where (withdrawal is none) == (ranges.size > 0)
+
+// `earlier` is oldest first.
+pub data Notice { current: Edition, earlier: List<Edition> }
+
+pub fn Notice.is_in_force(self) -> Bool { @current.withdrawal is none }
+pub fn Notice.version(self) -> Int { @earlier.size + 1 }
+pub fn Notice.editions(self) -> List<Edition> { @earlier + [copy @current] }

@@ -7,6 +7,7 @@ import ./batch_history
 import ./batch_lists
 import ./batches
 import ./deliveries
+import ./notices
 import ./people
 import ./reset
 import ./state { database }
@@ -27,6 +28,7 @@ pub fn add(edit router: backend.Router) {
   batch_lists.add_routes(edit router)
   batches.add_routes(edit router)
   deliveries.add_routes(edit router)
+  notices.add_routes(edit router)
   people.add_routes(edit router)
   reset.add_routes(edit router)
   tanks.add_routes(edit router)

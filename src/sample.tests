@@ -11,11 +11,12 @@
 //     B-8    C     yes      B-6's            4700-4999
 //     B-9    C     no       D-41, B-7's      6000-6099  by the delivery and by leftovers
 //     B-10   B     yes      D-42             6100-6999
-import calls { Edit, Seen }
+import calls { Edit, ExportCall, Seen }
 import time
 import server/scenarios { TestClient }
 import ../share/cans { CanRange }
 import ./account { signed_in }
+import ./notices { Wording }
 import ./people { invited }
 import ./records { Delivery, Sheet }
 import ./batches
@@ -74,6 +75,26 @@ pub fn Cannery.remove(self, code: Str) {
   sheet = @ann.send(Server.batches.sheet_of(@id(code)))
   @ann.send(Server.batches.remove(@id(code), Seen.of(sheet), "Entered twice"))
 }
+
+// The call that would publish a delivery's notice, as this person sees it now.
+pub fn publication(person: TestClient, id: Text) -> ExportCall<Wording> {
+  wording = Wording {
+    headline: "Green beans and mixed vegetables recalled",
+    hazard: "Some cans may contain small pieces of glass.",
+    advice: "Don't open the can. Take it back to the store for a full refund.",
+  }
+
+  change = Edit.of(person.send(Server.notices.wording(id)), wording)
+  Server.notices.publish(id, Seen.of(person.send(Server.notices.proposal(id))), change)
+}
+
+pub fn withdrawal(person: TestClient, id: Text) -> ExportCall<()> {
+  seen = Seen.of(person.send(Server.notices.proposal(id)))
+  Server.notices.withdraw(id, seen, "A second test found nothing.")
+}
+
+pub fn Cannery.publish(self, code: Str) { _ = @manager.send(publication(@manager, @id(code))) }
+pub fn Cannery.withdraw(self, code: Str) { @manager.send(withdrawal(@manager, @id(code))) }
 
 fn Cannery.receive(edit self, code: Str, produce: Str, supplier: Str) {
   received_on = time.Date.parse("2027-02-21") else never

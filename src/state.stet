@@ -6,8 +6,9 @@ import server/saved_state
 import server/store
 import ../share/cans { CanRange }
 import ./indexes { BatchIndexes, DeliveryIndexes, TankIndexes }
-import ./records { Batch, Entry, SavedDelivery, Sheet, Tank }
+import ./records { Batch, Entry, Notice, SavedDelivery, Sheet, Tank }
 import ./roles { Role }
+import ./tracing
 
 // A form shows the message that follows each `where`.
 pub type UserName = Text
@@ -28,6 +29,7 @@ pub type State {
 
   // By the batch's id, and the entry's place in its history, from 0.
   pub history: store.Table<(Text, Int), Entry> = store.Table(),
+  pub notices: store.Table<Text, Notice> = store.Table(),  // by the delivery's id
 }
 
 pub State is store.Tables
@@ -52,7 +54,7 @@ pub State is saved_state.Stored {
   // This runs after every change, whichever mutation, job or sign-up made it. If a rule is broken,
   // nothing is saved. Each `proved require` shows that no mutation can break that rule.
   fn rules(before: State, after: State, edit tx: saved_state.Tx) {
-    State { names, tanks, deliveries, batches, history } = after
+    State { names, tanks, deliveries, batches, history, notices } = after
     is_manager = tx.role >= Role.manager.rank()
 
     only_own_name = names.all_changes(before.names, (member_id, _, _) => member_id == tx.user_id)
@@ -85,6 +87,29 @@ pub State is saved_state.Stored {
       history.all_old_rows(before.history, _ => false),
     )
     proved require kept_history
+
+    notices_unchanged = notices.all_changes(before.notices, (_, _, _) => false)
+    kept_notices = tx.keeps_rule(
+      "only a manager can publish or change a notice",
+      is_manager or notices_unchanged,
+    )
+    proved require kept_notices
+
+    is_exact = notices.all_changes(before.notices, (id, _, notice) => {
+      published = notice else return true
+      not published.is_in_force() or published.current.ranges == before.affected_cans(id)
+    })
+
+    kept_exact = tx.keeps_rule("a notice is published with exactly the affected cans", is_exact)
+    proved require kept_exact
+
+    keeps_editions = notices.all_changes(before.notices, (_, old_notice, notice) => {
+      previous = old_notice else return true
+      notice is some(next) and next.earlier == previous.editions()
+    })
+
+    kept_editions = tx.keeps_rule("a notice's earlier versions are kept", keeps_editions)
+    proved require kept_editions
   }
 
   // These hold of all the rows. The trace relies on them.
@@ -125,9 +150,23 @@ fn State.has_sources_of(self, sheet: Sheet) -> Bool {
 }
 
 pub fn State.batches_in_order(self) -> List<Batch> {
+  claim every id: Text {
+    if @batches.row(id) is some(batch) { result.has(batch) }
+  }
+
+  claim every batch in result {
+    any id: Text { @batches.row(id) == batch }
+  }
+
+  claim every i in 1..result.size { result[i - 1].sheet.started_at <= result[i].sheet.started_at }
+
   var batches = @batches.all().values()
   batches.sort_by(batch => batch.sheet.started_at)
   batches
+}
+
+pub fn State.affected_cans(self, delivery_id: Text) -> List<CanRange> {
+  tracing.affected_cans(@batches_in_order(), delivery_id)
 }
 
 pub fn State.users_of_leftovers(self, source_id: Text) -> List<Batch> {

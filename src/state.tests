@@ -1,7 +1,7 @@
 // These tests break each rule on purpose. The mutations never do, so nothing else would notice if a
 // rule were weakened or removed.
 import time
-import ./records { Delivery }
+import ./records { Delivery, Edition, Wording }
 
 fn beans(code: records.Code) -> Private<SavedDelivery> {
   received_on = time.date(Moment.epoch())
@@ -38,13 +38,25 @@ fn force_removal(edit db: State, id: Text) {
   db.history.insert((id, 1), Entry { ..entry_for(sheet_at(1)), kind: :removed })
 }
 
-// The second batch took the first's leftovers.
+fn edition_up_to(last: Int) -> Edition {
+  Edition {
+    wording: Wording { headline: "Recall", hazard: "Glass", advice: "Return it" },
+    products: ["Beans"],
+    ranges: [CanRange { first: 100, last }],
+    withdrawal: none,
+    author_id: "ann",
+    at: Moment.epoch(),
+  }
+}
+
+// The second batch took the first's leftovers, and a notice covers both.
 fn sample_state() -> State {
   var sample = State {}
   sample.tanks.insert("tank", Tank { name: "Tank A" })
   sample.deliveries.insert("beans", beans("D-1"))
   force_batch(edit sample, "first", sheet_at(1))
   force_batch(edit sample, "second", Sheet { ..sheet_at(2), leftover_ids: ["first"] })
+  sample.notices.insert("beans", Notice { current: edition_up_to(299), earlier: [] })
   sample
 }
 
@@ -130,4 +142,24 @@ test "no can number belongs to two batches" {
   sheet = Sheet { ..sheet_at(3), cans: CanRange { first, last } }
   expect broken_rule(:manager, db => force_batch(edit db, "new", sheet))
     == "no can number belongs to two batches"
+}
+
+test "only a manager can publish or change a notice" {
+  update = Notice { current: edition_up_to(299), earlier: [edition_up_to(299)] }
+  expect broken_rule(:manager, db => db.notices.put("beans", update)) is none
+  expect broken_rule(each(:viewer, :quality), db => db.notices.put("beans", update))
+    == "only a manager can publish or change a notice"
+}
+
+test "not even a manager can publish one can too many or too few" {
+  update = Notice { current: edition_up_to(each(298, 300)), earlier: [edition_up_to(299)] }
+  expect broken_rule(:manager, db => db.notices.put("beans", update))
+    == "a notice is published with exactly the affected cans"
+}
+
+test "a notice's earlier versions are kept" {
+  rule = "a notice's earlier versions are kept"
+  rewritten = Notice { current: edition_up_to(299), earlier: [edition_up_to(150)] }
+  expect broken_rule(:manager, db => db.notices.put("beans", rewritten)) == rule
+  expect broken_rule(:manager, db => db.notices.remove("beans")) == rule
 }

@@ -1,5 +1,6 @@
 // A drawing of a trace. Each tank has a lane, and each batch a column of its own, in the order that
-// they started. So a line can leave a batch up or down, and run between lanes, without crossing another.
+// they started. So a line can leave a batch up or down, and run between lanes, without crossing
+// another.
 import icons { Icon }
 import extra/zoomable { Zoomable }
 import ../../src/traces { Step, Trace }
@@ -21,12 +22,20 @@ pub view TraceMap(trace: Trace, delivery_code: Str) {
   <figure class="trace-map">
     <div class="map-frame" style.height="{lane_height * trace.tanks.size + 56}px">
       <Zoomable label="Map of the trace" fills={true} most={F64(@width) / 250.0}>
-        <svg viewBox="0 -4 {@width} {lane_height * trace.tanks.size + 8}" role="img" aria-label="The path from {delivery_code} through each tank. The list below says the same in words.">
+        <svg
+          viewBox="0 -4 {@width} {lane_height * trace.tanks.size + 8}"
+          role="img"
+          aria-label="The path from {delivery_code} through each tank. The list below says the same in words."
+        >
           for lane, tank in trace.tanks {
             <rect class="lane" x="8" y={lane_y(lane) - 26} width={@width - 16} height="52" rx="26"/>
-            <text class="lane-name" x="26" y={lane_y(lane)} font-size={fitting_size(tank.name)}>{tank.name}</text>
+            <text class="lane-name" x="26" y={lane_y(lane)} font-size={fitting_size(tank.name)}>
+              {tank.name}
+            </text>
           }
-          for i, step in trace.steps { <Arrows trace={trace} step={step} to={center(trace, i)}/> }
+          for i, step in trace.steps {
+            <Arrows trace={trace} step={step} to={center(trace, i)}/>
+          }
           for i, step in trace.steps { <BatchBox step={step} middle={center(trace, i)}/> }
         </svg>
       </Zoomable>
@@ -47,24 +56,40 @@ view Arrows(trace: Trace, step: Step, to: Point) {
 
   for i, cause in step.causes key i {
     if cause is :tank(source) {
-      <path class="by-tank" d="M{center(trace, source).x + box_width / 2} {to.y}H{@left - 2}m-6 -5l6 5l-6 5"/>
+      <path
+        class="by-tank"
+        d="M{center(trace, source).x + box_width / 2} {to.y}H{@left - 2}m-6 -5l6 5l-6 5"
+      />
     } else if cause is :leftovers(source) {
       start = center(trace, source)
       side = if start.y > to.y { 1 } else { -1 }
-      <path class="by-leftovers" d="M{start.x + 16} {start.y}V{to.y + side * lane_height / 2}H{to.x - 8}V{to.y + side * 20}"/>
+      <path
+        class="by-leftovers"
+        d="M{start.x + 16} {start.y}V{to.y + side * lane_height / 2}H{to.x - 8}V{to.y + side * 20}"
+      />
       <path class="arrowhead" d="M{to.x - 8} {to.y + side * 19}l-6 {side * 8}h12z"/>
     }
   }
   if step.cleaned_after is some(source) {
-    <path class="stopped" d="M{center(trace, source).x + box_width / 2} {to.y}H{@left - 10}m0 -8v16"/>
+    <path
+      class="stopped"
+      d="M{center(trace, source).x + box_width / 2} {to.y}H{@left - 10}m0 -8v16"
+    />
   }
 }
 
 view BatchBox(step: Step, middle: Point) {
-  <g class="batch" class.direct={step.causes.has(:delivery)} class.indirect={not step.causes.is_empty() and not step.causes.has(:delivery)} transform="translate({middle.x} {middle.y})">
+  <g
+    class="batch"
+    class.direct={step.causes.has(:delivery)}
+    class.indirect={not step.causes.is_empty() and not step.causes.has(:delivery)}
+    transform="translate({middle.x} {middle.y})"
+  >
     <rect x={-box_width / 2} y={-box_height / 2} width={box_width} height={box_height} rx="8"/>
     <text font-size={fitting_size(step.sheet.code)}>{step.sheet.code}</text>
-    if step.sheet.was_cleaned { <path class="drop" d="M-40 -28c4 5 7 8 7 12a7 7 0 0 1 -14 0c0 -4 3 -7 7 -12z"/> }
+    if step.sheet.was_cleaned {
+      <path class="drop" d="M-40 -28c4 5 7 8 7 12a7 7 0 0 1 -14 0c0 -4 3 -7 7 -12z"/>
+    }
   </g>
 }
 

@@ -1,0 +1,105 @@
+// Publishing, updating and withdrawing the notice for a delivery. Each `id` is the delivery's.
+import calls { Edit, Seen }
+import server/backend { Tx, User }
+import ../share/cans { CanRange }
+import ./access
+import ./records { Edition, Notice, Reason }
+import ./state { State }
+
+pub type Wording = records.Wording
+
+// What a manager decides on: the cans that the trace catches now, and how many versions of the
+// notice there have been. If either changes while they're looking, their decision is refused.
+pub data Proposal { ranges: List<CanRange>, products: List<Text>, versions: Int }
+
+const suggested_wording = Wording {
+  headline: "Recall of canned vegetables",
+  hazard: "An ingredient in these cans may not be safe to eat.",
+  advice: "Don't eat what's in the can. Take it back to the store for a full refund.",
+}
+
+export query proposal(user: User, db: State, id: Text) -> Proposal { propose(user, db, id) }
+
+export query wording(_user: User, db: State, id: Text) -> Wording { latest_wording(db, id) }
+
+// The ranges come from the server's own trace, and never from the page.
+export mutation publish(
+  user: User,
+  edit db: State,
+  edit tx: Tx,
+  id: Text,
+  seen: Seen<Proposal>,
+  change: Edit<Wording>,
+) -> Wording {
+  access.permit(tx.role, :decide)
+  current = propose(user, db, id)
+  seen.check_unchanged(
+    current,
+    message: "The trace or the notice has changed since you saw it. Look it over, and publish again.",
+  )
+  if current.ranges.is_empty() {
+    fail calls.invalid("No cans trace back to this delivery, so there's nothing to recall.")
+  }
+
+  new_wording = change.over(latest_wording(db, id))
+  add_edition(edit db, id, Edition {
+    wording: new_wording,
+    products: current.products,
+    ranges: current.ranges,
+    withdrawal: none,
+    author_id: tx.user_id,
+    at: tx.now,
+  })
+
+  new_wording
+}
+
+export mutation withdraw(
+  user: User,
+  edit db: State,
+  edit tx: Tx,
+  id: Text,
+  seen: Seen<Proposal>,
+  reason: Reason,
+) {
+  access.permit(tx.role, :decide)
+  notice = access.notice(db, id) else fail calls.not_found("This delivery has no notice.")
+  if not notice.is_in_force() {
+    fail calls.invalid("That notice has already been withdrawn.")
+  }
+
+  seen.check_unchanged(propose(user, db, id))
+  add_edition(edit db, id, Edition {
+    ..notice.current,
+    ranges: [],
+    withdrawal: reason,
+    author_id: tx.user_id,
+    at: tx.now,
+  })
+}
+
+fn propose(user: User, db: State, id: Text) -> Proposal {
+  ranges = db.affected_cans(id)
+  var products = List<Text>()
+  for batch in access.batches(db, user) {
+    product: Text = batch.sheet.product
+    if cans.covers(ranges, batch.sheet.cans.first) and not products.has(product) {
+      products.push(product)
+    }
+  }
+
+  Proposal {
+    ranges,
+    products: products.sorted(),
+    versions: access.notice(db, id)?.version() else 0,
+  }
+}
+
+fn latest_wording(db: State, id: Str) -> Wording {
+  access.notice(db, id)?.current.wording else suggested_wording
+}
+
+fn add_edition(edit db: State, id: Str, edition: Edition) {
+  earlier = access.notice(db, id)?.editions() else []
+  db.notices.put(id, Notice { current: edition, earlier })
+}
