@@ -4,6 +4,7 @@
 import calls
 import server/backend { User }
 import server/private_rows { Private }
+import ../share/cans { CanNumber, CanRange }
 import ./records { Batch, Entry, Notice, SavedDelivery, Tank }
 import ./roles { Role }
 import ./state { State }
@@ -66,3 +67,14 @@ pub fn history(db: State, _user: User, batch_id: Str) -> List<Entry> {
 // ## What's public
 
 pub fn notice(db: State, delivery_id: Str) -> Notice? { db.notices.get(delivery_id) }
+
+pub fn notices(db: State) -> Map<Text, Notice> {
+  claim every id: Text { result.get(id) == db.notices.row(id) }
+
+  db.notices.all().to_map()
+}
+
+// This is all that a shopper learns about a batch. It's on their can's label too.
+pub fn product_in(db: State, number: CanNumber) -> Text? {
+  db.batch_with_cans(CanRange { first: number, last: number })?.sheet.product
+}

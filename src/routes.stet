@@ -10,6 +10,7 @@ import ./deliveries
 import ./notices
 import ./people
 import ./reset
+import ./shoppers
 import ./state { database }
 import ./tanks
 import ./traces
@@ -31,6 +32,7 @@ pub fn add(edit router: backend.Router) {
   notices.add_routes(edit router)
   people.add_routes(edit router)
   reset.add_routes(edit router)
+  shoppers.add_routes(edit router)
   tanks.add_routes(edit router)
   traces.add_routes(edit router)
   backend.add_sign_out(edit router, database)

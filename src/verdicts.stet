@@ -1,0 +1,44 @@
+// Decides what a shopper is told about a can.
+import ../share/cans { covers }
+import ./access
+import ./state { State }
+import ./tracing
+
+// A can is `being_checked` if the records catch it, and a manager has yet to add it to the notice.
+pub type Verdict = recalled | being_checked | clear | unknown
+
+pub fn judge(db: State, number: Int) -> Verdict {
+  claim (result is :recalled) == is_on_a_notice(db, number)
+  claim (result is :unknown) == not (is_on_a_notice(db, number) or is_on_record(db, number))
+
+  // The worst mistake would be a false all-clear.
+  claim (result is :clear)
+    == (is_on_record(db, number) and not is_on_a_notice(db, number) and every id: Text {
+      if db.notices.row(id) is some(notice) and notice.current.withdrawal is none {
+        not covers(tracing.affected_cans(db.batches_in_order(), id), number)
+      }
+    })
+
+  notices = access.notices(db)
+  if notices.any((_, notice) => covers(notice.current.ranges, number)) { return :recalled }
+
+  batches = db.batches_in_order()
+  if not batches.any(batch => batch.sheet.cans.has(number)) { return :unknown }
+
+  is_caught = notices.any(
+    (id, notice) => notice.is_in_force() and covers(tracing.affected_cans(batches, id), number)
+  )
+  if is_caught { :being_checked } else { :clear }
+}
+
+spec fn is_on_a_notice(db: State, number: Int) -> Bool {
+  any id: Text {
+    db.notices.row(id) is some(notice) and covers(notice.current.ranges, number)
+  }
+}
+
+spec fn is_on_record(db: State, number: Int) -> Bool {
+  any id: Text {
+    db.batches.row(id) is some(batch) and batch.sheet.cans.has(number)
+  }
+}
