@@ -41,3 +41,5 @@
 - A delivery's date can't be in the future. It plays no part in the trace.
 - Correcting or removing a batch takes a reason. A batch can't be removed while another lists its leftovers.
 - A delivery has at most one notice, which needs at least one can. Withdrawing it takes a public reason, and it then covers nothing until it's published again.
+- A shopper may type spaces and leading zeros. Anything else that isn't a digit makes the number unknown, since a guess could give the answer for a different can.
+- A shopper whose can is clear is also told its product, so that they can notice a mistyped number.

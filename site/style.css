@@ -18,6 +18,21 @@
 .sign-in-again::backdrop { background: var(--background) }
 fieldset[name=code] { display: contents }
 
+/* What shoppers see */
+.storefront { --gutter: max(1.25rem, (100% - 50rem) / 2); font-size: 1rem; overflow-wrap: anywhere }
+.storefront > header { flex-wrap: nowrap; padding: 1rem var(--gutter); border-bottom: 5px solid #e3b23c; background: #24522d }
+.storefront > header a { color: white; white-space: nowrap }
+.storefront > main { display: grid; gap: 2rem; padding: clamp(1.5rem, 5vw, 3rem) var(--gutter) }
+.storefront :is(h1, h2, .wordmark) { font-family: Georgia, "Times New Roman", serif }
+.storefront h1 { font-size: clamp(2rem, 6vw, 3rem); line-height: 1.1 }
+.storefront h2 { font-size: 1.5rem }
+.storefront h3 { font-size: 1.1rem }
+.wordmark { display: flex; align-items: center; gap: .6rem; font-size: 1.25rem; font-weight: 700; text-decoration: none }
+
+@media print {
+  .storefront > header { display: none }
+}
+
 /* The desk */
 .columns { align-items: start }
 .me { flex-wrap: nowrap; --gap: .5rem }

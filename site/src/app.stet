@@ -7,8 +7,10 @@ import ./account_screen
 import ./batch_form
 import ./batch_screen
 import ./batches_screen
+import ./check_screen
 import ./deliveries_screen
 import ./delivery_screen
+import ./notice_screen
 import ./people_screen
 import ./reset_screens
 import ./sign_in { SignInForm }
@@ -28,5 +30,6 @@ view ErrorPage(error: CallError) at else in Layout {
       <h1>{error.message}</h1>
       <a href="/desk/tanks">"Go to the recall desk"</a>
     }
+    <p><a href="/">"Check a can"</a></p>
   </main>
 }

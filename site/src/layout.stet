@@ -21,6 +21,17 @@ pub view Layout(children: view()) {
   if Server.session_ended { <title>"Sign in again"</title> }
 }
 
+// Goes around the screens that shoppers see.
+pub view Storefront(children: view()) in Layout {
+  <div class="storefront">
+    <header class="row">
+      <a class="wordmark" href="/"><Icon name={icons.bean}/>"Cannery recall notices"</a>
+      <nav class="end"><a href="/desk/tanks">"Staff"</a></nav>
+    </header>
+    <main>children()</main>
+  </div>
+}
+
 // Goes around the screens that need an account.
 pub view Desk(children: view()) in Layout {
   live me = await Server.account.me()

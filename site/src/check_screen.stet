@@ -1,0 +1,79 @@
+// The first screen, where a shopper checks the number on a can.
+import locale
+import ../../src/shoppers { Answer, PublicNotice }
+import ./answer_card { AnswerCard }
+import ./layout { Storefront }
+import ./ranges { Ranges }
+
+view CheckScreen() at "/" in Storefront {
+  live published = await Server.shoppers.notices()
+  live in_force = @published.filter(notice => notice.withdrawal is none)
+  live withdrawn = @published.filter(notice => notice.withdrawal is not none)
+
+  <title>"Is your can recalled?"</title>
+  <Checker/>
+  <section class="stack in-force">
+    <h2>"Current recalls"</h2>
+    if @in_force.is_empty() { <p class="muted">"No recall notice is in force."</p> }
+    for notice in @in_force { <NoticeCard notice={notice}/> }
+  </section>
+  if not @withdrawn.is_empty() {
+    <section class="stack withdrawn">
+      <h2>"Withdrawn notices"</h2>
+      for notice in @withdrawn { <NoticeCard notice={notice}/> }
+    </section>
+  }
+}
+
+view Checker() {
+  var typed = ""
+  var answer: Answer? = none
+
+  <section class="checker">
+    <form
+      on.submit={
+        // If the server can't be reached, an earlier answer mustn't be taken for this one.
+        @answer = none
+        @answer = await Server.shoppers.check(@typed)
+      }
+    >
+      <h1>"Is your can recalled?"</h1>
+      <p class="muted">"Turn the can over, and type the whole number that's stamped on its base."</p>
+      <div class="row">
+        <input
+          class="stamp" aria-label="Can number" placeholder="Can number" inputmode="numeric" autocomplete="off" required
+          value={edit @typed}
+          on.input={@answer = none}
+        />
+        <button class="primary">"Check"</button>
+      </div>
+    </form>
+    <CanBase typed={@typed.trim()}/>
+    <div class="whole-row" role="status">
+      if @answer is some(answer) { <AnswerCard answer={answer}/> }
+    </div>
+  </section>
+}
+
+// Shows where the number is, and echoes it for comparing with the can.
+view CanBase(typed: Str) {
+  <svg class="can-base" viewBox="0 0 240 240" aria-hidden="true">
+    <circle class="seam" cx="120" cy="120" r="114"/>
+    for radius in [102, 92, 82] { <circle cx="120" cy="120" r={radius}/> }
+    <rect x="48" y="100" width="144" height="40" rx="6"/>
+    <text class="stamp" x="120" y="121" class.long={typed.size > 8}>
+      if typed.is_empty() { "••••••" } else { {typed.first_bytes(15)} }
+    </text>
+  </svg>
+}
+
+view NoticeCard(notice: PublicNotice) {
+  <article class="card stack">
+    <hgroup>
+      <h3><a href="/notices/{notice.id}">{notice.wording.headline}</a></h3>
+      <p>"{notice.products.join(", ")} · {locale.moment_date(notice.changed_at)}"</p>
+    </hgroup>
+    <p>{notice.withdrawal else notice.wording.hazard}</p>
+    if notice.withdrawal is none { <Ranges ranges={notice.ranges} label="Recalled can numbers"/> }
+  </article>
+}

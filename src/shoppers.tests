@@ -1,0 +1,80 @@
+import test_tabs { BrowserTab, css, open_tab }
+import server/scenarios { wait }
+import ./main { play }
+import ./sample { sample_cannery }
+
+fn ask(tab: BrowserTab, typed: Str) -> Text {
+  tab.type("Can number", typed)
+  tab.click("Check")
+  tab.texts(css(".answer h2")).join("")
+}
+
+test "a shopper is told about each kind of can, without an account" with scenarios, test_tabs {
+  play(() => {
+    cannery = sample_cannery()
+    cannery.publish("D-41")
+    tab = open_tab("/")
+    expect ask(tab, " 0 2899") == "Can 2899 is recalled"
+    expect tab.has_text(css(".answer.recalled"), "Don't open the can.")
+    expect ask(tab, "5000") == "Number 5000 is unknown"
+    expect ask(tab, "10-00") == "That number is unknown"
+    expect ask(tab, "3800") == "Can 3800 is not recalled"
+    expect tab.texts(css(".answer.clear strong")) == ["Cut green beans"]
+
+    cannery.set_cleaned("B-6", false)
+    tab.click("Check")
+    expect tab.texts(css(".answer h2")) == ["Can 3800 is being checked"]
+  })
+}
+
+test "a new server has no notices, and calls no can clear" with scenarios, test_tabs {
+  play(() => {
+    tab = open_tab("/")
+    expect tab.is_visible("No recall notice is in force.")
+    expect ask(tab, "1000") == "Number 1000 is unknown"
+    tab.visit("/notices/1")
+    expect tab.is_visible("There's no such notice.")
+  })
+}
+
+test "an all-clear doesn't stay up for another number, or when the server can't be reached"
+    with scenarios, test_tabs {
+  play(() => {
+    sample_cannery().publish("D-41")
+    tab = open_tab("/")
+    expect ask(tab, "1999") == "Can 1999 is not recalled"
+    tab.type("Can number", "2000")
+    expect tab.count(css(".answer")) == 0
+
+    _ = ask(tab, "1999")
+    tab.set_network(:offline)
+    tab.click("Check")
+    wait(1m)
+    expect tab.count(css(".answer")) == 0
+      and tab.has_text(css("body"), "The server can't be reached")
+  })
+}
+
+test "a notice shows its products and ranges, and says so once it's withdrawn"
+    with scenarios, test_tabs {
+  play(() => {
+    cannery = sample_cannery()
+    cannery.publish("D-41")
+    tab = open_tab("/")
+    ranges: List<Text> = ["2000–2899", "3500–3799", "4500–4699", "6000–6099"]
+    expect tab.texts(css(".in-force .ranges li")) == ranges
+    tab.click("Green beans and mixed vegetables recalled")
+    expect tab.texts(css(".poster .ranges li")) == ranges
+    expect tab.is_visible("Cut green beans, Mixed vegetables")
+      and tab.has_text(css(".poster"), "1,500 cans in all.")
+
+    wait(24h)
+    cannery.withdraw("D-41")
+    tab.reload()
+    expect tab.is_visible("Recall withdrawn") and tab.is_visible("A second test found nothing.")
+    expect tab.is_visible("Issued Mar 1, 2027 · Version 2, of Mar 2, 2027")
+    tab.click("Check a can")
+    expect tab.is_visible("No recall notice is in force.")
+      and tab.count(css(".withdrawn article")) == 1
+  })
+}
