@@ -65,6 +65,47 @@ fn extend(edit merged: List<CanRange>, range: CanRange) {
   }
 }
 
+// Returns the cans that are in `ranges` and not in `others`.
+pub fn without(ranges: [CanRange], others: [CanRange]) -> List<CanRange> {
+  claim every number: Int {
+    covers(result, number) == (covers(ranges, number) and not covers(others, number))
+  }
+
+  var remaining: List<CanRange> = copy ranges
+  for done, other in others {
+    invariant every number: Int {
+      covers(remaining, number) == (covers(ranges, number) and not covers(others[..done], number))
+    }
+
+    remaining = cut_out(remaining, other)
+  }
+
+  remaining
+}
+
+fn cut_out(ranges: [CanRange], gap: CanRange) -> List<CanRange> {
+  claim every number: Int {
+    covers(result, number) == (covers(ranges, number) and not gap.has(number))
+  }
+
+  var pieces = List<CanRange>()
+  for done, CanRange { first, last } in ranges {
+    invariant every number: Int {
+      covers(pieces, number) == (covers(ranges[..done], number) and not gap.has(number))
+    }
+
+    if first < gap.first {
+      pieces.push(CanRange { first, last: min(last, gap.first - 1) })
+    }
+
+    if last > gap.last {
+      pieces.push(CanRange { first: max(first, gap.last + 1), last })
+    }
+  }
+
+  pieces
+}
+
 // Reads a number as someone copies it from a can, perhaps with spaces. Anything else is refused,
 // since a guess could give them the answer for a different can.
 pub fn read_number(typed: Str) -> CanNumber? {

@@ -18,6 +18,11 @@ test "merged ranges count each can once" (pieces: List<(u8, u8)>) {
   expect total(merge(ranges)) == numbers.size
 }
 
+test "taking cans away can trim a range, split it or remove it" {
+  remaining = without(ranges_of([(1, 10), (20, 30), (40, 50)]), ranges_of([(4, 6), (20, 41)]))
+  expect remaining == ranges_of([(1, 3), (7, 10), (42, 50)])
+}
+
 test "a range of one can is shown as that number" {
   expect ranges_of([(7, 7), (8, 1200)]).map(range => range.label()) == ["7", "8–1200"]
 }

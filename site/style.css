@@ -60,6 +60,15 @@ form.batch-sheet { max-width: 48rem; gap: 1.75rem }
 .timeline small { color: var(--muted-foreground) }
 .timeline q { font-style: italic }
 
+/* A recall */
+.recall { --tone: var(--input); border-inline-start: 5px solid var(--tone) }
+.recall.published { --tone: var(--destructive-fill) }
+.recall.out_of_date { --tone: var(--warning-mark); background: var(--warning-soft) }
+.recall .row:not(:has(*)) { display: none }
+.difference .ranges li { padding: .15rem .5rem; font-size: .9rem }
+.releases .ranges li { border-color: var(--input); background: var(--card); color: var(--foreground) }
+dialog.publishing { width: 40rem }
+
 /* A trace */
 .ranges { display: flex; flex-wrap: wrap; gap: .5rem; padding: 0; list-style: none }
 .ranges li { margin: 0; padding: .35rem .75rem; border: 1px solid color-mix(in srgb, var(--destructive) 30%, transparent); border-radius: var(--radius); background: var(--destructive-soft); color: var(--destructive); font-size: 1.1rem; font-weight: 600 }

@@ -19,7 +19,7 @@ test "each route keeps users apart" with scenarios {
   access_test.run(play, set_up_users, [
     :shared("/_calls/account/join"),
     :shared("/_calls/reset/*"),
-    :shared("/_calls/tanks/list /_calls/traces/*"),
+    :shared("/_calls/tanks/list /_calls/traces/* /_calls/recalls/*"),
     :shared("/_calls/batch_lists/* /_calls/batch_history/* /_calls/batches/sheet_of"),
     :shared("/_calls/deliveries/list /_calls/deliveries/one"),
     :shared("/_calls/notices/proposal /_calls/notices/wording"),

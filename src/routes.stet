@@ -9,6 +9,7 @@ import ./batches
 import ./deliveries
 import ./notices
 import ./people
+import ./recalls
 import ./reset
 import ./shoppers
 import ./state { database }
@@ -31,6 +32,7 @@ pub fn add(edit router: backend.Router) {
   deliveries.add_routes(edit router)
   notices.add_routes(edit router)
   people.add_routes(edit router)
+  recalls.add_routes(edit router)
   reset.add_routes(edit router)
   shoppers.add_routes(edit router)
   tanks.add_routes(edit router)

@@ -1,16 +1,23 @@
-// One delivery, and where it went.
+// One delivery: where it went, and what has been done about it.
 import locale
 import ../../src/account
 import ../../src/deliveries
+import ../../src/notices
+import ../../src/recalls
 import ../../src/traces
 import ./delivery_forms { CorrectDeliveryDialog }
 import ./layout { Desk }
+import ./recall_history { RecallHistory }
+import ./recall_panel { RecallPanel }
 import ./trace_report { TraceReport }
 
 view DeliveryScreen(id: Text) at "/desk/deliveries/{id}" in Desk {
   live me = await Server.account.me()
   live delivery = await Server.deliveries.one(id)
   live traced = await Server.traces.of_delivery(id)
+  live recall = await Server.recalls.of_delivery(id)
+  live proposal = await Server.notices.proposal(id)
+  live wording = await Server.notices.wording(id)
   var is_correcting = false
 
   <title>"Delivery {@delivery.code}"</title>
@@ -25,11 +32,13 @@ view DeliveryScreen(id: Text) at "/desk/deliveries/{id}" in Desk {
       <button class="ghost" on.click={@is_correcting = true}>"Correct details"</button>
     }
   </header>
+  <RecallPanel id={id} me={@me} recall={@recall} proposal={@proposal} wording={@wording}/>
   if @traced.steps.is_empty() {
     <p class="empty">"No batch on record has used this delivery."</p>
   } else {
     <TraceReport trace={@traced} delivery_code={@delivery.code}/>
   }
+  if not @recall.events.is_empty() { <RecallHistory events={@recall.events}/> }
   if @is_correcting {
     <CorrectDeliveryDialog id={id} delivery={@delivery} on.close={@is_correcting = false}/>
   }

@@ -1,0 +1,59 @@
+// Where a manager words a notice, and sees which cans it will cover.
+import editing { Draft }
+import calls { Seen }
+import widgets/dialog { Dialog }
+import widgets/toasts
+import ../../share/cans { CanRange }
+import ../../src/notices { Proposal, Wording }
+import ./layout { Field }
+import ./ranges { count_cans, Ranges }
+
+pub view PublishDialog(id: Str, seen: Seen<Proposal>, wording: Wording, covered: [CanRange], on.close) {
+  live proposal = seen.value
+  var draft = Draft.of(wording)
+
+  <Dialog aria-label="Recall notice" class="publishing" on.close={on.close()}>
+    <form
+      edits={edit @draft}
+      key={id}
+      on.submit={
+        await Server.notices.publish(id, seen, form)
+        toasts.show("The notice is published. Shoppers can see it now.", kind: :success)
+        on.close()
+      }
+    >
+      <hgroup>
+        <h2>"Recall {count_cans(@proposal.ranges)}"</h2>
+        <p>{@proposal.products.join(", ")}</p>
+      </hgroup>
+      <Ranges ranges={@proposal.ranges} label="Cans that the notice will cover"/>
+      if not covered.is_empty() { <Differences covered={covered} traced={@proposal.ranges}/> }
+      <Field label="Headline" value={edit @draft.headline} required/>
+      <div><label>"What's wrong" <textarea value={edit @draft.hazard} required></textarea></label></div>
+      <div><label>"What shoppers should do" <textarea value={edit @draft.advice} required></textarea></label></div>
+      <footer>
+        <button type="button" on.click={on.close()}>"Cancel"</button>
+        <button class="danger">"Publish to shoppers"</button>
+      </footer>
+    </form>
+  </Dialog>
+}
+
+// How the trace differs from what the notice covers.
+pub view Differences(covered: [CanRange], traced: [CanRange]) {
+  live missing = cans.without(traced, covered)
+  live released = cans.without(covered, traced)
+
+  if not @missing.is_empty() {
+    <div class="row difference adds">
+      <strong>"To add: {count_cans(@missing)}"</strong>
+      <Ranges ranges={@missing} label="Cans to add"/>
+    </div>
+  }
+  if not @released.is_empty() {
+    <div class="row difference releases">
+      <strong>"To take off: {count_cans(@released)}"</strong>
+      <Ranges ranges={@released} label="Cans to take off"/>
+    </div>
+  }
+}

@@ -1,0 +1,68 @@
+import test_tabs { css }
+import server/scenarios { anonymous, wait }
+import ./main { play }
+import ./sample { sample_cannery }
+import ./shoppers
+
+test "a manager publishes a notice once, even if the reply is lost, and then withdraws it"
+    with scenarios, test_tabs {
+  play(() => {
+    cannery = sample_cannery()
+    tab = cannery.manager.open_tab("/desk/deliveries/{cannery.id("D-41")}")
+    tab.click("Publish a notice")
+    expect tab.is_visible("Recall 1,500 cans")
+    tab.type("Headline", "Beans recalled")
+    tab.set_network(:lost_reply(1))
+    tab.click("Publish to shoppers")
+    wait(45s)
+    expect tab.is_visible("It covers 1,500 cans, which is exactly what the trace catches.")
+    expect anonymous().send(Server.shoppers.check("2000")).notices[0].wording.headline
+      == "Beans recalled"
+
+    tab.click("Withdraw")
+    tab.type("What should shoppers be told?", "It was a false alarm.")
+    tab.click("Withdraw notice")
+    expect tab.is_visible("Notice withdrawn")
+    expect tab.texts(css(".timeline strong"))
+      == ["Manager withdrew the notice", "Manager published version 1, covering 1,500 cans"]
+  })
+}
+
+test "everyone sees how a notice differs from the records, and only a manager can update it"
+    with scenarios, test_tabs {
+  play(() => {
+    cannery = sample_cannery()
+    cannery.publish("D-41")
+    cannery.set_cleaned("B-6", false)
+    cannery.set_cleaned("B-7", true)
+    address = "/desk/deliveries/{cannery.id("D-41")}"
+    (lab, office) = (cannery.ann.open_tab(address), cannery.manager.open_tab(address))
+    expect lab.is_visible("Notice needs updating")
+    expect lab.texts(css(".difference strong")) == ["To add: 1,000 cans", "To take off: 200 cans"]
+    expect lab.texts(css(".adds li")) == ["3800–4499", "4700–4999"]
+    expect lab.texts(css(".releases li")) == ["4500–4699"]
+    expect not lab.is_visible("Update the notice") and not lab.is_visible("Withdraw")
+
+    office.click("Update the notice")
+    office.click("Publish to shoppers")
+    wait(15s)
+    expect lab.is_visible("It covers 2,300 cans, which is exactly what the trace catches.")
+  })
+}
+
+test "if the trace changes while a manager is writing, their first press is stopped"
+    with scenarios, test_tabs {
+  play(() => {
+    cannery = sample_cannery()
+    tab = cannery.manager.open_tab("/desk/deliveries/{cannery.id("D-41")}")
+    tab.click("Publish a notice")
+    tab.type("Headline", "Beans recalled")
+    cannery.set_cleaned("B-3", true)
+    wait(15s)
+    tab.click("Publish to shoppers")
+    expect tab.has_text(css("body"), "changed since") and tab.is_visible("Recall 600 cans")
+    expect anonymous().send(Server.shoppers.notices()).is_empty()
+    tab.click("Publish to shoppers")
+    expect cans.total(anonymous().send(Server.shoppers.notices())[0].ranges) == 600
+  })
+}
