@@ -43,3 +43,4 @@
 - A delivery has at most one notice, which needs at least one can. Withdrawing it takes a public reason, and it then covers nothing until it's published again.
 - A shopper may type spaces and leading zeros. Anything else that isn't a digit makes the number unknown, since a guess could give the answer for a different can.
 - A shopper whose can is clear is also told its product, so that they can notice a mistyped number.
+- Any delivery can be traced, and a manager can publish without a flag. A flag stands until a manager publishes a notice or dismisses it with a reason. Raising one sends no mail.

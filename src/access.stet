@@ -5,7 +5,7 @@ import calls
 import server/backend { User }
 import server/private_rows { Private }
 import ../share/cans { CanNumber, CanRange }
-import ./records { Batch, Entry, Notice, SavedDelivery, Tank }
+import ./records { Batch, Entry, Flag, Notice, SavedDelivery, Tank }
 import ./roles { Role }
 import ./state { State }
 
@@ -62,6 +62,11 @@ pub fn history(db: State, _user: User, batch_id: Str) -> List<Entry> {
   entries = db.history.all().under(batch_id).values()
   if entries.is_empty() { fail calls.not_found("That batch isn't on record.") }
   entries
+}
+
+// Oldest first.
+pub fn flags(db: State, _user: User, delivery_id: Str) -> List<Flag> {
+  db.flags.all().under(delivery_id).values()
 }
 
 // ## What's public

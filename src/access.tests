@@ -1,3 +1,4 @@
+import calls { Edit }
 import time
 import server/access_test { Customer }
 import server/scenarios { TestClient, anonymous }
@@ -11,6 +12,8 @@ import ./sample { publication }
 import ./tanks
 import ./deliveries
 import ./batches
+import ./recalls
+import ./shoppers
 
 // This finds each export by itself, and fails if a role can use one that isn't meant for it. What
 // everyone with an account may read is listed as shared.
@@ -19,7 +22,7 @@ test "each route keeps users apart" with scenarios {
   access_test.run(play, set_up_users, [
     :shared("/_calls/account/join"),
     :shared("/_calls/reset/*"),
-    :shared("/_calls/tanks/list /_calls/traces/* /_calls/recalls/*"),
+    :shared("/_calls/tanks/list /_calls/traces/* /_calls/recalls/of_delivery"),
     :shared("/_calls/batch_lists/* /_calls/batch_history/* /_calls/batches/sheet_of"),
     :shared("/_calls/deliveries/list /_calls/deliveries/one"),
     :shared("/_calls/notices/proposal /_calls/notices/wording"),
@@ -42,13 +45,34 @@ test "only a manager can tell what someone's email address is" with scenarios {
   })
 }
 
+test "a shopper can't tell that a delivery is flagged, or who supplied it" with scenarios {
+  set_time_limit(5m)
+  two_worlds.run(play, worlds => {
+    manager = signed_in("manager")
+    (recalled_id, secret_id) = (keep_records(manager, "first"), keep_records(manager, "second"))
+    _ = manager.send(publication(manager, recalled_id))
+    _ = worlds.secretly(owner: manager, outsiders: [anonymous()], () => {
+      delivery = manager.send(Server.deliveries.one(recalled_id))
+      change = Edit.of(delivery, Delivery { ..delivery, supplier: "Moor Farm" })
+      _ = manager.send(Server.deliveries.correct(recalled_id, change))
+      manager.post_call(Server.recalls.raise_flag(secret_id, "It smells odd"))
+    })
+
+    for name in ["first", "second"] {
+      _ = anonymous().send(Server.shoppers.check("{only_can(name)}"))
+    }
+  })
+}
+
 // List what a lower role may use after `except`, so that a route that's added later is refused too.
 const only_for_managers = """
-  /_calls/people/* /_calls/notices/* except /_calls/notices/proposal /_calls/notices/wording
+  /_calls/people/* /_calls/recalls/dismiss_flag
+  /_calls/notices/* except /_calls/notices/proposal /_calls/notices/wording
   """
 
 const not_for_viewers: List<Text> = [
   only_for_managers,
+  "/_calls/recalls/* except /_calls/recalls/of_delivery",
   "/_calls/batches/* except /_calls/batches/sheet_of",
   "/_calls/tanks/* except /_calls/tanks/list",
   "/_calls/deliveries/* except /_calls/deliveries/list /_calls/deliveries/one",
@@ -88,9 +112,12 @@ fn keep_records(clerk: TestClient, name: Str) -> Text {
     was_cleaned: true,
     delivery_ids: [clerk.send(Server.deliveries.add(delivery))],
     leftover_ids: [],
-    cans: CanRange { first: name[0], last: name[0] },  // The two users' initials differ.
+    cans: CanRange { first: only_can(name), last: only_can(name) },
   }
 
   _ = clerk.send(Server.batches.record(sheet))
   sheet.delivery_ids[0]
 }
+
+// No two names here have the same initial.
+fn only_can(name: Str) -> Int { name[0] }

@@ -1,15 +1,17 @@
 // Where a delivery's recall stands, and how it got there. Each `id` is the delivery's.
-import server/backend { User }
+import calls { Seen }
+import server/backend { Tx, User }
+import server/private_rows { Private }
 import ../share/cans { CanRange }
 import ./access
 import ./account
-import ./records { Edition }
+import ./records { Edition, Flag, Reason }
 import ./state { State }
 
 // A notice is `out_of_date` if the records now catch different cans from those that it covers.
-pub type Stage = not_suspected | published | out_of_date | withdrawn
+pub type Stage = not_suspected | flagged | published | out_of_date | withdrawn
 
-pub type EventKind = published(version: Int) | withdrawn
+pub type EventKind = flagged | dismissed | published(version: Int) | withdrawn
 
 pub data Event {
   kind: EventKind,
@@ -22,18 +24,81 @@ pub data Event {
 // `covered` is what the notice covers, and `events` is oldest first.
 pub data Recall { stage: Stage, covered: List<CanRange>, events: List<Event> }
 
-export query of_delivery(_user: User, db: State, id: Text) -> Recall {
-  notice = access.notice(db, id)
-  var events = List<Event>()
-  for i, edition in (notice?.editions() else []) { events.push(edition_event(db, i + 1, edition)) }
-
-  Recall { stage: stage_of(db, id), covered: notice?.current.ranges else [], events }
+export query of_delivery(user: User, db: State, id: Text) -> Recall {
+  Recall {
+    stage: stage_of(user, db, id),
+    covered: access.notice(db, id)?.current.ranges else [],
+    events: events_of(user, db, id),
+  }
 }
 
-fn stage_of(db: State, id: Text) -> Stage {
-  notice = access.notice(db, id) else return :not_suspected
+// A delivery that's already flagged can be flagged again, as when a second test result comes in.
+export mutation raise_flag(user: User, edit db: State, edit tx: Tx, id: Text, reason: Reason) {
+  access.permit(tx.role, :record)
+  _ = access.delivery(db, user, id)
+  if stage_of(user, db, id) is :published | :out_of_date {
+    fail calls.invalid("A notice for this delivery has already been published.")
+  }
+
+  add_flag(edit db, tx, id, reason, is_raised: true)
+}
+
+// `seen_events` is how many the manager was shown, so that they can't dismiss a flag unread.
+export mutation dismiss_flag(
+  user: User,
+  edit db: State,
+  edit tx: Tx,
+  id: Text,
+  seen_events: Seen<Int>,
+  reason: Reason,
+) {
+  access.permit(tx.role, :decide)
+  if stage_of(user, db, id) is not :flagged {
+    fail calls.invalid("This delivery is no longer flagged.")
+  }
+
+  seen_events.check_unchanged(events_of(user, db, id).size)
+  add_flag(edit db, tx, id, reason, is_raised: false)
+}
+
+fn add_flag(edit db: State, tx: Tx, id: Text, reason: Text, is_raised: Bool) {
+  flag = Flag {
+    is_raised,
+    reason: Private(state.cannery, reason),
+    notice_versions: access.notice(db, id)?.version() else 0,
+    author_id: tx.user_id,
+    at: tx.now,
+  }
+
+  db.flags.insert((id, db.flags.count_under(id)), flag)
+}
+
+fn stage_of(user: User, db: State, id: Text) -> Stage {
+  saved = access.notice(db, id)
+  if access.flags(db, user, id).last() is some(flag)
+      and flag.is_raised
+      and flag.notice_versions == (saved?.version() else 0) {
+    return :flagged
+  }
+
+  notice = saved else return :not_suspected
   if not notice.is_in_force() { return :withdrawn }
   if notice.current.ranges == db.affected_cans(id) { :published } else { :out_of_date }
+}
+
+fn events_of(user: User, db: State, id: Text) -> List<Event> {
+  var events = access.flags(db, user, id).map(flag => Event {
+    kind: if flag.is_raised { :flagged } else { :dismissed },
+    text: access.inside(user, flag.reason),
+    author: account.name_of(db, flag.author_id),
+    at: flag.at,
+  })
+
+  for i, edition in (access.notice(db, id)?.editions() else []) {
+    events.push(edition_event(db, i + 1, edition))
+  }
+
+  events.sorted_by(event => event.at)
 }
 
 fn edition_event(db: State, version: Int, edition: Edition) -> Event {

@@ -66,3 +66,53 @@ test "if the trace changes while a manager is writing, their first press is stop
     expect cans.total(anonymous().send(Server.shoppers.notices())[0].ranges) == 600
   })
 }
+
+test "quality staff flag a delivery, and a manager dismisses the flag" with scenarios, test_tabs {
+  play(() => {
+    cannery = sample_cannery()
+    address = "/desk/deliveries/{cannery.id("D-41")}"
+    lab = cannery.ann.open_tab(address)
+    lab.click("Flag as suspect")
+    lab.type("What was found?", "Glass in a crate.")
+    lab.click("Flag delivery")
+    expect lab.is_visible("Flagged, waiting for a manager")
+      and not lab.is_visible("It's a false alarm")
+
+    office = cannery.manager.open_tab(address)
+    expect office.is_visible("Ann wrote: “Glass in a crate.” Shoppers haven't been told.")
+    office.click("It's a false alarm")
+    office.type("Why is no recall needed?", "It was ice.")
+    office.click("Dismiss flag")
+    expect office.is_visible("Not under suspicion")
+    expect office.texts(css(".timeline strong"))
+      == ["Manager dismissed the flag", "Ann flagged it as suspect"]
+  })
+}
+
+test "only a manager who has seen every finding can dismiss a flag" with scenarios {
+  play(() => {
+    cannery = sample_cannery()
+    id = cannery.id("D-41")
+    cannery.ann.send(Server.recalls.raise_flag(id, "It might be glass."))
+    dismissal = Server.recalls.dismiss_flag(id, Seen.of(1), "It's probably ice.")
+    expect cannery.ann.send(dismissal) fails e and e.kind is :forbidden
+    cannery.ann.send(Server.recalls.raise_flag(id, "The lab says that it's glass."))
+    expect cannery.manager.send(dismissal) fails e and e.code == "changed_elsewhere"
+  })
+}
+
+test "a notice answers a flag, and the delivery can be flagged again once that's withdrawn"
+    with scenarios {
+  play(() => {
+    cannery = sample_cannery()
+    (ann, id) = (cannery.ann, cannery.id("D-41"))
+    flagging = Server.recalls.raise_flag(id, "Glass")
+    ann.send(flagging)
+    cannery.publish("D-41")
+    expect ann.send(flagging) fails e and e.message.ends_with("has already been published.")
+    cannery.withdraw("D-41")
+    expect ann.send(Server.recalls.of_delivery(id)).stage is :withdrawn
+    ann.send(flagging)
+    expect ann.send(Server.recalls.of_delivery(id)).stage is :flagged
+  })
+}

@@ -1,5 +1,6 @@
 // What the cannery writes down. A form shows the message that follows each `where`.
 import time
+import server/private_rows { Private }
 import ../share/cans { CanRange }
 
 // A short name that's painted on a tank, or written on a delivery note or a batch sheet.
@@ -37,6 +38,16 @@ pub type EntryKind = recorded | corrected | removed
 // One entry in a batch's history. It has the sheet as it was saved, or as it was when it was
 // removed.
 pub data Entry { kind: EntryKind, sheet: Sheet, reason: Text, author_id: Text, at: Moment }
+
+// Someone raised a flag on a delivery, or a manager dismissed one. `notice_versions` is how many
+// versions its notice had then, since any later one answers the flag.
+pub data Flag {
+  is_raised: Bool,
+  reason: Private<Text>,
+  notice_versions: Int,
+  author_id: Text,
+  at: Moment,
+}
 
 pub data Wording { headline: Name, hazard: Reason, advice: Reason }
 

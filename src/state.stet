@@ -6,7 +6,7 @@ import server/saved_state
 import server/store
 import ../share/cans { CanRange }
 import ./indexes { BatchIndexes, DeliveryIndexes, TankIndexes }
-import ./records { Batch, Entry, Notice, SavedDelivery, Sheet, Tank }
+import ./records { Batch, Entry, Flag, Notice, SavedDelivery, Sheet, Tank }
 import ./roles { Role }
 import ./tracing
 
@@ -30,6 +30,9 @@ pub type State {
   // By the batch's id, and the entry's place in its history, from 0.
   pub history: store.Table<(Text, Int), Entry> = store.Table(),
   pub notices: store.Table<Text, Notice> = store.Table(),  // by the delivery's id
+
+  // By the delivery's id, and the flag's place among that delivery's, from 0.
+  pub flags: store.Table<(Text, Int), Flag> = store.Table(),
 }
 
 pub State is store.Tables
@@ -54,7 +57,7 @@ pub State is saved_state.Stored {
   // This runs after every change, whichever mutation, job or sign-up made it. If a rule is broken,
   // nothing is saved. Each `proved require` shows that no mutation can break that rule.
   fn rules(before: State, after: State, edit tx: saved_state.Tx) {
-    State { names, tanks, deliveries, batches, history, notices } = after
+    State { names, tanks, deliveries, batches, history, notices, flags } = after
     is_manager = tx.role >= Role.manager.rank()
 
     only_own_name = names.all_changes(before.names, (member_id, _, _) => member_id == tx.user_id)
@@ -63,6 +66,7 @@ pub State is saved_state.Stored {
     records_unchanged = tanks.all_changes(before.tanks, (_, _, _) => false)
       and deliveries.all_changes(before.deliveries, (_, _, _) => false)
       and batches.all_changes(before.batches, (_, _, _) => false)
+      and flags.all_changes(before.flags, (_, _, _) => false)
     kept_records = tx.keeps_rule(
       "only quality staff and managers can change the records",
       tx.role >= Role.quality.rank() or records_unchanged,
@@ -87,6 +91,17 @@ pub State is saved_state.Stored {
       history.all_old_rows(before.history, _ => false),
     )
     proved require kept_history
+
+    may_flag = flags.all_new_values(
+      before.flags,
+      flag => flag.is_raised,
+      is_raised => is_manager or is_raised,
+    )
+    kept_flags = tx.keeps_rule(
+      "a flag stands until a manager answers it",
+      may_flag and flags.all_old_rows(before.flags, _ => false),
+    )
+    proved require kept_flags
 
     notices_unchanged = notices.all_changes(before.notices, (_, _, _) => false)
     kept_notices = tx.keeps_rule(

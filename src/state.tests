@@ -163,3 +163,20 @@ test "a notice's earlier versions are kept" {
   expect broken_rule(:manager, db => db.notices.put("beans", rewritten)) == rule
   expect broken_rule(:manager, db => db.notices.remove("beans")) == rule
 }
+
+test "a flag stands until a manager answers it" {
+  raised = Flag {
+    is_raised: true,
+    reason: Private(cannery, "Glass"),
+    notice_versions: 0,
+    author_id: "ann",
+    at: Moment.epoch(),
+  }
+
+  dismissed = Flag { ..raised, is_raised: false }
+  expect broken_rule(:viewer, db => db.flags.put(("beans", 0), raised)) is not none
+  expect broken_rule(:quality, db => db.flags.put(("beans", 0), raised)) is none
+  expect broken_rule(:quality, db => db.flags.put(("beans", 0), dismissed))
+    == "a flag stands until a manager answers it"
+  expect broken_rule(:manager, db => db.flags.put(("beans", 0), dismissed)) is none
+}

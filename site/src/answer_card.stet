@@ -10,7 +10,9 @@ pub view AnswerCard(answer: Answer) {
         <Explanation answer={answer} number={number}/>
       } else {
         <h2>"That number is unknown"</h2>
-        <p>"A can's number has only digits, and no more than 12. Look again, and don't assume that the can is safe."</p>
+        <p>
+          "A can's number has only digits, and no more than 12. Look again, and don't assume that the can is safe."
+        </p>
       }
     </div>
   </article>
@@ -34,7 +36,11 @@ view Explanation(answer: Answer, number: Int) {
       <h2>"Can {number} is not recalled"</h2>
       <p>"We have a record of this can, and no recall notice covers it."</p>
       if answer.product is some(product) {
-        <p>"Its label should say " <strong>{product}</strong> ". If it doesn't, look at the number again."</p>
+        <p>
+          "Its label should say "
+          <strong>{product}</strong>
+          ". If it doesn't, look at the number again."
+        </p>
       }
     }
     :unknown => {

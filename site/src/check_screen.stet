@@ -38,10 +38,17 @@ view Checker() {
       }
     >
       <h1>"Is your can recalled?"</h1>
-      <p class="muted">"Turn the can over, and type the whole number that's stamped on its base."</p>
+      <p class="muted">
+        "Turn the can over, and type the whole number that's stamped on its base."
+      </p>
       <div class="row">
         <input
-          class="stamp" aria-label="Can number" placeholder="Can number" inputmode="numeric" autocomplete="off" required
+          class="stamp"
+          aria-label="Can number"
+          placeholder="Can number"
+          inputmode="numeric"
+          autocomplete="off"
+          required
           value={edit @typed}
           on.input={@answer = none}
         />
@@ -74,6 +81,8 @@ view NoticeCard(notice: PublicNotice) {
       <p>"{notice.products.join(", ")} · {locale.moment_date(notice.changed_at)}"</p>
     </hgroup>
     <p>{notice.withdrawal else notice.wording.hazard}</p>
-    if notice.withdrawal is none { <Ranges ranges={notice.ranges} label="Recalled can numbers"/> }
+    if notice.withdrawal is none {
+      <Ranges ranges={notice.ranges} label="Recalled can numbers"/>
+    }
   </article>
 }

@@ -10,12 +10,16 @@ view NoticeScreen(id: Text) at "/notices/{id}" in Storefront {
 
   <title>{@wording.headline}</title>
   <article class="poster" class.withdrawn={@notice.withdrawal is not none}>
-    <p class="banner">if @notice.withdrawal is none { "Product recall" } else { "Recall withdrawn" }</p>
+    <p class="banner">
+      if @notice.withdrawal is none { "Product recall" } else { "Recall withdrawn" }
+    </p>
     <hgroup>
       <h1>{@wording.headline}</h1>
       <p>
         "Issued {locale.moment_date(@notice.issued_at)}"
-        if @notice.version > 1 { " · Version {@notice.version}, of {locale.moment_date(@notice.changed_at)}" }
+        if @notice.version > 1 {
+          " · Version {@notice.version}, of {locale.moment_date(@notice.changed_at)}"
+        }
       </p>
     </hgroup>
     <section><h2>"Products"</h2><p>{@notice.products.join(", ")}</p></section>
@@ -25,7 +29,9 @@ view NoticeScreen(id: Text) at "/notices/{id}" in Storefront {
       <section>
         <h2>"Can numbers"</h2>
         <Ranges ranges={@notice.ranges} label="Recalled can numbers"/>
-        <p class="muted">"{count_cans(@notice.ranges)} in all. Each range includes its first and last number."</p>
+        <p class="muted">
+          "{count_cans(@notice.ranges)} in all. Each range includes its first and last number."
+        </p>
       </section>
       <section><h2>"What's wrong"</h2><p>{@wording.hazard}</p></section>
       <section><h2>"What to do"</h2><p><strong>{@wording.advice}</strong></p></section>

@@ -1,6 +1,6 @@
 // Where a manager words a notice, and sees which cans it will cover.
-import editing { Draft }
 import calls { Seen }
+import editing { Draft }
 import widgets/dialog { Dialog }
 import widgets/toasts
 import ../../share/cans { CanRange }
@@ -8,7 +8,13 @@ import ../../src/notices { Proposal, Wording }
 import ./layout { Field }
 import ./ranges { count_cans, Ranges }
 
-pub view PublishDialog(id: Str, seen: Seen<Proposal>, wording: Wording, covered: [CanRange], on.close) {
+pub view PublishDialog(
+  id: Str,
+  seen: Seen<Proposal>,
+  wording: Wording,
+  covered: [CanRange],
+  on.close,
+) {
   live proposal = seen.value
   var draft = Draft.of(wording)
 
@@ -27,10 +33,18 @@ pub view PublishDialog(id: Str, seen: Seen<Proposal>, wording: Wording, covered:
         <p>{@proposal.products.join(", ")}</p>
       </hgroup>
       <Ranges ranges={@proposal.ranges} label="Cans that the notice will cover"/>
-      if not covered.is_empty() { <Differences covered={covered} traced={@proposal.ranges}/> }
+      if not covered.is_empty() {
+        <Differences covered={covered} traced={@proposal.ranges}/>
+      }
       <Field label="Headline" value={edit @draft.headline} required/>
-      <div><label>"What's wrong" <textarea value={edit @draft.hazard} required></textarea></label></div>
-      <div><label>"What shoppers should do" <textarea value={edit @draft.advice} required></textarea></label></div>
+      <div>
+        <label>"What's wrong" <textarea value={edit @draft.hazard} required></textarea></label>
+      </div>
+      <div>
+        <label>
+          "What shoppers should do" <textarea value={edit @draft.advice} required></textarea>
+        </label>
+      </div>
       <footer>
         <button type="button" on.click={on.close()}>"Cancel"</button>
         <button class="danger">"Publish to shoppers"</button>

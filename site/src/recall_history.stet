@@ -12,7 +12,9 @@ pub view RecallHistory(events: [Event]) {
           <strong>"{entry.author} {what_was_done(entry)}"</strong>
           <small>{locale.date_time(entry.at)}</small>
           <q>{entry.text}</q>
-          if not entry.ranges.is_empty() { <p>{entry.ranges.map(range => range.label()).join(", ")}</p> }
+          if not entry.ranges.is_empty() {
+            <p>{entry.ranges.map(range => range.label()).join(", ")}</p>
+          }
         </li>
       }
     </ol>
@@ -21,6 +23,8 @@ pub view RecallHistory(events: [Event]) {
 
 fn what_was_done(entry: Event) -> Text {
   match entry.kind {
+    :flagged => "flagged it as suspect"
+    :dismissed => "dismissed the flag"
     :published(version) => "published version {version}, covering {count_cans(entry.ranges)}"
     :withdrawn => "withdrew the notice"
   }

@@ -3,6 +3,7 @@ import calls
 import ../../src/account { Me }
 import ../../src/notices { Proposal, Wording }
 import ../../src/recalls { Recall, Stage }
+import ./flag_buttons { FlagButtons }
 import ./publish_dialog { Differences, PublishDialog }
 import ./ranges { count_cans }
 import ./reason_dialog { ReasonDialog }
@@ -11,9 +12,10 @@ type Task = publishing | withdrawing
 
 pub table stage_title(stage: Stage) -> Str {
   :not_suspected => "Not under suspicion"
-  :published => "Notice published"
-  :out_of_date => "Notice needs updating"
-  :withdrawn => "Notice withdrawn"
+  :flagged       => "Flagged, waiting for a manager"
+  :published     => "Notice published"
+  :out_of_date   => "Notice needs updating"
+  :withdrawn     => "Notice withdrawn"
 }
 
 pub view RecallPanel(id: Str, me: Me, recall: Recall, proposal: Proposal, wording: Wording) {
@@ -23,21 +25,36 @@ pub view RecallPanel(id: Str, me: Me, recall: Recall, proposal: Proposal, wordin
 
   <div class="card stack recall {recall.stage.name}" tabindex="-1">
     <hgroup><h2>{stage_title(recall.stage)}</h2><p>{summary(recall)}</p></hgroup>
-    if @is_in_force { <Differences covered={recall.covered} traced={proposal.ranges}/> }
+    if @is_in_force {
+      <Differences covered={recall.covered} traced={proposal.ranges}/>
+    }
     <div class="row">
       if me.may_decide and not proposal.ranges.is_empty() {
-        <button class.primary={recall.stage is :out_of_date} on.click={@open_task = :publishing}>
+        <button
+          class.primary={recall.stage is :flagged | :out_of_date}
+          on.click={@open_task = :publishing}
+        >
           if @is_in_force { "Update the notice" } else { "Publish a notice" }
         </button>
       }
       if @is_in_force {
         <a class="button" href="/notices/{id}">"See the public notice"</a>
-        if me.may_decide { <button class="ghost" on.click={@open_task = :withdrawing}>"Withdraw"</button> }
+        if me.may_decide {
+          <button class="ghost" on.click={@open_task = :withdrawing}>"Withdraw"</button>
+        }
+      } else {
+        <FlagButtons id={id} me={me} recall={recall}/>
       }
     </div>
   </div>
   if @open_task is some(:publishing) {
-    <PublishDialog id={id} seen={@decision.seen} wording={wording} covered={recall.covered} on.close={@open_task = none}/>
+    <PublishDialog
+      id={id}
+      seen={@decision.seen}
+      wording={wording}
+      covered={recall.covered}
+      on.close={@open_task = none}
+    />
   } else if @open_task is some(:withdrawing) {
     <ReasonDialog
       title="Withdraw this notice?"
@@ -54,6 +71,10 @@ pub view RecallPanel(id: Str, me: Me, recall: Recall, proposal: Proposal, wordin
 fn summary(recall: Recall) -> Text {
   match recall.stage {
     :not_suspected => "The trace below shows what a recall of this delivery would catch."
+    :flagged => {
+      flag = recall.events.last_where(it => it.kind is :flagged) else panic("someone flagged it")
+      "{flag.author} wrote: “{flag.text}” Shoppers haven't been told."
+    }
     :published => "It covers {count_cans(recall.covered)}, which is exactly what the trace catches."
     :out_of_date => "The records have changed. Until a manager updates it, the notice still covers the same {count_cans(recall.covered)}, and shoppers are told to put aside any newly caught can."
     :withdrawn => "It covers no cans. The trace below shows what a new notice would."
