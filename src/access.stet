@@ -69,6 +69,22 @@ pub fn flags(db: State, _user: User, delivery_id: Str) -> List<Flag> {
   db.flags.all().under(delivery_id).values()
 }
 
+// The ids of the deliveries that have ever had a flag or a notice.
+pub fn ever_suspected(db: State, _user: User) -> Set<Text> {
+  Set.of(db.flags.all().keys().map(((id, _)) => copy id) + db.notices.all().keys())
+}
+
+// Every correction and removal of a batch, with the batch's id.
+pub fn amendments(db: State, _user: User) -> List<(Text, Entry)> {
+  var found = List<(Text, Entry)>()
+  for row in db.history.all() {
+    (batch_id, place) = row.key()
+    if place > 0 { found.push((batch_id, row.value())) }
+  }
+
+  found
+}
+
 // ## What's public
 
 pub fn notice(db: State, delivery_id: Str) -> Notice? { db.notices.get(delivery_id) }

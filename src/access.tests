@@ -26,7 +26,7 @@ test "each route keeps users apart" with scenarios {
     :shared("/_calls/batch_lists/* /_calls/batch_history/* /_calls/batches/sheet_of"),
     :shared("/_calls/deliveries/list /_calls/deliveries/one"),
     :shared("/_calls/notices/proposal /_calls/notices/wording"),
-    :shared("/_calls/shoppers/*"),
+    :shared("/_calls/desk/* /_calls/shoppers/*"),
   ])
 }
 

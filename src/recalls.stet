@@ -73,7 +73,7 @@ fn add_flag(edit db: State, tx: Tx, id: Text, reason: Text, is_raised: Bool) {
   db.flags.insert((id, db.flags.count_under(id)), flag)
 }
 
-fn stage_of(user: User, db: State, id: Text) -> Stage {
+pub fn stage_of(user: User, db: State, id: Text) -> Stage {
   saved = access.notice(db, id)
   if access.flags(db, user, id).last() is some(flag)
       and flag.is_raised

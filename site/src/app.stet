@@ -10,6 +10,7 @@ import ./batches_screen
 import ./check_screen
 import ./deliveries_screen
 import ./delivery_screen
+import ./desk_screen
 import ./notice_screen
 import ./people_screen
 import ./reset_screens
@@ -28,7 +29,7 @@ view ErrorPage(error: CallError) at else in Layout {
       <SignInForm/>
     } else {
       <h1>{error.message}</h1>
-      <a href="/desk/tanks">"Go to the recall desk"</a>
+      <a href="/desk">"Go to the recall desk"</a>
     }
     <p><a href="/">"Check a can"</a></p>
   </main>

@@ -26,7 +26,7 @@ pub view Storefront(children: view()) in Layout {
   <div class="storefront">
     <header class="row">
       <a class="wordmark" href="/"><Icon name={icons.bean}/>"Cannery recall notices"</a>
-      <nav class="end"><a href="/desk/tanks">"Staff"</a></nav>
+      <nav class="end"><a href="/desk">"Staff"</a></nav>
     </header>
     <main>children()</main>
   </div>
@@ -41,8 +41,11 @@ pub view Desk(children: view()) in Layout {
 
   <div class="shell side">
     <header>
-      <a class="brand" href="/desk/tanks"><Icon name={icons.bean}/>"Recall desk"</a>
+      <a class="brand" href="/desk"><Icon name={icons.bean}/>"Recall desk"</a>
       <nav>
+        <a href="/desk" aria-current={if router.segments() is ["desk"] { "page" }}>
+          <Icon name={icons.megaphone}/>"Recalls"
+        </a>
         <SectionLink section="deliveries"><Icon name={icons.truck}/>"Deliveries"</SectionLink>
         <SectionLink section="batches"><Icon name={icons.clipboard_list}/>"Batches"</SectionLink>
         <SectionLink section="tanks"><Icon name={icons.cylinder}/>"Tanks"</SectionLink>

@@ -7,16 +7,9 @@ import ./flag_buttons { FlagButtons }
 import ./publish_dialog { Differences, PublishDialog }
 import ./ranges { count_cans }
 import ./reason_dialog { ReasonDialog }
+import ./stages { stage_title }
 
 type Task = publishing | withdrawing
-
-pub table stage_title(stage: Stage) -> Str {
-  :not_suspected => "Not under suspicion"
-  :flagged       => "Flagged, waiting for a manager"
-  :published     => "Notice published"
-  :out_of_date   => "Notice needs updating"
-  :withdrawn     => "Notice withdrawn"
-}
 
 pub view RecallPanel(id: Str, me: Me, recall: Recall, proposal: Proposal, wording: Wording) {
   live decision = calls.deciding_on(proposal)

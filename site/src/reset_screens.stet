@@ -25,7 +25,7 @@ view ForgotPassword() at "/forgot-password" in Narrow {
         "If that address has an account, a link is on its way. We send at most one every ten minutes. If your invitation has expired, ask to be invited again."
       }
     </p>
-    <a href="/desk/tanks">"Back"</a>
+    <a href="/desk">"Back"</a>
   </form>
 }
 
@@ -38,9 +38,7 @@ view ChoosePassword() at "/reset" in Narrow {
   if @is_set and router.fragment().is_empty() {
     <p role="status">"Your password has been set."</p>
     // Someone else may be signed in on this browser.
-    <button class="primary" autofocus on.click={Server.sign_out("/desk/tanks")}>
-      "Sign in with it"
-    </button>
+    <button class="primary" autofocus on.click={Server.sign_out("/desk")}>"Sign in with it"</button>
   } else {
     <form
       class="card"

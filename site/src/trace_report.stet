@@ -1,7 +1,7 @@
 // What a delivery's trace found.
 import icons { Icon }
 import locale
-import ../../share/cans
+import ../../share/cans { CanRange }
 import ../../src/traces { Cause, Step, Trace }
 import ./ranges { count_cans, Ranges }
 import ./trace_map { TraceMap }
@@ -11,16 +11,7 @@ pub view TraceReport(trace: Trace, delivery_code: Str) {
   live spared = trace.steps.filter(step => step.causes.is_empty())
   live suspect_tanks = trace.tanks.filter(tank => tank.is_suspect).map(tank => copy tank.name)
 
-  <dl class="stats">
-    <div><dt>"Batches caught"</dt><dd>"{@caught.size}"</dd></div>
-    <div><dt>"Cans affected"</dt><dd>{cans.total(trace.ranges).with_commas()}</dd></div>
-    <div>
-      <dt>"Tanks still to clean"</dt>
-      <dd>
-        if @suspect_tanks.is_empty() { "None" } else { {@suspect_tanks.join(", ")} }
-      </dd>
-    </div>
-  </dl>
+  <Totals batch_count={@caught.size} ranges={trace.ranges} tanks_to_clean={@suspect_tanks}/>
   <section>
     <h2>"Affected can numbers"</h2>
     <Ranges ranges={trace.ranges} label="Affected can numbers"/>
@@ -47,6 +38,19 @@ pub view TraceReport(trace: Trace, delivery_code: Str) {
       </ul>
     </section>
   }
+}
+
+pub view Totals(batch_count: Int, ranges: [CanRange], tanks_to_clean: [Text]) {
+  <dl class="stats">
+    <div><dt>"Batches caught"</dt><dd>"{batch_count}"</dd></div>
+    <div><dt>"Cans affected"</dt><dd>{cans.total(ranges).with_commas()}</dd></div>
+    <div>
+      <dt>"Tanks still to clean"</dt>
+      <dd>
+        if tanks_to_clean.is_empty() { "None" } else { {tanks_to_clean.join(", ")} }
+      </dd>
+    </div>
+  </dl>
 }
 
 view StepRow(trace: Trace, step: Step, delivery_code: Str) {

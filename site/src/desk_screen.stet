@@ -1,0 +1,85 @@
+// The desk's first screen: the recalls that are open, and the latest changes to the records.
+import locale
+import ../../src/desk { Amendment, OpenRecall }
+import ../../src/tanks { ListedTank }
+import ./layout { Desk }
+import ./stages { StageBadge }
+import ./trace_report { Totals }
+
+view DeskScreen() at "/desk" in Desk {
+  live recalls = await Server.desk.open_recalls()
+  live amendments = await Server.desk.recent_amendments()
+  live all_tanks = await Server.tanks.list()
+
+  <title>"Recalls"</title>
+  <header>
+    <hgroup>
+      <h1>"Recalls"</h1><p>"Deliveries that are under suspicion, and how far each has spread."</p>
+    </hgroup>
+    <a class="button ghost" href="/">"Shoppers' page"</a>
+    <a class="button primary" href="/desk/deliveries">"Trace a delivery"</a>
+  </header>
+  if @recalls.is_empty() {
+    <p class="empty">"No delivery is under suspicion."</p>
+    <HowItWorks/>
+  }
+  for recall in @recalls { <RecallCard recall={recall} all_tanks={@all_tanks}/> }
+  if not @amendments.is_empty() {
+    <section>
+      <h2>"Latest corrections"</h2>
+      <ol class="timeline">
+        for i, amendment in @amendments key i { <AmendmentRow amendment={amendment}/> }
+      </ol>
+    </section>
+  }
+}
+
+view RecallCard(recall: OpenRecall, all_tanks: [ListedTank]) {
+  live delivery = recall.delivery
+  live to_clean = all_tanks.filter(tank => recall.tank_ids.has(tank.id)).map(tank => "{tank.name}")
+
+  <article class="card stack recall {recall.stage.name}">
+    <div class="row">
+      <h2>
+        <a href="/desk/deliveries/{recall.id}">
+          "{@delivery.code} · {@delivery.produce} from {@delivery.supplier}"
+        </a>
+      </h2>
+      <div class="end"><StageBadge stage={recall.stage}/></div>
+    </div>
+    <Totals batch_count={recall.batch_ids.size} ranges={recall.ranges} tanks_to_clean={@to_clean}/>
+  </article>
+}
+
+view AmendmentRow(amendment: Amendment) {
+  <li>
+    <strong>
+      "{amendment.author} {amendment.kind.name} "
+      <a href="/desk/batches/{amendment.batch_id}">{amendment.code}</a>
+    </strong>
+    <small>{locale.date_time(amendment.at)}</small>
+    <q>{amendment.reason}</q>
+  </li>
+}
+
+view HowItWorks() {
+  <div class="columns">
+    <section>
+      <h2>"1. Keep the records"</h2>
+      <p>
+        "Quality staff add the " <a href="/desk/tanks">"tanks"</a> ", and then record each "
+        <a href="/desk/deliveries">"delivery"</a>
+        " and each "
+        <a href="/desk/batches">"batch"</a> "."
+      </p>
+    </section>
+    <section>
+      <h2>"2. Flag a delivery"</h2>
+      <p>"If one is suspect, open it to see every batch and can that it reached, and flag it."</p>
+    </section>
+    <section>
+      <h2>"3. Publish the notice"</h2>
+      <p>"A manager reviews the trace and publishes it. Shoppers can then check their cans."</p>
+    </section>
+  </div>
+}
