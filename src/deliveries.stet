@@ -8,12 +8,20 @@ import extra/data_table { Query, ServerPage }
 import server/backend { Tx, User }
 import server/private_rows { Private }
 import ./access
+import ./recalls { Stage }
 import ./records { SavedDelivery }
 import ./state { cannery, State }
 
 pub type Delivery = records.Delivery
 
-pub data DeliveryRow { id: Text, code: Text, produce: Text, supplier: Text, received_on: time.Date }
+pub data DeliveryRow {
+  id: Text,
+  code: Text,
+  produce: Text,
+  supplier: Text,
+  received_on: time.Date,
+  stage: Stage,
+}
 
 pub DeliveryRow is fields.Fields
 
@@ -23,7 +31,8 @@ export query list(user: User, db: State, query: Query) -> ServerPage<DeliveryRow
   for (id, saved) in access.deliveries(db, user) {
     Delivery { code, produce, supplier, received_on } = saved.details
     if not words.all(word => text_search.contains("{code} {produce} {supplier}", word)) { continue }
-    rows.push(DeliveryRow { id, code, produce, supplier, received_on })
+    stage = recalls.stage_of(user, db, id)
+    rows.push(DeliveryRow { id, code, produce, supplier, received_on, stage })
   }
 
   order = query.order("-received_on")

@@ -39,3 +39,39 @@ test "the desk lists open recalls with their totals, starting with those that ne
     expect tab.texts(css(".timeline strong")) == ["Ann corrected B-4", "Ann removed B-9"]
   })
 }
+
+test "a flag marks its delivery, the batches that it catches and the tanks still to clean"
+    with scenarios, test_tabs {
+  play(() => {
+    cannery = sample_cannery()
+    cannery.ann.send(Server.recalls.raise_flag(cannery.id("D-41"), "Glass"))
+    tab = cannery.ann.open_tab("/desk/deliveries")
+    expect tab.texts(css("tr:has(.badge) .row-link")) == ["D-41"]
+    tab.click("Tanks")
+    expect tab.texts(css(".tanks li:has(.alert) h2")) == ["Tank C"]
+    tab.click("Batches in Tank C")
+    expect tab.texts(css(".row-link")) == ["B-9", "B-8"]
+    tab.click("B-9")
+    expect tab.has_text(css(".alert"), "This batch is caught by suspect delivery D-41.")
+    tab.visit("/desk/batches/{cannery.id("B-6")}")
+    expect tab.count(css(".alert")) == 0
+  })
+}
+
+test "a new batch's form warns of a suspect tank, leftovers or delivery" with scenarios, test_tabs {
+  play(() => {
+    cannery = sample_cannery()
+    cannery.publish("D-41")
+    tab = cannery.ann.open_tab("/desk/batches/new")
+    tab.type("Tank", "Tank C")
+    expect tab.has_text(css(".alert"), "That tank is suspect because of D-41.")
+    tab.click("The tank was cleaned first")
+    expect tab.count(css(".alert")) == 0
+    tab.type("Leftovers from", "B-7")
+    tab.press("enter")
+    expect tab.has_text(css(".alert"), "Those leftovers trace back to D-41")
+    tab.type("Deliveries used", "D-41")
+    tab.press("enter")
+    expect tab.has_text(css(".alert"), "Delivery D-41 is suspect")
+  })
+}

@@ -4,6 +4,7 @@ import locale
 import ../../src/account
 import ../../src/batch_history { Version }
 import ../../src/batches { Sheet }
+import ../../src/desk
 import ./layout { Desk }
 import ./ranges { count_cans }
 import ./reason_dialog { ReasonDialog }
@@ -11,6 +12,7 @@ import ./reason_dialog { ReasonDialog }
 view BatchScreen(id: Text) at "/desk/batches/{id}" in Desk {
   live me = await Server.account.me()
   live versions = await Server.batch_history.versions(id)
+  live recalls = await Server.desk.open_recalls()
   live latest = @versions[@versions.size - 1]
 
   <title>"Batch {@latest.sheet.code}"</title>
@@ -22,6 +24,14 @@ view BatchScreen(id: Text) at "/desk/batches/{id}" in Desk {
   </header>
   if @latest.kind is :removed {
     <p class="alert warning">"This batch has been removed, and plays no part in any trace."</p>
+  }
+  for recall in @recalls if recall.batch_ids.has(id) {
+    <p class="alert danger">
+      <span>
+        "This batch is caught by suspect delivery {recall.delivery.code}. "
+        <a href="/desk/deliveries/{recall.id}">"See why"</a>
+      </span>
+    </p>
   }
   <Facts version={@latest}/>
   <section>

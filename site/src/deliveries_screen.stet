@@ -4,12 +4,14 @@ import ../../src/account
 import ../../src/deliveries
 import ./delivery_forms { NewDeliveryDialog }
 import ./layout { Desk }
+import ./stages { StageBadge }
 
 const columns = [
   data_table.column("code", "Delivery"),
   data_table.column("produce", "Produce"),
   data_table.column("supplier", "Supplier"),
   data_table.column("received_on", "Received"),
+  data_table.column("stage", "Recall", sortable: false),
 ]
 
 view DeliveriesScreen(
@@ -50,6 +52,7 @@ view DeliveriesScreen(
     view cell(row, field) {
       match field {
         "code" => <a class="row-link" href="/desk/deliveries/{row.id}">{row.code}</a>
+        "stage" => <StageBadge stage={row.stage}/>
         else => "{@table.cell_text(row, field)}"
       }
     }

@@ -4,6 +4,7 @@ import editing { Draft }
 import widgets/combobox { MultiSelect, Option }
 import ../../src/batch_lists { Ingredient }
 import ../../src/batches { Ids, Sheet }
+import ../../src/desk
 import ../../src/tanks { ListedTank }
 import ./layout { Field }
 import ./ranges { count_cans }
@@ -62,6 +63,27 @@ pub view SheetFields(edit sheet: Draft<Sheet>, all_tanks: List<ListedTank>) {
       }
     </output>
   </fieldset>
+  <Warnings sheet={@sheet}/>
+}
+
+// These never stop a save, since the records have to say what really happened.
+view Warnings(sheet: Draft<Sheet>) {
+  live recalls = Server.desk.open_recalls()
+
+  for recall in (@recalls else []) {
+    code = recall.delivery.code
+    if sheet.delivery_ids.any(id => id.text() == recall.id) {
+      <p class="alert warning">"Delivery {code} is suspect, so this batch will be caught."</p>
+    } else if sheet.leftover_ids.any(id => recall.batch_ids.has(id.text())) {
+      <p class="alert warning">
+        "Those leftovers trace back to {code}, so this batch will be caught."
+      </p>
+    } else if sheet.was_cleaned.value() != true and recall.tank_ids.has(sheet.tank_id.text()) {
+      <p class="alert warning">
+        "That tank is suspect because of {code}. Its next batch is caught unless it's cleaned first."
+      </p>
+    }
+  }
 }
 
 view IngredientPicker(label: Str, ingredient: Ingredient, edit ids: Draft<Ids>) {

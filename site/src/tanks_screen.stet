@@ -1,12 +1,14 @@
 // The cannery's tanks.
 import editing { Draft }
 import ../../src/account
+import ../../src/desk { OpenRecall }
 import ../../src/tanks { ListedTank }
 import ./layout { Desk }
 
 view TanksScreen() at "/desk/tanks" in Desk {
   live me = await Server.account.me()
   live all_tanks = await Server.tanks.list()
+  live recalls = await Server.desk.open_recalls()
 
   <title>"Tanks"</title>
   <header>
@@ -18,7 +20,9 @@ view TanksScreen() at "/desk/tanks" in Desk {
   </header>
   if @all_tanks.is_empty() { <p class="empty">"No tanks have been added yet."</p> }
   <ul class="tanks">
-    for tank in @all_tanks { <TankCard tank={tank} may_record={@me.may_record}/> }
+    for tank in @all_tanks {
+      <TankCard tank={tank} recalls={@recalls} may_record={@me.may_record}/>
+    }
   </ul>
 }
 
@@ -37,7 +41,8 @@ view NewTankForm() {
   </form>
 }
 
-view TankCard(tank: ListedTank, may_record: Bool) {
+view TankCard(tank: ListedTank, recalls: [OpenRecall], may_record: Bool) {
+  live suspicions = recalls.filter(recall => recall.tank_ids.has(tank.id))
   var is_renaming = false
 
   <li class="card stack" tabindex="-1">
@@ -57,6 +62,19 @@ view TankCard(tank: ListedTank, may_record: Bool) {
         }
       </div>
     }
+    if @suspicions.is_empty() { <p class="status success">"Not under suspicion"</p> }
+    for recall in @suspicions {
+      <p class="alert danger">
+        <span>
+          "Suspect because of "
+          <a href="/desk/deliveries/{recall.id}">{recall.delivery.code}</a>
+          ". Clean it before its next batch."
+        </span>
+      </p>
+    }
+    <a href="/desk/batches?filter=tank:{tank.id}" aria-label="Batches in {tank.name}">
+      "See its batches"
+    </a>
   </li>
 }
 
