@@ -25,6 +25,7 @@ fieldset[name=code] { display: contents }
 .storefront > main { display: grid; gap: 2rem; padding: clamp(1.5rem, 5vw, 3rem) var(--gutter) }
 .storefront :is(h1, h2, .wordmark) { font-family: Georgia, "Times New Roman", serif }
 .storefront h1 { font-size: clamp(2rem, 6vw, 3rem); line-height: 1.1 }
+.storefront .sign-in h1 { font-size: 1.75rem }
 .storefront h2 { font-size: 1.5rem }
 .storefront h3 { font-size: 1.1rem }
 .wordmark { display: flex; align-items: center; gap: .6rem; font-size: 1.25rem; font-weight: 700; text-decoration: none }
@@ -34,7 +35,10 @@ fieldset[name=code] { display: contents }
 }
 
 /* The desk */
-.columns { align-items: start }
+.columns { align-items: start; --column-width: 19rem }
+.alert { max-width: none }
+.row-link { font-weight: 600 }
+.invitation { min-width: min(20rem, 100%) }
 .me { flex-wrap: nowrap; --gap: .5rem }
 .me a { display: grid; min-width: 0; color: inherit; text-decoration: none; line-height: 1.25 }
 .me small { color: var(--muted-foreground); text-transform: capitalize }
@@ -63,7 +67,11 @@ form.batch-sheet { max-width: 48rem; gap: 1.75rem }
 /* A recall */
 .recall { --tone: var(--input); border-inline-start: 5px solid var(--tone) }
 .recall.published { --tone: var(--destructive-fill) }
-.recall.out_of_date { --tone: var(--warning-mark); background: var(--warning-soft) }
+.recall:is(.flagged, .out_of_date) { --tone: var(--warning-mark); background: var(--warning-soft) }
+.recall .badge { outline: 1px solid }
+.recall .stats { margin-block: 0 }
+.recall + .stats { margin-top: 2rem }
+.stats .tank-names { font-size: 1.2rem; line-height: 1.6 }
 .recall .row:not(:has(*)) { display: none }
 .difference .ranges li { padding: .15rem .5rem; font-size: .9rem }
 .releases .ranges li { border-color: var(--input); background: var(--card); color: var(--foreground) }

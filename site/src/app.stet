@@ -2,7 +2,7 @@
 // import that file here.
 import calls { CallError }
 import site
-import ./layout { Layout }
+import ./layout { Storefront }
 import ./account_screen
 import ./batch_form
 import ./batch_screen
@@ -22,15 +22,15 @@ const config = site.Config {}
 
 // This takes a screen's place if there's no such address, or if a query that the screen awaits is
 // refused.
-view ErrorPage(error: CallError) at else in Layout {
-  <main class="flow narrow">
-    // If a session has just ended, the layout is already offering a sign-in.
-    if error.kind is :signed_out and not Server.session_ended {
-      <SignInForm/>
-    } else {
-      <h1>{error.message}</h1>
-      <a href="/desk">"Go to the recall desk"</a>
-    }
-    <p><a href="/">"Check a can"</a></p>
-  </main>
+view ErrorPage(error: CallError) at else in Storefront {
+  // If a session has just ended, the layout is already offering a sign-in.
+  if error.kind is :signed_out and not Server.session_ended {
+    <SignInForm/>
+  } else {
+    <h1>{error.message}</h1>
+    <nav class="row">
+      <a class="button primary" href="/">"Check a can"</a>
+      <a class="button" href="/desk">"Go to the recall desk"</a>
+    </nav>
+  }
 }

@@ -1,4 +1,5 @@
 // Every delivery, newest first.
+import locale
 import extra/data_table { DataTable, Query }
 import ../../src/account
 import ../../src/deliveries
@@ -52,6 +53,7 @@ view DeliveriesScreen(
     view cell(row, field) {
       match field {
         "code" => <a class="row-link" href="/desk/deliveries/{row.id}">{row.code}</a>
+        "received_on" => "{locale.date(row.received_on)}"
         "stage" => <StageBadge stage={row.stage}/>
         else => "{@table.cell_text(row, field)}"
       }

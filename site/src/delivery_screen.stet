@@ -29,7 +29,7 @@ view DeliveryScreen(id: Text) at "/desk/deliveries/{id}" in Desk {
       </p>
     </hgroup>
     if @me.may_record {
-      <button class="ghost" on.click={@is_correcting = true}>"Correct details"</button>
+      <button on.click={@is_correcting = true}>"Correct details"</button>
     }
   </header>
   <RecallPanel id={id} me={@me} recall={@recall} proposal={@proposal} wording={@wording}/>

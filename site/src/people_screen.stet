@@ -19,7 +19,7 @@ view PeopleScreen() at "/desk/people" in Desk {
 
 view InvitationForm() {
   <form
-    class="card"
+    class="card invitation"
     on.submit={
       await Server.people.invite(form)
       form.reset()

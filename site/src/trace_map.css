@@ -1,5 +1,5 @@
 .trace-map { display: grid; gap: .75rem; margin-inline: 0 }
-.map-frame { overflow: hidden; border: 1px solid var(--border); border-radius: var(--radius); background: var(--card) }
+.map-frame { max-height: 60vw; overflow: hidden; border: 1px solid var(--border); border-radius: var(--radius); background: var(--card) }
 .map-frame svg { display: block; width: 100%; height: 100% }
 
 text { dominant-baseline: central; fill: var(--foreground); font-weight: 600 }

@@ -46,7 +46,7 @@ pub view Totals(batch_count: Int, ranges: [CanRange], tanks_to_clean: [Text]) {
     <div><dt>"Cans affected"</dt><dd>{cans.total(ranges).with_commas()}</dd></div>
     <div>
       <dt>"Tanks still to clean"</dt>
-      <dd>
+      <dd class="tank-names">
         if tanks_to_clean.is_empty() { "None" } else { {tanks_to_clean.join(", ")} }
       </dd>
     </div>
