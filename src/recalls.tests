@@ -12,6 +12,8 @@ test "a manager publishes a notice once, even if the reply is lost, and then wit
     tab.click("Publish a notice")
     expect tab.is_visible("Recall 1,500 cans")
     tab.type("Headline", "Beans recalled")
+    tab.press("enter")
+    expect anonymous().send(Server.shoppers.notices()).is_empty()
     tab.set_network(:lost_reply(1))
     tab.click("Publish to shoppers")
     wait(45s)

@@ -36,7 +36,9 @@ pub view PublishDialog(
       if not covered.is_empty() {
         <Differences covered={covered} traced={@proposal.ranges}/>
       }
-      <Field label="Headline" value={edit @draft.headline} required/>
+
+      // A stray Enter mustn't publish a recall.
+      <Field label="Headline" value={edit @draft.headline} required on.keydown.enter.prevent={}/>
       <div>
         <label>"What's wrong" <textarea value={edit @draft.hazard} required></textarea></label>
       </div>
