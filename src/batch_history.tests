@@ -1,6 +1,6 @@
 import calls { Edit, Seen }
 import test_tabs { css }
-import server/scenarios
+import server/scenarios { wait }
 import ./batches
 import ./main { play }
 import ./people { invited }
@@ -78,5 +78,26 @@ test "a batch isn't corrected or removed by a viewer, or from a screen that's be
     cannery.set_cleaned("B-4", false)
     expect cannery.manager.send(correction) fails e and e.code == "changed_elsewhere"
     expect cannery.manager.send(removal) fails e and e.code == "changed_elsewhere"
+  })
+}
+
+test "two people correct different parts of a batch at once, and both changes are kept"
+    with scenarios, test_tabs {
+  play(() => {
+    cannery = sample_cannery()
+    tab = cannery.manager.open_tab("/desk/batches/{cannery.id("B-5")}/correct")
+    tab.press_in("Leftovers from", "backspace")
+    tab.type("Leftovers from", "B-4")
+    tab.press("enter")
+    tab.type("Why is it being corrected?", "Wrong tub")
+    cannery.set_cleaned("B-5", false)
+    wait(15s)
+
+    // The first press only points out Ann's change.
+    tab.click("Save correction")
+    expect tab.address().ends_with("/correct")
+    tab.click("Save correction")
+    expect tab.texts(css(".change"))
+      == ["Leftovers: B-3 → B-4", "Cleaning: cleaned first → not cleaned first"]
   })
 }

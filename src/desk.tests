@@ -1,8 +1,12 @@
+import calls { Edit }
 import test_tabs { css, open_tab }
 import server/scenarios { wait }
 import ./account { sign_in_by_form }
 import ./main { play }
-import ./sample { sample_cannery }
+import ./people { invited }
+import ./sample { publication, sample_cannery }
+import ./deliveries
+import ./batches
 
 test "staff reach an empty desk from the shoppers' page" with scenarios, test_tabs {
   play(() => {
@@ -73,5 +77,32 @@ test "a new batch's form warns of a suspect tank, leftovers or delivery" with sc
     tab.type("Deliveries used", "D-41")
     tab.press("enter")
     expect tab.has_text(css(".alert"), "Delivery D-41 is suspect")
+  })
+}
+
+test "a viewer can read a trace, but is offered no changes and is refused them"
+    with scenarios, test_tabs {
+  play(() => {
+    (cannery, (viewer, _)) = (sample_cannery(), invited("vic"))
+    id = cannery.id("D-41")
+    tab = viewer.open_tab("/desk/deliveries/{id}")
+    expect tab.is_visible("Took leftovers from B-3")
+    buttons = [
+      "Flag as suspect", "Publish a notice", "Correct details", "Correct", "Remove",
+      "Record a batch", "Record a delivery",
+    ]
+    for link in ["Deliveries", "D-41", "Batches", "B-5"] {
+      tab.click(link)
+      expect not buttons.any(button => tab.is_visible(button))
+    }
+
+    delivery = viewer.send(Server.deliveries.one(id))
+    sheet = cannery.sheet(11, "A", true, ["D-40"], 7000, 7999)
+    expect viewer.send(Server.recalls.raise_flag(id, "Glass")) fails e and e.kind is :forbidden
+    expect viewer.send(publication(viewer, id)) fails e and e.kind is :forbidden
+    expect viewer.send(Server.batches.record(sheet)) fails e and e.kind is :forbidden
+    expect viewer.send(Server.deliveries.add(delivery)) fails e and e.kind is :forbidden
+    expect viewer.send(Server.deliveries.correct(id, Edit.of(delivery, delivery))) fails e
+      and e.kind is :forbidden
   })
 }

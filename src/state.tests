@@ -49,6 +49,16 @@ fn edition_up_to(last: Int) -> Edition {
   }
 }
 
+fn raised_flag() -> Flag {
+  Flag {
+    is_raised: true,
+    reason: Private(cannery, "Glass"),
+    notice_versions: 0,
+    author_id: "ann",
+    at: Moment.epoch(),
+  }
+}
+
 // The second batch took the first's leftovers, and a notice covers both.
 fn sample_state() -> State {
   var sample = State {}
@@ -56,6 +66,7 @@ fn sample_state() -> State {
   sample.deliveries.insert("beans", beans("D-1"))
   force_batch(edit sample, "first", sheet_at(1))
   force_batch(edit sample, "second", Sheet { ..sheet_at(2), leftover_ids: ["first"] })
+  sample.flags.insert(("beans", 0), raised_flag())
   sample.notices.insert("beans", Notice { current: edition_up_to(299), earlier: [] })
   sample
 }
@@ -165,18 +176,12 @@ test "a notice's earlier versions are kept" {
 }
 
 test "a flag stands until a manager answers it" {
-  raised = Flag {
-    is_raised: true,
-    reason: Private(cannery, "Glass"),
-    notice_versions: 0,
-    author_id: "ann",
-    at: Moment.epoch(),
-  }
-
+  raised = raised_flag()
   dismissed = Flag { ..raised, is_raised: false }
-  expect broken_rule(:viewer, db => db.flags.put(("beans", 0), raised)) is not none
-  expect broken_rule(:quality, db => db.flags.put(("beans", 0), raised)) is none
-  expect broken_rule(:quality, db => db.flags.put(("beans", 0), dismissed))
+  expect broken_rule(:viewer, db => db.flags.put(("beans", 1), raised)) is not none
+  expect broken_rule(:quality, db => db.flags.put(("beans", 1), raised)) is none
+  expect broken_rule(:quality, db => db.flags.put(("beans", 1), dismissed))
     == "a flag stands until a manager answers it"
-  expect broken_rule(:manager, db => db.flags.put(("beans", 0), dismissed)) is none
+  expect broken_rule(:manager, db => db.flags.put(("beans", 1), dismissed)) is none
+  expect broken_rule(:manager, db => db.flags.remove(("beans", 0))) is not none
 }
