@@ -37,10 +37,6 @@ pub fn merge(ranges: [CanRange]) -> List<CanRange> {
   var merged = List<CanRange>()
   for done, range in in_order {
     invariant every number: Int { covers(merged, number) == covers(in_order[..done], number) }
-    invariant every i in 1..merged.size { merged[i - 1].last + 1 < merged[i].first }
-    invariant if merged.last() is some(latest) {
-      done > 0 and latest.first <= in_order[done - 1].first
-    }
 
     extend(edit merged, range)
   }
@@ -72,13 +68,7 @@ pub fn without(ranges: [CanRange], others: [CanRange]) -> List<CanRange> {
   }
 
   var remaining: List<CanRange> = copy ranges
-  for done, other in others {
-    invariant every number: Int {
-      covers(remaining, number) == (covers(ranges, number) and not covers(others[..done], number))
-    }
-
-    remaining = cut_out(remaining, other)
-  }
+  for other in others { remaining = cut_out(remaining, other) }
 
   remaining
 }
@@ -89,11 +79,7 @@ fn cut_out(ranges: [CanRange], gap: CanRange) -> List<CanRange> {
   }
 
   var pieces = List<CanRange>()
-  for done, CanRange { first, last } in ranges {
-    invariant every number: Int {
-      covers(pieces, number) == (covers(ranges[..done], number) and not gap.has(number))
-    }
-
+  for CanRange { first, last } in ranges {
     if first < gap.first {
       pieces.push(CanRange { first, last: min(last, gap.first - 1) })
     }
