@@ -10,6 +10,9 @@ pub table Role.rank(self) -> Int {
   :manager => 5
 }
 
+// The rules and the permissions both compare ranks, so they'd agree even if these were out of order.
+claim Role.viewer.rank() < Role.quality.rank() < Role.manager.rank()
+
 pub fn with_rank(rank: Int) -> Role {
   Role.all.filter(role => role.rank() <= rank).max_by(role => role.rank()) else :viewer
 }
