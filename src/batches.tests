@@ -146,3 +146,12 @@ test "batches are listed newest first, and can be found by a can or a tank"
     expect tab.texts(css(".row-link")) == ["B-3"]
   })
 }
+
+test "batches can be put in order of their cans" with scenarios, test_tabs {
+  play(() => {
+    var cannery = sample_cannery()
+    cannery.record(11, "A", true, ["D-40"], 5000, 5999)
+    tab = cannery.ann.open_tab("/desk/batches?sort=-cans")
+    expect tab.texts(css(".row-link"))[..4] == ["B-10", "B-9", "B-11", "B-8"]
+  })
+}

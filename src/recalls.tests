@@ -46,6 +46,8 @@ test "everyone sees how a notice differs from the records, and only a manager ca
     expect not lab.is_visible("Update the notice") and not lab.is_visible("Withdraw")
 
     office.click("Update the notice")
+    expect office.texts(css("form > .ranges li"))
+      == ["2000–2899", "3500–4499", "4700–4999", "6000–6099"]
     office.click("Publish to shoppers")
     wait(15s)
     expect lab.is_visible("It covers 2,300 cans, which is exactly what the trace catches.")

@@ -1,7 +1,9 @@
 import test_tabs { BrowserTab, css, open_tab }
 import server/scenarios { wait }
 import ./main { play }
+import ./records { Sheet }
 import ./sample { sample_cannery }
+import ./batches
 
 fn ask(tab: BrowserTab, typed: Str) -> Text {
   tab.type("Can number", typed)
@@ -76,5 +78,21 @@ test "a notice shows its products and ranges, and says so once it's withdrawn"
     tab.click("Check a can")
     expect tab.is_visible("No recall notice is in force.")
       and tab.count(css(".withdrawn article")) == 1
+  })
+}
+
+test "the newest notice comes first, and each names only the products that it covers"
+    with scenarios, test_tabs {
+  play(() => {
+    cannery = sample_cannery()
+    salad = Sheet { ..cannery.sheet(11, "A", true, ["D-40"], 7000, 7999), product: "Bean salad" }
+    _ = cannery.ann.send(Server.batches.record(salad))
+    cannery.publish("D-40")
+    wait(24h)
+    cannery.publish("D-41")
+    expect open_tab("/").texts(css(".in-force hgroup p")) == [
+      "Cut green beans, Mixed vegetables · Mar 2, 2027",
+      "Bean salad, Cut green beans, Mixed vegetables · Mar 1, 2027",
+    ]
   })
 }
