@@ -67,9 +67,13 @@ pub data Notice { current: Edition, earlier: List<Edition> }
 
 pub fn Notice.is_in_force(self) -> Bool { @current.withdrawal is none }
 pub fn Notice.version(self) -> Int { @earlier.size + 1 }
+
 pub fn Notice.editions(self) -> List<Edition> {
-  // The rule that keeps old versions calls this too, so only this claim would notice one being dropped.
-  claim result.size == @earlier.size + 1 and result[..@earlier.size] == @earlier and result.last() == @current
+  // The rule that keeps old versions calls this too, so only this claim would notice one being
+  // dropped.
+  claim result.size == @earlier.size + 1
+    and result[..@earlier.size] == @earlier
+    and result.last() == @current
 
   @earlier + [copy @current]
 }

@@ -10,7 +10,8 @@ pub table Role.rank(self) -> Int {
   :manager => 5
 }
 
-// The rules and the permissions both compare ranks, so they'd agree even if these were out of order.
+// The rules and the permissions both compare ranks, so they'd agree even if these were out of
+// order.
 claim Role.viewer.rank() < Role.quality.rank() < Role.manager.rank()
 
 pub fn with_rank(rank: Int) -> Role {
