@@ -9,6 +9,8 @@
   --water-soft: light-dark(#e3f1fa, #15303f);
 }
 
+.refusal { display: grid; justify-items: center; gap: 1.5rem; padding: 3rem 1rem; text-align: center }
+
 /* Signing in */
 .sign-in { width: 100%; max-width: 24rem; margin-inline: auto }
 .signed-out { visibility: hidden }

@@ -2,7 +2,7 @@
 // import that file here.
 import calls { CallError }
 import site
-import ./layout { Storefront }
+import ./layout { PublicFrame, Storefront }
 import ./account_screen
 import ./batch_form
 import ./batch_screen
@@ -25,12 +25,14 @@ const config = site.Config {}
 view ErrorPage(error: CallError) at else in Storefront {
   // If a session has just ended, the layout is already offering a sign-in.
   if error.kind is :signed_out and not Server.session_ended {
-    <SignInForm/>
+    <PublicFrame><SignInForm/></PublicFrame>
   } else {
-    <h1>{error.message}</h1>
-    <nav class="row">
-      <a class="button primary" href="/">"Check a can"</a>
-      <a class="button" href="/desk">"Go to the recall desk"</a>
-    </nav>
+    <div class="refusal">
+      <h1>{error.message}</h1>
+      <nav class="row">
+        <a class="button primary" href="/">"Check a can"</a>
+        <a class="button" href="/desk">"Go to the recall desk"</a>
+      </nav>
+    </div>
   }
 }

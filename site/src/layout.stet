@@ -20,7 +20,10 @@ pub view Layout(children: view()) {
 }
 
 // Goes around the screens that need no account.
-pub view Storefront(children: view()) in Layout {
+pub view Storefront(children: view()) in Layout { <PublicFrame>children()</PublicFrame> }
+
+// The sign-in form needs this too, since it takes the place of the desk's whole layout.
+pub view PublicFrame(children: view()) {
   <div class="storefront">
     <header class="row">
       <a class="wordmark" href="/"><Icon name={icons.bean}/>"Cannery recall notices"</a>
