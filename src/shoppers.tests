@@ -1,5 +1,5 @@
 import test_tabs { BrowserTab, css, open_tab }
-import server/scenarios { wait }
+import server/scenarios { kill, start, wait }
 import ./main { play }
 import ./records { Sheet }
 import ./sample { sample_cannery }
@@ -70,8 +70,10 @@ test "a notice shows its products and ranges, and says so once it's withdrawn"
     expect tab.is_visible("Cut green beans, Mixed vegetables")
       and tab.has_text(css(".poster"), "1,500 cans in all.")
 
+    tab.hide()  // Otherwise it would refresh itself all day, which is slow to simulate.
     wait(24h)
     cannery.withdraw("D-41")
+    tab.show()
     tab.reload()
     expect tab.is_visible("Recall withdrawn") and tab.is_visible("A second test found nothing.")
     expect tab.is_visible("Issued Mar 1, 2027 · Version 2, of Mar 2, 2027")
@@ -94,5 +96,108 @@ test "the newest notice comes first, and each names only the products that it co
       "Cut green beans, Mixed vegetables · Mar 2, 2027",
       "Bean salad, Cut green beans, Mixed vegetables · Mar 1, 2027",
     ]
+  })
+}
+
+// ## A page that's left open
+
+fn answers(tab: BrowserTab) -> List<Text> { tab.texts(css(".answer h2")) }
+
+test "an open page follows a publication, a correction and a withdrawal within half a minute"
+    with scenarios, test_tabs {
+  play(() => {
+    cannery = sample_cannery()
+    tab = open_tab("/")
+    expect ask(tab, "2500") == "Can 2500 is not recalled"
+    cannery.publish("D-41")
+    wait(31s)
+    expect answers(tab) == ["Can 2500 is recalled"]
+    expect not tab.is_visible("No recall notice is in force.")
+      and tab.count(css(".in-force article")) == 1
+
+    expect ask(tab, "3800") == "Can 3800 is not recalled"
+    wait(1h)
+    expect answers(tab) == ["Can 3800 is not recalled"]
+    cannery.set_cleaned("B-6", false)
+    wait(31s)
+    expect answers(tab) == ["Can 3800 is being checked"]
+
+    cannery.withdraw("D-41")
+    wait(31s)
+    expect answers(tab) == ["Can 3800 is not recalled"]
+      and tab.is_visible("No recall notice is in force.")
+  })
+}
+
+test "an open notice follows its later versions" with scenarios, test_tabs {
+  play(() => {
+    cannery = sample_cannery()
+    cannery.publish("D-41")
+    cannery.withdraw("D-41")
+    tab = open_tab("/notices/{cannery.id("D-41")}")
+    expect tab.is_visible("Recall withdrawn")
+    cannery.set_cleaned("B-6", false)
+    cannery.publish("D-41")
+    wait(31s)
+    expect tab.texts(css(".poster .ranges li")) == ["2000–2899", "3500–4999", "6000–6099"]
+  })
+}
+
+test "a page that loses the server takes down its all-clear, and keeps a warning"
+    with scenarios, test_tabs {
+  play(() => {
+    cannery = sample_cannery()
+    (reassured, warned) = (open_tab("/"), open_tab("/", browser: "phone"))
+    expect ask(reassured, "2500") == "Can 2500 is not recalled"
+    reassured.set_network(:offline)
+    cannery.publish("D-41")
+    expect ask(warned, "2500") == "Can 2500 is recalled"
+    warned.set_network(:offline)
+    wait(1m)
+    expect answers(reassured).is_empty() and answers(warned) == ["Can 2500 is recalled"]
+    expect not reassured.is_visible("No recall notice is in force.")
+      and reassured.has_text(css(".checker"), "The server can't be reached")
+
+    reassured.set_network(:ok)
+    wait(31s)
+    expect answers(reassured) == ["Can 2500 is recalled"]
+  })
+}
+
+test "an all-clear is taken down while the server is stopped" with scenarios, test_tabs {
+  play(() => {
+    _ = sample_cannery()
+    tab = open_tab("/")
+    expect ask(tab, "2500") == "Can 2500 is not recalled"
+    kill()
+    wait(1m)
+    expect answers(tab).is_empty() and not tab.is_visible("No recall notice is in force.")
+    start([])
+    wait(1m)
+    expect answers(tab) == ["Can 2500 is not recalled"]
+      and tab.is_visible("No recall notice is in force.")
+  })
+}
+
+test "an old all-clear goes at once on a return to the tab, or another press of Check"
+    with scenarios, test_tabs {
+  play(() => {
+    cannery = sample_cannery()
+    tab = open_tab("/")
+    expect ask(tab, "2500") == "Can 2500 is not recalled"
+    cannery.publish("D-41")
+    kill()
+    if each(true, false) {
+      tab.hide()
+      wait(1h)
+      tab.show()
+    } else {
+      tab.click("Check")
+    }
+
+    expect answers(tab).is_empty()
+    start([])
+    wait(31s)
+    expect answers(tab) == ["Can 2500 is recalled"]
   })
 }

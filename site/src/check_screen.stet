@@ -1,11 +1,12 @@
 // The first screen, where a shopper checks the number on a can.
 import locale
-import ../../src/shoppers { Answer, PublicNotice }
+import tab
+import ../../src/shoppers { PublicNotice }
 import ./answer_card { AnswerCard }
-import ./layout { Storefront }
+import ./freshness { KeptFresh }
 import ./ranges { Ranges }
 
-view CheckScreen() at "/" in Storefront {
+view CheckScreen() at "/" in KeptFresh {
   live published = await Server.shoppers.notices()
   live in_force = @published.filter(notice => notice.withdrawal is none)
   live withdrawn = @published.filter(notice => notice.withdrawal is not none)
@@ -14,7 +15,11 @@ view CheckScreen() at "/" in Storefront {
   <Checker/>
   <section class="stack in-force">
     <h2>"Current recalls"</h2>
-    if @in_force.is_empty() { <p class="muted">"No recall notice is in force."</p> }
+    if freshness.is_behind {
+      <p class="alert warning">"There may be a newer recall that isn't shown here."</p>
+    } else if @in_force.is_empty() {
+      <p class="muted">"No recall notice is in force."</p>
+    }
     for notice in @in_force { <NoticeCard notice={notice}/> }
   </section>
   if not @withdrawn.is_empty() {
@@ -27,16 +32,24 @@ view CheckScreen() at "/" in Storefront {
 
 view Checker() {
   var typed = ""
-  var answer: Answer? = none
+  var is_asking = false
+
+  action ask() {
+    restart if running
+
+    // If the server can't be reached, an earlier answer mustn't be taken for this one. The page
+    // forgets a query's result once it has been drawn without it.
+    if @is_asking {
+      @is_asking = false
+      _ = await Window.next_frame()
+    }
+
+    @is_asking = true
+    Server.refresh()  // so that the list of notices agrees with the answer
+  }
 
   <section class="checker">
-    <form
-      on.submit={
-        // If the server can't be reached, an earlier answer mustn't be taken for this one.
-        @answer = none
-        @answer = await Server.shoppers.check(@typed)
-      }
-    >
+    <form on.submit={ask()}>
       <h1>"Is your can recalled?"</h1>
       <p class="muted">
         "Turn the can over, and type the whole number that's stamped on its base."
@@ -50,16 +63,32 @@ view Checker() {
           autocomplete="off"
           required
           value={edit @typed}
-          on.input={@answer = none}
+          on.input={@is_asking = false}
         />
         <button class="primary">"Check"</button>
       </div>
     </form>
     <CanBase typed={@typed.trim()}/>
     <div class="whole-row" role="status">
-      if @answer is some(answer) { <AnswerCard answer={answer}/> }
+      // A hidden tab isn't kept up to date, so it starts afresh when it's shown again.
+      if @is_asking and tab.visible { <CurrentAnswer typed={@typed}/> }
     </div>
   </section>
+}
+
+// A warning stays up when it can't be confirmed, but an all-clear doesn't.
+view CurrentAnswer(typed: Text) {
+  live answer = Server.shoppers.check(typed)
+
+  if @answer is some(answer) and not (answer.verdict is :clear and freshness.is_behind) {
+    <AnswerCard answer={answer}/>
+  } else if freshness.is_behind or @answer.failure is not none {
+    <p class="alert warning">
+      "The server can't be reached, so we can't tell you whether this can is safe."
+    </p>
+  } else {
+    <p class="muted">"Checking…"</p>
+  }
 }
 
 // Shows where the number is, and echoes it for comparing with the can.

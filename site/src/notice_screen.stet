@@ -1,10 +1,10 @@
 // A published notice, laid out so that a store can print it and put it up.
 import locale
 import ../../src/shoppers
-import ./layout { Storefront }
+import ./freshness { KeptFresh }
 import ./ranges { count_cans, Ranges }
 
-view NoticeScreen(id: Text) at "/notices/{id}" in Storefront {
+view NoticeScreen(id: Text) at "/notices/{id}" in KeptFresh {
   live notice = await Server.shoppers.notice(id)
   live wording = @notice.wording
 
