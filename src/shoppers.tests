@@ -158,6 +158,10 @@ test "a page that loses the server takes down its all-clear, and keeps a warning
     expect not reassured.is_visible("No recall notice is in force.")
       and reassured.has_text(css(".checker"), "The server can't be reached")
 
+    // Dismissing the page's own warning would bring the all-clear back.
+    expect reassured.has_text(css("main"), "couldn't be brought up to date")
+      and not reassured.is_visible("Dismiss")
+
     reassured.set_network(:ok)
     wait(31s)
     expect answers(reassured) == ["Can 2500 is recalled"]

@@ -1,5 +1,5 @@
 // Keeps a shopper's open page up to date, since an old all-clear may be a false one.
-import notices
+import notices { Notices }
 import tab
 import ./layout { Storefront }
 
@@ -20,5 +20,10 @@ pub view KeptFresh(children: view()) in Storefront {
     }
   }
 
+  <Notices status show={LastingNotice}/>
   children()
 }
+
+// This leaves out the usual Dismiss button, which would end `is_behind` and bring back an old
+// all-clear.
+view LastingNotice(notice: notices.Notice) { <p class="muted">{notice.text}</p> }
