@@ -65,7 +65,14 @@ pub data Edition {
 // `earlier` is oldest first.
 pub data Notice { current: Edition, earlier: List<Edition> }
 
-pub fn Notice.is_in_force(self) -> Bool { @current.withdrawal is none }
+pub fn Notice.is_in_force(self) -> Bool {
+  // The rule about publishing lets off a notice that isn't in force, so that has to mean that it
+  // covers nothing.
+  claim result == not @current.ranges.is_empty()
+
+  @current.withdrawal is none
+}
+
 pub fn Notice.version(self) -> Int { @earlier.size + 1 }
 
 pub fn Notice.editions(self) -> List<Edition> {

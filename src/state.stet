@@ -4,7 +4,7 @@ import server/members
 import server/private_rows { Private }
 import server/saved_state
 import server/store
-import ../share/cans { CanRange }
+import ../share/cans { CanRange, covers }
 import ./indexes { BatchIndexes, DeliveryIndexes, TankIndexes }
 import ./records { Batch, Entry, Flag, Notice, SavedDelivery, Sheet, Tank }
 import ./roles { Role }
@@ -181,6 +181,32 @@ pub fn State.batches_in_order(self) -> List<Batch> {
 }
 
 pub fn State.affected_cans(self, delivery_id: Text) -> List<CanRange> {
+  // The rule about publishing calls this too, so only these claims would notice a mistake in it.
+  claim every number: Int {
+    covers(result, number) == tracing.is_affected(@batches_in_order(), delivery_id, number)
+  }
+
+  claim every i in 1..result.size { result[i - 1].last + 1 < result[i].first }
+
+  // These say what mustn't happen in terms of the saved rows, and not of the trace. No can that has
+  // the delivery in it is left out.
+  claim every id: Text {
+    if @batches.row(id) is some(batch) and batch.sheet.delivery_ids.has(delivery_id) {
+      every number: Int {
+        if batch.sheet.cans.has(number) { covers(result, number) }
+      }
+    }
+  }
+
+  // No number is recalled that was never stamped on a can.
+  claim every number: Int {
+    if covers(result, number) {
+      any id: Text {
+        @batches.row(id) is some(batch) and batch.sheet.cans.has(number)
+      }
+    }
+  }
+
   tracing.affected_cans(@batches_in_order(), delivery_id)
 }
 
