@@ -13,6 +13,11 @@ pub fn CanRange.has(self, number: Int) -> Bool {
   @first <= number <= @last
 }
 
+// Whether some can is in both.
+pub spec fn overlap(a: CanRange, b: CanRange) -> Bool {
+  max(a.first, b.first) <= min(a.last, b.last)
+}
+
 pub fn CanRange.count(self) -> Int { @last - @first + 1 }
 
 pub fn CanRange.label(self) -> Text {

@@ -4,7 +4,7 @@ import server/members
 import server/private_rows { Private }
 import server/saved_state
 import server/store
-import ../share/cans { CanRange, covers }
+import ../share/cans { CanNumber, CanRange, covers, overlap }
 import ./indexes { BatchIndexes, DeliveryIndexes, TankIndexes }
 import ./records { Batch, Entry, Flag, Notice, SavedDelivery, Sheet, Tank }
 import ./roles { Role }
@@ -125,6 +125,11 @@ pub State is saved_state.Stored {
 
     kept_editions = tx.keeps_rule("a notice's earlier versions are kept", keeps_editions)
     proved require kept_editions
+
+    // The invariants guard this, and here it's shown that no mutation ever trips that guard.
+    if not tx.skips_proof {
+      proved require if before.has_separate_cans() { after.has_separate_cans() }
+    }
   }
 
   // These hold of all the rows. The trace relies on them.
@@ -147,11 +152,7 @@ pub State is saved_state.Stored {
 
     checks.guard_rule("a batch stays ahead of those that took its leftovers", stays_earlier)
 
-    has_own_cans = batches.all_changes(before.batches, (id, _, batch) => {
-      saved = batch else return true
-      saved.id == id and after.batch_with_cans(saved.sheet.cans, except_id: id) is none
-    })
-
+    has_own_cans = batches.all_changes(before.batches, (id, _, _) => after.has_own_cans(id))
     checks.guard_rule("no can number belongs to two batches", has_own_cans)
   }
 }
@@ -162,6 +163,20 @@ fn State.has_sources_of(self, sheet: Sheet) -> Bool {
     and sheet.leftover_ids.all(
       id => @batches.get(id) is some(source) and source.sheet.started_at < sheet.started_at
     )
+}
+
+fn State.has_own_cans(self, id: Text) -> Bool {
+  // Of two batches that overlap, one ends inside the other, so they can't both pass.
+  claim if result and @batches.row(id) is some(batch) {
+    batch.id == id and every other_id: Text {
+      if @batches.row(other_id) is some(other) and other.id != id {
+        not batch.sheet.cans.has(other.sheet.cans.last)
+      }
+    }
+  }
+
+  saved = @batches.get(id) else return true
+  saved.id == id and @batch_with_cans(saved.sheet.cans, except_id: id) is none
 }
 
 pub fn State.batches_in_order(self) -> List<Batch> {
@@ -214,9 +229,80 @@ pub fn State.users_of_leftovers(self, source_id: Text) -> List<Batch> {
   @batches.all().values().filter(batch => batch.sheet.leftover_ids.has(source_id))
 }
 
-// Returns a batch that has any of these cans. Batches' ranges don't overlap, so if the first that
-// ends late enough starts too late, all the others do too.
+// Returns a batch that has any of these cans. Batches' ranges don't overlap, so it either ends
+// among them, or is the next to end after them.
 pub fn State.batch_with_cans(self, range: CanRange, except_id: Str = "") -> Batch? {
-  nearest = @batches.all_by(it => it.last_can).from(range.first).limit(2).values()
-  nearest.first_where(batch => batch.id != except_id and batch.sheet.cans.first <= range.last)
+  // The invariant and a sheet's check both call this, so only these claims would notice a mistake
+  // in it.
+  claim if result is some(found) {
+    found.id != except_id
+      and overlap(found.sheet.cans, range)
+      and any id: Text { @batches.row(id) == found }
+  }
+
+  claim if @has_separate_cans() and result is none {
+    every id: Text {
+      if @batches.row(id) is some(batch) and id != except_id {
+        not overlap(batch.sheet.cans, range)
+      }
+    }
+  }
+
+  // This much is true even if batches do overlap.
+  claim if result is none {
+    every id: Text {
+      if @batches.row(id) is some(batch) and batch.id != except_id {
+        not range.has(batch.sheet.cans.last)
+      }
+    }
+  }
+
+  furthest = @next_last_can(range.last) else range.last
+  for nearby_id in @ids_ending_in(range.first, furthest) {
+    nearby = @batches.get(nearby_id) else panic("an index only has saved rows")
+    if nearby.id != except_id and nearby.sheet.cans.first <= range.last { return nearby }
+  }
+
+  none
 }
+
+fn State.next_last_can(self, number: CanNumber) -> CanNumber? {
+  claim if result is some(last) {
+    last > number and any id: Text {
+      @batches.row(id) is some(batch) and batch.sheet.cans.last == last
+    }
+  } else {
+    every id: Text {
+      if @batches.row(id) is some(batch) { batch.sheet.cans.last <= number }
+    }
+  }
+
+  @batches.all_by(it => it.last_can).from(number + 1).limit(1).values().first()?.sheet.cans.last
+}
+
+fn State.ids_ending_in(self, low: Int, high: Int) -> List<Text> {
+  claim every id in result {
+    @batches.row(id) is some(batch) and low <= batch.sheet.cans.last <= high
+  }
+
+  claim every id: Text {
+    if @batches.row(id) is some(batch) and low <= batch.sheet.cans.last <= high { result.has(id) }
+  }
+
+  @batches.all_by(it => it.last_can).from(low).through(high).keys()
+}
+
+// No can number belongs to two batches, and each batch is saved under its own id.
+pub spec fn State.has_separate_cans(self) -> Bool {
+  every id: Text {
+    if @batches.row(id) is some(batch) {
+      batch.id == id and every other_id: Text {
+        if @batches.row(other_id) is some(other) and other_id != id {
+          not overlap(batch.sheet.cans, other.sheet.cans)
+        }
+      }
+    }
+  }
+}
+
+pub proof fn new_state_has_separate_cans() { claim State {}.has_separate_cans() }

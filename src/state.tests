@@ -155,6 +155,54 @@ test "no can number belongs to two batches" {
     == "no can number belongs to two batches"
 }
 
+type Spot = Int where 1 <= it <= 24
+
+// Short ranges among few numbers, so that they often touch or overlap.
+fn short_range(start: Spot, length: Spot) -> CanRange {
+  CanRange { first: start, last: start + length % 4 }
+}
+
+fn share_a_can(a: CanRange, b: CanRange) -> Bool {
+  for number in a.first..=a.last {
+    if b.has(number) { return true }
+  }
+
+  false
+}
+
+test "the lookup of a range's batch agrees with trying every can" (
+  drawn: List<(Spot, Spot)>,
+  ends: (Spot, Spot),
+  excepted: Spot,
+) {
+  var db = State {}, ranges = List<CanRange>()
+  for (start, length) in drawn {
+    cans = short_range(start, length)
+    if ranges.any(other => share_a_can(cans, other)) { continue }
+    ranges.push(cans)
+    force_batch(edit db, "{cans.first}", Sheet { ..sheet_at(ranges.size), cans })
+  }
+
+  wanted = CanRange { first: min(ends.0, ends.1), last: max(ends.0, ends.1) }
+  lowest =
+    ranges.filter(it => it.first != excepted and share_a_can(it, wanted)).min_by(it => it.first)
+  expect db.batch_with_cans(wanted, except_id: "{excepted}")?.sheet.cans == lowest
+}
+
+test "a change that adds several batches is refused just if two of them share a can" (
+  drawn: List<(Spot, Spot)>,
+) {
+  ranges = drawn.map(((start, length)) => short_range(start, length))
+  is_shared = ranges.any(range => ranges.count(other => share_a_can(range, other)) > 1)
+  broken = broken_rule(:manager, db => {
+    for i, cans in ranges {
+      force_batch(edit db, "{i}", Sheet { ..sheet_at(i + 3), cans })
+    }
+  })
+
+  expect if is_shared { broken == "no can number belongs to two batches" } else { broken is none }
+}
+
 test "only a manager can publish or change a notice" {
   update = Notice { current: edition_up_to(299), earlier: [edition_up_to(299)] }
   expect broken_rule(:manager, db => db.notices.put("beans", update)) is none
