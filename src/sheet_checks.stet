@@ -48,6 +48,15 @@ fn check_start(db: State, now: Moment, id: Text, sheet: Sheet) {
 }
 
 fn check_ingredients(db: State, id: Str, sheet: Sheet) {
+  claim succeeds
+    == (sheet.delivery_ids.size + sheet.leftover_ids.size > 0
+      and every delivery_id in sheet.delivery_ids { db.deliveries.row(delivery_id) is not none }
+      and every source_id in sheet.leftover_ids {
+        source_id != id
+          and db.batches.row(source_id) is some(earlier)
+          and earlier.sheet.started_at < sheet.started_at
+      })
+
   if sheet.delivery_ids.is_empty() and sheet.leftover_ids.is_empty() {
     fail calls.invalid("Choose at least one delivery, or some leftovers.", field: "delivery_ids")
   }

@@ -84,7 +84,8 @@ pub State is saved_state.Stored {
       is_faithful and entry.author_id == tx.user_id and entry.at == tx.now
     })
 
-    tx.guard_rule("each change to a batch goes in its history", is_in_history)
+    kept_in_history = tx.keeps_rule("each change to a batch goes in its history", is_in_history)
+    proved require kept_in_history
 
     kept_history = tx.keeps_rule(
       "a batch's history is never rewritten",
@@ -126,9 +127,11 @@ pub State is saved_state.Stored {
     kept_editions = tx.keeps_rule("a notice's earlier versions are kept", keeps_editions)
     proved require kept_editions
 
-    // The invariants guard this, and here it's shown that no mutation ever trips that guard.
+    // The invariants and an index guard these. Here it's shown that no mutation can break them.
     if not tx.skips_proof {
       proved require if before.has_separate_cans() { after.has_separate_cans() }
+      proved require if before.has_all_sources() { after.has_all_sources() }
+      proved require if before.has_separate_starts() { after.has_separate_starts() }
     }
   }
 
@@ -137,7 +140,8 @@ pub State is saved_state.Stored {
     State { tanks, deliveries, batches, .. } = after
     are_kept = tanks.all_changes(before.tanks, (id, _, _) => tanks.has(id))
       and deliveries.all_changes(before.deliveries, (id, _, _) => deliveries.has(id))
-    checks.guard_rule("tanks and deliveries stay on record", are_kept)
+    kept_on_record = checks.keeps_rule("tanks and deliveries stay on record", are_kept)
+    proved require kept_on_record
 
     has_sources = batches.all_new_values(
       before.batches,
@@ -226,6 +230,14 @@ pub fn State.affected_cans(self, delivery_id: Text) -> List<CanRange> {
 }
 
 pub fn State.users_of_leftovers(self, source_id: Text) -> List<Batch> {
+  claim every id: Text {
+    if @batches.row(id) is some(batch) and batch.sheet.leftover_ids.has(source_id) {
+      result.has(batch)
+    }
+  }
+
+  claim every batch in result { batch.sheet.leftover_ids.has(source_id) }
+
   @batches.all().values().filter(batch => batch.sheet.leftover_ids.has(source_id))
 }
 
@@ -305,4 +317,39 @@ pub spec fn State.has_separate_cans(self) -> Bool {
   }
 }
 
-pub proof fn new_state_has_separate_cans() { claim State {}.has_separate_cans() }
+// A batch's tank, deliveries and leftovers are on record. Its leftovers come from earlier batches,
+// or else the trace would miss them.
+spec fn State.has_all_sources(self) -> Bool {
+  every id: Text {
+    if @batches.row(id) is some(batch) {
+      @tanks.row(batch.sheet.tank_id) is not none
+        and every delivery_id in batch.sheet.delivery_ids {
+          @deliveries.row(delivery_id) is not none
+        }
+        and every source_id in batch.sheet.leftover_ids {
+          @batches.row(source_id) is some(source)
+            and source.sheet.started_at < batch.sheet.started_at
+        }
+    }
+  }
+}
+
+// No two batches start in one tank at once, so the trace never has to guess which came first.
+spec fn State.has_separate_starts(self) -> Bool {
+  every id: Text {
+    every other_id: Text {
+      if @batches.row(id) is some(batch)
+          and @batches.row(other_id) is some(other)
+          and other_id != id {
+        batch.sheet.tank_id != other.sheet.tank_id
+          or batch.sheet.started_at != other.sheet.started_at
+      }
+    }
+  }
+}
+
+pub proof fn new_state_is_valid() {
+  claim State {}.has_separate_cans()
+    and State {}.has_all_sources()
+    and State {}.has_separate_starts()
+}
