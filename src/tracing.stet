@@ -39,7 +39,7 @@ pub fn catches(batches: [Batch], delivery_id: Text) -> List<Bool> {
 
 // The brief's rule: batch `i` used the delivery, or a caught batch reached it by leftovers or a
 // tank.
-spec fn is_exposed(batches: [Batch], delivery_id: Text, caught: [Bool], i: Int) -> Bool {
+pub spec fn is_exposed(batches: [Batch], delivery_id: Text, caught: [Bool], i: Int) -> Bool {
   require 0 <= i < batches.size and i <= caught.size
 
   sheet = batches[i].sheet
@@ -56,6 +56,19 @@ spec fn lingers(batches: [Batch], j: Int, tank_id: Text, end: Int) -> Bool {
   batches[j].sheet.tank_id == tank_id and every k in j + 1..end {
     not (batches[k].sheet.tank_id == tank_id and batches[k].sheet.was_cleaned)
   }
+}
+
+// The last batch before `end` that was in this tank.
+pub spec fn last_in_tank(batches: [Batch], tank_id: Text, end: Int) -> Int? {
+  require 0 <= end <= batches.size
+  claim if result is some(j) { 0 <= j < end and batches[j].sheet.tank_id == tank_id }
+  claim every k in 0..end {
+    if batches[k].sheet.tank_id == tank_id { result is some(j) and k <= j }
+  }
+
+  if end == 0 { return none }
+  if batches[end - 1].sheet.tank_id == tank_id { return end - 1 }
+  last_in_tank(batches, tank_id, end - 1)
 }
 
 pub spec fn is_affected(batches: [Batch], delivery_id: Text, number: Int) -> Bool {
