@@ -35,7 +35,11 @@ pub fn inside<T: Copy + Owned>(_user: User, row: Private<T>) -> T {
   copy (row.read(private_rows.read_as(row.owner)) else panic("its owner can read a row"))
 }
 
-pub fn tanks(db: State, _user: User) -> Map<Text, Tank> { db.tanks.all().to_map() }
+pub fn tanks(db: State, _user: User) -> Map<Text, Tank> {
+  claim every id: Text { result.get(id) == db.tanks.row(id) }
+
+  db.tanks.all().to_map()
+}
 
 pub fn tank(db: State, _user: User, id: Str) -> Tank {
   db.tanks.get(id) else fail calls.not_found("That tank isn't on record.")

@@ -12,6 +12,9 @@ pub data Step { key id: Text, sheet: Sheet, causes: List<Cause>, cleaned_after: 
 // Takes every batch, in the order that they started.
 pub fn steps(batches: [Batch], delivery_id: Text) -> List<Step> {
   claim explains(result, batches, delivery_id, tracing.catches(batches, delivery_id), batches.size)
+  claim every id: Text {
+    leaves_tank_suspect(result, id) == tracing.is_still_in_tank(batches, delivery_id, id)
+  }
 
   caught = tracing.catches(batches, delivery_id)
 
@@ -24,6 +27,8 @@ pub fn steps(batches: [Batch], delivery_id: Text) -> List<Step> {
     invariant every id: Text {
       last_in_tank.get(id) == step_left_in_tank(batches, caught, id, i)
     }
+
+    invariant every id: Text { leaves_tank_suspect(found, id) == last_in_tank.has(id) }
 
     previous = last_in_tank.swap_remove(batch.sheet.tank_id)
     if not caught[i] and previous is none { continue }

@@ -71,6 +71,13 @@ pub spec fn last_in_tank(batches: [Batch], tank_id: Text, end: Int) -> Int? {
   last_in_tank(batches, tank_id, end - 1)
 }
 
+// A caught batch was in this tank, and no cleaning has been recorded since.
+pub spec fn is_still_in_tank(batches: [Batch], delivery_id: Text, tank_id: Text) -> Bool {
+  any j in 0..batches.size {
+    catches(batches, delivery_id)[j] and lingers(batches, j, tank_id, batches.size)
+  }
+}
+
 pub spec fn is_affected(batches: [Batch], delivery_id: Text, number: Int) -> Bool {
   any i in 0..batches.size {
     catches(batches, delivery_id)[i] and batches[i].sheet.cans.has(number)
