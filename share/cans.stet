@@ -100,6 +100,26 @@ fn cut_out(ranges: [CanRange], gap: CanRange) -> List<CanRange> {
 // Reads a number as someone copies it from a can, perhaps with spaces. Anything else is refused,
 // since a guess could give them the answer for a different can.
 pub fn read_number(typed: Str) -> CanNumber? {
+  spec kept = typed.trim().bytes.filter(c => c != ' ')
+  spec value = value_of_digits(kept, 10)
+  claim (result is not none)
+    == (every c in kept { '0' <= c <= '9' } and 1 <= value <= 999_999_999_999)
+  claim if result is some(number) { number == value }
+
+  proof dropping_spaces(typed.trim())
   digits = typed.trim().replace(" ", "")
   CanNumber.of(try digits.parse_digits(10))
+}
+
+proof fn dropping_spaces(text: [u8]) {
+  decreases text.size
+  claim text.replace(" ", "") == text.filter(c => c != ' ')
+
+  if text.find_bytes(" ") is some(i) {
+    dropping_spaces(text[i + 1..])
+    prove every c in text[..i] { c != ' ' }
+    prove text == text[..i] + [text[i]] + text[i + 1..]
+  } else {
+    prove every c in text { c != ' ' }
+  }
 }

@@ -35,3 +35,43 @@ test "a typed number may have spaces and leading zeros, and nothing else" {
   ) is none
   expect read_number("9".repeat(40)) is none
 }
+
+type Zeros = Int where 0 <= it <= 30
+
+// The number as someone might type it, with a space put in at each of these places.
+fn as_typed(number: CanNumber, zeros: Zeros, spaces: [u8]) -> Text {
+  var typed: Text = "{"0".repeat(zeros)}{number}"
+  for place in spaces { typed = with_inserted(typed, place, " ") }
+  typed
+}
+
+fn with_inserted(text: Str, place: Int, extra: Str) -> Text {
+  at = place % (text.size + 1)
+  "{text[..at]}{extra}{text[at..]}"
+}
+
+test "every can's number is read back, wherever the spaces go" (
+  number: CanNumber,
+  zeros: Zeros,
+  spaces: List<u8>,
+) {
+  expect read_number(as_typed(number, zeros, spaces)) == number
+}
+
+test "one stray character among the digits makes a number unknown" (
+  number: CanNumber,
+  place: u8,
+  stray: Char,
+) {
+  if stray is '0'..='9' | ' ' { return }
+  expect read_number("0{with_inserted("{number / 10}", place, "{stray}")}1") is none
+}
+
+test "a pasted number may have a tab or a line break at an end, but not inside" {
+  expect read_number("\t2500\r\n") == 2500
+  expect read_number(each("25\t00", "25\n00", "25\u{a0}00")) is none
+}
+
+test "a number that's too long doesn't wrap round to another can's" {
+  expect read_number(each("18446744073709554116", "9223372036854778308", "1000000002500")) is none
+}
