@@ -101,5 +101,17 @@ pub fn notices(db: State) -> Map<Text, Notice> {
 
 // This is all that a shopper learns about a batch. It's on their can's label too.
 pub fn product_in(db: State, number: CanNumber) -> Text? {
+  claim if db.has_separate_cans() {
+    every id: Text {
+      if db.batches.row(id) is some(saved) and saved.sheet.cans.has(number) {
+        result == saved.sheet.product
+      }
+    }
+  }
+
+  claim result is none or any id: Text {
+    db.batches.row(id) is some(saved) and saved.sheet.cans.has(number)
+  }
+
   db.batch_with_cans(CanRange { first: number, last: number })?.sheet.product
 }

@@ -37,6 +37,24 @@ export query check(db: State, typed: Text) -> Answer by anyone {
       result.verdict is :unknown
     }
 
+  // The answer comes with every notice that covers the can, and no other.
+  claim succeeds and every shown in result.notices {
+    is_current(db, shown) and result.number is some(can) and cans.covers(shown.ranges, can)
+  }
+
+  claim succeeds and every id: Text {
+    if result.number is some(can)
+        and db.notices.row(id) is some(saved)
+        and cans.covers(saved.current.ranges, can) {
+      any shown in result.notices { shown.id == id }
+    }
+  }
+
+  // Nobody is told that their can is recalled without being told what to do.
+  claim succeeds and (result.verdict is :recalled) == not result.notices.is_empty()
+  claim succeeds
+    and result.product == if result.number is some(can) { access.product_in(db, can) } else { none }
+
   number = cans.read_number(typed) else return Answer { verdict: :unknown }
   Answer {
     verdict: verdicts.judge(db, number),
@@ -46,13 +64,22 @@ export query check(db: State, typed: Text) -> Answer by anyone {
   }
 }
 
-export query notices(db: State) -> List<PublicNotice> by anyone { newest_first(db) }
+export query notices(db: State) -> List<PublicNotice> by anyone {
+  claim succeeds and lists_all_notices(db, result)
+
+  newest_first(db)
+}
 
 export query notice(db: State, id: Text) -> PublicNotice by anyone {
+  claim succeeds == (db.notices.row(id) is not none)
+  claim if succeeds { result.id == id and is_current(db, result) }
+
   for_the_public(id, access.notice(db, id) else fail calls.not_found("There's no such notice."))
 }
 
 fn newest_first(db: State) -> List<PublicNotice> {
+  claim lists_all_notices(db, result)
+
   published = access.notices(db).map((id, saved) => for_the_public(id, saved))
   published.sorted_by(it => it.changed_at).reversed()
 }
@@ -69,4 +96,21 @@ fn for_the_public(id: Str, saved: Notice) -> PublicNotice {
     issued_at: saved.earlier.first()?.at else current.at,
     changed_at: current.at,
   }
+}
+
+spec fn lists_all_notices(db: State, list: [PublicNotice]) -> Bool {
+  every shown in list { is_current(db, shown) } and every id: Text {
+    db.notices.row(id) is none or any shown in list { shown.id == id }
+  }
+}
+
+// It says what the notice's latest version says.
+spec fn is_current(db: State, shown: PublicNotice) -> Bool {
+  db.notices.row(shown.id) is some(saved)
+    and shown.wording == saved.current.wording
+    and shown.products == saved.current.products
+    and shown.ranges == saved.current.ranges
+    and shown.withdrawal == saved.current.withdrawal
+    and shown.version == saved.earlier.size + 1
+    and shown.changed_at == saved.current.at
 }

@@ -243,7 +243,7 @@ pub fn State.users_of_leftovers(self, source_id: Text) -> List<Batch> {
 
 // Returns a batch that has any of these cans. Batches' ranges don't overlap, so it either ends
 // among them, or is the next to end after them.
-pub fn State.batch_with_cans(self, range: CanRange, except_id: Str = "") -> Batch? {
+pub fn State.batch_with_cans(self, range: CanRange, except_id: Str? = none) -> Batch? {
   // The invariant and a sheet's check both call this, so only these claims would notice a mistake
   // in it.
   claim if result is some(found) {
