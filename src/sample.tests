@@ -28,8 +28,12 @@ pub data Cannery { manager: TestClient, ann: TestClient, ids: Map<Text, Text> = 
 
 pub fn Cannery.id(self, name: Str) -> Text { @ids.get(name) else panic("it isn't in the sample") }
 
-// Batch B-`number` starts four hours after the one before it. `sources` has the codes of its
-// deliveries and of the batches that gave it leftovers.
+// Batch B-`number` starts four hours after the one before it.
+pub fn start_of(number: Int) -> Moment {
+  (time.parse("2027-02-22T02:00:00Z") else never) + 4h * number
+}
+
+// `sources` has the codes of the batch's deliveries and of the batches that gave it leftovers.
 pub fn Cannery.sheet(
   self,
   number: Int,
@@ -43,7 +47,7 @@ pub fn Cannery.sheet(
     code: "B-{number}",
     product: if tank == "A" { "Cut green beans" } else { "Mixed vegetables" },
     tank_id: @id("Tank {tank}"),
-    started_at: (time.parse("2027-02-22T02:00:00Z") else never) + 4h * number,
+    started_at: start_of(number),
     was_cleaned,
     delivery_ids: sources.filter(code => code.starts_with("D")).map(code => @id(code)),
     leftover_ids: sources.filter(code => code.starts_with("B")).map(code => @id(code)),

@@ -1,0 +1,269 @@
+// Plays a drawn day's work on the sample cannery and on the model in ledger.tests. The server has
+// to accept just what the model does, and then tell shoppers and staff the same.
+import calls { Edit, Seen }
+import server/scenarios { Reply, anonymous, kill, start }
+import ../share/cans { CanRange }
+import ./ledger { Coverage, Folder, Ledger }
+import ./main { play }
+import ./records { Sheet }
+import ./sample { Cannery, publication, sample_cannery, withdrawal }
+import ./batches
+import ./desk
+import ./recalls
+import ./shoppers
+import ./traces
+
+// There are few choices of each thing, so that actions often meet.
+type Lot = Int where 40 <= it <= 42  // as in D-40
+type Pick = Int where 0 <= it <= 11
+
+type Tweak =
+  | cleaning
+  | tank(Pick)
+  | start(Pick)
+  | cans(Pick)
+  | delivery(Lot)
+  | leftovers(Pick)
+  | product
+
+// A new batch starts as a clean one, after all the others.
+type Change = record(Lot, Tweak) | correct(Pick, Tweak) | remove(Pick) | flag(Lot)
+type Decision = publish | withdraw | dismiss
+
+// In `decide_late`, the change comes between the manager's reading of the screen and their press.
+type Action =
+  | by_staff(Change)
+  | by_manager(Change)
+  | decide(Decision, Lot)
+  | decide_late(Decision, Lot, Change)
+  | crash
+
+type Actions = List<Action> where it.size <= 12
+
+// `cans` has both ends of every range that's been used, and `saves` says which calls were accepted.
+type Day {
+  cannery: Cannery,
+  ledger: Ledger = Ledger {},
+  cans: Set<Int> = Set(),
+  saves: List<Bool> = [],
+}
+
+fn Day.tank_ids(self) -> List<Text> { ["A", "B", "C"].map(letter => @cannery.id("Tank {letter}")) }
+fn Day.delivery_id(self, lot: Lot) -> Text { @cannery.id("D-{lot}") }
+
+// Once every batch has been removed, this gives one that's gone.
+fn Day.batch(self, pick: Pick) -> (Text, Sheet) {
+  ids = @ledger.sheets.keys()
+  if ids.is_empty() {
+    return (@cannery.id("B-1"), @cannery.sheet(1, "A", true, ["D-40"], 1000, 1999))
+  }
+
+  id = ids[pick % ids.size]
+  (id, @ledger.sheets[id])
+}
+
+fn toggled(ids: [Text], id: Text) -> List<Text> {
+  if ids.has(id) { ids.filter(other => other != id) } else { ids + [id] }
+}
+
+fn Day.tweaked(self, original: Sheet, tweak: Tweak) -> Sheet {
+  var sheet = copy original
+  match tweak {
+    :cleaning => sheet.was_cleaned = not sheet.was_cleaned
+    :tank(pick) => sheet.tank_id = @tank_ids()[pick % 3]
+    :start(pick) => sheet.started_at = sample.start_of(pick)
+    :cans(pick) => sheet.cans = CanRange { first: 4800 + 100 * pick, last: 4999 + 100 * pick }
+    :delivery(lot) => sheet.delivery_ids = toggled(sheet.delivery_ids, @delivery_id(lot))
+    :leftovers(pick) => sheet.leftover_ids = toggled(sheet.leftover_ids, @batch(pick).0)
+    :product => sheet.product = "Bean salad"
+  }
+
+  sheet
+}
+
+// A refusal has to be the mutation's own. One that's left to `State.rules` would be a 500.
+fn Day.expect_saved(edit self, reply: Reply, is_valid: Bool) -> Bool {
+  expect reply.status() / 100 == if is_valid { 2 } else { 4 }
+  @saves.push(is_valid)
+  is_valid
+}
+
+fn Day.change(edit self, change: Change, is_by_manager: Bool = false) -> Bool {
+  person = if is_by_manager { copy @cannery.manager } else { copy @cannery.ann }
+  var next = copy @ledger
+  (reply, is_possible) = match change {
+    :record(lot, tweak) => {
+      number = 11 + @saves.size
+      plain =
+        @cannery.sheet(number, "C", true, ["D-{lot}"], 5900 + 100 * number, 5999 + 100 * number)
+      sheet = @tweaked(plain, tweak)
+      recording = person.post_call(Server.batches.record(sheet))
+      next.sheets[if recording.status() == 200 { recording.text_at("") } else { "refused" }] = sheet
+      (recording, true)
+    }
+    :correct(pick, tweak) => {
+      (id, was) = @batch(pick)
+      next.sheets[id] = @tweaked(was, tweak)
+      correction = Server.batches.correct(id, Edit.of(was, next.sheets[id]), "A slip")
+      (person.post_call(correction), @ledger.sheets.has(id))
+    }
+    :remove(pick) => {
+      (id, was) = @batch(pick)
+      next.sheets.retain((other_id, _) => other_id != id)
+      (person.post_call(Server.batches.remove(id, Seen.of(was), "A slip")), @ledger.sheets.has(id))
+    }
+    :flag(lot) => {
+      id = @delivery_id(lot)
+      next.folders[id].is_flagged = true
+      (person.post_call(Server.recalls.raise_flag(id, "Glass")), not next.folders[id].is_in_force())
+    }
+  }
+
+  is_saved = @expect_saved(reply, is_possible and next.is_sound())
+  if is_saved { @ledger = next }
+  is_saved
+}
+
+fn Day.decide(edit self, decision: Decision, lot: Lot, meanwhile: Change? = none) {
+  (manager, id) = (copy @cannery.manager, @delivery_id(lot))
+  (publishing, withdrawing) = (publication(manager, id), withdrawal(manager, id))
+  seen_events = Seen.of(Int(manager.send(Server.recalls.of_delivery(id)).events.size))
+  shown = @ledger.traced(id)
+  has_new_flag = meanwhile is some(change) and @change(change) and change == :flag(lot)
+  is_as_shown = @ledger.traced(id) == shown
+
+  folder = copy @ledger.folders[id]
+  (reply, is_valid) = match decision {
+    :publish => (manager.post_call(publishing), is_as_shown and not shown.hundreds.is_empty())
+    :withdraw => (manager.post_call(withdrawing), is_as_shown and folder.is_in_force())
+    :dismiss => {
+      dismissal = Server.recalls.dismiss_flag(id, seen_events, "It was ice")
+      (manager.post_call(dismissal), folder.is_flagged and not has_new_flag)
+    }
+  }
+
+  if not @expect_saved(reply, is_valid) { return }
+  @ledger.folders[id].is_flagged = false
+  if decision is :publish { @ledger.folders[id].versions.push(shown) }
+  if decision is :withdraw { @ledger.folders[id].versions.push(Coverage {}) }
+}
+
+fn Day.compare_for_shoppers(edit self) {
+  for _, sheet in @ledger.sheets {
+    _ = @cans.add(sheet.cans.first)
+    _ = @cans.add(sheet.cans.last)
+  }
+
+  shopper = anonymous()
+  for can in @cans {
+    answer = shopper.send(Server.shoppers.check("{can}"))
+    expect answer.verdict == @ledger.verdict(can) and answer.product == @ledger.product_in(can)
+    expect answer.notices.map(it => copy it.id).sorted() == @ledger.notices_for(can)
+  }
+
+  notices = shopper.send(Server.shoppers.notices())
+  expect notices.size == @ledger.folders.count((_, folder) => not folder.versions.is_empty())
+  for notice in notices {
+    folder = @ledger.folders[notice.id]
+    expect notice.ranges == folder.covered().ranges() and notice.version == folder.versions.size
+    expect if folder.is_in_force() {
+      notice.products == folder.covered().products
+    } else {
+      notice.withdrawal is not none
+    }
+  }
+}
+
+fn Day.compare_for_staff(self) {
+  open_recalls = @cannery.ann.send(Server.desk.open_recalls())
+  for id, folder in @ledger.folders {
+    recall = @cannery.ann.send(Server.recalls.of_delivery(id))
+    expect recall.stage == @ledger.stage(id) and recall.covered == folder.covered().ranges()
+    editions = recall.events.filter(event => event.kind is :published(_) | :withdrawn)
+    expect editions.map(it => copy it.ranges) == folder.versions.map(it => it.ranges())
+
+    ranges = @ledger.traced(id).ranges()
+    caught = @ledger.sheets.keys().filter(it => @ledger.is_caught(@ledger.sheets[it], id)).sorted()
+    to_clean = @tank_ids().filter(tank_id => @ledger.is_suspect(tank_id, Clock.now(), id))
+    traced = @cannery.ann.send(Server.traces.of_delivery(id))
+    expect traced.ranges == ranges
+      and traced.steps.filter(it => not it.causes.is_empty()).map(it => copy it.id).sorted()
+        == caught
+      and traced.tanks.filter(it => it.is_suspect).map(it => copy it.id) == to_clean
+
+    listed = open_recalls.filter(it => it.id == id)
+    expect listed.size == if folder.is_flagged or folder.is_in_force() { 1 } else { 0 }
+    for open in listed {
+      expect open.stage == recall.stage
+        and open.ranges == ranges
+        and open.batch_ids.sorted() == caught
+        and open.tank_ids == to_clean
+    }
+  }
+}
+
+// Returns whether each call was accepted.
+fn work_through(actions: [Action]) -> List<Bool> {
+  var day = Day { cannery: sample_cannery() }
+  for name, id in copy day.cannery.ids {
+    if name.starts_with("D-") { day.ledger.folders[id] = Folder {} }
+    if name.starts_with("B-") {
+      day.ledger.sheets[id] = day.cannery.ann.send(Server.batches.sheet_of(id))
+    }
+  }
+
+  for action in actions {
+    match action {
+      :by_staff(change) => _ = day.change(change)
+      :by_manager(change) => _ = day.change(change, is_by_manager: true)
+      :decide(decision, lot) => day.decide(decision, lot)
+      :decide_late(decision, lot, change) => day.decide(decision, lot, meanwhile: change)
+      :crash => {
+        kill()
+        start([])
+      }
+    }
+
+    day.compare_for_shoppers()
+    day.compare_for_staff()
+  }
+
+  day.saves
+}
+
+test "the server agrees with a plain ledger through a drawn day" (actions: Actions) with scenarios {
+  set_time_limit(2m)
+
+  // With a flag and a notice to begin with, even a short day can dismiss, update and withdraw.
+  morning: List<Action> = [:by_staff(:flag(40)), :decide(:publish, 41)]
+  play(() => { _ = work_through(morning + actions) })
+}
+
+test "each kind of action can be accepted, and can be refused" with scenarios {
+  script: List<(Action, List<Bool>)> = [
+    (:decide(:dismiss, 41), [false]),
+    (:by_staff(:flag(41)), [true]),
+    (:decide_late(:dismiss, 41, :flag(41)), [true, false]),
+    (:decide(:dismiss, 41), [true]),
+    (:decide(:withdraw, 41), [false]),
+    (:decide(:publish, 41), [true]),
+    (:by_staff(:flag(41)), [false]),
+    (:by_staff(:record(40, :cans(0))), [false]),  // These are B-8's.
+    (:by_staff(:record(40, :cleaning)), [true]),
+    (:by_manager(:correct(5, :cleaning)), [true]),
+    (:by_manager(:correct(5, :start(9))), [false]),  // B-8 took its leftovers before that.
+    (:by_staff(:remove(6)), [false]),                // B-9 took its leftovers.
+    (:decide_late(:publish, 41, :remove(8)), [true, false]),
+    (:crash, []),
+    (:decide(:publish, 41), [true]),
+    (:decide_late(:withdraw, 41, :correct(2, :product)), [true, false]),
+    (:decide(:withdraw, 41), [true]),
+    (:by_staff(:flag(41)), [true]),
+    (:decide(:publish, 41), [true]),
+  ]
+
+  set_time_limit(2m)
+  play(() => {
+    expect work_through(script.map(line => copy line.0)) == script.flat_map(line => copy line.1)
+  })
+}
