@@ -3,7 +3,7 @@ import calls { Edit, Seen }
 import server/backend { Tx, User }
 import ../share/cans { CanRange }
 import ./access
-import ./records { Edition, Notice, Reason }
+import ./records { Batch, Edition, Notice, Reason }
 import ./state { State }
 
 pub type Wording = records.Wording
@@ -31,6 +31,15 @@ export mutation publish(
   seen: Seen<Proposal>,
   change: Edit<Wording>,
 ) -> Wording {
+  // The notice has the cans and the products that the manager was shown.
+  claim if succeeds {
+    db.notices.row(id) is some(saved)
+      and saved.current.ranges == seen.value.ranges
+      and saved.current.products == seen.value.products
+      and saved.current.wording == result
+      and db.notices.differs_only_at(old db.notices, id)
+  }
+
   access.permit(tx.role, :decide)
   current = propose(user, db, id)
   seen.check_unchanged(
@@ -62,6 +71,13 @@ export mutation withdraw(
   seen: Seen<Proposal>,
   reason: Reason,
 ) {
+  claim if succeeds {
+    db.notices.row(id) is some(saved)
+      and saved.current.ranges.is_empty()
+      and saved.current.withdrawal == reason
+      and db.notices.differs_only_at(old db.notices, id)
+  }
+
   access.permit(tx.role, :decide)
   notice = access.notice(db, id) else fail calls.not_found("This delivery has no notice.")
   if not notice.is_in_force() {
@@ -79,20 +95,34 @@ export mutation withdraw(
 }
 
 fn propose(user: User, db: State, id: Text) -> Proposal {
+  claim result.ranges == db.affected_cans(id)
+  claim result.products == products_in(db.batches_in_order(), result.ranges)
+
   ranges = db.affected_cans(id)
+  Proposal {
+    ranges,
+    products: products_in(access.batches(db, user), ranges),
+    versions: access.notice(db, id)?.version() else 0,
+  }
+}
+
+fn products_in(batches: [Batch], ranges: [CanRange]) -> List<Text> {
+  // A shopper who doesn't see their product named may never check its number.
+  claim every name: Text {
+    result.has(name) == any batch in batches {
+      batch.sheet.product == name and cans.covers(ranges, batch.sheet.cans.first)
+    }
+  }
+
   var products = List<Text>()
-  for batch in access.batches(db, user) {
+  for batch in batches {
     product: Text = batch.sheet.product
     if cans.covers(ranges, batch.sheet.cans.first) and not products.has(product) {
       products.push(product)
     }
   }
 
-  Proposal {
-    ranges,
-    products: products.sorted(),
-    versions: access.notice(db, id)?.version() else 0,
-  }
+  products.sorted()
 }
 
 fn latest_wording(db: State, id: Str) -> Wording {
