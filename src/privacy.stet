@@ -1,0 +1,45 @@
+// Proves that nothing which a shopper can ask for depends on the desk's own tables. Nothing calls
+// this code.
+import calls { CallError }
+import error
+import ./shoppers { Answer, PublicNotice }
+import ./state { State }
+
+// Every export in shoppers.stet, with its arguments. Add a case for each new one.
+pub type Question = check(typed: Text) | notices | notice(id: Text)
+
+type Reply =
+  | answer(Answer)
+  | notices(List<PublicNotice>)
+  | notice(PublicNotice)
+  | refusal(CallError)
+  | failure(error.Error)
+
+fn reply_to(db: State, question: Question) -> Reply {
+  match question {
+    :check(typed) => Reply.answer(shoppers.check(db, typed))
+    :notices => Reply.notices(shoppers.notices(db))
+    :notice(id) => Reply.notice(shoppers.notice(db, id))
+  } catch e {
+    match e {
+      CallError(refusal) => :refusal(refusal)
+      error.Error(failure) => :failure(failure)
+    }
+  }
+}
+
+// Swapping the deliveries, flags, tanks, histories and staff's names for any others changes no
+// reply, and no refusal.
+pub fn secrets_change_no_reply(edit db: State, other: State, question: Question) -> ProofOnly<Bool>
+    fails nothing {
+  claim result
+
+  before = reply_to(db, question)
+  db.deliveries = copy other.deliveries
+  db.flags = copy other.flags
+  db.tanks = copy other.tanks
+  db.history = copy other.history
+  db.names = copy other.names
+  after = reply_to(db, question)
+  proof_only(identical(before, after))
+}
