@@ -192,6 +192,7 @@ pub fn State.batches_in_order(self) -> List<Batch> {
     any id: Text { @batches.row(id) == batch }
   }
 
+  claim result.size == @batches.size()
   claim every i in 1..result.size { result[i - 1].sheet.started_at <= result[i].sheet.started_at }
 
   var batches = @batches.all().values()
