@@ -12,22 +12,31 @@ Shoppers use http://127.0.0.1:8081, and staff use /desk. Those two settings add 
 ## What's proved
 - **The trace.** A batch is caught if, and only if, it used the delivery, took leftovers from an earlier caught batch, or followed one in its tank with no cleaning between. The trace is given every saved batch, in the order that they started.
 - **The ranges** cover every can of the caught batches and no other. They're in order, and no two touch.
-- **The answer for a number.** It's "recalled" just when a notice covers it, and "unknown" just when no notice or batch has it. It's "clear" just when a batch has it, no notice covers it, and it doesn't trace to a delivery whose notice is in force. Text that isn't read as a number is "unknown". Reading the number from the text is only tested.
-- **Notices.** No mutation lets anyone but a manager change one, publishes one with other ranges than the trace's, or loses an earlier version.
-- **The records.** No mutation lets a viewer change a tank, a delivery, a batch or a flag, lets anyone but a manager dismiss a flag, or alters an entry in a batch's history.
+- **The trace that staff are sent** has those ranges, every caught batch, and each batch that came straight after one in its tank. Each has all of its causes and no other, and has a cause just if it's caught. A tank is marked as suspect just if no cleaning has been recorded since a caught batch was in it.
+- **Reading a number.** Text is read as a can's number just if it's digits and spaces, apart from tabs or line breaks at its ends, and its digits spell a number from 1 to 999,999,999,999. It's then read as that number, and any other text is "unknown".
+- **The answer for a number.** It's "recalled" just when a notice covers it, and "unknown" just when no notice or batch has it. It's "clear" just when a batch has it, no notice covers it, and it doesn't trace to a delivery whose notice is in force. It comes with its own batch's product, and with the latest version of every notice that covers it and no other. The public list has the latest version of every notice.
+- **Notices.** No mutation lets anyone but a manager change one, publishes one with other cans than the trace catches, or loses an earlier version. Publishing saves the ranges and products that the manager's page says it showed, and those are the products of the batches in the ranges. A withdrawn notice covers nothing.
+- **Who changes the records.** No mutation lets a viewer change a tank, a delivery, a batch or a flag, or lets anyone but a manager dismiss a flag. None changes a batch without adding that to its history, or alters an entry there.
+- **The records agree.** Starting from an empty store, no mutation gives a can to two batches, starts two batches in a tank at once, removes a tank or a delivery, or leaves a batch with a tank, a delivery or leftovers that aren't on record, or with leftovers from a batch that isn't earlier.
+- **Secrets.** Nothing that the shoppers' three queries send, even a refusal, depends on the saved deliveries, flags, tanks, histories or staff's names. A new public query has to be added to src/privacy.stet by hand.
 
-## What's checked on every change, but not proved
-No can belongs to two batches, no two batches start in a tank at once, a batch's ingredients are on record, its leftovers come from earlier batches, and each change to it goes in its history.
+The proofs stop at what an export returns or saves. They say nothing of the page, or of a call that panics, and they take Stet's store at its word. A server that refused every change would pass them.
+
+## What's checked at run time
+The rules in src/state.stet are also checked on every change. Rows that another release saved aren't covered by the proofs, so a server checks that those agree when it starts.
 
 ## What's only tested
-- Every screen, including the explanations, the map and the totals.
-- That the people who may do something can, and that refusals say why.
-- That a manager publishes only the ranges that they were shown, and once, despite lost replies, crashes and other people's changes.
-- That shoppers can't learn of a flag or a supplier. The compiler also checks that deliveries and flags' reasons are opened only by a function that takes a signed-in user, apart from the index of deliveries' codes.
-- That it works with 10,000 batches. Traces aren't cached, so a check takes longer as batches and notices in force add up.
+- Every screen, including the words of the explanations, the map and the totals.
+- That a shopper's open page follows the facts, and takes down an all-clear that it can't confirm. It can be about 40 seconds behind.
+- That the people who may do something can, that correcting the records leaves a notice alone even when a manager does it, and that a recall's stage and the desk's list are right. Drawn days of corrections, removals, flags, decisions and crashes are compared with a plain model, in src/drawn_days.tests.
+- That refusals say why, that codes are unique and dates are in range, and the order of lists.
+- That a manager's page sends the ranges that it showed, and that a notice is published once, despite lost replies, crashes and other people's changes.
+- That no other route tells a shopper of a flag or a supplier. The compiler also checks that deliveries and flags' reasons are opened only by a function that takes a signed-in user, apart from the index of deliveries' codes.
+- Accounts, invitations and roles.
+- That it works with 10,000 batches. Traces aren't cached, so a check takes longer as batches and notices in force add up, and each page that's showing an answer checks again every 30 seconds.
 
 ## Reading the code
-Start with src/records.stet for the data, src/state.stet for its rules and src/access.stet for who may do what. The heart is src/tracing.stet, src/verdicts.stet and share/cans.stet. The screens are in site/src/, and src/sample.tests has the cannery that the tests share.
+Start with src/records.stet for the data, src/state.stet for its rules and src/access.stet for who may do what. The heart is src/tracing.stet, src/explaining.stet, src/verdicts.stet and share/cans.stet. The screens are in site/src/, and src/sample.tests has the cannery that the tests share.
 
 The page uses Stet's look, icons, data table, zoomable frame, dialogs, toasts and MultiSelect. It leaves out tree_view, since a batch can have several causes and so a trace isn't a tree; diff_view, since what differs between notices is ranges of numbers and not text; and tabs, so that a whole trace can be read and printed as one page.
 
