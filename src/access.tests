@@ -1,4 +1,4 @@
-import calls { Edit }
+import calls { Edit, Seen }
 import time
 import server/access_test { Customer }
 import server/request_search
@@ -91,7 +91,10 @@ fn set_up_users(name: Str) -> Customer {
   expect signed_out.post("/_calls/sign_out", "").status() == 204
   ((clerk, _), (leaver, leaver_id)) =
     (invited("clerk-{name}", :quality), invited("left-{name}", :quality))
-  _ = manager.send(publication(manager, keep_records(clerk, name)))
+  delivery_id = keep_records(clerk, name)
+  clerk.send(Server.recalls.raise_flag(delivery_id, "Glass"))
+  manager.send(Server.recalls.dismiss_flag(delivery_id, Seen.of(1), "It was ice"))
+  _ = manager.send(publication(manager, delivery_id))
   Customer {
     people: [user],
     staff: [copy manager, copy clerk],  // They may see every user's data.
