@@ -205,3 +205,18 @@ test "an old all-clear goes at once on a return to the tab, or another press of 
     expect answers(tab) == ["Can 2500 is recalled"]
   })
 }
+
+test "a notice that's back in force isn't shown as withdrawn by a page that has lost the server"
+    with scenarios, test_tabs {
+  play(() => {
+    cannery = sample_cannery()
+    cannery.publish("D-41")
+    cannery.withdraw("D-41")
+    tab = open_tab("/notices/{cannery.id("D-41")}")
+    tab.set_network(:offline)
+    cannery.publish("D-41")
+    wait(1m)
+    expect not tab.is_visible("Recall withdrawn")
+    expect tab.has_text(css(".alert"), "can't tell you whether this recall is in force")
+  })
+}
