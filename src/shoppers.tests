@@ -220,3 +220,37 @@ test "a notice that's back in force isn't shown as withdrawn by a page that has 
     expect tab.has_text(css(".alert"), "can't tell you whether this recall is in force")
   })
 }
+
+// All that a screen says, apart from its warnings about the connection.
+fn statements(tab: BrowserTab) -> List<Text> {
+  tab.texts(css(":is(section, article) :is(h1, h2, h3, li, p):not(.alert)"))
+}
+
+test "a page that missed a recall says nothing that a fresh one wouldn't, and then catches up"
+    with scenarios, test_tabs {
+  play(() => {
+    cannery = sample_cannery()
+    poster: Text = "/notices/{cannery.id("D-41")}"
+    (is_poster, was_withdrawn) = each((false, false), (false, true), (true, true))
+    if was_withdrawn {
+      cannery.publish("D-41")
+      cannery.withdraw("D-41")
+    }
+
+    address = if is_poster { poster } else { "/" }
+    stale = open_tab(address)
+    if not is_poster { _ = ask(stale, "2500") }
+    stale.set_network(:offline)
+    cannery.publish("D-41")
+    wait(1m)
+
+    fresh = open_tab(address, browser: "phone")
+    if not is_poster { _ = ask(fresh, "2500") }
+    truth = statements(fresh)
+    expect statements(stale).filter(line => not truth.has(line)) == []
+
+    stale.set_network(:ok)
+    wait(31s)
+    expect statements(stale) == truth
+  })
+}
