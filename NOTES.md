@@ -32,7 +32,7 @@
 - A can that a notice in force covers is reported as recalled, whatever has happened to its batch's record since.
 - An unrecognized number is reported as unknown, never as clear.
 - A can is never reported as clear while the records trace it to a delivery whose notice is in force.
-- An all-clear on an open page doesn't outlive the facts. The shoppers' screens ask again every 30 seconds, and on a return to the tab. If that fails, "not recalled" and "No recall notice is in force" are taken down, and the page says why. A warning stays until the shopper checks again or leaves the tab.
+- An all-clear on an open page doesn't outlive the facts. The shoppers' screens ask again every 30 seconds, and on a return to the tab. If that fails, "not recalled", "No recall notice is in force" and every withdrawal are taken down, and the page says why. A warning stays until the shopper checks again or leaves the tab.
 
 ## Other rules that a user would notice
 - Batches are ordered by when they started, and not by when they were typed in. A start can't be before 2000, or over ten minutes ahead of the server's clock.

@@ -22,7 +22,7 @@ view CheckScreen() at "/" in KeptFresh {
     }
     for notice in @in_force { <NoticeCard notice={notice}/> }
   </section>
-  if not @withdrawn.is_empty() {
+  if not (@withdrawn.is_empty() or freshness.is_behind) {
     <section class="stack withdrawn">
       <h2>"Withdrawn notices"</h2>
       for notice in @withdrawn { <NoticeCard notice={notice}/> }
