@@ -254,3 +254,17 @@ test "a page that missed a recall says nothing that a fresh one wouldn't, and th
     expect statements(stale) == truth
   })
 }
+
+// ## The page's own messages
+
+test "a shopper who reads a notice and comes back isn't warned of unsaved text"
+    with scenarios, test_tabs {
+  play(() => {
+    sample_cannery().publish("D-41")
+    tab = open_tab("/")
+    _ = ask(tab, "2500")
+    tab.click("Read the notice")
+    if each(true, false) { tab.back() } else { tab.click("Check a can") }
+    expect not tab.has_text(css("body"), "may not have been saved")
+  })
+}
