@@ -268,3 +268,34 @@ test "a shopper who reads a notice and comes back isn't warned of unsaved text"
     expect not tab.has_text(css("body"), "may not have been saved")
   })
 }
+
+type Move = type_number | check | read_notice | go_home | reload | switch_tabs
+type Moves = List<Move> where it.size <= 8
+
+test "a shopper with a good connection gets no message from the page, wherever they go" (
+  moves: Moves,
+) with scenarios, test_tabs {
+  set_time_limit(2m)
+  play(() => {
+    sample_cannery().publish("D-41")
+    tab = open_tab("/")
+    _ = ask(tab, "2500")
+    for i, move in moves {
+      is_home = tab.address() == "/"
+      match move {
+        :type_number => if is_home { tab.type("Can number", "100{i}") }
+        :check => if is_home { _ = ask(tab, "200{i}") }
+        :read_notice => if is_home { tab.click(css(".in-force a")) } else { tab.back() }
+        :go_home => if not is_home { tab.click("Check a can") }
+        :reload => tab.reload()
+        :switch_tabs => {
+          tab.hide()
+          tab.show()
+        }
+      }
+
+      // The screens' own parts are sections, articles and navs.
+      expect tab.texts(css("main > div, #notices")).join("") == ""
+    }
+  })
+}
