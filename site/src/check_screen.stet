@@ -55,7 +55,9 @@ view Checker() {
         "Turn the can over, and type the whole number that's stamped on its base."
       </p>
       <div class="row">
+        // The page doesn't take what's typed in a search field for unsaved work.
         <input
+          type="search"
           class="stamp"
           aria-label="Can number"
           placeholder="Can number"
