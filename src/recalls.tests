@@ -1,7 +1,10 @@
+import calls { Edit }
 import test_tabs { css }
 import server/scenarios { anonymous, wait }
 import ./main { play }
+import ./records { Sheet }
 import ./sample { sample_cannery }
+import ./batches
 import ./shoppers
 
 test "a manager publishes a notice once, even if the reply is lost, and then withdraws it"
@@ -118,5 +121,30 @@ test "a notice answers a flag, and the delivery can be flagged again once that's
     expect ann.send(Server.recalls.of_delivery(id)).stage is :withdrawn
     ann.send(flagging)
     expect ann.send(Server.recalls.of_delivery(id)).stage is :flagged
+  })
+}
+
+test "a notice needs updating once it doesn't name the product in its cans"
+    with scenarios, test_tabs {
+  play(() => {
+    cannery = sample_cannery()
+    cannery.publish("D-41")
+    sheet = cannery.ann.send(Server.batches.sheet_of(cannery.id("B-3")))
+    change = Edit.of(sheet, Sheet { ..sheet, product: "Baby food" })
+    _ = cannery.ann.send(Server.batches.correct(cannery.id("B-3"), change, "Misread the label"))
+    office = cannery.manager.open_tab("/desk/deliveries/{cannery.id("D-41")}")
+    expect office.is_visible("Notice needs updating")
+    expect office.texts(css(".difference strong")) == ["Products to name: Baby food"]
+
+    office.click("Update the notice")
+    office.click("Publish to shoppers")
+    expect office.is_visible("Notice published") and office.count(css(".difference")) == 0
+    expect anonymous().send(Server.shoppers.notices())[0].products
+      == ["Baby food", "Cut green beans", "Mixed vegetables"]
+
+    undoing = Edit.of(Sheet { ..sheet, product: "Baby food" }, sheet)
+    _ = cannery.ann.send(Server.batches.correct(cannery.id("B-3"), undoing, "It was right"))
+    wait(15s)
+    expect office.texts(css(".difference strong")) == ["Products to take off: Baby food"]
   })
 }
