@@ -74,6 +74,17 @@ fn add_flag(edit db: State, tx: Tx, id: Text, reason: Text, is_raised: Bool) {
 }
 
 pub fn stage_of(user: User, db: State, id: Text) -> Stage {
+  // Managers leave a published notice alone, so it mustn't miss a can or a product.
+  claim if result is :published {
+    db.notices.row(id) is some(published)
+      and published.current.ranges == db.affected_cans(id)
+      and every batch in db.batches_in_order() {
+        if cans.covers(published.current.ranges, batch.sheet.cans.first) {
+          published.current.products.has(batch.sheet.product)
+        }
+      }
+  }
+
   saved = access.notice(db, id)
   if access.flags(db, user, id).last() is some(flag)
       and flag.is_raised
