@@ -26,6 +26,7 @@
 ### Notices
 - Only a manager can change what a published notice covers or says. Correcting the records never does.
 - A notice covers exactly the cans that the trace caught when it was published, which are the ones that the manager was shown.
+- The desk says that a notice needs updating whenever the records give it different cans or products.
 - Every earlier version of a notice is kept.
 
 ### Checking a can

@@ -5,6 +5,7 @@ import ../share/cans { CanRange }
 import ./access
 import ./records { Batch, Edition, Notice, Reason }
 import ./state { State }
+import ./tracing
 
 pub type Wording = records.Wording
 
@@ -94,14 +95,15 @@ export mutation withdraw(
   })
 }
 
-fn propose(user: User, db: State, id: Text) -> Proposal {
+pub fn propose(user: User, db: State, id: Text) -> Proposal {
   claim result.ranges == db.affected_cans(id)
   claim result.products == products_in(db.batches_in_order(), result.ranges)
 
-  ranges = db.affected_cans(id)
+  batches = access.batches(db, user)
+  ranges = tracing.affected_cans(batches, id)
   Proposal {
     ranges,
-    products: products_in(access.batches(db, user), ranges),
+    products: products_in(batches, ranges),
     versions: access.notice(db, id)?.version() else 0,
   }
 }
@@ -117,7 +119,7 @@ fn products_in(batches: [Batch], ranges: [CanRange]) -> List<Text> {
   var products = List<Text>()
   for batch in batches {
     product: Text = batch.sheet.product
-    if cans.covers(ranges, batch.sheet.cans.first) and not products.has(product) {
+    if not products.has(product) and cans.covers(ranges, batch.sheet.cans.first) {
       products.push(product)
     }
   }

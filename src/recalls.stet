@@ -5,10 +5,11 @@ import server/private_rows { Private }
 import ../share/cans { CanRange }
 import ./access
 import ./account
+import ./notices
 import ./records { Edition, Flag, Reason }
 import ./state { State }
 
-// A notice is `out_of_date` if the records now catch different cans from those that it covers.
+// A notice is `out_of_date` if the records now give it different cans or products.
 pub type Stage = not_suspected | flagged | published | out_of_date | withdrawn
 
 pub type EventKind = flagged | dismissed | published(version: Int) | withdrawn
@@ -21,13 +22,15 @@ pub data Event {
   at: Moment,
 }
 
-// `covered` is what the notice covers, and `events` is oldest first.
-pub data Recall { stage: Stage, covered: List<CanRange>, events: List<Event> }
+// `covered` and `products` are the notice's, and `events` is oldest first.
+pub data Recall { stage: Stage, covered: List<CanRange>, products: List<Text>, events: List<Event> }
 
 export query of_delivery(user: User, db: State, id: Text) -> Recall {
+  notice = access.notice(db, id)
   Recall {
     stage: stage_of(user, db, id),
-    covered: access.notice(db, id)?.current.ranges else [],
+    covered: notice?.current.ranges else [],
+    products: notice?.current.products else [],
     events: events_of(user, db, id),
   }
 }
@@ -94,7 +97,9 @@ pub fn stage_of(user: User, db: State, id: Text) -> Stage {
 
   notice = saved else return :not_suspected
   if not notice.is_in_force() { return :withdrawn }
-  if notice.current.ranges == db.affected_cans(id) { :published } else { :out_of_date }
+  traced = notices.propose(user, db, id)
+  is_current = notice.current.ranges == traced.ranges and notice.current.products == traced.products
+  if is_current { :published } else { :out_of_date }
 }
 
 fn events_of(user: User, db: State, id: Text) -> List<Event> {

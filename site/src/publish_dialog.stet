@@ -3,8 +3,9 @@ import calls { Seen }
 import editing { Draft }
 import widgets/dialog { Dialog }
 import widgets/toasts
-import ../../share/cans { CanRange }
+import ../../share/cans
 import ../../src/notices { Proposal, Wording }
+import ../../src/recalls { Recall }
 import ./layout { Field }
 import ./ranges { count_cans, Ranges }
 
@@ -12,7 +13,7 @@ pub view PublishDialog(
   id: Str,
   seen: Seen<Proposal>,
   wording: Wording,
-  covered: [CanRange],
+  recall: Recall,
   on.close,
 ) {
   live proposal = seen.value
@@ -33,8 +34,8 @@ pub view PublishDialog(
         <p>{@proposal.products.join(", ")}</p>
       </hgroup>
       <Ranges ranges={@proposal.ranges} label="Cans that the notice will cover"/>
-      if not covered.is_empty() {
-        <Differences covered={covered} traced={@proposal.ranges}/>
+      if not recall.covered.is_empty() {
+        <Differences recall={recall} proposal={@proposal}/>
       }
 
       // A stray Enter mustn't publish a recall.
@@ -55,10 +56,12 @@ pub view PublishDialog(
   </Dialog>
 }
 
-// How the trace differs from what the notice covers.
-pub view Differences(covered: [CanRange], traced: [CanRange]) {
-  live missing = cans.without(traced, covered)
-  live released = cans.without(covered, traced)
+// How the trace differs from what the notice covers and names.
+pub view Differences(recall: Recall, proposal: Proposal) {
+  live missing = cans.without(proposal.ranges, recall.covered)
+  live released = cans.without(recall.covered, proposal.ranges)
+  live unnamed = proposal.products.filter(product => not recall.products.has(product))
+  live misnamed = recall.products.filter(product => not proposal.products.has(product))
 
   if not @missing.is_empty() {
     <div class="row difference adds">
@@ -71,5 +74,11 @@ pub view Differences(covered: [CanRange], traced: [CanRange]) {
       <strong>"To take off: {count_cans(@released)}"</strong>
       <Ranges ranges={@released} label="Cans to take off"/>
     </div>
+  }
+  if not @unnamed.is_empty() {
+    <p class="difference"><strong>"Products to name: {@unnamed.join(", ")}"</strong></p>
+  }
+  if not @misnamed.is_empty() {
+    <p class="difference"><strong>"Products to take off: {@misnamed.join(", ")}"</strong></p>
   }
 }

@@ -19,7 +19,7 @@ pub view RecallPanel(id: Str, me: Me, recall: Recall, proposal: Proposal, wordin
   <div class="card stack recall {recall.stage.name}" tabindex="-1">
     <hgroup><h2>{stage_title(recall.stage)}</h2><p>{summary(recall)}</p></hgroup>
     if @is_in_force {
-      <Differences covered={recall.covered} traced={proposal.ranges}/>
+      <Differences recall={recall} proposal={proposal}/>
     }
     <div class="row">
       if me.may_decide and not proposal.ranges.is_empty() {
@@ -45,7 +45,7 @@ pub view RecallPanel(id: Str, me: Me, recall: Recall, proposal: Proposal, wordin
       id={id}
       seen={@decision.seen}
       wording={wording}
-      covered={recall.covered}
+      recall={recall}
       on.close={@open_task = none}
     />
   } else if @open_task is some(:withdrawing) {
