@@ -148,3 +148,25 @@ test "a notice needs updating once it doesn't name the product in its cans"
     expect office.texts(css(".difference strong")) == ["Products to take off: Baby food"]
   })
 }
+
+test "a finding that comes while a manager is writing the notice stops their first press"
+    with scenarios, test_tabs {
+  play(() => {
+    cannery = sample_cannery()
+    id = cannery.id("D-41")
+    cannery.ann.send(Server.recalls.raise_flag(id, "It smells odd."))
+    cannery.manager.send(Server.recalls.dismiss_flag(id, Seen.of(1), "That was the drain."))
+    cannery.ann.send(Server.recalls.raise_flag(id, "Grit in a crate."))
+    tab = cannery.manager.open_tab("/desk/deliveries/{id}")
+    tab.click("Publish a notice")
+    tab.type("What shoppers should do", "Rinse the beans well.")
+    cannery.ann.send(Server.recalls.raise_flag(id, "The lab found a toxin too."))
+    wait(15s)
+    tab.click("Publish to shoppers")
+    expect anonymous().send(Server.shoppers.notices()).is_empty()
+    expect tab.texts(css("dialog q")) == ["Grit in a crate.", "The lab found a toxin too."]
+    tab.type("What shoppers should do", "Don't eat them.")
+    tab.click("Publish to shoppers")
+    expect anonymous().send(Server.shoppers.notice(id)).wording.advice == "Don't eat them."
+  })
+}
