@@ -138,11 +138,12 @@ fn Day.decide(edit self, decision: Decision, lot: Lot, meanwhile: Change? = none
     :withdraw => (manager.post_call(withdrawing), is_as_shown and folder.is_in_force())
     :dismiss => {
       dismissal = Server.recalls.dismiss_flag(id, seen_events, "It was ice")
-      (manager.post_call(dismissal), folder.is_flagged and not has_new_flag)
+      (manager.post_call(dismissal), folder.is_flagged)
     }
   }
 
-  if not @expect_saved(reply, is_valid) { return }
+  // Every decision answers the flag, so none may be made on a screen that missed a finding.
+  if not @expect_saved(reply, is_valid and not has_new_flag) { return }
   @ledger.folders[id].is_flagged = false
   if decision is :publish { @ledger.folders[id].versions.push(shown) }
   if decision is :withdraw { @ledger.folders[id].versions.push(Coverage {}) }
@@ -259,7 +260,9 @@ test "each kind of action can be accepted, and can be refused" with scenarios {
     (:decide_late(:withdraw, 41, :correct(2, :product)), [true, false]),
     (:decide(:withdraw, 41), [true]),
     (:by_staff(:flag(41)), [true]),
+    (:decide_late(:publish, 41, :flag(41)), [true, false]),
     (:decide(:publish, 41), [true]),
+    (:decide_late(:publish, 41, :flag(40)), [true, true]),
   ]
 
   set_time_limit(2m)
