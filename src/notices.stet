@@ -9,9 +9,9 @@ import ./tracing
 
 pub type Wording = records.Wording
 
-// What a manager decides on: the cans that the trace catches now, and how many versions of the
-// notice there have been. If either changes while they're looking, their decision is refused.
-pub data Proposal { ranges: List<CanRange>, products: List<Text>, versions: Int }
+// What a manager decides on: what the trace catches now, and how many flags and versions of the
+// notice there have been. If any changes while they're looking, their decision is refused.
+pub data Proposal { ranges: List<CanRange>, products: List<Text>, flags: Int, versions: Int }
 
 const suggested_wording = Wording {
   headline: "Recall of canned vegetables",
@@ -45,7 +45,7 @@ export mutation publish(
   current = propose(user, db, id)
   seen.check_unchanged(
     current,
-    message: "The trace or the notice has changed since you saw it. Look it over, and publish again.",
+    message: "The trace or the notice has changed since you saw it, or there's news of a flag. Look it over, and publish again.",
   )
   if current.ranges.is_empty() {
     fail calls.invalid("No cans trace back to this delivery, so there's nothing to recall.")
@@ -104,6 +104,7 @@ pub fn propose(user: User, db: State, id: Text) -> Proposal {
   Proposal {
     ranges,
     products: products_in(batches, ranges),
+    flags: access.flags(db, user, id).size,
     versions: access.notice(db, id)?.version() else 0,
   }
 }

@@ -5,7 +5,7 @@ import widgets/dialog { Dialog }
 import widgets/toasts
 import ../../share/cans
 import ../../src/notices { Proposal, Wording }
-import ../../src/recalls { Recall }
+import ../../src/recalls { Event, Recall }
 import ./layout { Field }
 import ./ranges { count_cans, Ranges }
 
@@ -37,6 +37,7 @@ pub view PublishDialog(
       if not recall.covered.is_empty() {
         <Differences recall={recall} proposal={@proposal}/>
       }
+      if recall.stage is :flagged { <Findings events={recall.events}/> }
 
       // A stray Enter mustn't publish a recall.
       <Field label="Headline" value={edit @draft.headline} required on.keydown.enter.prevent={}/>
@@ -54,6 +55,15 @@ pub view PublishDialog(
       </footer>
     </form>
   </Dialog>
+}
+
+// What staff have found since a manager last decided. The dialog covers the screen's own list.
+view Findings(events: [Event]) {
+  live last_decision = events.find_last_where(it => it.kind is not :flagged) else -1
+
+  for i, finding in events[@last_decision + 1..] key i {
+    <p class="alert warning"><span>"{finding.author} found: " <q>{finding.text}</q></span></p>
+  }
 }
 
 // How the trace differs from what the notice covers and names.
