@@ -1,6 +1,7 @@
 import calls { Edit, Seen }
 import test_tabs { css }
 import server/scenarios { wait }
+import ./account
 import ./batches
 import ./main { play }
 import ./people { invited }
@@ -99,5 +100,17 @@ test "two people correct different parts of a batch at once, and both changes ar
     tab.click("Save correction")
     expect tab.texts(css(".change"))
       == ["Leftovers: B-3 → B-4", "Cleaning: cleaned first → not cleaned first"]
+  })
+}
+
+test "someone who takes a colleague's name doesn't pass their corrections off as that colleague's"
+    with scenarios, test_tabs {
+  play(() => {
+    cannery = sample_cannery()
+    cannery.set_cleaned("B-3", true)
+    _ = cannery.ann.send(Server.account.rename(Edit.of("Ann", "Manager")))
+    tab = cannery.manager.open_tab("/desk/batches/{cannery.id("B-3")}")
+    expect tab.texts(css(".timeline strong"))
+      == ["Manager (joined as Ann) corrected it", "Manager (joined as Ann) recorded it"]
   })
 }
