@@ -3,8 +3,10 @@ import test_tabs { css }
 import server/scenarios { wait }
 import ./account
 import ./batches
+import ./desk
 import ./main { play }
 import ./people { invited }
+import ./recalls
 import ./sample { sample_cannery }
 
 test "a correction shows on the batch, with who made it, why, and what it changed"
@@ -114,3 +116,34 @@ test "someone who takes a colleague's name doesn't pass their corrections off as
       == ["Manager (joined as Ann) corrected it", "Manager (joined as Ann) recorded it"]
   })
 }
+
+type Alias = Int where 0 <= it <= 3
+type Renamings = List<(Bool, Alias)> where it.size <= 6
+
+test "however people rename themselves, every history still has the name that they joined under" (
+  renamings: Renamings,
+) with scenarios {
+  play(() => {
+    cannery = sample_cannery()
+    (ann, delivery_id) = (cannery.ann, cannery.id("D-41"))
+    cannery.set_cleaned("B-3", true)
+    ann.send(Server.recalls.raise_flag(delivery_id, "Glass"))
+    cannery.publish("D-41")
+    aliases: List<account.UserName> = ["Bo", "Ann", "Manager", "Bo (joined as Manager)"]
+    for (is_manager, alias) in renamings {
+      person = if is_manager { cannery.manager } else { ann }
+      change = Edit.of(person.send(Server.account.me()).name, aliases[alias])
+      _ = person.send(Server.account.rename(change))
+    }
+
+    versions = ann.send(Server.batch_history.versions(cannery.id("B-3")))
+    events = ann.send(Server.recalls.of_delivery(delivery_id)).events
+    authors = versions.map(it => copy it.author)
+      + ann.send(Server.desk.recent_amendments()).map(it => copy it.author)
+      + events.map(it => copy it.author)
+    expect authors.map(author => joining_name_in(author)) == ["Ann", "Ann", "Ann", "Ann", "Manager"]
+  })
+}
+
+// Gives "Ann" for "Ann", and for "Bo (joined as Ann)".
+fn joining_name_in(author: Str) -> Text { (author.cut_last(' ').1 else author).replace(")", "") }
