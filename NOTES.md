@@ -41,6 +41,7 @@
 - A can number is a whole number of up to 12 digits.
 - Tanks' names, deliveries' codes and batches' codes are each unique, ignoring case. Tanks and deliveries can be corrected but not removed.
 - A delivery's date can't be in the future. It plays no part in the trace.
+- People can rename themselves. Colleagues then see both names, as in "Bo (joined as Ann)", so that a new name can't hide who did something.
 - Correcting or removing a batch takes a reason. A batch can't be removed while another lists its leftovers.
 - A delivery has at most one notice, which needs at least one can. Withdrawing it takes a public reason, and it then covers nothing until it's published again.
 - A shopper may type spaces and leading zeros, and paste a tab or a line break at either end. Anything else that isn't a digit makes the number unknown, since a guess could give the answer for a different can.

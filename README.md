@@ -33,7 +33,7 @@ The rules in src/state.stet are also checked on every change. Rows that another 
 - That refusals say why, that codes are unique and dates are in range, and the order of lists.
 - That a manager's page sends the ranges that it showed, and that a notice is published once, despite lost replies, crashes and other people's changes.
 - That no other route tells a shopper of a flag or a supplier. The compiler also checks that deliveries and flags' reasons are opened only by a function that takes a signed-in user, apart from the index of deliveries' codes.
-- Accounts, invitations and roles.
+- Accounts, invitations and roles, and that a history shows the name that its author joined under.
 - That it works with 10,000 batches. Traces aren't cached, so a check takes longer as batches and notices in force add up, and each page that's showing an answer checks again every 30 seconds.
 
 ## Reading the code

@@ -9,7 +9,13 @@ import ./state { database, State }
 
 pub type UserName = state.UserName
 
-pub fn name_of(db: State, user_id: Str) -> Text { db.names.get(user_id) else "" }
+// Anyone can take any name, so this adds the one that they were invited under. Otherwise they could
+// pass off what they've done as a colleague's.
+pub fn name_of(db: State, user_id: Str) -> Text {
+  name = db.names.get(user_id) else return ""
+  joining_name = db.joining_names.get(user_id) else name
+  if name == joining_name { name } else { "{name} (joined as {joining_name})" }
+}
 
 fn own_name(db: State, user: User) -> UserName {
   db.names.get(user.id) else panic("every account has a name")
@@ -49,7 +55,9 @@ export mutation join(
 
 // The first manager's account comes from the server's settings, so it starts with no real name.
 export mutation rename(user: User, edit db: State, name: Edit<UserName>) -> UserName {
-  new_name = name.over(own_name(db, user))
+  old_name = own_name(db, user)
+  new_name = name.over(old_name)
+  if not db.joining_names.has(user.id) { db.joining_names.insert(user.id, old_name) }
   db.names.put(user.id, new_name)
   new_name
 }

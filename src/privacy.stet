@@ -40,6 +40,7 @@ pub fn secrets_change_no_reply(edit db: State, other: State, question: Question)
   db.tanks = copy other.tanks
   db.history = copy other.history
   db.names = copy other.names
+  db.joining_names = copy other.joining_names
   after = reply_to(db, question)
   proof_only(identical(before, after))
 }

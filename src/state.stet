@@ -22,6 +22,9 @@ pub const cannery = "cannery"
 pub type State {
   // By user id. Show these to others, and not email addresses.
   pub names: store.Table<Text, UserName> = store.Table(),
+
+  // By user id, for those who have renamed themselves since.
+  pub joining_names: store.Table<Text, UserName> = store.Table(),
   pub tanks: store.Table<Text, Tank, store.InMemory, TankIndexes> = store.Table(),
   pub deliveries: store.Table<Text, Private<SavedDelivery>, store.InMemory, DeliveryIndexes> =
     store.Table(),
@@ -57,11 +60,21 @@ pub State is saved_state.Stored {
   // This runs after every change, whichever mutation, job or sign-up made it. If a rule is broken,
   // nothing is saved. Each `proved require` shows that no mutation can break that rule.
   fn rules(before: State, after: State, edit tx: saved_state.Tx) {
-    State { names, tanks, deliveries, batches, history, notices, flags } = after
+    State { names, joining_names, tanks, deliveries, batches, history, notices, flags } = after
     is_manager = tx.role >= Role.manager.rank()
 
     only_own_name = names.all_changes(before.names, (member_id, _, _) => member_id == tx.user_id)
     tx.guard_rule("only a manager can set someone else's name", only_own_name or is_manager)
+
+    remembers_names = names.all_changes(before.names, (member_id, old_name, _) => {
+      joining_name = before.joining_names.get(member_id) else old_name else return true
+      member_id != tx.user_id or joining_names.get(member_id) == joining_name
+    })
+
+    tx.guard_rule(
+      "the name that someone joined under is kept",
+      remembers_names and joining_names.all_old_rows(before.joining_names, _ => false),
+    )
 
     records_unchanged = tanks.all_changes(before.tanks, (_, _, _) => false)
       and deliveries.all_changes(before.deliveries, (_, _, _) => false)

@@ -86,6 +86,20 @@ test "only a manager can set someone else's name" {
   expect broken_rule(:manager, db => db.names.put("bo", "Bo")) is none
 }
 
+test "the name that someone joined under is kept" {
+  var before = State {}, after = State {}
+  before.names.put("ann", "Ann")
+  after.names.put("ann", "Bo")
+  was_renamed = each(false, true)
+  if was_renamed { before.joining_names.put("ann", "Annie") }
+  kept: UserName? = each(none, "Ann", "Annie", "Bo")
+  if kept is some(name) { after.joining_names.put("ann", name) }
+
+  var tx = saved_state.fake_tx("ann", Moment.epoch(), Role.manager.rank())
+  saved_state.run_rules(before, after, edit tx)
+  expect (tx.broken_rule is none) == (kept == if was_renamed { "Annie" } else { "Ann" })
+}
+
 test "a viewer can't change a tank" {
   tank = Tank { name: "Tank B" }
   expect broken_rule(:quality, db => db.tanks.put("tank", tank)) is none
