@@ -2,6 +2,7 @@ import tasks
 import test_tabs { BrowserTab, css }
 import server/scenarios { wait }
 import ../share/cans { CanRange }
+import ./deliveries { Delivery }
 import ./main { play }
 import ./sample { sample_cannery }
 
@@ -122,6 +123,30 @@ test "an ingredient that was typed but not picked isn't silently left out"
     tab.type("Deliveries used", "D-41")
     tab.click("Save batch")
     expect tab.is_visible("Pick that from the list, or clear it.")
+  })
+}
+
+test "an ingredient past the fiftieth isn't silently left out" with scenarios, test_tabs {
+  play(() => {
+    cannery = sample_cannery()
+    delivery = cannery.ann.send(Server.deliveries.one(cannery.id("D-40")))
+    delivery_ids = List.filled_by(50, i => {
+      cannery.ann.send(Server.deliveries.add(Delivery { ..delivery, code: "X-{i}" }))
+    })
+
+    sheet = Sheet { ..cannery.sheet(11, "A", true, [], 7000, 7999), delivery_ids }
+    id = cannery.ann.send(Server.batches.record(sheet))
+    tab = cannery.ann.open_tab("/desk/batches/{id}/correct")
+    tab.type("Deliveries used", "D-41")
+    tab.press("enter")
+    tab.type("Why is it being corrected?", "It had D-41 in it")
+    tab.click("Save correction")
+    expect tab.is_visible("Choose up to 50, each only once.")
+
+    tab.click("Remove: X-0 · Green beans")
+    tab.click("Save correction")
+    expect cannery.ann.send(Server.batches.sheet_of(id)).delivery_ids
+      == delivery_ids[1..] + [cannery.id("D-41")]
   })
 }
 
