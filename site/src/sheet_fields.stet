@@ -96,6 +96,14 @@ view IngredientPicker(label: Str, ingredient: Ingredient, edit ids: Draft<Ids>) 
   live labels = Map.of(@latest.value else [], choice => (copy choice.id, copy choice.label))
   live chosen = @chosen_ids.map(id => Option { value: id, label: @labels.get(id) else "…" })
 
+  // A draft can hold more than its type allows, and the form then refuses it and says why.
+  fn pick(picked: [Text]) {
+    @ids.retain(id => picked.has(id.text()))
+    for id in picked {
+      if not @ids.any(held => held.text() == id) { @ids.push(Draft.of(id)) }
+    }
+  }
+
   <div class="picker">
     <label for="pick-{ingredient.name}">{label}</label>
     <MultiSelect
@@ -106,9 +114,7 @@ view IngredientPicker(label: Str, ingredient: Ingredient, edit ids: Draft<Ids>) 
       chosen={@chosen}
       options={@options}
       on.search={@search = value}
-      on.change={
-        if Ids.of(value.map(option => copy option.value)) is some(picked) { @ids.set(picked) }
-      }
+      on.change={pick(value.map(option => copy option.value))}
     />
   </div>
 }
