@@ -115,6 +115,26 @@ test "a refused sheet says why, and keeps what was typed" with scenarios, test_t
   })
 }
 
+test "a sheet is still there after a visit to another screen" with scenarios, test_tabs {
+  play(() => {
+    tab = sample_cannery().ann.open_tab("/desk/batches/new")
+    fill_in_sheet(tab)
+    tab.click("Deliveries")
+    tab.back()
+    expect tab.value("Batch code") == "B-11"
+    tab.click("Save batch")
+    expect tab.texts(css(".facts dd")) == [
+      "Feb 24, 2027, 6:30 AM",
+      "Tank C, not cleaned first",
+      "D-40",
+      "B-6 leftovers",
+      "7000–7249",
+    ]
+    tab.back()
+    expect tab.value("Batch code") == "" and tab.count(css(".chip")) == 0
+  })
+}
+
 test "an ingredient that was typed but not picked isn't silently left out"
     with scenarios, test_tabs {
   play(() => {
