@@ -1,0 +1,50 @@
+// Every form of the desk's that takes some work to fill in is interrupted in every way.
+import test_tabs { BrowserTab }
+import server/scenarios
+import ./main { play }
+import ./recalls
+import ./sample { sample_cannery }
+
+// `opener` is the button or link that leads to the form.
+type Form { address: Text, opener: Text, field: Text }
+
+type Interruption = escape | reload | cancel
+
+fn Form.open(self, tab: BrowserTab) {
+  if not tab.is_visible("Cancel") { tab.click(@opener) }
+}
+
+test "what's typed in a form comes back, unless it was canceled" with scenarios, test_tabs {
+  set_time_limit(2m)
+  play(() => {
+    cannery = sample_cannery()
+    cannery.ann.send(Server.recalls.raise_flag(cannery.id("D-40"), "Glass"))
+    cannery.publish("D-41")
+    flagged: Text = "/desk/deliveries/{cannery.id("D-40")}"
+    published: Text = "/desk/deliveries/{cannery.id("D-41")}"
+    form = each(
+      Form { address: "/desk/batches", opener: "Record a batch", field: "Product" },
+      Form { address: "/desk/batches/{cannery.id("B-1")}", opener: "Correct", field: "Product" },
+      Form { address: "/desk/deliveries", opener: "Record a delivery", field: "What arrived" },
+      Form { address: flagged, opener: "Correct details", field: "What arrived" },
+      Form { address: flagged, opener: "Add a finding", field: "What was found?" },
+      Form { address: flagged, opener: "It's a false alarm", field: "Why is no recall needed?" },
+      Form { address: flagged, opener: "Publish a notice", field: "What's wrong" },
+      Form { address: published, opener: "Withdraw", field: "What should shoppers be told?" },
+    )
+
+    tab = cannery.manager.open_tab(form.address)
+    form.open(tab)
+    at_first = tab.value(form.field)
+    tab.type(form.field, "Careful words")
+    interruption = each(Interruption.escape, :reload, :cancel)
+    match interruption {
+      :escape => tab.press("escape")
+      :reload => tab.reload()
+      :cancel => tab.click("Cancel")
+    }
+
+    form.open(tab)
+    expect tab.value(form.field) == if interruption is :cancel { at_first } else { "Careful words" }
+  })
+}
