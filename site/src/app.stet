@@ -17,8 +17,8 @@ import ./reset_screens
 import ./sign_in { SignInForm }
 import ./tanks_screen
 
-// The page's settings, which an ordinary app leaves as they are.
-const config = site.Config {}
+// Staff may share a computer, and a draft can name a supplier or a finding.
+const config = site.Config { erase_unsent_at_sign_out: true }
 
 // This takes a screen's place if there's no such address, or if a query that the screen awaits is
 // refused.

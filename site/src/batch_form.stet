@@ -1,4 +1,5 @@
 // The screens that record a batch and correct one.
+import drafts
 import editing { Draft }
 import router
 import widgets/toasts
@@ -30,8 +31,9 @@ view NewBatchScreen() at "/desk/batches/new" in Desk {
     }
   >
     <SheetFields sheet={edit @draft} all_tanks={@all_tanks}/>
+    <drafts.Autosave name="batch sheet"/>
     <footer>
-      <button type="button" on.click={router.push("/desk/batches")}>"Cancel"</button>
+      <button type="button" on.click={form.reset(); router.push("/desk/batches")}>"Cancel"</button>
       <button class="primary">"Save batch"</button>
     </footer>
   </form>
@@ -55,8 +57,9 @@ view CorrectBatchScreen(id: Text) at "/desk/batches/{id}/correct" in Desk {
   >
     <SheetFields sheet={edit @draft} all_tanks={@all_tanks}/>
     <Field label="Why is it being corrected?" name="reason" required/>
+    <drafts.Autosave name="batch sheet"/>
     <footer>
-      <button type="button" on.click={router.push("/desk/batches/{id}")}>"Cancel"</button>
+      <button type="button" on.click={form.reset(); router.push("/desk/batches/{id}")}>"Cancel"</button>
       <button class="primary">"Save correction"</button>
     </footer>
   </form>

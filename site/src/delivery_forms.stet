@@ -1,4 +1,5 @@
 // The dialogs that record a delivery and correct one.
+import drafts
 import editing { Draft }
 import locale
 import widgets/dialog { Dialog }
@@ -20,6 +21,7 @@ pub view NewDeliveryDialog(on.close) {
       }
     >
       <h2>"New delivery"</h2>
+      <drafts.Autosave name="delivery"/>
       <DeliveryFields delivery={edit @draft} on.cancel={on.close()}/>
     </form>
   </Dialog>
@@ -38,6 +40,7 @@ pub view CorrectDeliveryDialog(id: Str, delivery: Delivery, on.close) {
       }
     >
       <h2>"Correct this delivery"</h2>
+      <drafts.Autosave name="delivery"/>
       <DeliveryFields delivery={edit @draft} on.cancel={on.close()}/>
     </form>
   </Dialog>
@@ -55,7 +58,7 @@ view DeliveryFields(edit delivery: Draft<Delivery>, on.cancel) {
   <Field label="Who supplied it" value={edit @delivery.supplier} required/>
   <Field label="Received on" type="date" value={edit @delivery.received_on} required/>
   <footer>
-    <button type="button" on.click={on.cancel()}>"Cancel"</button>
+    <button type="button" on.click={form.reset(); on.cancel()}>"Cancel"</button>
     <button class="primary">"Save delivery"</button>
   </footer>
 }

@@ -1,5 +1,6 @@
 // The frames that go around the screens.
 import avatar { Avatar }
+import drafts
 import icons { Icon }
 import router
 import widgets/toasts
@@ -60,7 +61,7 @@ pub view Desk(children: view()) in Layout {
         <button class="ghost small end" on.click={Server.sign_out("/")}>"Sign out"</button>
       </div>
     </header>
-    <main class="flow">children()</main>
+    <main class="flow"><drafts.UnsavedDrafts/> children()</main>
   </div>
 }
 

@@ -1,5 +1,6 @@
 // Where a manager words a notice, and sees which cans it will cover.
 import calls { Seen }
+import drafts
 import editing { Draft }
 import widgets/dialog { Dialog }
 import widgets/toasts
@@ -49,8 +50,9 @@ pub view PublishDialog(
           "What shoppers should do" <textarea value={edit @draft.advice} required></textarea>
         </label>
       </div>
+      <drafts.Autosave name="notice"/>
       <footer>
-        <button type="button" on.click={on.close()}>"Cancel"</button>
+        <button type="button" on.click={form.reset(); on.close()}>"Cancel"</button>
         <button class="danger">"Publish to shoppers"</button>
       </footer>
     </form>

@@ -1,4 +1,6 @@
 // A dialog that asks why before something is done.
+import drafts
+import editing { Draft }
 import widgets/dialog { Dialog }
 import ../../src/batches { Reason }
 
@@ -10,20 +12,26 @@ pub view ReasonDialog(
   on.accept: Reason,
   on.close,
 ) {
+  var draft = Draft<Reason>.blank()
+
   fn give(reason: Reason) { await on.accept(reason) }
 
   <Dialog aria-label={title} on.close={on.close()}>
     <form
+      edits={edit @draft}
+      key={accept}
       on.submit={
         await give(form)
+        form.reset()
         on.close()
       }
     >
       <h2>{title}</h2>
       <p class="muted">children()</p>
-      <div><label>{question} <textarea name="reason" required autofocus></textarea></label></div>
+      <div><label>{question} <textarea value={edit @draft} required autofocus></textarea></label></div>
+      <drafts.Autosave name={accept}/>
       <footer>
-        <button type="button" on.click={on.close()}>"Cancel"</button>
+        <button type="button" on.click={form.reset(); on.close()}>"Cancel"</button>
         <button class="danger">{accept}</button>
       </footer>
     </form>
