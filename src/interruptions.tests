@@ -1,6 +1,7 @@
 // Every form of the desk's that takes some work to fill in is interrupted in every way.
-import test_tabs { BrowserTab }
+import test_tabs { BrowserTab, css }
 import server/scenarios
+import ./account { sign_in_by_form }
 import ./main { play }
 import ./recalls
 import ./sample { sample_cannery }
@@ -46,5 +47,21 @@ test "what's typed in a form comes back, unless it was canceled" with scenarios,
 
     form.open(tab)
     expect tab.value(form.field) == if interruption is :cancel { at_first } else { "Careful words" }
+  })
+}
+
+test "signing out erases a draft, and the message about that can be dismissed"
+    with scenarios, test_tabs {
+  play(() => {
+    tab = sample_cannery().ann.open_tab("/desk/batches/new")
+    tab.type("Product", "Careful words")
+    tab.click("Sign out")
+    expect tab.has_text(css("main"), "the previous account")
+    tab.click("Dismiss")
+    expect not tab.has_text(css("main"), "the previous account")
+
+    tab.visit("/desk/batches/new")
+    sign_in_by_form(tab, "ann", "a-password")
+    expect tab.value("Product") == ""
   })
 }
