@@ -20,10 +20,14 @@ pub view KeptFresh(children: view()) in Storefront {
     }
   }
 
-  <Notices status show={LastingNotice}/>
+  <Notices status show={StatusNotice}/>
   children()
 }
 
-// This leaves out the usual Dismiss button, which would end `is_behind` and bring back an old
-// all-clear.
-view LastingNotice(notice: notices.Notice) { <p class="muted">{notice.text}</p> }
+// Dismissing the warning of an outage would end `is_behind`, and bring back an old all-clear.
+view StatusNotice(notice: notices.Notice) {
+  <p class="row muted">
+    {notice.text}
+    if notice.kind is not :out_of_date { <notices.Buttons notice={notice}/> }
+  </p>
+}
