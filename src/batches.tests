@@ -5,6 +5,7 @@ import ../share/cans { CanRange }
 import ./deliveries { Delivery }
 import ./main { play }
 import ./sample { sample_cannery }
+import ./batch_lists
 
 test "each mistake on a sheet is explained" with scenarios {
   play(() => {
@@ -198,5 +199,12 @@ test "batches can be put in order of their cans" with scenarios, test_tabs {
     cannery.record(11, "A", true, ["D-40"], 5000, 5999)
     tab = cannery.ann.open_tab("/desk/batches?sort=-cans")
     expect tab.texts(css(".row-link"))[..4] == ["B-10", "B-9", "B-11", "B-8"]
+  })
+}
+
+test "a search that would keep the server busy is refused" with scenarios {
+  play(() => {
+    search = Server.batch_lists.choices(:leftovers, "é".repeat(100_000), [])
+    expect sample_cannery().ann.send(search) fails e and e.message == "That search is too long."
   })
 }
