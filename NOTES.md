@@ -48,4 +48,5 @@
 - A shopper whose can is clear is also told its product, so that they can notice a mistyped number.
 - Any delivery can be traced, and a manager can publish without a flag. A flag stands until a manager publishes a notice or dismisses it with a reason, and a finding that's added while they decide stops their first press. Raising one sends no mail.
 - An unfinished batch, delivery, finding or notice is kept on the device until it's saved or canceled, or its author signs out. The reason for a batch's correction is only quoted back.
+- A search of over 500 characters is refused, and so is a filter of much over 500 tanks.
 - A batch's form warns about a suspect tank, delivery or leftovers, but still saves, since the records have to say what really happened.

@@ -7,6 +7,7 @@ import server/backend { User }
 import ../share/cans { CanRange }
 import ./access
 import ./records { Batch }
+import ./searches
 import ./state { State }
 
 pub data BatchRow {
@@ -24,6 +25,7 @@ pub BatchRow is fields.Fields
 
 // The search also finds a batch by the number of any of its cans.
 export query list(user: User, db: State, query: Query) -> ServerPage<BatchRow> {
+  searches.check_size(query.search, filter: query.filter)
   (words, number) = (query.search_words(), cans.read_number(query.search))
   tank_ids = query.filter_values("tank")
   var found = access.batches(db, user)
@@ -75,6 +77,7 @@ export query choices(
   search: Text,
   chosen: List<Text>,
 ) -> List<Choice> {
+  searches.check_size(search)
   chosen_ids = Set.of(chosen)
   exact_start: Text = "{unicode.name_key(search)} · "
   var offered = List<Choice>()

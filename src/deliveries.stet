@@ -10,6 +10,7 @@ import server/private_rows { Private }
 import ./access
 import ./recalls { Stage }
 import ./records { SavedDelivery }
+import ./searches
 import ./state { cannery, State }
 
 pub type Delivery = records.Delivery
@@ -26,6 +27,7 @@ pub data DeliveryRow {
 pub DeliveryRow is fields.Fields
 
 export query list(user: User, db: State, query: Query) -> ServerPage<DeliveryRow> {
+  searches.check_size(query.search, filter: query.filter)
   words = query.search_words()
   var rows = List<DeliveryRow>()
   for (id, saved) in access.deliveries(db, user) {
