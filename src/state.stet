@@ -89,7 +89,7 @@ pub State is saved_state.Stored {
     is_in_history = batches.all_changes(before.batches, (id, _, batch) => {
       entry = history.get((id, before.history.count_under(id))) else return false
       is_faithful = if batch is some(saved) {
-        entry.sheet == saved.sheet
+        entry.sheet == saved.sheet and entry.kind is not :removed
       } else {
         entry.kind is :removed
       }
@@ -116,6 +116,17 @@ pub State is saved_state.Stored {
       may_flag and flags.all_old_rows(before.flags, _ => false),
     )
     proved require kept_flags
+
+    // A delivery's last flag counts as answered if it has any other version.
+    are_current = flags.all_changes(before.flags, (key, _, flag) => {
+      added = flag else return true
+      added.author_id == tx.user_id
+        and added.notice_versions == (notices.get(key.0)?.version() else 0)
+    })
+
+    kept_current =
+      tx.keeps_rule("a flag is saved with its author and its notice's version", are_current)
+    proved require kept_current
 
     notices_unchanged = notices.all_changes(before.notices, (_, _, _) => false)
     kept_notices = tx.keeps_rule(

@@ -53,7 +53,7 @@ fn raised_flag() -> Flag {
   Flag {
     is_raised: true,
     reason: Private(cannery, "Glass"),
-    notice_versions: 0,
+    notice_versions: 1,
     author_id: "ann",
     at: Moment.epoch(),
   }
@@ -125,6 +125,7 @@ test "each change to a batch goes in its history, as it was made" {
   true_entry = entry_for(sheet_at(3))
   entry = each(
     entry_for(sheet_at(4)),
+    Entry { ..true_entry, kind: :removed },
     Entry { ..true_entry, author_id: "bo" },
     Entry { ..true_entry, at: Moment.epoch() + 1h },
   )
@@ -246,4 +247,14 @@ test "a flag stands until a manager answers it" {
     == "a flag stands until a manager answers it"
   expect broken_rule(:manager, db => db.flags.put(("beans", 1), dismissed)) is none
   expect broken_rule(:manager, db => db.flags.remove(("beans", 0))) is not none
+}
+
+test "a new flag can't bury an open one by passing for answered, or be put in another's name" {
+  flag = each(
+    Flag { ..raised_flag(), notice_versions: 0 },
+    Flag { ..raised_flag(), notice_versions: 2 },
+    Flag { ..raised_flag(), author_id: "bo" },
+  )
+  expect broken_rule(:quality, db => db.flags.put(("beans", 1), flag))
+    == "a flag is saved with its author and its notice's version"
 }
