@@ -17,11 +17,11 @@ Shoppers use http://127.0.0.1:8081, and staff use /desk. Those two settings add 
 - **The answer for a number.** It's "recalled" just when a notice covers it, and "unknown" just when no notice or batch has it. It's "clear" just when a batch has it, no notice covers it, and it doesn't trace to a delivery whose notice is in force. It comes with its own batch's product, and with the latest version of every notice that covers it and no other. The public list has the latest version of every notice.
 - **Notices.** No mutation lets anyone but a manager change one, publishes one with other cans than the trace catches, or loses an earlier version. Publishing saves the ranges and products that the manager's page says it showed, and those are the products of the batches in the ranges. A withdrawn notice covers nothing.
 - **A notice that's behind.** The desk only calls a notice published, and not in need of updating, if it has the trace's ranges and names the product of each batch in them.
-- **Who changes the records.** No mutation lets a viewer change a tank, a delivery, a batch or a flag, or lets anyone but a manager dismiss a flag. None changes a batch without adding that to its history, or alters an entry there.
+- **Who changes the records.** No mutation lets a viewer change a tank, a delivery, a batch or a flag, lets anyone but a manager dismiss a flag, or saves a flag as already answered or in another's name. None changes a batch without adding that to its history, or alters an entry there.
 - **The records agree.** Starting from an empty store, no mutation gives a can to two batches, starts two batches in a tank at once, removes a tank or a delivery, or leaves a batch with a tank, a delivery or leftovers that aren't on record, or with leftovers from a batch that isn't earlier.
-- **Secrets.** Nothing that the shoppers' three queries send, even a refusal, depends on the saved deliveries, flags, tanks, histories or staff's names. A new public query has to be added to src/privacy.stet by hand.
+- **Secrets.** Nothing that the shoppers' three queries send, even a refusal, depends on the saved deliveries, flags, tanks, histories or staff's names. A new public query, or a new secret table, has to be added to src/privacy.stet by hand.
 
-The proofs stop at what an export returns or saves. They say nothing of the page, or of a call that panics, and they take Stet's store at its word. A server that refused every change would pass them.
+The proofs stop at what an export returns or saves. They say nothing of the page, or of a call that panics, and they take Stet's store at its word. A server that refused every change would pass them. Nor do they keep a batch's ingredients from shoppers, which rests on the fields of the replies in src/shoppers.stet.
 
 ## What's checked at run time
 The rules in src/state.stet are also checked on every change. Rows that another release saved aren't covered by the proofs, so a server checks that those agree when it starts.
@@ -29,12 +29,13 @@ The rules in src/state.stet are also checked on every change. Rows that another 
 ## What's only tested
 - Every screen, including the words of the explanations, the map and the totals.
 - That a shopper's open page follows the facts, and takes down an all-clear that it can't confirm. It can be about 40 seconds behind.
+- That the desk's unfinished forms come back, and that a huge search is refused.
 - That the people who may do something can, that correcting the records leaves a notice alone even when a manager does it, and that a recall's other stages and the desk's list are right. Drawn days of corrections, removals, flags, decisions and crashes are compared with a plain model, in src/drawn_days.tests.
 - That refusals say why, that codes are unique and dates are in range, and the order of lists.
-- That a manager's page sends the ranges that it showed, and that a notice is published once, despite lost replies, crashes and other people's changes.
+- That a manager's page sends the ranges that it showed, that a notice has the words that they typed, that a decision which missed a finding is stopped, and that a notice is published once, despite lost replies, crashes and other people's changes.
 - That no other route tells a shopper of a flag or a supplier. The compiler also checks that deliveries and flags' reasons are opened only by a function that takes a signed-in user, apart from the index of deliveries' codes.
 - Accounts, invitations and roles, and that a history shows the name that its author joined under.
-- That it works with 10,000 batches. Traces aren't cached, so a check takes longer as batches and notices in force add up, and each page that's showing an answer checks again every 30 seconds.
+- That it works with 10,000 batches. Traces aren't cached, so a check takes longer as batches and notices in force add up, and each page that's showing an answer checks again every 30 seconds. Measured by hand with 20 notices in force, a server answered about 1,100 checks a second with 10,000 batches, and 130 with 50,000.
 
 ## Reading the code
 Start with src/records.stet for the data, src/state.stet for its rules and src/access.stet for who may do what. The heart is src/tracing.stet, src/explaining.stet, src/verdicts.stet and share/cans.stet. The screens are in site/src/, and src/sample.tests has the cannery that the tests share.
