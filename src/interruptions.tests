@@ -65,3 +65,28 @@ test "signing out erases a draft, and the message about that can be dismissed"
     expect tab.value("Product") == ""
   })
 }
+
+test "a reason that was saved leaves no draft, even if saving took its form away"
+    with scenarios, test_tabs {
+  play(() => {
+    cannery = sample_cannery()
+    cannery.publish("D-41")
+    forms: List<(Text, Text, Text)> = [
+      ("/desk/batches/{cannery.id("B-10")}", "Remove", "Remove batch"),
+      ("/desk/deliveries/{cannery.id("D-41")}", "Withdraw", "Withdraw notice"),
+      ("/desk/deliveries/{cannery.id("D-41")}", "Flag as suspect", "Flag delivery"),
+      ("/desk/deliveries/{cannery.id("D-41")}", "It's a false alarm", "Dismiss flag"),
+    ]
+
+    tab = cannery.manager.open_tab("/desk")
+    for (address, opener, accept) in forms {
+      tab.visit(address)
+      tab.click(opener)
+      tab.type(css("textarea"), "Careful words")
+      tab.click(accept)
+      expect tab.is_visible("Careful words") and not tab.is_visible("Discard")
+      tab.reload()
+      expect not tab.is_visible("Discard")
+    }
+  })
+}
