@@ -68,11 +68,7 @@ pub fn Ledger.traced(self, delivery_id: Text) -> Coverage {
 pub fn Ledger.stage(self, delivery_id: Text) -> Stage {
   folder = @folders[delivery_id]
   if folder.is_in_force() {
-    return if folder.covered() == @traced(delivery_id) {
-      :published
-    } else {
-      :out_of_date
-    }
+    return if folder.covered() == @traced(delivery_id) { :published } else { :out_of_date }
   }
 
   if folder.is_flagged { return :flagged }

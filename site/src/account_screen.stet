@@ -21,7 +21,9 @@ view AccountScreen() at "/account" in Desk {
       }
     >
       <Field label="Your name" value={edit @name} required autocomplete="name"/>
-      <p class="muted">"Colleagues see this beside what you record, with the name that you joined under. Shoppers never do."</p>
+      <p class="muted">
+        "Colleagues see this beside what you record, with the name that you joined under. Shoppers never do."
+      </p>
       <button>"Change name"</button>
     </form>
     <PasswordForm/>

@@ -33,7 +33,15 @@ view NewBatchScreen() at "/desk/batches/new" in Desk {
     <SheetFields sheet={edit @draft} all_tanks={@all_tanks}/>
     <drafts.Autosave name="batch sheet"/>
     <footer>
-      <button type="button" on.click={form.reset(); router.push("/desk/batches")}>"Cancel"</button>
+      <button
+        type="button"
+        on.click={
+          form.reset()
+          router.push("/desk/batches")
+        }
+      >
+        "Cancel"
+      </button>
       <button class="primary">"Save batch"</button>
     </footer>
   </form>
@@ -59,7 +67,15 @@ view CorrectBatchScreen(id: Text) at "/desk/batches/{id}/correct" in Desk {
     <Field label="Why is it being corrected?" name="reason" required/>
     <drafts.Autosave name="batch sheet"/>
     <footer>
-      <button type="button" on.click={form.reset(); router.push("/desk/batches/{id}")}>"Cancel"</button>
+      <button
+        type="button"
+        on.click={
+          form.reset()
+          router.push("/desk/batches/{id}")
+        }
+      >
+        "Cancel"
+      </button>
       <button class="primary">"Save correction"</button>
     </footer>
   </form>

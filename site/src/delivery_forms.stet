@@ -58,7 +58,15 @@ view DeliveryFields(edit delivery: Draft<Delivery>, on.cancel) {
   <Field label="Who supplied it" value={edit @delivery.supplier} required/>
   <Field label="Received on" type="date" value={edit @delivery.received_on} required/>
   <footer>
-    <button type="button" on.click={form.reset(); on.cancel()}>"Cancel"</button>
+    <button
+      type="button"
+      on.click={
+        form.reset()
+        on.cancel()
+      }
+    >
+      "Cancel"
+    </button>
     <button class="primary">"Save delivery"</button>
   </footer>
 }

@@ -10,13 +10,7 @@ import ../../src/recalls { Event, Recall }
 import ./layout { Field }
 import ./ranges { count_cans, Ranges }
 
-pub view PublishDialog(
-  id: Str,
-  seen: Seen<Proposal>,
-  wording: Wording,
-  recall: Recall,
-  on.close,
-) {
+pub view PublishDialog(id: Str, seen: Seen<Proposal>, wording: Wording, recall: Recall, on.close) {
   live proposal = seen.value
   var draft = Draft.of(wording)
 
@@ -52,7 +46,15 @@ pub view PublishDialog(
       </div>
       <drafts.Autosave name="notice"/>
       <footer>
-        <button type="button" on.click={form.reset(); on.close()}>"Cancel"</button>
+        <button
+          type="button"
+          on.click={
+            form.reset()
+            on.close()
+          }
+        >
+          "Cancel"
+        </button>
         <button class="danger">"Publish to shoppers"</button>
       </footer>
     </form>

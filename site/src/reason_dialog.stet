@@ -28,10 +28,20 @@ pub view ReasonDialog(
     >
       <h2>{title}</h2>
       <p class="muted">children()</p>
-      <div><label>{question} <textarea value={edit @draft} required autofocus></textarea></label></div>
+      <div>
+        <label>{question} <textarea value={edit @draft} required autofocus></textarea></label>
+      </div>
       <drafts.Autosave name={accept}/>
       <footer>
-        <button type="button" on.click={form.reset(); on.close()}>"Cancel"</button>
+        <button
+          type="button"
+          on.click={
+            form.reset()
+            on.close()
+          }
+        >
+          "Cancel"
+        </button>
         <button class="danger">{accept}</button>
       </footer>
     </form>
