@@ -1,5 +1,5 @@
-import test_tabs { open_tab }
-import server/scenarios { TestClient, anonymous, checkpoint }
+import test_tabs { css, open_tab }
+import server/scenarios { TestClient, anonymous, checkpoint, wait }
 import ./account { mailed_code, signed_in }
 import ./main { play }
 import ./people
@@ -8,10 +8,24 @@ import ./roles { Role }
 
 // Returns someone whom the manager has invited, and their account's id.
 pub fn invited(name: Str, role: Role = :viewer) -> (TestClient, Text) {
-  (manager, since) = (signed_in("manager"), checkpoint())
-  manager.send(Server.people.invite(name, "{name.lower_ascii()}@example.com", role))
-  anonymous().send(Server.reset.set_password(mailed_code(name, since), "a-password"))
+  manager = signed_in("manager")
+  accept(invitation_from(manager, name, role))
   (signed_in(name), id_of(manager, name))
+}
+
+// Returns the code in the link that's mailed to them.
+fn invitation_from(manager: TestClient, name: Str, role: Role) -> Text {
+  since = checkpoint()
+  manager.send(Server.people.invite(name, "{name.lower_ascii()}@example.com", role))
+  mailed_code(name, since)
+}
+
+fn accept(code: Text) {
+  anonymous().send(Server.reset.set_password(code, "a-password"))
+}
+
+fn names_listed(manager: TestClient) -> List<Text> {
+  manager.send(Server.people.list()).map(it => copy it.name).sorted()
 }
 
 fn id_of(staff: TestClient, name: Str) -> Text {
@@ -57,5 +71,36 @@ test "a manager can disable another, even the first, but not themselves" with sc
     ann.send(Server.people.set_disabled(id_of(ann, "manager"), true))
     expect first.send(Server.people.list()) fails e and e.kind is :signed_out
     expect ann.send(Server.people.set_disabled(ann_id, true)) fails e and e.kind is :forbidden
+  })
+}
+
+test "disabling or demoting a manager ends the invitations that they left open, for good"
+    with scenarios, test_tabs {
+  play(() => {
+    ((mo, _), first) = (invited("Mo", :manager), signed_in("manager"))
+    accept(invitation_from(mo, "Cy", :quality))
+    di_link = invitation_from(mo, "Di", :manager)
+    ed_link = invitation_from(first, "Ed", :viewer)
+    (ousting, restoring) = each(
+      ("Disable mo@example.com", "Enable mo@example.com"),
+      ("Make mo@example.com viewer", "Make mo@example.com manager"),
+    )
+
+    office = first.open_tab("/desk/people")
+    office.click(ousting)
+    expect accept(di_link) fails _
+    expect not office.has_text(css("ul.list"), "di@example.com")
+
+    wait(11m)  // An address is only mailed once in ten minutes.
+    since = checkpoint()
+    anonymous().send(Server.reset.send_link("di@example.com"))
+    wait(1m)
+    expect since.outgoing_calls("MAIL di@example.com").is_empty()
+    expect signed_in("Cy").send(Server.account.me()).role is :quality
+    accept(ed_link)
+
+    office.click(restoring)
+    expect accept(di_link) fails _
+    expect names_listed(first) == ["Cy", "Ed", "Manager", "Mo"]
   })
 }
