@@ -14,13 +14,13 @@ pub fn invited(name: Str, role: Role = :viewer) -> (TestClient, Text) {
 }
 
 // Returns the code in the link that's mailed to them.
-fn invitation_from(manager: TestClient, name: Str, role: Role) -> Text {
+pub fn invitation_from(manager: TestClient, name: Str, role: Role) -> Text {
   since = checkpoint()
   manager.send(Server.people.invite(name, "{name.lower_ascii()}@example.com", role))
   mailed_code(name, since)
 }
 
-fn accept(code: Text) {
+pub fn accept(code: Text) {
   anonymous().send(Server.reset.set_password(code, "a-password"))
 }
 
@@ -28,7 +28,7 @@ fn names_listed(manager: TestClient) -> List<Text> {
   manager.send(Server.people.list()).map(it => copy it.name).sorted()
 }
 
-fn id_of(staff: TestClient, name: Str) -> Text {
+pub fn id_of(staff: TestClient, name: Str) -> Text {
   everyone = staff.send(Server.people.list())
   copy (everyone.first_where(it => it.email == "{name.lower_ascii()}@example.com")
     else panic("not listed")).id
