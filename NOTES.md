@@ -9,7 +9,6 @@ Please answer the first four before a release, since each lets a shopper be told
 5. **Should correcting a delivery or a tank leave a history?** It leaves none. Staff who swap two deliveries' codes change what every batch appears to have used, and so which cans a manager would recall for that code. A code could instead be fixed once a batch has used it.
 6. **Should staff be able to add a finding while a notice is in force?** They can't, so a manager may withdraw it without hearing of a worse result.
 7. **Which time zone is the cannery in?** A start is read in the zone of the device that it's typed on, and in the hour that's repeated when the clocks go back it's taken as the earlier one. Either can put a tank's batches in the wrong order. The form could use one zone, and ask about that hour.
-8. **Should disabling a manager end their invitations?** It doesn't, so one who has invited another address of theirs can come back as a manager. For now, delete such invitations on the People screen.
 
 ## Rules that must always hold
 ### Who may do what
@@ -17,6 +16,7 @@ Please answer the first four before a release, since each lets a shopper be told
 - A viewer, such as an inspector or someone who answers the phone, can read all of the desk's records, and change none.
 - Quality staff can also record and correct tanks, deliveries and batches, and flag a delivery as suspect.
 - A manager can also publish, update and withdraw notices, dismiss flags, and invite and manage people. Nobody joins without an invitation.
+- Disabling or demoting a manager ends, as Delete does, every unaccepted invitation that they were the last to send. Restoring them revives none. An older invitation, whose sender isn't known, stays.
 
 ### The trace
 - A batch is caught if it used the suspect delivery, took leftovers from a caught batch, or followed a caught batch in its tank with no recorded cleaning between them. No other batch is caught.

@@ -1,3 +1,4 @@
+import tasks
 import test_tabs { css, open_tab }
 import server/scenarios { TestClient, anonymous, checkpoint, wait }
 import ./account { mailed_code, signed_in }
@@ -102,5 +103,22 @@ test "disabling or demoting a manager ends the invitations that they left open, 
     office.click(restoring)
     expect accept(di_link) fails _
     expect names_listed(first) == ["Cy", "Ed", "Manager", "Mo"]
+  })
+}
+
+test "a manager who invites someone as they're being ousted leaves no invitation" with scenarios {
+  play(() => {
+    ((mo, mo_id), first) = (invited("Mo", :manager), signed_in("manager"))
+    ousting = each(Server.people.set_disabled(mo_id, true), Server.people.set_role(mo_id, :viewer))
+    inviting = Server.people.invite("Di", "di@example.com", :manager)
+    simulate(only: [], () => {
+      _ = tasks.map_index(2, i => if i == 0 {
+        mo.post_call(inviting)
+      } else {
+        first.post_call(ousting)
+      })
+    })
+
+    expect names_listed(first) == ["Manager", "Mo"]
   })
 }

@@ -28,7 +28,7 @@ fn reply_to(db: State, question: Question) -> Reply {
   }
 }
 
-// Swapping the deliveries, flags, tanks, histories and staff's names for any others changes no
+// Swapping the deliveries, flags, tanks, histories, staff's names and inviters for any others changes no
 // reply, and no refusal.
 pub fn secrets_change_no_reply(edit db: State, other: State, question: Question) -> ProofOnly<Bool>
     fails nothing {
@@ -41,6 +41,7 @@ pub fn secrets_change_no_reply(edit db: State, other: State, question: Question)
   db.history = copy other.history
   db.names = copy other.names
   db.joining_names = copy other.joining_names
+  db.inviters = copy other.inviters
   after = reply_to(db, question)
   proof_only(identical(before, after))
 }

@@ -25,6 +25,9 @@ pub type State {
 
   // By user id, for those who have renamed themselves since.
   pub joining_names: store.Table<Text, UserName> = store.Table(),
+
+  // By user id, the id of the manager who last invited them. Older invitations have no row.
+  pub inviters: store.Table<Text, Text> = store.Table(),
   pub tanks: store.Table<Text, Tank, store.InMemory, TankIndexes> = store.Table(),
   pub deliveries: store.Table<Text, Private<SavedDelivery>, store.InMemory, DeliveryIndexes> =
     store.Table(),
@@ -60,7 +63,7 @@ pub State is saved_state.Stored {
   // This runs after every change, whichever mutation, job or sign-up made it. If a rule is broken,
   // nothing is saved. Each `proved require` shows that no mutation can break that rule.
   fn rules(before: State, after: State, edit tx: saved_state.Tx) {
-    State { names, joining_names, tanks, deliveries, batches, history, notices, flags } = after
+    State { names, joining_names, inviters: _, tanks, deliveries, batches, history, notices, flags } = after
     is_manager = tx.role >= Role.manager.rank()
 
     only_own_name = names.all_changes(before.names, (member_id, _, _) => member_id == tx.user_id)

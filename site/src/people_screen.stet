@@ -35,7 +35,7 @@ view InvitationForm() {
       </select>
     </label>
     <p class="muted">
-      "Viewers read the records, and quality staff keep them. Managers also publish notices, and can demote or disable anyone, including you."
+      "Viewers read the records, and quality staff keep them. Managers also publish notices, and can demote or disable anyone, including you. Doing that to a manager ends the invitations that they have open."
     </p>
     <button class="primary">"Invite"</button>
   </form>
