@@ -122,3 +122,19 @@ test "a manager who invites someone as they're being ousted leaves no invitation
     expect names_listed(first) == ["Manager", "Mo"]
   })
 }
+
+test "deleting an invitation ends its link, and frees its address" with scenarios, test_tabs {
+  play(() => {
+    manager = signed_in("manager")
+    old_link = invitation_from(manager, "Cy", :quality)
+    office = manager.open_tab("/desk/people")
+    office.click("Delete cy@example.com")
+    expect not office.has_text(css("ul.list"), "cy@example.com")
+    expect accept(old_link) fails _
+
+    new_link = invitation_from(manager, "Cy", :quality)
+    expect accept(old_link) fails _
+    accept(new_link)
+    expect signed_in("Cy").send(Server.account.me()).role is :quality
+  })
+}
