@@ -1,11 +1,12 @@
 import tasks
 import test_tabs { BrowserTab, css }
-import server/scenarios { wait }
+import server/scenarios { anonymous, wait }
 import ../share/cans { CanRange }
 import ./deliveries { Delivery }
 import ./main { play }
 import ./sample { sample_cannery }
 import ./batch_lists
+import ./shoppers { Verdict }
 
 test "each mistake on a sheet is explained" with scenarios {
   play(() => {
@@ -113,6 +114,35 @@ test "a refused sheet says why, and keeps what was typed" with scenarios, test_t
     tab.click("Save batch")
     expect tab.is_visible("Cans 6100–6999 already belong to B-10.")
     expect tab.value("Batch code") == "B-11"
+  })
+}
+
+fn verdict_on(number: Int) -> Verdict {
+  anonymous().send(Server.shoppers.check("{number}")).verdict
+}
+
+test "a batch of over a million cans is refused, so that unknown numbers stay unknown"
+    with scenarios, test_tabs {
+  play(() => {
+    tab = sample_cannery().ann.open_tab("/desk/batches/new")
+    refusal: List<Text> = ["A batch can't have over 1,000,000 cans. Check both numbers."]
+    fill_in_sheet(tab)
+    for last in ["79999999", "1007000"] {
+      tab.type("Last can", last)
+      tab.click("Save batch")
+      expect verdict_on(5_000_000) is :unknown and verdict_on(7000) is :unknown
+      expect tab.texts(css(".field-error")) == refusal and tab.is_focused("Last can")
+    }
+
+    tab.type("Last can", "1006999")
+    tab.click("Save batch")
+    expect verdict_on(1_006_999) is :clear and verdict_on(1_007_000) is :unknown
+
+    tab.click("Correct")
+    tab.type("Last can", "1007000")
+    tab.type("Why is it being corrected?", "One more")
+    tab.click("Save correction")
+    expect tab.texts(css(".field-error")) == refusal and verdict_on(1_007_000) is :unknown
   })
 }
 
