@@ -63,7 +63,18 @@ pub State is saved_state.Stored {
   // This runs after every change, whichever mutation, job or sign-up made it. If a rule is broken,
   // nothing is saved. Each `proved require` shows that no mutation can break that rule.
   fn rules(before: State, after: State, edit tx: saved_state.Tx) {
-    State { names, joining_names, inviters: _, tanks, deliveries, batches, history, notices, flags } = after
+    State {
+      names,
+      joining_names,
+      inviters: _,
+      tanks,
+      deliveries,
+      batches,
+      history,
+      notices,
+      flags,
+    } = after
+
     is_manager = tx.role >= Role.manager.rank()
 
     only_own_name = names.all_changes(before.names, (member_id, _, _) => member_id == tx.user_id)
@@ -88,6 +99,15 @@ pub State is saved_state.Stored {
       tx.role >= Role.quality.rank() or records_unchanged,
     )
     proved require kept_records
+
+    // This isn't an invariant, since an earlier release may have saved a larger batch.
+    are_small = batches.all_changes(before.batches, (_, _, batch) => {
+      saved = batch else return true
+      saved.sheet.cans.last < saved.sheet.cans.first + 1_000_000
+    })
+
+    kept_small = tx.keeps_rule("no batch is saved with over a million cans", are_small)
+    proved require kept_small
 
     is_in_history = batches.all_changes(before.batches, (id, _, batch) => {
       entry = history.get((id, before.history.count_under(id))) else return false

@@ -170,6 +170,13 @@ test "no can number belongs to two batches" {
     == "no can number belongs to two batches"
 }
 
+test "no batch is saved with over a million cans" {
+  last = each(1_000_299, 1_000_300)
+  sheet = Sheet { ..sheet_at(2), cans: CanRange { first: 300, last } }
+  expect broken_rule(:manager, db => force_batch(edit db, "second", sheet))
+    == if last == 1_000_299 { none } else { "no batch is saved with over a million cans" }
+}
+
 type Spot = Int where 1 <= it <= 24
 
 // Short ranges among few numbers, so that they often touch or overlap.
