@@ -5,7 +5,6 @@ Please answer the first four before a release, since each lets a shopper be told
 1. **Should shoppers be warned before anything is published?** They aren't. A flag is internal and sends no mail, so even after staff find a toxin, its cans get a green "not recalled" until a manager notices and publishes. They could be "being checked" instead, but then any of the quality staff could start a public scare.
 2. **What should a shopper hear when the records catch a can that the published notice doesn't cover yet?** That happens when staff add or correct a batch after publication. Only a manager may widen the notice, but "clear" would be false. So the shopper is told that the can is being checked, and to put it aside. If staff then tick a cleaning, it's clear again without a manager. It could instead stay on hold until a manager decides.
 3. **Can a batch fill no cans, or several ranges?** The brief gives each batch a range, so each has exactly one. A batch that was dumped needs a spare can number, which shoppers are then told about as if it were real. If it's left out, the trace misses what it left in its tank. The range could be made optional.
-4. **What's the most cans that a batch can fill?** There's no limit, and the form only shows the count. So a slip such as 7000–79999999 turns millions of unknown numbers clear. A limit would refuse it.
 5. **Should correcting a delivery or a tank leave a history?** It leaves none. Staff who swap two deliveries' codes change what every batch appears to have used, and so which cans a manager would recall for that code. A code could instead be fixed once a batch has used it.
 6. **Should staff be able to add a finding while a notice is in force?** They can't, so a manager may withdraw it without hearing of a worse result.
 7. **Which time zone is the cannery in?** A start is read in the zone of the device that it's typed on, and in the hour that's repeated when the clocks go back it's taken as the earlier one. Either can put a tank's batches in the wrong order. The form could use one zone, and ask about that hour.
@@ -25,6 +24,7 @@ Please answer the first four before a release, since each lets a shopper be told
 
 ### The records
 - No can number belongs to two batches.
+- No batch is recorded or corrected with over 1,000,000 cans. A larger one that was saved earlier still opens, and can be removed or corrected to fit.
 - A batch's tank, deliveries and leftovers are all on record, and its leftovers come from batches that started earlier.
 - No two batches start in one tank at the same moment.
 - Every change to a batch is kept, with who made it and when, and that history is never rewritten.

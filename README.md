@@ -9,6 +9,9 @@ Shoppers use http://127.0.0.1:8081, and staff use /desk. Those two settings add 
     stet prove --thorough
     stet test --thorough --scripts
 
+## Limits
+- A batch can have up to 1,000,000 cans, which stops a range such as 7000–79999999. Smaller slips get through: 7000–79999 for 7000–7999 is saved, and the extra numbers are then "not recalled". So check the count that the form shows.
+
 ## What's proved
 - **The trace.** A batch is caught if, and only if, it used the delivery, took leftovers from an earlier caught batch, or followed one in its tank with no cleaning between. The trace is given every saved batch, in the order that they started.
 - **The ranges** cover every can of the caught batches and no other. They're in order, and no two touch.
@@ -18,7 +21,7 @@ Shoppers use http://127.0.0.1:8081, and staff use /desk. Those two settings add 
 - **Notices.** No mutation lets anyone but a manager change one, publishes one with other cans than the trace catches, or loses an earlier version. Publishing saves the ranges and products that the manager's page says it showed, and those are the products of the batches in the ranges. A withdrawn notice covers nothing.
 - **A notice that's behind.** The desk only calls a notice published, and not in need of updating, if it has the trace's ranges and names the product of each batch in them.
 - **Who changes the records.** No mutation lets a viewer change a tank, a delivery, a batch or a flag, lets anyone but a manager dismiss a flag, or saves a flag as already answered or in another's name. None changes a batch without adding that to its history, or alters an entry there.
-- **The records agree.** Starting from an empty store, no mutation gives a can to two batches, starts two batches in a tank at once, removes a tank or a delivery, or leaves a batch with a tank, a delivery or leftovers that aren't on record, or with leftovers from a batch that isn't earlier.
+- **The records agree.** Starting from an empty store, no mutation gives a can to two batches, saves a batch with over 1,000,000 cans, starts two batches in a tank at once, removes a tank or a delivery, or leaves a batch with a tank, a delivery or leftovers that aren't on record, or with leftovers from a batch that isn't earlier.
 - **Secrets.** Nothing that the shoppers' three queries send, even a refusal, depends on the saved deliveries, flags, tanks, histories or staff's names. A new public query, or a new secret table, has to be added to src/privacy.stet by hand.
 
 The proofs stop at what an export returns or saves. They say nothing of the page, or of a call that panics, and they take Stet's store at its word. A server that refused every change would pass them. Nor do they keep a batch's ingredients from shoppers, which rests on the fields of the replies in src/shoppers.stet.

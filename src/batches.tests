@@ -1,9 +1,12 @@
 import tasks
 import test_tabs { BrowserTab, css }
+import server/backend
+import server/saved_state
 import server/scenarios { anonymous, wait }
 import ../share/cans { CanRange }
 import ./deliveries { Delivery }
 import ./main { play }
+import ./roles { Role }
 import ./sample { sample_cannery }
 import ./batch_lists
 import ./shoppers { Verdict }
@@ -64,6 +67,28 @@ test "of two people who claim the same can at once, only one succeeds" with scen
       expect replies.count(reply => reply.contains("already belong to")) == 1
     })
   })
+}
+
+test "a larger batch from an earlier release can be removed or corrected to fit" {
+  var db = state.sample_state()
+  (user, now) = (backend.fake_user("ann"), sample.start_of(2))
+  fitting = Sheet { ..sheet_of(user, db, "second"), started_at: now }
+  large = Sheet { ..fitting, cans: CanRange { first: 200, last: 79_999_999 } }
+  state.force_batch(edit db, "second", large)
+
+  before = copy db
+  var tx = saved_state.fake_tx("ann", now, Role.quality.rank())
+  still_large = Edit.of(large, Sheet { ..large, was_cleaned: true })
+  expect correct(user, edit db, edit tx, "second", still_large, "A slip") fails calls.CallError(e)
+    and e.message.starts_with("A batch can't have over")
+  if each(true, false) {
+    _ = correct(user, edit db, edit tx, "second", Edit.of(large, fitting), "A slip")
+  } else {
+    remove(user, edit db, edit tx, "second", Seen.of(large), "A slip")
+  }
+
+  saved_state.run_rules(before, db, edit tx)
+  expect tx.broken_rule is none and db.batch_with_cans(CanRange { first: 300, last: 300 }) is none
 }
 
 // ## Through the page

@@ -3,6 +3,7 @@
 import calls
 import time
 import unicode
+import ../share/cans { CanRange }
 import ./records { Sheet }
 import ./state { State }
 
@@ -12,6 +13,9 @@ const clock_allowance = 10m
 // An earlier year is a slip, and would put the batch in the wrong place in its tank's history.
 const earliest_year = 2000
 
+// A longer range is a slip, and would turn numbers that were never stamped from unknown to clear.
+const max_cans = 1_000_000
+
 pub fn check_sheet(db: State, now: Moment, id: Text, sheet: Sheet) {
   namesake = db.batches.find(it => it.code, unicode.name_key(sheet.code))
   if namesake is some((other_id, _)) and other_id != id {
@@ -20,7 +24,18 @@ pub fn check_sheet(db: State, now: Moment, id: Text, sheet: Sheet) {
 
   check_start(db, now, id, sheet)
   check_ingredients(db, id, sheet)
-  if db.batch_with_cans(sheet.cans, except_id: id) is some(other) {
+  check_cans(db, id, sheet.cans)
+}
+
+fn check_cans(db: State, id: Text, range: CanRange) {
+  if range.count() > max_cans {
+    fail calls.invalid(
+      "A batch can't have over {max_cans.with_commas()} cans. Check both numbers.",
+      field: "cans.last",
+    )
+  }
+
+  if db.batch_with_cans(range, except_id: id) is some(other) {
     fail calls.invalid(
       "Cans {other.sheet.cans.label()} already belong to {other.sheet.code}.",
       field: "cans.first",

@@ -28,7 +28,7 @@ fn entry_for(sheet: Sheet) -> Entry {
 }
 
 // Saves a batch and its history, without any of a mutation's checks.
-fn force_batch(edit db: State, id: Text, sheet: Sheet) {
+pub fn force_batch(edit db: State, id: Text, sheet: Sheet) {
   db.batches.put(id, Batch { id, sheet })
   db.history.insert((id, db.history.count_under(id)), entry_for(sheet))
 }
@@ -60,7 +60,7 @@ fn raised_flag() -> Flag {
 }
 
 // The second batch took the first's leftovers, and a notice covers both.
-fn sample_state() -> State {
+pub fn sample_state() -> State {
   var sample = State {}
   sample.tanks.insert("tank", Tank { name: "Tank A" })
   sample.deliveries.insert("beans", beans("D-1"))
