@@ -33,6 +33,24 @@ test "a correction shows on the batch, with who made it, why, and what it change
   })
 }
 
+test "a correction that changes nothing leaves no entry" with scenarios, test_tabs {
+  play(() => {
+    cannery = sample_cannery()
+    id = cannery.id("B-4")
+    tab = cannery.ann.open_tab("/desk/batches/{id}/correct")
+    tab.type("Why is it being corrected?", "Just checking")
+    tab.click("Save correction")
+    expect tab.texts(css(".timeline strong")) == ["Ann recorded it"]
+
+    sheet = cannery.ann.send(Server.batches.sheet_of(id))
+    _ = cannery.ann.send(Server.batches.correct(id, Edit.of(sheet, sheet), "Just checking"))
+    expect cannery.ann.send(Server.batch_history.versions(id)).size == 1
+    tab.visit("/desk")
+    expect tab.is_visible("No delivery is under suspicion.")
+      and not tab.is_visible("Latest corrections")
+  })
+}
+
 test "a batch can be removed once nothing uses its leftovers, and its history stays"
     with scenarios, test_tabs {
   play(() => {

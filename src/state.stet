@@ -129,6 +129,13 @@ pub State is saved_state.Stored {
     )
     proved require kept_history
 
+    are_real = history.all_changes(before.history, (key, _, _) => {
+      key.1 == before.history.count_under(key.0) and batches.get(key.0) != before.batches.get(key.0)
+    })
+
+    kept_real = tx.keeps_rule("a batch's history has only real changes", are_real)
+    proved require kept_real
+
     may_flag = flags.all_new_values(
       before.flags,
       flag => flag.is_raised,

@@ -140,6 +140,15 @@ test "a batch's history is never rewritten" {
     == "a batch's history is never rewritten"
 }
 
+test "a batch's history has only real changes" {
+  rule = "a batch's history has only real changes"
+  expect broken_rule(:manager, db => force_batch(edit db, "first", sheet_at(1))) == rule
+  expect broken_rule(:manager, db => {
+    force_batch(edit db, "new", sheet_at(3))
+    db.history.insert(each(("new", 1), ("other", 0)), entry_for(sheet_at(3)))
+  }) == rule
+}
+
 test "what a batch refers to is on record, and stays there" {
   expect broken_rule(:manager, db => db.tanks.remove("tank"))
     == "tanks and deliveries stay on record"
