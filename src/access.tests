@@ -15,6 +15,7 @@ import ./deliveries
 import ./batches
 import ./recalls
 import ./shoppers
+import ./traces
 
 // This finds each export by itself, and fails if a role can use one that isn't meant for it. What
 // everyone with an account may read is listed as shared.
@@ -51,13 +52,18 @@ test "only a manager can tell what someone's email address is" with scenarios {
   })
 }
 
-test "a shopper can't tell that a delivery is flagged, or who supplied it" with scenarios {
+test "a shopper can't tell that a delivery is flagged, who supplied it, or what's in a batch"
+    with scenarios {
   set_time_limit(5m)
   two_worlds.run(play, worlds => {
     manager = signed_in("manager")
     (recalled_id, secret_id) = (keep_records(manager, "first"), keep_records(manager, "second"))
     _ = manager.send(publication(manager, recalled_id))
+    other_id = keep_records(manager, "third")
+    batch = copy manager.send(Server.traces.of_delivery(secret_id)).steps[0]
     _ = worlds.secretly(owner: manager, outsiders: [anonymous()], () => {
+      remixing = Edit.of(batch.sheet, Sheet { ..batch.sheet, delivery_ids: [other_id] })
+      _ = manager.send(Server.batches.correct(batch.id, remixing, "A slip"))
       delivery = manager.send(Server.deliveries.one(recalled_id))
       change = Edit.of(delivery, Delivery { ..delivery, supplier: "Moor Farm" })
       _ = manager.send(Server.deliveries.correct(recalled_id, change))

@@ -55,6 +55,15 @@ export query check(db: State, typed: Text) -> Answer by anyone {
   claim succeeds
     and result.product == if result.number is some(can) { access.product_in(db, can) } else { none }
 
+  // The answer has nothing else, such as what went into the batch.
+  claim succeeds
+    and result == Answer {
+      verdict: result.verdict,
+      number: result.number,
+      product: result.product,
+      notices: result.notices,
+    }
+
   number = cans.read_number(typed) else return Answer { verdict: :unknown }
   Answer {
     verdict: verdicts.judge(db, number),
@@ -104,13 +113,18 @@ spec fn lists_all_notices(db: State, list: [PublicNotice]) -> Bool {
   }
 }
 
-// It says what the notice's latest version says.
+// It says what the notice's latest version says, and nothing else.
 spec fn is_current(db: State, shown: PublicNotice) -> Bool {
   db.notices.row(shown.id) is some(saved)
-    and shown.wording == saved.current.wording
-    and shown.products == saved.current.products
-    and shown.ranges == saved.current.ranges
-    and shown.withdrawal == saved.current.withdrawal
     and shown.version == saved.earlier.size + 1
-    and shown.changed_at == saved.current.at
+    and shown == PublicNotice {
+      id: shown.id,
+      wording: saved.current.wording,
+      products: saved.current.products,
+      ranges: saved.current.ranges,
+      withdrawal: saved.current.withdrawal,
+      version: shown.version,
+      issued_at: saved.earlier.first()?.at else saved.current.at,
+      changed_at: saved.current.at,
+    }
 }

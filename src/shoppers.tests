@@ -1,5 +1,6 @@
+import calls { Edit }
 import test_tabs { BrowserTab, css, open_tab }
-import server/scenarios { kill, start, wait }
+import server/scenarios { anonymous, kill, start, wait }
 import ./main { play }
 import ./records { Sheet }
 import ./sample { sample_cannery }
@@ -96,6 +97,20 @@ test "the newest notice comes first, and each names only the products that it co
       "Cut green beans, Mixed vegetables · Mar 2, 2027",
       "Bean salad, Cut green beans, Mixed vegetables · Mar 1, 2027",
     ]
+  })
+}
+
+test "the whole reply for a can is the same whatever went into its batch" with scenarios {
+  play(() => {
+    cannery = sample_cannery()
+    (id, checking) = (cannery.id("B-4"), Server.shoppers.check("3000"))
+    at_first = anonymous().post_call(checking)
+    expect at_first.text_at("verdict") == "clear"
+
+    sheet = cannery.ann.send(Server.batches.sheet_of(id))
+    change = Edit.of(sheet, cannery.sheet(4, "B", true, ["D-40", "B-1"], 2900, 3499))
+    _ = cannery.ann.send(Server.batches.correct(id, change, "Misread the sheet"))
+    expect anonymous().post_call(checking).body == at_first.body
   })
 }
 
