@@ -11,6 +11,7 @@ Shoppers use http://127.0.0.1:8081, and staff use /desk. Those two settings add 
 
 ## Limits
 - A batch can have up to 1,000,000 cans, which stops a range such as 7000–79999999. Smaller slips get through: 7000–79999 for 7000–7999 is saved, and the extra numbers are then "not recalled". So check the count that the form shows.
+- A batch's start is read in the time zone of the device that it's typed on, which the form names. In the hour that's repeated when the clocks go back, it's the earlier one. Either can put a tank's batches in the wrong order, so keep every device in the cannery's zone.
 
 ## What's proved
 - **The trace.** A batch is caught if, and only if, it used the delivery, took leftovers from an earlier caught batch, or followed one in its tank with no cleaning between. The trace is given every saved batch, in the order that they started.

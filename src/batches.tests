@@ -1,9 +1,11 @@
 import tasks
-import test_tabs { BrowserTab, css }
+import test_tabs { BrowserTab, css, open_blank_tab }
+import time
 import server/backend
 import server/saved_state
 import server/scenarios { anonymous, wait }
 import ../share/cans { CanRange }
+import ./account { sign_in_by_form }
 import ./deliveries { Delivery }
 import ./main { play }
 import ./roles { Role }
@@ -168,6 +170,24 @@ test "a batch of over a million cans is refused, so that unknown numbers stay un
     tab.type("Why is it being corrected?", "One more")
     tab.click("Save correction")
     expect tab.texts(css(".field-error")) == refusal and verdict_on(1_007_000) is :unknown
+  })
+}
+
+test "a start is read in the zone that the form names, and a repeated hour is the earlier one"
+    with scenarios, test_tabs {
+  play(() => {
+    ann = sample_cannery().ann
+    tab = open_blank_tab()
+    tab.set_time_zone("America/New_York")
+    tab.visit("/desk/batches/new")
+    sign_in_by_form(tab, "ann", "a-password")
+    expect tab.is_visible("In this device's time zone, America/New_York.")
+    fill_in_sheet(tab)
+    tab.click("Remove: B-6 · Cut green beans")
+    tab.type("Started", "2026-11-01T01:30")
+    tab.click("Save batch")
+    id = tab.address().cut_last('/').1 else never
+    expect ann.send(Server.batches.sheet_of(id)).started_at == time.parse("2026-11-01T05:30:00Z")
   })
 }
 

@@ -1,6 +1,7 @@
 // The fields of a batch's sheet.
 import calls
 import editing { Draft }
+import locale
 import widgets/combobox { MultiSelect, Option }
 import ../../src/batch_lists { Ingredient }
 import ../../src/batches { Ids, Sheet }
@@ -28,7 +29,18 @@ pub view SheetFields(edit sheet: Draft<Sheet>, all_tanks: List<ListedTank>) {
         </select>
       </label>
     </div>
-    <Field label="Started" type="datetime-local" value={edit @sheet.started_at} required/>
+    <div>
+      <Field
+        label="Started"
+        type="datetime-local"
+        value={edit @sheet.started_at}
+        aria-describedby="start-zone"
+        required
+      />
+      <small id="start-zone" class="muted">
+        "In this device's time zone, {locale.zone_name() else "whose name isn't known"}."
+      </small>
+    </div>
     <div class="whole-row">
       <label>
         <input type="checkbox" checked={edit @sheet.was_cleaned}/>"The tank was cleaned first"
