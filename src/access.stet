@@ -5,7 +5,7 @@ import calls
 import server/backend { User }
 import server/private_rows { Private }
 import ../share/cans { CanNumber, CanRange }
-import ./records { Batch, Entry, Flag, Notice, SavedDelivery, Tank }
+import ./records { Batch, Correction, Entry, Flag, Notice, SavedDelivery, Tank }
 import ./roles { Role }
 import ./state { State }
 
@@ -51,6 +51,11 @@ pub fn deliveries(db: State, user: User) -> List<(Text, SavedDelivery)> {
 
 pub fn delivery(db: State, user: User, id: Str) -> SavedDelivery {
   inside(user, db.deliveries.get(id) else fail calls.not_found("That delivery isn't on record."))
+}
+
+// Oldest first.
+pub fn corrections(db: State, _user: User, delivery_id: Str) -> List<Correction> {
+  db.corrections.all().under(delivery_id).values()
 }
 
 // Oldest first.

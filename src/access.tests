@@ -26,7 +26,7 @@ test "each route keeps users apart" with scenarios {
     :shared("/_calls/reset/*"),
     :shared("/_calls/tanks/list /_calls/traces/* /_calls/recalls/of_delivery"),
     :shared("/_calls/batch_lists/* /_calls/batch_history/* /_calls/batches/sheet_of"),
-    :shared("/_calls/deliveries/list /_calls/deliveries/one"),
+    :shared("/_calls/deliveries/list /_calls/deliveries/one /_calls/delivery_history/*"),
     :shared("/_calls/notices/proposal /_calls/notices/wording"),
     :shared("/_calls/desk/* /_calls/shoppers/*"),
   ])
@@ -66,7 +66,7 @@ test "a shopper can't tell that a delivery is flagged, who supplied it, or what'
       _ = manager.send(Server.batches.correct(batch.id, remixing, "A slip"))
       delivery = manager.send(Server.deliveries.one(recalled_id))
       change = Edit.of(delivery, Delivery { ..delivery, supplier: "Moor Farm" })
-      _ = manager.send(Server.deliveries.correct(recalled_id, change))
+      _ = manager.send(Server.deliveries.correct(recalled_id, change, "A slip"))
       manager.post_call(Server.recalls.raise_flag(secret_id, "It smells odd"))
     })
 
@@ -98,6 +98,9 @@ fn set_up_users(name: Str) -> Customer {
   ((clerk, _), (leaver, leaver_id)) =
     (invited("clerk-{name}", :quality), invited("left-{name}", :quality))
   delivery_id = keep_records(clerk, name)
+  delivery = clerk.send(Server.deliveries.one(delivery_id))
+  change = Edit.of(delivery, Delivery { ..delivery, produce: "Wax beans" })
+  _ = clerk.send(Server.deliveries.correct(delivery_id, change, "A slip"))
   clerk.send(Server.recalls.raise_flag(delivery_id, "Glass"))
   manager.send(Server.recalls.dismiss_flag(delivery_id, Seen.of(1), "It was ice"))
   _ = manager.send(publication(manager, delivery_id))

@@ -9,7 +9,7 @@ import server/backend { Tx, User }
 import server/private_rows { Private }
 import ./access
 import ./recalls { Stage }
-import ./records { SavedDelivery }
+import ./records { Correction, Reason, SavedDelivery }
 import ./searches
 import ./state { cannery, State }
 
@@ -67,13 +67,25 @@ export mutation correct(
   edit tx: Tx,
   id: Text,
   change: Edit<Delivery>,
+  reason: Reason,
 ) -> Delivery {
   access.permit(tx.role, :record)
   var saved = access.delivery(db, user, id)
-  saved.details = change.over(saved.details)
-  check_details(db, tx.now, id, saved.details)
-  db.deliveries.put(id, Private(cannery, saved))
-  saved.details
+  details = change.over(saved.details)
+  if details == saved.details { return details }
+  check_details(db, tx.now, id, details)
+  saved.details = details
+  correction = Correction {
+    before: db.deliveries.get(id) else panic("it was just read"),
+    after: Private(cannery, saved),
+    reason: Private(cannery, Text(reason)),
+    author_id: tx.user_id,
+    at: tx.now,
+  }
+
+  db.deliveries.put(id, correction.after)
+  db.corrections.insert((id, db.corrections.count_under(id)), correction)
+  details
 }
 
 // No time zone is further ahead of UTC than this.

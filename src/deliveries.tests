@@ -30,6 +30,7 @@ test "deliveries are listed newest first, and can be sorted, searched and correc
     tab.click("D-1")
     tab.click("Correct details")
     tab.type("What arrived", "Wax beans")
+    tab.type("Why is it being corrected?", "Misread the note")
     tab.click("Save delivery")
     expect tab.is_visible("Wax beans from Moor Farm, received Feb 20, 2027")
   })

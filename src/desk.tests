@@ -102,7 +102,7 @@ test "a viewer can read a trace, but is offered no changes and is refused them"
     expect viewer.send(publication(viewer, id)) fails e and e.kind is :forbidden
     expect viewer.send(Server.batches.record(sheet)) fails e and e.kind is :forbidden
     expect viewer.send(Server.deliveries.add(delivery)) fails e and e.kind is :forbidden
-    expect viewer.send(Server.deliveries.correct(id, Edit.of(delivery, delivery))) fails e
+    expect viewer.send(Server.deliveries.correct(id, Edit.of(delivery, delivery), "A slip")) fails e
       and e.kind is :forbidden
   })
 }

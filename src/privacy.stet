@@ -36,6 +36,7 @@ pub fn secrets_change_no_reply(edit db: State, other: State, question: Question)
 
   before = reply_to(db, question)
   db.deliveries = copy other.deliveries
+  db.corrections = copy other.corrections
   db.flags = copy other.flags
   db.tanks = copy other.tanks
   db.history = copy other.history

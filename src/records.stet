@@ -15,6 +15,15 @@ pub data Tank { name: Code }
 pub data Delivery { code: Code, produce: Name, supplier: Name, received_on: time.Date }
 pub data SavedDelivery { details: Delivery }
 
+// One entry in a delivery's history, with its row before and after.
+pub data Correction {
+  before: Private<SavedDelivery>,
+  after: Private<SavedDelivery>,
+  reason: Private<Text>,
+  author_id: Text,
+  at: Moment,
+}
+
 pub type Ids = List<Text>
   where it.size <= 50 and Set.of(it).size == it.size, "Choose up to 50, each only once."
 

@@ -7,6 +7,7 @@ import ./batch_history
 import ./batch_lists
 import ./batches
 import ./deliveries
+import ./delivery_history
 import ./desk
 import ./notices
 import ./people
@@ -31,6 +32,7 @@ pub fn add(edit router: backend.Router) {
   batch_lists.add_routes(edit router)
   batches.add_routes(edit router)
   deliveries.add_routes(edit router)
+  delivery_history.add_routes(edit router)
   desk.add_routes(edit router)
   notices.add_routes(edit router)
   people.add_routes(edit router)

@@ -6,7 +6,7 @@ import server/saved_state
 import server/store
 import ../share/cans { CanNumber, CanRange, covers, overlap }
 import ./indexes { BatchIndexes, DeliveryIndexes, TankIndexes }
-import ./records { Batch, Entry, Flag, Notice, SavedDelivery, Sheet, Tank }
+import ./records { Batch, Correction, Entry, Flag, Notice, SavedDelivery, Sheet, Tank }
 import ./roles { Role }
 import ./tracing
 
@@ -31,6 +31,9 @@ pub type State {
   pub tanks: store.Table<Text, Tank, store.InMemory, TankIndexes> = store.Table(),
   pub deliveries: store.Table<Text, Private<SavedDelivery>, store.InMemory, DeliveryIndexes> =
     store.Table(),
+
+  // By the delivery's id, and the correction's place in its history, from 0.
+  pub corrections: store.Table<(Text, Int), Correction> = store.Table(),
   pub batches: store.Table<Text, Batch, store.InMemory, BatchIndexes> = store.Table(),
 
   // By the batch's id, and the entry's place in its history, from 0.
@@ -69,6 +72,7 @@ pub State is saved_state.Stored {
       inviters: _,
       tanks,
       deliveries,
+      corrections,
       batches,
       history,
       notices,
@@ -135,6 +139,36 @@ pub State is saved_state.Stored {
 
     kept_real = tx.keeps_rule("a batch's history has only real changes", are_real)
     proved require kept_real
+
+    // `invariants` stops a delivery from being removed.
+    is_in_corrections = deliveries.all_changes(before.deliveries, (id, old_row, row) => {
+      if old_row is none or row is none { return true }
+      entry = corrections.get((id, before.corrections.count_under(id))) else return false
+      entry.before == old_row
+        and entry.after == row
+        and entry.author_id == tx.user_id
+        and entry.at == tx.now
+    })
+
+    kept_in_corrections =
+      tx.keeps_rule("each change to a delivery goes in its history", is_in_corrections)
+    proved require kept_in_corrections
+
+    kept_corrections = tx.keeps_rule(
+      "a delivery's history is never rewritten",
+      corrections.all_old_rows(before.corrections, _ => false),
+    )
+    proved require kept_corrections
+
+    are_real_corrections = corrections.all_changes(before.corrections, (key, _, _) => {
+      key.1 == before.corrections.count_under(key.0)
+        and before.deliveries.has(key.0)
+        and deliveries.get(key.0) != before.deliveries.get(key.0)
+    })
+
+    kept_real_corrections =
+      tx.keeps_rule("a delivery's history has only real changes", are_real_corrections)
+    proved require kept_real_corrections
 
     may_flag = flags.all_new_values(
       before.flags,

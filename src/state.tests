@@ -38,6 +38,23 @@ fn force_removal(edit db: State, id: Text) {
   db.history.insert((id, 1), Entry { ..entry_for(sheet_at(1)), kind: :removed })
 }
 
+fn correction_to(code: records.Code) -> Correction {
+  reason = Private(cannery, Text("A slip"))
+  Correction {
+    before: beans("D-1"),
+    after: beans(code),
+    reason,
+    author_id: "ann",
+    at: Moment.epoch(),
+  }
+}
+
+// Changes the delivery's code to D-2, and puts this in its history.
+fn force_correction(edit db: State, correction: Correction) {
+  db.deliveries.put("beans", beans("D-2"))
+  db.corrections.insert(("beans", db.corrections.count_under("beans")), correction)
+}
+
 fn edition_up_to(last: Int) -> Edition {
   Edition {
     wording: Wording { headline: "Recall", hazard: "Glass", advice: "Return it" },
@@ -64,6 +81,11 @@ pub fn sample_state() -> State {
   var sample = State {}
   sample.tanks.insert("tank", Tank { name: "Tank A" })
   sample.deliveries.insert("beans", beans("D-1"))
+  sample.corrections.insert(("beans", 0), Correction {
+    ..correction_to("D-1"),
+    before: beans("D-0"),
+  })
+
   force_batch(edit sample, "first", sheet_at(1))
   force_batch(edit sample, "second", Sheet { ..sheet_at(2), leftover_ids: ["first"] })
   sample.flags.insert(("beans", 0), raised_flag())
@@ -108,7 +130,7 @@ test "a viewer can't change a tank" {
 }
 
 test "a viewer can't change a delivery" {
-  expect broken_rule(:quality, db => db.deliveries.put("beans", beans("D-2"))) is none
+  expect broken_rule(:quality, db => force_correction(edit db, correction_to("D-2"))) is none
   expect broken_rule(:viewer, db => db.deliveries.put(each("beans", "new"), beans("D-2")))
     == "only quality staff and managers can change the records"
 }
@@ -147,6 +169,27 @@ test "a batch's history has only real changes" {
     force_batch(edit db, "new", sheet_at(3))
     db.history.insert(each(("new", 1), ("other", 0)), entry_for(sheet_at(3)))
   }) == rule
+}
+
+test "each change to a delivery goes in its history, as it was made" {
+  rule = "each change to a delivery goes in its history"
+  expect broken_rule(:manager, db => db.deliveries.put("beans", beans("D-2"))) == rule
+  true_one = correction_to("D-2")
+  correction = each(
+    correction_to("D-3"),
+    Correction { ..true_one, before: beans("D-3") },
+    Correction { ..true_one, author_id: "bo" },
+    Correction { ..true_one, at: Moment.epoch() + 1h },
+  )
+  expect broken_rule(:manager, db => force_correction(edit db, correction)) == rule
+}
+
+test "a delivery's history is never rewritten, and has only real changes" {
+  rule = "a delivery's history is never rewritten"
+  expect broken_rule(:manager, db => db.corrections.put(("beans", 0), correction_to("D-2"))) == rule
+  expect broken_rule(:manager, db => db.corrections.remove(("beans", 0))) == rule
+  expect broken_rule(:manager, db => db.corrections.put(("beans", 1), correction_to("D-1")))
+    == "a delivery's history has only real changes"
 }
 
 test "what a batch refers to is on record, and stays there" {

@@ -22,7 +22,8 @@ pub view NewDeliveryDialog(on.close) {
     >
       <h2>"New delivery"</h2>
       <drafts.Autosave name="delivery"/>
-      <DeliveryFields delivery={edit @draft} on.cancel={on.close()}/>
+      <DeliveryFields delivery={edit @draft}/>
+      <Buttons on.cancel={on.close()}/>
     </form>
   </Dialog>
 }
@@ -41,12 +42,14 @@ pub view CorrectDeliveryDialog(id: Str, delivery: Delivery, on.close) {
     >
       <h2>"Correct this delivery"</h2>
       <drafts.Autosave name="delivery"/>
-      <DeliveryFields delivery={edit @draft} on.cancel={on.close()}/>
+      <DeliveryFields delivery={edit @draft}/>
+      <Field label="Why is it being corrected?" name="reason" required/>
+      <Buttons on.cancel={on.close()}/>
     </form>
   </Dialog>
 }
 
-view DeliveryFields(edit delivery: Draft<Delivery>, on.cancel) {
+view DeliveryFields(edit delivery: Draft<Delivery>) {
   <Field
     label="Delivery code"
     value={edit @delivery.code}
@@ -57,6 +60,9 @@ view DeliveryFields(edit delivery: Draft<Delivery>, on.cancel) {
   <Field label="What arrived" value={edit @delivery.produce} placeholder="Green beans" required/>
   <Field label="Who supplied it" value={edit @delivery.supplier} required/>
   <Field label="Received on" type="date" value={edit @delivery.received_on} required/>
+}
+
+view Buttons(on.cancel) {
   <footer>
     <button
       type="button"

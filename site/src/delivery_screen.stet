@@ -2,9 +2,11 @@
 import locale
 import ../../src/account
 import ../../src/deliveries
+import ../../src/delivery_history
 import ../../src/notices
 import ../../src/recalls
 import ../../src/traces
+import ./delivery_corrections { DeliveryCorrections }
 import ./delivery_forms { CorrectDeliveryDialog }
 import ./layout { Desk }
 import ./recall_history { RecallHistory }
@@ -14,6 +16,7 @@ import ./trace_report { TraceReport }
 view DeliveryScreen(id: Text) at "/desk/deliveries/{id}" in Desk {
   live me = await Server.account.me()
   live delivery = await Server.deliveries.one(id)
+  live corrections = await Server.delivery_history.corrections(id)
   live traced = await Server.traces.of_delivery(id)
   live recall = await Server.recalls.of_delivery(id)
   live proposal = await Server.notices.proposal(id)
@@ -39,6 +42,7 @@ view DeliveryScreen(id: Text) at "/desk/deliveries/{id}" in Desk {
     <TraceReport trace={@traced} delivery_code={@delivery.code}/>
   }
   if not @recall.events.is_empty() { <RecallHistory events={@recall.events}/> }
+  if not @corrections.is_empty() { <DeliveryCorrections corrections={@corrections}/> }
   if @is_correcting {
     <CorrectDeliveryDialog id={id} delivery={@delivery} on.close={@is_correcting = false}/>
   }
