@@ -94,6 +94,11 @@ pub fn amendments(db: State, _user: User) -> List<(Text, Entry)> {
   found
 }
 
+// Every correction of a delivery, with the delivery's id.
+pub fn all_corrections(db: State, _user: User) -> List<(Text, Correction)> {
+  db.corrections.all().map(row => (copy row.key().0, row.value()))
+}
+
 // ## What's public
 
 pub fn notice(db: State, delivery_id: Str) -> Notice? { db.notices.get(delivery_id) }

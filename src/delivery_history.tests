@@ -3,6 +3,7 @@ import tasks
 import test_tabs { BrowserTab, css }
 import server/scenarios { anonymous, kill, start, wait }
 import ./deliveries
+import ./desk
 import ./main { play }
 import ./people { invited }
 import ./sample { sample_cannery }
@@ -40,6 +41,13 @@ test "swapping two deliveries' codes leaves a history that a viewer can read aft
       "The notes were mixed up",
       "Code: D-42 → D-41",
     ]
+
+    tab.visit("/desk")
+    expect tab.texts(css(".timeline strong"))
+      == ["Ann corrected delivery D-42", "Ann corrected delivery D-41", "Ann corrected delivery X"]
+    expect tab.texts(css(".change")) == ["Code: X → D-42", "Code: D-42 → D-41", "Code: D-41 → X"]
+    tab.click("X")
+    expect tab.address() == "/desk/deliveries/{moor_id}"
     expect anonymous().send(Server.delivery_history.corrections(ash_id)) fails e
       and e.kind is :signed_out
   })
@@ -94,5 +102,26 @@ test "of two people who correct a delivery at once, one is refused and the other
       cannery.ann.send(Server.delivery_history.corrections(id)) else panic("there should be one")
     expect entry.before == delivery and entry.after == saved
     expect entry.author == if saved.code == "X-0" { "Ann" } else { "Manager" }
+  })
+}
+
+test "the desk lists the latest ten corrections, whether of batches or of deliveries"
+    with scenarios {
+  play(() => {
+    cannery = sample_cannery()
+    id = cannery.id("D-41")
+    for i in 1..=6 {
+      cannery.set_cleaned("B-4", i % 2 == 0)
+      delivery = cannery.ann.send(Server.deliveries.one(id))
+      change = Edit.of(delivery, Delivery { ..delivery, code: "X-{i}" })
+      _ = cannery.ann.send(Server.deliveries.correct(id, change, "A slip"))
+    }
+
+    codes = cannery.ann.send(Server.desk.recent_amendments()).map(it => match it.change {
+      :batch(code, _) => copy code
+      :delivery(_, after) => Text(after.code)
+    })
+
+    expect codes == ["X-6", "B-4", "X-5", "B-4", "X-4", "B-4", "X-3", "B-4", "X-2", "B-4"]
   })
 }

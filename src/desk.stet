@@ -3,6 +3,7 @@ import server/backend { User }
 import ../share/cans { CanRange }
 import ./access
 import ./account
+import ./delivery_history { ShownCorrection }
 import ./explaining
 import ./recalls { Stage }
 import ./records { Delivery, EntryKind }
@@ -42,27 +43,30 @@ export query open_recalls(user: User, db: State) -> List<OpenRecall> {
   found.sorted_by(recall => recall.stage is :published)
 }
 
-pub data Amendment {
-  batch_id: Text,
-  code: Text,
-  kind: EntryKind,
-  reason: Text,
-  author: Text,
-  at: Moment,
-}
+pub type Change = batch(code: Text, kind: EntryKind) | delivery(before: Delivery, after: Delivery)
+
+// `id` is the batch's or the delivery's.
+pub data Amendment { id: Text, change: Change, reason: Text, author: Text, at: Moment }
 
 const max_amendments = 10
 
 // A correction can shrink a trace, so the desk shows who has made the latest ones.
 export query recent_amendments(user: User, db: State) -> List<Amendment> {
-  var newest = access.amendments(db, user).sorted_by(((_, entry)) => entry.at).reversed()
-  newest.truncate(max_amendments)
-  newest.map(((batch_id, entry)) => Amendment {
-    batch_id,
-    code: entry.sheet.code,
-    kind: entry.kind,
+  to_batches = access.amendments(db, user).map(((id, entry)) => Amendment {
+    id,
+    change: :batch(entry.sheet.code, entry.kind),
     reason: entry.reason,
     author: account.name_of(db, entry.author_id),
     at: entry.at,
   })
+
+  to_deliveries = access.all_corrections(db, user).map(((id, correction)) => {
+    ShownCorrection { before, after, reason, author, at } =
+      delivery_history.shown(user, db, correction)
+    Amendment { id, change: :delivery(before, after), reason, author, at }
+  })
+
+  var newest = (to_batches + to_deliveries).sorted_by(amendment => amendment.at).reversed()
+  newest.truncate(max_amendments)
+  newest
 }

@@ -2,6 +2,7 @@
 import locale
 import ../../src/desk { Amendment, OpenRecall }
 import ../../src/tanks { ListedTank }
+import ./delivery_corrections { DeliveryChanges }
 import ./layout { Desk }
 import ./stages { StageBadge }
 import ./trace_report { Totals }
@@ -54,11 +55,19 @@ view RecallCard(recall: OpenRecall, all_tanks: [ListedTank]) {
 view AmendmentRow(amendment: Amendment) {
   <li>
     <strong>
-      "{amendment.author} {amendment.kind.name} "
-      <a href="/desk/batches/{amendment.batch_id}">{amendment.code}</a>
+      match amendment.change {
+        :batch(code, kind) => {
+          "{amendment.author} {kind.name} " <a href="/desk/batches/{amendment.id}">{code}</a>
+        }
+        :delivery(_, after) => {
+          "{amendment.author} corrected delivery "
+          <a href="/desk/deliveries/{amendment.id}">{after.code}</a>
+        }
+      }
     </strong>
     <small>{locale.date_time(amendment.at)}</small>
     <q>{amendment.reason}</q>
+    if amendment.change is :delivery(before, after) { <DeliveryChanges before={before} after={after}/> }
   </li>
 }
 
