@@ -41,6 +41,9 @@ export mutation publish(
       and db.notices.differs_only_at(old db.notices, id)
   }
 
+  // It answers no finding that the manager's page hadn't had.
+  claim if succeeds { seen.value.flags == access.flags(old db, user, id).size }
+
   access.permit(tx.role, :decide)
   current = propose(user, db, id)
   seen.check_unchanged(
@@ -78,6 +81,9 @@ export mutation withdraw(
       and saved.current.withdrawal == reason
       and db.notices.differs_only_at(old db.notices, id)
   }
+
+  // It answers no finding that the manager's page hadn't had.
+  claim if succeeds { seen.value.flags == access.flags(old db, user, id).size }
 
   access.permit(tx.role, :decide)
   notice = access.notice(db, id) else fail calls.not_found("This delivery has no notice.")

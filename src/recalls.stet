@@ -22,16 +22,35 @@ pub data Event {
   at: Moment,
 }
 
-// `covered` and `products` are the notice's, and `events` is oldest first.
-pub data Recall { stage: Stage, covered: List<CanRange>, products: List<Text>, events: List<Event> }
+// `covered` and `products` are the notice's. `events` is oldest first, and so is `findings`, which
+// are those that wait for a manager. `flags` is how many have ever been raised or dismissed.
+pub data Recall {
+  stage: Stage,
+  covered: List<CanRange>,
+  products: List<Text>,
+  events: List<Event>,
+  findings: List<Event>,
+  flags: Int,
+}
 
 export query of_delivery(user: User, db: State, id: Text) -> Recall {
+  spec waiting = waiting_flags(user, db, id)
+
+  // A decision brings back one of these counts, so they have to come with every waiting finding.
+  claim succeeds and result.flags == access.flags(db, user, id).size
+  claim succeeds and result.events.size == result.flags + notice_versions(db, id)
+  claim succeeds and result.findings.size == waiting.size and every i in 0..waiting.size {
+    result.findings[i].text == access.inside(user, waiting[i].reason)
+  }
+
   notice = access.notice(db, id)
   Recall {
     stage: stage_of(user, db, id),
     covered: notice?.current.ranges else [],
     products: notice?.current.products else [],
     events: events_of(user, db, id),
+    findings: waiting_flags(user, db, id).map(flag => flag_event(user, db, flag)),
+    flags: access.flags(db, user, id).size,
   }
 }
 
@@ -55,6 +74,10 @@ export mutation dismiss_flag(
   seen_events: Seen<Int>,
   reason: Reason,
 ) {
+  claim if succeeds {
+    seen_events.value == access.flags(old db, user, id).size + notice_versions(old db, id)
+  }
+
   access.permit(tx.role, :decide)
   if stage_of(user, db, id) is not :flagged {
     fail calls.invalid("This delivery is no longer flagged.")
@@ -68,12 +91,32 @@ fn add_flag(edit db: State, tx: Tx, id: Text, reason: Text, is_raised: Bool) {
   flag = Flag {
     is_raised,
     reason: Private(state.cannery, reason),
-    notice_versions: access.notice(db, id)?.version() else 0,
+    notice_versions: notice_versions(db, id),
     author_id: tx.user_id,
     at: tx.now,
   }
 
   db.flags.insert((id, db.flags.count_under(id)), flag)
+}
+
+fn notice_versions(db: State, id: Text) -> Int { access.notice(db, id)?.version() else 0 }
+
+// Oldest first. This doesn't go by their times, since a decision may share one with a finding.
+pub fn waiting_flags(user: User, db: State, id: Text) -> List<Flag> {
+  spec saved = access.flags(db, user, id)
+
+  // A finding waits just until there's a dismissal, or a new version of the notice.
+  claim result.size <= saved.size and result == saved[saved.size - result.size..]
+  claim every i in 0..saved.size {
+    (i >= saved.size - result.size) == every flag in saved[i..] {
+      flag.is_raised and flag.notice_versions == (db.notices.row(id)?.version() else 0)
+    }
+  }
+
+  (flags, versions) = (access.flags(db, user, id), notice_versions(db, id))
+  last_answered =
+    flags.find_last_where(flag => not flag.is_raised or flag.notice_versions != versions) else -1
+  flags[last_answered + 1..]
 }
 
 pub fn stage_of(user: User, db: State, id: Text) -> Stage {
@@ -88,14 +131,8 @@ pub fn stage_of(user: User, db: State, id: Text) -> Stage {
       }
   }
 
-  saved = access.notice(db, id)
-  if access.flags(db, user, id).last() is some(flag)
-      and flag.is_raised
-      and flag.notice_versions == (saved?.version() else 0) {
-    return :flagged
-  }
-
-  notice = saved else return :not_suspected
+  if not waiting_flags(user, db, id).is_empty() { return :flagged }
+  notice = access.notice(db, id) else return :not_suspected
   if not notice.is_in_force() { return :withdrawn }
   traced = notices.propose(user, db, id)
   is_current = notice.current.ranges == traced.ranges and notice.current.products == traced.products
@@ -103,18 +140,21 @@ pub fn stage_of(user: User, db: State, id: Text) -> Stage {
 }
 
 fn events_of(user: User, db: State, id: Text) -> List<Event> {
-  var events = access.flags(db, user, id).map(flag => Event {
-    kind: if flag.is_raised { :flagged } else { :dismissed },
-    text: access.inside(user, flag.reason),
-    author: account.name_of(db, flag.author_id),
-    at: flag.at,
-  })
-
+  var events = access.flags(db, user, id).map(flag => flag_event(user, db, flag))
   for i, edition in (access.notice(db, id)?.editions() else []) {
     events.push(edition_event(db, i + 1, edition))
   }
 
   events.sorted_by(event => event.at)
+}
+
+fn flag_event(user: User, db: State, flag: Flag) -> Event {
+  Event {
+    kind: if flag.is_raised { :flagged } else { :dismissed },
+    text: access.inside(user, flag.reason),
+    author: account.name_of(db, flag.author_id),
+    at: flag.at,
+  }
 }
 
 fn edition_event(db: State, version: Int, edition: Edition) -> Event {

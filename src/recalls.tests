@@ -88,6 +88,7 @@ test "quality staff flag a delivery, and a manager dismisses the flag" with scen
     office = cannery.manager.open_tab(address)
     expect office.is_visible("Ann wrote: “Glass in a crate.” Shoppers haven't been told.")
     office.click("It's a false alarm")
+    expect office.texts(css("dialog q")) == ["Glass in a crate."]
     office.type("Why is no recall needed?", "It was ice.")
     office.click("Dismiss flag")
     expect office.is_visible("Not under suspicion")

@@ -34,6 +34,7 @@ pub view FlagButtons(id: Str, me: Me, recall: Recall) {
       title="Dismiss this flag?"
       question="Why is no recall needed?"
       accept="Dismiss flag"
+      findings={recall.findings}
       on.accept={await Server.recalls.dismiss_flag(id, @decision.seen, value)}
       on.close={@is_dismissing = false}
     >

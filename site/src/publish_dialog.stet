@@ -6,7 +6,8 @@ import widgets/dialog { Dialog }
 import widgets/toasts
 import ../../share/cans
 import ../../src/notices { Proposal, Wording }
-import ../../src/recalls { Event, Recall }
+import ../../src/recalls { Recall }
+import ./findings { Findings }
 import ./layout { Field }
 import ./ranges { count_cans, Ranges }
 
@@ -32,7 +33,7 @@ pub view PublishDialog(id: Str, seen: Seen<Proposal>, wording: Wording, recall: 
       if not recall.covered.is_empty() {
         <Differences recall={recall} proposal={@proposal}/>
       }
-      if recall.stage is :flagged { <Findings events={recall.events}/> }
+      <Findings findings={recall.findings}/>
 
       // A stray Enter mustn't publish a recall.
       <Field label="Headline" value={edit @draft.headline} required on.keydown.enter.prevent={}/>
@@ -59,15 +60,6 @@ pub view PublishDialog(id: Str, seen: Seen<Proposal>, wording: Wording, recall: 
       </footer>
     </form>
   </Dialog>
-}
-
-// What staff have found since a manager last decided. The dialog covers the screen's own list.
-view Findings(events: [Event]) {
-  live last_decision = events.find_last_where(it => it.kind is not :flagged) else -1
-
-  for i, finding in events[@last_decision + 1..] key i {
-    <p class="alert warning"><span>"{finding.author} found: " <q>{finding.text}</q></span></p>
-  }
 }
 
 // How the trace differs from what the notice covers and names.

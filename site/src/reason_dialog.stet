@@ -3,11 +3,15 @@ import drafts
 import editing { Draft }
 import widgets/dialog { Dialog }
 import ../../src/batches { Reason }
+import ../../src/recalls { Event }
+import ./findings { Findings }
 
+// `findings` are those that accepting would answer.
 pub view ReasonDialog(
   title: Str,
   question: Str,
   accept: Str,
+  findings: List<Event> = [],
   children: view(),
   on.accept: Reason,
   on.close,
@@ -28,6 +32,7 @@ pub view ReasonDialog(
     >
       <h2>{title}</h2>
       <p class="muted">children()</p>
+      <Findings findings={findings}/>
       <div>
         <label>{question} <textarea value={edit @draft} required autofocus></textarea></label>
       </div>

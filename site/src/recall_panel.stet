@@ -12,7 +12,8 @@ import ./stages { stage_title }
 type Task = publishing | withdrawing
 
 pub view RecallPanel(id: Str, me: Me, recall: Recall, proposal: Proposal, wording: Wording) {
-  live decision = calls.deciding_on(proposal)
+  // Two queries may not arrive together, so the count of flags is the one that came with the findings.
+  live decision = calls.deciding_on(Proposal { ..proposal, flags: recall.flags })
   live is_in_force = recall.stage is :published | :out_of_date
   var open_task: Task? = none
 
@@ -53,6 +54,7 @@ pub view RecallPanel(id: Str, me: Me, recall: Recall, proposal: Proposal, wordin
       title="Withdraw this notice?"
       question="What should shoppers be told?"
       accept="Withdraw notice"
+      findings={recall.findings}
       on.accept={await Server.notices.withdraw(id, @decision.seen, value)}
       on.close={@open_task = none}
     >
