@@ -22,6 +22,7 @@ pub data DeliveryRow {
   supplier: Text,
   received_on: time.Date,
   stage: Stage,
+  findings: Int,  // that wait for a manager
 }
 
 pub DeliveryRow is fields.Fields
@@ -34,7 +35,8 @@ export query list(user: User, db: State, query: Query) -> ServerPage<DeliveryRow
     Delivery { code, produce, supplier, received_on } = saved.details
     if not words.all(word => text_search.contains("{code} {produce} {supplier}", word)) { continue }
     stage = recalls.stage_of(user, db, id)
-    rows.push(DeliveryRow { id, code, produce, supplier, received_on, stage })
+    findings = recalls.waiting_flags(user, db, id).size
+    rows.push(DeliveryRow { id, code, produce, supplier, received_on, stage, findings })
   }
 
   order = query.order("-received_on")

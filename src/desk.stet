@@ -10,11 +10,13 @@ import ./records { Delivery, EntryKind }
 import ./state { State }
 import ./tracing
 
-// A delivery that's flagged, or whose notice is in force. `tank_ids` are the tanks still to clean.
+// A delivery that's flagged, or whose notice is in force. `findings` is how many wait for a
+// manager, and `tank_ids` are the tanks still to clean.
 pub data OpenRecall {
   key id: Text,
   delivery: Delivery,
   stage: Stage,
+  findings: Int,
   ranges: List<CanRange>,
   batch_ids: List<Text>,
   tank_ids: List<Text>,
@@ -32,6 +34,7 @@ export query open_recalls(user: User, db: State) -> List<OpenRecall> {
       id,
       delivery: access.delivery(db, user, id).details,
       stage,
+      findings: recalls.waiting_flags(user, db, id).size,
       ranges: tracing.affected_cans(batches, id),
       batch_ids: steps.filter(step => not step.causes.is_empty()).map(step => copy step.id),
       tank_ids: access.tanks(db, user)
@@ -40,7 +43,7 @@ export query open_recalls(user: User, db: State) -> List<OpenRecall> {
     })
   }
 
-  found.sorted_by(recall => recall.stage is :published)
+  found.sorted_by(recall => recall.stage is :published and recall.findings == 0)
 }
 
 pub type Change = batch(code: Text, kind: EntryKind) | delivery(before: Delivery, after: Delivery)

@@ -44,6 +44,20 @@ test "the desk lists open recalls with their totals, starting with those that ne
   })
 }
 
+test "a notice with a finding comes before one that needs nothing" with scenarios {
+  play(() => {
+    cannery = sample_cannery()
+    for code in ["D-40", "D-41"] {
+      cannery.ann.send(Server.recalls.raise_flag(cannery.id(code), "Glass"))
+      cannery.publish(code)
+    }
+
+    id = cannery.id(each("D-40", "D-41"))
+    cannery.manager.send(Server.recalls.raise_flag(id, "Toxin"))
+    expect cannery.ann.send(Server.desk.open_recalls())[0].id == id
+  })
+}
+
 test "a flag marks its delivery, the batches that it catches and the tanks still to clean"
     with scenarios, test_tabs {
   play(() => {

@@ -114,8 +114,9 @@ fn Day.change(edit self, change: Change, is_by_manager: Bool = false) -> Bool {
     }
     :flag(lot) => {
       id = @delivery_id(lot)
-      next.folders[id].is_flagged = true
-      (person.post_call(Server.recalls.raise_flag(id, "Glass")), not next.folders[id].is_in_force())
+      finding: Text = "Finding {@saves.size}"
+      next.folders[id].findings.push(finding)
+      (person.post_call(Server.recalls.raise_flag(id, finding)), true)
     }
   }
 
@@ -138,13 +139,13 @@ fn Day.decide(edit self, decision: Decision, lot: Lot, meanwhile: Change? = none
     :withdraw => (manager.post_call(withdrawing), is_as_shown and folder.is_in_force())
     :dismiss => {
       dismissal = Server.recalls.dismiss_flag(id, seen_events, "It was ice")
-      (manager.post_call(dismissal), folder.is_flagged)
+      (manager.post_call(dismissal), not folder.findings.is_empty())
     }
   }
 
   // Every decision answers the flag, so none may be made on a screen that missed a finding.
   if not @expect_saved(reply, is_valid and not has_new_flag) { return }
-  @ledger.folders[id].is_flagged = false
+  @ledger.folders[id].findings = []
   if decision is :publish { @ledger.folders[id].versions.push(shown) }
   if decision is :withdraw { @ledger.folders[id].versions.push(Coverage {}) }
 }
@@ -180,6 +181,7 @@ fn Day.compare_for_staff(self) {
   for id, folder in @ledger.folders {
     recall = @cannery.ann.send(Server.recalls.of_delivery(id))
     expect recall.stage == @ledger.stage(id) and recall.covered == folder.covered().ranges()
+    expect recall.findings.map(it => copy it.text) == folder.findings
     editions = recall.events.filter(event => event.kind is :published(_) | :withdrawn)
     expect editions.map(it => copy it.ranges) == folder.versions.map(it => it.ranges())
 
@@ -193,9 +195,11 @@ fn Day.compare_for_staff(self) {
       and traced.tanks.filter(it => it.is_suspect).map(it => copy it.id) == to_clean
 
     listed = open_recalls.filter(it => it.id == id)
-    expect listed.size == if folder.is_flagged or folder.is_in_force() { 1 } else { 0 }
+    expect listed.size
+      == if folder.findings.is_empty() and not folder.is_in_force() { 0 } else { 1 }
     for open in listed {
       expect open.stage == recall.stage
+        and open.findings == folder.findings.size
         and open.ranges == ranges
         and open.batch_ids.sorted() == caught
         and open.tank_ids == to_clean
@@ -240,7 +244,7 @@ test "the server agrees with a plain ledger through a drawn day" (actions: Actio
   play(() => { _ = work_through(morning + actions) })
 }
 
-test "each kind of action can be accepted, and can be refused" with scenarios {
+test "each kind of action can be accepted, and each but a finding can be refused" with scenarios {
   script: List<(Action, List<Bool>)> = [
     (:decide(:dismiss, 41), [false]),
     (:by_staff(:flag(41)), [true]),
@@ -248,7 +252,11 @@ test "each kind of action can be accepted, and can be refused" with scenarios {
     (:decide(:dismiss, 41), [true]),
     (:decide(:withdraw, 41), [false]),
     (:decide(:publish, 41), [true]),
-    (:by_staff(:flag(41)), [false]),
+    (:by_staff(:flag(41)), [true]),
+    (:decide_late(:dismiss, 41, :flag(41)), [true, false]),
+    (:decide(:dismiss, 41), [true]),
+    (:decide(:dismiss, 41), [false]),
+    (:decide_late(:withdraw, 41, :flag(41)), [true, false]),
     (:by_staff(:record(40, :cans(0))), [false]),  // These are B-8's.
     (:by_staff(:record(40, :cleaning)), [true]),
     (:by_manager(:correct(5, :cleaning)), [true]),

@@ -8,8 +8,9 @@ import ./verdicts { Verdict }
 // The model's cans come in whole hundreds. Hundred 25 is cans 2500 to 2599.
 pub data Coverage { hundreds: List<Int> = [], products: List<Text> = [] }
 
-// One delivery's recall. `versions` has what each version of its notice covered, oldest first.
-pub data Folder { is_flagged: Bool = false, versions: List<Coverage> = [] }
+// One delivery's recall. `versions` has what each version of its notice covered, oldest first, and
+// `findings` has those that wait for a manager.
+pub data Folder { findings: List<Text> = [], versions: List<Coverage> = [] }
 
 // By the batch's id, and by the delivery's.
 pub data Ledger { sheets: Map<Text, Sheet> = Map(), folders: Map<Text, Folder> = Map() }
@@ -71,7 +72,7 @@ pub fn Ledger.stage(self, delivery_id: Text) -> Stage {
     return if folder.covered() == @traced(delivery_id) { :published } else { :out_of_date }
   }
 
-  if folder.is_flagged { return :flagged }
+  if not folder.findings.is_empty() { return :flagged }
   if folder.versions.is_empty() { :not_suspected } else { :withdrawn }
 }
 

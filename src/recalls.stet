@@ -9,7 +9,8 @@ import ./notices
 import ./records { Edition, Flag, Reason }
 import ./state { State }
 
-// A notice is `out_of_date` if the records now give it different cans or products.
+// A notice is `out_of_date` if the records now give it different cans or products. A delivery is
+// only `flagged` while it has no notice in force, though findings can wait at any time.
 pub type Stage = not_suspected | flagged | published | out_of_date | withdrawn
 
 pub type EventKind = flagged | dismissed | published(version: Int) | withdrawn
@@ -54,14 +55,14 @@ export query of_delivery(user: User, db: State, id: Text) -> Recall {
   }
 }
 
-// A delivery that's already flagged can be flagged again, as when a second test result comes in.
+// A delivery that's already flagged or recalled can be flagged again, as when a second test result
+// comes in.
 export mutation raise_flag(user: User, edit db: State, edit tx: Tx, id: Text, reason: Reason) {
+  // Nothing that shoppers are told depends on the flags, as privacy.stet shows.
+  claim identical(db, State { ..old db, flags: db.flags })
+
   access.permit(tx.role, :record)
   _ = access.delivery(db, user, id)
-  if stage_of(user, db, id) is :published | :out_of_date {
-    fail calls.invalid("A notice for this delivery has already been published.")
-  }
-
   add_flag(edit db, tx, id, reason, is_raised: true)
 }
 
@@ -74,12 +75,13 @@ export mutation dismiss_flag(
   seen_events: Seen<Int>,
   reason: Reason,
 ) {
+  claim identical(db, State { ..old db, flags: db.flags })
   claim if succeeds {
     seen_events.value == access.flags(old db, user, id).size + notice_versions(old db, id)
   }
 
   access.permit(tx.role, :decide)
-  if stage_of(user, db, id) is not :flagged {
+  if waiting_flags(user, db, id).is_empty() {
     fail calls.invalid("This delivery is no longer flagged.")
   }
 
@@ -131,9 +133,15 @@ pub fn stage_of(user: User, db: State, id: Text) -> Stage {
       }
   }
 
-  if not waiting_flags(user, db, id).is_empty() { return :flagged }
-  notice = access.notice(db, id) else return :not_suspected
-  if not notice.is_in_force() { return :withdrawn }
+  // No finding hides a notice that's in force.
+  claim (result is :published | :out_of_date) == (db.notices.row(id)?.is_in_force() == true)
+
+  is_flagged = not waiting_flags(user, db, id).is_empty()
+  notice = access.notice(db, id) else return if is_flagged { :flagged } else { :not_suspected }
+  if not notice.is_in_force() {
+    return if is_flagged { :flagged } else { :withdrawn }
+  }
+
   traced = notices.propose(user, db, id)
   is_current = notice.current.ranges == traced.ranges and notice.current.products == traced.products
   if is_current { :published } else { :out_of_date }

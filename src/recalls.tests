@@ -1,4 +1,5 @@
 import calls { Edit }
+import tasks
 import test_tabs { css }
 import server/scenarios { anonymous, wait }
 import ./main { play }
@@ -117,7 +118,8 @@ test "a notice answers a flag, and the delivery can be flagged again once that's
     flagging = Server.recalls.raise_flag(id, "Glass")
     ann.send(flagging)
     cannery.publish("D-41")
-    expect ann.send(flagging) fails e and e.message.ends_with("has already been published.")
+    expect ann.send(Server.recalls.of_delivery(id)).findings.is_empty()
+    ann.send(flagging)
     cannery.withdraw("D-41")
     expect ann.send(Server.recalls.of_delivery(id)).stage is :withdrawn
     ann.send(flagging)
@@ -169,5 +171,115 @@ test "a finding that comes while a manager is writing the notice stops their fir
     tab.type("What shoppers should do", "Don't eat them.")
     tab.click("Publish to shoppers")
     expect anonymous().send(Server.shoppers.notice(id)).wording.advice == "Don't eat them."
+  })
+}
+
+// ## While a notice is in force
+
+fn verdict_on(number: Int) -> shoppers.Verdict {
+  anonymous().send(Server.shoppers.check("{number}")).verdict
+}
+
+// The whole of the replies that a shopper gets about the sample's recall.
+fn public_replies() -> List<Text> {
+  checks = [2100, 4000].map(can => anonymous().post_call(Server.shoppers.check("{can}")).body)
+  checks + [anonymous().post_call(Server.shoppers.notices()).body]
+}
+
+test "a finding during a recall stops a withdrawal, and waits beside the notice until it's dismissed"
+    with scenarios, test_tabs {
+  play(() => {
+    cannery = sample_cannery()
+    cannery.publish("D-41")
+    (id, as_published) = (cannery.id("D-41"), public_replies())
+    address = "/desk/deliveries/{id}"
+    (lab, office) = (cannery.ann.open_tab(address), cannery.manager.open_tab(address))
+    office.click("Withdraw")
+    office.type("What should shoppers be told?", "It was a false alarm.")
+    lab.click("Add a finding")
+    lab.type("What was found?", "Second test found toxin")
+    lab.click("Flag delivery")
+    wait(each(0s, 15s))
+    office.click("Withdraw notice")
+    expect office.texts(css("dialog q")) == ["Second test found toxin"]
+    office.click("Cancel")
+    expect public_replies() == as_published and verdict_on(2100) is :recalled
+
+    desk = cannery.manager.open_tab("/desk")
+    expect desk.texts(css(".recall .badge"))
+      == ["Notice published", "1 finding waiting for a manager"]
+    cannery.set_cleaned("B-6", false)
+    wait(15s)
+    badges: List<Text> = ["Notice needs updating", "1 finding waiting for a manager"]
+    expect desk.texts(css(".recall .badge")) == badges
+    expect lab.texts(css(".recall :is(h2, .badge)")) == badges
+    expect lab.texts(css(".recall q")) == ["Second test found toxin"]
+    desk.click("Deliveries")
+    expect desk.texts(css("td .badge")) == badges
+    expect verdict_on(2100) is :recalled and verdict_on(4000) is :being_checked
+
+    as_corrected = public_replies()
+    expect not lab.is_visible("Dismiss the findings")
+    expect cannery.ann.send(Server.recalls.dismiss_flag(id, Seen.of(2), "It's nothing")) fails e
+      and e.kind is :forbidden
+    office.click("Dismiss the findings")
+    expect office.texts(css("dialog q")) == ["Second test found toxin"]
+    office.type("Why are they being dismissed?", "The notice already says not to eat them.")
+    office.click("Dismiss findings")
+    expect office.texts(css(".recall :is(h2, .badge, q)")) == ["Notice needs updating"]
+    expect public_replies() == as_corrected
+      and anonymous().send(Server.shoppers.notice(id)).version == 1
+  })
+}
+
+test "each decision on a notice in force lists the findings, is stopped by a new one, and answers them"
+    with scenarios, test_tabs {
+  play(() => {
+    cannery = sample_cannery()
+    id = cannery.id("D-41")
+    cannery.ann.send(Server.recalls.raise_flag(id, "Glass"))
+    cannery.publish("D-41")
+    cannery.ann.send(Server.recalls.raise_flag(id, "Grit"))
+    (opener, question, accept, outcome) = each(
+      ("Update the notice", "What's wrong", "Publish to shoppers", "Notice published"),
+      ("Withdraw", "What should shoppers be told?", "Withdraw notice", "Notice withdrawn"),
+      (
+        "Dismiss the findings",
+        "Why are they being dismissed?",
+        "Dismiss findings",
+        "Notice published",
+      ),
+    )
+
+    tab = cannery.manager.open_tab("/desk/deliveries/{id}")
+    tab.click(opener)
+    expect tab.texts(css("dialog q")) == ["Grit"]
+    tab.type(question, "Careful words")
+    cannery.ann.send(Server.recalls.raise_flag(id, "Toxin"))
+    wait(each(0s, 15s))
+    tab.click(accept)
+    expect tab.texts(css("dialog q")) == ["Grit", "Toxin"]
+    expect cannery.ann.send(Server.recalls.of_delivery(id)).findings.size == 2
+
+    tab.click(accept)
+    expect tab.texts(css(".recall :is(h2, .badge, q)")) == [outcome]
+  })
+}
+
+test "a finding that races a withdrawal is never answered by it" with scenarios {
+  play(() => {
+    cannery = sample_cannery()
+    cannery.publish("D-41")
+    id = cannery.id("D-41")
+    attempts = [
+      (copy cannery.ann, Server.recalls.raise_flag(id, "Toxin")),
+      (copy cannery.manager, sample.withdrawal(cannery.manager, id)),
+    ]
+
+    simulate(only: [], () => {
+      _ = tasks.map_index(2, i => attempts[i].0.post_call(attempts[i].1))
+    })
+
+    expect cannery.ann.send(Server.recalls.of_delivery(id)).findings.size == 1
   })
 }

@@ -5,7 +5,7 @@ import ../../src/account
 import ../../src/deliveries
 import ./delivery_forms { NewDeliveryDialog }
 import ./layout { Desk }
-import ./stages { StageBadge }
+import ./stages { StageBadges }
 
 const columns = [
   data_table.column("code", "Delivery"),
@@ -54,7 +54,7 @@ view DeliveriesScreen(
       match field {
         "code" => <a class="row-link" href="/desk/deliveries/{row.id}">{row.code}</a>
         "received_on" => "{locale.date(row.received_on)}"
-        "stage" => <StageBadge stage={row.stage}/>
+        "stage" => <div class="row"><StageBadges stage={row.stage} findings={row.findings}/></div>
         else => "{@table.cell_text(row, field)}"
       }
     }

@@ -4,7 +4,7 @@ import ../../src/desk { Amendment, OpenRecall }
 import ../../src/tanks { ListedTank }
 import ./delivery_corrections { DeliveryChanges }
 import ./layout { Desk }
-import ./stages { StageBadge }
+import ./stages { StageBadges }
 import ./trace_report { Totals }
 
 view DeskScreen() at "/desk" in Desk {
@@ -46,7 +46,7 @@ view RecallCard(recall: OpenRecall, all_tanks: [ListedTank]) {
           "{@delivery.code} · {@delivery.produce} from {@delivery.supplier}"
         </a>
       </h2>
-      <div class="end"><StageBadge stage={recall.stage}/></div>
+      <div class="row end"><StageBadges stage={recall.stage} findings={recall.findings}/></div>
     </div>
     <Totals batch_count={recall.batch_ids.size} ranges={recall.ranges} tanks_to_clean={@to_clean}/>
   </article>

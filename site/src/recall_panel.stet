@@ -3,11 +3,12 @@ import calls
 import ../../src/account { Me }
 import ../../src/notices { Proposal, Wording }
 import ../../src/recalls { Recall, Stage }
+import ./findings { Findings }
 import ./flag_buttons { FlagButtons }
 import ./publish_dialog { Differences, PublishDialog }
 import ./ranges { count_cans }
 import ./reason_dialog { ReasonDialog }
-import ./stages { stage_title }
+import ./stages { stage_title, WaitingBadge }
 
 type Task = publishing | withdrawing
 
@@ -21,6 +22,8 @@ pub view RecallPanel(id: Str, me: Me, recall: Recall, proposal: Proposal, wordin
     <hgroup><h2>{stage_title(recall.stage)}</h2><p>{summary(recall)}</p></hgroup>
     if @is_in_force {
       <Differences recall={recall} proposal={proposal}/>
+      <div class="row"><WaitingBadge findings={recall.findings.size}/></div>
+      <Findings findings={recall.findings}/>
     }
     <div class="row">
       if me.may_decide and not proposal.ranges.is_empty() {
@@ -36,9 +39,8 @@ pub view RecallPanel(id: Str, me: Me, recall: Recall, proposal: Proposal, wordin
         if me.may_decide {
           <button class="ghost" on.click={@open_task = :withdrawing}>"Withdraw"</button>
         }
-      } else {
-        <FlagButtons id={id} me={me} recall={recall}/>
       }
+      <FlagButtons id={id} me={me} recall={recall} is_in_force={@is_in_force}/>
     </div>
   </div>
   if @open_task is some(:publishing) {

@@ -9,7 +9,8 @@ pub table stage_title(stage: Stage) -> Str {
   :withdrawn     => "Notice withdrawn"
 }
 
-pub view StageBadge(stage: Stage) {
+// `findings` is how many wait for a manager.
+pub view StageBadges(stage: Stage, findings: Int) {
   if stage is not :not_suspected {
     <span
       class="badge"
@@ -17,6 +18,15 @@ pub view StageBadge(stage: Stage) {
       class.warning={stage is :flagged | :out_of_date}
     >
       {stage_title(stage)}
+    </span>
+  }
+  if stage is not :flagged { <WaitingBadge findings={findings}/> }
+}
+
+pub view WaitingBadge(findings: Int) {
+  if findings > 0 {
+    <span class="badge warning">
+      "{findings.with_noun("finding", "findings")} waiting for a manager"
     </span>
   }
 }
