@@ -24,6 +24,9 @@ pub fn CanRange.label(self) -> Text {
   if @first == @last { "{@first}" } else { "{@first}–{@last}" }
 }
 
+// For a batch's cans.
+pub fn label_of(filled: CanRange?) -> Text { filled?.label() else "No cans" }
+
 pub fn covers(ranges: [CanRange], number: Int) -> Bool {
   claim result == any range in ranges { range.has(number) }
 

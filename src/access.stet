@@ -113,14 +113,14 @@ pub fn notices(db: State) -> Map<Text, Notice> {
 pub fn product_in(db: State, number: CanNumber) -> Text? {
   claim if db.has_separate_cans() {
     every id: Text {
-      if db.batches.row(id) is some(saved) and saved.sheet.cans.has(number) {
+      if db.batches.row(id) is some(saved) and saved.sheet.has_can(number) {
         result == saved.sheet.product
       }
     }
   }
 
   claim result is none or any id: Text {
-    db.batches.row(id) is some(saved) and saved.sheet.cans.has(number)
+    db.batches.row(id) is some(saved) and saved.sheet.has_can(number)
   }
 
   db.batch_with_cans(CanRange { first: number, last: number })?.sheet.product

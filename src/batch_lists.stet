@@ -31,12 +31,12 @@ export query list(user: User, db: State, query: Query) -> ServerPage<BatchRow> {
   var found = access.batches(db, user)
   found.retain(batch => tank_ids.is_empty() or tank_ids.has(batch.sheet.tank_id))
   found.retain(batch => {
-    (number is some(can) and batch.sheet.cans.has(can))
+    (number is some(can) and batch.sheet.has_can(can))
       or words.all(word => text_search.contains("{batch.sheet.code} {batch.sheet.product}", word))
   })
 
   order = query.order("-started_at")
-  if order.field == "cans" { found.sort_by(batch => batch.sheet.cans.first) }
+  if order.field == "cans" { found.sort_by(batch => batch.sheet.cans?.first else 0) }
   if order.field == "product" { found.sort_by(batch => batch.sheet.product[..]) }
   if order.is_descending { found.reverse() }
   page = query.page_of(found)
@@ -59,7 +59,7 @@ fn row_for(user: User, db: State, batch: Batch) -> BatchRow {
     started_at: sheet.started_at,
     was_cleaned: sheet.was_cleaned,
     made_from: (deliveries + leftovers).join(", "),
-    cans: sheet.cans.label(),
+    cans: cans.label_of(sheet.cans),
   }
 }
 

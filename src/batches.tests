@@ -3,15 +3,14 @@ import test_tabs { BrowserTab, css, open_blank_tab }
 import time
 import server/backend
 import server/saved_state
-import server/scenarios { anonymous, wait }
+import server/scenarios { wait }
 import ../share/cans { CanRange }
 import ./account { sign_in_by_form }
 import ./deliveries { Delivery }
 import ./main { play }
 import ./roles { Role }
-import ./sample { sample_cannery }
+import ./sample { sample_cannery, verdict_on }
 import ./batch_lists
-import ./shoppers { Verdict }
 
 test "each mistake on a sheet is explained" with scenarios {
   play(() => {
@@ -95,7 +94,7 @@ test "a larger batch from an earlier release can be removed or corrected to fit"
 
 // ## Through the page
 
-fn fill_in_sheet(tab: BrowserTab) {
+pub fn fill_in_sheet(tab: BrowserTab) {
   tab.type("Batch code", "B-11")
   tab.type("Product", "Bean salad")
   tab.type("Tank", "Tank C")
@@ -142,10 +141,6 @@ test "a refused sheet says why, and keeps what was typed" with scenarios, test_t
     expect tab.is_visible("Cans 6100–6999 already belong to B-10.")
     expect tab.value("Batch code") == "B-11"
   })
-}
-
-fn verdict_on(number: Int) -> Verdict {
-  anonymous().send(Server.shoppers.check("{number}")).verdict
 }
 
 test "a batch of over a million cans is refused, so that unknown numbers stay unknown"

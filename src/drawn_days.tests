@@ -22,6 +22,7 @@ type Tweak =
   | tank(Pick)
   | start(Pick)
   | cans(Pick)
+  | no_cans
   | delivery(Lot)
   | leftovers(Pick)
   | product
@@ -73,6 +74,7 @@ fn Day.tweaked(self, original: Sheet, tweak: Tweak) -> Sheet {
     :tank(pick) => sheet.tank_id = @tank_ids()[pick % 3]
     :start(pick) => sheet.started_at = sample.start_of(pick)
     :cans(pick) => sheet.cans = CanRange { first: 4800 + 100 * pick, last: 4999 + 100 * pick }
+    :no_cans => sheet.cans = none
     :delivery(lot) => sheet.delivery_ids = toggled(sheet.delivery_ids, @delivery_id(lot))
     :leftovers(pick) => sheet.leftover_ids = toggled(sheet.leftover_ids, @batch(pick).0)
     :product => sheet.product = "Bean salad"
@@ -152,8 +154,9 @@ fn Day.decide(edit self, decision: Decision, lot: Lot, meanwhile: Change? = none
 
 fn Day.compare_for_shoppers(edit self) {
   for _, sheet in @ledger.sheets {
-    _ = @cans.add(sheet.cans.first)
-    _ = @cans.add(sheet.cans.last)
+    range = sheet.cans else continue
+    _ = @cans.add(range.first)
+    _ = @cans.add(range.last)
   }
 
   shopper = anonymous()
@@ -258,6 +261,7 @@ test "each kind of action can be accepted, and each but a finding can be refused
     (:decide(:dismiss, 41), [false]),
     (:decide_late(:withdraw, 41, :flag(41)), [true, false]),
     (:by_staff(:record(40, :cans(0))), [false]),  // These are B-8's.
+    (:by_staff(:record(41, :no_cans)), [true]),
     (:by_staff(:record(40, :cleaning)), [true]),
     (:by_manager(:correct(5, :cleaning)), [true]),
     (:by_manager(:correct(5, :start(9))), [false]),  // B-8 took its leftovers before that.
@@ -271,6 +275,9 @@ test "each kind of action can be accepted, and each but a finding can be refused
     (:decide_late(:publish, 41, :flag(41)), [true, false]),
     (:decide(:publish, 41), [true]),
     (:decide_late(:publish, 41, :flag(40)), [true, true]),
+    (:decide_late(:publish, 41, :correct(2, :no_cans)), [true, false]),
+    (:decide(:publish, 41), [true]),
+    (:by_staff(:correct(2, :cans(3))), [true]),
   ]
 
   set_time_limit(2m)

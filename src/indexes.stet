@@ -30,6 +30,6 @@ pub BatchIndexes is store.Indexes<Text, Batch> {
   fn add_keys(edit self, _id: Text, batch: Batch) {
     @code.add_unique(unicode.name_key(batch.sheet.code))
     @tank_and_start.add_unique((batch.sheet.tank_id, batch.sheet.started_at))
-    @last_can.add(batch.sheet.cans.last)
+    if batch.sheet.cans is some(range) { @last_can.add(range.last) }
   }
 }

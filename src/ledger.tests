@@ -16,7 +16,8 @@ pub data Folder { findings: List<Text> = [], versions: List<Coverage> = [] }
 pub data Ledger { sheets: Map<Text, Sheet> = Map(), folders: Map<Text, Folder> = Map() }
 
 fn hundreds_of(sheet: Sheet) -> List<Int> {
-  List.filled_by((sheet.cans.last + 1 - sheet.cans.first) / 100, i => sheet.cans.first / 100 + i)
+  range = sheet.cans else return []
+  List.filled_by((range.last + 1 - range.first) / 100, i => range.first / 100 + i)
 }
 
 pub fn Coverage.ranges(self) -> List<CanRange> {
@@ -60,7 +61,7 @@ pub fn Ledger.traced(self, delivery_id: Text) -> Coverage {
   caught = @sheets.values().filter(sheet => @is_caught(sheet, delivery_id))
   var products = List<Text>()
   for sheet in caught {
-    if not products.has(sheet.product) { products.push(sheet.product) }
+    if sheet.cans is not none and not products.has(sheet.product) { products.push(sheet.product) }
   }
 
   Coverage { hundreds: caught.flat_map(hundreds_of).sorted(), products: products.sorted() }

@@ -119,16 +119,17 @@ fn products_in(batches: [Batch], ranges: [CanRange]) -> List<Text> {
   // A shopper who doesn't see their product named may never check its number.
   claim every name: Text {
     result.has(name) == any batch in batches {
-      batch.sheet.product == name and cans.covers(ranges, batch.sheet.cans.first)
+      batch.sheet.product == name
+        and batch.sheet.cans is some(range)
+        and cans.covers(ranges, range.first)
     }
   }
 
   var products = List<Text>()
   for batch in batches {
+    range = batch.sheet.cans else continue
     product: Text = batch.sheet.product
-    if not products.has(product) and cans.covers(ranges, batch.sheet.cans.first) {
-      products.push(product)
-    }
+    if not products.has(product) and cans.covers(ranges, range.first) { products.push(product) }
   }
 
   products.sorted()

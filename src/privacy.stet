@@ -28,8 +28,8 @@ fn reply_to(db: State, question: Question) -> Reply {
   }
 }
 
-// Swapping the deliveries, flags, tanks, histories, staff's names and inviters for any others changes no
-// reply, and no refusal.
+// Swapping the deliveries, flags, tanks, histories, staff's names and inviters for any others
+// changes no reply, and no refusal.
 pub fn secrets_change_no_reply(edit db: State, other: State, question: Question) -> ProofOnly<Bool>
     fails nothing {
   claim result

@@ -127,7 +127,7 @@ pub fn stage_of(user: User, db: State, id: Text) -> Stage {
     db.notices.row(id) is some(published)
       and published.current.ranges == db.affected_cans(id)
       and every batch in db.batches_in_order() {
-        if cans.covers(published.current.ranges, batch.sheet.cans.first) {
+        if batch.sheet.cans is some(range) and cans.covers(published.current.ranges, range.first) {
           published.current.products.has(batch.sheet.product)
         }
       }

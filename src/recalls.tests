@@ -4,7 +4,7 @@ import test_tabs { css }
 import server/scenarios { anonymous, wait }
 import ./main { play }
 import ./records { Sheet }
-import ./sample { sample_cannery }
+import ./sample { sample_cannery, verdict_on }
 import ./batches
 import ./shoppers
 
@@ -175,10 +175,6 @@ test "a finding that comes while a manager is writing the notice stops their fir
 }
 
 // ## While a notice is in force
-
-fn verdict_on(number: Int) -> shoppers.Verdict {
-  anonymous().send(Server.shoppers.check("{number}")).verdict
-}
 
 // The whole of the replies that a shopper gets about the sample's recall.
 fn public_replies() -> List<Text> {

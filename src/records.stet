@@ -28,7 +28,8 @@ pub type Ids = List<Text>
   where it.size <= 50 and Set.of(it).size == it.size, "Choose up to 50, each only once."
 
 // All that's written down about one batch. `was_cleaned` is whether its tank was cleaned first, and
-// `leftover_ids` are the earlier batches whose leftovers went into it.
+// `leftover_ids` are the earlier batches whose leftovers went into it. `cans` is none if it filled
+// none, as when it was dumped.
 pub data Sheet {
   code: Code,
   product: Name,
@@ -37,7 +38,15 @@ pub data Sheet {
   was_cleaned: Bool,
   delivery_ids: Ids,
   leftover_ids: Ids,
-  cans: CanRange,
+  cans: CanRange?,
+}
+
+pub fn Sheet.has_can(self, number: Int) -> Bool {
+  // The claims about ranges and verdicts call this too, so only this one would notice a mistake in
+  // it.
+  claim result == (@cans is some(range) and range.first <= number <= range.last)
+
+  @cans is some(range) and range.has(number)
 }
 
 pub data Batch { id: Text, sheet: Sheet }

@@ -13,12 +13,13 @@
 //     B-10   B     yes      D-42             6100-6999
 import calls { Edit, ExportCall, Seen }
 import time
-import server/scenarios { TestClient }
+import server/scenarios { TestClient, anonymous }
 import ../share/cans { CanRange }
 import ./account { signed_in }
 import ./notices { Wording }
 import ./people { invited }
 import ./records { Delivery, Sheet }
+import ./shoppers { Verdict }
 import ./batches
 import ./deliveries
 import ./tanks
@@ -100,7 +101,11 @@ pub fn withdrawal(person: TestClient, id: Text) -> ExportCall<()> {
 pub fn Cannery.publish(self, code: Str) { _ = @manager.send(publication(@manager, @id(code))) }
 pub fn Cannery.withdraw(self, code: Str) { @manager.send(withdrawal(@manager, @id(code))) }
 
-fn Cannery.receive(edit self, code: Str, produce: Str, supplier: Str) {
+pub fn verdict_on(number: Int) -> Verdict {
+  anonymous().send(Server.shoppers.check("{number}")).verdict
+}
+
+pub fn Cannery.receive(edit self, code: Str, produce: Str, supplier: Str) {
   received_on = time.Date.parse("2027-02-21") else never
   @ids[code] = @ann.send(Server.deliveries.add(Delivery { code, produce, supplier, received_on }))
 }

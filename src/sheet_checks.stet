@@ -24,7 +24,7 @@ pub fn check_sheet(db: State, now: Moment, id: Text, sheet: Sheet) {
 
   check_start(db, now, id, sheet)
   check_ingredients(db, id, sheet)
-  check_cans(db, id, sheet.cans)
+  if sheet.cans is some(range) { check_cans(db, id, range) }
 }
 
 fn check_cans(db: State, id: Text, range: CanRange) {
@@ -37,7 +37,7 @@ fn check_cans(db: State, id: Text, range: CanRange) {
 
   if db.batch_with_cans(range, except_id: id) is some(other) {
     fail calls.invalid(
-      "Cans {other.sheet.cans.label()} already belong to {other.sheet.code}.",
+      "Cans {cans.label_of(other.sheet.cans)} already belong to {other.sheet.code}.",
       field: "cans.first",
     )
   }

@@ -106,8 +106,8 @@ pub State is saved_state.Stored {
 
     // This isn't an invariant, since an earlier release may have saved a larger batch.
     are_small = batches.all_changes(before.batches, (_, _, batch) => {
-      saved = batch else return true
-      saved.sheet.cans.last < saved.sheet.cans.first + 1_000_000
+      range = batch?.sheet.cans else return true
+      range.last < range.first + 1_000_000
     })
 
     kept_small = tx.keeps_rule("no batch is saved with over a million cans", are_small)
@@ -261,14 +261,17 @@ fn State.has_own_cans(self, id: Text) -> Bool {
   // Of two batches that overlap, one ends inside the other, so they can't both pass.
   claim if result and @batches.row(id) is some(batch) {
     batch.id == id and every other_id: Text {
-      if @batches.row(other_id) is some(other) and other.id != id {
-        not batch.sheet.cans.has(other.sheet.cans.last)
+      if @batches.row(other_id) is some(other)
+          and other.id != id
+          and other.sheet.cans is some(range) {
+        not batch.sheet.has_can(range.last)
       }
     }
   }
 
   saved = @batches.get(id) else return true
-  saved.id == id and @batch_with_cans(saved.sheet.cans, except_id: id) is none
+  is_shared = saved.sheet.cans is some(range) and @batch_with_cans(range, except_id: id) is not none
+  saved.id == id and not is_shared
 }
 
 pub fn State.batches_in_order(self) -> List<Batch> {
@@ -301,7 +304,7 @@ pub fn State.affected_cans(self, delivery_id: Text) -> List<CanRange> {
   claim every id: Text {
     if @batches.row(id) is some(batch) and batch.sheet.delivery_ids.has(delivery_id) {
       every number: Int {
-        if batch.sheet.cans.has(number) { covers(result, number) }
+        if batch.sheet.has_can(number) { covers(result, number) }
       }
     }
   }
@@ -310,7 +313,7 @@ pub fn State.affected_cans(self, delivery_id: Text) -> List<CanRange> {
   claim every number: Int {
     if covers(result, number) {
       any id: Text {
-        @batches.row(id) is some(batch) and batch.sheet.cans.has(number)
+        @batches.row(id) is some(batch) and batch.sheet.has_can(number)
       }
     }
   }
@@ -337,14 +340,15 @@ pub fn State.batch_with_cans(self, range: CanRange, except_id: Str? = none) -> B
   // in it.
   claim if result is some(found) {
     found.id != except_id
-      and overlap(found.sheet.cans, range)
+      and found.sheet.cans is some(theirs)
+      and overlap(theirs, range)
       and any id: Text { @batches.row(id) == found }
   }
 
   claim if @has_separate_cans() and result is none {
     every id: Text {
-      if @batches.row(id) is some(batch) and id != except_id {
-        not overlap(batch.sheet.cans, range)
+      if @batches.row(id) is some(batch) and id != except_id and batch.sheet.cans is some(theirs) {
+        not overlap(theirs, range)
       }
     }
   }
@@ -352,8 +356,10 @@ pub fn State.batch_with_cans(self, range: CanRange, except_id: Str? = none) -> B
   // This much is true even if batches do overlap.
   claim if result is none {
     every id: Text {
-      if @batches.row(id) is some(batch) and batch.id != except_id {
-        not range.has(batch.sheet.cans.last)
+      if @batches.row(id) is some(batch)
+          and batch.id != except_id
+          and batch.sheet.cans is some(theirs) {
+        not range.has(theirs.last)
       }
     }
   }
@@ -361,7 +367,8 @@ pub fn State.batch_with_cans(self, range: CanRange, except_id: Str? = none) -> B
   furthest = @next_last_can(range.last) else range.last
   for nearby_id in @ids_ending_in(range.first, furthest) {
     nearby = @batches.get(nearby_id) else panic("an index only has saved rows")
-    if nearby.id != except_id and nearby.sheet.cans.first <= range.last { return nearby }
+    theirs = nearby.sheet.cans else panic("that index only has batches with cans")
+    if nearby.id != except_id and theirs.first <= range.last { return nearby }
   }
 
   none
@@ -370,24 +377,24 @@ pub fn State.batch_with_cans(self, range: CanRange, except_id: Str? = none) -> B
 fn State.next_last_can(self, number: CanNumber) -> CanNumber? {
   claim if result is some(last) {
     last > number and any id: Text {
-      @batches.row(id) is some(batch) and batch.sheet.cans.last == last
+      @batches.row(id) is some(batch) and batch.sheet.cans?.last == last
     }
   } else {
     every id: Text {
-      if @batches.row(id) is some(batch) { batch.sheet.cans.last <= number }
+      if @batches.row(id)?.sheet.cans is some(range) { range.last <= number }
     }
   }
 
-  @batches.all_by(it => it.last_can).from(number + 1).limit(1).values().first()?.sheet.cans.last
+  @batches.all_by(it => it.last_can).from(number + 1).limit(1).values().first()?.sheet.cans?.last
 }
 
 fn State.ids_ending_in(self, low: Int, high: Int) -> List<Text> {
   claim every id in result {
-    @batches.row(id) is some(batch) and low <= batch.sheet.cans.last <= high
+    @batches.row(id)?.sheet.cans is some(range) and low <= range.last <= high
   }
 
   claim every id: Text {
-    if @batches.row(id) is some(batch) and low <= batch.sheet.cans.last <= high { result.has(id) }
+    if @batches.row(id)?.sheet.cans is some(range) and low <= range.last <= high { result.has(id) }
   }
 
   @batches.all_by(it => it.last_can).from(low).through(high).keys()
@@ -398,8 +405,11 @@ pub spec fn State.has_separate_cans(self) -> Bool {
   every id: Text {
     if @batches.row(id) is some(batch) {
       batch.id == id and every other_id: Text {
-        if @batches.row(other_id) is some(other) and other_id != id {
-          not overlap(batch.sheet.cans, other.sheet.cans)
+        if @batches.row(other_id) is some(other)
+            and other_id != id
+            and batch.sheet.cans is some(ours)
+            and other.sheet.cans is some(theirs) {
+          not overlap(ours, theirs)
         }
       }
     }

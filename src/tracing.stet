@@ -80,7 +80,7 @@ pub spec fn is_still_in_tank(batches: [Batch], delivery_id: Text, tank_id: Text)
 
 pub spec fn is_affected(batches: [Batch], delivery_id: Text, number: Int) -> Bool {
   any i in 0..batches.size {
-    catches(batches, delivery_id)[i] and batches[i].sheet.cans.has(number)
+    catches(batches, delivery_id)[i] and batches[i].sheet.has_can(number)
   }
 }
 
@@ -95,7 +95,7 @@ pub fn affected_cans(batches: [Batch], delivery_id: Text) -> List<CanRange> {
   claim every batch in batches {
     if batch.sheet.delivery_ids.has(delivery_id) {
       every number: Int {
-        if batch.sheet.cans.has(number) { covers(result, number) }
+        if batch.sheet.has_can(number) { covers(result, number) }
       }
     }
   }
@@ -104,10 +104,10 @@ pub fn affected_cans(batches: [Batch], delivery_id: Text) -> List<CanRange> {
   var ranges = List<CanRange>()
   for done, batch in batches {
     invariant every number: Int {
-      covers(ranges, number) == any i in 0..done { caught[i] and batches[i].sheet.cans.has(number) }
+      covers(ranges, number) == any i in 0..done { caught[i] and batches[i].sheet.has_can(number) }
     }
 
-    if caught[done] { ranges.push(batch.sheet.cans) }
+    if caught[done] and batch.sheet.cans is some(range) { ranges.push(range) }
   }
 
   cans.merge(ranges)

@@ -4,9 +4,16 @@ pub type Roll = Int where 0 <= it <= 5
 
 // One generated batch. It uses the bad delivery if `delivery` is 0, and takes leftovers from those
 // that are `leftovers` places before it.
-pub data Plan { tank: Roll, was_cleaned: Bool, delivery: Roll, leftovers: (Roll?, Roll?) }
+pub data Plan {
+  tank: Roll,
+  was_cleaned: Bool,
+  delivery: Roll,
+  leftovers: (Roll?, Roll?),
+  is_dumped: Bool = false,
+}
 
-// Batch `i` has the ten cans from 10 * i + 1, and starts a year after the one before it.
+// Batch `i` has the ten cans from 10 * i + 1 unless it's dumped, and starts a year after the one
+// before it.
 pub fn batches_from(plans: [Plan]) -> List<Batch> {
   var batches = List<Batch>()
   for i, plan in plans {
@@ -23,7 +30,7 @@ pub fn batches_from(plans: [Plan]) -> List<Batch> {
       was_cleaned: plan.was_cleaned,
       delivery_ids: if plan.delivery == 0 { ["good", "bad"] } else { ["good"] },
       leftover_ids,
-      cans: CanRange { first: 10 * i + 1, last: 10 * i + 10 },
+      cans: if plan.is_dumped { none } else { CanRange { first: 10 * i + 1, last: 10 * i + 10 } },
     }
 
     batches.push(Batch { id: "{i}", sheet })
@@ -73,6 +80,12 @@ test "leftovers carry suspicion into a clean tank, and it stays there" {
   expect recalled(plans) == "1–10, 21–50"
 }
 
+test "suspicion passes through a batch with no cans, by its tank and by its leftovers" {
+  dumped = Plan { ..in_tank(0, is_bad: true), is_dumped: true }
+  expect recalled([dumped]) == ""
+  expect recalled([dumped, in_tank(0), in_tank(1), in_tank(2, leftovers: 3)]) == "11–20, 31–40"
+}
+
 // The model works backward from one batch, where the trace works forward from the delivery.
 fn leads_back_to_bad(batches: [Batch], start: Int) -> Bool {
   var pending: List<Int> = [start], visited = Set<Int>()
@@ -95,7 +108,7 @@ test "a can is affected just if working backward from it reaches the delivery" (
   batches = batches_from(plans)
   ranges = affected_cans(batches, "bad")
   for i in 0..batches.size {
-    is_caught = leads_back_to_bad(batches, i)
-    expect covers(ranges, 10 * i + 1) == is_caught and covers(ranges, 10 * i + 10) == is_caught
+    is_recalled = leads_back_to_bad(batches, i) and not plans[i].is_dumped
+    expect covers(ranges, 10 * i + 1) == is_recalled and covers(ranges, 10 * i + 10) == is_recalled
   }
 }

@@ -23,7 +23,7 @@ pub fn judge(db: State, number: Int) -> Verdict {
   if notices.any((_, notice) => covers(notice.current.ranges, number)) { return :recalled }
 
   batches = db.batches_in_order()
-  if not batches.any(batch => batch.sheet.cans.has(number)) { return :unknown }
+  if not batches.any(batch => batch.sheet.has_can(number)) { return :unknown }
 
   is_caught = notices.any(
     (id, notice) => notice.is_in_force() and covers(tracing.affected_cans(batches, id), number)
@@ -39,6 +39,6 @@ spec fn is_on_a_notice(db: State, number: Int) -> Bool {
 
 spec fn is_on_record(db: State, number: Int) -> Bool {
   any id: Text {
-    db.batches.row(id) is some(batch) and batch.sheet.cans.has(number)
+    db.batches.row(id) is some(batch) and batch.sheet.has_can(number)
   }
 }

@@ -10,7 +10,9 @@ import ./sheet_fields { SheetFields }
 
 view NewBatchScreen() at "/desk/batches/new" in Desk {
   live all_tanks = await Server.tanks.list()
-  var draft = Draft<Sheet>.blank()
+
+  // Otherwise a sheet whose numbers were merely left blank would say that it filled no cans.
+  var draft = Draft<Sheet>.blank().preset((edit new) => new.cans.switch(true))
 
   <title>"Record a batch"</title>
   <h1>"Record a batch"</h1>

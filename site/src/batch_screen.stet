@@ -1,6 +1,7 @@
 // One batch, and the history of its sheet.
 import calls
 import locale
+import ../../share/cans
 import ../../src/account
 import ../../src/batch_history { Version }
 import ../../src/batches { Sheet }
@@ -79,8 +80,10 @@ view Facts(version: Version) {
       }
     </div>
     <div>
-      <dt>{count_cans([@sheet.cans])}</dt>
-      <dd class="stamp">{@sheet.cans.label()}</dd>
+      <dt>
+        if @sheet.cans is some(range) { {count_cans([range])} } else { "Filled" }
+      </dt>
+      <dd class="stamp">{cans.label_of(@sheet.cans)}</dd>
     </div>
   </dl>
 }
@@ -116,7 +119,7 @@ fn parts_of(version: Version) -> List<(Text, Text)> {
     ("Cleaning", cleaning(sheet)),
     ("Deliveries", codes(version.deliveries)),
     ("Leftovers", codes(version.leftovers)),
-    ("Cans", sheet.cans.label()),
+    ("Cans", cans.label_of(sheet.cans)),
   ]
 }
 

@@ -67,7 +67,9 @@ view AmendmentRow(amendment: Amendment) {
     </strong>
     <small>{locale.date_time(amendment.at)}</small>
     <q>{amendment.reason}</q>
-    if amendment.change is :delivery(before, after) { <DeliveryChanges before={before} after={after}/> }
+    if amendment.change is :delivery(before, after) {
+      <DeliveryChanges before={before} after={after}/>
+    }
   </li>
 }
 

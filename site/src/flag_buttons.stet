@@ -31,7 +31,12 @@ pub view FlagButtons(id: Str, me: Me, recall: Recall, is_in_force: Bool) {
     </ReasonDialog>
   }
   if @is_dismissing {
-    <DismissDialog id={id} recall={recall} is_in_force={is_in_force} on.close={@is_dismissing = false}/>
+    <DismissDialog
+      id={id}
+      recall={recall}
+      is_in_force={is_in_force}
+      on.close={@is_dismissing = false}
+    />
   }
 }
 
@@ -41,7 +46,9 @@ view DismissDialog(id: Str, recall: Recall, is_in_force: Bool, on.close) {
 
   <ReasonDialog
     title={if is_in_force { "Dismiss these findings?" } else { "Dismiss this flag?" }}
-    question={if is_in_force { "Why are they being dismissed?" } else { "Why is no recall needed?" }}
+    question={
+      if is_in_force { "Why are they being dismissed?" } else { "Why is no recall needed?" }
+    }
     accept={if is_in_force { "Dismiss findings" } else { "Dismiss flag" }}
     findings={recall.findings}
     on.accept={await Server.recalls.dismiss_flag(id, @decision.seen, value)}

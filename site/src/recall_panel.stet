@@ -13,7 +13,8 @@ import ./stages { stage_title, WaitingBadge }
 type Task = publishing | withdrawing
 
 pub view RecallPanel(id: Str, me: Me, recall: Recall, proposal: Proposal, wording: Wording) {
-  // Two queries may not arrive together, so the count of flags is the one that came with the findings.
+  // Two queries may not arrive together, so the count of flags is the one that came with the
+  // findings.
   live decision = calls.deciding_on(Proposal { ..proposal, flags: recall.flags })
   live is_in_force = recall.stage is :published | :out_of_date
   var open_task: Task? = none

@@ -65,15 +65,30 @@ pub view SheetFields(edit sheet: Draft<Sheet>, all_tanks: List<ListedTank>) {
   </fieldset>
   <fieldset>
     <legend>"What came out"</legend>
-    <Field label="First can" inputmode="numeric" value={edit @sheet.cans.first} required/>
-    <Field label="Last can" inputmode="numeric" value={edit @sheet.cans.last} required/>
-    <output class="muted whole-row">
-      if @sheet.cans.value() is some(range) {
-        "That's {count_cans([range])}."
-      } else {
-        "The first and the last are both included."
-      }
-    </output>
+    <div class="whole-row">
+      <label>
+        <input
+          type="checkbox"
+          checked={not @sheet.cans.is_on()}
+          on.change={@sheet.cans.switch(not checked)}
+        />
+        "This batch filled no cans"
+      </label>
+      <small class="muted">
+        "As when it was dumped. It still passes suspicion on, through its tank and its leftovers."
+      </small>
+    </div>
+    if @sheet.cans.is_on() {
+      <Field label="First can" inputmode="numeric" value={edit @sheet.cans.first} required/>
+      <Field label="Last can" inputmode="numeric" value={edit @sheet.cans.last} required/>
+      <output class="muted whole-row">
+        if @sheet.cans.value() is some(range) {
+          "That's {count_cans([range])}."
+        } else {
+          "The first and the last are both included."
+        }
+      </output>
+    }
   </fieldset>
   <Warnings sheet={@sheet}/>
 }

@@ -14,7 +14,11 @@ pub view TraceReport(trace: Trace, delivery_code: Str) {
   <Totals batch_count={@caught.size} ranges={trace.ranges} tanks_to_clean={@suspect_tanks}/>
   <section>
     <h2>"Affected can numbers"</h2>
-    <Ranges ranges={trace.ranges} label="Affected can numbers"/>
+    if trace.ranges.is_empty() {
+      <p>"No cans"</p>
+    } else {
+      <Ranges ranges={trace.ranges} label="Affected can numbers"/>
+    }
   </section>
   <section>
     <h2>"How it spread"</h2>
@@ -73,7 +77,8 @@ view StepRow(trace: Trace, step: Step, delivery_code: Str) {
       }
     </div>
     <div class="cans">
-      <span class="stamp">{@sheet.cans.label()}</span><small>{count_cans([@sheet.cans])}</small>
+      <span class="stamp">{cans.label_of(@sheet.cans)}</span>
+      if @sheet.cans is some(range) { <small>{count_cans([range])}</small> }
     </div>
   </li>
 }
