@@ -71,6 +71,8 @@ form.batch-sheet { max-width: 48rem; gap: 1.75rem }
 .recall.published { --tone: var(--destructive-fill) }
 .recall:is(.flagged, .out_of_date) { --tone: var(--warning-mark); background: var(--warning-soft) }
 .recall .badge { outline: 1px solid }
+.finding { overflow-wrap: anywhere }
+.recall > .finding { outline: 1px solid var(--warning-mark) }
 .recall .stats { margin-block: 0 }
 .recall + .stats { margin-top: 2rem }
 .stats .tank-names { font-size: 1.2rem; line-height: 1.6 }

@@ -4,6 +4,8 @@ import ../../src/recalls { Event }
 // Every dialog that would answer these has to list them, since it covers the screen's own list.
 pub view Findings(findings: [Event]) {
   for i, finding in findings key i {
-    <p class="alert warning"><span>"{finding.author} found: " <q>{finding.text}</q></span></p>
+    <p class="alert warning finding">
+      <span>"{finding.author} found: " <q>{finding.text}</q></span>
+    </p>
   }
 }
