@@ -1,10 +1,10 @@
 # Cannery recall notices
 
-A cannery's recall desk. Quality staff record each batch, and flag a suspect delivery. The desk traces it through tanks and leftovers, says why each batch is caught, and merges the can numbers into ranges. A manager publishes the notice, and shoppers check the number on a can without an account. NOTES.md has the rules, and the open questions.
+A cannery's recall desk. Quality staff record each batch, and flag a suspect delivery. The desk traces it through tanks and leftovers, says why each batch is caught, and merges the can numbers into ranges. A manager publishes the notice, and shoppers check the number on a can without an account. NOTES.md has the rules.
 
     ADMIN_EMAIL=you@example.com ADMIN_PASSWORD=a-long-password stet run --watch
 
-Shoppers use http://127.0.0.1:8081, and staff use /desk. Those two settings add the first manager, who invites everyone else. Managers can demote or disable each other. With no mail settings, invitations are printed. It needs Node 22.15 or later, and one of the test scripts needs Python 3.
+Shoppers use http://127.0.0.1:8081, and staff use /desk. Those two settings add the first manager, who invites everyone else. Managers can demote or disable each other, which ends the invitations that the other left open. With no mail settings, invitations are printed. It needs Node 22.15 or later, and one of the test scripts needs Python 3.
 
     stet prove --thorough
     stet test --thorough --scripts
@@ -15,17 +15,19 @@ Shoppers use http://127.0.0.1:8081, and staff use /desk. Those two settings add 
 
 ## What's proved
 - **The trace.** A batch is caught if, and only if, it used the delivery, took leftovers from an earlier caught batch, or followed one in its tank with no cleaning between. The trace is given every saved batch, in the order that they started.
-- **The ranges** cover every can of the caught batches and no other. They're in order, and no two touch.
+- **The ranges** cover every can of the caught batches and no other, even if some of those batches filled none. They're in order, and no two touch.
 - **The trace that staff are sent** has those ranges, every caught batch, and each batch that came straight after one in its tank. Each has all of its causes and no other, and has a cause just if it's caught. A tank is marked as suspect just if no cleaning has been recorded since a caught batch was in it.
 - **Reading a number.** Text is read as a can's number just if it's digits and spaces, apart from tabs or line breaks at its ends, and its digits spell a number from 1 to 999,999,999,999. It's then read as that number, and any other text is "unknown".
-- **The answer for a number.** It's "recalled" just when a notice covers it, and "unknown" just when no notice or batch has it. It's "clear" just when a batch has it, no notice covers it, and it doesn't trace to a delivery whose notice is in force. It comes with its own batch's product, and with the latest version of every notice that covers it and no other. The public list has the latest version of every notice.
-- **Notices.** No mutation lets anyone but a manager change one, publishes one with other cans than the trace catches, or loses an earlier version. Publishing saves the ranges and products that the manager's page says it showed, and those are the products of the batches in the ranges. A withdrawn notice covers nothing.
+- **The answer for a number.** It's "recalled" just when a notice covers it, and "unknown" just when no notice or batch has it. It's "clear" just when a batch has it, no notice covers it, and it doesn't trace to a delivery whose notice is in force. It comes with its own batch's product, and with the latest version of every notice that covers it and no other. It has nothing else, such as the batch's ingredients. The public list has the latest version of every notice.
+- **Notices.** No mutation lets anyone but a manager change one, publishes one with other cans than the trace catches, or loses an earlier version. Publishing saves the ranges and products that the manager's page says it showed, and those are the products of the batches that have cans in the ranges. A withdrawn notice covers nothing.
 - **A notice that's behind.** The desk only calls a notice published, and not in need of updating, if it has the trace's ranges and names the product of each batch in them.
-- **Who changes the records.** No mutation lets a viewer change a tank, a delivery, a batch or a flag, lets anyone but a manager dismiss a flag, or saves a flag as already answered or in another's name. None changes a batch without adding that to its history, or alters an entry there.
+- **Findings.** Staff are sent the words of every finding since the last dismissal or version of the notice, with a count of the flags. Publishing, withdrawing and dismissing only succeed if the count that the manager's page sends back is still right. Adding or dismissing findings changes only the flags, and a notice in force is always called published or in need of updating. Fetching a delivery's flags, and showing the findings, are only tested.
+- **Who changes the records.** No mutation lets a viewer change a tank, a delivery, a batch or a flag, lets anyone but a manager dismiss a flag, or saves a flag as already answered or in another's name.
+- **Histories.** No mutation changes a batch, or corrects a delivery, without adding that to its history, with who did it and when. A delivery's entry has its old and new details. None alters an entry, or adds one with no change behind it. That an entry has the reason that was typed is only tested.
 - **The records agree.** Starting from an empty store, no mutation gives a can to two batches, saves a batch with over 1,000,000 cans, starts two batches in a tank at once, removes a tank or a delivery, or leaves a batch with a tank, a delivery or leftovers that aren't on record, or with leftovers from a batch that isn't earlier.
-- **Secrets.** Nothing that the shoppers' three queries send, even a refusal, depends on the saved deliveries, flags, tanks, histories or staff's names. A new public query, or a new secret table, has to be added to src/privacy.stet by hand.
+- **Secrets.** Nothing that the shoppers' three queries send, even a refusal, depends on the saved deliveries, flags, tanks, histories, staff's names or who invited whom. A new public query, or a new secret table, has to be added to src/privacy.stet by hand.
 
-The proofs stop at what an export returns or saves. They say nothing of the page, or of a call that panics, and they take Stet's store at its word. A server that refused every change would pass them. Nor do they keep a batch's ingredients from shoppers, which rests on the fields of the replies in src/shoppers.stet.
+The proofs stop at what an export returns or saves. They say nothing of the page, or of a call that panics, and they take Stet's store at its word. A server that refused every change would pass them.
 
 ## What's checked at run time
 The rules in src/state.stet are also checked on every change. Rows that another release saved aren't covered by the proofs, so a server checks that those agree when it starts.
@@ -33,12 +35,12 @@ The rules in src/state.stet are also checked on every change. Rows that another 
 ## What's only tested
 - Every screen, including the words of the explanations, the map and the totals.
 - That a shopper's open page follows the facts, and takes down an all-clear that it can't confirm. It can be about 40 seconds behind.
-- That the desk's unfinished forms come back, and that a huge search is refused.
+- That a batch's form refuses blank can numbers unless "filled no cans" is ticked, that the desk's unfinished forms come back, and that a huge search is refused.
 - That the people who may do something can, that correcting the records leaves a notice alone even when a manager does it, and that a recall's other stages and the desk's list are right. Drawn days of corrections, removals, flags, decisions and crashes are compared with a plain model, in src/drawn_days.tests.
 - That refusals say why, that codes are unique and dates are in range, and the order of lists.
-- That a manager's page sends the ranges that it showed, that a notice has the words that they typed, that a decision which missed a finding is stopped, and that a notice is published once, despite lost replies, crashes and other people's changes.
-- That no other route tells a shopper of a flag or a supplier. The compiler also checks that deliveries and flags' reasons are opened only by a function that takes a signed-in user, apart from the index of deliveries' codes.
-- Accounts, invitations and roles, and that a history shows the name that its author joined under.
+- That a manager's page sends the ranges that it showed, that a notice has the words that they typed, that each dialog lists the waiting findings and is stopped by a new one, and that a notice is published once, despite lost replies, crashes and other people's changes.
+- That no other route tells a shopper of a flag, a supplier, a delivery's history or a batch's ingredients. The compiler also checks that deliveries, their histories and flags' reasons are opened only by a function that takes a signed-in user, apart from the index of deliveries' codes.
+- Accounts, invitations and roles, and that a history shows the name that its author joined under. Drawn invitations, deletions, disablings and demotions are compared with a plain model, in src/drawn_invitations.tests.
 - That it works with 10,000 batches. Traces aren't cached, so a check takes longer as batches and notices in force add up, and each page that's showing an answer checks again every 30 seconds. Measured by hand with 20 notices in force, a server answered about 1,100 checks a second with 10,000 batches, and 130 with 50,000.
 
 ## Reading the code
