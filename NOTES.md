@@ -5,9 +5,9 @@ There are none.
 
 ## Rules that must always hold
 ### Who may do what
-- A shopper needs no account. They can check a can and read published notices. They never see a supplier, a flag, a batch's ingredients, a history or a member of staff.
+- A shopper needs no account. They can check a can and read published notices. They never see a supplier, a flag, a batch's ingredients, a history, a store or a member of staff.
 - A viewer, such as an inspector or someone who answers the phone, can read all of the desk's records, and change none.
-- Quality staff can also record and correct tanks, deliveries and batches, and flag a delivery as suspect. They can add a finding at any time, even while its notice is in force.
+- Quality staff can also record and correct tanks, deliveries and batches, and flag a delivery as suspect. They can add a finding at any time, even while its notice is in force. They also record stores, shipments, calls and returns.
 - A manager can also publish, update and withdraw notices, dismiss flags, and invite and manage people. Nobody joins without an invitation.
 - Disabling or demoting a manager ends, as Delete does, every unaccepted invitation that they were the last to send. Restoring them revives none. An older invitation, whose sender isn't known, stays.
 
@@ -39,6 +39,20 @@ There are none.
 - The desk says that a notice needs updating whenever the records give it different cans or products.
 - Every earlier version of a notice is kept.
 
+### Stores and shipments
+- No can is in two shipments. A can is only shipped once, even if it has come back.
+- A shipment, or its correction, can't add a can that no batch has. It never blocks correcting or removing a batch, and then stays, and shows which of its cans no batch has.
+- Every change to a store or a shipment is kept in its history, as for a batch. No store is removed.
+- No store, shipment, call or return changes a notice, or anything that a shopper is sent.
+
+### Where the cans went
+- A delivery's cans are those that its trace catches now, together with those that its notice in force covers. Each is in exactly one row: its store's, or "Not shipped".
+- A call is only recorded while the delivery's notice is in force. It keeps who, when, and the ranges that the caller was shown. If those change meanwhile, the first press is stopped.
+- No store is shown as told while its row has a can that it wasn't told of. A call only counts for its own delivery, and not if it was struck out or the notice has been withdrawn since.
+- A store's sheet names no supplier and no other store, and has no can that isn't in its row.
+- Every returned can was shipped and stays shipped, and none is back twice. It counts for the store that it was shipped to, under every delivery that has it. Returns don't affect who is to call.
+- A call or a return is never changed or removed. It can be struck out once, with a reason, and then stays visible, with who struck it out, and counts for nothing.
+
 ### Checking a can
 - A can that a notice in force covers is reported as recalled, whatever has happened to its batch's record since.
 - An unrecognized number is reported as unknown, never as clear.
@@ -50,14 +64,19 @@ There are none.
 - A start is read in the device's time zone, which the form names. An hour that's repeated is the earlier one.
 - A batch needs at least one delivery or some leftovers, and can have up to 50 of each.
 - A can number is a whole number of up to 12 digits.
-- Tanks' names, deliveries' codes and batches' codes are each unique, ignoring case. Tanks and deliveries can be corrected but not removed.
-- A delivery's date can't be in the future. It plays no part in the trace.
+- Tanks' names, stores' names, deliveries' codes and batches' codes are each unique, ignoring case. Tanks and deliveries can be corrected but not removed.
+- A delivery's or a shipment's date can't be in the future, which to the server is a day that no time zone has reached. Neither plays a part in the trace.
 - People can rename themselves. Colleagues then see both names, as in "Bo (joined as Ann)", so that a new name can't hide who did something.
-- Correcting a delivery, or correcting or removing a batch, takes a reason, and the desk lists the latest ten. Renaming a tank needs none. A batch can't be removed while another lists its leftovers.
+- Correcting a delivery or a store, or correcting or removing a batch or a shipment, takes a reason, and the desk lists the latest ten. Renaming a tank needs none. A batch can't be removed while another lists its leftovers.
 - A delivery has at most one notice, which needs at least one can, so there's none for a delivery that only reached batches with no cans. Withdrawing it takes a public reason, and it then covers nothing until it's published again.
 - A shopper may type spaces and leading zeros, and paste a tab or a line break at either end. Anything else that isn't a digit makes the number unknown, since a guess could give the answer for a different can.
 - A shopper whose can is clear is also told its product, so that they can notice a mistyped number.
 - Any delivery can be traced, and a manager can publish without a flag. Raising a flag or adding a finding sends no mail.
-- An unfinished batch, delivery, finding or notice is kept on the device until it's saved or canceled, or its author signs out. The reason for a correction is only quoted back.
-- A search of over 500 characters is refused, and so is a filter of much over 500 tanks.
+- An unfinished batch, delivery, finding, notice, store, shipment, call or return is kept on the device until it's saved or canceled, or its author signs out. The reason for a correction is only quoted back.
+- A search of over 500 characters is refused, and so is a filter of much over 500 tanks or stores.
 - A batch's form warns about a suspect tank, delivery or leftovers, but still saves, since the records have to say what really happened.
+- A shipment's form warns of cans that are recalled, or that trace to a flagged or recalled delivery, but still saves. A refused shipment or return names the lowest can that's at fault.
+- A store's name has up to 80 characters. Its contact details are needed, and they and a call's note have up to 1,000.
+- A delivery's rows have the most cans first, with ties by name, ignoring case, and "Not shipped" last.
+- Cans are marked as not on the notice yet, in a row and on a sheet, only while that delivery's notice is in force. Only then is a store "Told" or "To call", and has a sheet.
+- A call is about all of its row's cans, including any that aren't on the notice yet. Its first press is also stopped if the notice was withdrawn and published again while its dialog was open.
