@@ -2,6 +2,8 @@
 
 pub type CanNumber = Int where 1 <= it <= 999_999_999_999, "Enter a can number of up to 12 digits."
 
+const highest_number = 999_999_999_999
+
 // Both ends are included.
 pub data CanRange { first: CanNumber, last: CanNumber }
   where first <= last, "The last can's number can't be lower than the first's."
@@ -36,10 +38,18 @@ pub fn covers(ranges: [CanRange], number: Int) -> Bool {
 // The ranges mustn't overlap.
 pub fn total(ranges: [CanRange]) -> Int { ranges.sum(range => range.count()) }
 
+// They're in order, and no two touch.
+pub spec fn is_merged(ranges: [CanRange]) -> Bool {
+  every j in 0..ranges.size {
+    every i in 0..j { ranges[i].last + 1 < ranges[j].first }
+  }
+}
+
 // Returns the shortest list of ranges that has the same cans.
 pub fn merge(ranges: [CanRange]) -> List<CanRange> {
   claim every number: Int { covers(result, number) == covers(ranges, number) }
   claim every i in 1..result.size { result[i - 1].last + 1 < result[i].first }
+  claim is_merged(result)
 
   in_order = ranges.sorted_by(range => range.first)
   var merged = List<CanRange>()
@@ -69,35 +79,72 @@ fn extend(edit merged: List<CanRange>, range: CanRange) {
   }
 }
 
+// Returns the cans that are in both.
+pub fn common(ranges: [CanRange], merged: [CanRange]) -> List<CanRange> {
+  proved require is_merged(merged)
+  claim every number: Int {
+    covers(result, number) == (covers(ranges, number) and covers(merged, number))
+  }
+
+  claim is_merged(result)
+
+  var pieces = List<CanRange>()
+  for range in ranges { pieces.append(within(merged, range)) }
+
+  merge(pieces)
+}
+
+// Returns the cans that are inside `window`. It reads only the ranges that reach into that.
+pub fn within(merged: [CanRange], window: CanRange) -> List<CanRange> {
+  proved require is_merged(merged)
+  claim every number: Int {
+    covers(result, number) == (covers(merged, number) and window.has(number))
+  }
+
+  start = merged.partition_point(range => range.last < window.first)
+  var pieces = List<CanRange>()
+  for CanRange { first, last } in merged[start..] {
+    if first > window.last { break }
+    pieces.push(CanRange { first: max(first, window.first), last: min(last, window.last) })
+  }
+
+  pieces
+}
+
 // Returns the cans that are in `ranges` and not in `others`.
 pub fn without(ranges: [CanRange], others: [CanRange]) -> List<CanRange> {
   claim every number: Int {
     covers(result, number) == (covers(ranges, number) and not covers(others, number))
   }
 
-  var remaining: List<CanRange> = copy ranges
-  for other in others { remaining = cut_out(remaining, other) }
+  claim is_merged(result)
 
-  remaining
+  common(ranges, gaps_in(merge(others)))
 }
 
-fn cut_out(ranges: [CanRange], gap: CanRange) -> List<CanRange> {
+// Returns every can number that these ranges leave out.
+fn gaps_in(merged: [CanRange]) -> List<CanRange> {
+  proved require is_merged(merged)
   claim every number: Int {
-    covers(result, number) == (covers(ranges, number) and not gap.has(number))
+    covers(result, number) == (1 <= number <= highest_number and not covers(merged, number))
   }
 
-  var pieces = List<CanRange>()
-  for CanRange { first, last } in ranges {
-    if first < gap.first {
-      pieces.push(CanRange { first, last: min(last, gap.first - 1) })
+  claim is_merged(result)
+
+  var gaps = List<CanRange>(), next = 1
+  for done, range in merged {
+    invariant next == if done == 0 { 1 } else { merged[done - 1].last + 1 }
+    invariant is_merged(gaps) and every gap in gaps { gap.last + 1 < next }
+    invariant every number: Int {
+      covers(gaps, number) == (1 <= number < next and not covers(merged, number))
     }
 
-    if last > gap.last {
-      pieces.push(CanRange { first: max(first, gap.last + 1), last })
-    }
+    if next < range.first { gaps.push(CanRange { first: next, last: range.first - 1 }) }
+    next = range.last + 1
   }
 
-  pieces
+  if next <= highest_number { gaps.push(CanRange { first: next, last: highest_number }) }
+  gaps
 }
 
 // Reads a number as someone copies it from a can, perhaps with spaces. Anything else is refused,

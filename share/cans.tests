@@ -23,6 +23,27 @@ test "taking cans away can trim a range, split it or remove it" {
   expect remaining == ranges_of([(1, 3), (7, 10), (42, 50)])
 }
 
+test "taking cans away reaches the lowest and the highest number" {
+  (all, ends) =
+    (ranges_of([(1, highest_number)]), ranges_of([(1, 1), (highest_number, highest_number)]))
+  expect without(all, []) == all and without(all, all).is_empty()
+  expect without(all, ends) == ranges_of([(2, highest_number - 1)])
+  expect without(all, without(all, ends)) == ends
+}
+
+type Spot = Int where 1 <= it <= 30
+
+test "what two lists share, and what's left of one, agree with trying every can" (
+  ours: List<(Spot, Spot)>,
+  theirs: List<(Spot, Spot)>,
+) {
+  a = ranges_of(ours.map(((start, length)) => (Int(start), start + length % 5)))
+  b = ranges_of(theirs.map(((start, length)) => (Int(start), start + length % 5)))
+  in_a = ranges_of(List.filled_by(40, i => (i + 1, i + 1))).filter(can => covers(a, can.first))
+  expect common(a, merge(b)) == merge(in_a.filter(can => covers(b, can.first)))
+  expect without(a, b) == merge(in_a.filter(can => not covers(b, can.first)))
+}
+
 test "a range of one can is shown as that number" {
   expect ranges_of([(7, 7), (8, 1200)]).map(range => range.label()) == ["7", "8–1200"]
 }
