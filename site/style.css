@@ -81,6 +81,9 @@ form.batch-sheet { max-width: 48rem; gap: 1.75rem }
 .releases .ranges li { border-color: var(--input); background: var(--card); color: var(--foreground) }
 dialog.publishing { width: 40rem }
 
+/* Stores and shipments */
+.contact { white-space: pre-line; overflow-wrap: anywhere }
+
 /* A trace */
 .ranges { display: flex; flex-wrap: wrap; gap: .5rem; padding: 0; list-style: none }
 .ranges li { margin: 0; padding: .35rem .75rem; border: 1px solid color-mix(in srgb, var(--destructive) 30%, transparent); border-radius: var(--radius); background: var(--destructive-soft); color: var(--destructive); font-size: 1.1rem; font-weight: 600 }

@@ -4,12 +4,14 @@
 import calls
 import server/backend { User }
 import server/private_rows { Private }
+import server/store { Row, Table }
 import ../share/cans { CanNumber, CanRange }
-import ./records { Batch, Correction, Entry, Flag, Notice, SavedDelivery, Tank }
+import ./records { Batch, Correction, Entry, Flag, Notice, Revision, SavedDelivery, SavedStore, Store, Tank }
 import ./roles { Role }
 import ./state { State }
 
-// Recording covers tanks, deliveries, batches and flags. Deciding is what becomes of a recall.
+// Recording covers tanks, deliveries, batches, flags and all that's about the stores. Deciding is
+// what becomes of a recall.
 pub type Action = record | decide
 
 pub fn may(rank: Int, action: Action) -> Bool {
@@ -84,11 +86,14 @@ pub fn ever_suspected(db: State, _user: User) -> Set<Text> {
 }
 
 // Every correction and removal of a batch, with the batch's id.
-pub fn amendments(db: State, _user: User) -> List<(Text, Entry)> {
-  var found = List<(Text, Entry)>()
-  for row in db.history.all() {
-    (batch_id, place) = row.key()
-    if place > 0 { found.push((batch_id, row.value())) }
+pub fn amendments(db: State, _user: User) -> List<(Text, Entry)> { later_entries(db.history) }
+
+// Leaves out each record's first entry, which only says that it was recorded.
+fn later_entries<T: Copy + Owned + Row>(entries: Table<(Text, Int), T>) -> List<(Text, T)> {
+  var found = List<(Text, T)>()
+  for row in entries.all() {
+    (id, place) = row.key()
+    if place > 0 { found.push((id, row.value())) }
   }
 
   found
@@ -97,6 +102,28 @@ pub fn amendments(db: State, _user: User) -> List<(Text, Entry)> {
 // Every correction of a delivery, with the delivery's id.
 pub fn all_corrections(db: State, _user: User) -> List<(Text, Correction)> {
   db.corrections.all().map(row => (copy row.key().0, row.value()))
+}
+
+pub fn stores(db: State, _user: User) -> Map<Text, SavedStore> {
+  claim every id: Text { result.get(id) == db.stores.row(id) }
+
+  db.stores.all().to_map()
+}
+
+pub fn store(db: State, _user: User, id: Str) -> Store {
+  db.stores.get(id)?.details else fail calls.not_found("That store isn't on record.")
+}
+
+// Oldest first.
+pub fn store_history(db: State, _user: User, id: Str) -> List<Revision<Store>> {
+  entries = db.store_history.all().under(id).values()
+  if entries.is_empty() { fail calls.not_found("That store isn't on record.") }
+  entries
+}
+
+// Every correction of a store, with the store's id.
+pub fn store_amendments(db: State, _user: User) -> List<(Text, Revision<Store>)> {
+  later_entries(db.store_history)
 }
 
 // ## What's public

@@ -120,6 +120,7 @@ test "the desk lists the latest ten corrections, whether of batches or of delive
     codes = cannery.ann.send(Server.desk.recent_amendments()).map(it => match it.change {
       :batch(code, _) => copy code
       :delivery(_, after) => Text(after.code)
+      else => panic("nothing else was corrected")
     })
 
     expect codes == ["X-6", "B-4", "X-5", "B-4", "X-4", "B-4", "X-3", "B-4", "X-2", "B-4"]

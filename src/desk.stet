@@ -6,7 +6,7 @@ import ./account
 import ./delivery_history { ShownCorrection }
 import ./explaining
 import ./recalls { Stage }
-import ./records { Delivery, EntryKind }
+import ./records { Delivery, EntryKind, Revision }
 import ./state { State }
 import ./tracing
 
@@ -46,9 +46,12 @@ export query open_recalls(user: User, db: State) -> List<OpenRecall> {
   found.sorted_by(recall => recall.stage is :published and recall.findings == 0)
 }
 
-pub type Change = batch(code: Text, kind: EntryKind) | delivery(before: Delivery, after: Delivery)
+pub type Change =
+  | batch(code: Text, kind: EntryKind)
+  | delivery(before: Delivery, after: Delivery)
+  | store(name: Text)
 
-// `id` is the batch's or the delivery's.
+// `id` is that of the record which was changed.
 pub data Amendment { id: Text, change: Change, reason: Text, author: Text, at: Moment }
 
 const max_amendments = 10
@@ -69,7 +72,16 @@ export query recent_amendments(user: User, db: State) -> List<Amendment> {
     Amendment { id, change: :delivery(before, after), reason, author, at }
   })
 
-  var newest = (to_batches + to_deliveries).sorted_by(amendment => amendment.at).reversed()
+  to_stores = access.store_amendments(db, user)
+    .map(((id, entry)) => amendment_of(db, id, entry, :store(entry.details.name)))
+
+  var newest =
+    (to_batches + to_deliveries + to_stores).sorted_by(amendment => amendment.at).reversed()
   newest.truncate(max_amendments)
   newest
+}
+
+fn amendment_of<T: Owned>(db: State, id: Text, entry: Revision<T>, change: Change) -> Amendment {
+  author = account.name_of(db, entry.author_id)
+  Amendment { id, change, reason: entry.reason, author, at: entry.at }
 }

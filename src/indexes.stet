@@ -3,7 +3,7 @@
 import unicode
 import server/private_rows { Private }
 import server/store
-import ./records { Batch, SavedDelivery, Tank }
+import ./records { Batch, SavedDelivery, SavedStore, Tank }
 
 pub data TankIndexes { name: store.Index<Text> }
 
@@ -32,4 +32,10 @@ pub BatchIndexes is store.Indexes<Text, Batch> {
     @tank_and_start.add_unique((batch.sheet.tank_id, batch.sheet.started_at))
     if batch.sheet.cans is some(range) { @last_can.add(range.last) }
   }
+}
+
+pub data StoreIndexes { name: store.Index<Text> }
+
+pub StoreIndexes is store.Indexes<Text, SavedStore> {
+  fn add_keys(edit self, _id: Text, row: SavedStore) { @name.add_unique(unicode.name_key(row.details.name)) }
 }

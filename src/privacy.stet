@@ -28,8 +28,8 @@ fn reply_to(db: State, question: Question) -> Reply {
   }
 }
 
-// Swapping the deliveries, flags, tanks, histories, staff's names and inviters for any others
-// changes no reply, and no refusal.
+// Swapping the deliveries, flags, tanks, histories, staff's names, inviters and shipping records
+// for any others changes no reply, and no refusal.
 pub fn secrets_change_no_reply(edit db: State, other: State, question: Question) -> ProofOnly<Bool>
     fails nothing {
   claim result
@@ -43,6 +43,8 @@ pub fn secrets_change_no_reply(edit db: State, other: State, question: Question)
   db.names = copy other.names
   db.joining_names = copy other.joining_names
   db.inviters = copy other.inviters
+  db.stores = copy other.stores
+  db.store_history = copy other.store_history
   after = reply_to(db, question)
   proof_only(identical(before, after))
 }

@@ -102,3 +102,19 @@ pub fn Notice.editions(self) -> List<Edition> {
 
   @earlier + [copy @current]
 }
+
+pub type Contact = Text
+  where not it.is_blank() and it.char_count() <= 1_000, "Enter 1 to 1,000 characters."
+
+pub data Store { name: Name, contact: Contact }
+pub data SavedStore { details: Store }
+
+// One entry in a store's or a shipment's history. It has the details as they were saved, or as they
+// were when it was removed.
+pub data Revision<T: Owned> {
+  kind: EntryKind,
+  details: T,
+  reason: Text,
+  author_id: Text,
+  at: Moment,
+}

@@ -15,6 +15,7 @@ import ./recalls
 import ./reset
 import ./shoppers
 import ./state { database }
+import ./stores
 import ./tanks
 import ./traces
 
@@ -39,6 +40,7 @@ pub fn add(edit router: backend.Router) {
   recalls.add_routes(edit router)
   reset.add_routes(edit router)
   shoppers.add_routes(edit router)
+  stores.add_routes(edit router)
   tanks.add_routes(edit router)
   traces.add_routes(edit router)
   backend.add_sign_out(edit router, database)

@@ -18,13 +18,14 @@ import ../share/cans { CanRange }
 import ./account { signed_in }
 import ./notices { Wording }
 import ./people { invited }
-import ./records { Delivery, Sheet }
+import ./records { Delivery, Sheet, Store }
 import ./shoppers { Verdict }
 import ./batches
 import ./deliveries
+import ./stores
 import ./tanks
 
-// Ann is on the quality staff. `ids` has each tank's, delivery's and batch's id, by its name.
+// Ann is on the quality staff. `ids` has each record's id, by its name.
 pub data Cannery { manager: TestClient, ann: TestClient, ids: Map<Text, Text> = Map() }
 
 pub fn Cannery.id(self, name: Str) -> Text { @ids.get(name) else panic("it isn't in the sample") }
@@ -131,5 +132,18 @@ pub fn sample_cannery() -> Cannery {
   cannery.record(8, "C", true, ["B-6"], 4700, 4999)
   cannery.record(9, "C", false, ["D-41", "B-7"], 6000, 6099)
   cannery.record(10, "B", true, ["D-42"], 6100, 6999)
+  cannery
+}
+
+// The sample knows a store by the first word of its name.
+pub fn Cannery.add_store(edit self, name: Str, contact: Str) {
+  @ids[name.cut(' ').0] = @ann.send(Server.stores.add(Store { name, contact }))
+}
+
+pub fn cannery_with_stores() -> Cannery {
+  var cannery = sample_cannery()
+  cannery.add_store("Cedar Foods", "Cy, 555-0103")
+  cannery.add_store("Alder Market", "Al, 555-0101")
+  cannery.add_store("Birch Grocers", "Bea, 555-0102")
   cannery
 }

@@ -5,8 +5,10 @@ import server/private_rows { Private }
 import server/saved_state
 import server/store
 import ../share/cans { CanNumber, CanRange, covers, overlap }
-import ./indexes { BatchIndexes, DeliveryIndexes, TankIndexes }
-import ./records { Batch, Correction, Entry, Flag, Notice, SavedDelivery, Sheet, Tank }
+import ./indexes { BatchIndexes, DeliveryIndexes, StoreIndexes, TankIndexes }
+import ./records {
+  Batch, Correction, Entry, Flag, Notice, Revision, SavedDelivery, SavedStore, Sheet, Store, Tank,
+}
 import ./roles { Role }
 import ./tracing
 
@@ -42,6 +44,10 @@ pub type State {
 
   // By the delivery's id, and the flag's place among that delivery's, from 0.
   pub flags: store.Table<(Text, Int), Flag> = store.Table(),
+  pub stores: store.Table<Text, SavedStore, store.InMemory, StoreIndexes> = store.Table(),
+
+  // By the store's id, and the entry's place in its history, from 0.
+  pub store_history: store.Table<(Text, Int), Revision<Store>> = store.Table(),
 }
 
 pub State is store.Tables
@@ -77,6 +83,8 @@ pub State is saved_state.Stored {
       history,
       notices,
       flags,
+      stores,
+      store_history,
     } = after
 
     is_manager = tx.role >= Role.manager.rank()
@@ -215,6 +223,40 @@ pub State is saved_state.Stored {
     kept_editions = tx.keeps_rule("a notice's earlier versions are kept", keeps_editions)
     proved require kept_editions
 
+    shipping_unchanged = stores.all_changes(before.stores, (_, _, _) => false)
+    kept_shipping = tx.keeps_rule(
+      "only quality staff and managers can change the shipping records",
+      tx.role >= Role.quality.rank() or shipping_unchanged,
+    )
+    proved require kept_shipping
+
+    // Shoppers' answers come from the notices and the batches alone, as privacy.stet shows.
+    kept_apart = tx.keeps_rule(
+      "a change to the shipping records leaves the notices and the other records alone",
+      shipping_unchanged or (notices_unchanged and records_unchanged),
+    )
+    proved require kept_apart
+
+    are_stores_logged = stores.all_changes(before.stores, (id, old_row, row) => {
+      entry = store_history.get((id, before.store_history.count_under(id))) else return false
+      is_true_entry(entry, old_row?.details, row?.details, tx.user_id, tx.now)
+    })
+
+    are_real_store_entries = store_history.all_changes(
+      before.store_history,
+      (key, old_entry, _) => {
+        old_entry is none
+          and key.1 == before.store_history.count_under(key.0)
+          and stores.get(key.0) != before.stores.get(key.0)
+      },
+    )
+
+    kept_store_history = tx.keeps_rule(
+      "a store's history has each change to it, and nothing else, for good",
+      are_stores_logged and are_real_store_entries,
+    )
+    proved require kept_store_history
+
     // The invariants and an index guard these. Here it's shown that no mutation can break them.
     if not tx.skips_proof {
       proved require if before.has_separate_cans() { after.has_separate_cans() }
@@ -225,7 +267,7 @@ pub State is saved_state.Stored {
 
   // These hold of all the rows. The trace relies on them.
   fn invariants(before: State, after: State, edit checks: saved_state.Checks) {
-    State { tanks, deliveries, batches, .. } = after
+    State { tanks, deliveries, batches, stores, .. } = after
     are_kept = tanks.all_changes(before.tanks, (id, _, _) => tanks.has(id))
       and deliveries.all_changes(before.deliveries, (id, _, _) => deliveries.has(id))
     kept_on_record = checks.keeps_rule("tanks and deliveries stay on record", are_kept)
@@ -246,7 +288,28 @@ pub State is saved_state.Stored {
 
     has_own_cans = batches.all_changes(before.batches, (id, _, _) => after.has_own_cans(id))
     checks.guard_rule("no can number belongs to two batches", has_own_cans)
+
+    stores_are_kept = stores.all_changes(before.stores, (id, _, _) => stores.has(id))
+    kept_stores = checks.keeps_rule("stores stay on record", stores_are_kept)
+    proved require kept_stores
   }
+}
+
+// Whether the entry says what became of a row, who did that and when.
+fn is_true_entry<T: Owned + Equal>(
+  entry: Revision<T>,
+  old_row: T?,
+  row: T?,
+  user_id: Str,
+  now: Moment,
+) -> Bool {
+  is_faithful = match entry.kind {
+    :recorded => old_row is none and row == entry.details
+    :corrected => old_row is not none and row == entry.details
+    :removed => row is none and old_row == entry.details
+  }
+
+  is_faithful and entry.author_id == user_id and entry.at == now
 }
 
 fn State.has_sources_of(self, sheet: Sheet) -> Bool {

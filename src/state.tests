@@ -76,6 +76,18 @@ fn raised_flag() -> Flag {
   }
 }
 
+fn revision<T: Owned>(kind: records.EntryKind, take details: T) -> Revision<T> {
+  Revision { kind, details, reason: "", author_id: "ann", at: Moment.epoch() }
+}
+
+fn store_called(name: records.Name) -> Store { Store { name, contact: "555-0101" } }
+
+fn force_store(edit db: State, id: Text, name: records.Name) {
+  entry = revision(if db.stores.has(id) { :corrected } else { :recorded }, store_called(name))
+  db.stores.put(id, SavedStore { details: entry.details })
+  db.store_history.insert((id, db.store_history.count_under(id)), entry)
+}
+
 // The second batch took the first's leftovers, and a notice covers both.
 pub fn sample_state() -> State {
   var sample = State {}
@@ -90,6 +102,7 @@ pub fn sample_state() -> State {
   force_batch(edit sample, "second", Sheet { ..sheet_at(2), leftover_ids: ["first"] })
   sample.flags.insert(("beans", 0), raised_flag())
   sample.notices.insert("beans", Notice { current: edition_up_to(299), earlier: [] })
+  force_store(edit sample, "alder", "Alder")
   sample
 }
 
@@ -316,4 +329,52 @@ test "a new flag can't bury an open one by passing for answered, or be put in an
   )
   expect broken_rule(:quality, db => db.flags.put(("beans", 1), flag))
     == "a flag is saved with its author and its notice's version"
+}
+
+const staff_only = "only quality staff and managers can change the shipping records"
+
+test "a viewer can't change a store" {
+  id = each("alder", "new")
+  expect broken_rule(:quality, db => force_store(edit db, id, "Birch")) is none
+  expect broken_rule(:viewer, db => force_store(edit db, id, "Birch")) == staff_only
+}
+
+test "a change to a store leaves the notices and the batches alone" {
+  update = Notice { current: edition_up_to(299), earlier: [edition_up_to(299)] }
+  is_notice = each(true, false)
+  expect broken_rule(:manager, db => {
+    force_store(edit db, "new", "Birch")
+    if is_notice {
+      db.notices.put("beans", update)
+    } else {
+      force_batch(edit db, "new", sheet_at(3))
+    }
+  }) == "a change to the shipping records leaves the notices and the other records alone"
+}
+
+test "a store's history has each change as it was made, and nothing else" {
+  rule = "a store's history has each change to it, and nothing else, for good"
+  renamed = SavedStore { details: store_called("Birch") }
+  true_entry = revision(:corrected, renamed.details)
+  expect broken_rule(:manager, db => db.stores.put("alder", renamed)) == rule
+  expect broken_rule(:manager, db => db.store_history.put(("alder", each(0, 1)), true_entry))
+    == rule
+  expect broken_rule(:manager, db => db.store_history.remove(("alder", 0))) == rule
+  entry = each(
+    revision(:corrected, store_called("Cedar")),
+    Revision { ..true_entry, kind: :recorded },
+    Revision { ..true_entry, author_id: "bo" },
+    Revision { ..true_entry, at: Moment.epoch() + 1h },
+  )
+  expect broken_rule(:manager, db => {
+    db.stores.put("alder", renamed)
+    db.store_history.put(("alder", 1), entry)
+  }) == rule
+}
+
+test "a store can't be removed" {
+  expect broken_rule(:manager, db => {
+    db.stores.remove("alder")
+    db.store_history.put(("alder", 1), revision(:removed, store_called("Alder")))
+  }) == "stores stay on record"
 }

@@ -15,6 +15,8 @@ import ./notice_screen
 import ./people_screen
 import ./reset_screens
 import ./sign_in { SignInForm }
+import ./store_screen
+import ./stores_screen
 import ./tanks_screen
 
 // Staff may share a computer, and a draft can name a supplier or a finding.

@@ -2,6 +2,7 @@
 import locale
 import ../../src/deliveries { Delivery }
 import ../../src/delivery_history { ShownCorrection }
+import ./version_history { Changes }
 
 pub view DeliveryCorrections(corrections: [ShownCorrection]) {
   <section class="corrections">
@@ -20,13 +21,7 @@ pub view DeliveryCorrections(corrections: [ShownCorrection]) {
 }
 
 pub view DeliveryChanges(before: Delivery, after: Delivery) {
-  live earlier_parts = parts_of(before)
-
-  for i, (label, text) in parts_of(after) key i {
-    if text != @earlier_parts[i].1 {
-      <p class="change">"{label}: {@earlier_parts[i].1} → {text}"</p>
-    }
-  }
+  <Changes before={parts_of(before)} after={parts_of(after)}/>
 }
 
 fn parts_of(delivery: Delivery) -> List<(Text, Text)> {

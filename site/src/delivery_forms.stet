@@ -4,7 +4,7 @@ import editing { Draft }
 import locale
 import widgets/dialog { Dialog }
 import ../../src/deliveries { Delivery }
-import ./layout { Field }
+import ./layout { Field, FormButtons }
 
 pub view NewDeliveryDialog(on.close) {
   var today = locale.local_date(Clock.now())
@@ -23,7 +23,7 @@ pub view NewDeliveryDialog(on.close) {
       <h2>"New delivery"</h2>
       <drafts.Autosave name="delivery"/>
       <DeliveryFields delivery={edit @draft}/>
-      <Buttons on.cancel={on.close()}/>
+      <FormButtons save="Save delivery" on.cancel={on.close()}/>
     </form>
   </Dialog>
 }
@@ -44,7 +44,7 @@ pub view CorrectDeliveryDialog(id: Str, delivery: Delivery, on.close) {
       <drafts.Autosave name="delivery"/>
       <DeliveryFields delivery={edit @draft}/>
       <Field label="Why is it being corrected?" name="reason" required/>
-      <Buttons on.cancel={on.close()}/>
+      <FormButtons save="Save delivery" on.cancel={on.close()}/>
     </form>
   </Dialog>
 }
@@ -60,19 +60,4 @@ view DeliveryFields(edit delivery: Draft<Delivery>) {
   <Field label="What arrived" value={edit @delivery.produce} placeholder="Green beans" required/>
   <Field label="Who supplied it" value={edit @delivery.supplier} required/>
   <Field label="Received on" type="date" value={edit @delivery.received_on} required/>
-}
-
-view Buttons(on.cancel) {
-  <footer>
-    <button
-      type="button"
-      on.click={
-        form.reset()
-        on.cancel()
-      }
-    >
-      "Cancel"
-    </button>
-    <button class="primary">"Save delivery"</button>
-  </footer>
 }

@@ -63,6 +63,9 @@ view AmendmentRow(amendment: Amendment) {
           "{amendment.author} corrected delivery "
           <a href="/desk/deliveries/{amendment.id}">{after.code}</a>
         }
+        :store(name) => {
+          "{amendment.author} corrected store " <a href="/desk/stores/{amendment.id}">{name}</a>
+        }
       }
     </strong>
     <small>{locale.date_time(amendment.at)}</small>

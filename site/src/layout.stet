@@ -51,6 +51,7 @@ pub view Desk(children: view()) in Layout {
         <SectionLink section="deliveries"><Icon name={icons.truck}/>"Deliveries"</SectionLink>
         <SectionLink section="batches"><Icon name={icons.clipboard_list}/>"Batches"</SectionLink>
         <SectionLink section="tanks"><Icon name={icons.cylinder}/>"Tanks"</SectionLink>
+        <SectionLink section="stores"><Icon name={icons.store}/>"Stores"</SectionLink>
         if @me.may_decide {
           <SectionLink section="people"><Icon name={icons.users}/>"People"</SectionLink>
         }
@@ -74,3 +75,19 @@ view SectionLink(section: Str, children: view()) {
 // An input and its label. If what's typed is refused, Stet puts the reason after the label, inside
 // the div.
 pub view Field(label: Str, ...input) {<div><label>{label} <input .../></label></div>}
+
+// The end of a form that's in a dialog. Canceling erases its draft.
+pub view FormButtons(save: Str, on.cancel) {
+  <footer>
+    <button
+      type="button"
+      on.click={
+        form.reset()
+        on.cancel()
+      }
+    >
+      "Cancel"
+    </button>
+    <button class="primary">{save}</button>
+  </footer>
+}

@@ -1,0 +1,65 @@
+// The stores that cans are shipped to.
+import calls { Edit }
+import fields
+import unicode
+import server/backend { Tx, User }
+import ./access
+import ./records { EntryKind, Reason, SavedStore }
+import ./revisions { Version }
+import ./state { State }
+
+pub type Store = records.Store
+
+pub data ListedStore { key id: Text, name: Text, contact: Text }
+
+pub ListedStore is fields.Fields
+
+// In the order of their names.
+export query list(user: User, db: State) -> List<ListedStore> {
+  access.stores(db, user)
+    .map((id, saved) => ListedStore {
+      id,
+      name: saved.details.name,
+      contact: saved.details.contact,
+    })
+    .sorted_by(listed => unicode.name_key(listed.name))
+}
+
+// Oldest first, so the last is the store as it is now.
+export query versions(user: User, db: State, id: Text) -> List<Version<Store>> {
+  access.store_history(db, user, id).map(entry => revisions.shown(db, entry, entry.details))
+}
+
+export mutation add(_user: User, edit db: State, edit tx: Tx, store: Store) -> Text {
+  access.permit(tx.role, :record)
+  id = tx.new_id()
+  save(edit db, tx, id, :recorded, store, "")
+  id
+}
+
+export mutation correct(
+  user: User,
+  edit db: State,
+  edit tx: Tx,
+  id: Text,
+  change: Edit<Store>,
+  reason: Reason,
+) -> Store {
+  access.permit(tx.role, :record)
+  saved = access.store(db, user, id)
+  store = change.over(saved)
+  if store == saved { return store }
+  save(edit db, tx, id, :corrected, store, reason)
+  store
+}
+
+fn save(edit db: State, tx: Tx, id: Text, kind: EntryKind, store: Store, reason: Str) {
+  if db.stores.find(it => it.name, unicode.name_key(store.name)) is some((other_id, other))
+      and other_id != id {
+    fail calls.invalid("There's already a store called {other.details.name}.", field: "name")
+  }
+
+  db.stores.put(id, SavedStore { details: store })
+  place = db.store_history.count_under(id)
+  db.store_history.insert((id, place), revisions.entry(tx, kind, store, reason))
+}
