@@ -147,6 +147,15 @@ fn gaps_in(merged: [CanRange]) -> List<CanRange> {
   gaps
 }
 
+// It's the lowest number that passes the test, or none if none does.
+pub spec fn is_lowest(found: CanNumber?, passes: fn(Int) -> Bool) -> Bool {
+  if found is some(can) {
+    passes(can) and every number: Int { if passes(number) { can <= number } }
+  } else {
+    every number: Int { not passes(number) }
+  }
+}
+
 // Reads a number as someone copies it from a can, perhaps with spaces. Anything else is refused,
 // since a guess could give them the answer for a different can.
 pub fn read_number(typed: Str) -> CanNumber? {

@@ -6,7 +6,7 @@ import server/backend { User }
 import server/private_rows { Private }
 import server/store { Row, Table }
 import ../share/cans { CanNumber, CanRange }
-import ./records { Batch, Correction, Entry, Flag, Notice, Revision, SavedDelivery, SavedStore, Store, Tank }
+import ./records { Batch, Correction, Entry, Flag, Notice, Revision, SavedDelivery, SavedStore, Shipment, Store, Tank }
 import ./roles { Role }
 import ./state { State }
 
@@ -124,6 +124,14 @@ pub fn store_history(db: State, _user: User, id: Str) -> List<Revision<Store>> {
 // Every correction of a store, with the store's id.
 pub fn store_amendments(db: State, _user: User) -> List<(Text, Revision<Store>)> {
   later_entries(db.store_history)
+}
+
+// With their ids, in the order that they were recorded.
+pub fn shipments(db: State, _user: User) -> List<(Text, Shipment)> {
+  claim every (id, listed) in result { db.shipments.row(id) == listed }
+  claim every id: Text { if db.shipments.row(id) is some(saved) { result.has((id, saved)) } }
+
+  db.shipments.all().to_list()
 }
 
 // ## What's public

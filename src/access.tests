@@ -29,7 +29,7 @@ test "each route keeps users apart" with scenarios {
     :shared("/_calls/deliveries/list /_calls/deliveries/one /_calls/delivery_history/*"),
     :shared("/_calls/notices/proposal /_calls/notices/wording"),
     :shared("/_calls/desk/* /_calls/shoppers/*"),
-    :shared("/_calls/stores/list /_calls/stores/versions"),
+    :shared("/_calls/stores/list /_calls/stores/versions /_calls/shipment_lists/*"),
   ])
 }
 
@@ -90,6 +90,7 @@ const not_for_viewers: List<Text> = [
   "/_calls/tanks/* except /_calls/tanks/list",
   "/_calls/deliveries/* except /_calls/deliveries/list /_calls/deliveries/one",
   "/_calls/stores/* except /_calls/stores/list /_calls/stores/versions",
+  "/_calls/shipments/*",
 ]
 
 // This is called for each of two users, on one server. If the test can't make an export work, it

@@ -8,6 +8,7 @@ import extra/data_table { Query, ServerPage }
 import server/backend { Tx, User }
 import server/private_rows { Private }
 import ./access
+import ./days
 import ./recalls { Stage }
 import ./records { Correction, Reason, SavedDelivery }
 import ./searches
@@ -90,16 +91,11 @@ export mutation correct(
   details
 }
 
-// No time zone is further ahead of UTC than this.
-const furthest_zone = 14h
-
 fn check_details(db: State, now: Moment, id: Str, delivery: Delivery) {
   namesake = db.deliveries.find(it => it.code, unicode.name_key(delivery.code))
   if namesake is some((other_id, _)) and other_id != id {
     fail calls.invalid("Delivery {delivery.code} is already on record.", field: "code")
   }
 
-  if delivery.received_on > time.date(now + furthest_zone) {
-    fail calls.invalid("That day hasn't come yet.", field: "received_on")
-  }
+  days.check_has_come(delivery.received_on, now, field: "received_on")
 }

@@ -3,7 +3,7 @@
 import unicode
 import server/private_rows { Private }
 import server/store
-import ./records { Batch, SavedDelivery, SavedStore, Tank }
+import ./records { Batch, SavedDelivery, SavedStore, Shipment, Tank }
 
 pub data TankIndexes { name: store.Index<Text> }
 
@@ -38,4 +38,10 @@ pub data StoreIndexes { name: store.Index<Text> }
 
 pub StoreIndexes is store.Indexes<Text, SavedStore> {
   fn add_keys(edit self, _id: Text, row: SavedStore) { @name.add_unique(unicode.name_key(row.details.name)) }
+}
+
+pub data ShipmentIndexes { last_can: store.Index<Int> }
+
+pub ShipmentIndexes is store.Indexes<Text, Shipment> {
+  fn add_keys(edit self, _id: Text, shipment: Shipment) { @last_can.add(shipment.cans.last) }
 }

@@ -45,6 +45,8 @@ pub fn secrets_change_no_reply(edit db: State, other: State, question: Question)
   db.inviters = copy other.inviters
   db.stores = copy other.stores
   db.store_history = copy other.store_history
+  db.shipments = copy other.shipments
+  db.shipment_history = copy other.shipment_history
   after = reply_to(db, question)
   proof_only(identical(before, after))
 }

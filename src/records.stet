@@ -108,6 +108,7 @@ pub type Contact = Text
 
 pub data Store { name: Name, contact: Contact }
 pub data SavedStore { details: Store }
+pub data Shipment { store_id: Text, shipped_on: time.Date, cans: CanRange }
 
 // One entry in a store's or a shipment's history. It has the details as they were saved, or as they
 // were when it was removed.

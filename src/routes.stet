@@ -13,6 +13,8 @@ import ./notices
 import ./people
 import ./recalls
 import ./reset
+import ./shipment_lists
+import ./shipments
 import ./shoppers
 import ./state { database }
 import ./stores
@@ -39,6 +41,8 @@ pub fn add(edit router: backend.Router) {
   people.add_routes(edit router)
   recalls.add_routes(edit router)
   reset.add_routes(edit router)
+  shipment_lists.add_routes(edit router)
+  shipments.add_routes(edit router)
   shoppers.add_routes(edit router)
   stores.add_routes(edit router)
   tanks.add_routes(edit router)

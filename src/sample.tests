@@ -19,6 +19,7 @@ import ./account { signed_in }
 import ./notices { Wording }
 import ./people { invited }
 import ./records { Delivery, Sheet, Store }
+import ./shipments { Details }
 import ./shoppers { Verdict }
 import ./batches
 import ./deliveries
@@ -145,5 +146,26 @@ pub fn cannery_with_stores() -> Cannery {
   cannery.add_store("Cedar Foods", "Cy, 555-0103")
   cannery.add_store("Alder Market", "Al, 555-0101")
   cannery.add_store("Birch Grocers", "Bea, 555-0102")
+  cannery
+}
+
+pub fn Cannery.shipment(self, store: Str, first: Int, last: Int) -> Details {
+  shipped_on = time.Date.parse("2027-02-26") else never
+  Details { store_id: @id(store), shipped_on, cans: CanRange { first, last } }
+}
+
+// The sample knows a shipment by its range, as in "1000–2199".
+pub fn Cannery.ship(edit self, store: Str, first: Int, last: Int) {
+  details = @shipment(store, first, last)
+  @ids[details.cans.label()] = @ann.send(Server.shipments.record(details))
+}
+
+pub fn cannery_with_shipments() -> Cannery {
+  var cannery = cannery_with_stores()
+  cannery.ship("Alder", 1000, 2199)
+  cannery.ship("Alder", 3700, 3999)
+  cannery.ship("Birch", 2200, 2599)
+  cannery.ship("Birch", 2600, 3599)
+  cannery.ship("Cedar", 4000, 4399)
   cannery
 }

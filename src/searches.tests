@@ -4,6 +4,7 @@ import ./batch_lists
 import ./deliveries
 import ./main { play }
 import ./sample { sample_cannery }
+import ./shipment_lists
 
 test "each list takes the longest search that could match, and refuses a huge one" with scenarios {
   play(() => {
@@ -16,6 +17,7 @@ test "each list takes the longest search that could match, and refuses a huge on
     query = Query { search, filter }
     expect ann.post_call(Server.batch_lists.list(query)).status() == status
     expect ann.post_call(Server.deliveries.list(query)).status() == status
+    expect ann.post_call(Server.shipment_lists.list(query)).status() == status
     if search.is_empty() { return }
     for ingredient in batch_lists.Ingredient.all {
       expect ann.post_call(Server.batch_lists.choices(ingredient, search, [])).status() == status

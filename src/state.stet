@@ -5,11 +5,13 @@ import server/private_rows { Private }
 import server/saved_state
 import server/store
 import ../share/cans { CanNumber, CanRange, covers, overlap }
-import ./indexes { BatchIndexes, DeliveryIndexes, StoreIndexes, TankIndexes }
+import ./indexes { BatchIndexes, DeliveryIndexes, ShipmentIndexes, StoreIndexes, TankIndexes }
 import ./records {
-  Batch, Correction, Entry, Flag, Notice, Revision, SavedDelivery, SavedStore, Sheet, Store, Tank,
+  Batch, Correction, Entry, Flag, Notice, Revision, SavedDelivery, SavedStore, Sheet, Shipment,
+  Store, Tank,
 }
 import ./roles { Role }
+import ./stock
 import ./tracing
 
 // A form shows the message that follows each `where`.
@@ -48,6 +50,10 @@ pub type State {
 
   // By the store's id, and the entry's place in its history, from 0.
   pub store_history: store.Table<(Text, Int), Revision<Store>> = store.Table(),
+  pub shipments: store.Table<Text, Shipment, store.InMemory, ShipmentIndexes> = store.Table(),
+
+  // By the shipment's id, and the entry's place in its history, from 0.
+  pub shipment_history: store.Table<(Text, Int), Revision<Shipment>> = store.Table(),
 }
 
 pub State is store.Tables
@@ -85,6 +91,8 @@ pub State is saved_state.Stored {
       flags,
       stores,
       store_history,
+      shipments,
+      shipment_history,
     } = after
 
     is_manager = tx.role >= Role.manager.rank()
@@ -224,6 +232,7 @@ pub State is saved_state.Stored {
     proved require kept_editions
 
     shipping_unchanged = stores.all_changes(before.stores, (_, _, _) => false)
+      and shipments.all_changes(before.shipments, (_, _, _) => false)
     kept_shipping = tx.keeps_rule(
       "only quality staff and managers can change the shipping records",
       tx.role >= Role.quality.rank() or shipping_unchanged,
@@ -257,17 +266,38 @@ pub State is saved_state.Stored {
     )
     proved require kept_store_history
 
+    are_shipments_logged = shipments.all_changes(before.shipments, (id, old_row, row) => {
+      entry = shipment_history.get((id, before.shipment_history.count_under(id))) else return false
+      is_true_entry(entry, old_row, row, tx.user_id, tx.now)
+    })
+
+    are_real_shipment_entries = shipment_history.all_changes(
+      before.shipment_history,
+      (key, old_entry, _) => {
+        old_entry is none
+          and key.1 == before.shipment_history.count_under(key.0)
+          and shipments.get(key.0) != before.shipments.get(key.0)
+      },
+    )
+
+    kept_shipment_history = tx.keeps_rule(
+      "a shipment's history has each change to it, and nothing else, for good",
+      are_shipments_logged and are_real_shipment_entries,
+    )
+    proved require kept_shipment_history
+
     // The invariants and an index guard these. Here it's shown that no mutation can break them.
     if not tx.skips_proof {
       proved require if before.has_separate_cans() { after.has_separate_cans() }
       proved require if before.has_all_sources() { after.has_all_sources() }
       proved require if before.has_separate_starts() { after.has_separate_starts() }
+      proved require if stock.has_separate_shipments(before) { stock.has_separate_shipments(after) }
     }
   }
 
   // These hold of all the rows. The trace relies on them.
   fn invariants(before: State, after: State, edit checks: saved_state.Checks) {
-    State { tanks, deliveries, batches, stores, .. } = after
+    State { tanks, deliveries, batches, stores, shipments, .. } = after
     are_kept = tanks.all_changes(before.tanks, (id, _, _) => tanks.has(id))
       and deliveries.all_changes(before.deliveries, (id, _, _) => deliveries.has(id))
     kept_on_record = checks.keeps_rule("tanks and deliveries stay on record", are_kept)
@@ -292,6 +322,18 @@ pub State is saved_state.Stored {
     stores_are_kept = stores.all_changes(before.stores, (id, _, _) => stores.has(id))
     kept_stores = checks.keeps_rule("stores stay on record", stores_are_kept)
     proved require kept_stores
+
+    have_stores =
+      shipments.all_new_values(before.shipments, it => it.store_id, id => stores.has(id))
+    kept_their_stores = checks.keeps_rule("a shipment's store is on record", have_stores)
+    proved require kept_their_stores
+
+    are_apart = shipments.all_changes(before.shipments, (id, _, row) => {
+      shipment = row else return true
+      stock.shipments_with(after, shipment.cans).all(((other_id, _)) => other_id == id)
+    })
+
+    checks.guard_rule("no can is in two shipments", are_apart)
   }
 }
 
@@ -437,6 +479,29 @@ pub fn State.batch_with_cans(self, range: CanRange, except_id: Str? = none) -> B
   none
 }
 
+// Returns those of these cans that no batch has.
+pub fn State.unbatched(self, range: CanRange) -> List<CanRange> {
+  claim cans.is_merged(result)
+  claim if @has_separate_cans() {
+    every number: Int {
+      covers(result, number) == (range.has(number) and not @is_batched(number))
+    }
+  }
+
+  var batched = List<CanRange>()
+  for id in @ids_ending_in(range.first, @next_last_can(range.last) else range.last) {
+    batched.push(@batches.get(id)?.sheet.cans else panic("that index only has batches with cans"))
+  }
+
+  cans.without([range], batched)
+}
+
+pub spec fn State.is_batched(self, number: Int) -> Bool {
+  any id: Text {
+    @batches.row(id) is some(batch) and batch.sheet.has_can(number)
+  }
+}
+
 fn State.next_last_can(self, number: CanNumber) -> CanNumber? {
   claim if result is some(last) {
     last > number and any id: Text {
@@ -514,4 +579,5 @@ pub proof fn new_state_is_valid() {
   claim State {}.has_separate_cans()
     and State {}.has_all_sources()
     and State {}.has_separate_starts()
+    and stock.has_separate_shipments(State {})
 }

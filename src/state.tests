@@ -88,6 +88,20 @@ fn force_store(edit db: State, id: Text, name: records.Name) {
   db.store_history.insert((id, db.store_history.count_under(id)), entry)
 }
 
+fn to_alder(first: Int, last: Int) -> Shipment {
+  Shipment {
+    store_id: "alder",
+    shipped_on: time.date(Moment.epoch()),
+    cans: CanRange { first, last },
+  }
+}
+
+fn force_shipment(edit db: State, id: Text, shipment: Shipment) {
+  entry = revision(if db.shipments.has(id) { :corrected } else { :recorded }, shipment)
+  db.shipments.put(id, shipment)
+  db.shipment_history.insert((id, db.shipment_history.count_under(id)), entry)
+}
+
 // The second batch took the first's leftovers, and a notice covers both.
 pub fn sample_state() -> State {
   var sample = State {}
@@ -103,6 +117,7 @@ pub fn sample_state() -> State {
   sample.flags.insert(("beans", 0), raised_flag())
   sample.notices.insert("beans", Notice { current: edition_up_to(299), earlier: [] })
   force_store(edit sample, "alder", "Alder")
+  force_shipment(edit sample, "crate", to_alder(150, 199))
   sample
 }
 
@@ -377,4 +392,39 @@ test "a store can't be removed" {
     db.stores.remove("alder")
     db.store_history.put(("alder", 1), revision(:removed, store_called("Alder")))
   }) == "stores stay on record"
+}
+
+test "a viewer can't change a shipment" {
+  (id, shipment) = each(("crate", to_alder(150, 200)), ("new", to_alder(200, 210)))
+  expect broken_rule(:quality, db => force_shipment(edit db, id, shipment)) is none
+  expect broken_rule(:viewer, db => force_shipment(edit db, id, shipment)) == staff_only
+}
+
+test "a shipment's history has each change as it was made, and nothing else" {
+  rule = "a shipment's history has each change to it, and nothing else, for good"
+  true_entry = revision(:removed, to_alder(150, 199))
+  expect broken_rule(:manager, db => db.shipments.remove("crate")) == rule
+  expect broken_rule(:manager, db => db.shipments.put("crate", to_alder(150, 200))) == rule
+  expect broken_rule(:manager, db => db.shipment_history.put(("crate", each(0, 1)), true_entry))
+    == rule
+  entry = each(true_entry, revision(:removed, to_alder(150, 200)), Revision {
+    ..true_entry,
+    kind: :corrected,
+  })
+
+  expect broken_rule(:manager, db => {
+    db.shipments.remove("crate")
+    db.shipment_history.put(("crate", 1), entry)
+  }) == if entry == true_entry { none } else { rule }
+}
+
+test "a shipment's store is on record, and no can is in two shipments" {
+  expect broken_rule(:manager, db => force_shipment(edit db, "new", Shipment {
+    ..to_alder(100, 149),
+    store_id: "gone",
+  })) == "a shipment's store is on record"
+
+  (first, last) = each((100, 150), (199, 250), (160, 170), (100, 299), (160, 199))
+  expect broken_rule(:manager, db => force_shipment(edit db, "new", to_alder(first, last)))
+    == "no can is in two shipments"
 }

@@ -1,0 +1,70 @@
+// Recording shipments, and putting mistakes right.
+import calls
+import time
+import server/backend { Tx, User }
+import ../share/cans { CanNumber, CanRange, covers }
+import ./access
+import ./days
+import ./records { EntryKind, Shipment }
+import ./revisions
+import ./state { State }
+import ./stock
+
+// A shipment as its form has it. `store_id` is none until a store is chosen.
+pub data Details { store_id: Text?, shipped_on: time.Date, cans: CanRange }
+
+export mutation record(user: User, edit db: State, edit tx: Tx, details: Details) -> Text {
+  access.permit(tx.role, :record)
+  id = tx.new_id()
+  shipment = checked(user, db, tx.now, details, had: [])
+  db.shipments.insert(id, shipment)
+  add_to_history(edit db, tx, id, :recorded, shipment, "")
+  id
+}
+
+// `had` has the cans that the shipment had before. Those aren't checked again, since their batch
+// may have been corrected since.
+fn checked(user: User, db: State, now: Moment, details: Details, had: [CanRange]) -> Shipment {
+  store_id = details.store_id else fail calls.invalid("Choose a store.", field: "store_id")
+  if not db.stores.has(store_id) {
+    fail calls.invalid("That store isn't on record.", field: "store_id")
+  }
+
+  days.check_has_come(details.shipped_on, now, field: "shipped_on")
+  if lowest_refused(db, details.cans, had) is some(can) {
+    why = if stock.shipments_with(db, CanRange { first: can, last: can }).first()
+        is some((_, other)) {
+      "Can {can} was already shipped to {access.store(db, user, other.store_id).name}."
+    } else {
+      "No batch has can {can}."
+    }
+
+    fail calls.invalid(why, field: "cans.first")
+  }
+
+  Shipment { store_id, shipped_on: details.shipped_on, cans: details.cans }
+}
+
+fn lowest_refused(db: State, range: CanRange, had: [CanRange]) -> CanNumber? {
+  claim if db.has_separate_cans() and stock.has_separate_shipments(db) {
+    cans.is_lowest(result, number => {
+      range.has(number)
+        and not covers(had, number)
+        and (not db.is_batched(number) or stock.is_shipped(db, number))
+    })
+  }
+
+  cans.without(db.unbatched(range) + stock.shipped(db, range), had).first()?.first
+}
+
+fn add_to_history(
+  edit db: State,
+  tx: Tx,
+  id: Text,
+  kind: EntryKind,
+  shipment: Shipment,
+  reason: Str,
+) {
+  place = db.shipment_history.count_under(id)
+  db.shipment_history.insert((id, place), revisions.entry(tx, kind, shipment, reason))
+}
