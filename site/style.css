@@ -83,6 +83,7 @@ dialog.publishing { width: 40rem }
 
 /* Stores and shipments */
 .contact { white-space: pre-line; overflow-wrap: anywhere }
+.mark { display: block; font-weight: 500 }
 
 /* A trace */
 .ranges { display: flex; flex-wrap: wrap; gap: .5rem; padding: 0; list-style: none }

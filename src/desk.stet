@@ -11,13 +11,14 @@ import ./state { State }
 import ./tracing
 
 // A delivery that's flagged, or whose notice is in force. `findings` is how many wait for a
-// manager, and `tank_ids` are the tanks still to clean.
+// manager, `ranges` are the trace's, `covered` are the notice's, and `tank_ids` are the tanks still to clean.
 pub data OpenRecall {
   key id: Text,
   delivery: Delivery,
   stage: Stage,
   findings: Int,
   ranges: List<CanRange>,
+  covered: List<CanRange>,
   batch_ids: List<Text>,
   tank_ids: List<Text>,
 }
@@ -36,6 +37,7 @@ export query open_recalls(user: User, db: State) -> List<OpenRecall> {
       stage,
       findings: recalls.waiting_flags(user, db, id).size,
       ranges: tracing.affected_cans(batches, id),
+      covered: access.notice(db, id)?.current.ranges else [],
       batch_ids: steps.filter(step => not step.causes.is_empty()).map(step => copy step.id),
       tank_ids: access.tanks(db, user)
         .keys()

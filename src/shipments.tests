@@ -1,9 +1,11 @@
 import tasks
+import test_tabs { BrowserTab, css }
 import extra/data_table { Query }
 import server/scenarios
 import ./main { play }
 import ./people { invited }
 import ./sample { cannery_with_shipments }
+import ./recalls
 import ./shipment_lists
 
 test "a shipment is refused for the lowest can that no batch has, or that's been shipped"
@@ -75,5 +77,77 @@ test "shipments are found by their store or by a can's number, newest first" wit
       expect cannery.ann.send(Server.shipment_lists.list(query)).rows.map(row => row.cans.label())
         == expected
     }
+  })
+}
+
+fn fill_in(tab: BrowserTab, store: Str, first: Int, last: Int) {
+  tab.click("Record a shipment")
+  tab.type(css("#pick-store"), store)
+  tab.type("First can", "{first}")
+  tab.type("Last can", "{last}")
+}
+
+test "the form says why a shipment is refused, and only warns of a flagged delivery's cans"
+    with scenarios, test_tabs {
+  play(() => {
+    cannery = cannery_with_shipments()
+    cannery.ann.send(Server.recalls.raise_flag(cannery.id("D-41"), "Glass"))
+    tab = cannery.ann.open_tab("/desk")
+    tab.click("Shipments")
+    fill_in(tab, "Cedar Foods", 4900, 6010)
+    tab.click("Save shipment")
+    expect tab.texts(css(".field-error")) == ["No batch has can 5000."]
+    tab.type("First can", "4400")
+    tab.type("Last can", "4499")
+    expect tab.count(css(".alert")) == 0
+    tab.type("Last can", "4799")
+    expect tab.texts(css(".alert")) == ["Traced to suspect delivery D-41: 4500–4699."]
+    tab.click("Save shipment")
+    expect tab.texts(css("tbody tr:first-child td"))
+      == ["4400–4799", "Cedar Foods", "Mar 1, 2027", "400 cans"]
+  })
+}
+
+test "the form warns of recalled cans, even if they no longer trace, and of newly traced ones"
+    with scenarios, test_tabs {
+  play(() => {
+    cannery = cannery_with_shipments()
+    cannery.publish("D-41")
+    cannery.set_cleaned("B-7", true)
+    cannery.set_cleaned("B-6", false)
+    tab = cannery.ann.open_tab("/desk/shipments")
+    fill_in(tab, "Cedar Foods", 4400, 4799)
+    expect tab.texts(css(".alert")) == [
+      "Recalled under delivery D-41: 4500–4699.",
+      "Traced to suspect delivery D-41: 4400–4499, 4700–4799.",
+    ]
+  })
+}
+
+test "the form refuses a day that hasn't come on the device" with scenarios, test_tabs {
+  play(() => {
+    cannery = cannery_with_shipments()
+    scenarios.wait(6h)
+    tab = cannery.ann.open_tab("/desk/shipments")
+    fill_in(tab, "Cedar Foods", 4400, 4799)
+    tab.type("Shipped on", "2027-03-02")
+    tab.click("Save shipment")
+    expect tab.count(css(".field-error")) == 1
+    expect cannery.ann.send(Server.shipment_lists.list(Query {})).total == 5
+  })
+}
+
+test "a viewer can look up a can, or a store's shipments, and can't record one"
+    with scenarios, test_tabs {
+  play(() => {
+    (cannery, (viewer, _)) = (cannery_with_shipments(), invited("vic"))
+    tab = viewer.open_tab("/desk/shipments")
+    expect not tab.is_visible("Record a shipment")
+    tab.type("Store or can", "2600")
+    scenarios.wait(1s)
+    expect tab.texts(css("td")) == ["2600–3599", "Birch Grocers", "Feb 26, 2027", "1,000 cans"]
+    tab.visit("/desk/stores/{cannery.id("Alder")}")
+    tab.click("See its shipments")
+    expect tab.texts(css("td .stamp")) == ["3700–3999", "1000–2199"]
   })
 }

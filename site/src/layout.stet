@@ -52,6 +52,7 @@ pub view Desk(children: view()) in Layout {
         <SectionLink section="batches"><Icon name={icons.clipboard_list}/>"Batches"</SectionLink>
         <SectionLink section="tanks"><Icon name={icons.cylinder}/>"Tanks"</SectionLink>
         <SectionLink section="stores"><Icon name={icons.store}/>"Stores"</SectionLink>
+        <SectionLink section="shipments"><Icon name={icons.package}/>"Shipments"</SectionLink>
         if @me.may_decide {
           <SectionLink section="people"><Icon name={icons.users}/>"People"</SectionLink>
         }

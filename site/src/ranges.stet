@@ -1,5 +1,7 @@
 // Ranges of can numbers, as staff and shoppers both see them.
+import editing { Draft }
 import ../../share/cans { CanRange }
+import ./layout { Field }
 
 pub view Ranges(ranges: [CanRange], label: Str) {
   <ul class="ranges" aria-label={label}>
@@ -11,4 +13,20 @@ pub view Ranges(ranges: [CanRange], label: Str) {
 pub fn count_cans(ranges: [CanRange]) -> Text {
   total = cans.total(ranges)
   if total == 1 { "1 can" } else { "{total.with_commas()} cans" }
+}
+
+// Gives "2000–2199, 3700–3799".
+pub fn list_cans(ranges: [CanRange]) -> Text { ranges.map(range => range.label()).join(", ") }
+
+// The two ends of a range, in a form.
+pub view RangeFields(edit range: Draft<CanRange>) {
+  <Field label="First can" inputmode="numeric" value={edit @range.first} required/>
+  <Field label="Last can" inputmode="numeric" value={edit @range.last} required/>
+  <output class="muted whole-row">
+    if @range.value() is some(typed) {
+      "That's {count_cans([typed])}."
+    } else {
+      "The first and the last are both included."
+    }
+  </output>
 }

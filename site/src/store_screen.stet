@@ -14,6 +14,7 @@ view StoreScreen(id: Text) at "/desk/stores/{id}" in Desk {
   <title>{@store.name}</title>
   <header>
     <hgroup><h1>{@store.name}</h1><p class="contact">{@store.contact}</p></hgroup>
+    <a class="button ghost" href="/desk/shipments?filter=store:{id}">"See its shipments"</a>
     if @me.may_record {
       <button on.click={@is_correcting = true}>"Correct details"</button>
     }
