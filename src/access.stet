@@ -134,6 +134,23 @@ pub fn shipments(db: State, _user: User) -> List<(Text, Shipment)> {
   db.shipments.all().to_list()
 }
 
+pub fn shipment(db: State, _user: User, id: Str) -> Shipment {
+  db.shipments.get(id)
+    else fail calls.not_found("That shipment isn't on record. It may have been removed.")
+}
+
+// Oldest first. A shipment that has been removed still has one.
+pub fn shipment_history(db: State, _user: User, id: Str) -> List<Revision<Shipment>> {
+  entries = db.shipment_history.all().under(id).values()
+  if entries.is_empty() { fail calls.not_found("That shipment isn't on record.") }
+  entries
+}
+
+// Every correction and removal of a shipment, with the shipment's id.
+pub fn shipment_amendments(db: State, _user: User) -> List<(Text, Revision<Shipment>)> {
+  later_entries(db.shipment_history)
+}
+
 // ## What's public
 
 pub fn notice(db: State, delivery_id: Str) -> Notice? { db.notices.get(delivery_id) }

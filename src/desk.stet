@@ -52,6 +52,7 @@ pub type Change =
   | batch(code: Text, kind: EntryKind)
   | delivery(before: Delivery, after: Delivery)
   | store(name: Text)
+  | shipment(cans: CanRange, kind: EntryKind)
 
 // `id` is that of the record which was changed.
 pub data Amendment { id: Text, change: Change, reason: Text, author: Text, at: Moment }
@@ -77,8 +78,11 @@ export query recent_amendments(user: User, db: State) -> List<Amendment> {
   to_stores = access.store_amendments(db, user)
     .map(((id, entry)) => amendment_of(db, id, entry, :store(entry.details.name)))
 
+  to_shipments = access.shipment_amendments(db, user)
+    .map(((id, entry)) => amendment_of(db, id, entry, :shipment(entry.details.cans, entry.kind)))
+
   var newest =
-    (to_batches + to_deliveries + to_stores).sorted_by(amendment => amendment.at).reversed()
+    (to_batches + to_deliveries + to_stores + to_shipments).sorted_by(amendment => amendment.at).reversed()
   newest.truncate(max_amendments)
   newest
 }

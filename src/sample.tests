@@ -23,6 +23,7 @@ import ./shipments { Details }
 import ./shoppers { Verdict }
 import ./batches
 import ./deliveries
+import ./shipment_lists
 import ./stores
 import ./tanks
 
@@ -168,4 +169,25 @@ pub fn cannery_with_shipments() -> Cannery {
   cannery.ship("Birch", 2600, 3599)
   cannery.ship("Cedar", 4000, 4399)
   cannery
+}
+
+// The call that would correct a shipment to these details.
+pub fn Cannery.reshipment(self, label: Str, details: Details) -> ExportCall<Details> {
+  Server.shipments.correct(@id(label), Edit.of(@details_of(label), details), "Checked against the dispatch note")
+}
+
+pub fn Cannery.unshipment(self, label: Str) -> ExportCall<()> {
+  Server.shipments.remove(@id(label), Seen.of(@details_of(label)), "Entered twice")
+}
+
+fn Cannery.details_of(self, label: Str) -> Details {
+  history = @ann.send(Server.shipment_lists.history(@id(label)))
+  history.versions.last()?.details.details else panic("a history has an entry")
+}
+
+// Ann corrects a batch's cans.
+pub fn Cannery.set_cans(self, code: Str, first: Int, last: Int) {
+  sheet = @ann.send(Server.batches.sheet_of(@id(code)))
+  change = Edit.of(sheet, Sheet { ..sheet, cans: CanRange { first, last } })
+  _ = @ann.send(Server.batches.correct(@id(code), change, "Checked against the filler's count"))
 }

@@ -6,11 +6,19 @@ import extra/data_table { Query, ServerPage }
 import server/backend { User }
 import ../share/cans { CanRange }
 import ./access
+import ./revisions { Version }
 import ./searches
+import ./shipments { Details }
 import ./state { State }
 
 // `unbatched` are those of its cans that no batch has any more.
-pub data ShipmentRow { id: Text, store: Text, shipped_on: time.Date, cans: CanRange, unbatched: List<CanRange> }
+pub data ShipmentRow {
+  id: Text,
+  store: Text,
+  shipped_on: time.Date,
+  cans: CanRange,
+  unbatched: List<CanRange>,
+}
 
 pub ShipmentRow is fields.Fields
 
@@ -45,4 +53,23 @@ export query list(user: User, db: State, query: Query) -> ServerPage<ShipmentRow
   })
 
   ServerPage { rows, total: page.total, query: page.query }
+}
+
+// `store` is the name that the store has now.
+pub data ShownShipment { details: Details, store: Text }
+
+// `versions` is oldest first, so the last is the shipment as it is now.
+pub data History { versions: List<Version<ShownShipment>>, unbatched: List<CanRange> }
+
+export query history(user: User, db: State, id: Text) -> History {
+  entries = access.shipment_history(db, user, id)
+  versions = entries.map(entry => {
+    store = access.store(db, user, entry.details.store_id).name
+    revisions.shown(db, entry, ShownShipment {
+      details: shipments.details_of(entry.details),
+      store,
+    })
+  })
+
+  History { versions, unbatched: db.unbatched(entries[entries.size - 1].details.cans) }
 }

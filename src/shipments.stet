@@ -1,11 +1,11 @@
 // Recording shipments, and putting mistakes right.
-import calls
+import calls { Edit, Seen }
 import time
 import server/backend { Tx, User }
 import ../share/cans { CanNumber, CanRange, covers }
 import ./access
 import ./days
-import ./records { EntryKind, Shipment }
+import ./records { EntryKind, Reason, Shipment }
 import ./revisions
 import ./state { State }
 import ./stock
@@ -20,6 +20,44 @@ export mutation record(user: User, edit db: State, edit tx: Tx, details: Details
   db.shipments.insert(id, shipment)
   add_to_history(edit db, tx, id, :recorded, shipment, "")
   id
+}
+
+export mutation correct(
+  user: User,
+  edit db: State,
+  edit tx: Tx,
+  id: Text,
+  change: Edit<Details>,
+  reason: Reason,
+) -> Details {
+  access.permit(tx.role, :record)
+  saved = access.shipment(db, user, id)
+  details = change.over(details_of(saved))
+  if details == details_of(saved) { return details }
+  shipment = checked(user, db, tx.now, details, had: [saved.cans])
+  db.shipments.put(id, shipment)
+  add_to_history(edit db, tx, id, :corrected, shipment, reason)
+  details
+}
+
+// For a shipment that was recorded by mistake. Its history stays.
+export mutation remove(
+  user: User,
+  edit db: State,
+  edit tx: Tx,
+  id: Text,
+  seen: Seen<Details>,
+  reason: Reason,
+) {
+  access.permit(tx.role, :record)
+  saved = access.shipment(db, user, id)
+  seen.check_unchanged(details_of(saved))
+  db.shipments.remove(id)
+  add_to_history(edit db, tx, id, :removed, saved, reason)
+}
+
+pub fn details_of(shipment: Shipment) -> Details {
+  Details { store_id: shipment.store_id, shipped_on: shipment.shipped_on, cans: shipment.cans }
 }
 
 // `had` has the cans that the shipment had before. Those aren't checked again, since their batch

@@ -14,6 +14,7 @@ import ./desk_screen
 import ./notice_screen
 import ./people_screen
 import ./reset_screens
+import ./shipment_screen
 import ./shipments_screen
 import ./sign_in { SignInForm }
 import ./store_screen

@@ -66,6 +66,10 @@ view AmendmentRow(amendment: Amendment) {
         :store(name) => {
           "{amendment.author} corrected store " <a href="/desk/stores/{amendment.id}">{name}</a>
         }
+        :shipment(range, kind) => {
+          "{amendment.author} {kind.name} shipment "
+          <a href="/desk/shipments/{amendment.id}">{range.label()}</a>
+        }
       }
     </strong>
     <small>{locale.date_time(amendment.at)}</small>

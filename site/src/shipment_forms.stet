@@ -36,6 +36,27 @@ pub view NewShipmentDialog(all_stores: [ListedStore], on.close) {
   </Dialog>
 }
 
+pub view CorrectShipmentDialog(id: Str, details: Details, all_stores: [ListedStore], on.close) {
+  var draft = Draft.of(details)
+
+  <Dialog aria-label="Correct this shipment" on.close={on.close()}>
+    <form
+      edits={edit @draft}
+      key={id}
+      on.submit={
+        await Server.shipments.correct(id, form)
+        on.close()
+      }
+    >
+      <h2>"Correct this shipment"</h2>
+      <drafts.Autosave name="shipment"/>
+      <ShipmentFields details={edit @draft} all_stores={all_stores}/>
+      <Field label="Why is it being corrected?" name="reason" required/>
+      <FormButtons save="Save shipment" on.cancel={on.close()}/>
+    </form>
+  </Dialog>
+}
+
 view ShipmentFields(edit details: Draft<Details>, all_stores: [ListedStore]) {
   // The server allows any day that has come somewhere, and only the device knows which it is here.
   var today = locale.local_date(Clock.now())

@@ -87,7 +87,7 @@ fn columns_with(store_options: [FilterOption]) -> List<data_table.Column> {
 }
 
 view Cans(row: ShipmentRow) {
-  <span class="stamp">{row.cans.label()}</span>
+  <a class="row-link stamp" href="/desk/shipments/{row.id}">{row.cans.label()}</a>
   if not row.unbatched.is_empty() {
     <small class="mark warning">"No batch has {list_cans(row.unbatched)}"</small>
   }
