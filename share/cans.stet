@@ -150,7 +150,9 @@ fn gaps_in(merged: [CanRange]) -> List<CanRange> {
 // It's the lowest number that passes the test, or none if none does.
 pub spec fn is_lowest(found: CanNumber?, passes: fn(Int) -> Bool) -> Bool {
   if found is some(can) {
-    passes(can) and every number: Int { if passes(number) { can <= number } }
+    passes(can) and every number: Int {
+      if passes(number) { can <= number }
+    }
   } else {
     every number: Int { not passes(number) }
   }

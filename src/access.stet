@@ -6,7 +6,10 @@ import server/backend { User }
 import server/private_rows { Private }
 import server/store { Row, Table }
 import ../share/cans { CanNumber, CanRange }
-import ./records { Batch, Correction, Entry, Flag, Notice, Revision, SavedDelivery, SavedStore, Shipment, Store, Tank }
+import ./records {
+  Batch, Correction, Entry, Flag, Notice, Revision, SavedDelivery, SavedStore, Shipment, Store,
+  Tank,
+}
 import ./roles { Role }
 import ./state { State }
 
@@ -129,7 +132,9 @@ pub fn store_amendments(db: State, _user: User) -> List<(Text, Revision<Store>)>
 // With their ids, in the order that they were recorded.
 pub fn shipments(db: State, _user: User) -> List<(Text, Shipment)> {
   claim every (id, listed) in result { db.shipments.row(id) == listed }
-  claim every id: Text { if db.shipments.row(id) is some(saved) { result.has((id, saved)) } }
+  claim every id: Text {
+    if db.shipments.row(id) is some(saved) { result.has((id, saved)) }
+  }
 
   db.shipments.all().to_list()
 }

@@ -30,6 +30,7 @@ test "each route keeps users apart" with scenarios {
     :shared("/_calls/notices/proposal /_calls/notices/wording"),
     :shared("/_calls/desk/* /_calls/shoppers/*"),
     :shared("/_calls/stores/list /_calls/stores/versions /_calls/shipment_lists/*"),
+    :shared("/_calls/destinations/*"),
   ])
 }
 

@@ -6,5 +6,7 @@ import time
 const furthest_zone = 14h
 
 pub fn check_has_come(day: time.Date, now: Moment, field: Str) {
-  if day > time.date(now + furthest_zone) { fail calls.invalid("That day hasn't come yet.", field: field) }
+  if day > time.date(now + furthest_zone) {
+    fail calls.invalid("That day hasn't come yet.", field: field)
+  }
 }

@@ -11,7 +11,8 @@ import ./state { State }
 import ./tracing
 
 // A delivery that's flagged, or whose notice is in force. `findings` is how many wait for a
-// manager, `ranges` are the trace's, `covered` are the notice's, and `tank_ids` are the tanks still to clean.
+// manager, `ranges` are the trace's, `covered` are the notice's, and `tank_ids` are the tanks still
+// to clean.
 pub data OpenRecall {
   key id: Text,
   delivery: Delivery,
@@ -81,8 +82,9 @@ export query recent_amendments(user: User, db: State) -> List<Amendment> {
   to_shipments = access.shipment_amendments(db, user)
     .map(((id, entry)) => amendment_of(db, id, entry, :shipment(entry.details.cans, entry.kind)))
 
-  var newest =
-    (to_batches + to_deliveries + to_stores + to_shipments).sorted_by(amendment => amendment.at).reversed()
+  var newest = (to_batches + to_deliveries + to_stores + to_shipments)
+    .sorted_by(amendment => amendment.at)
+    .reversed()
   newest.truncate(max_amendments)
   newest
 }

@@ -37,7 +37,9 @@ pub BatchIndexes is store.Indexes<Text, Batch> {
 pub data StoreIndexes { name: store.Index<Text> }
 
 pub StoreIndexes is store.Indexes<Text, SavedStore> {
-  fn add_keys(edit self, _id: Text, row: SavedStore) { @name.add_unique(unicode.name_key(row.details.name)) }
+  fn add_keys(edit self, _id: Text, row: SavedStore) {
+    @name.add_unique(unicode.name_key(row.details.name))
+  }
 }
 
 pub data ShipmentIndexes { last_can: store.Index<Int> }

@@ -9,6 +9,7 @@ import ./batches
 import ./deliveries
 import ./delivery_history
 import ./desk
+import ./destinations
 import ./notices
 import ./people
 import ./recalls
@@ -37,6 +38,7 @@ pub fn add(edit router: backend.Router) {
   deliveries.add_routes(edit router)
   delivery_history.add_routes(edit router)
   desk.add_routes(edit router)
+  destinations.add_routes(edit router)
   notices.add_routes(edit router)
   people.add_routes(edit router)
   recalls.add_routes(edit router)

@@ -173,7 +173,11 @@ pub fn cannery_with_shipments() -> Cannery {
 
 // The call that would correct a shipment to these details.
 pub fn Cannery.reshipment(self, label: Str, details: Details) -> ExportCall<Details> {
-  Server.shipments.correct(@id(label), Edit.of(@details_of(label), details), "Checked against the dispatch note")
+  Server.shipments.correct(
+    @id(label),
+    Edit.of(@details_of(label), details),
+    "Checked against the dispatch note",
+  )
 }
 
 pub fn Cannery.unshipment(self, label: Str) -> ExportCall<()> {

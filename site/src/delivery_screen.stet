@@ -3,11 +3,13 @@ import locale
 import ../../src/account
 import ../../src/deliveries
 import ../../src/delivery_history
+import ../../src/destinations
 import ../../src/notices
 import ../../src/recalls
 import ../../src/traces
 import ./delivery_corrections { DeliveryCorrections }
 import ./delivery_forms { CorrectDeliveryDialog }
+import ./destination_table { DestinationTable }
 import ./layout { Desk }
 import ./recall_history { RecallHistory }
 import ./recall_panel { RecallPanel }
@@ -21,6 +23,7 @@ view DeliveryScreen(id: Text) at "/desk/deliveries/{id}" in Desk {
   live recall = await Server.recalls.of_delivery(id)
   live proposal = await Server.notices.proposal(id)
   live wording = await Server.notices.wording(id)
+  live went_to = await Server.destinations.of_delivery(id)
   var is_correcting = false
 
   <title>"Delivery {@delivery.code}"</title>
@@ -36,6 +39,9 @@ view DeliveryScreen(id: Text) at "/desk/deliveries/{id}" in Desk {
     }
   </header>
   <RecallPanel id={id} me={@me} recall={@recall} proposal={@proposal} wording={@wording}/>
+  if not @went_to.stores.is_empty() or not @went_to.unshipped.is_empty() {
+    <DestinationTable destinations={@went_to}/>
+  }
   if @traced.steps.is_empty() {
     <p class="empty">"No batch on record has used this delivery."</p>
   } else {

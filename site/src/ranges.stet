@@ -9,6 +9,14 @@ pub view Ranges(ranges: [CanRange], label: Str) {
   </ul>
 }
 
+// Ranges in a run of text. A line only breaks between two of them.
+pub view Stamps(ranges: [CanRange]) {
+  for i, range in ranges key i {
+    if i > 0 { ", " }
+    <span class="stamp">{range.label()}</span>
+  }
+}
+
 // Gives "1 can" or "1,500 cans".
 pub fn count_cans(ranges: [CanRange]) -> Text {
   total = cans.total(ranges)

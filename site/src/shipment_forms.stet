@@ -15,8 +15,8 @@ import ./ranges { list_cans, RangeFields }
 
 pub view NewShipmentDialog(all_stores: [ListedStore], on.close) {
   var today = locale.local_date(Clock.now())
-  var draft = Draft<Details>.blank()
-    .preset((edit new) => if @today is some(day) { new.shipped_on.set(day) })
+  var draft =
+    Draft<Details>.blank().preset((edit new) => if @today is some(day) { new.shipped_on.set(day) })
 
   <Dialog aria-label="New shipment" on.close={on.close()}>
     <form
@@ -90,9 +90,13 @@ view Warnings(range: CanRange, recall: desk.OpenRecall) {
   live suspect = cans.without(cans.common(recall.ranges, [range]), @recalled)
 
   if not @recalled.is_empty() {
-    <p class="alert danger">"Recalled under delivery {recall.delivery.code}: {list_cans(@recalled)}."</p>
+    <p class="alert danger">
+      "Recalled under delivery {recall.delivery.code}: {list_cans(@recalled)}."
+    </p>
   }
   if not @suspect.is_empty() {
-    <p class="alert warning">"Traced to suspect delivery {recall.delivery.code}: {list_cans(@suspect)}."</p>
+    <p class="alert warning">
+      "Traced to suspect delivery {recall.delivery.code}: {list_cans(@suspect)}."
+    </p>
   }
 }

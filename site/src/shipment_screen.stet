@@ -24,7 +24,9 @@ view ShipmentScreen(id: Text) at "/desk/shipments/{id}" in Desk {
       <h1>"Shipment {@details.cans.label()}"</h1>
       <p>
         "{count_cans([@details.cans])} to "
-        if @details.store_id is some(store_id) { <a href="/desk/stores/{store_id}">{@latest.details.store}</a> }
+        if @details.store_id is some(store_id) {
+          <a href="/desk/stores/{store_id}">{@latest.details.store}</a>
+        }
         ", shipped {locale.date(@details.shipped_on)}"
       </p>
     </hgroup>
@@ -50,7 +52,12 @@ view ShipmentButtons(id: Str, details: Details, all_stores: [ListedStore]) {
   <button class="ghost" on.click={@is_removing = true}>"Remove"</button>
   <button on.click={@is_correcting = true}>"Correct"</button>
   if @is_correcting {
-    <CorrectShipmentDialog id={id} details={details} all_stores={all_stores} on.close={@is_correcting = false}/>
+    <CorrectShipmentDialog
+      id={id}
+      details={details}
+      all_stores={all_stores}
+      on.close={@is_correcting = false}
+    />
   }
   if @is_removing {
     <ReasonDialog

@@ -63,7 +63,11 @@ view ShipmentsScreen(
     <data_table.Search table={@table} label="Store or can"/>
     <data_table.Filter table={@table} field="store"/>
   </div>
-  <data_table.Table table={@table} label="All shipments" empty="No shipments have been recorded yet.">
+  <data_table.Table
+    table={@table}
+    label="All shipments"
+    empty="No shipments have been recorded yet."
+  >
     view cell(row, field) {
       match field {
         "cans" => <Cans row={row}/>
@@ -74,13 +78,21 @@ view ShipmentsScreen(
     }
   </data_table.Table>
   <data_table.Footer table={@table}/>
-  if @is_adding { <NewShipmentDialog all_stores={@all_stores} on.close={@is_adding = false}/> }
+  if @is_adding {
+    <NewShipmentDialog all_stores={@all_stores} on.close={@is_adding = false}/>
+  }
 }
 
 fn columns_with(store_options: [FilterOption]) -> List<data_table.Column> {
   [
     data_table.column("cans", "Cans", cell_class: "wrap"),
-    data_table.column("store", "Store", sortable: false, options: store_options, cell_class: "wrap"),
+    data_table.column(
+      "store",
+      "Store",
+      sortable: false,
+      options: store_options,
+      cell_class: "wrap",
+    ),
     data_table.column("shipped_on", "Shipped"),
     data_table.column("count", "Count", sortable: false, numeric: true),
   ]

@@ -1,0 +1,112 @@
+// Where a delivery's cans went. It's worked out from the records each time.
+import unicode
+import server/backend { User }
+import ../share/cans { CanRange, covers, is_merged }
+import ./access
+import ./records { Batch, Shipment }
+import ./state { State }
+import ./stock
+import ./tracing
+
+// One store's share of the cans. `off_notice` are those that the notice doesn't cover yet.
+pub data StoreRow {
+  key id: Text,
+  name: Text,
+  contact: Text,
+  ranges: List<CanRange>,
+  off_notice: List<CanRange>,
+}
+
+// `stores` has the most cans first. Nothing is off the notice unless that `is_in_force`.
+pub data Destinations {
+  is_in_force: Bool,
+  stores: List<StoreRow>,
+  unshipped: List<CanRange>,
+  unshipped_off_notice: List<CanRange>,
+}
+
+export query of_delivery(user: User, db: State, id: Text) -> Destinations {
+  claim if succeeds { accounts_for_all(result, db, id) }
+
+  // No can is in two rows.
+  claim succeeds
+    and if stock.has_separate_shipments(db) {
+      every number: Int {
+        every j in 0..result.stores.size {
+          if covers(result.stores[j].ranges, number) {
+            not covers(result.unshipped, number)
+              and every i in 0..j { not covers(result.stores[i].ranges, number) }
+          }
+        }
+      }
+    }
+
+  work_out(user, db, id, access.batches(db, user), access.shipments(db, user))
+}
+
+// This takes all of the batches and the shipments, so that the desk only has to fetch them once.
+pub fn work_out(
+  user: User,
+  db: State,
+  id: Text,
+  batches: [Batch],
+  shipments: [(Text, Shipment)],
+) -> Destinations {
+  covered = access.notice(db, id)?.current.ranges else []
+  all_cans = cans.merge(tracing.affected_cans(batches, id) + covered)
+  is_in_force = not covered.is_empty()
+  off_notice = cans.without(if is_in_force { all_cans } else { [] }, covered)
+  var stores = List<StoreRow>()
+  for store_id, pieces in by_store(all_cans, shipments) {
+    store = access.store(db, user, store_id)
+    ranges = cans.merge(pieces)
+    stores.push(StoreRow {
+      id: store_id,
+      name: store.name,
+      contact: store.contact,
+      ranges,
+      off_notice: cans.common(ranges, off_notice),
+    })
+  }
+
+  stores.sort_by(row => (-cans.total(row.ranges), unicode.name_key(row.name)))
+  unshipped = cans.without(all_cans, stores.flat_map(row => copy row.ranges))
+  Destinations {
+    is_in_force,
+    stores,
+    unshipped,
+    unshipped_off_notice: cans.common(unshipped, off_notice),
+  }
+}
+
+// Returns those of these cans that were shipped, by their store's id.
+fn by_store(merged: [CanRange], shipments: [(Text, Shipment)]) -> Map<Text, List<CanRange>> {
+  var found = Map<Text, List<CanRange>>()
+  for (_, shipment) in shipments {
+    pieces = cans.within(merged, shipment.cans)
+    if not pieces.is_empty() { found.get_or_insert(shipment.store_id, []).append(pieces) }
+  }
+
+  found
+}
+
+// The trace catches this can now, or the delivery's notice covers it.
+spec fn is_of_delivery(db: State, id: Text, number: Int) -> Bool {
+  tracing.is_affected(db.batches_in_order(), id, number)
+    or (db.notices.row(id) is some(notice) and covers(notice.current.ranges, number))
+}
+
+// Each row has just the delivery's cans that went there, and every store that has any has a row.
+spec fn accounts_for_all(shown: Destinations, db: State, id: Text) -> Bool {
+  every number: Int {
+    covers(shown.unshipped, number)
+        == (is_of_delivery(db, id, number) and not stock.is_shipped(db, number))
+      and every row in shown.stores {
+        covers(row.ranges, number)
+          == (is_of_delivery(db, id, number) and stock.is_shipped_to(db, row.id, number))
+      }
+      and if is_of_delivery(db, id, number) and stock.is_shipped(db, number) {
+        any row in shown.stores { covers(row.ranges, number) }
+      }
+  }
+}

@@ -1,0 +1,95 @@
+import test_tabs { BrowserTab, css }
+import server/scenarios { wait }
+import ./main { play }
+import ./people { invited }
+import ./sample { cannery_with_shipments, sample_cannery, verdict_on }
+import ./recalls
+
+// Each row's store, can numbers and count.
+fn rows(tab: BrowserTab) -> List<Text> { tab.texts(css(".destinations td:nth-child(-n + 3)")) }
+
+test "a delivery's screen has a row for each store that has its cans, and one for the rest"
+    with scenarios, test_tabs {
+  play(() => {
+    (cannery, (viewer, _)) = (cannery_with_shipments(), invited("vic"))
+    tab = each(cannery.ann, viewer).open_tab("/desk/deliveries/{cannery.id("D-41")}")
+    expect rows(tab) == [
+      "Birch Grocers Bea, 555-0102", "2200–2899, 3500–3599", "800",
+      "Alder Market Al, 555-0101", "2000–2199, 3700–3799", "300",
+      "Not shipped", "3600–3699, 4500–4699, 6000–6099", "400",
+    ]
+  })
+}
+
+test "with no shipments, all of a delivery's cans are not shipped" with scenarios, test_tabs {
+  play(() => {
+    cannery = sample_cannery()
+    tab = cannery.ann.open_tab("/desk/deliveries/{cannery.id("D-41")}")
+    expect rows(tab) == ["Not shipped", "2000–2899, 3500–3799, 4500–4699, 6000–6099", "1,500"]
+  })
+}
+
+test "stores with as many cans go by name, ignoring case, and the last row stays when it's empty"
+    with scenarios, test_tabs {
+  play(() => {
+    var cannery = cannery_with_shipments()
+    cannery.ann.send(Server.recalls.raise_flag(cannery.id("D-41"), "Glass"))
+    cannery.ship("Cedar", 4400, 4799)
+    cannery.ship("Cedar", 6000, 6099)
+    tab = cannery.ann.open_tab("/desk/deliveries/{cannery.id("D-41")}")
+    expect rows(tab)[3..] == [
+      "Alder Market Al, 555-0101", "2000–2199, 3700–3799", "300",
+      "Cedar Foods Cy, 555-0103", "4500–4699, 6000–6099", "300",
+      "Not shipped", "3600–3699", "100",
+    ]
+
+    cannery.add_store("bay Deli", "555-0104")
+    _ = cannery.ann.send(cannery.reshipment("4400–4799", cannery.shipment("bay", 4400, 4799)))
+    cannery.ship("bay", 3600, 3699)
+    wait(15s)
+    expect tab.texts(css(".destinations td:first-child a"))
+      == ["Birch Grocers", "Alder Market", "bay Deli", "Cedar Foods"]
+    expect rows(tab)[12..] == ["Not shipped", "None", "0"]
+  })
+}
+
+test "newly caught cans are marked until the notice covers them" with scenarios, test_tabs {
+  play(() => {
+    cannery = cannery_with_shipments()
+    cannery.publish("D-41")
+    cannery.set_cleaned("B-6", false)
+    tab = cannery.ann.open_tab("/desk/deliveries/{cannery.id("D-41")}")
+    expect rows(tab) == [
+      "Birch Grocers Bea, 555-0102",
+      "2200–2899, 3500–3599",
+      "800",
+      "Alder Market Al, 555-0101",
+      "2000–2199, 3700–3999 Not on the notice yet: 3800–3999",
+      "500",
+      "Cedar Foods Cy, 555-0103",
+      "4000–4399 Not on the notice yet: 4000–4399",
+      "400",
+      "Not shipped",
+      "3600–3699, 4400–4999, 6000–6099 Not on the notice yet: 4400–4499, 4700–4999",
+      "800",
+    ]
+
+    if each(true, false) { cannery.publish("D-41") } else { cannery.withdraw("D-41") }
+    wait(15s)
+    expect rows(tab).size == 12 and not tab.has_text(css(".destinations"), "Not on the notice")
+  })
+}
+
+test "a can that its batch has lost stays in its row while the notice covers it"
+    with scenarios, test_tabs {
+  play(() => {
+    cannery = cannery_with_shipments()
+    cannery.publish("D-41")
+    cannery.set_cans("B-3", 2500, 2799)
+    tab = cannery.ann.open_tab("/desk/deliveries/{cannery.id("D-41")}")
+    expect rows(tab)[1..3] == ["2200–2899, 3500–3599", "800"] and verdict_on(2850) is :recalled
+    cannery.publish("D-41")
+    wait(15s)
+    expect rows(tab)[1..3] == ["2200–2799, 3500–3599", "700"] and verdict_on(2850) is :unknown
+  })
+}
