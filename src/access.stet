@@ -7,8 +7,8 @@ import server/private_rows { Private }
 import server/store { Row, Table }
 import ../share/cans { CanNumber, CanRange }
 import ./records {
-  Batch, Correction, Entry, Flag, Notice, Revision, SavedDelivery, SavedStore, Shipment, Store,
-  Tank,
+  Batch, Call, Correction, Entry, Flag, Notice, Revision, SavedDelivery, SavedStore, Shipment,
+  Store, Tank,
 }
 import ./roles { Role }
 import ./state { State }
@@ -154,6 +154,23 @@ pub fn shipment_history(db: State, _user: User, id: Str) -> List<Revision<Shipme
 // Every correction and removal of a shipment, with the shipment's id.
 pub fn shipment_amendments(db: State, _user: User) -> List<(Text, Revision<Shipment>)> {
   later_entries(db.shipment_history)
+}
+
+// Oldest first, so each one's position is its place.
+pub fn store_calls(db: State, _user: User, delivery_id: Str) -> List<Call> {
+  claim every call in result {
+    any place: Int { db.calls.row((delivery_id, place)) == call }
+  }
+
+  claim every place: Int {
+    if db.calls.row((delivery_id, place)) is some(call) { result.has(call) }
+  }
+
+  db.calls.all().under(delivery_id).values()
+}
+
+pub fn store_call(db: State, _user: User, delivery_id: Str, place: Int) -> Call {
+  db.calls.get((delivery_id, place)) else fail calls.not_found("That call isn't on record.")
 }
 
 // ## What's public

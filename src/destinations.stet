@@ -8,18 +8,22 @@ import ./state { State }
 import ./stock
 import ./tracing
 
-// One store's share of the cans. `off_notice` are those that the notice doesn't cover yet.
+// One store's share of the cans. `off_notice` are those that the notice doesn't cover yet, and
+// `unheard` are those that no call has told it of. It's told just if there are none of those.
 pub data StoreRow {
   key id: Text,
   name: Text,
   contact: Text,
   ranges: List<CanRange>,
   off_notice: List<CanRange>,
+  unheard: List<CanRange>,
 }
 
-// `stores` has the most cans first. Nothing is off the notice unless that `is_in_force`.
+// `stores` has the most cans first. Nothing is off the notice unless that `is_in_force`, and
+// `last_withdrawal` is the latest of its versions that was a withdrawal, or 0.
 pub data Destinations {
   is_in_force: Bool,
+  last_withdrawal: Int,
   stores: List<StoreRow>,
   unshipped: List<CanRange>,
   unshipped_off_notice: List<CanRange>,
@@ -27,6 +31,16 @@ pub data Destinations {
 
 export query of_delivery(user: User, db: State, id: Text) -> Destinations {
   claim if succeeds { accounts_for_all(result, db, id) }
+
+  // No store passes for told while its row has a can that it wasn't told of.
+  claim if succeeds {
+    every row in result.stores {
+      every number: Int {
+        covers(row.unheard, number)
+          == (covers(row.ranges, number) and not was_told(db, id, row.id, number))
+      }
+    }
+  }
 
   // No can is in two rows.
   claim succeeds
@@ -52,20 +66,26 @@ pub fn work_out(
   batches: [Batch],
   shipments: [(Text, Shipment)],
 ) -> Destinations {
-  covered = access.notice(db, id)?.current.ranges else []
+  notice = access.notice(db, id)
+  covered = notice?.current.ranges else []
   all_cans = cans.merge(tracing.affected_cans(batches, id) + covered)
   is_in_force = not covered.is_empty()
   off_notice = cans.without(if is_in_force { all_cans } else { [] }, covered)
+  last_withdrawal = notice?.last_withdrawal() else 0
+  counted = access.store_calls(db, user, id)
+    .filter(call => call.strike is none and call.notice_version > last_withdrawal)
   var stores = List<StoreRow>()
   for store_id, pieces in by_store(all_cans, shipments) {
     store = access.store(db, user, store_id)
     ranges = cans.merge(pieces)
+    heard = counted.filter(call => call.store_id == store_id).flat_map(call => copy call.ranges)
     stores.push(StoreRow {
       id: store_id,
       name: store.name,
       contact: store.contact,
       ranges,
       off_notice: cans.common(ranges, off_notice),
+      unheard: cans.without(ranges, heard),
     })
   }
 
@@ -73,6 +93,7 @@ pub fn work_out(
   unshipped = cans.without(all_cans, stores.flat_map(row => copy row.ranges))
   Destinations {
     is_in_force,
+    last_withdrawal,
     stores,
     unshipped,
     unshipped_off_notice: cans.common(unshipped, off_notice),
@@ -108,5 +129,17 @@ spec fn accounts_for_all(shown: Destinations, db: State, id: Text) -> Bool {
       and if is_of_delivery(db, id, number) and stock.is_shipped(db, number) {
         any row in shown.stores { covers(row.ranges, number) }
       }
+  }
+}
+
+// A call about this delivery told the store of this can. It hasn't been struck out, and the notice
+// hasn't been withdrawn since.
+spec fn was_told(db: State, id: Text, store_id: Text, number: Int) -> Bool {
+  any place: Int {
+    db.calls.row((id, place)) is some(call)
+      and call.store_id == store_id
+      and covers(call.ranges, number)
+      and call.strike is none
+      and call.notice_version > (db.notices.row(id)?.last_withdrawal() else 0)
   }
 }

@@ -47,6 +47,7 @@ pub fn secrets_change_no_reply(edit db: State, other: State, question: Question)
   db.store_history = copy other.store_history
   db.shipments = copy other.shipments
   db.shipment_history = copy other.shipment_history
+  db.calls = copy other.calls
   after = reply_to(db, question)
   proof_only(identical(before, after))
 }

@@ -103,6 +103,16 @@ pub fn Notice.editions(self) -> List<Edition> {
   @earlier + [copy @current]
 }
 
+// The latest version that was a withdrawal, or 0 if none was.
+pub fn Notice.last_withdrawal(self) -> Int {
+  claim 0 <= result <= @version()
+  claim result == 0 or @editions()[result - 1].withdrawal is not none
+  claim every i in result..@version() { @editions()[i].withdrawal is none }
+
+  if not @is_in_force() { return @version() }
+  (@earlier.find_last_where(edition => edition.withdrawal is not none) else -1) + 1
+}
+
 pub type Contact = Text
   where not it.is_blank() and it.char_count() <= 1_000, "Enter 1 to 1,000 characters."
 
@@ -118,4 +128,20 @@ pub data Revision<T: Owned> {
   reason: Text,
   author_id: Text,
   at: Moment,
+}
+
+// Someone struck out a call or a return that was a mistake.
+pub data Strike { reason: Text, author_id: Text, at: Moment }
+
+pub type Note = Text where it.char_count() <= 1_000, "Enter up to 1,000 characters."
+
+// Someone told a store of these cans. `notice_version` is the version that was then in force.
+pub data Call {
+  store_id: Text,
+  ranges: List<CanRange>,
+  note: Note,
+  notice_version: Int,
+  author_id: Text,
+  at: Moment,
+  strike: Strike? = none,
 }

@@ -18,6 +18,7 @@ import ./shipment_lists
 import ./shipments
 import ./shoppers
 import ./state { database }
+import ./store_calls
 import ./stores
 import ./tanks
 import ./traces
@@ -46,6 +47,7 @@ pub fn add(edit router: backend.Router) {
   shipment_lists.add_routes(edit router)
   shipments.add_routes(edit router)
   shoppers.add_routes(edit router)
+  store_calls.add_routes(edit router)
   stores.add_routes(edit router)
   tanks.add_routes(edit router)
   traces.add_routes(edit router)

@@ -23,7 +23,9 @@ import ./shipments { Details }
 import ./shoppers { Verdict }
 import ./batches
 import ./deliveries
+import ./destinations
 import ./shipment_lists
+import ./store_calls
 import ./stores
 import ./tanks
 
@@ -194,4 +196,20 @@ pub fn Cannery.set_cans(self, code: Str, first: Int, last: Int) {
   sheet = @ann.send(Server.batches.sheet_of(@id(code)))
   change = Edit.of(sheet, Sheet { ..sheet, cans: CanRange { first, last } })
   _ = @ann.send(Server.batches.correct(@id(code), change, "Checked against the filler's count"))
+}
+
+// The call that would record telling a store, as this person sees its row now.
+pub fn telling(person: TestClient, id: Text, store_id: Text) -> ExportCall<()> {
+  shown = person.send(Server.destinations.of_delivery(id))
+  ranges = shown.stores.first_where(row => row.id == store_id)?.ranges else []
+  Server.store_calls.record(id, store_id, Seen.of(ranges), Seen.of(shown.last_withdrawal), "")
+}
+
+pub fn Cannery.tell(self, code: Str, store: Str) { @ann.send(telling(@ann, @id(code), @id(store))) }
+
+// Each store that's still to call about this delivery, with the cans that it hasn't heard of.
+pub fn Cannery.to_call(self, code: Str) -> List<Text> {
+  @ann.send(Server.destinations.of_delivery(@id(code))).stores
+    .filter(row => not row.unheard.is_empty())
+    .map(row => "{row.name}: {row.unheard.map(range => range.label()).join(", ")}")
 }

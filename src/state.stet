@@ -7,8 +7,8 @@ import server/store
 import ../share/cans { CanNumber, CanRange, covers, overlap }
 import ./indexes { BatchIndexes, DeliveryIndexes, ShipmentIndexes, StoreIndexes, TankIndexes }
 import ./records {
-  Batch, Correction, Entry, Flag, Notice, Revision, SavedDelivery, SavedStore, Sheet, Shipment,
-  Store, Tank,
+  Batch, Call, Correction, Entry, Flag, Notice, Revision, SavedDelivery, SavedStore, Sheet,
+  Shipment, Store, Strike, Tank,
 }
 import ./roles { Role }
 import ./stock
@@ -54,6 +54,9 @@ pub type State {
 
   // By the shipment's id, and the entry's place in its history, from 0.
   pub shipment_history: store.Table<(Text, Int), Revision<Shipment>> = store.Table(),
+
+  // By the delivery's id, and the call's place among that delivery's, from 0.
+  pub calls: store.Table<(Text, Int), Call> = store.Table(),
 }
 
 pub State is store.Tables
@@ -93,6 +96,7 @@ pub State is saved_state.Stored {
       store_history,
       shipments,
       shipment_history,
+      calls,
     } = after
 
     is_manager = tx.role >= Role.manager.rank()
@@ -233,6 +237,7 @@ pub State is saved_state.Stored {
 
     shipping_unchanged = stores.all_changes(before.stores, (_, _, _) => false)
       and shipments.all_changes(before.shipments, (_, _, _) => false)
+      and calls.all_changes(before.calls, (_, _, _) => false)
     kept_shipping = tx.keeps_rule(
       "only quality staff and managers can change the shipping records",
       tx.role >= Role.quality.rank() or shipping_unchanged,
@@ -285,6 +290,32 @@ pub State is saved_state.Stored {
       are_shipments_logged and are_real_shipment_entries,
     )
     proved require kept_shipment_history
+
+    are_true_calls = calls.all_changes(before.calls, (key, old_call, call) => {
+      if old_call is not none { return true }
+      (some(added), some(notice)) = (call, notices.get(key.0)) else return false
+      notice.is_in_force()
+        and added.notice_version == notice.version()
+        and added.author_id == tx.user_id
+        and added.at == tx.now
+        and added.strike is none
+    })
+
+    kept_true_calls = tx.keeps_rule(
+      "a call is saved with its author, its time and the version of the notice in force",
+      are_true_calls,
+    )
+    proved require kept_true_calls
+
+    calls_are_kept = calls.all_changes(before.calls, (_, old_call, call) => {
+      saved = old_call else return true
+      call is some(struck)
+        and saved == Call { ..struck, strike: none }
+        and is_struck_by(struck.strike, tx.user_id, tx.now)
+    })
+
+    kept_calls = tx.keeps_rule("a call can only be struck out, and only once", calls_are_kept)
+    proved require kept_calls
 
     // The invariants and an index guard these. Here it's shown that no mutation can break them.
     if not tx.skips_proof {
@@ -352,6 +383,10 @@ fn is_true_entry<T: Owned + Equal>(
   }
 
   is_faithful and entry.author_id == user_id and entry.at == now
+}
+
+fn is_struck_by(strike: Strike?, user_id: Str, now: Moment) -> Bool {
+  strike is some(made) and made.author_id == user_id and made.at == now
 }
 
 fn State.has_sources_of(self, sheet: Sheet) -> Bool {

@@ -102,6 +102,22 @@ fn force_shipment(edit db: State, id: Text, shipment: Shipment) {
   db.shipment_history.insert((id, db.shipment_history.count_under(id)), entry)
 }
 
+fn call_to_alder() -> Call {
+  ranges: List<CanRange> = [CanRange { first: 150, last: 199 }]
+  Call {
+    store_id: "alder",
+    ranges,
+    note: "",
+    notice_version: 1,
+    author_id: "ann",
+    at: Moment.epoch(),
+  }
+}
+
+fn strike_by(author_id: Str) -> Strike {
+  Strike { reason: "A slip", author_id, at: Moment.epoch() }
+}
+
 // The second batch took the first's leftovers, and a notice covers both.
 pub fn sample_state() -> State {
   var sample = State {}
@@ -118,6 +134,8 @@ pub fn sample_state() -> State {
   sample.notices.insert("beans", Notice { current: edition_up_to(299), earlier: [] })
   force_store(edit sample, "alder", "Alder")
   force_shipment(edit sample, "crate", to_alder(150, 199))
+  sample.calls.insert(("beans", 0), call_to_alder())
+  sample.calls.insert(("beans", 1), Call { ..call_to_alder(), strike: strike_by("bo") })
   sample
 }
 
@@ -427,4 +445,32 @@ test "a shipment's store is on record, and no can is in two shipments" {
   (first, last) = each((100, 150), (199, 250), (160, 170), (100, 299), (160, 199))
   expect broken_rule(:manager, db => force_shipment(edit db, "new", to_alder(first, last)))
     == "no can is in two shipments"
+}
+
+test "a call is saved by quality staff in their own name, under the notice in force" {
+  rule = "a call is saved with its author, its time and the version of the notice in force"
+  expect broken_rule(:quality, db => db.calls.put(("beans", 2), call_to_alder())) is none
+  expect broken_rule(:viewer, db => db.calls.put(("beans", 2), call_to_alder())) == staff_only
+  expect broken_rule(:quality, db => db.calls.put(("peas", 0), call_to_alder())) == rule
+  call = each(
+    Call { ..call_to_alder(), notice_version: 2 },
+    Call { ..call_to_alder(), author_id: "bo" },
+    Call { ..call_to_alder(), at: Moment.epoch() + 1h },
+    Call { ..call_to_alder(), strike: strike_by("bo") },
+  )
+  expect broken_rule(:quality, db => db.calls.put(("beans", 2), call)) == rule
+}
+
+test "a call can only be struck out, and only once" {
+  rule = "a call can only be struck out, and only once"
+  struck = Call { ..call_to_alder(), strike: strike_by("ann") }
+  expect broken_rule(:quality, db => db.calls.put(("beans", 0), struck)) is none
+  expect broken_rule(:quality, db => db.calls.remove(("beans", 0))) == rule
+  (place, call) = each(
+    (0, Call { ..struck, ranges: [] }),
+    (0, Call { ..struck, strike: strike_by("bo") }),
+    (1, copy struck),
+    (1, call_to_alder()),
+  )
+  expect broken_rule(:quality, db => db.calls.put(("beans", place), call)) == rule
 }
