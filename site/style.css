@@ -85,9 +85,10 @@ dialog.publishing { width: 40rem }
 .contact { white-space: pre-line; overflow-wrap: anywhere }
 .mark { display: block; font-weight: 500 }
 .destinations td { vertical-align: top }
-.destinations td > div { display: grid; gap: .25rem }
+.destinations td > div { display: grid; gap: .35rem }
 .destinations td a { font-weight: 600 }
 .destinations .contact { color: var(--muted-foreground) }
+.void :is(strong, .stamp) { color: var(--muted-foreground); text-decoration: line-through }
 
 /* A trace */
 .ranges { display: flex; flex-wrap: wrap; gap: .5rem; padding: 0; list-style: none }

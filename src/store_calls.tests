@@ -1,5 +1,6 @@
 import tasks
-import server/scenarios { kill, start }
+import test_tabs { BrowserTab, css }
+import server/scenarios { kill, start, wait }
 import ./main { play }
 import ./people { invited }
 import ./shipments
@@ -108,5 +109,118 @@ test "a call can only be struck out once" with scenarios {
     expect cannery.manager.send(striking) fails e
       and e.message == "Ann has already struck that out."
     expect cannery.to_call("D-41").size == 2
+  })
+}
+
+fn standings(tab: BrowserTab) -> List<Text> { tab.texts(css(".standing")) }
+
+fn record_call(tab: BrowserTab, store: Str) {
+  tab.click("Record a call to {store}")
+  tab.click("Save call")
+}
+
+test "a store is told until its row gains cans, and is then to call about just those"
+    with scenarios, test_tabs {
+  play(() => {
+    cannery = cannery_with_shipments()
+    tab = cannery.ann.open_tab("/desk/deliveries/{cannery.id("D-41")}")
+    expect standings(tab).is_empty() and not tab.is_visible("Record a call")
+    cannery.publish("D-41")
+    wait(15s)
+    expect standings(tab)
+      == ["To call about 2200–2899, 3500–3599", "To call about 2000–2199, 3700–3799"]
+    for store in ["Alder Market", "Birch Grocers"] { record_call(tab, store) }
+    expect standings(tab) == ["Told", "Told"]
+
+    cannery.set_cleaned("B-6", false)
+    wait(15s)
+    expected: List<Text> = ["Told", "To call about 3800–3999", "To call about 4000–4399"]
+    expect standings(tab) == expected
+    cannery.publish("D-41")
+    wait(15s)
+    expect standings(tab) == expected
+    tab.click("Record a call to Alder Market")
+    expect tab.texts(css("dialog :is(li, .mark)"))
+      == ["2000–2199", "3700–3999", "New to them: 3800–3999"]
+  })
+}
+
+// When the change comes.
+type Timing = before_opening | while_open | after_the_press
+
+test "the first press is stopped if the store's cans have changed, and the second saves them"
+    with scenarios, test_tabs {
+  play(() => {
+    cannery = cannery_with_shipments()
+    cannery.publish("D-41")
+    tab = cannery.ann.open_tab("/desk/deliveries/{cannery.id("D-41")}")
+    timing = each(Timing.before_opening, :while_open, :after_the_press)
+    if timing is not :before_opening { tab.click("Record a call to Alder Market") }
+    if timing is :after_the_press {
+      tab.set_network(:late_request(5s))
+      tab.click("Save call")
+    }
+
+    _ = cannery.manager.send(Server.shipments.record(cannery.shipment("Alder", 3600, 3699)))
+    wait(15s)
+    if timing is :before_opening { tab.click("Record a call to Alder Market") }
+    if timing is not :after_the_press { tab.click("Save call") }
+    expect tab.count(css(".form-error")) == 1 and tab.count(css(".calls")) == 0
+    expect tab.texts(css("dialog li")) == ["2000–2199", "3600–3799"]
+
+    tab.type("Note (optional)", "Spoke to Al")
+    tab.click("Save call")
+    expect standings(tab)[1] == "Told"
+    expect tab.texts(css(".calls :is(strong, small, p, q)"))
+      == ["Ann told Alder Market", "Mar 1, 2027, 9:00 AM", "2000–2199, 3600–3799", "Spoke to Al"]
+  })
+}
+
+test "a call stays listed, and stops counting, after a withdrawal or once it's struck out"
+    with scenarios, test_tabs {
+  play(() => {
+    var cannery = cannery_with_shipments()
+    (viewer, _) = invited("vic")
+    cannery.publish("D-41")
+    cannery.ship("Alder", 3600, 3699)
+    tab = cannery.ann.open_tab("/desk/deliveries/{cannery.id("D-41")}")
+    record_call(tab, "Alder Market")
+    cannery.withdraw("D-41")
+    cannery.publish("D-41")
+    wait(15s)
+    expect standings(tab)[1] == "To call about 2000–2199, 3600–3799"
+    record_call(tab, "Alder Market")
+    expect standings(tab)[1] == "Told"
+
+    tab.click("Strike out call 2, to Alder Market")
+    tab.type("Why is it being struck out?", "It was a wrong number")
+    tab.click("Strike it out")
+    reader = viewer.open_tab(tab.address())
+    expect standings(reader)[1] == "To call about 2000–2199, 3600–3799"
+    expect reader.texts(css(".calls :is(strong, .mark)")) == [
+      "Ann told Alder Market",
+      "Struck out by Ann, Mar 1, 2027, 9:00 AM: It was a wrong number",
+      "Ann told Alder Market",
+      "This no longer counts, since the notice was withdrawn after it.",
+    ]
+    expect reader.count(css(":is(.destinations td, .calls) button")) == 0
+  })
+}
+
+test "a withdrawal while the dialog is open stops the first press, though the notice is back"
+    with scenarios, test_tabs {
+  play(() => {
+    cannery = cannery_with_shipments()
+    cannery.publish("D-41")
+    tab = cannery.ann.open_tab("/desk/deliveries/{cannery.id("D-41")}")
+    tab.click("Record a call to Alder Market")
+    cannery.withdraw("D-41")
+    wait(15s)
+    cannery.publish("D-41")
+    wait(15s)
+    tab.click("Save call")
+    expect tab.count(css(".form-error")) == 1 and tab.count(css(".calls")) == 0
+    tab.click("Save call")
+    expect standings(tab)[1] == "Told"
   })
 }

@@ -6,7 +6,9 @@ import ../../src/delivery_history
 import ../../src/destinations
 import ../../src/notices
 import ../../src/recalls
+import ../../src/store_calls
 import ../../src/traces
+import ./call_list { CallList }
 import ./delivery_corrections { DeliveryCorrections }
 import ./delivery_forms { CorrectDeliveryDialog }
 import ./destination_table { DestinationTable }
@@ -24,6 +26,7 @@ view DeliveryScreen(id: Text) at "/desk/deliveries/{id}" in Desk {
   live proposal = await Server.notices.proposal(id)
   live wording = await Server.notices.wording(id)
   live went_to = await Server.destinations.of_delivery(id)
+  live calls_made = await Server.store_calls.of_delivery(id)
   var is_correcting = false
 
   <title>"Delivery {@delivery.code}"</title>
@@ -40,12 +43,15 @@ view DeliveryScreen(id: Text) at "/desk/deliveries/{id}" in Desk {
   </header>
   <RecallPanel id={id} me={@me} recall={@recall} proposal={@proposal} wording={@wording}/>
   if not @went_to.stores.is_empty() or not @went_to.unshipped.is_empty() {
-    <DestinationTable destinations={@went_to}/>
+    <DestinationTable id={id} destinations={@went_to} may_record={@me.may_record}/>
   }
   if @traced.steps.is_empty() {
     <p class="empty">"No batch on record has used this delivery."</p>
   } else {
     <TraceReport trace={@traced} delivery_code={@delivery.code}/>
+  }
+  if not @calls_made.is_empty() {
+    <CallList id={id} made={@calls_made} may_record={@me.may_record}/>
   }
   if not @recall.events.is_empty() { <RecallHistory events={@recall.events}/> }
   if not @corrections.is_empty() { <DeliveryCorrections corrections={@corrections}/> }

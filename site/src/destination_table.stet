@@ -3,25 +3,32 @@ import fields
 import extra/data_table { Query }
 import ../../share/cans { CanRange }
 import ../../src/destinations { Destinations, StoreRow }
-import ./ranges { Stamps }
+import ./call_dialog { Calling }
+import ./ranges { OffNotice, Stamps }
 
 // `store` is none in the last row.
 data Line { place: Text, store: StoreRow?, ranges: List<CanRange>, off_notice: List<CanRange> }
 
 Line is fields.Fields
 
-const columns = [
+const columns: List<data_table.Column> = [
   data_table.column("place", "Store", sortable: false, cell_class: "wrap"),
   data_table.column("numbers", "Can numbers", cell_class: "wrap", has_data: false),
   data_table.column("count", "Cans", numeric: true, has_data: false),
 ]
 
-pub view DestinationTable(destinations: Destinations) {
-  // One page has every row, so that they can all be searched and printed.
+const call_column = data_table.column("call", "Call", cell_class: "wrap", has_data: false)
+
+pub view DestinationTable(id: Str, destinations: Destinations, may_record: Bool) {
   live lines = lines_of(destinations)
-  live table = data_table.table(@lines, line => line.store?.id else "", columns, Query {
+  live shown_columns = if destinations.is_in_force { columns + [call_column] } else { columns }
+
+  // One page has every row, so that they can all be searched and printed.
+  live table = data_table.table(@lines, line => line.store?.id else "", @shown_columns, Query {
     page_size: @lines.size,
   })
+
+  var calling_id: Text? = none
 
   <section class="destinations">
     <h2>"Where the cans went"</h2>
@@ -30,11 +37,25 @@ pub view DestinationTable(destinations: Destinations) {
         match field {
           "place" => <Place line={line}/>
           "numbers" => <Numbers line={line}/>
-          else => "{cans.total(line.ranges).with_commas()}"
+          "count" => "{cans.total(line.ranges).with_commas()}"
+          else => if line.store is some(store) {
+            <CallStatus store={store} may_record={may_record} on.call={@calling_id = store.id}/>
+          }
         }
       }
     </data_table.Table>
   </section>
+
+  // These keep their order when the rows change theirs, so that an open dialog isn't moved.
+  for row in destinations.stores.sorted_by(row => row.id[..]) {
+    <Calling
+      id={id}
+      row={row}
+      last_withdrawal={destinations.last_withdrawal}
+      is_open={@calling_id == row.id}
+      on.close={@calling_id = none}
+    />
+  }
 }
 
 fn lines_of(destinations: Destinations) -> List<Line> {
@@ -69,8 +90,25 @@ view Numbers(line: Line) {
     <p>
       if line.ranges.is_empty() { "None" } else { <Stamps ranges={line.ranges}/> }
     </p>
-    if not line.off_notice.is_empty() {
-      <p class="mark warning">"Not on the notice yet: " <Stamps ranges={line.off_notice}/></p>
+    <OffNotice ranges={line.off_notice}/>
+  </div>
+}
+
+view CallStatus(store: StoreRow, may_record: Bool, on.call) {
+  <div>
+    if store.unheard.is_empty() {
+      <p class="standing"><span class="badge success">"Told"</span></p>
+    } else {
+      <p class="standing">
+        <span class="badge warning">"To call"</span> " about " <Stamps ranges={store.unheard}/>
+      </p>
     }
+    <div class="row">
+      if may_record {
+        <button class="small" aria-label="Record a call to {store.name}" on.click={on.call()}>
+          "Record a call"
+        </button>
+      }
+    </div>
   </div>
 }

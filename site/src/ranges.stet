@@ -17,6 +17,12 @@ pub view Stamps(ranges: [CanRange]) {
   }
 }
 
+pub view OffNotice(ranges: [CanRange]) {
+  if not ranges.is_empty() {
+    <p class="mark warning">"Not on the notice yet: " <Stamps ranges={ranges}/></p>
+  }
+}
+
 // Gives "1 can" or "1,500 cans".
 pub fn count_cans(ranges: [CanRange]) -> Text {
   total = cans.total(ranges)

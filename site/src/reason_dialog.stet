@@ -6,12 +6,14 @@ import ../../src/batches { Reason }
 import ../../src/recalls { Event }
 import ./findings { Findings }
 
-// `findings` are those that accepting would answer.
+// `findings` are those that accepting would answer. A screen that asks the same of several records
+// gives each a `draft_name`.
 pub view ReasonDialog(
   title: Str,
   question: Str,
   accept: Str,
   findings: List<Event> = [],
+  draft_name: Text? = none,
   children: view(),
   on.accept: Reason,
   on.close,
@@ -36,7 +38,7 @@ pub view ReasonDialog(
       <div>
         <label>{question} <textarea value={edit @draft} required autofocus></textarea></label>
       </div>
-      <drafts.Autosave name={accept}/>
+      <drafts.Autosave name={draft_name else accept}/>
       <footer>
         <button
           type="button"
