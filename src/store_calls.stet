@@ -5,7 +5,7 @@ import ../share/cans { CanRange }
 import ./access
 import ./account
 import ./destinations { StoreRow }
-import ./records { Call, Notice, Reason }
+import ./records { Call, Notice, Reason, Wording }
 import ./state { State }
 import ./strikes { ShownStrike }
 
@@ -97,9 +97,32 @@ export mutation strike_out(
   db.calls.put((id, place), Call { ..call, strike: strikes.make(db, tx, call.strike, reason) })
 }
 
+// All that's on a store's printed sheet. `off_notice` are those of its `ranges` that the notice
+// doesn't cover yet.
+pub data Handout {
+  store: Text,
+  wording: Wording,
+  products: List<Text>,
+  ranges: List<CanRange>,
+  off_notice: List<CanRange>,
+}
+
+export query handout(user: User, db: State, id: Text, store_id: Text) -> Handout {
+  edition = notice_in_force(db, id).current
+  row = row_of(user, db, id, store_id)
+  Handout {
+    store: row.name,
+    wording: edition.wording,
+    products: edition.products,
+    ranges: row.ranges,
+    off_notice: row.off_notice,
+  }
+}
+
+// These two refuse with `not_found`, since that takes down a sheet that's already open.
 fn notice_in_force(db: State, id: Str) -> Notice {
   if access.notice(db, id) is some(notice) and notice.is_in_force() { return notice }
-  fail calls.invalid("This delivery has no notice in force.")
+  fail calls.not_found("This delivery has no notice in force.")
 }
 
 fn row_of(user: User, db: State, id: Text, store_id: Str) -> StoreRow {

@@ -224,3 +224,44 @@ test "a withdrawal while the dialog is open stops the first press, though the no
     expect standings(tab)[1] == "Told"
   })
 }
+
+test "a store's sheet has the notice's words and its own ranges, and names nobody else"
+    with scenarios, test_tabs {
+  play(() => {
+    (cannery, (viewer, _)) = (cannery_with_shipments(), invited("vic"))
+    cannery.publish("D-41")
+    tab = viewer.open_tab("/desk/deliveries/{cannery.id("D-41")}")
+    tab.click("Sheet for Birch Grocers")
+    expect tab.texts(css(".poster :is(h1, p, li)")) == [
+      "Product recall",
+      "Green beans and mixed vegetables recalled",
+      "For Birch Grocers",
+      "Cut green beans, Mixed vegetables",
+      "2200–2899",
+      "3500–3599",
+      "800 cans in all. Each range includes its first and last number.",
+      "Some cans may contain small pieces of glass.",
+      "Don't open the can. Take it back to the store for a full refund.",
+    ]
+    expect not ["Alder", "Cedar", "Moor Farm"].any(
+      name => "{tab.title()} {tab.screen()}".contains(name)
+    )
+  })
+}
+
+test "a sheet marks the cans that its notice lacks, and goes when that's withdrawn"
+    with scenarios, test_tabs {
+  play(() => {
+    cannery = cannery_with_shipments()
+    cannery.publish("D-41")
+    cannery.set_cleaned("B-6", false)
+    tab = cannery.ann.open_tab("/desk/deliveries/{cannery.id("D-41")}")
+    tab.click("Sheet for Alder Market")
+    expect tab.texts(css(".poster :is(li, .mark)"))
+      == ["2000–2199", "3700–3999", "Not on the notice yet: 3800–3999"]
+    cannery.withdraw("D-41")
+    wait(15s)
+    expect tab.count(css(".poster")) == 0
+      and tab.is_visible("This delivery has no notice in force.")
+  })
+}

@@ -11,6 +11,7 @@ import ./check_screen
 import ./deliveries_screen
 import ./delivery_screen
 import ./desk_screen
+import ./handout_screen
 import ./notice_screen
 import ./people_screen
 import ./reset_screens

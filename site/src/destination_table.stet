@@ -39,7 +39,12 @@ pub view DestinationTable(id: Str, destinations: Destinations, may_record: Bool)
           "numbers" => <Numbers line={line}/>
           "count" => "{cans.total(line.ranges).with_commas()}"
           else => if line.store is some(store) {
-            <CallStatus store={store} may_record={may_record} on.call={@calling_id = store.id}/>
+            <CallStatus
+              id={id}
+              store={store}
+              may_record={may_record}
+              on.call={@calling_id = store.id}
+            />
           }
         }
       }
@@ -94,7 +99,7 @@ view Numbers(line: Line) {
   </div>
 }
 
-view CallStatus(store: StoreRow, may_record: Bool, on.call) {
+view CallStatus(id: Str, store: StoreRow, may_record: Bool, on.call) {
   <div>
     if store.unheard.is_empty() {
       <p class="standing"><span class="badge success">"Told"</span></p>
@@ -109,6 +114,13 @@ view CallStatus(store: StoreRow, may_record: Bool, on.call) {
           "Record a call"
         </button>
       }
+      <a
+        class="button ghost small"
+        href="/desk/deliveries/{id}/stores/{store.id}"
+        aria-label="Sheet for {store.name}"
+      >
+        "Sheet"
+      </a>
     </div>
   </div>
 }
