@@ -7,8 +7,8 @@ import server/private_rows { Private }
 import server/store { Row, Table }
 import ../share/cans { CanNumber, CanRange }
 import ./records {
-  Batch, Call, Correction, Entry, Flag, Notice, Revision, SavedDelivery, SavedStore, Shipment,
-  Store, Tank,
+  Batch, Call, Correction, Entry, Flag, Notice, Return, Revision, SavedDelivery, SavedStore,
+  Shipment, Store, Tank,
 }
 import ./roles { Role }
 import ./state { State }
@@ -171,6 +171,20 @@ pub fn store_calls(db: State, _user: User, delivery_id: Str) -> List<Call> {
 
 pub fn store_call(db: State, _user: User, delivery_id: Str, place: Int) -> Call {
   db.calls.get((delivery_id, place)) else fail calls.not_found("That call isn't on record.")
+}
+
+// With their ids, oldest first. This has those that were struck out too.
+pub fn returns(db: State, _user: User) -> List<(Text, Return)> {
+  claim every (id, listed) in result { db.returns.row(id) == listed }
+  claim every id: Text {
+    if db.returns.row(id) is some(saved) { result.has((id, saved)) }
+  }
+
+  db.returns.all().to_list()
+}
+
+pub fn one_return(db: State, _user: User, id: Str) -> Return {
+  db.returns.get(id) else fail calls.not_found("That return isn't on record.")
 }
 
 // ## What's public

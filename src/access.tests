@@ -29,7 +29,9 @@ test "each route keeps users apart" with scenarios {
     :shared("/_calls/deliveries/list /_calls/deliveries/one /_calls/delivery_history/*"),
     :shared("/_calls/notices/proposal /_calls/notices/wording"),
     :shared("/_calls/desk/* /_calls/shoppers/*"),
-    :shared("/_calls/stores/list /_calls/stores/versions /_calls/shipment_lists/*"),
+    :shared(
+      "/_calls/stores/list /_calls/stores/versions /_calls/shipment_lists/* /_calls/returns/list"
+    ),
     :shared("/_calls/destinations/* /_calls/store_calls/of_delivery /_calls/store_calls/handout"),
   ])
 }
@@ -92,6 +94,7 @@ const not_for_viewers: List<Text> = [
   "/_calls/deliveries/* except /_calls/deliveries/list /_calls/deliveries/one",
   "/_calls/stores/* except /_calls/stores/list /_calls/stores/versions",
   "/_calls/shipments/*",
+  "/_calls/returns/* except /_calls/returns/list",
   "/_calls/store_calls/* except /_calls/store_calls/of_delivery /_calls/store_calls/handout",
 ]
 

@@ -3,7 +3,7 @@
 import unicode
 import server/private_rows { Private }
 import server/store
-import ./records { Batch, SavedDelivery, SavedStore, Shipment, Tank }
+import ./records { Batch, Return, SavedDelivery, SavedStore, Shipment, Tank }
 
 pub data TankIndexes { name: store.Index<Text> }
 
@@ -46,4 +46,13 @@ pub data ShipmentIndexes { last_can: store.Index<Int> }
 
 pub ShipmentIndexes is store.Indexes<Text, Shipment> {
   fn add_keys(edit self, _id: Text, shipment: Shipment) { @last_can.add(shipment.cans.last) }
+}
+
+// This leaves out the returns that have been struck out.
+pub data ReturnIndexes { last_can: store.Index<Int> }
+
+pub ReturnIndexes is store.Indexes<Text, Return> {
+  fn add_keys(edit self, _id: Text, row: Return) {
+    if row.strike is none { @last_can.add(row.cans.last) }
+  }
 }

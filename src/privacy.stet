@@ -48,6 +48,7 @@ pub fn secrets_change_no_reply(edit db: State, other: State, question: Question)
   db.shipments = copy other.shipments
   db.shipment_history = copy other.shipment_history
   db.calls = copy other.calls
+  db.returns = copy other.returns
   after = reply_to(db, question)
   proof_only(identical(before, after))
 }

@@ -145,3 +145,6 @@ pub data Call {
   at: Moment,
   strike: Strike? = none,
 }
+
+// These cans came back. Which store sent each is worked out from the shipments.
+pub data Return { cans: CanRange, author_id: Text, at: Moment, strike: Strike? = none }

@@ -14,6 +14,7 @@ import ./notices
 import ./people
 import ./recalls
 import ./reset
+import ./returns
 import ./shipment_lists
 import ./shipments
 import ./shoppers
@@ -44,6 +45,7 @@ pub fn add(edit router: backend.Router) {
   people.add_routes(edit router)
   recalls.add_routes(edit router)
   reset.add_routes(edit router)
+  returns.add_routes(edit router)
   shipment_lists.add_routes(edit router)
   shipments.add_routes(edit router)
   shoppers.add_routes(edit router)

@@ -24,6 +24,7 @@ import ./shoppers { Verdict }
 import ./batches
 import ./deliveries
 import ./destinations
+import ./returns
 import ./shipment_lists
 import ./store_calls
 import ./stores
@@ -212,4 +213,9 @@ pub fn Cannery.to_call(self, code: Str) -> List<Text> {
   @ann.send(Server.destinations.of_delivery(@id(code))).stores
     .filter(row => not row.unheard.is_empty())
     .map(row => "{row.name}: {row.unheard.map(range => range.label()).join(", ")}")
+}
+
+// Returns the return's id.
+pub fn Cannery.take_back(self, first: Int, last: Int) -> Text {
+  @ann.send(Server.returns.record(CanRange { first, last }))
 }

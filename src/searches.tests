@@ -3,6 +3,7 @@ import server/scenarios
 import ./batch_lists
 import ./deliveries
 import ./main { play }
+import ./returns
 import ./sample { sample_cannery }
 import ./shipment_lists
 
@@ -18,6 +19,7 @@ test "each list takes the longest search that could match, and refuses a huge on
     expect ann.post_call(Server.batch_lists.list(query)).status() == status
     expect ann.post_call(Server.deliveries.list(query)).status() == status
     expect ann.post_call(Server.shipment_lists.list(query)).status() == status
+    expect ann.post_call(Server.returns.list(query)).status() == status
     if search.is_empty() { return }
     for ingredient in batch_lists.Ingredient.all {
       expect ann.post_call(Server.batch_lists.choices(ingredient, search, [])).status() == status

@@ -35,6 +35,7 @@ export mutation correct(
   details = change.over(details_of(saved))
   if details == details_of(saved) { return details }
   shipment = checked(user, db, tx.now, details, had: [saved.cans])
+  check_none_back(db, saved.cans, keeps: [shipment.cans])
   db.shipments.put(id, shipment)
   add_to_history(edit db, tx, id, :corrected, shipment, reason)
   details
@@ -52,6 +53,7 @@ export mutation remove(
   access.permit(tx.role, :record)
   saved = access.shipment(db, user, id)
   seen.check_unchanged(details_of(saved))
+  check_none_back(db, saved.cans, keeps: [])
   db.shipments.remove(id)
   add_to_history(edit db, tx, id, :removed, saved, reason)
 }
@@ -93,6 +95,21 @@ fn lowest_refused(db: State, range: CanRange, had: [CanRange]) -> CanNumber? {
   }
 
   cans.without(db.unbatched(range) + stock.shipped(db, range), had).first()?.first
+}
+
+// Refuses to take a can that has come back out of its shipment.
+fn check_none_back(db: State, had: CanRange, keeps: [CanRange]) {
+  claim if stock.has_separate_returns(db) {
+    succeeds == every number: Int {
+      if had.has(number) and stock.is_back(db, number) { covers(keeps, number) }
+    }
+  }
+
+  if cans.without(stock.back(db, had), keeps).first() is some(dropped) {
+    fail calls.invalid(
+      "Can {dropped.first} has come back, so it has to stay shipped. If that return was a mistake, strike it out first."
+    )
+  }
 }
 
 fn add_to_history(

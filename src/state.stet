@@ -5,9 +5,11 @@ import server/private_rows { Private }
 import server/saved_state
 import server/store
 import ../share/cans { CanNumber, CanRange, covers, overlap }
-import ./indexes { BatchIndexes, DeliveryIndexes, ShipmentIndexes, StoreIndexes, TankIndexes }
+import ./indexes {
+  BatchIndexes, DeliveryIndexes, ReturnIndexes, ShipmentIndexes, StoreIndexes, TankIndexes,
+}
 import ./records {
-  Batch, Call, Correction, Entry, Flag, Notice, Revision, SavedDelivery, SavedStore, Sheet,
+  Batch, Call, Correction, Entry, Flag, Notice, Return, Revision, SavedDelivery, SavedStore, Sheet,
   Shipment, Store, Strike, Tank,
 }
 import ./roles { Role }
@@ -57,6 +59,7 @@ pub type State {
 
   // By the delivery's id, and the call's place among that delivery's, from 0.
   pub calls: store.Table<(Text, Int), Call> = store.Table(),
+  pub returns: store.Table<Text, Return, store.InMemory, ReturnIndexes> = store.Table(),
 }
 
 pub State is store.Tables
@@ -97,6 +100,7 @@ pub State is saved_state.Stored {
       shipments,
       shipment_history,
       calls,
+      returns,
     } = after
 
     is_manager = tx.role >= Role.manager.rank()
@@ -238,6 +242,7 @@ pub State is saved_state.Stored {
     shipping_unchanged = stores.all_changes(before.stores, (_, _, _) => false)
       and shipments.all_changes(before.shipments, (_, _, _) => false)
       and calls.all_changes(before.calls, (_, _, _) => false)
+      and returns.all_changes(before.returns, (_, _, _) => false)
     kept_shipping = tx.keeps_rule(
       "only quality staff and managers can change the shipping records",
       tx.role >= Role.quality.rank() or shipping_unchanged,
@@ -317,18 +322,36 @@ pub State is saved_state.Stored {
     kept_calls = tx.keeps_rule("a call can only be struck out, and only once", calls_are_kept)
     proved require kept_calls
 
+    are_true_returns = returns.all_changes(before.returns, (_, old_row, row) => {
+      changed = row else return false
+      if old_row is some(saved) {
+        saved == Return { ..changed, strike: none }
+          and is_struck_by(changed.strike, tx.user_id, tx.now)
+      } else {
+        changed == Return { cans: changed.cans, author_id: tx.user_id, at: tx.now }
+      }
+    })
+
+    kept_returns = tx.keeps_rule(
+      "a return is saved with its author and its time, and can only be struck out, once",
+      are_true_returns,
+    )
+    proved require kept_returns
+
     // The invariants and an index guard these. Here it's shown that no mutation can break them.
     if not tx.skips_proof {
       proved require if before.has_separate_cans() { after.has_separate_cans() }
       proved require if before.has_all_sources() { after.has_all_sources() }
       proved require if before.has_separate_starts() { after.has_separate_starts() }
       proved require if stock.has_separate_shipments(before) { stock.has_separate_shipments(after) }
+      proved require if stock.has_separate_returns(before) { stock.has_separate_returns(after) }
+      proved require if stock.is_sound(before) { stock.has_only_shipped_returns(after) }
     }
   }
 
   // These hold of all the rows. The trace relies on them.
   fn invariants(before: State, after: State, edit checks: saved_state.Checks) {
-    State { tanks, deliveries, batches, stores, shipments, .. } = after
+    State { tanks, deliveries, batches, stores, shipments, returns, .. } = after
     are_kept = tanks.all_changes(before.tanks, (id, _, _) => tanks.has(id))
       and deliveries.all_changes(before.deliveries, (id, _, _) => deliveries.has(id))
     kept_on_record = checks.keeps_rule("tanks and deliveries stay on record", are_kept)
@@ -365,6 +388,25 @@ pub State is saved_state.Stored {
     })
 
     checks.guard_rule("no can is in two shipments", are_apart)
+
+    are_back_once = returns.all_changes(before.returns, (id, _, row) => {
+      added = row else return true
+      added.strike is not none
+        or stock.returns_with(after, added.cans).all(((other_id, _)) => other_id == id)
+    })
+
+    checks.guard_rule("no can is back twice", are_back_once)
+
+    were_shipped = returns.all_new_values(
+      before.returns,
+      row => copy row,
+      row => stock.stranded(after, row.cans).is_empty(),
+    )
+      and shipments.all_old_rows(
+        before.shipments,
+        row => stock.stranded(after, row.cans).is_empty(),
+      )
+    checks.guard_rule("every can that's back is in a shipment", were_shipped)
   }
 }
 
@@ -614,5 +656,5 @@ pub proof fn new_state_is_valid() {
   claim State {}.has_separate_cans()
     and State {}.has_all_sources()
     and State {}.has_separate_starts()
-    and stock.has_separate_shipments(State {})
+    and stock.is_sound(State {})
 }

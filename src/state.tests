@@ -118,6 +118,10 @@ fn strike_by(author_id: Str) -> Strike {
   Strike { reason: "A slip", author_id, at: Moment.epoch() }
 }
 
+fn return_of(first: Int, last: Int) -> Return {
+  Return { cans: CanRange { first, last }, author_id: "ann", at: Moment.epoch() }
+}
+
 // The second batch took the first's leftovers, and a notice covers both.
 pub fn sample_state() -> State {
   var sample = State {}
@@ -134,6 +138,9 @@ pub fn sample_state() -> State {
   sample.notices.insert("beans", Notice { current: edition_up_to(299), earlier: [] })
   force_store(edit sample, "alder", "Alder")
   force_shipment(edit sample, "crate", to_alder(150, 199))
+  force_shipment(edit sample, "pallet", to_alder(280, 299))
+  sample.returns.insert("dented", return_of(285, 289))
+  sample.returns.insert("struck", Return { ..return_of(290, 310), strike: strike_by("bo") })
   sample.calls.insert(("beans", 0), call_to_alder())
   sample.calls.insert(("beans", 1), Call { ..call_to_alder(), strike: strike_by("bo") })
   sample
@@ -473,4 +480,30 @@ test "a call can only be struck out, and only once" {
     (1, call_to_alder()),
   )
   expect broken_rule(:quality, db => db.calls.put(("beans", place), call)) == rule
+}
+
+test "a return is saved by quality staff in their own name, and can only be struck out, once" {
+  rule = "a return is saved with its author and its time, and can only be struck out, once"
+  struck = Return { ..return_of(285, 289), strike: strike_by("ann") }
+  expect broken_rule(:quality, db => db.returns.put("new", return_of(290, 299))) is none
+  expect broken_rule(:viewer, db => db.returns.put("new", return_of(290, 299))) == staff_only
+  expect broken_rule(:quality, db => db.returns.put("dented", struck)) is none
+  expect broken_rule(:quality, db => db.returns.remove("dented")) == rule
+  (id, row) = each(
+    ("new", Return { ..return_of(290, 299), author_id: "bo" }),
+    ("dented", return_of(285, 288)),
+    ("dented", Return { ..struck, strike: strike_by("bo") }),
+    ("struck", Return { ..return_of(290, 310), strike: strike_by("ann") }),
+  )
+  expect broken_rule(:quality, db => db.returns.put(id, row)) == rule
+}
+
+test "no can is back twice, or without being shipped" {
+  (first, last) = each((280, 285), (289, 290), (286, 287), (280, 299))
+  expect broken_rule(:quality, db => db.returns.put("new", return_of(first, last)))
+    == "no can is back twice"
+  rule = "every can that's back is in a shipment"
+  expect broken_rule(:quality, db => db.returns.put("new", return_of(279, 284))) == rule
+  expect broken_rule(:quality, db => force_shipment(edit db, "pallet", to_alder(286, 299))) == rule
+  expect broken_rule(:quality, db => force_shipment(edit db, "pallet", to_alder(285, 289))) is none
 }

@@ -1,6 +1,6 @@
 // Finds where cans are, by their numbers.
 import ../share/cans { CanRange, covers, overlap }
-import ./records { Shipment }
+import ./records { Return, Shipment }
 import ./state { State }
 
 // Returns the shipments that have any of these cans, with their ids. Shipments don't overlap, so
@@ -31,6 +31,47 @@ pub fn shipped(db: State, range: CanRange) -> List<CanRange> {
   cans.common(shipments_with(db, range).map(((_, shipment)) => shipment.cans), [range])
 }
 
+// The same as `shipments_with`, for the returns that haven't been struck out.
+pub fn returns_with(db: State, range: CanRange) -> List<(Text, Return)> {
+  claim every (id, found) in result {
+    db.returns.row(id) == found and found.strike is none and overlap(found.cans, range)
+  }
+
+  claim if has_separate_returns(db) {
+    every id: Text {
+      if db.returns.row(id) is some(saved) and saved.strike is none and overlap(saved.cans, range) {
+        result.has((id, saved))
+      }
+    }
+  }
+
+  among = db.returns.all_by(it => it.last_can).from(range.first).through(range.last).to_list()
+  next = db.returns.all_by(it => it.last_can).from(range.last + 1).limit(1).to_list()
+  among + next.filter(((_, row)) => row.cans.first <= range.last)
+}
+
+// Returns those of these cans that are back.
+pub fn back(db: State, range: CanRange) -> List<CanRange> {
+  claim if has_separate_returns(db) {
+    every number: Int {
+      covers(result, number) == (range.has(number) and is_back(db, number))
+    }
+  }
+
+  cans.common(returns_with(db, range).map(((_, row)) => row.cans), [range])
+}
+
+// Returns those of these cans that are back, and yet in no shipment.
+pub fn stranded(db: State, range: CanRange) -> List<CanRange> {
+  cans.without(back(db, range), shipped(db, range))
+}
+
+pub spec fn is_back(db: State, number: Int) -> Bool {
+  any id: Text {
+    db.returns.row(id) is some(row) and row.strike is none and row.cans.has(number)
+  }
+}
+
 pub spec fn is_shipped(db: State, number: Int) -> Bool {
   any id: Text {
     db.shipments.row(id) is some(shipment) and shipment.cans.has(number)
@@ -55,4 +96,28 @@ pub spec fn has_separate_shipments(db: State) -> Bool {
       }
     }
   }
+}
+
+pub spec fn has_separate_returns(db: State) -> Bool {
+  every id: Text {
+    every other_id: Text {
+      if db.returns.row(id) is some(ours)
+          and db.returns.row(other_id) is some(theirs)
+          and other_id != id
+          and ours.strike is none
+          and theirs.strike is none {
+        not overlap(ours.cans, theirs.cans)
+      }
+    }
+  }
+}
+
+pub spec fn has_only_shipped_returns(db: State) -> Bool {
+  every number: Int {
+    if is_back(db, number) { is_shipped(db, number) }
+  }
+}
+
+pub spec fn is_sound(db: State) -> Bool {
+  has_separate_shipments(db) and has_separate_returns(db) and has_only_shipped_returns(db)
 }
