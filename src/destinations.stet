@@ -17,6 +17,7 @@ pub data StoreRow {
   ranges: List<CanRange>,
   off_notice: List<CanRange>,
   unheard: List<CanRange>,
+  back: Int,  // how many of them have come back
 }
 
 // `stores` has the most cans first. Nothing is off the notice unless that `is_in_force`, and
@@ -55,27 +56,37 @@ export query of_delivery(user: User, db: State, id: Text) -> Destinations {
       }
     }
 
-  work_out(user, db, id, access.batches(db, user), access.shipments(db, user))
+  work_out(user, db, id, fetch(user, db))
 }
 
-// This takes all of the batches and the shipments, so that the desk only has to fetch them once.
-pub fn work_out(
-  user: User,
-  db: State,
-  id: Text,
-  batches: [Batch],
-  shipments: [(Text, Shipment)],
-) -> Destinations {
+// The records that every delivery needs all of, so that the desk only has to fetch them once.
+pub type Records {
+  batches: List<Batch>,
+  shipments: List<(Text, Shipment)>,
+  returned: List<CanRange>,
+}
+  claim is_merged(@returned)
+
+pub fn fetch(user: User, db: State) -> Records {
+  standing = access.returns(db, user).filter(((_, row)) => row.strike is none)
+  Records {
+    batches: access.batches(db, user),
+    shipments: access.shipments(db, user),
+    returned: cans.merge(standing.map(((_, row)) => row.cans)),
+  }
+}
+
+pub fn work_out(user: User, db: State, id: Text, all: Records) -> Destinations {
   notice = access.notice(db, id)
   covered = notice?.current.ranges else []
-  all_cans = cans.merge(tracing.affected_cans(batches, id) + covered)
+  all_cans = cans.merge(tracing.affected_cans(all.batches, id) + covered)
   is_in_force = not covered.is_empty()
   off_notice = cans.without(if is_in_force { all_cans } else { [] }, covered)
   last_withdrawal = notice?.last_withdrawal() else 0
   counted = access.store_calls(db, user, id)
     .filter(call => call.strike is none and call.notice_version > last_withdrawal)
   var stores = List<StoreRow>()
-  for store_id, pieces in by_store(all_cans, shipments) {
+  for store_id, pieces in by_store(all_cans, all.shipments) {
     store = access.store(db, user, store_id)
     ranges = cans.merge(pieces)
     heard = counted.filter(call => call.store_id == store_id).flat_map(call => copy call.ranges)
@@ -86,6 +97,7 @@ pub fn work_out(
       ranges,
       off_notice: cans.common(ranges, off_notice),
       unheard: cans.without(ranges, heard),
+      back: cans.total(cans.common(ranges, all.returned)),
     })
   }
 

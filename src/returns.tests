@@ -1,4 +1,5 @@
 import tasks
+import test_tabs { BrowserTab, css }
 import server/scenarios
 import ./main { play }
 import ./people { invited }
@@ -70,5 +71,61 @@ test "of two returns of a can and the removal of its shipment, all at once, just
 
       expect replies.map(reply => reply.status() / 100).sorted() == [2, 4, 4]
     })
+  })
+}
+
+fn record_return(tab: BrowserTab, first: Int, last: Int) {
+  tab.click("Record a return")
+  tab.type("First can", "{first}")
+  tab.type("Last can", "{last}")
+  tab.click("Save return")
+}
+
+// Each row's store, its count of cans, and how many are back.
+fn counts(tab: BrowserTab, id: Str) -> List<Text> {
+  tab.visit("/desk/deliveries/{id}")
+  tab.texts(css(".destinations tr:has(a) :is(td:first-child a, td:nth-child(3), td:nth-child(4))"))
+}
+
+test "a return counts for each can's store, under every delivery, until it's struck out"
+    with scenarios, test_tabs {
+  play(() => {
+    (cannery, (viewer, _)) = (cannery_with_shipments(), invited("vic"))
+    cannery.publish("D-41")
+    tab = cannery.ann.open_tab("/desk")
+    tab.click("Returns")
+    expect tab.is_visible("No returns have been recorded yet.")
+    for (first, last) in [(2100, 2299), (1000, 1099), (2299, 2300)] {
+      record_return(tab, first, last)
+    }
+
+    expect tab.texts(css(".field-error")) == ["Can 2299 is already back."]
+    tab.click("Cancel")
+    expect counts(tab, cannery.id("D-41"))
+      == ["Birch Grocers", "800", "100", "Alder Market", "300", "100"]
+    expect tab.texts(css(".standing .badge")) == ["To call", "To call"]
+    expect counts(tab, cannery.id("D-40"))
+      == ["Alder Market", "1,300", "200", "Birch Grocers", "800", "100"]
+
+    tab.click("Returns")
+    tab.click("Strike out 2100–2299")
+    tab.type("Why is it being struck out?", "Those were peas")
+    tab.click("Strike it out")
+    expect counts(tab, cannery.id("D-41"))
+      == ["Birch Grocers", "800", "0", "Alder Market", "300", "0"]
+
+    reader = viewer.open_tab("/desk/returns")
+    expect reader.texts(css("td:nth-child(-n + 3)")) == [
+      "1000–1099 100 cans",
+      "Alder Market",
+      "Ann, Mar 1, 2027, 9:00 AM",
+      "2100–2299 200 cans Struck out by Ann, Mar 1, 2027, 9:00 AM: Those were peas",
+      "Alder Market, Birch Grocers",
+      "Ann, Mar 1, 2027, 9:00 AM",
+    ]
+    expect reader.count(css("td button")) == 0 and not reader.is_visible("Record a return")
+    reader.type("Can number", "2299")
+    scenarios.wait(1s)
+    expect reader.texts(css("td .stamp")) == ["2100–2299"]
   })
 }

@@ -15,6 +15,7 @@ import ./handout_screen
 import ./notice_screen
 import ./people_screen
 import ./reset_screens
+import ./returns_screen
 import ./shipment_screen
 import ./shipments_screen
 import ./sign_in { SignInForm }

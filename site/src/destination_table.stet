@@ -15,6 +15,7 @@ const columns: List<data_table.Column> = [
   data_table.column("place", "Store", sortable: false, cell_class: "wrap"),
   data_table.column("numbers", "Can numbers", cell_class: "wrap", has_data: false),
   data_table.column("count", "Cans", numeric: true, has_data: false),
+  data_table.column("back", "Back", numeric: true, has_data: false),
 ]
 
 const call_column = data_table.column("call", "Call", cell_class: "wrap", has_data: false)
@@ -38,6 +39,7 @@ pub view DestinationTable(id: Str, destinations: Destinations, may_record: Bool)
           "place" => <Place line={line}/>
           "numbers" => <Numbers line={line}/>
           "count" => "{cans.total(line.ranges).with_commas()}"
+          "back" => if line.store is some(store) { "{store.back.with_commas()}" }
           else => if line.store is some(store) {
             <CallStatus
               id={id}

@@ -53,6 +53,7 @@ pub view Desk(children: view()) in Layout {
         <SectionLink section="tanks"><Icon name={icons.cylinder}/>"Tanks"</SectionLink>
         <SectionLink section="stores"><Icon name={icons.store}/>"Stores"</SectionLink>
         <SectionLink section="shipments"><Icon name={icons.package}/>"Shipments"</SectionLink>
+        <SectionLink section="returns"><Icon name={icons.undo_2}/>"Returns"</SectionLink>
         if @me.may_decide {
           <SectionLink section="people"><Icon name={icons.users}/>"People"</SectionLink>
         }
