@@ -89,6 +89,7 @@ dialog.publishing { width: 40rem }
 .destinations td a { font-weight: 600 }
 .destinations .contact { color: var(--muted-foreground) }
 .void :is(strong, .stamp) { color: var(--muted-foreground); text-decoration: line-through }
+.follow-up { --gap: .25rem 2rem; font-weight: 500 }
 
 /* A trace */
 .ranges { display: flex; flex-wrap: wrap; gap: .5rem; padding: 0; list-style: none }

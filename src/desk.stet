@@ -4,6 +4,7 @@ import ../share/cans { CanRange }
 import ./access
 import ./account
 import ./delivery_history { ShownCorrection }
+import ./destinations
 import ./explaining
 import ./recalls { Stage }
 import ./records { Delivery, EntryKind, Revision }
@@ -47,6 +48,26 @@ export query open_recalls(user: User, db: State) -> List<OpenRecall> {
   }
 
   found.sorted_by(recall => recall.stage is :published and recall.findings == 0)
+}
+
+// How far a recall has got: how many stores are `to_call`, and how many of its `shipped` cans are
+// `back`. `id` is the delivery's.
+pub data Progress { key id: Text, to_call: Int, shipped: Int, back: Int }
+
+// For each notice in force. It's apart from `open_recalls`, since other screens ask for those too.
+export query progress(user: User, db: State) -> List<Progress> {
+  ids = access.notices(db).filter((_, notice) => notice.is_in_force()).keys()
+  if ids.is_empty() { return [] }
+  all = destinations.fetch(user, db)
+  ids.map(id => {
+    rows = destinations.work_out(user, db, id, all).stores
+    Progress {
+      id,
+      to_call: rows.count(row => not row.unheard.is_empty()),
+      shipped: rows.sum(row => cans.total(row.ranges)),
+      back: rows.sum(row => row.back),
+    }
+  })
 }
 
 pub type Change =

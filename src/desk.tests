@@ -4,9 +4,10 @@ import server/scenarios { wait }
 import ./account { sign_in_by_form }
 import ./main { play }
 import ./people { invited }
-import ./sample { publication, sample_cannery }
+import ./sample { cannery_with_shipments, publication, sample_cannery }
 import ./deliveries
 import ./batches
+import ./returns
 
 test "staff reach an empty desk from the shoppers' page" with scenarios, test_tabs {
   play(() => {
@@ -118,5 +119,33 @@ test "a viewer can read a trace, but is offered no changes and is refused them"
     expect viewer.send(Server.deliveries.add(delivery)) fails e and e.kind is :forbidden
     expect viewer.send(Server.deliveries.correct(id, Edit.of(delivery, delivery), "A slip")) fails e
       and e.kind is :forbidden
+  })
+}
+
+test "each recall in force shows how many stores are to call, and how many cans are back"
+    with scenarios, test_tabs {
+  play(() => {
+    cannery = cannery_with_shipments()
+    cannery.ann.send(Server.recalls.raise_flag(cannery.id("D-40"), "Glass"))
+    cannery.publish("D-41")
+    tab = cannery.ann.open_tab("/desk")
+    expect tab.texts(css(".follow-up p")) == ["2 stores to call", "Shipped cans back: 0 of 1,100"]
+    mistaken_id = cannery.take_back(2100, 2299)
+    _ = cannery.take_back(1000, 1099)
+    wait(15s)
+    expect tab.texts(css(".follow-up p")) == ["2 stores to call", "Shipped cans back: 200 of 1,100"]
+
+    cannery.ann.send(Server.returns.strike_out(mistaken_id, "Those were peas"))
+    for store in ["Alder", "Birch"] { cannery.tell("D-41", store) }
+    wait(15s)
+    expect tab.texts(css(".follow-up p")) == ["No stores to call", "Shipped cans back: 0 of 1,100"]
+
+    cannery.set_cleaned("B-6", false)
+    if each(false, true) { cannery.publish("D-41") }
+    wait(15s)
+    expect tab.texts(css(".follow-up p")) == ["2 stores to call", "Shipped cans back: 0 of 1,700"]
+    cannery.withdraw("D-41")
+    wait(15s)
+    expect tab.count(css(".follow-up")) == 0
   })
 }

@@ -1,6 +1,6 @@
 // The desk's first screen: the recalls that are open, and the latest changes to the records.
 import locale
-import ../../src/desk { Amendment, OpenRecall }
+import ../../src/desk { Amendment, OpenRecall, Progress }
 import ../../src/tanks { ListedTank }
 import ./delivery_corrections { DeliveryChanges }
 import ./layout { Desk }
@@ -9,6 +9,7 @@ import ./trace_report { Totals }
 
 view DeskScreen() at "/desk" in Desk {
   live recalls = await Server.desk.open_recalls()
+  live progress = await Server.desk.progress()
   live amendments = await Server.desk.recent_amendments()
   live all_tanks = await Server.tanks.list()
 
@@ -24,7 +25,13 @@ view DeskScreen() at "/desk" in Desk {
     <p class="empty">"No delivery is under suspicion."</p>
     <HowItWorks/>
   }
-  for recall in @recalls { <RecallCard recall={recall} all_tanks={@all_tanks}/> }
+  for recall in @recalls {
+    <RecallCard
+      recall={recall}
+      progress={@progress.first_where(it => it.id == recall.id)}
+      all_tanks={@all_tanks}
+    />
+  }
   if not @amendments.is_empty() {
     <section>
       <h2>"Latest corrections"</h2>
@@ -35,7 +42,7 @@ view DeskScreen() at "/desk" in Desk {
   }
 }
 
-view RecallCard(recall: OpenRecall, all_tanks: [ListedTank]) {
+view RecallCard(recall: OpenRecall, progress: Progress?, all_tanks: [ListedTank]) {
   live delivery = recall.delivery
   live to_clean = all_tanks.filter(tank => recall.tank_ids.has(tank.id)).map(tank => "{tank.name}")
 
@@ -49,7 +56,19 @@ view RecallCard(recall: OpenRecall, all_tanks: [ListedTank]) {
       <div class="row end"><StageBadges stage={recall.stage} findings={recall.findings}/></div>
     </div>
     <Totals batch_count={recall.batch_ids.size} ranges={recall.ranges} tanks_to_clean={@to_clean}/>
+    if progress is some(made) { <ProgressLine progress={made}/> }
   </article>
+}
+
+view ProgressLine(progress: Progress) {
+  <div class="row follow-up">
+    if progress.to_call == 0 {
+      <p class="status success">"No stores to call"</p>
+    } else {
+      <p class="status warning">"{progress.to_call.with_noun("store", "stores")} to call"</p>
+    }
+    <p>"Shipped cans back: {progress.back.with_commas()} of {progress.shipped.with_commas()}"</p>
+  </div>
 }
 
 view AmendmentRow(amendment: Amendment) {
