@@ -33,7 +33,7 @@ fieldset[name=code] { display: contents }
 .wordmark { display: flex; align-items: center; gap: .6rem; font-size: 1.25rem; font-weight: 700; text-decoration: none }
 
 @media print {
-  .storefront > header { display: none }
+  .storefront > header, .unprinted { display: none }
 }
 
 /* The desk */
@@ -84,11 +84,18 @@ dialog.publishing { width: 40rem }
 /* Stores and shipments */
 .contact { white-space: pre-line; overflow-wrap: anywhere }
 .mark { display: block; font-weight: 500 }
-.destinations td { vertical-align: top }
-.destinations td > div { display: grid; gap: .35rem }
+.destinations td { vertical-align: baseline }
+.destinations td p, .told-of p { margin: 0 }
+.destinations td > div, .told-of { display: grid; gap: .35rem }
+#pick-store { width: 100% }
 .destinations td a { font-weight: 600 }
 .destinations .contact { color: var(--muted-foreground) }
 .void :is(strong, .stamp) { color: var(--muted-foreground); text-decoration: line-through }
+
+@media (width >= 48rem) {
+  .destinations td { padding-block: .75rem }
+}
+
 .follow-up { --gap: .25rem 2rem; font-weight: 500 }
 
 /* A trace */

@@ -243,6 +243,8 @@ test "a store's sheet has the notice's words and its own ranges, and names nobod
       "Some cans may contain small pieces of glass.",
       "Don't open the can. Take it back to the store for a full refund.",
     ]
+    tab.set_printing(true)
+    expect not tab.is_visible("Print this sheet") and not tab.is_visible("Staff")
     expect not ["Alder", "Cedar", "Moor Farm"].any(
       name => "{tab.title()} {tab.screen()}".contains(name)
     )

@@ -45,12 +45,14 @@ view CallDialog(
       }
     >
       <hgroup><h2>"Call to {row.name}"</h2><p class="contact">{row.contact}</p></hgroup>
-      <p>"Save this once you've told them of all {count_cans(seen.value)}."</p>
-      <Ranges ranges={seen.value} label="Cans to tell them of"/>
-      if not row.unheard.is_empty() and row.unheard != row.ranges {
-        <p class="mark">"New to them: " <Stamps ranges={row.unheard}/></p>
-      }
-      <OffNotice ranges={row.off_notice}/>
+      <div class="told-of">
+        <p>"Save this once you've told them of all {count_cans(seen.value)}."</p>
+        <Ranges ranges={seen.value} label="Cans to tell them of"/>
+        if not row.unheard.is_empty() and row.unheard != row.ranges {
+          <p class="mark">"New to them: " <Stamps ranges={row.unheard}/></p>
+        }
+        <OffNotice ranges={row.off_notice}/>
+      </div>
       <div>
         <label>"Note (optional)" <textarea value={edit @draft} autofocus></textarea></label>
       </div>

@@ -15,7 +15,7 @@ import ./destination_table { DestinationTable }
 import ./layout { Desk }
 import ./recall_history { RecallHistory }
 import ./recall_panel { RecallPanel }
-import ./trace_report { TraceReport }
+import ./trace_report { TraceReport, TraceSummary }
 
 view DeliveryScreen(id: Text) at "/desk/deliveries/{id}" in Desk {
   live me = await Server.account.me()
@@ -42,12 +42,15 @@ view DeliveryScreen(id: Text) at "/desk/deliveries/{id}" in Desk {
     }
   </header>
   <RecallPanel id={id} me={@me} recall={@recall} proposal={@proposal} wording={@wording}/>
-  if not @went_to.stores.is_empty() or not @went_to.unshipped.is_empty() {
-    <DestinationTable id={id} destinations={@went_to} may_record={@me.may_record}/>
-  }
   if @traced.steps.is_empty() {
     <p class="empty">"No batch on record has used this delivery."</p>
   } else {
+    <TraceSummary trace={@traced}/>
+  }
+  if not @went_to.stores.is_empty() or not @went_to.unshipped.is_empty() {
+    <DestinationTable id={id} destinations={@went_to} may_record={@me.may_record}/>
+  }
+  if not @traced.steps.is_empty() {
     <TraceReport trace={@traced} delivery_code={@delivery.code}/>
   }
   if not @calls_made.is_empty() {

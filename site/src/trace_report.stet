@@ -6,12 +6,11 @@ import ../../src/traces { Cause, Step, Trace }
 import ./ranges { count_cans, Ranges }
 import ./trace_map { TraceMap }
 
-pub view TraceReport(trace: Trace, delivery_code: Str) {
-  live caught = trace.steps.filter(step => not step.causes.is_empty())
-  live spared = trace.steps.filter(step => step.causes.is_empty())
+pub view TraceSummary(trace: Trace) {
+  live batch_count = trace.steps.count(step => not step.causes.is_empty())
   live suspect_tanks = trace.tanks.filter(tank => tank.is_suspect).map(tank => copy tank.name)
 
-  <Totals batch_count={@caught.size} ranges={trace.ranges} tanks_to_clean={@suspect_tanks}/>
+  <Totals batch_count={@batch_count} ranges={trace.ranges} tanks_to_clean={@suspect_tanks}/>
   <section>
     <h2>"Affected can numbers"</h2>
     if trace.ranges.is_empty() {
@@ -20,6 +19,12 @@ pub view TraceReport(trace: Trace, delivery_code: Str) {
       <Ranges ranges={trace.ranges} label="Affected can numbers"/>
     }
   </section>
+}
+
+pub view TraceReport(trace: Trace, delivery_code: Str) {
+  live caught = trace.steps.filter(step => not step.causes.is_empty())
+  live spared = trace.steps.filter(step => step.causes.is_empty())
+
   <section>
     <h2>"How it spread"</h2>
     <TraceMap trace={trace} delivery_code={delivery_code}/>
