@@ -83,6 +83,7 @@ dialog.publishing { width: 40rem }
 
 /* Stores and shipments */
 .contact { white-space: pre-line; overflow-wrap: anywhere }
+main hgroup, dialog :is(h2, .alert), .mark, td .row-link { overflow-wrap: anywhere }
 .mark { display: block; font-weight: 500 }
 .destinations td { vertical-align: baseline }
 .destinations td p, .told-of p { margin: 0 }

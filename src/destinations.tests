@@ -4,6 +4,7 @@ import ./main { play }
 import ./people { invited }
 import ./sample { cannery_with_shipments, sample_cannery, verdict_on }
 import ./recalls
+import ./returns
 
 // Each row's store, can numbers and count.
 fn rows(tab: BrowserTab) -> List<Text> { tab.texts(css(".destinations td:nth-child(-n + 3)")) }
@@ -91,5 +92,45 @@ test "a can that its batch has lost stays in its row while the notice covers it"
     cannery.publish("D-41")
     wait(15s)
     expect rows(tab)[1..3] == ["2200–2799, 3500–3599", "700"] and verdict_on(2850) is :unknown
+  })
+}
+
+test "the stores' screens fit a phone, even with the longest names and numbers"
+    with scenarios, test_tabs {
+  set_time_limit(2m)
+  play(() => {
+    var cannery = cannery_with_shipments()
+    (name, first) = ("W".repeat(80), 999_999_999_000)
+    cannery.record(11, "A", true, ["D-41"], first, first + 999)
+    cannery.add_store(name, "w".repeat(1_000))
+    cannery.publish("D-41")
+    cannery.ship(name, first, first + 499)
+    cannery.tell("D-41", name)
+    cannery.ship(name, first + 600, first + 999)
+    cannery.ann.send(
+      Server.returns.strike_out(cannery.take_back(first, first + 9), "w".repeat(1_000))
+    )
+    tab = cannery.manager.open_tab("/desk")
+    tab.resize(360, 740)
+    (id, store_id) = (cannery.id("D-41"), cannery.id(name))
+    addresses: List<Text> = [
+      "/desk",
+      "/desk/stores",
+      "/desk/stores/{store_id}",
+      "/desk/shipments",
+      "/desk/shipments/{cannery.id("{first}–{first + 499}")}",
+      "/desk/returns",
+      "/desk/deliveries/{id}/stores/{store_id}",
+      "/desk/deliveries/{id}",
+    ]
+    for address in addresses {
+      tab.visit(address)
+      expect not tab.overflows_horizontally(css("html"))
+      expect tab.bounding_boxes(css("main :is(h1, a, button, .stamp, .contact, .mark)"))
+        .all(it => it.x + it.width <= 360.0)
+    }
+
+    tab.click("Record a call to {name}")
+    expect not tab.overflows_horizontally(css("dialog"))
   })
 }

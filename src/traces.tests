@@ -1,6 +1,9 @@
 import test_tabs { BrowserTab, css }
 import server/scenarios { wait }
 import ./main { play }
+import ./batches
+import ./records { Sheet }
+import ./tanks
 import ./sample { Cannery, sample_cannery }
 
 fn open_trace(cannery: Cannery) -> BrowserTab {
@@ -57,4 +60,40 @@ test "the map puts each batch in its tank's lane, and joins it to its causes"
     expect tab.attribute(css(".batch", text: "B-5"), "transform") == "translate(404 126)"
     expect tab.count(css(`path.by-leftovers[d="M304 42V84H396V106"]`)) == 1
   })
+}
+
+test "on a phone the map opens at its start with full-size text, however long its names"
+    with scenarios, test_tabs {
+  set_time_limit(2m)
+  play(() => {
+    var cannery = sample_cannery()
+    if each(false, true) {
+      for i in 11..=18 {
+        name: Text = "Tank {i} by the door"
+        cannery.ids[name] = cannery.ann.send(Server.tanks.add(name))
+        sheet = cannery.sheet(i, "{i} by the door", true, ["D-41"], i * 1000, i * 1000 + 9)
+        _ = cannery.ann.send(Server.batches.record(Sheet {
+          ..sheet,
+          code: "2027-02-25-BEANS-0{i}",
+        }))
+      }
+    }
+
+    tab = open_trace(cannery)
+    for (width, height) in [(844, 390), (360, 740)] {
+      tab.resize(width, height)
+      wait(1s)
+      expect_readable_map(tab)
+      tab.reload()
+      expect_readable_map(tab)
+    }
+  })
+}
+
+fn expect_readable_map(tab: BrowserTab) {
+  expect tab.bounding_boxes(css(".map-frame text")).all(text => 14.0 <= text.height <= 22.0)
+  frame = tab.bounding_box(css(".map-frame"))
+  for target in [css(".lane-name", text: "Tank A"), css(".batch", text: "B-2")] {
+    expect tab.bounding_box(target).overlaps(frame)
+  }
 }

@@ -2,6 +2,11 @@
 .map-frame { max-height: 60vw; overflow: hidden; border: 1px solid var(--border); border-radius: var(--radius); background: var(--card) }
 .map-frame svg { display: block; width: 100%; height: 100% }
 
+/* The map opens zoomed in here. Dragging it doesn't scroll the page, so it mustn't fill the window. */
+@media (width < 1000px) {
+  .map-frame { max-height: 65svh }
+}
+
 text { dominant-baseline: central; fill: var(--foreground); font-weight: 600 }
 .lane { fill: var(--secondary) }
 .lane-name { fill: var(--muted-foreground) }
