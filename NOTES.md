@@ -73,6 +73,7 @@ There are none.
 - A shopper whose can is clear is also told its product, so that they can notice a mistyped number.
 - Any delivery can be traced, and a manager can publish without a flag. Raising a flag or adding a finding sends no mail.
 - An unfinished batch, delivery, finding, notice, store, shipment, call or return is kept on the device until it's saved or canceled, or its author signs out. The reason for a correction is only quoted back.
+- The map of a trace with over 300 batches is only drawn when it's asked for. In a window under 1,000 pixels wide, a map opens at full size, at its start, and is dragged or zoomed out to see the rest.
 - A search of over 500 characters is refused, and so is a filter of much over 500 tanks or stores.
 - A batch's form warns about a suspect tank, delivery or leftovers, but still saves, since the records have to say what really happened.
 - A shipment's form warns of cans that are recalled, or that trace to a flagged or recalled delivery, but still saves. A refused shipment or return names the lowest can that's at fault.

@@ -89,6 +89,7 @@ main hgroup, dialog :is(h2, .alert), .mark, td .row-link { overflow-wrap: anywhe
 .destinations td p, .told-of p { margin: 0 }
 .destinations td > div, .told-of { display: grid; gap: .35rem }
 #pick-store { width: 100% }
+.destinations .stamp { display: inline-block; white-space: normal }
 .destinations td a { font-weight: 600 }
 .destinations .contact { color: var(--muted-foreground) }
 .void :is(strong, .stamp) { color: var(--muted-foreground); text-decoration: line-through }

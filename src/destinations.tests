@@ -134,3 +134,32 @@ test "the stores' screens fit a phone, even with the longest names and numbers"
     expect not tab.overflows_horizontally(css("dialog"))
   })
 }
+
+test "a delivery that reached many stores has every row and every call, in order"
+    with scenarios, test_tabs {
+  set_time_limit(2m)
+  play(() => {
+    var cannery = sample_cannery()
+    count = each(49, 60)
+    cannery.publish("D-41")
+    for i in 0..count {
+      cannery.add_store("S{i + 10}", "555-0100")
+      cannery.ship("S{i + 10}", 2000 + i, 2000 + i)
+      cannery.tell("D-41", "S{i + 10}")
+    }
+
+    tab = cannery.ann.open_tab("/desk/deliveries/{cannery.id("D-41")}")
+    for _ in 0..4 {
+      tab.press("end")
+      wait(1s)
+    }
+
+    expect tab.is_visible("Ann told S10")
+
+    // A long list is only drawn in full for printing.
+    tab.set_printing(true)
+    names: List<Text> = List.filled_by(count, i => "S{i + 10}")
+    expect tab.texts(css(".destinations td:first-child :is(a, strong)")) == names + ["Not shipped"]
+    expect tab.texts(css(".calls strong")) == names.reversed().map(name => "Ann told {name}")
+  })
+}

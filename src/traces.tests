@@ -97,3 +97,24 @@ fn expect_readable_map(tab: BrowserTab) {
     expect tab.bounding_box(target).overlaps(frame)
   }
 }
+
+test "a long trace lists every batch, and draws its map when asked" with scenarios, test_tabs {
+  set_time_limit(2m)
+  play(() => {
+    cannery = sample_cannery()
+    for i in 11..=310 {
+      sheet = cannery.sheet(i, "C", false, ["D-40"], 7000 + i, 7000 + i)
+      _ = cannery.ann.send(Server.batches.record(Sheet {
+        ..sheet,
+        started_at: sample.start_of(10) + 1m * i,
+      }))
+    }
+
+    tab = open_trace(cannery)
+    expect tab.count(css(".batch")) == 0
+    tab.click("Draw the map of 307 batches")
+    expect tab.count(css(".batch")) == 307
+    tab.set_printing(true)
+    expect tab.count(css(".caught a")) == 305
+  })
+}

@@ -4,6 +4,7 @@ import extra/data_table { Query }
 import ../../share/cans { CanRange }
 import ../../src/destinations { Destinations, StoreRow }
 import ./call_dialog { Calling }
+import ./long_list { most_at_once }
 import ./ranges { OffNotice, Stamps }
 
 // `store` is none in the last row.
@@ -14,8 +15,8 @@ Line is fields.Fields
 const columns: List<data_table.Column> = [
   data_table.column("place", "Store", sortable: false, cell_class: "wrap"),
   data_table.column("numbers", "Can numbers", cell_class: "wrap", has_data: false),
-  data_table.column("count", "Cans", numeric: true, has_data: false),
-  data_table.column("back", "Back", numeric: true, has_data: false),
+  data_table.column("count", "Cans", width: 110, numeric: true, has_data: false),
+  data_table.column("back", "Back", width: 110, numeric: true, has_data: false),
 ]
 
 const call_column = data_table.column("call", "Call", cell_class: "wrap", has_data: false)
@@ -24,10 +25,14 @@ pub view DestinationTable(id: Str, destinations: Destinations, may_record: Bool)
   live lines = lines_of(destinations)
   live shown_columns = if destinations.is_in_force { columns + [call_column] } else { columns }
 
-  // One page has every row, so that they can all be searched and printed.
-  live table = data_table.table(@lines, line => line.store?.id else "", @shown_columns, Query {
-    page_size: @lines.size,
-  })
+  // The rows are always in one list, so that they can all be found and printed.
+  live table = data_table.table(
+    @lines,
+    line => line.store?.id else "",
+    @shown_columns,
+    Query { page_size: most_at_once },
+    is_paged: @lines.size <= most_at_once,
+  )
 
   var calling_id: Text? = none
 

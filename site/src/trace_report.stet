@@ -3,8 +3,12 @@ import icons { Icon }
 import locale
 import ../../share/cans { CanRange }
 import ../../src/traces { Cause, Step, Trace }
+import ./long_list { Items }
 import ./ranges { count_cans, Ranges }
 import ./trace_map { TraceMap }
+
+// A larger map would hold up the whole screen, so it's only drawn when it's asked for.
+const most_mapped = 300
 
 pub view TraceSummary(trace: Trace) {
   live batch_count = trace.steps.count(step => not step.causes.is_empty())
@@ -24,26 +28,37 @@ pub view TraceSummary(trace: Trace) {
 pub view TraceReport(trace: Trace, delivery_code: Str) {
   live caught = trace.steps.filter(step => not step.causes.is_empty())
   live spared = trace.steps.filter(step => step.causes.is_empty())
+  var wants_map = false
 
   <section>
     <h2>"How it spread"</h2>
-    <TraceMap trace={trace} delivery_code={delivery_code}/>
+    if trace.steps.size <= most_mapped or @wants_map {
+      <TraceMap trace={trace} delivery_code={delivery_code}/>
+    } else {
+      <button on.click={@wants_map = true}>
+        "Draw the map of {trace.steps.size.with_commas()} batches"
+      </button>
+    }
   </section>
   <section class="caught">
     <h2>"Why each batch is caught"</h2>
     <ul class="list steps">
-      for step in @caught {
-        <StepRow trace={trace} step={step} delivery_code={delivery_code}/>
-      }
+      <Items items={@caught}>
+        view item(step) {
+          <StepRow trace={trace} step={step} delivery_code={delivery_code}/>
+        }
+      </Items>
     </ul>
   </section>
   if not @spared.is_empty() {
     <section class="spared">
       <h2>"Where a cleaning stopped it"</h2>
       <ul class="list steps">
-        for step in @spared {
-          <StepRow trace={trace} step={step} delivery_code={delivery_code}/>
-        }
+        <Items items={@spared}>
+          view item(step) {
+            <StepRow trace={trace} step={step} delivery_code={delivery_code}/>
+          }
+        </Items>
       </ul>
     </section>
   }
