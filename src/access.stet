@@ -156,17 +156,14 @@ pub fn shipment_amendments(db: State, _user: User) -> List<(Text, Revision<Shipm
   later_entries(db.shipment_history)
 }
 
-// Oldest first, so each one's position is its place.
-pub fn store_calls(db: State, _user: User, delivery_id: Str) -> List<Call> {
-  claim every call in result {
-    any place: Int { db.calls.row((delivery_id, place)) == call }
-  }
-
+// With their keys, oldest first.
+pub fn store_calls(db: State, _user: User, delivery_id: Str) -> List<((Text, Int), Call)> {
+  claim every (key, call) in result { key.0 == delivery_id and db.calls.row(key) == call }
   claim every place: Int {
-    if db.calls.row((delivery_id, place)) is some(call) { result.has(call) }
+    if db.calls.row((delivery_id, place)) is some(call) { result.has(((delivery_id, place), call)) }
   }
 
-  db.calls.all().under(delivery_id).values()
+  db.calls.all().under(delivery_id).to_list()
 }
 
 pub fn store_call(db: State, _user: User, delivery_id: Str, place: Int) -> Call {

@@ -67,8 +67,10 @@ export mutation record(_user: User, edit db: State, edit tx: Tx, range: CanRange
 
 fn lowest_refused(db: State, range: CanRange) -> CanNumber? {
   claim if stock.has_separate_returns(db) and result is none {
-    every number: Int {
-      if range.has(number) { not stock.is_back(db, number) }
+    every id: Text {
+      if db.returns.row(id) is some(saved) and saved.strike is none {
+        not cans.overlap(saved.cans, range)
+      }
     }
   }
 
@@ -79,7 +81,18 @@ fn lowest_refused(db: State, range: CanRange) -> CanNumber? {
   }
 
   still_out = cans.without(stock.shipped(db, range), stock.back(db, range))
-  cans.without([range], still_out).first()?.first
+  refused = cans.without([range], still_out)
+  prove every id: Text {
+    if stock.has_separate_returns(db)
+        and db.returns.row(id) is some(saved)
+        and saved.strike is none
+        and cans.overlap(saved.cans, range) {
+      stock.is_back(db, max(saved.cans.first, range.first))
+        and cans.covers(refused, max(saved.cans.first, range.first))
+    }
+  }
+
+  refused.first()?.first
 }
 
 export mutation strike_out(user: User, edit db: State, edit tx: Tx, id: Text, reason: Reason) {

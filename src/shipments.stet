@@ -14,6 +14,12 @@ import ./stock
 pub data Details { store_id: Text?, shipped_on: time.Date, cans: CanRange }
 
 export mutation record(user: User, edit db: State, edit tx: Tx, details: Details) -> Text {
+  claim if succeeds and (old db).has_separate_cans() {
+    every number: Int {
+      if details.cans.has(number) { (old db).is_batched(number) }
+    }
+  }
+
   access.permit(tx.role, :record)
   id = tx.new_id()
   shipment = checked(user, db, tx.now, details, had: [])
@@ -30,6 +36,14 @@ export mutation correct(
   change: Edit<Details>,
   reason: Reason,
 ) -> Details {
+  claim if succeeds
+      and (old db).has_separate_cans()
+      and (old db).shipments.row(id) is some(before) {
+    db.shipments.row(id)?.cans == result.cans and every number: Int {
+      if result.cans.has(number) { before.cans.has(number) or (old db).is_batched(number) }
+    }
+  }
+
   access.permit(tx.role, :record)
   saved = access.shipment(db, user, id)
   details = change.over(details_of(saved))
@@ -94,6 +108,21 @@ fn lowest_refused(db: State, range: CanRange, had: [CanRange]) -> CanNumber? {
     })
   }
 
+  claim if db.has_separate_cans() and result is none {
+    every number: Int {
+      if range.has(number) { covers(had, number) or db.is_batched(number) }
+    }
+  }
+
+  // If it shares any can with a shipment, then it had the first of those already.
+  claim if stock.has_separate_shipments(db) and result is none {
+    every id: Text {
+      if db.shipments.row(id) is some(saved) and cans.overlap(saved.cans, range) {
+        covers(had, max(saved.cans.first, range.first))
+      }
+    }
+  }
+
   cans.without(db.unbatched(range) + stock.shipped(db, range), had).first()?.first
 }
 
@@ -106,6 +135,9 @@ fn check_none_back(db: State, had: CanRange, keeps: [CanRange]) {
   }
 
   if cans.without(stock.back(db, had), keeps).first() is some(dropped) {
+    prove had.has(dropped.first)
+      and stock.is_back(db, dropped.first)
+      and not covers(keeps, dropped.first)
     fail calls.invalid(
       "Can {dropped.first} has come back, so it has to stay shipped. If that return was a mistake, strike it out first."
     )

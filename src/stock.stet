@@ -1,5 +1,5 @@
 // Finds where cans are, by their numbers.
-import ../share/cans { CanRange, covers, overlap }
+import ../share/cans { CanNumber, CanRange, covers, overlap }
 import ./records { Return, Shipment }
 import ./state { State }
 
@@ -15,9 +15,41 @@ pub fn shipments_with(db: State, range: CanRange) -> List<(Text, Shipment)> {
     }
   }
 
-  among = db.shipments.all_by(it => it.last_can).from(range.first).through(range.last).to_list()
-  next = db.shipments.all_by(it => it.last_can).from(range.last + 1).limit(1).to_list()
-  among + next.filter(((_, shipment)) => shipment.cans.first <= range.last)
+  var found = List<(Text, Shipment)>()
+  for id in shipments_ending_in(
+    db,
+    range.first,
+    next_shipment_end(db, range.last) else range.last,
+  ) {
+    shipment = db.shipments.get(id) else panic("an index only has saved rows")
+    if shipment.cans.first <= range.last { found.push((id, shipment)) }
+  }
+
+  found
+}
+
+fn next_shipment_end(db: State, number: CanNumber) -> CanNumber? {
+  claim if result is some(last) {
+    last > number and any id: Text { db.shipments.row(id)?.cans.last == last }
+  } else {
+    every id: Text {
+      if db.shipments.row(id) is some(saved) { saved.cans.last <= number }
+    }
+  }
+
+  db.shipments.all_by(it => it.last_can).from(number + 1).limit(1).values().first()?.cans.last
+}
+
+fn shipments_ending_in(db: State, low: Int, high: Int) -> List<Text> {
+  claim every id in result {
+    db.shipments.row(id) is some(saved) and low <= saved.cans.last <= high
+  }
+
+  claim every id: Text {
+    if db.shipments.row(id) is some(saved) and low <= saved.cans.last <= high { result.has(id) }
+  }
+
+  db.shipments.all_by(it => it.last_can).from(low).through(high).keys()
 }
 
 // Returns those of these cans that a shipment has.
@@ -45,9 +77,43 @@ pub fn returns_with(db: State, range: CanRange) -> List<(Text, Return)> {
     }
   }
 
-  among = db.returns.all_by(it => it.last_can).from(range.first).through(range.last).to_list()
-  next = db.returns.all_by(it => it.last_can).from(range.last + 1).limit(1).to_list()
-  among + next.filter(((_, row)) => row.cans.first <= range.last)
+  var found = List<(Text, Return)>()
+  for id in returns_ending_in(db, range.first, next_return_end(db, range.last) else range.last) {
+    row = db.returns.get(id) else panic("an index only has saved rows")
+    if row.cans.first <= range.last { found.push((id, row)) }
+  }
+
+  found
+}
+
+fn next_return_end(db: State, number: CanNumber) -> CanNumber? {
+  claim if result is some(last) {
+    last > number and any id: Text {
+      db.returns.row(id) is some(saved) and saved.strike is none and saved.cans.last == last
+    }
+  } else {
+    every id: Text {
+      if db.returns.row(id) is some(saved) and saved.strike is none { saved.cans.last <= number }
+    }
+  }
+
+  db.returns.all_by(it => it.last_can).from(number + 1).limit(1).values().first()?.cans.last
+}
+
+fn returns_ending_in(db: State, low: Int, high: Int) -> List<Text> {
+  claim every id in result {
+    db.returns.row(id) is some(saved) and saved.strike is none and low <= saved.cans.last <= high
+  }
+
+  claim every id: Text {
+    if db.returns.row(id) is some(saved)
+        and saved.strike is none
+        and low <= saved.cans.last <= high {
+      result.has(id)
+    }
+  }
+
+  db.returns.all_by(it => it.last_can).from(low).through(high).keys()
 }
 
 // Returns those of these cans that are back.

@@ -25,10 +25,9 @@ pub data ShownCall {
 // Oldest first.
 export query of_delivery(user: User, db: State, id: Text) -> List<ShownCall> {
   last_withdrawal = access.notice(db, id)?.last_withdrawal() else 0
-  var listed = List<ShownCall>()
-  for place, call in access.store_calls(db, user, id) {
-    listed.push(ShownCall {
-      place,
+  access.store_calls(db, user, id).map(((key, call)) => {
+    ShownCall {
+      place: key.1,
       store: access.store(db, user, call.store_id).name,
       ranges: call.ranges,
       note: call.note,
@@ -36,10 +35,8 @@ export query of_delivery(user: User, db: State, id: Text) -> List<ShownCall> {
       at: call.at,
       is_before_withdrawal: call.notice_version <= last_withdrawal,
       strike: call.strike.map(strike => strikes.shown(db, strike)),
-    })
-  }
-
-  listed
+    }
+  })
 }
 
 // `seen_withdrawal` stops a call that was made before a withdrawal from being saved as one after

@@ -33,7 +33,9 @@ export query versions(user: User, db: State, id: Text) -> List<Version<Store>> {
 export mutation add(_user: User, edit db: State, edit tx: Tx, store: Store) -> Text {
   access.permit(tx.role, :record)
   id = tx.new_id()
-  save(edit db, tx, id, :recorded, store, "")
+  check_name(db, id, store.name)
+  db.stores.insert(id, SavedStore { details: store })
+  add_to_history(edit db, tx, id, :recorded, store, "")
   id
 }
 
@@ -49,17 +51,20 @@ export mutation correct(
   saved = access.store(db, user, id)
   store = change.over(saved)
   if store == saved { return store }
-  save(edit db, tx, id, :corrected, store, reason)
+  check_name(db, id, store.name)
+  db.stores.put(id, SavedStore { details: store })
+  add_to_history(edit db, tx, id, :corrected, store, reason)
   store
 }
 
-fn save(edit db: State, tx: Tx, id: Text, kind: EntryKind, store: Store, reason: Str) {
-  if db.stores.find(it => it.name, unicode.name_key(store.name)) is some((other_id, other))
+fn check_name(db: State, id: Str, name: Str) {
+  if db.stores.find(it => it.name, unicode.name_key(name)) is some((other_id, other))
       and other_id != id {
     fail calls.invalid("There's already a store called {other.details.name}.", field: "name")
   }
+}
 
-  db.stores.put(id, SavedStore { details: store })
+fn add_to_history(edit db: State, tx: Tx, id: Text, kind: EntryKind, store: Store, reason: Str) {
   place = db.store_history.count_under(id)
   db.store_history.insert((id, place), revisions.entry(tx, kind, store, reason))
 }
