@@ -8,8 +8,11 @@ import ../share/cans { CanRange }
 import ./account { joined, signed_in }
 import ./main { play }
 import ./people { invited }
-import ./records { Delivery, Sheet }
-import ./sample { publication }
+import ./records { Delivery, Sheet, Store }
+import ./sample { publication, telling }
+import ./shipments { Details }
+import ./stores
+import ./returns
 import ./tanks
 import ./deliveries
 import ./batches
@@ -80,6 +83,22 @@ test "a shopper can't tell that a delivery is flagged, who supplied it, or what'
   })
 }
 
+test "a shopper can't tell that a can was shipped, that its store was told, or that it's back"
+    with scenarios {
+  set_time_limit(5m)
+  two_worlds.run(play, worlds => {
+    manager = signed_in("manager")
+    id = keep_records(manager, "first")
+    _ = manager.send(publication(manager, id))
+    _ = worlds.secretly(owner: manager, outsiders: [anonymous()], () => {
+      follow_up(manager, "first", id)
+      manager.post_call(Server.stores.add(Store { name: "Alder Market", contact: "555-0101" }))
+    })
+
+    _ = anonymous().send(Server.shoppers.check("{only_can("first")}"))
+  })
+}
+
 // List what a lower role may use after `except`, so that a route that's added later is refused too.
 const only_for_managers = """
   /_calls/people/* /_calls/recalls/dismiss_flag
@@ -112,6 +131,7 @@ fn set_up_users(name: Str) -> Customer {
   clerk.send(Server.recalls.raise_flag(delivery_id, "Glass"))
   manager.send(Server.recalls.dismiss_flag(delivery_id, Seen.of(1), "It was ice"))
   _ = manager.send(publication(manager, delivery_id))
+  follow_up(manager, name, delivery_id)
   Customer {
     people: [user],
     staff: [copy manager, copy clerk],  // They may see every user's data.
@@ -143,6 +163,16 @@ fn keep_records(clerk: TestClient, name: Str) -> Text {
 
   _ = clerk.send(Server.batches.record(sheet))
   sheet.delivery_ids[0]
+}
+
+// Ships the batch's can to a new store, tells that, and takes the can back.
+fn follow_up(manager: TestClient, name: Str, delivery_id: Text) {
+  store_id = manager.send(Server.stores.add(Store { name, contact: name }))
+  can = CanRange { first: only_can(name), last: only_can(name) }
+  details = Details { store_id, shipped_on: time.date(Clock.now()), cans: can }
+  _ = manager.send(Server.shipments.record(details))
+  manager.send(telling(manager, delivery_id, store_id))
+  _ = manager.send(Server.returns.record(can))
 }
 
 // No two names here have the same initial.

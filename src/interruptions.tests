@@ -4,7 +4,7 @@ import server/scenarios
 import ./account { sign_in_by_form }
 import ./main { play }
 import ./recalls
-import ./sample { sample_cannery }
+import ./sample { cannery_with_shipments, sample_cannery }
 
 // `opener` is the button or link that leads to the form.
 type Form { address: Text, opener: Text, field: Text }
@@ -13,6 +13,21 @@ type Interruption = escape | reload | cancel
 
 fn Form.open(self, tab: BrowserTab) {
   if not tab.is_visible("Cancel") { tab.click(@opener) }
+}
+
+fn Form.interrupt(self, tab: BrowserTab, typed: Str) {
+  @open(tab)
+  at_first = tab.value(@field)
+  tab.type(@field, typed)
+  interruption = each(Interruption.escape, :reload, :cancel)
+  match interruption {
+    :escape => tab.press("escape")
+    :reload => tab.reload()
+    :cancel => tab.click("Cancel")
+  }
+
+  @open(tab)
+  expect tab.value(@field) == if interruption is :cancel { at_first } else { typed }
 }
 
 test "what's typed in a form comes back, unless it was canceled" with scenarios, test_tabs {
@@ -34,19 +49,7 @@ test "what's typed in a form comes back, unless it was canceled" with scenarios,
       Form { address: published, opener: "Withdraw", field: "What should shoppers be told?" },
     )
 
-    tab = cannery.manager.open_tab(form.address)
-    form.open(tab)
-    at_first = tab.value(form.field)
-    tab.type(form.field, "Careful words")
-    interruption = each(Interruption.escape, :reload, :cancel)
-    match interruption {
-      :escape => tab.press("escape")
-      :reload => tab.reload()
-      :cancel => tab.click("Cancel")
-    }
-
-    form.open(tab)
-    expect tab.value(form.field) == if interruption is :cancel { at_first } else { "Careful words" }
+    form.interrupt(cannery.manager.open_tab(form.address), "Careful words")
   })
 }
 
@@ -88,5 +91,41 @@ test "a reason that was saved leaves no draft, even if saving took its form away
       tab.reload()
       expect not tab.is_visible("Discard")
     }
+  })
+}
+
+test "what's typed about a store comes back too, unless it was canceled" with scenarios, test_tabs {
+  set_time_limit(2m)
+  play(() => {
+    cannery = cannery_with_shipments()
+    cannery.publish("D-41")
+    _ = cannery.take_back(2100, 2299)
+    form = each(
+      Form { address: "/desk/stores", opener: "Add a store", field: "Contact details" },
+      Form {
+        address: "/desk/stores/{cannery.id("Alder")}",
+        opener: "Correct details",
+        field: "Contact details",
+      },
+      Form { address: "/desk/shipments", opener: "Record a shipment", field: "Last can" },
+      Form {
+        address: "/desk/shipments/{cannery.id("4000–4399")}",
+        opener: "Correct",
+        field: "Last can",
+      },
+      Form { address: "/desk/returns", opener: "Record a return", field: "Last can" },
+      Form {
+        address: "/desk/returns",
+        opener: "Strike out 2100–2299",
+        field: "Why is it being struck out?",
+      },
+      Form {
+        address: "/desk/deliveries/{cannery.id("D-41")}",
+        opener: "Record a call to Alder Market",
+        field: "Note (optional)",
+      },
+    )
+
+    form.interrupt(cannery.manager.open_tab(form.address), "4321")
   })
 }

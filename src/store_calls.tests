@@ -1,10 +1,12 @@
+import calls { Edit }
 import tasks
 import test_tabs { BrowserTab, css }
 import server/scenarios { kill, start, wait }
 import ./main { play }
 import ./people { invited }
 import ./shipments
-import ./sample { cannery_with_shipments, telling }
+import ./sample { cannery_with_shipments, shoppers_replies, telling }
+import ./stores { Store }
 
 test "a call needs a notice in force, a store that has its cans, and quality staff" with scenarios {
   play(() => {
@@ -265,5 +267,20 @@ test "a sheet marks the cans that its notice lacks, and goes when that's withdra
     wait(15s)
     expect tab.count(css(".poster")) == 0
       and tab.is_visible("This delivery has no notice in force.")
+  })
+}
+
+test "no store, shipment, call or return changes what a shopper is sent" with scenarios {
+  play(() => {
+    var cannery = cannery_with_shipments()
+    cannery.publish("D-41")
+    before = shoppers_replies()
+    birch = copy cannery.ann.send(Server.stores.versions(cannery.id("Birch")))[0].details
+    renaming = Edit.of(birch, Store { ..birch, name: "Birch and Sons" })
+    _ = cannery.ann.send(Server.stores.correct(cannery.id("Birch"), renaming, "They were sold"))
+    cannery.tell("D-41", "Birch")
+    cannery.ship("Birch", 4500, 4699)
+    _ = cannery.take_back(2200, 2299)
+    expect before.all(reply => reply.starts_with("200 ")) and shoppers_replies() == before
   })
 }
