@@ -52,7 +52,7 @@ The rules in src/state.stet are also checked on every change. Rows that another 
 - That no other route tells a shopper of a flag, a supplier, a delivery's history or a batch's ingredients. The compiler also checks that deliveries, their histories and flags' reasons are opened only by a function that takes a signed-in user, apart from the index of deliveries' codes.
 - Accounts, invitations and roles, and that a history shows the name that its author joined under. Drawn invitations, deletions, disablings and demotions are compared with a plain model, in src/drawn_invitations.tests.
 - That it works with 10,000 batches. Traces aren't cached, so a check takes longer as batches and notices in force add up, and each page that's showing an answer checks again every 30 seconds. Measured by hand with 20 notices in force, a server answered about 1,100 checks a second with 10,000 batches, and 130 with 50,000.
-- That the desk and a delivery's screen open within a second, with 20,000 batches, 300 stores, 50,000 shipments, 10,000 returns and 20 notices in force. The slow script times the server's part. Measured by hand in Chromium on the server's own machine, the desk took 0.6 s, a delivery that caught 1,000 batches 0.6 s, and one that caught nearly all of them about 1 s. Each notice in force adds about 15 ms to the desk.
+- That the desk and a delivery's screen open within a second, with 20,000 batches, 300 stores, 50,000 shipments, 10,000 returns and 20 notices in force. The slow script times the server's part. Measured by hand in Chromium on the server's own machine, the desk took about 0.7 s, a delivery that caught 1,000 batches 0.6 s, and one that caught nearly all of them 0.9 s. Each notice in force adds about 20 ms to the desk.
 
 ## Reading the code
 Start with src/records.stet for the data, src/state.stet for its rules and src/access.stet for who may do what. The heart is src/tracing.stet, src/explaining.stet, src/verdicts.stet, src/destinations.stet and share/cans.stet. The screens are in site/src/, and src/sample.tests has the cannery that the tests share.

@@ -12,8 +12,10 @@ pub view Ranges(ranges: [CanRange], label: Str) {
 // Ranges in a run of text. A line only breaks between two of them.
 pub view Stamps(ranges: [CanRange]) {
   for i, range in ranges key i {
-    if i > 0 { ", " }
-    <span class="stamp">{range.label()}</span>
+    <span class="stamp">
+      {range.label()} if i + 1 < ranges.size { "," }
+    </span>
+    " "
   }
 }
 
