@@ -5,7 +5,7 @@ There are none.
 
 ## Rules that must always hold
 ### Who may do what
-- A shopper needs no account. They can check a can and read published notices. They never see a supplier, a flag, a batch's ingredients, a history, a store or a member of staff.
+- A shopper needs no account. They can check a can or a case, and read published notices. They never see a supplier, a flag, a batch's ingredients, a history, a store or a member of staff.
 - A viewer, such as an inspector or someone who answers the phone, can read all of the desk's records, and change none.
 - Quality staff can also record and correct tanks, deliveries and batches, and flag a delivery as suspect. They can add a finding at any time, even while its notice is in force. They also record stores, shipments, calls and returns.
 - A manager can also publish, update and withdraw notices, dismiss flags, and invite and manage people. Nobody joins without an invitation.
@@ -59,6 +59,11 @@ There are none.
 - A can is never reported as clear while the records trace it to a delivery whose notice is in force. If the notice doesn't cover it yet, it's "being checked". That follows the records, so a correction by staff can end it.
 - An all-clear on an open page doesn't outlive the facts. The shoppers' screens ask again every 30 seconds, and on a return to the tab. If that fails, "not recalled", "No recall notice is in force" and every withdrawal are taken down, and the page says why. A warning stays until the shopper checks again or leaves the tab.
 
+### Checking a case
+- The cans that are listed as recalled are exactly those, from the first number to the last, that a notice in force covers. They're in merged ranges, in order, and the count is the number of cans in that list.
+- Each can in a case has the answer that it would have alone. So a case is only green if every can in it is clear. Numbers that are unknown, and cans that are being checked, are counted and listed apart from the recalled ones, even when some are recalled.
+- A case's answer is kept up to date as one can's is. If that fails, a green answer is taken down. A warning stays, and says that the cans which it doesn't list can't be called safe.
+
 ## Other rules that a user would notice
 - Batches are ordered by when they started, and not by when they were typed in. A start can't be before 2000, or over ten minutes ahead of the server's clock.
 - A start is read in the device's time zone, which the form names. An hour that's repeated is the earlier one.
@@ -71,6 +76,9 @@ There are none.
 - A delivery has at most one notice, which needs at least one can, so there's none for a delivery that only reached batches with no cans. Withdrawing it takes a public reason, and it then covers nothing until it's published again.
 - A shopper may type spaces and leading zeros, and paste a tab or a line break at either end. Anything else that isn't a digit makes the number unknown, since a guess could give the answer for a different can.
 - A shopper whose can is clear is also told its product, so that they can notice a mistyped number.
+- A check of a case has up to 10,000 cans, counting both ends. It's refused, with the reason, if it has more, if its last number is lower than its first, or if either end can't be read as a can's number.
+- A case's answer has the advice and a link for each notice that covers any of its cans, once each, newest first.
+- Only a green case names its products. They're in alphabetical order, ignoring case and accents, and names that differ only in case or in spaces at their ends count as one.
 - Any delivery can be traced, and a manager can publish without a flag. Raising a flag or adding a finding sends no mail.
 - An unfinished batch, delivery, finding, notice, store, shipment, call or return is kept on the device until it's saved or canceled, or its author signs out. The reason for a correction is only quoted back.
 - The map of a trace with over 300 batches is only drawn when it's asked for. In a window under 1,000 pixels wide, a map opens at full size, at its start, and is dragged or zoomed out to see the rest.
