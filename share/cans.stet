@@ -4,6 +4,9 @@ pub type CanNumber = Int where 1 <= it <= 999_999_999_999, "Enter a can number o
 
 const highest_number = 999_999_999_999
 
+// The most cans that a shopper can check at once.
+pub const most_in_a_check = 10_000
+
 // Both ends are included.
 pub data CanRange { first: CanNumber, last: CanNumber }
   where first <= last, "The last can's number can't be lower than the first's."

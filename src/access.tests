@@ -78,7 +78,9 @@ test "a shopper can't tell that a delivery is flagged, who supplied it, or what'
     })
 
     for name in ["first", "second"] {
-      _ = anonymous().send(Server.shoppers.check("{only_can(name)}"))
+      can: Text = "{only_can(name)}"
+      _ = anonymous().send(Server.shoppers.check(can))
+      _ = anonymous().send(Server.shoppers.check_case(can, can))
     }
   })
 }
@@ -96,6 +98,7 @@ test "a shopper can't tell that a can was shipped, that its store was told, or t
     })
 
     _ = anonymous().send(Server.shoppers.check("{only_can("first")}"))
+    _ = anonymous().send(Server.shoppers.check_case("1", "999"))
   })
 }
 

@@ -2,14 +2,15 @@
 // this code.
 import calls { CallError }
 import error
-import ./shoppers { Answer, PublicNotice }
+import ./shoppers { Answer, CaseAnswer, PublicNotice }
 import ./state { State }
 
 // Every export in shoppers.stet, with its arguments. Add a case for each new one.
-pub type Question = check(typed: Text) | notices | notice(id: Text)
+pub type Question = check(typed: Text) | check_case(first: Text, last: Text) | notices | notice(id: Text)
 
 type Reply =
   | answer(Answer)
+  | case_answer(CaseAnswer)
   | notices(List<PublicNotice>)
   | notice(PublicNotice)
   | refusal(CallError)
@@ -18,6 +19,7 @@ type Reply =
 fn reply_to(db: State, question: Question) -> Reply {
   match question {
     :check(typed) => Reply.answer(shoppers.check(db, typed))
+    :check_case(first, last) => Reply.case_answer(shoppers.check_case(db, first, last))
     :notices => Reply.notices(shoppers.notices(db))
     :notice(id) => Reply.notice(shoppers.notice(db, id))
   } catch e {

@@ -220,11 +220,12 @@ pub fn Cannery.take_back(self, first: Int, last: Int) -> Text {
   @ann.send(Server.returns.record(CanRange { first, last }))
 }
 
-// The server's whole replies to a shopper, for some cans and for the list of notices.
+// The server's whole replies to a shopper, for some cans, for a case and for the list of notices.
 pub fn shoppers_replies() -> List<Text> {
   shopper = anonymous()
   typed: List<Text> = ["2250", "3000", "4600", "5500"]
   replies = typed.map(can => shopper.post_call(Server.shoppers.check(can)))
+    + [shopper.post_call(Server.shoppers.check_case("1000", "6999"))]
     + [shopper.post_call(Server.shoppers.notices())]
   replies.map(reply => "{reply.status()} {reply.body}")
 }

@@ -73,6 +73,58 @@ export query check(db: State, typed: Text) -> Answer by anyone {
   }
 }
 
+// Some of a case's cans, and how many they are.
+pub data Group { ranges: List<CanRange>, count: Int }
+
+// A notice without its ranges, which may be far more than the case's.
+pub data Advice { key id: Text, wording: Wording }
+
+// A can that's in none of the groups is clear. `notices` are those that cover any of the cans.
+pub data CaseAnswer {
+  verdict: Verdict,
+  cans: CanRange,
+  recalled: Group,
+  being_checked: Group,
+  unknown: Group,
+  notices: List<Advice>,
+}
+
+export query check_case(db: State, first: Text, last: Text) -> CaseAnswer by anyone {
+  case = read_case(first, last)
+  warnings = verdicts.judge_case(db, case)
+  covering = newest_first(db).filter(it => not cans.common(it.ranges, [case]).is_empty())
+  CaseAnswer {
+    verdict: warnings.worst(),
+    cans: case,
+    recalled: counted(warnings.recalled),
+    being_checked: counted(warnings.being_checked),
+    unknown: counted(warnings.unknown),
+    notices: covering.map(it => Advice { id: it.id, wording: it.wording }),
+  }
+}
+
+fn read_case(typed_first: Str, typed_last: Str) -> CanRange {
+  (first, last) = (read_end("first", typed_first), read_end("last", typed_last))
+  if last < first { fail calls.invalid("The last number is lower than the first.") }
+
+  case = CanRange { first, last }
+  if case.count() > cans.most_in_a_check {
+    fail calls.invalid(
+      "That's {case.count().with_commas()} cans, and a check can have up to {cans.most_in_a_check.with_commas()}."
+    )
+  }
+
+  case
+}
+
+fn read_end(which: Str, typed: Str) -> CanNumber {
+  cans.read_number(typed) else fail calls.invalid(
+    "The {which} number is unknown. A can's number has only digits, and no more than 12. Look again, and don't assume that the cans are safe."
+  )
+}
+
+fn counted(take ranges: List<CanRange>) -> Group { Group { count: cans.total(ranges), ranges } }
+
 export query notices(db: State) -> List<PublicNotice> by anyone {
   claim succeeds and lists_all_notices(db, result)
 

@@ -1,5 +1,5 @@
-// Decides what a shopper is told about a can.
-import ../share/cans { covers }
+// Decides what a shopper is told about a can, or a case of them.
+import ../share/cans { CanRange, covers, is_merged }
 import ./access
 import ./state { State }
 import ./tracing
@@ -29,6 +29,53 @@ pub fn judge(db: State, number: Int) -> Verdict {
     (id, notice) => notice.is_in_force() and covers(tracing.affected_cans(batches, id), number)
   )
   if is_caught { :being_checked } else { :clear }
+}
+
+// The cans of a case that aren't clear, by their verdicts.
+pub data Warnings {
+  recalled: List<CanRange>,
+  being_checked: List<CanRange>,
+  unknown: List<CanRange>,
+}
+
+// Gives each can the verdict that `judge` would, but traces each notice only once.
+pub fn judge_case(db: State, case: CanRange) -> Warnings {
+  claim is_merged(result.recalled) and is_merged(result.being_checked) and is_merged(result.unknown)
+  claim every number: Int {
+    covers(result.recalled, number) == (case.has(number) and judge(db, number) is :recalled)
+  }
+
+  claim every number: Int {
+    covers(result.being_checked, number)
+      == (case.has(number) and judge(db, number) is :being_checked)
+  }
+
+  claim every number: Int {
+    covers(result.unknown, number) == (case.has(number) and judge(db, number) is :unknown)
+  }
+
+  batches = db.batches_in_order()
+  var on_notices = List<CanRange>(), caught = List<CanRange>()
+  for id, notice in access.notices(db) {
+    if not notice.is_in_force() { continue }
+    on_notices.append(cans.common(notice.current.ranges, [case]))
+    caught.append(cans.common(tracing.affected_cans(batches, id), [case]))
+  }
+
+  recalled = cans.merge(on_notices)
+  on_record = batches.filter_map(batch => batch.sheet.cans)
+  Warnings {
+    recalled,
+    being_checked: cans.without(caught, recalled),
+    unknown: cans.without([case], on_record + recalled),
+  }
+}
+
+// The verdict that leads a case's answer.
+pub fn Warnings.worst(self) -> Verdict {
+  if not @recalled.is_empty() { return :recalled }
+  if not @being_checked.is_empty() { return :being_checked }
+  if @unknown.is_empty() { :clear } else { :unknown }
 }
 
 spec fn is_on_a_notice(db: State, number: Int) -> Bool {
