@@ -210,3 +210,25 @@ pub fn product_in(db: State, number: CanNumber) -> Text? {
 
   db.batch_with_cans(CanRange { first: number, last: number })?.sheet.product
 }
+
+// The same for a case. It has a product once for each of its batches that has any of the cans.
+pub fn products_in(db: State, case: CanRange) -> List<Text> {
+  claim every name: Text { result.has(name) == is_product_in(db, case, name) }
+
+  var products = List<Text>()
+  for batch in db.batches_in_order() {
+    range = batch.sheet.cans else continue
+    if range.first <= case.last and case.first <= range.last { products.push(batch.sheet.product) }
+  }
+
+  products
+}
+
+pub spec fn is_product_in(db: State, case: CanRange, name: Text) -> Bool {
+  any id: Text {
+    db.batches.row(id) is some(batch)
+      and batch.sheet.product == name
+      and batch.sheet.cans is some(range)
+      and cans.overlap(range, case)
+  }
+}

@@ -1,6 +1,8 @@
 // Checking a whole case at once.
 import server/scenarios { anonymous, wait }
 import ./main { play }
+import ./batches
+import ./records { Sheet }
 import ./sample { sample_cannery }
 import ./shoppers { CaseAnswer, Group }
 
@@ -50,6 +52,21 @@ test "a can on a notice is recalled, and not unknown, after its batch is removed
     answer = answer_for(5990, 6109)
     expect summary(answer.recalled) == "100: 6000–6099"
       and summary(answer.unknown) == "10: 5990–5999"
+  })
+}
+
+test "a clear case's products are named once each, in alphabetical order" with scenarios {
+  play(() => {
+    cannery = sample_cannery()
+    names = ["Yams", "Zucchini", "peas", "Épinards", "Peas ", " Okra", "Zucchini", "Beets", "Corn"]
+    for i, product in names {
+      sheet = cannery.sheet(11 + i, "C", true, ["D-42"], 7000 + 10 * i, 7009 + 10 * i)
+      _ = cannery.ann.send(Server.batches.record(Sheet { ..sheet, product }))
+    }
+
+    expect answer_for(7010, 7079).products == ["Beets", "Épinards", " Okra", "peas", "Zucchini"]
+    expect answer_for(7009, 7010).products == ["Yams", "Zucchini"]
+    expect answer_for(7080, 7090).products.is_empty()
   })
 }
 

@@ -1,5 +1,7 @@
 // All that the public can ask for. None of it needs an account.
 import calls
+import text_search
+import unicode
 import ../share/cans { CanNumber, CanRange }
 import ./access
 import ./records { Notice, Wording }
@@ -79,7 +81,8 @@ pub data Group { ranges: List<CanRange>, count: Int }
 // A notice without its ranges, which may be far more than the case's.
 pub data Advice { key id: Text, wording: Wording }
 
-// A can that's in none of the groups is clear. `notices` are those that cover any of the cans.
+// A can that's in none of the groups is clear. `notices` are those that cover any of the cans, and
+// only a case that's all clear has `products`.
 pub data CaseAnswer {
   verdict: Verdict,
   cans: CanRange,
@@ -87,19 +90,22 @@ pub data CaseAnswer {
   being_checked: Group,
   unknown: Group,
   notices: List<Advice>,
+  products: List<Text>,
 }
 
 export query check_case(db: State, first: Text, last: Text) -> CaseAnswer by anyone {
   case = read_case(first, last)
   warnings = verdicts.judge_case(db, case)
+  verdict = warnings.worst()
   covering = newest_first(db).filter(it => not cans.common(it.ranges, [case]).is_empty())
   CaseAnswer {
-    verdict: warnings.worst(),
+    verdict,
     cans: case,
     recalled: counted(warnings.recalled),
     being_checked: counted(warnings.being_checked),
     unknown: counted(warnings.unknown),
     notices: covering.map(it => Advice { id: it.id, wording: it.wording }),
+    products: if verdict is :clear { alphabetical(access.products_in(db, case)) } else { [] },
   }
 }
 
@@ -124,6 +130,16 @@ fn read_end(which: Str, typed: Str) -> CanNumber {
 }
 
 fn counted(take ranges: List<CanRange>) -> Group { Group { count: cans.total(ranges), ranges } }
+
+// Staff type a product afresh for each batch, so "Peas" and "peas " are named only once.
+fn alphabetical(names: [Text]) -> List<Text> {
+  var distinct = List<Text>(), keys = Set<Text>()
+  for name in names {
+    if keys.add(unicode.name_key(name)) { distinct.push(name) }
+  }
+
+  distinct.sorted_by(name => text_search.fold(unicode.trim(name)))
+}
 
 export query notices(db: State) -> List<PublicNotice> by anyone {
   claim succeeds and lists_all_notices(db, result)
