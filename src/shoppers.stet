@@ -111,7 +111,9 @@ export query check_case(db: State, first: Text, last: Text) -> CaseAnswer by any
 
 fn read_case(typed_first: Str, typed_last: Str) -> CanRange {
   (first, last) = (read_end("first", typed_first), read_end("last", typed_last))
-  if last < first { fail calls.invalid("The last number is lower than the first.") }
+  if last < first {
+    fail calls.invalid("The last number is lower than the first.")
+  }
 
   case = CanRange { first, last }
   if case.count() > cans.most_in_a_check {

@@ -32,6 +32,27 @@ view CheckScreen() at "/" in KeptFresh {
 
 view Checker() {
   var typed = ""
+
+  <section class="checker">
+    <Question>
+      view fields() {
+        <h1>"Is your can recalled?"</h1>
+        <p class="muted">
+          "Turn the can over, and type the whole number that's stamped on its base."
+        </p>
+        <div class="row">
+          <NumberBox typed={edit @typed} aria-label="Can number" placeholder="Can number"/>
+          <button class="primary">"Check"</button>
+        </div>
+      }
+      view answer() { <CurrentAnswer typed={@typed}/> }
+      <CanBase typed={@typed.trim()}/>
+    </Question>
+  </section>
+}
+
+// A form, and its answer until something else is typed. `children` go between the two.
+view Question(fields: view(), answer: view(), children: view()) {
   var is_asking = false
 
   action ask() {
@@ -48,34 +69,25 @@ view Checker() {
     Server.refresh()  // so that the list of notices agrees with the answer
   }
 
-  <section class="checker">
-    <form on.submit={ask()}>
-      <h1>"Is your can recalled?"</h1>
-      <p class="muted">
-        "Turn the can over, and type the whole number that's stamped on its base."
-      </p>
-      <div class="row">
-        // The page doesn't take what's typed in a search field for unsaved work.
-        <input
-          type="search"
-          class="stamp"
-          aria-label="Can number"
-          placeholder="Can number"
-          inputmode="numeric"
-          autocomplete="off"
-          required
-          value={edit @typed}
-          on.input={@is_asking = false}
-        />
-        <button class="primary">"Check"</button>
-      </div>
-    </form>
-    <CanBase typed={@typed.trim()}/>
-    <div class="whole-row" role="status">
-      // A hidden tab isn't kept up to date, so it starts afresh when it's shown again.
-      if @is_asking and tab.visible { <CurrentAnswer typed={@typed}/> }
-    </div>
-  </section>
+  <form on.submit={ask()} on.input={@is_asking = false}>fields()</form>
+  children()
+  <div class="whole-row" role="status">
+    // A hidden tab isn't kept up to date, so it starts afresh when it's shown again.
+    if @is_asking and tab.visible { answer() }
+  </div>
+}
+
+// The page doesn't take what's typed in a search field for unsaved work.
+view NumberBox(edit typed: Text, ...input) {
+  <input
+    type="search"
+    class="stamp"
+    inputmode="numeric"
+    autocomplete="off"
+    required
+    value={edit @typed}
+    ...
+  />
 }
 
 // A warning stays up when it can't be confirmed, but an all-clear doesn't.
