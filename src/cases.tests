@@ -1,9 +1,10 @@
 // Checking a whole case at once.
+import test_tabs { BrowserTab, css, open_tab }
 import server/scenarios { anonymous, wait }
 import ./main { play }
 import ./batches
 import ./records { Sheet }
-import ./sample { sample_cannery }
+import ./sample { Cannery, sample_cannery }
 import ./shoppers { CaseAnswer, Group }
 
 fn answer_for(first: Int, last: Int) -> CaseAnswer {
@@ -22,9 +23,9 @@ test "a case's recalled cans are merged, and one that's on two notices counts on
     wait(1m)
     cannery.publish("D-40")
     answer = answer_for(1990, 3509)
-    expect answer.verdict is :recalled and summary(answer.recalled) == "920: 1990–2899, 3500–3509"
+    expect not answer.is_clear and summary(answer.recalled) == "920: 1990–2899, 3500–3509"
     expect answer.notices.map(it => copy it.id) == [cannery.id("D-40"), cannery.id("D-41")]
-    expect answer_for(2900, 3499).verdict is :clear and answer_for(2900, 3499).notices.is_empty()
+    expect answer_for(2900, 3499).is_clear and answer_for(2900, 3499).notices.is_empty()
   })
 }
 
@@ -32,12 +33,12 @@ test "one can that's unknown or being checked keeps a case from being clear" wit
   play(() => {
     cannery = sample_cannery()
     cannery.publish("D-41")
-    expect answer_for(4700, 4999).verdict is :clear
-    expect answer_for(4700, 5000).verdict is :unknown
+    expect answer_for(4700, 4999).is_clear
+    expect not answer_for(4700, 5000).is_clear
       and summary(answer_for(4700, 5000).unknown) == "1: 5000"
 
     cannery.set_cleaned("B-6", false)
-    expect answer_for(4999, 5000).verdict is :being_checked
+    expect not answer_for(4700, 4999).is_clear
     answer = answer_for(3700, 6049)
     expect [answer.recalled, answer.being_checked, answer.unknown].map(summary)
       == ["350: 3700–3799, 4500–4699, 6000–6049", "1000: 3800–4499, 4700–4999", "1000: 5000–5999"]
@@ -91,5 +92,138 @@ test "the server refuses too many cans, ends in the wrong order, and what isn't 
     )
     reply = anonymous().post_call(Server.shoppers.check_case(first, last))
     expect reply.status() == 400 and reply.body.contains(reason)
+  })
+}
+
+// ## The page
+
+// The headings, ranges, products and refusals in a case's answer, from the top.
+fn shown(tab: BrowserTab) -> List<Text> {
+  tab.texts(css(".case-checker [role=status] :is(h2, li, .alert)"))
+}
+
+fn ask(tab: BrowserTab, first: Str, last: Str) -> List<Text> {
+  tab.type("First can", first)
+  tab.type("Last can", last)
+  tab.click("Check these cans")
+  shown(tab)
+}
+
+fn is_green(tab: BrowserTab) -> Bool { tab.count(css(".case-checker .answer.clear")) > 0 }
+
+// The answer has the advice and a link for each of these deliveries' notices, and no others.
+fn shows_notices(tab: BrowserTab, cannery: Cannery, codes: [Str]) -> Bool {
+  advice =
+    tab.texts(css(".case-checker strong")).filter(it => it.starts_with("Don't open the can."))
+  advice.size == codes.size
+    and tab.count(css(".case-checker a")) == codes.size
+    and codes.all(
+      code => tab.count(css(".case-checker a[href='/notices/{cannery.id(code)}']")) == 1
+    )
+}
+
+test "with no notice, a case is green and names its products" with scenarios, test_tabs {
+  play(() => {
+    _ = sample_cannery()
+    tab = open_tab("/")
+    expect tab.texts(css("main :is(h1, h2)"))
+      == ["Is your can recalled?", "Check a whole case", "Current recalls"]
+    expect ask(tab, "1000", "1023") == ["None of these 24 cans is recalled", "Cut green beans"]
+    expect is_green(tab)
+    expect ask(tab, "2890", "2913")
+      == ["None of these 24 cans is recalled", "Cut green beans", "Mixed vegetables"]
+    expect ask(tab, "2900", "2900") == ["This can is not recalled", "Mixed vegetables"]
+  })
+}
+
+test "a case that's partly recalled says which cans, and what to do" with scenarios, test_tabs {
+  play(() => {
+    cannery = sample_cannery()
+    cannery.publish("D-41")
+    tab = open_tab("/")
+    expect ask(tab, "2888", "2911") == ["12 of these 24 cans are recalled", "2888–2899"]
+    expect shows_notices(tab, cannery, ["D-41"]) and not is_green(tab)
+    expect ask(tab, "1977", "2000") == ["1 of these 24 cans is recalled", "2000"]
+    expect ask(tab, "2900", "2923") == ["None of these 24 cans is recalled", "Mixed vegetables"]
+    expect shows_notices(tab, cannery, [])
+  })
+}
+
+test "recalled cans are merged across batches, and their notice is shown once"
+    with scenarios, test_tabs {
+  play(() => {
+    cannery = sample_cannery()
+    cannery.publish("D-41")
+    tab = open_tab("/")
+    expect ask(tab, "2490", "2513") == ["24 of these 24 cans are recalled", "2490–2513"]
+    expect ask(tab, "2800", "4599")
+      == ["500 of these 1,800 cans are recalled", "2800–2899", "3500–3799", "4500–4599"]
+    expect shows_notices(tab, cannery, ["D-41"])
+  })
+}
+
+test "a case shows each notice that covers any of it, until that's withdrawn"
+    with scenarios, test_tabs {
+  play(() => {
+    cannery = sample_cannery()
+    cannery.publish("D-41")
+    cannery.publish("D-40")
+    tab = open_tab("/")
+    expect ask(tab, "1990", "2013") == ["24 of these 24 cans are recalled", "1990–2013"]
+    expect shows_notices(tab, cannery, ["D-40", "D-41"])
+    expect ask(tab, "1000", "1023") == ["24 of these 24 cans are recalled", "1000–1023"]
+    expect shows_notices(tab, cannery, ["D-40"])
+
+    cannery.withdraw("D-40")
+    expect ask(tab, "1990", "2013") == ["14 of these 24 cans are recalled", "2000–2013"]
+    expect shows_notices(tab, cannery, ["D-41"])
+    expect ask(tab, "1000", "1023") == ["None of these 24 cans is recalled", "Cut green beans"]
+  })
+}
+
+test "a case's ends are typed as one can is, and have to be in order" with scenarios, test_tabs {
+  play(() => {
+    sample_cannery().publish("D-41")
+    tab = open_tab("/")
+    expect ask(tab, " 02 250", "2250") == ["This can is recalled", "2250"]
+    expect ask(tab, "1000", "1O23").join("").starts_with("The last number is unknown.")
+    expect ask(tab, "2300", "2200") == ["The last number is lower than the first."]
+    tab.type("Can number", "2250")
+    tab.click("Check")
+    expect tab.texts(css(".answer h2")) == ["Can 2250 is recalled"]
+  })
+}
+
+test "a shopper can check 10,000 cans, and no more" with scenarios, test_tabs {
+  play(() => {
+    var cannery = sample_cannery()
+    cannery.publish("D-41")
+    cannery.record(11, "C", true, ["D-42"], 10_000, 29_999)
+    tab = open_tab("/")
+    expect ask(tab, "10000", "19999")
+      == ["None of these 10,000 cans is recalled", "Mixed vegetables"]
+    expect ask(tab, "10000", "20000") == ["That's 10,001 cans, and a check can have up to 10,000."]
+  })
+}
+
+test "cans that are unknown or being checked are listed apart, and are never green"
+    with scenarios, test_tabs {
+  play(() => {
+    cannery = sample_cannery()
+    cannery.publish("D-41")
+    tab = open_tab("/")
+    expect ask(tab, "6990", "7013") == ["14 of these 24 cans are unknown", "7000–7013"]
+    expect not is_green(tab)
+    cannery.set_cleaned("B-6", false)
+    expect ask(tab, "3800", "3823") == ["24 of these 24 cans are being checked", "3800–3823"]
+    expect not is_green(tab) and shows_notices(tab, cannery, [])
+    expect ask(tab, "4690", "5000") == [
+      "10 of these 311 cans are recalled",
+      "4690–4699",
+      "300 of these 311 cans are being checked",
+      "4700–4999",
+      "1 of these 311 cans is unknown",
+      "5000",
+    ]
   })
 }

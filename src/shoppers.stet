@@ -84,8 +84,8 @@ pub data Advice { key id: Text, wording: Wording }
 // A can that's in none of the groups is clear. `notices` are those that cover any of the cans, and
 // only a case that's all clear has `products`.
 pub data CaseAnswer {
-  verdict: Verdict,
   cans: CanRange,
+  is_clear: Bool,
   recalled: Group,
   being_checked: Group,
   unknown: Group,
@@ -95,17 +95,17 @@ pub data CaseAnswer {
 
 export query check_case(db: State, first: Text, last: Text) -> CaseAnswer by anyone {
   case = read_case(first, last)
-  warnings = verdicts.judge_case(db, case)
-  verdict = warnings.worst()
+  verdicts.Warnings { recalled, being_checked, unknown } = verdicts.judge_case(db, case)
+  is_clear = recalled.is_empty() and being_checked.is_empty() and unknown.is_empty()
   covering = newest_first(db).filter(it => not cans.common(it.ranges, [case]).is_empty())
   CaseAnswer {
-    verdict,
     cans: case,
-    recalled: counted(warnings.recalled),
-    being_checked: counted(warnings.being_checked),
-    unknown: counted(warnings.unknown),
+    is_clear,
+    recalled: counted(recalled),
+    being_checked: counted(being_checked),
+    unknown: counted(unknown),
     notices: covering.map(it => Advice { id: it.id, wording: it.wording }),
-    products: if verdict is :clear { alphabetical(access.products_in(db, case)) } else { [] },
+    products: if is_clear { alphabetical(access.products_in(db, case)) } else { [] },
   }
 }
 

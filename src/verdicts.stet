@@ -71,13 +71,6 @@ pub fn judge_case(db: State, case: CanRange) -> Warnings {
   }
 }
 
-// The verdict that leads a case's answer.
-pub fn Warnings.worst(self) -> Verdict {
-  if not @recalled.is_empty() { return :recalled }
-  if not @being_checked.is_empty() { return :being_checked }
-  if @unknown.is_empty() { :clear } else { :unknown }
-}
-
 spec fn is_on_a_notice(db: State, number: Int) -> Bool {
   any id: Text {
     db.notices.row(id) is some(notice) and covers(notice.current.ranges, number)

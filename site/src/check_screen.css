@@ -4,9 +4,13 @@
 .checker input { flex: 1; min-width: 0; height: 3.5rem; font-size: 1.4rem; letter-spacing: .06em }
 .checker button { height: 3.5rem; padding-inline: 1.75rem; font-size: 1.1rem }
 
+.case-checker .row { align-items: end }
+.case-checker label { flex: 1 1 9rem }
+.case-checker :is(input, button) { height: 2.75rem; font-size: 1rem }
+
 /* With a search's icon and its button for clearing, twelve digits wouldn't fit on a phone. */
-.checker input { padding-inline: .75rem; background-image: none }
-.checker input::-webkit-search-cancel-button { display: none }
+input { padding-inline: .75rem; background-image: none }
+input::-webkit-search-cancel-button { display: none }
 
 .can-base { width: 100%; filter: drop-shadow(0 .6rem .8rem #0003) }
 .can-base circle { fill: #dfe2e3; stroke: #bcc2c5; stroke-width: 2 }

@@ -1,8 +1,9 @@
-// The first screen, where a shopper checks the number on a can.
+// The first screen, where a shopper checks the number on a can, or a whole case.
 import locale
 import tab
+import ../../share/cans
 import ../../src/shoppers { PublicNotice }
-import ./answer_card { AnswerCard }
+import ./answer_card { AnswerCard, CaseCards }
 import ./freshness { KeptFresh }
 import ./ranges { Ranges }
 
@@ -13,6 +14,7 @@ view CheckScreen() at "/" in KeptFresh {
 
   <title>"Is your can recalled?"</title>
   <Checker/>
+  <CaseChecker/>
   <section class="stack in-force">
     <h2>"Current recalls"</h2>
     if freshness.is_behind {
@@ -47,6 +49,30 @@ view Checker() {
       }
       view answer() { <CurrentAnswer typed={@typed}/> }
       <CanBase typed={@typed.trim()}/>
+    </Question>
+  </section>
+}
+
+view CaseChecker() {
+  var first = ""
+  var last = ""
+
+  <section class="case-checker stack">
+    <Question>
+      view fields() {
+        <hgroup>
+          <h2>"Check a whole case"</h2>
+          <p>
+            "A case's cans are numbered in a row. You can check up to {cans.most_in_a_check.with_commas()} at once."
+          </p>
+        </hgroup>
+        <div class="row">
+          <label>"First can" <NumberBox typed={edit @first}/></label>
+          <label>"Last can" <NumberBox typed={edit @last}/></label>
+          <button>"Check these cans"</button>
+        </div>
+      }
+      view answer() { <CurrentCaseAnswer first={@first} last={@last}/> }
     </Question>
   </section>
 }
@@ -99,6 +125,30 @@ view CurrentAnswer(typed: Text) {
   } else if freshness.is_behind or @answer.failure is not none {
     <p class="alert warning">
       "The server can't be reached, so we can't tell you whether this can is safe."
+    </p>
+  } else {
+    <p class="muted">"Checking…"</p>
+  }
+}
+
+view CurrentCaseAnswer(first: Text, last: Text) {
+  live answer = Server.shoppers.check_case(first, last)
+
+  if @answer is some(answer) and not (answer.is_clear and freshness.is_behind) {
+    <div class="stack">
+      // Leaving a can off the lists is an all-clear too.
+      if freshness.is_behind {
+        <p class="alert warning">
+          "The server can't be reached, so we can't tell you that any can which isn't listed here is safe."
+        </p>
+      }
+      <CaseCards answer={answer}/>
+    </div>
+  } else if @answer.failure is some(refusal) and refusal.kind is :invalid {
+    <p class="alert warning">{refusal.message}</p>
+  } else if freshness.is_behind or @answer.failure is not none {
+    <p class="alert warning">
+      "The server can't be reached, so we can't tell you whether these cans are safe."
     </p>
   } else {
     <p class="muted">"Checking…"</p>
