@@ -1,6 +1,6 @@
 // Checking a whole case at once.
 import test_tabs { BrowserTab, css, open_tab }
-import server/scenarios { anonymous, wait }
+import server/scenarios { anonymous, kill, start, wait }
 import ./main { play }
 import ./batches
 import ./records { Sheet }
@@ -225,5 +225,101 @@ test "cans that are unknown or being checked are listed apart, and are never gre
       "1 of these 311 cans is unknown",
       "5000",
     ]
+  })
+}
+
+test "a case's answer goes when either end is retyped, and leaves one can's answer alone"
+    with scenarios, test_tabs {
+  play(() => {
+    _ = sample_cannery()
+    tab = open_tab("/")
+    tab.type("Can number", "2250")
+    tab.click("Check")
+    _ = ask(tab, "1000", "1023")
+    tab.type(each("First can", "Last can"), "1010")
+    expect shown(tab).is_empty()
+
+    // A refusal isn't an outage, however often it's repeated.
+    _ = ask(tab, "2300", "2200")
+    wait(2m)
+    expect shown(tab) == ["The last number is lower than the first."]
+    expect tab.texts(css(".answer h2")) == ["Can 2250 is not recalled"]
+      and tab.is_visible("No recall notice is in force.")
+  })
+}
+
+test "a shopper who reads a case's notice and comes back isn't warned of unsaved text"
+    with scenarios, test_tabs {
+  play(() => {
+    sample_cannery().publish("D-41")
+    tab = open_tab("/")
+    _ = ask(tab, "2888", "2911")
+    tab.click("Read the notice")
+    expect tab.is_visible("Product recall")
+    tab.back()
+    expect not tab.has_text(css("body"), "may not have been saved")
+  })
+}
+
+// ## A page that's left open
+
+const no_answer = "The server can't be reached, so we can't tell you whether these cans are safe."
+
+test "an open case follows a publication and a withdrawal within half a minute"
+    with scenarios, test_tabs {
+  play(() => {
+    cannery = sample_cannery()
+    tab = open_tab("/")
+    at_first = ask(tab, "2888", "2911")
+    cannery.publish("D-41")
+    wait(31s)
+    expect shown(tab) == ["12 of these 24 cans are recalled", "2888–2899"]
+    cannery.withdraw("D-41")
+    wait(31s)
+    expect shown(tab) == at_first and is_green(tab)
+  })
+}
+
+test "without the server, a green case is taken down, and a warning vouches for no other can"
+    with scenarios, test_tabs {
+  play(() => {
+    sample_cannery().publish("D-41")
+    (reassured, warned) = (open_tab("/"), open_tab("/", browser: "phone"))
+    (all_clear, warning) = (ask(reassured, "1000", "1023"), ask(warned, "2888", "2911"))
+    kill()
+    wait(1m)
+    expect shown(reassured) == [no_answer]
+    expect shown(warned)[0].contains("any can which isn't listed here")
+      and shown(warned)[1..] == warning
+
+    start([])
+    wait(1m)
+    expect shown(reassured) == all_clear and shown(warned) == warning
+  })
+}
+
+test "an old green case goes at once on a return to the tab, or another press"
+    with scenarios, test_tabs {
+  play(() => {
+    cannery = sample_cannery()
+    tab = open_tab("/")
+    _ = ask(tab, "2888", "2911")
+    expect is_green(tab)
+    cannery.publish("D-41")
+    kill()
+    if each(true, false) {
+      tab.hide()
+      wait(1h)
+      tab.show()
+    } else {
+      tab.click("Check these cans")
+    }
+
+    expect not is_green(tab)
+    wait(1m)
+    expect shown(tab) == [no_answer]
+    start([])
+    wait(1m)
+    expect shown(tab) == ["12 of these 24 cans are recalled", "2888–2899"]
   })
 }
