@@ -261,6 +261,27 @@ test "a shopper who reads a case's notice and comes back isn't warned of unsaved
   })
 }
 
+test "a case's answer fits on a phone, even with the longest numbers and products"
+    with scenarios, test_tabs {
+  set_time_limit(2m)
+  play(() => {
+    var cannery = sample_cannery()
+    cannery.record(11, "C", true, ["D-41"], 999_999_990_000, 999_999_994_999)
+    sheet = cannery.sheet(12, "C", true, ["D-42"], 7000, 7999)
+    _ = cannery.ann.send(Server.batches.record(Sheet { ..sheet, product: "W".repeat(80) }))
+    cannery.publish("D-41")
+    tab = open_tab("/")
+    tab.resize(360, 740)
+    for (first, last) in [("999999990000", "999999999999"), ("6990", "7013")] {
+      expect ask(tab, first, last).size >= 3
+      expect not tab.overflows_horizontally(css("html"))
+      card = tab.bounding_boxes(css(".case-checker .answer"))[0]
+      expect tab.bounding_boxes(css(".case-checker :is(input, button, h2, li, strong)"))
+        .all(it => it.x + it.width <= card.x + card.width + 0.5)
+    }
+  })
+}
+
 // ## A page that's left open
 
 const no_answer = "The server can't be reached, so we can't tell you whether these cans are safe."

@@ -72,7 +72,7 @@ pub view CaseCards(answer: CaseAnswer) {
       <p>
         <strong>"We have no record of any can that's listed here, so we can't tell you that it's safe."</strong>
       </p>
-      <p>"Look at the numbers again. If they're right, put it aside and ask at the store."</p>
+      <p>"Look at the numbers again. If they're right, put those cans aside and ask at the store."</p>
     </Card>
   }
   if answer.is_clear { <ClearCase answer={answer}/> }
