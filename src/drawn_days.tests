@@ -10,7 +10,7 @@ import ./sample { Cannery, publication, sample_cannery, withdrawal }
 import ./batches
 import ./desk
 import ./recalls
-import ./shoppers
+import ./shoppers { Verdict }
 import ./traces
 
 // There are few choices of each thing, so that actions often meet.
@@ -179,6 +179,32 @@ fn Day.compare_for_shoppers(edit self) {
   }
 }
 
+// The model judges a case by trying one can from each of its hundreds.
+fn Day.compare_case(self, first_hundred: Int, last_hundred: Int) {
+  hundreds = List.filled_by(last_hundred + 1 - first_hundred, i => first_hundred + i)
+  verdicts = hundreds.map(hundred => (hundred, @ledger.verdict(hundred * 100)))
+  checking = Server.shoppers.check_case("{first_hundred * 100}", "{last_hundred * 100 + 99}")
+  answer = anonymous().send(checking)
+  for (group, verdict) in [
+    (copy answer.recalled, Verdict.recalled),
+    (copy answer.being_checked, Verdict.being_checked),
+    (copy answer.unknown, Verdict.unknown),
+  ] {
+    expected = Coverage { hundreds: verdicts.filter(it => it.1 == verdict).map(it => it.0) }
+    expect group.ranges == expected.ranges() and group.count == 100 * expected.hundreds.size
+  }
+
+  notice_ids = hundreds.flat_map(hundred => @ledger.notices_for(hundred * 100))
+  expect answer.notices.map(it => copy it.id).sorted() == once_each(notice_ids)
+  expect answer.is_clear == verdicts.all(it => it.1 is :clear)
+  products = hundreds.filter_map(hundred => @ledger.product_in(hundred * 100))
+  expect answer.products == if answer.is_clear { once_each(products) } else { [] }
+}
+
+fn once_each(names: [Text]) -> List<Text> {
+  Map.of(names, name => (copy name, true)).keys().sorted()
+}
+
 fn Day.compare_for_staff(self) {
   open_recalls = @cannery.ann.send(Server.desk.open_recalls())
   for id, folder in @ledger.folders {
@@ -233,6 +259,10 @@ fn work_through(actions: [Action]) -> List<Bool> {
     }
 
     day.compare_for_shoppers()
+    for (first, last) in [(5, 104), (10, 20), (29, 34), (38, 49), (61, 69)] {
+      day.compare_case(first, last)
+    }
+
     day.compare_for_staff()
   }
 
