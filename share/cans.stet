@@ -23,6 +23,12 @@ pub spec fn overlap(a: CanRange, b: CanRange) -> Bool {
   max(a.first, b.first) <= min(a.last, b.last)
 }
 
+pub fn CanRange.meets(self, other: CanRange) -> Bool {
+  claim result == overlap(self, other)
+
+  @first <= other.last and other.first <= @last
+}
+
 pub fn CanRange.count(self) -> Int { @last - @first + 1 }
 
 pub fn CanRange.label(self) -> Text {
@@ -39,7 +45,51 @@ pub fn covers(ranges: [CanRange], number: Int) -> Bool {
 }
 
 // The ranges mustn't overlap.
-pub fn total(ranges: [CanRange]) -> Int { ranges.sum(range => range.count()) }
+pub fn total(ranges: [CanRange]) -> Int {
+  claim result == lengths(ranges)
+
+  ranges.sum(range => range.count())
+}
+
+// How many of the numbers from `start` up to `end`, which is left out, are in these ranges.
+pub spec fn count_one_by_one(ranges: [CanRange], start: Int, end: Int) -> Int {
+  decreases end - start
+
+  if end <= start { return 0 }
+  count_one_by_one(ranges, start, end - 1) + if covers(ranges, end - 1) { 1 } else { 0 }
+}
+
+// Adding up the lengths of merged ranges counts each of their cans once.
+pub proof fn lengths_count_each_once(merged: [CanRange], window: CanRange) {
+  require is_merged(merged)
+  require every number: Int {
+    if covers(merged, number) { window.has(number) }
+  }
+
+  claim lengths(merged) == count_one_by_one(merged, window.first, window.last + 1)
+
+  prove every range in merged { covers(merged, range.first) and covers(merged, range.last) }
+
+  counted_so_far(merged, merged.size, window.first, window.last + 1)
+}
+
+pub spec fn lengths(ranges: [CanRange]) -> Int { ranges.sum(range => range.last - range.first + 1) }
+
+// The numbers before `end` have the first `done` ranges, though perhaps only part of the last.
+proof fn counted_so_far(merged: [CanRange], done: Int, start: Int, end: Int) {
+  require is_merged(merged) and 0 <= done <= merged.size
+  require every i in 0..merged.size {
+    start <= merged[i].first and (merged[i].first < end) == (i < done)
+  }
+
+  decreases end - start
+  claim count_one_by_one(merged, start, end)
+    == lengths(merged[..done]) - if done == 0 { 0 } else { max(0, merged[done - 1].last + 1 - end) }
+
+  if end <= start { return }
+  starts_here = done > 0 and merged[done - 1].first == end - 1
+  counted_so_far(merged, if starts_here { done - 1 } else { done }, start, end - 1)
+}
 
 // They're in order, and no two touch.
 pub spec fn is_merged(ranges: [CanRange]) -> Bool {

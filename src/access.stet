@@ -215,13 +215,9 @@ pub fn product_in(db: State, number: CanNumber) -> Text? {
 pub fn products_in(db: State, case: CanRange) -> List<Text> {
   claim every name: Text { result.has(name) == is_product_in(db, case, name) }
 
-  var products = List<Text>()
-  for batch in db.batches_in_order() {
-    range = batch.sheet.cans else continue
-    if range.first <= case.last and case.first <= range.last { products.push(batch.sheet.product) }
-  }
-
-  products
+  db.batches_in_order()
+    .filter(batch => batch.sheet.cans is some(range) and range.meets(case))
+    .map(batch => copy batch.sheet.product)
 }
 
 pub spec fn is_product_in(db: State, case: CanRange, name: Text) -> Bool {

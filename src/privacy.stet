@@ -6,7 +6,11 @@ import ./shoppers { Answer, CaseAnswer, PublicNotice }
 import ./state { State }
 
 // Every export in shoppers.stet, with its arguments. Add a case for each new one.
-pub type Question = check(typed: Text) | check_case(first: Text, last: Text) | notices | notice(id: Text)
+pub type Question =
+  | check(typed: Text)
+  | check_case(first: Text, last: Text)
+  | notices
+  | notice(id: Text)
 
 type Reply =
   | answer(Answer)

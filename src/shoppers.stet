@@ -94,19 +94,110 @@ pub data CaseAnswer {
 }
 
 export query check_case(db: State, first: Text, last: Text) -> CaseAnswer by anyone {
+  claim succeeds
+    == (cans.read_number(first) is some(low)
+      and cans.read_number(last) is some(high)
+      and low <= high < low + 10_000)
+  claim if succeeds {
+    result.cans.first == cans.read_number(first) and result.cans.last == cans.read_number(last)
+  }
+
+  // The cans that are listed as recalled are those that a notice in force covers.
+  claim if succeeds {
+    every number: Int {
+      cans.covers(result.recalled.ranges, number)
+        == (result.cans.has(number) and verdicts.is_recalled(db, number))
+    }
+  }
+
+  // The other lists have the cans that would get those answers alone.
+  claim if succeeds {
+    every number: Int {
+      cans.covers(result.being_checked.ranges, number)
+        == (result.cans.has(number) and verdicts.judge(db, number) is :being_checked)
+    }
+  }
+
+  claim if succeeds {
+    every number: Int {
+      cans.covers(result.unknown.ranges, number)
+        == (result.cans.has(number) and verdicts.judge(db, number) is :unknown)
+    }
+  }
+
+  claim if succeeds {
+    adds_up(result.recalled, result.cans)
+      and adds_up(result.being_checked, result.cans)
+      and adds_up(result.unknown, result.cans)
+  }
+
+  claim if succeeds {
+    result.is_clear == every group in [result.recalled, result.being_checked, result.unknown] {
+      group.ranges.is_empty()
+    }
+  }
+
+  // The worst mistake would be to pass a case that has a can which wouldn't pass alone.
+  claim if succeeds and result.is_clear {
+    every number: Int {
+      if result.cans.has(number) { verdicts.judge(db, number) is :clear }
+    }
+  }
+
+  claim if succeeds { advises_on(db, result.cans, result.notices) }
+
+  // A clear case names each product that's in its cans, and no other.
+  claim if succeeds {
+    every name in result.products { access.is_product_in(db, result.cans, name) }
+  }
+
+  claim if succeeds and result.is_clear {
+    every name: Text {
+      if access.is_product_in(db, result.cans, name) { is_named(result.products, name) }
+    }
+  }
+
   case = read_case(first, last)
   verdicts.Warnings { recalled, being_checked, unknown } = verdicts.judge_case(db, case)
   is_clear = recalled.is_empty() and being_checked.is_empty() and unknown.is_empty()
-  covering = newest_first(db).filter(it => not cans.common(it.ranges, [case]).is_empty())
   CaseAnswer {
     cans: case,
     is_clear,
-    recalled: counted(recalled),
-    being_checked: counted(being_checked),
-    unknown: counted(unknown),
-    notices: covering.map(it => Advice { id: it.id, wording: it.wording }),
+    recalled: counted(recalled, case),
+    being_checked: counted(being_checked, case),
+    unknown: counted(unknown, case),
+    notices: advice_on(db, case),
     products: if is_clear { alphabetical(access.products_in(db, case)) } else { [] },
   }
+}
+
+// Its ranges are merged, and its count is what going through the case can by can would give.
+spec fn adds_up(group: Group, case: CanRange) -> Bool {
+  cans.is_merged(group.ranges)
+    and group.count == cans.count_one_by_one(group.ranges, case.first, case.last + 1)
+}
+
+// It has the latest words of every notice that covers any of these cans, and of no other.
+spec fn advises_on(db: State, case: CanRange, list: [Advice]) -> Bool {
+  every shown in list {
+    db.notices.row(shown.id) is some(saved)
+      and shown == Advice { id: shown.id, wording: saved.current.wording }
+      and any range in saved.current.ranges { cans.overlap(range, case) }
+  }
+    and every id: Text {
+      if db.notices.row(id) is some(saved)
+          and any range in saved.current.ranges { cans.overlap(range, case) } {
+        any shown in list { shown.id == id }
+      }
+    }
+}
+
+fn advice_on(db: State, case: CanRange) -> List<Advice> {
+  claim advises_on(db, case, result)
+
+  newest_first(db)
+    .filter(it => it.ranges.any(range => range.meets(case)))
+    .map(it => Advice { id: it.id, wording: it.wording })
 }
 
 fn read_case(typed_first: Str, typed_last: Str) -> CanRange {
@@ -131,16 +222,39 @@ fn read_end(which: Str, typed: Str) -> CanNumber {
   )
 }
 
-fn counted(take ranges: List<CanRange>) -> Group { Group { count: cans.total(ranges), ranges } }
+fn counted(take ranges: List<CanRange>, case: CanRange) -> Group {
+  proved require cans.is_merged(ranges)
+  proved require every number: Int {
+    if cans.covers(ranges, number) { case.has(number) }
+  }
+
+  claim result.ranges == ranges and adds_up(result, case)
+
+  proof cans.lengths_count_each_once(ranges, case)
+  Group { count: cans.total(ranges), ranges }
+}
 
 // Staff type a product afresh for each batch, so "Peas" and "peas " are named only once.
 fn alphabetical(names: [Text]) -> List<Text> {
+  claim every name in result { names.has(name) }
+  claim every name in names { is_named(result, name) }
+
   var distinct = List<Text>(), keys = Set<Text>()
-  for name in names {
+  for done, name in names {
+    invariant every key: Text {
+      keys.has(key) == any kept in distinct { unicode.name_key(kept) == key }
+    }
+
+    invariant every earlier in names[..done] { is_named(distinct, earlier) }
+
     if keys.add(unicode.name_key(name)) { distinct.push(name) }
   }
 
   distinct.sorted_by(name => text_search.fold(unicode.trim(name)))
+}
+
+spec fn is_named(list: [Text], name: Text) -> Bool {
+  any listed in list { unicode.name_key(listed) == unicode.name_key(name) }
 }
 
 export query notices(db: State) -> List<PublicNotice> by anyone {

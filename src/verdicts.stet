@@ -42,6 +42,10 @@ pub data Warnings {
 pub fn judge_case(db: State, case: CanRange) -> Warnings {
   claim is_merged(result.recalled) and is_merged(result.being_checked) and is_merged(result.unknown)
   claim every number: Int {
+    covers(result.recalled, number) == (case.has(number) and is_recalled(db, number))
+  }
+
+  claim every number: Int {
     covers(result.recalled, number) == (case.has(number) and judge(db, number) is :recalled)
   }
 
@@ -55,8 +59,28 @@ pub fn judge_case(db: State, case: CanRange) -> Warnings {
   }
 
   batches = db.batches_in_order()
+  notices = access.notices(db)
   var on_notices = List<CanRange>(), caught = List<CanRange>()
-  for id, notice in access.notices(db) {
+  for id, notice in notices {
+    invariant every number: Int {
+      covers(on_notices, number)
+        == (case.has(number) and any done: Text {
+          notices.get(done) is some(it)
+            and not _rest.has(done)
+            and covers(it.current.ranges, number)
+        })
+    }
+
+    invariant every number: Int {
+      covers(caught, number)
+        == (case.has(number) and any done: Text {
+          notices.get(done) is some(it)
+            and not _rest.has(done)
+            and it.current.withdrawal is none
+            and covers(tracing.affected_cans(batches, done), number)
+        })
+    }
+
     if not notice.is_in_force() { continue }
     on_notices.append(cans.common(notice.current.ranges, [case]))
     caught.append(cans.common(tracing.affected_cans(batches, id), [case]))
@@ -68,6 +92,14 @@ pub fn judge_case(db: State, case: CanRange) -> Warnings {
     recalled,
     being_checked: cans.without(caught, recalled),
     unknown: cans.without([case], on_record + recalled),
+  }
+}
+
+pub spec fn is_recalled(db: State, number: Int) -> Bool {
+  any id: Text {
+    db.notices.row(id) is some(notice)
+      and notice.current.withdrawal is none
+      and covers(notice.current.ranges, number)
   }
 }
 

@@ -50,6 +50,7 @@ view Explanation(answer: Answer, number: Int) {
 // Each kind of warning has a card of its own, in the color that it has for one can.
 pub view CaseCards(answer: CaseAnswer) {
   total = answer.cans.count()
+
   if answer.recalled.count > 0 {
     <Card verdict={:recalled}>
       <h2>"{some_of(answer.recalled, total)} recalled"</h2>
@@ -70,9 +71,13 @@ pub view CaseCards(answer: CaseAnswer) {
       <h2>"{some_of(answer.unknown, total)} unknown"</h2>
       <Ranges ranges={answer.unknown.ranges} label="Cans that are unknown"/>
       <p>
-        <strong>"We have no record of any can that's listed here, so we can't tell you that it's safe."</strong>
+        <strong>
+          "We have no record of any can that's listed here, so we can't tell you that it's safe."
+        </strong>
       </p>
-      <p>"Look at the numbers again. If they're right, put those cans aside and ask at the store."</p>
+      <p>
+        "Look at the numbers again. If they're right, put those cans aside and ask at the store."
+      </p>
     </Card>
   }
   if answer.is_clear { <ClearCase answer={answer}/> }
@@ -80,6 +85,7 @@ pub view CaseCards(answer: CaseAnswer) {
 
 view ClearCase(answer: CaseAnswer) {
   total = answer.cans.count()
+
   <Card verdict={:clear}>
     if total == 1 {
       <h2>"This can is not recalled"</h2>
