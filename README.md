@@ -18,25 +18,40 @@ slow/large_shipping.py times the server at its full size. Those commands don't r
 - A call can't be saved for a store whose row has over about 20,000 separate ranges, since the request would be too large.
 
 ## What's proved
-- **The trace.** A batch is caught if, and only if, it used the delivery, took leftovers from an earlier caught batch, or followed one in its tank with no cleaning between. The trace is given every saved batch, in the order that they started.
-- **The ranges** cover every can of the caught batches and no other, even if some of those batches filled none. They're in order, and no two touch.
-- **The trace that staff are sent** has those ranges, every caught batch, and each batch that came straight after one in its tank. Each has all of its causes and no other, and has a cause just if it's caught. A tank is marked as suspect just if no cleaning has been recorded since a caught batch was in it.
-- **Reading a number.** Text is read as a can's number just if it's digits and spaces, apart from tabs or line breaks at its ends, and its digits spell a number from 1 to 999,999,999,999. It's then read as that number, and any other text is "unknown".
-- **The answer for a number.** It's "recalled" just when a notice covers it, and "unknown" just when no notice or batch has it. It's "clear" just when a batch has it, no notice covers it, and it doesn't trace to a delivery whose notice is in force. It comes with its own batch's product, and with the latest version of every notice that covers it and no other. It has nothing else, such as the batch's ingredients. The public list has the latest version of every notice.
-- **The answer for a case.** A check is answered just if both ends are read as numbers, in order, with up to 10,000 cans. The cans that it lists as recalled are exactly those, from the first number to the last, that a notice in force covers. Those that it lists as being checked, or as unknown, are exactly those that would get that answer alone. Each list is in merged ranges, in order, and its count is the number of cans in it. The case is called clear just if all three are empty, and then every can in it is clear. It comes with the latest words of every notice that covers any of its cans, and of no other. A clear case names every product that's in its cans, ignoring case and spaces at the ends, and no other. That each notice and product comes only once, and their order, are only tested.
-- **Notices.** No mutation lets anyone but a manager change one, publishes one with other cans than the trace catches, or loses an earlier version. Publishing saves the ranges and products that the manager's page says it showed, and those are the products of the batches that have cans in the ranges. A withdrawn notice covers nothing.
-- **A notice that's behind.** The desk only calls a notice published, and not in need of updating, if it has the trace's ranges and names the product of each batch in them.
-- **Findings.** Staff are sent the words of every finding since the last dismissal or version of the notice, with a count of the flags. Publishing, withdrawing and dismissing only succeed if the count that the manager's page sends back is still right. Adding or dismissing findings changes only the flags, and a notice in force is always called published or in need of updating. Fetching a delivery's flags, and showing the findings, are only tested.
-- **Who changes the records.** No mutation lets a viewer change a tank, a delivery, a batch or a flag, lets anyone but a manager dismiss a flag, or saves a flag as already answered or in another's name.
-- **Histories.** No mutation changes a batch, or corrects a delivery, without adding that to its history, with who did it and when. A delivery's entry has its old and new details. None alters an entry, or adds one with no change behind it. That an entry has the reason that was typed is only tested.
-- **The records agree.** Starting from an empty store, no mutation gives a can to two batches, saves a batch with over 1,000,000 cans, starts two batches in a tank at once, removes a tank or a delivery, or leaves a batch with a tank, a delivery or leftovers that aren't on record, or with leftovers from a batch that isn't earlier.
-- **Where the cans went.** Each of a delivery's cans, whether its trace catches it or its notice covers it, is in exactly one of the rows that staff are sent: that of the store which it was shipped to, or else "Not shipped". No row has any other can. The rows' order, their counts and the marks for cans that aren't on the notice are only tested.
-- **Who is told.** A row lists as unheard just those of its cans that no call to that store about that delivery has, leaving out calls that were struck out or came before a withdrawal. A call is only saved under the notice in force, with its author, its time and the ranges that the caller's page says it showed. That the page says "Told" just when none is unheard is only tested.
-- **Shipments and returns agree.** Starting from an empty store, no mutation puts a can in two shipments, has a can back twice, leaves a returned can unshipped, removes a store, or saves a shipment whose store isn't on record. Recording or correcting a shipment adds no can that no batch has. The lookups that refuse a shipment or a return find the lowest can that's at fault. That the refusal names it is only tested.
-- **Who changes the shipping records.** No mutation lets a viewer change a store, a shipment, a call or a return, or changes one of those along with a notice or a batch. Each change to a store or a shipment goes in its history, with who and when, and that has nothing else and is never rewritten. A call or a return can only be struck out, once, in the name of whoever did that. That the reason is the one that was typed is only tested.
-- **Secrets.** Nothing that the shoppers' four queries send, even a refusal, depends on the saved deliveries, flags, tanks, histories, stores, shipments, calls, returns, staff's names or who invited whom. A new public query, or a new secret table, has to be added to src/privacy.stet by hand.
+The proofs are about the server, and these gaps apply to all of them:
+- They say nothing of the page, or of a request that panics, and they take Stet's store at its word.
+- They show that no saved change breaks the rules below. That a valid change is accepted, and that a record, a finding or a reason is saved as it was typed, are only tested.
 
-The proofs stop at what an export returns or saves. They say nothing of the page, or of a call that panics, and they take Stet's store at its word. A server that refused every change would pass them.
+### Tracing a delivery
+- **Which batches are caught.** A batch is caught if it used the delivery, took leftovers from an earlier caught batch, or followed one in its tank with no cleaning between. No other is. The trace goes through every saved batch, in the order that they started.
+- **The ranges** cover every can of the caught batches and no other, even if some of those batches filled none. They're in order, and no two touch.
+- **The explanation.** A delivery's screen is sent those ranges, each caught batch with all of its causes and no false one, and each batch that a cleaning spared. It's told to mark a tank as suspect exactly when no cleaning has been recorded since a caught batch was in it. The marks on other screens are only tested.
+
+### What shoppers are told
+- **Reading a number.** Digits and spaces are read as the number that they spell, from 1 to 999,999,999,999. Tabs and line breaks at the ends are ignored. Anything else is "unknown".
+- **One can** is "recalled" if a notice covers it, or else "unknown" if no batch has it, or else "being checked" if it traces to a delivery whose notice is in force. Otherwise it's clear. The answer has its batch's product, the latest version of each notice that covers it, and nothing more.
+- **A case** is answered if its ends are numbers, in order, with up to 10,000 cans, and is otherwise refused. The cans that are listed as recalled, being checked or unknown are exactly those that would get that answer alone. Each list is in merged ranges, in order, with the right count. The case is clear exactly when every can in it is.
+- **A case's advice and products.** It has the latest words of every notice that covers any of its cans, and of no other. A clear case names every product in its cans, and no other. That each comes only once, and in order, is only tested.
+- **The public list** has the latest version of every notice.
+- **Secrets.** No answer about a can, a case or a notice depends on the saved deliveries, flags, tanks, histories, stores, shipments, calls, returns, staff's names or who invited whom. That a case's answer gives away none of a batch's ingredients is only tested. A new public query, or a new secret table, has to be added to src/privacy.stet by hand.
+
+### Notices and findings
+- **Only a manager** can publish, change or withdraw a notice, or dismiss a finding. No earlier version of a notice is lost, and a withdrawn one covers nothing.
+- **A notice is published** with exactly the cans that the trace catches, and with the cans and products that the manager's page says it showed. Listing the products in those cans is proved too, but that this is the list which gets published is only tested.
+- **A notice in force** is either "published" or "needs updating", whatever findings there are. It's only "published" if it has the trace's cans and names each of their products. Passing that status on to the desk and the other screens is only tested.
+- **Findings.** A delivery's screen is sent every finding since the last dismissal or version of its notice. A manager can't publish, withdraw or dismiss if their page has missed one. Fetching the saved findings, which both rest on, is only tested. A finding is never saved as already answered or in another's name, and adding or dismissing one changes nothing else.
+
+### The records
+- **A viewer** can't change a tank, a delivery, a batch, a finding, a store, a shipment, a call or a return.
+- **Batches agree.** No can is in two batches, no batch is saved with over 1,000,000 cans, and no two start in one tank at once. A batch's tank, deliveries and leftovers are on record, and its leftovers come from batches that started earlier. No tank, delivery or store is ever removed.
+- **Histories.** Each change to a batch, a store or a shipment, and each correction of a delivery, goes in its history, with who made it and when. A delivery's entry has its old and new details. No entry is altered, or added with no change behind it. Reading a history back is only tested.
+
+### Stores
+- **Where the cans went.** Each can that a delivery's trace catches or its notice covers is in exactly one row: that of the store which it was shipped to, or else "Not shipped". No row has any other can. The rows' order, their counts and the marks for cans that aren't on the notice are only tested.
+- **Who is still to call.** A row lists exactly the cans that its store hasn't been told of in a call about that delivery. A call doesn't count if it was struck out, or came before a withdrawal. It's only saved while the notice is in force, with who made it, when, and the cans that their page says it showed.
+- **Shipments and returns agree.** No can is in two shipments or back twice, every returned can is in a shipment, and a shipment's store is on record. A shipment or its correction is refused if it adds a can that no batch has. The lowest can that can't be shipped or returned is found correctly, but that the refusal names it is only tested.
+- **A call or a return** is never changed or removed. It can only be struck out, once, in the name of whoever did that.
+- **Shipping is separate.** No change to a store, a shipment, a call or a return changes a notice or a batch.
 
 ## What's checked at run time
 The rules in src/state.stet are also checked on every change. Rows that another release saved aren't covered by the proofs, so a server checks that those agree when it starts.
