@@ -32,3 +32,35 @@ An earlier ticket accepted these, and they're still so:
 - In London on 2026-10-25, a suspect batch started at the first 01:40, and the next in its tank, with no cleaning, at the second 01:20. They were saved in the wrong order, and after publishing, the second one's cans were "not recalled".
 - With 70000–709999 typed for 70000–70999, the unstamped number 500000 is "not recalled".
 - Cans that came back from one store can't be recorded as going to another, so a later recall wouldn't call that store.
+
+## 2027-01-08, of 098906c
+A second review of the same code, which looked where the one above didn't. That one's bugs haven't been mended, and I didn't try them again. I ran the built program in Chromium, on the cannery and shipments of src/sample.tests unless another is given. I too found no wrong trace, range or answer from the server, no leak and no lost record.
+
+These held up:
+- An upgrade from 1b22e4b, which is older than the stores, and a rollback to it. A data file that's cut short or missing, and a second server on the same folder.
+- Restarting with ADMIN_EMAIL set to a disabled manager, a member of staff or an invited address. Invitations that race their sender's demotion, and returns that race their shipment's removal.
+- A trace, a wording or a notice that changes under an open dialog, a finding that arrives during a dismissal, and two people's edits that would make a backward range.
+- Drafts in two tabs, on two deliveries, on the next day and after a sign-out. Someone who is disabled with screens open.
+- The shoppers' page on a slow line, with its script blocked, frozen and woken, and after Back from another site. What the server draws for a stranger at the desk's addresses.
+- Scrolling through 300 stores on a phone, and printing them with 4,000 caught batches. Shoppers' checks beside six open desks, with 20,000 batches, 50,000 shipments and 20 notices.
+
+### Bugs, worst first
+**1. On a phone, a manager can dismiss a finding that was never on their screen.** Ann flags D-40 with "Botulinum toxin found in B-2.", and then adds two reassuring findings of about 300 characters each. In a window of 390 by 664, the manager opens D-40 and presses "It's a false alarm". They should be shown all three, since NOTES.md says that a manager never answers a finding without being shown it. The delivery's panel quoted only the last. The dialog opened scrolled to its end, with the two reassuring findings, the question and the buttons in view, and its title and the toxin out of sight above. Only its scroll bar hinted at more. Typing a reason and pressing once dismissed all three, and D-40 was "Not under suspicion". The only other mention of the toxin was in the history, five screens down.
+- One later finding of 900 characters does the same.
+- With a notice in force, the dialogs that withdraw it and dismiss its findings also opened past the first of three, even on a laptop's 1366 by 650. On the phone, "Update the notice" opened past that and "To take off: 900 cans". There the panel behind the dialog does list them.
+
+**2. A call's first press isn't stopped if the store's row goes and comes back with other cans.** Ship 4500–4599 to Cedar, and publish D-41. Ann opens "Record a call" for Cedar, which lists those 100 cans. The manager removes that shipment, and Ann's dialog closes. Ten seconds later 4500–4699 is shipped to Cedar in its place. NOTES.md says that the first press is stopped if the ranges change, as it is when the shipment is corrected instead. But the dialog opened again by itself, with the new range and no word that it had changed, and Ann's first press saved a call about 4500–4699. So Cedar was "Told" of 200 cans, when she had read out 100.
+
+**3. Unfinished work is erased when a session ends without a sign-out.** Ann types the finding "Toxin in B-2" on D-41, and closes the tab without saving. Her session ends, and she opens D-41 and signs in again. The finding should be there, since NOTES.md keeps it "until it's saved or canceled, or its author signs out", and it is there if her session has lasted. It was gone, and the page said only "Your last change may not have been saved before you left." I ended the session by disabling and enabling her. A batch's sheet was lost in the same way after she changed her password on another device. Every session also ends 30 days after its sign-in, which I didn't wait for.
+
+### For the owner to decide
+I tried each of these, and each could hurt someone.
+- **Two tanks can have names that look the same.** "Tank C" with two spaces in it is accepted beside "Tank C", and the batch's form then offers "Tank C" twice. An uncleaned batch that followed B-9, but was recorded in the second, was "not recalled" under D-41. A delivery "D-41" with an invisible character after it is accepted too.
+- **Stores stay "Told" when a notice gets worse.** After both of D-41's stores were told, the manager changed the hazard to botulinum toxin and the advice to seeing a doctor. The desk still said "No stores to call".
+- **A store's sheet can name the wrong products for its cans.** With D-41 published, correct B-6 to "Bean soup", not cleaned. Cedar's sheet lists 4000–4399, which are all soup, under the notice's products, which don't include it. They're marked as not on the notice yet.
+- **Cancel doesn't stop a withdrawal that's waiting for the network.** Offline, the manager pressed "Withdraw notice" and then Cancel. The dialog stayed, saying that it was waiting. When the connection came back, the notice was withdrawn and can 2250 was clear.
+- **Typing a code that's already picked adds another.** In "Leftovers from", B-1 and Enter picks B-1. The same again adds B-10, whose chip does show.
+- **A large notice gets slower with each update.** With 20,000 batches and a notice of 4,000 ranges, its delivery's screen opened in 0.9 s at version 1, 2.9 s at version 30 and 8 s at version 100. README.md says a second. The data folder grew from 44 MB to 269 MB by version 100, and to 3.8 GB by version 400.
+
+An earlier ticket accepted this, and it's still so:
+- A suspect batch was typed as starting at 09:00 on a device set to New York, and the next in its tank, with no cleaning, at 11:00 on one set to UTC. They were saved in the wrong order, and after publishing, the second one's cans were "not recalled".
