@@ -3,17 +3,27 @@
 import calls
 import json
 import test_server { Server, TestRequest, TestResponse, text_response }
-import test_tabs { BrowserTab, css, open_tab, wait }
+import test_tabs { BrowserTab, css, open_tab, role, wait }
 import ../share/cans { CanRange }
 import ./records { Edition, Notice, Sheet, Wording }
 import ./shoppers
 import ./state { State }
 
-// `password` is a proxy that asks for one, and `rollback` is a release that lacks the call.
-type Fault = password | rollback | hang
+with test_tabs, Server = cannery_site()
 
-// The fault is for the calls whose names end in `only`.
-shared type Site { db: State, fault: Fault? = none, only: Text = "" }
+// `password` is a proxy that asks for one, and `rollback` is a release that lacks the call.
+type Fault = password | rollback | hang | cut | status(Status) | own_page | slow(Seconds)
+type Status = Int where 400 <= it <= 504
+type Seconds = Int where 0 <= it <= 70
+
+// The fault is for the calls whose names end in `only`. `given` has the last time that each
+// all-clear went into a reply.
+shared type Site {
+  db: State,
+  fault: Fault? = none,
+  only: Text = "",
+  given: Map<AllClear, Moment> = Map(),
+}
 
 data Arguments { typed: Text = "", first: Text = "", last: Text = "", id: Text = "" }
 
@@ -27,7 +37,11 @@ Site is Server {
       some(:password) => text_response(401, "Enter the site's password.")
       some(:rollback) => json_response(400, out_of_date)
       some(:hang) => text_response(504, "").after(1h)
-      none => @answer(name, request.body) catch e { panic("{e}") }
+      some(:cut) => none
+      some(:status(status)) => text_response(status, "")
+      some(:own_page) => TestResponse { status: 200, headers: [("content-type", "text/html")] }
+      some(:slow(seconds)) => @answer(name, request.body).after(1s * seconds)
+      none => @answer(name, request.body)
     }
   }
 }
@@ -39,14 +53,27 @@ fn json_response(status: Int, body: Text) -> TestResponse {
   TestResponse { status, body, headers: [("content-type", "application/json")] }
 }
 
-fn Site.answer(self, name: Str, body: Str) -> TestResponse {
+fn Site.answer(edit self, name: Str, body: Str) -> TestResponse {
+  for all_clear in AllClear.all {
+    if @is_true(all_clear) and all_clear.queries.has(name) { @given[all_clear] = Clock.now() }
+  }
+
+  json_response(200, result_of(@db, name, body) catch e { panic("{e}") })
+}
+
+fn result_of(db: State, name: Str, body: Str) -> Text {
   asked = json.decode<Arguments>(body)
-  json_response(200, match name {
-    "check" => calls.result_as_json(shoppers.check(@db, asked.typed))
-    "check_case" => calls.result_as_json(shoppers.check_case(@db, asked.first, asked.last))
-    "notice" => calls.result_as_json(shoppers.notice(@db, asked.id))
-    else => calls.result_as_json(shoppers.notices(@db))
-  })
+  match name {
+    "check" => calls.result_as_json(shoppers.check(db, asked.typed))
+    "check_case" => calls.result_as_json(shoppers.check_case(db, asked.first, asked.last))
+    "notice" => calls.result_as_json(shoppers.notice(db, asked.id))
+    else => calls.result_as_json(shoppers.notices(db))
+  }
+}
+
+fn Site.is_true(self, all_clear: AllClear) -> Bool {
+  notice = @db.notices.get("D-41") else return all_clear is not :withdrawal
+  not notice.is_in_force()
 }
 
 // As in the sample cannery, cans 2000–2899 trace to the suspect delivery, and 2900–3499 don't.
@@ -94,11 +121,11 @@ fn check_both(tab: BrowserTab) {
   tab.click("Check these cans")
 }
 
-table AllClear  | words: Str {
-  can           | "Can 2250 is not recalled"
-  case          | "None of these 24 cans is recalled"
-  none_in_force | "No recall notice is in force."
-  withdrawal    | "A second test found nothing."
+table AllClear  | words: Str                          | queries: [Str] {
+  can           | "Can 2250 is not recalled"          | ["check"]
+  case          | "None of these 24 cans is recalled" | ["check_case"]
+  none_in_force | "No recall notice is in force."     | ["notices"]
+  withdrawal    | "A second test found nothing."      | ["notice", "notices"]
 }
 
 fn all_clears(tab: BrowserTab) -> List<AllClear> {
@@ -106,8 +133,7 @@ fn all_clears(tab: BrowserTab) -> List<AllClear> {
   AllClear.all.filter(it => screen.contains(it.words))
 }
 
-test "all-clears last while they're confirmed, and go when a proxy asks for a password"
-    with test_tabs, Server = cannery_site() {
+test "all-clears last while they're confirmed, and go when a proxy asks for a password" {
   tab = open_tab("/")
   check_both(tab)
   always(() => all_clears(tab) == [:can, :case, :none_in_force], () => wait(5m))
@@ -128,8 +154,7 @@ test "all-clears last while they're confirmed, and go when a proxy asks for a pa
     == ["Can 2250 is recalled", "12 of these 24 cans are recalled", "2888–2899"]
 }
 
-test "a green case goes when only cases are refused, and no dismissal brings it back"
-    with test_tabs, Server = cannery_site() {
+test "a green case goes when only cases are refused, and no dismissal brings it back" {
   tab = open_tab("/")
   check_both(tab)
   Server.set_fault(:rollback, only: "check_case")
@@ -144,8 +169,7 @@ test "a green case goes when only cases are refused, and no dismissal brings it 
   )
 }
 
-test "Back doesn't show a withdrawal that a hung server can't confirm"
-    with test_tabs, Server = cannery_site() {
+test "Back doesn't show a withdrawal that a hung server can't confirm" {
   Server.set_in_force(true)
   Server.set_in_force(false)
   tab = open_tab("/notices/D-41")
@@ -163,4 +187,69 @@ test "Back doesn't show a withdrawal that a hung server can't confirm"
   )
 
   expect tab.has_text(css(".alert"), "can't tell you whether this recall is in force")
+}
+
+table Scope  | ending: Str {
+  every_call | ""
+  cans       | "check"
+  cases      | "check_case"
+  list       | "notices"
+  poster     | "notice"
+}
+
+type Step =
+  | break_calls(Fault, Scope)
+  | mend
+  | set_in_force(Bool)
+  | check
+  | follow_link
+  | back
+  | dismiss
+  | switch_tabs
+
+// The page is watched for that long after each step.
+type Steps = List<(Step, Seconds)> where it.size <= 6
+
+fn take_step(tab: BrowserTab, step: Step) {
+  match step {
+    :break_calls(fault, scope) => Server.set_fault(fault, only: scope.ending)
+    :mend => Server.set_fault(none)
+    :set_in_force(is_in_force) => Server.set_in_force(is_in_force)
+    :check => if tab.is_visible("Can number") { check_both(tab) }
+    :follow_link => for link in ["Beans recalled", "Check a can"] {
+      if tab.is_visible(role(:link, link)) {
+        tab.click(role(:link, link))
+        return
+      }
+    }
+    :back => tab.back()
+    :dismiss => if tab.count("Dismiss") == 1 { tab.click("Dismiss") }
+    :switch_tabs => {
+      tab.hide()
+      wait(45s)
+      tab.show()
+    }
+  }
+}
+
+fn Site.has_just_given(self, all_clear: AllClear) -> Bool {
+  @given.get(all_clear) is some(at) and Clock.now() - at <= 41s
+}
+
+test "whatever goes wrong, a page only shows an all-clear that the server has just given" (
+  steps: Steps,
+) {
+  set_time_limit(2m)
+  Server.set_in_force(true)
+  Server.set_in_force(false)
+  tab = open_tab("/")
+  for step in [Step.follow_link, :follow_link, :check] { take_step(tab, step) }
+  expect all_clears(tab) == AllClear.all
+  for (step, seconds) in steps {
+    take_step(tab, step)
+    for _ in 0..=seconds {
+      expect all_clears(tab).filter(it => not Server.has_just_given(it)) == []
+      wait(1s)
+    }
+  }
 }
