@@ -57,7 +57,8 @@ There are none.
 - A can that a notice in force covers is reported as recalled, whatever has happened to its batch's record since.
 - An unrecognized number is reported as unknown, never as clear.
 - A can is never reported as clear while the records trace it to a delivery whose notice is in force. If the notice doesn't cover it yet, it's "being checked". That follows the records, so a correction by staff can end it.
-- An all-clear on an open page doesn't outlive the facts. The shoppers' screens ask again every 30 seconds, and on a return to the tab. If that fails, "not recalled", "No recall notice is in force" and every withdrawal are taken down, and the page says why. A warning stays until the shopper checks again or leaves the tab.
+- A shopper never sees an all-clear that the server hasn't just confirmed. That's a green can or case, "No recall notice is in force" and a withdrawal. Each is shown only if the server gave that very answer to a question from the last 40 seconds, whatever has gone wrong. Otherwise it's taken down, and the page says why. Neither Back nor dismissing a message brings it back.
+- The shoppers' screens ask again every 30 seconds, and on a return to the tab, so one that's being answered doesn't flicker. A warning stays until the shopper checks again or leaves the tab.
 
 ### Checking a case
 - The cans that are listed as recalled are exactly those, from the first number to the last, that a notice in force covers. They're in merged ranges, in order, and the count is the number of cans in that list.
@@ -75,6 +76,7 @@ There are none.
 - Correcting a delivery or a store, or correcting or removing a batch or a shipment, takes a reason, and the desk lists the latest ten. Renaming a tank needs none. A batch can't be removed while another lists its leftovers.
 - A delivery has at most one notice, which needs at least one can, so there's none for a delivery that only reached batches with no cans. Withdrawing it takes a public reason, and it then covers nothing until it's published again.
 - A shopper may type spaces and leading zeros, and paste a tab or a line break at either end. Anything else that isn't a digit makes the number unknown, since a guess could give the answer for a different can.
+- A shoppers' screen says "Checking…" in place of an all-clear until it has asked the server itself. So a page whose script doesn't run lists the recalls, and shows no all-clear.
 - A shopper whose can is clear is also told its product, so that they can notice a mistyped number.
 - A check of a case has up to 10,000 cans, counting both ends. It's refused, with the reason, if it has more, if its last number is lower than its first, or if either end can't be read as a can's number.
 - A case's answer has the advice and a link for each notice that covers any of its cans, once each, newest first.

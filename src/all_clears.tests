@@ -149,7 +149,7 @@ test "all-clears last while they're confirmed, and go when a proxy asks for a pa
   ]
 
   Server.set_fault(none)
-  tab.click("Check")
+  check_both(tab)
   expect tab.texts(css(".answer :is(h2, li)"))
     == ["Can 2250 is recalled", "12 of these 24 cans are recalled", "2888–2899"]
 }
@@ -187,6 +187,48 @@ test "Back doesn't show a withdrawal that a hung server can't confirm" {
   )
 
   expect tab.has_text(css(".alert"), "can't tell you whether this recall is in force")
+}
+
+test "a page that's answered slowly doesn't flicker" {
+  tab = open_tab("/")
+  seconds: Seconds = each(1, 7, 9, 15)
+  Server.set_fault(:slow(seconds))
+  check_both(tab)
+  wait(20s)
+
+  // Stet gives up on a screen's own query after a silence of 8 seconds, which is then an outage.
+  steady: List<AllClear> = if seconds < 8 { [:can, :case, :none_in_force] } else { [:can, :case] }
+  always(() => steady.all(it => all_clears(tab).has(it)), () => wait(5m))
+}
+
+test "a withdrawal lasts through a glance at another tab, and a longer one is no outage" {
+  Server.set_in_force(true)
+  Server.set_in_force(false)
+  tab = open_tab("/notices/D-41")
+  Server.set_fault(:slow(1))
+  tab.hide()
+  wait(10s)
+  tab.show()
+  expect all_clears(tab) == [:withdrawal]
+
+  tab.hide()
+  wait(1h)
+  tab.show()
+  expect all_clears(tab) == [] and tab.is_visible("Checking…")
+  wait(2s)
+  expect all_clears(tab) == [:withdrawal]
+}
+
+test "warnings stay through any refusal, and then vouch for no other can" {
+  Server.set_in_force(true)
+  tab = open_tab("/")
+  check_both(tab)
+  Server.set_fault(each(Fault.password, :rollback, :hang))
+  wait(41s)
+  expect tab.texts(css(".answer h2, .in-force h3"))
+    == ["Can 2250 is recalled", "12 of these 24 cans are recalled", "Beans recalled"]
+  expect tab.has_text(css(".case-checker .alert"), "any can which isn't listed here")
+    and tab.is_visible("There may be a newer recall that isn't shown here.")
 }
 
 table Scope  | ending: Str {
@@ -243,7 +285,8 @@ test "whatever goes wrong, a page only shows an all-clear that the server has ju
   Server.set_in_force(true)
   Server.set_in_force(false)
   tab = open_tab("/")
-  for step in [Step.follow_link, :follow_link, :check] { take_step(tab, step) }
+  for _ in 0..6 { take_step(tab, :follow_link) }  // so that Back always has somewhere to go
+  check_both(tab)
   expect all_clears(tab) == AllClear.all
   for (step, seconds) in steps {
     take_step(tab, step)

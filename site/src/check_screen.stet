@@ -4,11 +4,13 @@ import tab
 import ../../share/cans
 import ../../src/shoppers { PublicNotice }
 import ./answer_card { AnswerCard, CaseCards }
-import ./freshness { KeptFresh }
+import ./freshness { kept_fresh, KeptFresh, Unconfirmed }
 import ./ranges { Ranges }
 
 view CheckScreen() at "/" in KeptFresh {
-  live published = await Server.shoppers.notices()
+  live at_first = await Server.shoppers.notices()
+  live latest = kept_fresh(() => await Server.shoppers.notices())
+  live published = @latest.answer else @at_first
   live in_force = @published.filter(notice => notice.withdrawal is none)
   live withdrawn = @published.filter(notice => notice.withdrawal is not none)
 
@@ -17,14 +19,16 @@ view CheckScreen() at "/" in KeptFresh {
   <CaseChecker/>
   <section class="stack in-force">
     <h2>"Current recalls"</h2>
-    if freshness.is_behind {
+    if @latest.failure is not none {
       <p class="alert warning">"There may be a newer recall that isn't shown here."</p>
     } else if @in_force.is_empty() {
-      <p class="muted">"No recall notice is in force."</p>
+      <p class="muted">
+        if @latest.is_confirmed { "No recall notice is in force." } else { "Checking…" }
+      </p>
     }
     for notice in @in_force { <NoticeCard notice={notice}/> }
   </section>
-  if not (@withdrawn.is_empty() or freshness.is_behind) {
+  if @latest.is_confirmed and not @withdrawn.is_empty() {
     <section class="stack withdrawn">
       <h2>"Withdrawn notices"</h2>
       for notice in @withdrawn { <NoticeCard notice={notice}/> }
@@ -80,26 +84,20 @@ view CaseChecker() {
 // A form, and its answer until something else is typed. `children` go between the two.
 view Question(fields: view(), answer: view(), children: view()) {
   var is_asking = false
+  var presses = 0
 
-  action ask() {
-    restart if running
-
-    // If the server can't be reached, an earlier answer mustn't be taken for this one. The page
-    // forgets a query's result once it has been drawn without it.
-    if @is_asking {
-      @is_asking = false
-      _ = await Window.next_frame()
-    }
-
+  fn ask() {
     @is_asking = true
-    Server.refresh()  // so that the list of notices agrees with the answer
+    @presses += 1
+    freshness.ask_again()  // so that the list of notices agrees with the answer
   }
 
   <form on.submit={ask()} on.input={@is_asking = false}>fields()</form>
   children()
   <div class="whole-row" role="status">
-    // A hidden tab isn't kept up to date, so it starts afresh when it's shown again.
-    if @is_asking and tab.visible { answer() }
+    // Each press starts afresh, so that an earlier answer isn't taken for its own. So does a tab
+    // that has been hidden, since it wasn't kept up to date.
+    if @is_asking and tab.visible { <div key={@presses}>answer()</div> }
   </div>
 }
 
@@ -118,40 +116,32 @@ view NumberBox(edit typed: Text, ...input) {
 
 // A warning stays up when it can't be confirmed, but an all-clear doesn't.
 view CurrentAnswer(typed: Text) {
-  live answer = Server.shoppers.check(typed)
+  live latest = kept_fresh(() => await Server.shoppers.check(typed))
 
-  if @answer is some(answer) and not (answer.verdict is :clear and freshness.is_behind) {
+  if @latest.answer is some(answer) and (@latest.is_confirmed or answer.verdict is not :clear) {
     <AnswerCard answer={answer}/>
-  } else if freshness.is_behind or @answer.failure is not none {
-    <p class="alert warning">
-      "The server can't be reached, so we can't tell you whether this can is safe."
-    </p>
   } else {
-    <p class="muted">"Checking…"</p>
+    <Unconfirmed failure={@latest.failure} that="whether this can is safe"/>
   }
 }
 
 view CurrentCaseAnswer(first: Text, last: Text) {
-  live answer = Server.shoppers.check_case(first, last)
+  live latest = kept_fresh(() => await Server.shoppers.check_case(first, last))
 
-  if @answer is some(answer) and not (answer.is_clear and freshness.is_behind) {
+  if @latest.answer is some(answer) and (@latest.is_confirmed or not answer.is_clear) {
     <div class="stack">
       // Leaving a can off the lists is an all-clear too.
-      if freshness.is_behind {
-        <p class="alert warning">
-          "The server can't be reached, so we can't tell you that any can which isn't listed here is safe."
-        </p>
+      if not @latest.is_confirmed {
+        <Unconfirmed failure={@latest.failure} that="that any can which isn't listed here is safe"/>
       }
       <CaseCards answer={answer}/>
     </div>
-  } else if @answer.failure is some(refusal) and refusal.kind is :invalid {
+  } else if @latest.answer is none
+      and @latest.failure is some(refusal)
+      and refusal.kind is :invalid {
     <p class="alert warning">{refusal.message}</p>
-  } else if freshness.is_behind or @answer.failure is not none {
-    <p class="alert warning">
-      "The server can't be reached, so we can't tell you whether these cans are safe."
-    </p>
   } else {
-    <p class="muted">"Checking…"</p>
+    <Unconfirmed failure={@latest.failure} that="whether these cans are safe"/>
   }
 }
 

@@ -1,19 +1,19 @@
 // A published notice, laid out so that a store can print it and put it up.
 import locale
 import ../../src/shoppers { PublicNotice }
-import ./freshness { KeptFresh }
+import ./freshness { kept_fresh, KeptFresh, Unconfirmed }
 import ./poster { Poster, Recalled }
 
 view NoticeScreen(id: Text) at "/notices/{id}" in KeptFresh {
-  live notice = await Server.shoppers.notice(id)
+  live at_first = await Server.shoppers.notice(id)
+  live latest = kept_fresh(() => await Server.shoppers.notice(id))
+  live notice = @latest.answer else @at_first
 
   <title>{@notice.wording.headline}</title>
 
   // A withdrawal is an all-clear, so it's only shown while it can be confirmed.
-  if @notice.withdrawal is not none and freshness.is_behind {
-    <p class="alert warning">
-      "The server can't be reached, so we can't tell you whether this recall is in force."
-    </p>
+  if @notice.withdrawal is not none and not @latest.is_confirmed {
+    <Unconfirmed failure={@latest.failure} that="whether this recall is in force"/>
   } else {
     <PublicPoster notice={@notice}/>
   }
