@@ -29,8 +29,9 @@ There are none.
 
 ### Findings
 - A flag, and each finding that's added to it, stays internal. Neither it nor its dismissal changes anything for shoppers, who hear nothing until a manager publishes.
-- A finding waits until a manager publishes, withdraws the notice, or dismisses the findings with a reason. Meanwhile the desk shows that recall as waiting for a manager.
+- A finding waits until a manager publishes, withdraws the notice, or dismisses the findings with a reason. Meanwhile the desk shows that recall as waiting for a manager, and the delivery's panel lists every waiting finding, oldest first.
 - Only a manager can answer a finding, and never without being shown it. Each of those dialogs lists the waiting findings, and one that arrives meanwhile stops the first press.
+- Those dialogs, and a call's, open at their titles, and a press that's stopped goes back there for the reason. So the way to the button passes each finding and each change of cans.
 - A finding never hides that a notice is in force or needs updating.
 
 ### Notices

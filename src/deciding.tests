@@ -5,13 +5,13 @@ import ./main { play }
 import ./recalls
 import ./sample { cannery_with_stores }
 
-table Decision     | opener: Str                    | button: Str           | needs_notice: Bool {
-  publish          | "Publish a notice"             | "Publish to shoppers" | false
-  dismiss_flag     | "It's a false alarm"           | "Dismiss flag"        | false
-  update           | "Update the notice"            | "Publish to shoppers" | true
-  withdraw         | "Withdraw"                     | "Withdraw notice"     | true
-  dismiss_findings | "Dismiss the findings"         | "Dismiss findings"    | true
-  call             | "Record a call to Cedar Foods" | "Save call"           | true
+table Decision | opener: Str                    | field: Str                      | button: Str {
+  publish      | "Publish a notice"             | "What's wrong"                  | "Publish to shoppers"
+  dismiss_flag | "It's a false alarm"           | "Why is no recall needed?"      | "Dismiss flag"
+  update       | "Update the notice"            | "What's wrong"                  | "Publish to shoppers"
+  withdraw     | "Withdraw"                     | "What should shoppers be told?" | "Withdraw notice"
+  dismiss      | "Dismiss the findings"         | "Why are they being dismissed?" | "Dismiss findings"
+  call         | "Record a call to Cedar Foods" | "Note (optional)"               | "Save call"
 }
 
 // The findings, ranges and changes that someone could miss by only scrolling down.
@@ -29,7 +29,7 @@ test "the way to a dialog's button passes all that it covers, at first and after
     var cannery = cannery_with_stores()
     id = cannery.id("D-41")
     for i in 0..30 { cannery.ship("Cedar", 2000 + 10 * i, 2004 + 10 * i) }
-    if decision.needs_notice { cannery.publish("D-41") }
+    if decision is not (:publish | :dismiss_flag) { cannery.publish("D-41") }
     cannery.set_cleaned("B-3", true)
     cannery.ann.send(Server.recalls.raise_flag(id, "Toxin. ".repeat(140)))
 
@@ -39,7 +39,7 @@ test "the way to a dialog's button passes all that it covers, at first and after
       tab.click(decision.opener)
       expect above_the_window(tab) == 0
 
-      tab.type(css("dialog div:last-of-type textarea"), "Careful words")
+      tab.type(decision.field, "Careful words")
       cannery.ann.send(Server.recalls.raise_flag(id, "More toxin."))
       cannery.ship("Cedar", 2005 + 10 * i, 2006 + 10 * i)
       wait(15s)

@@ -87,7 +87,8 @@ test "quality staff flag a delivery, and a manager dismisses the flag" with scen
       and not lab.is_visible("It's a false alarm")
 
     office = cannery.manager.open_tab(address)
-    expect office.is_visible("Ann wrote: “Glass in a crate.” Shoppers haven't been told.")
+    expect office.is_visible("Shoppers haven't been told.")
+      and office.texts(css(".recall .finding")) == ["Ann found: Glass in a crate."]
     office.click("It's a false alarm")
     expect office.texts(css("dialog q")) == ["Glass in a crate."]
     office.type("Why is no recall needed?", "It was ice.")

@@ -6,7 +6,7 @@ import widgets/dialog { Dialog }
 import ../../share/cans { CanRange }
 import ../../src/destinations { StoreRow }
 import ../../src/store_calls { Note }
-import ./layout { FormButtons }
+import ./layout { FormButtons, StartHere }
 import ./ranges { count_cans, OffNotice, Ranges, Stamps }
 
 // This is there for as long as the store's row is. A caller may read the ranges out from the row
@@ -44,7 +44,7 @@ view CallDialog(
         on.close()
       }
     >
-      <hgroup><h2>"Call to {row.name}"</h2><p class="contact">{row.contact}</p></hgroup>
+      <StartHere title="Call to {row.name}"><p class="contact">{row.contact}</p></StartHere>
       <div class="told-of">
         <p>"Save this once you've told them of all {count_cans(seen.value)}."</p>
         <Ranges ranges={seen.value} label="Cans to tell them of"/>
@@ -54,7 +54,7 @@ view CallDialog(
         <OffNotice ranges={row.off_notice}/>
       </div>
       <div>
-        <label>"Note (optional)" <textarea value={edit @draft} autofocus></textarea></label>
+        <label>"Note (optional)" <textarea value={edit @draft}></textarea></label>
       </div>
       <drafts.Autosave name="call to {row.name}"/>
       <FormButtons save="Save call" on.cancel={on.close()}/>

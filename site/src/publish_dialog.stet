@@ -8,7 +8,7 @@ import ../../share/cans
 import ../../src/notices { Proposal, Wording }
 import ../../src/recalls { Recall }
 import ./findings { Findings }
-import ./layout { Field }
+import ./layout { Field, StartHere }
 import ./ranges { count_cans, Ranges }
 
 pub view PublishDialog(id: Str, seen: Seen<Proposal>, wording: Wording, recall: Recall, on.close) {
@@ -25,10 +25,9 @@ pub view PublishDialog(id: Str, seen: Seen<Proposal>, wording: Wording, recall: 
         on.close()
       }
     >
-      <hgroup>
-        <h2>"Recall {count_cans(@proposal.ranges)}"</h2>
+      <StartHere title="Recall {count_cans(@proposal.ranges)}">
         <p>{@proposal.products.join(", ")}</p>
-      </hgroup>
+      </StartHere>
       <Ranges ranges={@proposal.ranges} label="Cans that the notice will cover"/>
       if not recall.covered.is_empty() {
         <Differences recall={recall} proposal={@proposal}/>

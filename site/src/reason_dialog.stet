@@ -5,6 +5,7 @@ import widgets/dialog { Dialog }
 import ../../src/batches { Reason }
 import ../../src/recalls { Event }
 import ./findings { Findings }
+import ./layout { StartHere }
 
 // `findings` are those that accepting would answer. A screen that asks the same of several records
 // gives each a `draft_name`.
@@ -20,6 +21,9 @@ pub view ReasonDialog(
 ) {
   var draft = Draft<Reason>.blank()
 
+  // A finding that comes later mustn't take the focus from someone who is typing.
+  var opened_with_findings = not findings.is_empty()
+
   fn give(reason: Reason) { await on.accept(reason) }
 
   <Dialog aria-label={title} on.close={on.close()}>
@@ -32,11 +36,15 @@ pub view ReasonDialog(
         on.close()
       }
     >
-      <h2>{title}</h2>
-      <p class="muted">children()</p>
+      if findings.is_empty() {
+        <h2>{title}</h2>
+        <p class="muted">children()</p>
+      } else {
+        <StartHere title={title} takes_focus={@opened_with_findings}><p>children()</p></StartHere>
+      }
       <Findings findings={findings}/>
       <div>
-        <label>{question} <textarea value={edit @draft} required autofocus></textarea></label>
+        <label>{question} <textarea value={edit @draft} required autofocus={not @opened_with_findings}></textarea></label>
       </div>
       <drafts.Autosave name={draft_name else accept}/>
       <footer>

@@ -24,8 +24,8 @@ pub view RecallPanel(id: Str, me: Me, recall: Recall, proposal: Proposal, wordin
     if @is_in_force {
       <Differences recall={recall} proposal={proposal}/>
       <div class="row"><WaitingBadge findings={recall.findings.size}/></div>
-      <Findings findings={recall.findings}/>
     }
+    <Findings findings={recall.findings}/>
     <div class="row">
       if me.may_decide and not proposal.ranges.is_empty() {
         <button
@@ -69,10 +69,7 @@ pub view RecallPanel(id: Str, me: Me, recall: Recall, proposal: Proposal, wordin
 fn summary(recall: Recall) -> Text {
   match recall.stage {
     :not_suspected => "The trace below shows what a recall of this delivery would catch."
-    :flagged => {
-      flag = recall.events.last_where(it => it.kind is :flagged) else panic("someone flagged it")
-      "{flag.author} wrote: “{flag.text}” Shoppers haven't been told."
-    }
+    :flagged => "Shoppers haven't been told."
     :published => "It covers {count_cans(recall.covered)}, which is exactly what the trace catches."
     :out_of_date => "The records have changed. Until a manager updates it, the notice still covers the same {count_cans(recall.covered)}, and shoppers are told to put aside any newly caught can."
     :withdrawn => "It covers no cans. The trace below shows what a new notice would."
