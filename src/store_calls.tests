@@ -178,6 +178,33 @@ test "the first press is stopped if the store's cans have changed, and the secon
   })
 }
 
+test "the first press is stopped if the store's row has gone, and come back with other cans"
+    with scenarios, test_tabs {
+  play(() => {
+    var cannery = cannery_with_shipments()
+    cannery.ship("Cedar", 4500, 4599)
+    cannery.publish("D-41")
+    tab = cannery.ann.open_tab("/desk/deliveries/{cannery.id("D-41")}")
+    tab.click("Record a call to Cedar Foods")
+    cannery.manager.send(cannery.unshipment("4500–4599"))
+    wait(10s)
+    expect tab.count(css("dialog")) == 0
+    _ = cannery.manager.send(Server.shipments.record(cannery.shipment("Cedar", 4500, 4699)))
+    wait(10s)
+    if each(false, true) {
+      tab.click("Cancel")
+      tab.click("Record a call to Cedar Foods")
+    }
+
+    tab.click("Save call")
+    expect tab.count(css(".calls")) == 0 and standings(tab)[2] == "To call about 4500–4699"
+    expect tab.has_text(css(".form-error"), "has changed")
+
+    tab.click("Save call")
+    expect standings(tab)[2] == "Told" and tab.texts(css(".calls .stamp")) == ["4500–4699"]
+  })
+}
+
 test "a call stays listed, and stops counting, after a withdrawal or once it's struck out"
     with scenarios, test_tabs {
   play(() => {
