@@ -48,7 +48,7 @@ There are none.
 
 ### Where the cans went
 - A delivery's cans are those that its trace catches now, together with those that its notice in force covers. Each is in exactly one row: its store's, or "Not shipped".
-- A call is only recorded while the delivery's notice is in force. It keeps who, when, and the ranges that the caller was shown. If those change meanwhile, the first press is stopped.
+- A call is only recorded while the delivery's notice is in force. It keeps who, when, and the ranges that the caller was shown. If those change meanwhile, the first press is stopped, even if the row has gone and come back, or the dialog has been opened again.
 - No store is shown as told while its row has a can that it wasn't told of. A call only counts for its own delivery, and not if it was struck out or the notice has been withdrawn since.
 - A store's sheet names no supplier and no other store, and has no can that isn't in its row.
 - Every returned can was shipped and stays shipped, and none is back twice. It counts for the store that it was shipped to, under every delivery that has it. Returns don't affect who is to call.

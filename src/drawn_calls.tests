@@ -11,7 +11,7 @@ import ./sample { Cannery, cannery_with_stores }
 import ./store_calls
 
 // B-11 is the only batch that D-43 reaches, so its whole table can go too.
-type Change = reship(to: Last) | unship | withdraw | publish | untrace | retrace | reopen
+type Change = reship(to: Last) | unship | withdraw | publish | untrace | retrace | open | cancel
 type Changes = List<Change> where it.size <= 6
 type Last = Int where 7001 <= it <= 7003
 
@@ -20,10 +20,9 @@ type Desk {
   tab: BrowserTab,
   shipped: CanRange? = CanRange { first: 7000, last: 7001 },
   is_in_force: Bool = true,
-  missed_withdrawal: Bool = false,
+  is_open: Bool = false,
+  missed_withdrawal: Bool = false,  // while the dialog was open
 }
-
-const opener = "Record a call to Cedar Foods"
 
 fn Desk.make(edit self, change: Change) {
   match change {
@@ -45,10 +44,14 @@ fn Desk.make(edit self, change: Change) {
     }
     :untrace => @trace_to("D-42")
     :retrace => @trace_to("D-43")
-    :reopen => if @is_in_force and @shipped is not none {
-      @tab.click("Cancel")
-      @tab.click(opener)
+    :open => if not @is_open and @is_in_force and @shipped is not none {
+      @tab.click("Record a call to Cedar Foods")
+      @is_open = true
       @missed_withdrawal = false
+    }
+    :cancel => if @tab.is_visible("Cancel") {
+      @tab.click("Cancel")
+      @is_open = false
     }
   }
 
@@ -80,12 +83,11 @@ fn call_through(changes: [Change]) {
   cannery.ship("Cedar", 7000, 7001)
   cannery.publish("D-43")
   tab = cannery.ann.open_tab("/desk/deliveries/{cannery.id("D-43")}")
-  tab.click(opener)
-
   var desk = Desk { cannery, tab }
   read_out = copy desk.shipped
   for change in changes + [:publish] { desk.make(change) }
   if desk.shipped is none { desk.make(:reship(7002)) }
+  desk.make(:open)
 
   tab.click("Save call")
   if desk.shipped != read_out or desk.missed_withdrawal { expect desk.told() == [] }
@@ -100,5 +102,10 @@ test "a first press never saves a call about cans that weren't read out" (change
 }
 
 test "nor does it once the whole table has gone and come back" with scenarios, test_tabs {
-  play(() => call_through([:withdraw, :untrace, each(Change.publish, :reship(7003))]))
+  play(() => call_through([
+    each(Change.open, :cancel),
+    :withdraw,
+    :untrace,
+    :reship(each(7001, 7003)),
+  ]))
 }

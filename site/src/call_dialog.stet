@@ -9,15 +9,16 @@ import ../../src/store_calls { Note }
 import ./layout { FormButtons, StartHere }
 import ./ranges { count_cans, OffNotice, Ranges, Stamps }
 
-// This is there for as long as the store's row is. A caller may read the ranges out from the row
-// and only then open the dialog, so a change from before that has to stop their press too.
-pub view Calling(id: Str, row: StoreRow, last_withdrawal: Int, is_open: Bool, on.close) {
-  live decision = calls.deciding_on(row.ranges)
+// A caller may read the ranges out from the row and only then open the dialog, so a change from
+// before that has to stop their press too. `row` is none while the store has none of the cans, and
+// this has to stay through that, or it would forget what the caller was shown.
+pub view Calling(id: Str, row: StoreRow?, last_withdrawal: Int, is_open: Bool, on.close) {
+  live decision = calls.deciding_on(row?.ranges else List<CanRange>())
 
   if is_open {
     <CallDialog
       id={id}
-      row={row}
+      store={row}
       seen={@decision.seen}
       last_withdrawal={last_withdrawal}
       on.close={on.close()}
@@ -27,13 +28,15 @@ pub view Calling(id: Str, row: StoreRow, last_withdrawal: Int, is_open: Bool, on
 
 view CallDialog(
   id: Str,
-  row: StoreRow,
+  store: StoreRow?,
   seen: Seen<List<CanRange>>,
   last_withdrawal: Int,
   on.close,
 ) {
   live withdrawal = calls.deciding_on(last_withdrawal)
   var draft = Draft<Note>.blank()
+
+  row = store else return
 
   <Dialog aria-label="Call to {row.name}" on.close={on.close()}>
     <form

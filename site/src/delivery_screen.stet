@@ -11,7 +11,7 @@ import ../../src/traces
 import ./call_list { CallList }
 import ./delivery_corrections { DeliveryCorrections }
 import ./delivery_forms { CorrectDeliveryDialog }
-import ./destination_table { DestinationTable }
+import ./destination_table { WhereCansWent }
 import ./layout { Desk }
 import ./recall_history { RecallHistory }
 import ./recall_panel { RecallPanel }
@@ -47,9 +47,7 @@ view DeliveryScreen(id: Text) at "/desk/deliveries/{id}" in Desk {
   } else {
     <TraceSummary trace={@traced}/>
   }
-  if not @went_to.stores.is_empty() or not @went_to.unshipped.is_empty() {
-    <DestinationTable id={id} destinations={@went_to} may_record={@me.may_record}/>
-  }
+  <WhereCansWent id={id} destinations={@went_to} may_record={@me.may_record}/>
   if not @traced.steps.is_empty() {
     <TraceReport trace={@traced} delivery_code={@delivery.code}/>
   }

@@ -21,7 +21,41 @@ const columns: List<data_table.Column> = [
 
 const call_column = data_table.column("call", "Call", cell_class: "wrap", has_data: false)
 
-pub view DestinationTable(id: Str, destinations: Destinations, may_record: Bool) {
+// This stays on the screen while it has nothing to draw, since its rows may come back.
+pub view WhereCansWent(id: Str, destinations: Destinations, may_record: Bool) {
+  live rows = Map.of(destinations.stores, row => (copy row.id, copy row))
+  var calling_id: Text? = none
+
+  // Every store that has had a row. These keep their order when the rows change theirs, so that an
+  // open dialog isn't moved.
+  var store_ids = Set<Text>()
+
+  task note_stores {
+    restart on @rows.keys()
+
+    for row in destinations.stores { _ = @store_ids.add(row.id) }
+  }
+
+  if not destinations.stores.is_empty() or not destinations.unshipped.is_empty() {
+    <DestinationTable
+      id={id}
+      destinations={destinations}
+      may_record={may_record}
+      on.call={@calling_id = value}
+    />
+  }
+  for store_id in @store_ids {
+    <Calling
+      id={id}
+      row={@rows.get(store_id)}
+      last_withdrawal={destinations.last_withdrawal}
+      is_open={@calling_id == store_id}
+      on.close={@calling_id = none}
+    />
+  }
+}
+
+view DestinationTable(id: Str, destinations: Destinations, may_record: Bool, on.call: Text) {
   live lines = lines_of(destinations)
   live shown_columns = if destinations.is_in_force { columns + [call_column] } else { columns }
 
@@ -34,8 +68,6 @@ pub view DestinationTable(id: Str, destinations: Destinations, may_record: Bool)
     is_paged: @lines.size <= most_at_once,
   )
 
-  var calling_id: Text? = none
-
   <section class="destinations">
     <h2>"Where the cans went"</h2>
     <data_table.Table table={@table} label="Where the cans went">
@@ -46,28 +78,12 @@ pub view DestinationTable(id: Str, destinations: Destinations, may_record: Bool)
           "count" => "{cans.total(line.ranges).with_commas()}"
           "back" => if line.store is some(store) { "{store.back.with_commas()}" }
           else => if line.store is some(store) {
-            <CallStatus
-              id={id}
-              store={store}
-              may_record={may_record}
-              on.call={@calling_id = store.id}
-            />
+            <CallStatus id={id} store={store} may_record={may_record} on.call={on.call(store.id)}/>
           }
         }
       }
     </data_table.Table>
   </section>
-
-  // These keep their order when the rows change theirs, so that an open dialog isn't moved.
-  for row in destinations.stores.sorted_by(row => row.id[..]) {
-    <Calling
-      id={id}
-      row={row}
-      last_withdrawal={destinations.last_withdrawal}
-      is_open={@calling_id == row.id}
-      on.close={@calling_id = none}
-    />
-  }
 }
 
 fn lines_of(destinations: Destinations) -> List<Line> {

@@ -83,7 +83,11 @@ pub view Field(label: Str, ...input) {<div><label>{label} <input .../></label></
 // that's stopped comes back here for the reason, so the way to the button passes everything.
 pub view StartHere(title: Str, takes_focus: Bool = true, children: view()) {
   <hgroup><h2 id="start-here" tabindex="-1" autofocus={takes_focus}>{title}</h2>children()</hgroup>
-  <Notices fields_shown_elsewhere class="form-error" on.mount={Window.scroll_into_view("start-here")}/>
+  <Notices
+    fields_shown_elsewhere
+    class="form-error"
+    on.mount={Window.scroll_into_view("start-here")}
+  />
 }
 
 // The end of a form that's in a dialog. Canceling erases its draft.

@@ -44,7 +44,13 @@ pub view ReasonDialog(
       }
       <Findings findings={findings}/>
       <div>
-        <label>{question} <textarea value={edit @draft} required autofocus={not @opened_with_findings}></textarea></label>
+        <label>
+          {question} <textarea
+            value={edit @draft}
+            required
+            autofocus={not @opened_with_findings}
+          ></textarea>
+        </label>
       </div>
       <drafts.Autosave name={draft_name else accept}/>
       <footer>
