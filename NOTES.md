@@ -22,6 +22,7 @@ There are none.
 - No can number belongs to two batches.
 - No batch is recorded or corrected with over 1,000,000 cans. A larger one that was saved earlier still opens, and can be removed or corrected to fit.
 - A batch's tank, deliveries and leftovers are all on record, and its leftovers come from batches that started earlier.
+- No new or corrected name of a tank or a store, or code of a delivery or a batch, differs from another of its kind only by case, invisible characters, or the kind or number of its spaces. Look-alikes that are already saved stay separate, and can be used, corrected and renamed.
 - No two batches start in one tank at the same moment.
 - Every change to a batch is kept, with who made it and when, and that history is never rewritten.
 - No delivery changes without a lasting record of its old and new details, and of who changed them, when and why. That history is never rewritten either.
@@ -71,7 +72,8 @@ There are none.
 - A start is read in the device's time zone, which the form names. An hour that's repeated is the earlier one.
 - A batch needs at least one delivery or some leftovers, and can have up to 50 of each.
 - A can number is a whole number of up to 12 digits.
-- Tanks' names, stores' names, deliveries' codes and batches' codes are each unique, ignoring case. Tanks and deliveries can be corrected but not removed.
+- Tanks and deliveries can be corrected but not removed.
+- One of two saved look-alikes can keep its name through a correction, but can't be given another spelling of it, even by a change of case.
 - A delivery's or a shipment's date can't be in the future, which to the server is a day that no time zone has reached. Neither plays a part in the trace.
 - People can rename themselves. Colleagues then see both names, as in "Bo (joined as Ann)", so that a new name can't hide who did something.
 - Correcting a delivery or a store, or correcting or removing a batch or a shipment, takes a reason, and the desk lists the latest ten. Renaming a tank needs none. A batch can't be removed while another lists its leftovers.

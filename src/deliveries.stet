@@ -3,12 +3,12 @@ import calls { Edit }
 import fields
 import text_search
 import time
-import unicode
 import extra/data_table { Query, ServerPage }
 import server/backend { Tx, User }
 import server/private_rows { Private }
 import ./access
 import ./days
+import ./look_alikes { look_of }
 import ./recalls { Stage }
 import ./records { Correction, Reason, SavedDelivery }
 import ./searches
@@ -59,7 +59,8 @@ export query one(user: User, db: State, id: Text) -> Delivery {
 export mutation add(_user: User, edit db: State, edit tx: Tx, delivery: Delivery) -> Text {
   access.permit(tx.role, :record)
   id = tx.new_id()
-  check_details(db, tx.now, id, delivery)
+  check_code(db, id, delivery.code)
+  days.check_has_come(delivery.received_on, tx.now, field: "received_on")
   db.deliveries.insert(id, Private(cannery, SavedDelivery { details: delivery }))
   id
 }
@@ -76,7 +77,8 @@ export mutation correct(
   var saved = access.delivery(db, user, id)
   details = change.over(saved.details)
   if details == saved.details { return details }
-  check_details(db, tx.now, id, details)
+  if details.code != saved.details.code { check_code(db, id, details.code) }
+  days.check_has_come(details.received_on, tx.now, field: "received_on")
   saved.details = details
   correction = Correction {
     before: db.deliveries.get(id) else panic("it was just read"),
@@ -91,11 +93,9 @@ export mutation correct(
   details
 }
 
-fn check_details(db: State, now: Moment, id: Str, delivery: Delivery) {
-  namesake = db.deliveries.find(it => it.code, unicode.name_key(delivery.code))
-  if namesake is some((other_id, _)) and other_id != id {
-    fail calls.invalid("Delivery {delivery.code} is already on record.", field: "code")
+fn check_code(db: State, id: Str, code: Str) {
+  namesakes = db.deliveries.all_with_key(it => it.look, look_of(code)).keys()
+  if namesakes.any(other_id => other_id != id) {
+    fail calls.invalid("Delivery {code} is already on record.", field: "code")
   }
-
-  days.check_has_come(delivery.received_on, now, field: "received_on")
 }

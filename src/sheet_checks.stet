@@ -2,8 +2,8 @@
 // most of these too, but couldn't tell the person why.
 import calls
 import time
-import unicode
 import ../share/cans { CanRange }
+import ./look_alikes { look_of }
 import ./records { Sheet }
 import ./state { State }
 
@@ -17,14 +17,17 @@ const earliest_year = 2000
 const max_cans = 1_000_000
 
 pub fn check_sheet(db: State, now: Moment, id: Text, sheet: Sheet) {
-  namesake = db.batches.find(it => it.code, unicode.name_key(sheet.code))
-  if namesake is some((other_id, _)) and other_id != id {
-    fail calls.invalid("Batch {sheet.code} is already on record.", field: "code")
-  }
-
+  if db.batches.get(id)?.sheet.code != sheet.code { check_code(db, id, sheet.code) }
   check_start(db, now, id, sheet)
   check_ingredients(db, id, sheet)
   if sheet.cans is some(range) { check_cans(db, id, range) }
+}
+
+fn check_code(db: State, id: Str, code: Str) {
+  namesakes = db.batches.all_with_key(it => it.look, look_of(code)).keys()
+  if namesakes.any(other_id => other_id != id) {
+    fail calls.invalid("Batch {code} is already on record.", field: "code")
+  }
 }
 
 fn check_cans(db: State, id: Text, range: CanRange) {

@@ -4,6 +4,7 @@ import fields
 import unicode
 import server/backend { Tx, User }
 import ./access
+import ./look_alikes { look_of }
 import ./records { EntryKind, Reason, SavedStore }
 import ./revisions { Version }
 import ./state { State }
@@ -51,16 +52,17 @@ export mutation correct(
   saved = access.store(db, user, id)
   store = change.over(saved)
   if store == saved { return store }
-  check_name(db, id, store.name)
+  if store.name != saved.name { check_name(db, id, store.name) }
   db.stores.put(id, SavedStore { details: store })
   add_to_history(edit db, tx, id, :corrected, store, reason)
   store
 }
 
 fn check_name(db: State, id: Str, name: Str) {
-  if db.stores.find(it => it.name, unicode.name_key(name)) is some((other_id, other))
-      and other_id != id {
-    fail calls.invalid("There's already a store called {other.details.name}.", field: "name")
+  for (other_id, other) in db.stores.all_with_key(it => it.look, look_of(name)).to_list() {
+    if other_id != id {
+      fail calls.invalid("There's already a store called {other.details.name}.", field: "name")
+    }
   }
 }
 

@@ -1,8 +1,8 @@
 // The tanks that batches are cooked in.
 import calls { Edit }
-import unicode
 import server/backend { Tx, User }
 import ./access
+import ./look_alikes { look_of }
 import ./records { Code, Tank }
 import ./state { State }
 
@@ -33,9 +33,11 @@ export mutation rename(
 }
 
 fn save(edit db: State, id: Str, name: Code) {
-  if db.tanks.find(it => it.name, unicode.name_key(name)) is some((other_id, other))
-      and other_id != id {
-    fail calls.invalid("There's already a tank called {other.name}.", field: "name")
+  if db.tanks.get(id)?.name == name { return }
+  for (other_id, other) in db.tanks.all_with_key(it => it.look, look_of(name)).to_list() {
+    if other_id != id {
+      fail calls.invalid("There's already a tank called {other.name}.", field: "name")
+    }
   }
 
   db.tanks.put(id, Tank { name })
