@@ -282,6 +282,35 @@ test "a case's answer fits on a phone, even with the longest numbers and product
   })
 }
 
+// Whether all of it is in a window of this height.
+fn is_in_view(tab: BrowserTab, target: Str, height: Int) -> Bool {
+  box = tab.bounding_boxes(target)[0]
+  0.0 <= box.y and box.y + box.height <= F64(height) + 0.5
+}
+
+fn scroll_to_top(tab: BrowserTab) {
+  tab.scroll_by(css(".case-checker h2", text: "Check a whole case"), 0.0, -10_000.0)
+}
+
+test "on a phone, a press brings a case's answer into view, and later checks leave it"
+    with scenarios, test_tabs {
+  set_time_limit(2m)
+  play(() => {
+    sample_cannery().publish("D-41")
+    tab = open_tab("/")
+    tab.resize(390, 664)
+    _ = ask(tab, "2888", "2911")
+    expect is_in_view(tab, css("h2", text: "12 of these 24 cans are recalled"), 664)
+
+    scroll_to_top(tab)
+    wait(1m)
+    expect tab.bounding_box(css("header")).y == 0.0
+
+    expect ask(tab, "2911", "2888") == ["The last number is lower than the first."]
+    expect is_in_view(tab, css(".case-checker .alert"), 664)
+  })
+}
+
 // ## A page that's left open
 
 const no_answer = "The server can't be reached, so we can't tell you whether these cans are safe."
