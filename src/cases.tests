@@ -311,6 +311,57 @@ test "on a phone, a press brings a case's answer into view, and later checks lea
   })
 }
 
+// One can is checked if `last` is blank. Returns whether the answer's first line is then in view.
+fn shows_answer(tab: BrowserTab, first: Str, last: Str, height: Int) -> Bool {
+  (checker, button) = if last == "" {
+    (".checker", "Check")
+  } else {
+    (".case-checker", "Check these cans")
+  }
+
+  if last == "" {
+    tab.type("Can number", first)
+  } else {
+    tab.type("First can", first)
+    tab.type("Last can", last)
+  }
+
+  // The button is at the window's lower edge, or as near to that as it goes.
+  box = tab.bounding_box(button)
+  tab.scroll_by(button, 0.0, box.y + box.height - F64(height))
+  tab.click(button)
+  wait(10s)
+  is_in_view(tab, css("{checker} [role=status] :is(h2, .alert)"), height)
+}
+
+test "every answer and refusal starts in view after a press, and nothing later moves the page"
+    with scenarios, test_tabs {
+  set_time_limit(3m)
+  play(() => {
+    cannery = sample_cannery()
+    cannery.publish("D-41")
+    tab = open_tab("/")
+    (width, height) = each((390, 664), (664, 320))
+    tab.resize(width, height)
+    for can in ["2250", "1000", "x"] { expect shows_answer(tab, can, "", height) }
+    for (first, last) in [("1000", "1023"), ("1", "9999"), ("2", "1")] {
+      expect shows_answer(tab, first, last, height)
+    }
+
+    kill()
+    for last in ["", "2911"] { expect shows_answer(tab, "2888", last, height) }
+
+    scroll_to_top(tab)
+    start([])
+    wait(1m)
+    cannery.withdraw("D-41")
+    wait(1m)
+    tab.hide()
+    tab.show()
+    expect is_green(tab) and tab.bounding_box(css("header")).y == 0.0
+  })
+}
+
 // ## A page that's left open
 
 const no_answer = "The server can't be reached, so we can't tell you whether these cans are safe."
