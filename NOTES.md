@@ -80,6 +80,7 @@ There are none.
 - A delivery has at most one notice, which needs at least one can, so there's none for a delivery that only reached batches with no cans. Withdrawing it takes a public reason, and it then covers nothing until it's published again.
 - A shopper may type spaces and leading zeros, and paste a tab or a line break at either end. Anything else that isn't a digit makes the number unknown, since a guess could give the answer for a different can.
 - A shoppers' screen says "Checking…" in place of an all-clear until it has asked the server itself. So a page whose script doesn't run lists the recalls, and shows no all-clear.
+- Pressing either check's button brings the start of its answer or refusal into view. The page's own later checks never scroll it.
 - A shopper whose can is clear is also told its product, so that they can notice a mistyped number.
 - A check of a case has up to 10,000 cans, counting both ends. It's refused, with the reason, if it has more, if its last number is lower than its first, or if either end can't be read as a can's number.
 - A case's answer has the advice and a link for each notice that covers any of its cans, once each, newest first.

@@ -8,6 +8,8 @@
 .case-checker label { flex: 1 1 9rem }
 .case-checker :is(input, button) { height: 2.75rem; font-size: 1rem }
 
+[role=status] { scroll-margin-block: 1rem }
+
 /* With a search's icon and its button for clearing, twelve digits wouldn't fit on a phone. */
 input { padding-inline: .75rem; background-image: none }
 input::-webkit-search-cancel-button { display: none }

@@ -40,7 +40,7 @@ view Checker() {
   var typed = ""
 
   <section class="checker">
-    <Question>
+    <Question answer_id="can-answer">
       view fields() {
         <h1>"Is your can recalled?"</h1>
         <p class="muted">
@@ -62,7 +62,7 @@ view CaseChecker() {
   var last = ""
 
   <section class="case-checker stack">
-    <Question>
+    <Question answer_id="case-answer">
       view fields() {
         <hgroup>
           <h2>"Check a whole case"</h2>
@@ -82,19 +82,27 @@ view CaseChecker() {
 }
 
 // A form, and its answer until something else is typed. `children` go between the two.
-view Question(fields: view(), answer: view(), children: view()) {
+view Question(answer_id: Literal, fields: view(), answer: view(), children: view()) {
   var is_asking = false
   var presses = 0
 
-  fn ask() {
+  action ask() {
+    restart if running
+
     @is_asking = true
     @presses += 1
     freshness.ask_again()  // so that the list of notices agrees with the answer
+
+    // On a phone the answer's place may be below the window. It grows when the answer comes.
+    Window.scroll_into_view(answer_id)
+    await next_draw()
+    await Window.wait_for_match("#{answer_id} :is(.answer, .alert)")
+    Window.scroll_into_view(answer_id)
   }
 
   <form on.submit={ask()} on.input={@is_asking = false}>fields()</form>
   children()
-  <div class="whole-row" role="status">
+  <div id={answer_id} class="whole-row" role="status">
     // Each press starts afresh, so that an earlier answer isn't taken for its own. So does a tab
     // that has been hidden, since it wasn't kept up to date.
     if @is_asking and tab.visible { <div key={@presses}>answer()</div> }
