@@ -86,7 +86,7 @@ There are none.
 - A case's answer has the advice and a link for each notice that covers any of its cans, once each, newest first.
 - Only a green case names its products. They're in alphabetical order, ignoring case and accents, and names that differ only in case or in spaces at their ends count as one.
 - Any delivery can be traced, and a manager can publish without a flag. Raising a flag or adding a finding sends no mail.
-- An unfinished batch, delivery, finding, notice, store, shipment, call or return is kept on the device until it's saved or canceled, or its author signs out. The reason for a correction is only quoted back.
+- An unfinished batch, delivery, finding, notice, store, shipment, call or return is kept on the device until it's saved or canceled, or its author's sign-in ends, since staff share computers. That includes a sign-in that expires, or is ended by a disabling or a change of password. The reason for a correction is only quoted back.
 - The map of a trace with over 300 batches is only drawn when it's asked for. In a window under 1,000 pixels wide, a map opens at full size, at its start, and is dragged or zoomed out to see the rest.
 - A search of over 500 characters is refused, and so is a filter of much over 500 tanks or stores.
 - A batch's form warns about a suspect tank, delivery or leftovers, but still saves, since the records have to say what really happened.
