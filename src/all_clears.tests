@@ -134,6 +134,7 @@ fn all_clears(tab: BrowserTab) -> List<AllClear> {
 }
 
 test "all-clears last while they're confirmed, and go when a proxy asks for a password" {
+  set_time_limit(2m)
   tab = open_tab("/")
   check_both(tab)
   always(() => all_clears(tab) == [:can, :case, :none_in_force], () => wait(5m))
@@ -190,6 +191,7 @@ test "Back doesn't show a withdrawal that a hung server can't confirm" {
 }
 
 test "a page that's answered slowly doesn't flicker" {
+  set_time_limit(2m)
   tab = open_tab("/")
   seconds: Seconds = each(1, 7, 9, 15)
   Server.set_fault(:slow(seconds))
@@ -198,7 +200,7 @@ test "a page that's answered slowly doesn't flicker" {
 
   // Stet gives up on a screen's own query after a silence of 8 seconds, which is then an outage.
   steady: List<AllClear> = if seconds < 8 { [:can, :case, :none_in_force] } else { [:can, :case] }
-  always(() => steady.all(it => all_clears(tab).has(it)), () => wait(5m))
+  always(() => all_clears(tab).filter(it => steady.has(it)) == steady, () => wait(5m))
 }
 
 test "a withdrawal lasts through a glance at another tab, and a longer one is no outage" {

@@ -120,6 +120,7 @@ fn answers(tab: BrowserTab) -> List<Text> { tab.texts(css(".answer h2")) }
 
 test "an open page follows a publication, a correction and a withdrawal within half a minute"
     with scenarios, test_tabs {
+  set_time_limit(2m)
   play(() => {
     cannery = sample_cannery()
     tab = open_tab("/")
