@@ -56,10 +56,10 @@ export query one(user: User, db: State, id: Text) -> Delivery {
   access.delivery(db, user, id).details
 }
 
-export mutation add(_user: User, edit db: State, edit tx: Tx, delivery: Delivery) -> Text {
+export mutation add(user: User, edit db: State, edit tx: Tx, delivery: Delivery) -> Text {
   access.permit(tx.role, :record)
   id = tx.new_id()
-  check_code(db, id, delivery.code)
+  check_code(user, db, id, delivery.code)
   days.check_has_come(delivery.received_on, tx.now, field: "received_on")
   db.deliveries.insert(id, Private(cannery, SavedDelivery { details: delivery }))
   id
@@ -77,7 +77,7 @@ export mutation correct(
   var saved = access.delivery(db, user, id)
   details = change.over(saved.details)
   if details == saved.details { return details }
-  if details.code != saved.details.code { check_code(db, id, details.code) }
+  if details.code != saved.details.code { check_code(user, db, id, details.code) }
   days.check_has_come(details.received_on, tx.now, field: "received_on")
   saved.details = details
   correction = Correction {
@@ -93,7 +93,13 @@ export mutation correct(
   details
 }
 
-fn check_code(db: State, id: Str, code: Str) {
+fn check_code(user: User, db: State, id: Str, code: Str) {
+  claim fails == any other_id: Text {
+    other_id != id
+      and db.deliveries.row(other_id) is some(other)
+      and look_of(access.inside(user, other).details.code) == look_of(code)
+  }
+
   namesakes = db.deliveries.all_with_key(it => it.look, look_of(code)).keys()
   if namesakes.any(other_id => other_id != id) {
     fail calls.invalid("Delivery {code} is already on record.", field: "code")

@@ -24,6 +24,12 @@ pub fn check_sheet(db: State, now: Moment, id: Text, sheet: Sheet) {
 }
 
 fn check_code(db: State, id: Str, code: Str) {
+  claim fails == any other_id: Text {
+    other_id != id
+      and db.batches.row(other_id) is some(other)
+      and look_of(other.sheet.code) == look_of(code)
+  }
+
   namesakes = db.batches.all_with_key(it => it.look, look_of(code)).keys()
   if namesakes.any(other_id => other_id != id) {
     fail calls.invalid("Batch {code} is already on record.", field: "code")

@@ -59,6 +59,12 @@ export mutation correct(
 }
 
 fn check_name(db: State, id: Str, name: Str) {
+  claim fails == any other_id: Text {
+    other_id != id
+      and db.stores.row(other_id) is some(other)
+      and look_of(other.details.name) == look_of(name)
+  }
+
   for (other_id, other) in db.stores.all_with_key(it => it.look, look_of(name)).to_list() {
     if other_id != id {
       fail calls.invalid("There's already a store called {other.details.name}.", field: "name")

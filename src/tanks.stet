@@ -15,7 +15,8 @@ export query list(user: User, db: State) -> List<ListedTank> {
 export mutation add(_user: User, edit db: State, edit tx: Tx, name: Code) -> Text {
   access.permit(tx.role, :record)
   id = tx.new_id()
-  save(edit db, id, name)
+  check_name(db, id, name)
+  db.tanks.insert(id, Tank { name })
   id
 }
 
@@ -27,18 +28,23 @@ export mutation rename(
   name: Edit<Code>,
 ) -> Code {
   access.permit(tx.role, :record)
-  new_name = name.over(access.tank(db, user, id).name)
-  save(edit db, id, new_name)
+  saved = access.tank(db, user, id)
+  new_name = name.over(saved.name)
+  if new_name != saved.name { check_name(db, id, new_name) }
+  db.tanks.put(id, Tank { name: new_name })
   new_name
 }
 
-fn save(edit db: State, id: Str, name: Code) {
-  if db.tanks.get(id)?.name == name { return }
+fn check_name(db: State, id: Str, name: Str) {
+  claim fails == any other_id: Text {
+    other_id != id
+      and db.tanks.row(other_id) is some(other)
+      and look_of(other.name) == look_of(name)
+  }
+
   for (other_id, other) in db.tanks.all_with_key(it => it.look, look_of(name)).to_list() {
     if other_id != id {
       fail calls.invalid("There's already a tank called {other.name}.", field: "name")
     }
   }
-
-  db.tanks.put(id, Tank { name })
 }
