@@ -14,6 +14,7 @@ slow/large_shipping.py times the server at its full size. Those commands don't r
 ## Limits
 - A batch can have up to 1,000,000 cans, which stops a range such as 7000–79999999. Smaller slips get through: 7000–79999 for 7000–7999 is saved, and the extra numbers are then "not recalled". So check the count that the form shows.
 - A batch's start is read in the time zone of the device that it's typed on, which the form names. In the hour that's repeated when the clocks go back, it's the earlier one. Either can put a tank's batches in the wrong order, so keep every device in the cannery's zone.
+- A name or a code is refused as a duplicate if it only differs from another in case, spaces or invisible characters. Similar letters, such as O and 0, aren't caught, and nor is a space that's left out. Look-alikes that an earlier release saved aren't pointed out, so look through the tanks for any.
 - A can is only shipped once. One that has come back can't be recorded as going out again, to the same store or another, so a recall would miss where it went next.
 - A call can't be saved for a store whose row has over about 20,000 separate ranges, since the request would be too large.
 
@@ -44,6 +45,7 @@ The proofs are about the server, and these gaps apply to all of them:
 ### The records
 - **A viewer** can't change a tank, a delivery, a batch, a finding, a store, a shipment, a call or a return.
 - **Batches agree.** No can is in two batches, no batch is saved with over 1,000,000 cans, and no two start in one tank at once. A batch's tank, deliveries and leftovers are on record, and its leftovers come from batches that started earlier. No tank, delivery or store is ever removed.
+- **Look-alikes.** The check of a tank's or a store's name, or of a delivery's or a batch's code, refuses it exactly when another of its kind looks the same. Which names count as looking the same, and that each new or changed one is checked, are only tested.
 - **Histories.** Each change to a batch, a store or a shipment, and each correction of a delivery, goes in its history, with who made it and when. A delivery's entry has its old and new details. No entry is altered, or added with no change behind it. Reading a history back is only tested.
 
 ### Stores
@@ -58,12 +60,13 @@ The rules in src/state.stet are also checked on every change. Rows that another 
 
 ## What's only tested
 - Every screen, including the words of the explanations, the map and the totals.
-- That a shopper's open page follows the facts, and takes down an all-clear that it can't confirm. It can be about 40 seconds behind.
+- That a shopper's open page follows the facts, and shows no all-clear that the server hasn't given in the last 40 seconds. Drawn refusals, delays and moves are tried in src/all_clears.tests. A page that's being answered doesn't flicker, but a silence of 8 seconds about the notices counts as an outage.
 - That a batch's form refuses blank can numbers unless "filled no cans" is ticked, that the desk's unfinished forms come back, and that a huge search is refused.
 - That the people who may do something can, that correcting the records leaves a notice alone even when a manager does it, and that a recall's other stages and the desk's list are right. Drawn days of corrections, removals, flags, decisions and crashes are compared with a plain model, in src/drawn_days.tests.
-- How many cans are back, the desk's figures, what's on a store's sheet, the warnings on a shipment's form, and that a changed row stops a call's first press. Drawn days of shipments, calls, returns, corrections and withdrawals are compared with a plain model, in src/drawn_shipping.tests.
-- That the stores' screens, the map and a case's answer can be read on a phone.
-- That refusals say why, that codes and stores' names are unique and dates are in range, and the order of lists.
+- How many cans are back, the desk's figures, what's on a store's sheet, the warnings on a shipment's form, and that a changed row stops a call's first press. Drawn days of shipments, calls, returns, corrections and withdrawals are compared with a plain model, in src/drawn_shipping.tests, and src/drawn_calls.tests draws the changes that come before a press.
+- That the stores' screens, the map and a case's answer can be read on a phone, that a press brings a check's answer into view, and that the dialogs which answer findings or record a call start at their titles.
+- That refusals say why, that dates are in range, and the order of lists.
+- That look-alike names and codes are refused, and that saved ones can still be corrected and renamed, with drawn spellings in src/look_alikes.tests. Starting the server on an earlier release's look-alikes was only tried by hand.
 - That a manager's page sends the ranges that it showed, that a notice has the words that they typed, that each dialog lists the waiting findings and is stopped by a new one, and that a notice is published once, despite lost replies, crashes and other people's changes.
 - That no other route tells a shopper of a flag, a supplier, a delivery's history or a batch's ingredients. The compiler also checks that deliveries, their histories and flags' reasons are opened only by a function that takes a signed-in user, apart from the index of deliveries' codes.
 - Accounts, invitations and roles, and that a history shows the name that its author joined under. Drawn invitations, deletions, disablings and demotions are compared with a plain model, in src/drawn_invitations.tests.

@@ -174,7 +174,7 @@ test "a page that loses the server takes down its all-clear, and keeps a warning
     expect not reassured.is_visible("No recall notice is in force.")
       and reassured.has_text(css(".checker"), "The server can't be reached")
 
-    // Dismissing the page's own warning would bring the all-clear back.
+    // The page's own warning lasts as long as the outage.
     expect reassured.has_text(css("main"), "couldn't be brought up to date")
       and not reassured.is_visible("Dismiss")
 
