@@ -53,6 +53,14 @@ fn check_cans(db: State, id: Text, range: CanRange) {
 }
 
 fn check_start(db: State, now: Moment, id: Text, sheet: Sheet) {
+  claim if succeeds {
+    every other_id: Text {
+      if other_id != id and db.batches.row(other_id) is some(other) {
+        other.sheet.tank_id != sheet.tank_id or other.sheet.started_at != sheet.started_at
+      }
+    }
+  }
+
   tank = db.tanks.get(sheet.tank_id) else fail calls.invalid("Choose a tank.", field: "tank_id")
   if sheet.started_at > now + clock_allowance {
     fail calls.invalid("That time hasn't come yet.", field: "started_at")
