@@ -72,13 +72,14 @@ test "a batch can't be moved after one that took its leftovers, or take its own"
   play(() => {
     cannery = sample_cannery()
     id = cannery.id("B-3")
-    sheet = cannery.ann.send(Server.batches.sheet_of(id))
-    too_late = Edit.of(sheet, Sheet { ..sheet, started_at: sheet.started_at + 8h })
-    expect cannery.ann.send(Server.batches.correct(id, too_late, "Why not")) fails e
+    expect cannery.correct("B-3", (edit sheet) => sheet.started_at += 8h) fails e
       and e.message == "This batch has to start before B-5, which took its leftovers."
-    circular =
-      Edit.of(sheet, Sheet { ..sheet, started_at: sheet.started_at + 1h, leftover_ids: [id] })
-    expect cannery.ann.send(Server.batches.correct(id, circular, "Why not")) fails e
+    circular = cannery.correction("B-3", (edit sheet) => {
+      sheet.started_at += 1h
+      sheet.leftover_ids = [id]
+    })
+
+    expect cannery.ann.send(circular) fails e
       and e.message.starts_with("B-3 didn't start before this batch")
   })
 }
@@ -89,8 +90,7 @@ test "a batch isn't corrected or removed by a viewer, or from a screen that's be
     cannery = sample_cannery()
     id = cannery.id("B-4")
     seen = cannery.manager.send(Server.batches.sheet_of(id))
-    correction =
-      Server.batches.correct(id, Edit.of(seen, Sheet { ..seen, product: "Peas" }), "A slip")
+    correction = cannery.correction("B-4", (edit sheet) => sheet.product = "Peas")
     removal = Server.batches.remove(id, Seen.of(seen), "A slip")
     (viewer, _) = invited("vic")
     expect viewer.send(correction) fails e and e.kind is :forbidden
@@ -145,7 +145,7 @@ test "however people rename themselves, every history still has the name that th
     cannery = sample_cannery()
     (ann, delivery_id) = (cannery.ann, cannery.id("D-41"))
     cannery.set_cleaned("B-3", true)
-    ann.send(Server.recalls.raise_flag(delivery_id, "Glass"))
+    cannery.flag("D-41", "Glass")
     cannery.publish("D-41")
     aliases: List<account.UserName> = ["Bo", "Ann", "Manager", "Bo (joined as Manager)"]
     for (is_manager, alias) in renamings {

@@ -2,7 +2,6 @@
 import test_tabs { BrowserTab, css }
 import server/scenarios { wait }
 import ./main { play }
-import ./recalls
 import ./sample { cannery_with_stores }
 
 table Decision | opener: Str                    | field: Str                      | button: Str {
@@ -31,16 +30,16 @@ test "the way to a dialog's button passes all that it covers, at first and after
     for i in 0..30 { cannery.ship("Cedar", 2000 + 10 * i, 2004 + 10 * i) }
     if decision is not (:publish | :dismiss_flag) { cannery.publish("D-41") }
     cannery.set_cleaned("B-3", true)
-    cannery.ann.send(Server.recalls.raise_flag(id, "Toxin. ".repeat(140)))
+    cannery.flag("D-41", "Toxin. ".repeat(140))
 
-    tab = cannery.manager.open_tab("/desk/deliveries/{id}")
+    tab = cannery.open_delivery(cannery.manager, "D-41")
     for i, (width, height) in [(390, 664), (664, 390), (1366, 650)] {
       tab.resize(width, height)
       tab.click(decision.opener)
       expect above_the_window(tab) == 0
 
       tab.type(decision.field, "Careful words")
-      cannery.ann.send(Server.recalls.raise_flag(id, "More toxin."))
+      cannery.flag("D-41", "More toxin.")
       cannery.ship("Cedar", 2005 + 10 * i, 2006 + 10 * i)
       wait(15s)
       tab.click(decision.button)

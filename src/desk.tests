@@ -22,9 +22,7 @@ test "the desk lists open recalls with their totals, starting with those that ne
     with scenarios, test_tabs {
   play(() => {
     cannery = sample_cannery()
-    for code in ["D-40", "D-41", "D-42"] {
-      cannery.ann.send(Server.recalls.raise_flag(cannery.id(code), "Glass"))
-    }
+    for code in ["D-40", "D-41", "D-42"] { cannery.flag(code, "Glass") }
 
     cannery.publish("D-40")
     cannery.publish("D-42")
@@ -49,7 +47,7 @@ test "a notice with a finding comes before one that needs nothing" with scenario
   play(() => {
     cannery = sample_cannery()
     for code in ["D-40", "D-41"] {
-      cannery.ann.send(Server.recalls.raise_flag(cannery.id(code), "Glass"))
+      cannery.flag(code, "Glass")
       cannery.publish(code)
     }
 
@@ -63,7 +61,7 @@ test "a flag marks its delivery, the batches that it catches and the tanks still
     with scenarios, test_tabs {
   play(() => {
     cannery = sample_cannery()
-    cannery.ann.send(Server.recalls.raise_flag(cannery.id("D-41"), "Glass"))
+    cannery.flag("D-41", "Glass")
     tab = cannery.ann.open_tab("/desk/deliveries")
     expect tab.texts(css("tr:has(.badge) .row-link")) == ["D-41"]
     tab.click("Tanks")
@@ -100,7 +98,7 @@ test "a viewer can read a trace, but is offered no changes and is refused them"
   play(() => {
     (cannery, (viewer, _)) = (sample_cannery(), invited("vic"))
     id = cannery.id("D-41")
-    tab = viewer.open_tab("/desk/deliveries/{id}")
+    tab = cannery.open_delivery(viewer, "D-41")
     expect tab.is_visible("Took leftovers from B-3")
     buttons = [
       "Flag as suspect", "Publish a notice", "Correct details", "Correct", "Remove",
@@ -126,7 +124,7 @@ test "each recall in force shows how many stores are to call, and how many cans 
     with scenarios, test_tabs {
   play(() => {
     cannery = cannery_with_shipments()
-    cannery.ann.send(Server.recalls.raise_flag(cannery.id("D-40"), "Glass"))
+    cannery.flag("D-40", "Glass")
     cannery.publish("D-41")
     tab = cannery.ann.open_tab("/desk")
     expect tab.texts(css(".follow-up p")) == ["2 stores to call", "Shipped cans back: 0 of 1,100"]

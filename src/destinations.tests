@@ -1,9 +1,9 @@
 import test_tabs { BrowserTab, css }
 import server/scenarios { wait }
+import ../share/cans { CanRange }
 import ./main { play }
 import ./people { invited }
 import ./sample { cannery_with_shipments, sample_cannery, verdict_on }
-import ./recalls
 import ./returns
 
 // Each row's store, can numbers and count.
@@ -13,7 +13,7 @@ test "a delivery's screen has a row for each store that has its cans, and one fo
     with scenarios, test_tabs {
   play(() => {
     (cannery, (viewer, _)) = (cannery_with_shipments(), invited("vic"))
-    tab = each(cannery.ann, viewer).open_tab("/desk/deliveries/{cannery.id("D-41")}")
+    tab = cannery.open_delivery(each(cannery.ann, viewer), "D-41")
     expect rows(tab) == [
       "Birch Grocers Bea, 555-0102", "2200–2899, 3500–3599", "800",
       "Alder Market Al, 555-0101", "2000–2199, 3700–3799", "300",
@@ -25,7 +25,7 @@ test "a delivery's screen has a row for each store that has its cans, and one fo
 test "with no shipments, all of a delivery's cans are not shipped" with scenarios, test_tabs {
   play(() => {
     cannery = sample_cannery()
-    tab = cannery.ann.open_tab("/desk/deliveries/{cannery.id("D-41")}")
+    tab = cannery.open_delivery(cannery.ann, "D-41")
     expect rows(tab) == ["Not shipped", "2000–2899, 3500–3799, 4500–4699, 6000–6099", "1,500"]
   })
 }
@@ -34,10 +34,10 @@ test "stores with as many cans go by name, ignoring case, and the last row stays
     with scenarios, test_tabs {
   play(() => {
     var cannery = cannery_with_shipments()
-    cannery.ann.send(Server.recalls.raise_flag(cannery.id("D-41"), "Glass"))
+    cannery.flag("D-41", "Glass")
     cannery.ship("Cedar", 4400, 4799)
     cannery.ship("Cedar", 6000, 6099)
-    tab = cannery.ann.open_tab("/desk/deliveries/{cannery.id("D-41")}")
+    tab = cannery.open_delivery(cannery.ann, "D-41")
     expect rows(tab)[3..] == [
       "Alder Market Al, 555-0101", "2000–2199, 3700–3799", "300",
       "Cedar Foods Cy, 555-0103", "4500–4699, 6000–6099", "300",
@@ -59,7 +59,7 @@ test "newly caught cans are marked until the notice covers them" with scenarios,
     cannery = cannery_with_shipments()
     cannery.publish("D-41")
     cannery.set_cleaned("B-6", false)
-    tab = cannery.ann.open_tab("/desk/deliveries/{cannery.id("D-41")}")
+    tab = cannery.open_delivery(cannery.ann, "D-41")
     expect rows(tab) == [
       "Birch Grocers Bea, 555-0102",
       "2200–2899, 3500–3599",
@@ -86,8 +86,8 @@ test "a can that its batch has lost stays in its row while the notice covers it"
   play(() => {
     cannery = cannery_with_shipments()
     cannery.publish("D-41")
-    cannery.set_cans("B-3", 2500, 2799)
-    tab = cannery.ann.open_tab("/desk/deliveries/{cannery.id("D-41")}")
+    cannery.correct("B-3", (edit it) => it.cans = CanRange { first: 2500, last: 2799 })
+    tab = cannery.open_delivery(cannery.ann, "D-41")
     expect rows(tab)[1..3] == ["2200–2899, 3500–3599", "800"] and verdict_on(2850) is :recalled
     cannery.publish("D-41")
     wait(15s)
@@ -148,7 +148,7 @@ test "a delivery that reached many stores has every row and every call, in order
       cannery.tell("D-41", "S{i + 10}")
     }
 
-    tab = cannery.ann.open_tab("/desk/deliveries/{cannery.id("D-41")}")
+    tab = cannery.open_delivery(cannery.ann, "D-41")
     for _ in 0..4 {
       tab.press("end")
       wait(1s)

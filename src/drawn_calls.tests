@@ -4,9 +4,7 @@ import calls { Edit }
 import test_tabs { BrowserTab }
 import server/scenarios { wait }
 import ../share/cans { CanRange }
-import ./batches
 import ./main { play }
-import ./records { Sheet }
 import ./sample { Cannery, cannery_with_stores }
 import ./store_calls
 
@@ -65,10 +63,8 @@ fn Desk.make_unshipped(edit self) {
 }
 
 fn Desk.trace_to(self, code: Str) {
-  id = @cannery.id("B-11")
-  sheet = @cannery.manager.send(Server.batches.sheet_of(id))
-  change = Edit.of(sheet, Sheet { ..sheet, delivery_ids: [@cannery.id(code)] })
-  _ = @cannery.manager.send(Server.batches.correct(id, change, "Misread the sheet"))
+  ids: List<Text> = [@cannery.id(code)]
+  _ = @cannery.manager.send(@cannery.correction("B-11", (edit sheet) => sheet.delivery_ids = ids))
 }
 
 fn Desk.told(self) -> List<CanRange> {
@@ -82,7 +78,7 @@ fn call_through(changes: [Change]) {
   cannery.record(11, "C", true, ["D-43"], 7000, 7099)
   cannery.ship("Cedar", 7000, 7001)
   cannery.publish("D-43")
-  tab = cannery.ann.open_tab("/desk/deliveries/{cannery.id("D-43")}")
+  tab = cannery.open_delivery(cannery.ann, "D-43")
   var desk = Desk { cannery, tab }
   read_out = copy desk.shipped
   for change in changes + [:publish] { desk.make(change) }

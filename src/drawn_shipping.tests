@@ -204,7 +204,7 @@ fn Day.act(edit self, action: Action) {
       edit sheet = @ledger.sheets[@cannery.id("B-3")]
       last = if sheet.cans?.last == 2899 { 2699 } else { 2899 }
       sheet.cans = CanRange { first: 2500, last }
-      @cannery.set_cans("B-3", 2500, last)
+      @cannery.correct("B-3", (edit it) => it.cans = sheet.cans)
     }
     :crash => {
       kill()

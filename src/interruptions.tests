@@ -3,7 +3,6 @@ import test_tabs { BrowserTab, css }
 import server/scenarios
 import ./account { sign_in_by_form }
 import ./main { play }
-import ./recalls
 import ./sample { cannery_with_shipments, sample_cannery }
 
 // `opener` is the button or link that leads to the form.
@@ -34,10 +33,10 @@ test "what's typed in a form comes back, unless it was canceled" with scenarios,
   set_time_limit(2m)
   play(() => {
     cannery = sample_cannery()
-    cannery.ann.send(Server.recalls.raise_flag(cannery.id("D-40"), "Glass"))
+    cannery.flag("D-40", "Glass")
     cannery.publish("D-41")
-    flagged: Text = "/desk/deliveries/{cannery.id("D-40")}"
-    published: Text = "/desk/deliveries/{cannery.id("D-41")}"
+    flagged: Text = cannery.delivery_address("D-40")
+    published: Text = cannery.delivery_address("D-41")
     form = each(
       Form { address: "/desk/batches", opener: "Record a batch", field: "Product" },
       Form { address: "/desk/batches/{cannery.id("B-1")}", opener: "Correct", field: "Product" },
@@ -76,9 +75,9 @@ test "a reason that was saved leaves no draft, even if saving took its form away
     cannery.publish("D-41")
     forms: List<(Text, Text, Text)> = [
       ("/desk/batches/{cannery.id("B-10")}", "Remove", "Remove batch"),
-      ("/desk/deliveries/{cannery.id("D-41")}", "Withdraw", "Withdraw notice"),
-      ("/desk/deliveries/{cannery.id("D-41")}", "Flag as suspect", "Flag delivery"),
-      ("/desk/deliveries/{cannery.id("D-41")}", "It's a false alarm", "Dismiss flag"),
+      (cannery.delivery_address("D-41"), "Withdraw", "Withdraw notice"),
+      (cannery.delivery_address("D-41"), "Flag as suspect", "Flag delivery"),
+      (cannery.delivery_address("D-41"), "It's a false alarm", "Dismiss flag"),
     ]
 
     tab = cannery.manager.open_tab("/desk")
@@ -120,7 +119,7 @@ test "what's typed about a store comes back too, unless it was canceled" with sc
         field: "Why is it being struck out?",
       },
       Form {
-        address: "/desk/deliveries/{cannery.id("D-41")}",
+        address: cannery.delivery_address("D-41"),
         opener: "Record a call to Alder Market",
         field: "Note (optional)",
       },

@@ -22,7 +22,7 @@ test "a batch with no cans is caught and passes suspicion on, but adds nothing t
     kill()
     start([])
     id = cannery.id("D-41")
-    tab = cannery.ann.open_tab("/desk/deliveries/{id}")
+    tab = cannery.open_delivery(cannery.ann, "D-41")
     expect tab.texts(css(".stats dd")) == ["7", "2,000", "Tank A, Tank C"]
     expect tab.texts(css(".caught a"))[5..] == ["B-11", "B-12"]
     expect tab.texts(css(".caught .causes p"))[6..]
@@ -106,7 +106,7 @@ test "a delivery that only reached a batch with no cans has a trace, but no noti
     dumped = Sheet { ..cannery.sheet(11, "A", true, ["D-43"], 1, 1), cans: none }
     _ = cannery.ann.send(Server.batches.record(dumped))
     (manager, id) = (cannery.manager, cannery.id("D-43"))
-    tab = manager.open_tab("/desk/deliveries/{id}")
+    tab = cannery.open_delivery(manager, "D-43")
     expect tab.texts(css(".stats dd")) == ["1", "0", "Tank A"]
     expect tab.texts(css("section > p")) == ["No cans"] and not tab.is_visible("Publish a notice")
     expect manager.send(publication(manager, id)) fails e

@@ -3,16 +3,14 @@ import tasks
 import test_tabs { BrowserTab, css }
 import server/scenarios { anonymous, wait }
 import ./main { play }
-import ./records { Sheet }
-import ./sample { Cannery, sample_cannery, verdict_on }
-import ./batches
+import ./sample { Cannery, sample_cannery, shoppers_replies, verdict_on }
 import ./shoppers
 
 test "a manager publishes a notice once, even if the reply is lost, and then withdraws it"
     with scenarios, test_tabs {
   play(() => {
     cannery = sample_cannery()
-    tab = cannery.manager.open_tab("/desk/deliveries/{cannery.id("D-41")}")
+    tab = cannery.open_delivery(cannery.manager, "D-41")
     tab.click("Publish a notice")
     expect tab.is_visible("Recall 1,500 cans")
     tab.type("Headline", "Beans recalled")
@@ -41,8 +39,8 @@ test "everyone sees how a notice differs from the records, and only a manager ca
     cannery.publish("D-41")
     cannery.set_cleaned("B-6", false)
     cannery.set_cleaned("B-7", true)
-    address = "/desk/deliveries/{cannery.id("D-41")}"
-    (lab, office) = (cannery.ann.open_tab(address), cannery.manager.open_tab(address))
+    (lab, office) =
+      (cannery.open_delivery(cannery.ann, "D-41"), cannery.open_delivery(cannery.manager, "D-41"))
     expect lab.is_visible("Notice needs updating")
     expect lab.texts(css(".difference strong")) == ["To add: 1,000 cans", "To take off: 200 cans"]
     expect lab.texts(css(".adds li")) == ["3800–4499", "4700–4999"]
@@ -62,7 +60,7 @@ test "if the trace changes while a manager is writing, their first press is stop
     with scenarios, test_tabs {
   play(() => {
     cannery = sample_cannery()
-    tab = cannery.manager.open_tab("/desk/deliveries/{cannery.id("D-41")}")
+    tab = cannery.open_delivery(cannery.manager, "D-41")
     tab.click("Publish a notice")
     tab.type("Headline", "Beans recalled")
     cannery.set_cleaned("B-3", true)
@@ -78,15 +76,14 @@ test "if the trace changes while a manager is writing, their first press is stop
 test "quality staff flag a delivery, and a manager dismisses the flag" with scenarios, test_tabs {
   play(() => {
     cannery = sample_cannery()
-    address = "/desk/deliveries/{cannery.id("D-41")}"
-    lab = cannery.ann.open_tab(address)
+    lab = cannery.open_delivery(cannery.ann, "D-41")
     lab.click("Flag as suspect")
     lab.type("What was found?", "Glass in a crate.")
     lab.click("Flag delivery")
     expect lab.is_visible("Flagged, waiting for a manager")
       and not lab.is_visible("It's a false alarm")
 
-    office = cannery.manager.open_tab(address)
+    office = cannery.open_delivery(cannery.manager, "D-41")
     expect office.is_visible("Shoppers haven't been told.")
       and office.texts(css(".recall .finding")) == ["Ann found: Glass in a crate."]
     office.click("It's a false alarm")
@@ -103,10 +100,10 @@ test "only a manager who has seen every finding can dismiss a flag" with scenari
   play(() => {
     cannery = sample_cannery()
     id = cannery.id("D-41")
-    cannery.ann.send(Server.recalls.raise_flag(id, "It might be glass."))
+    cannery.flag("D-41", "It might be glass.")
     dismissal = Server.recalls.dismiss_flag(id, Seen.of(1), "It's probably ice.")
     expect cannery.ann.send(dismissal) fails e and e.kind is :forbidden
-    cannery.ann.send(Server.recalls.raise_flag(id, "The lab says that it's glass."))
+    cannery.flag("D-41", "The lab says that it's glass.")
     expect cannery.manager.send(dismissal) fails e and e.code == "changed_elsewhere"
   })
 }
@@ -116,14 +113,13 @@ test "a notice answers a flag, and the delivery can be flagged again once that's
   play(() => {
     cannery = sample_cannery()
     (ann, id) = (cannery.ann, cannery.id("D-41"))
-    flagging = Server.recalls.raise_flag(id, "Glass")
-    ann.send(flagging)
+    cannery.flag("D-41", "Glass")
     cannery.publish("D-41")
     expect ann.send(Server.recalls.of_delivery(id)).findings.is_empty()
-    ann.send(flagging)
+    cannery.flag("D-41", "Glass")
     cannery.withdraw("D-41")
     expect ann.send(Server.recalls.of_delivery(id)).stage is :withdrawn
-    ann.send(flagging)
+    cannery.flag("D-41", "Glass")
     expect ann.send(Server.recalls.of_delivery(id)).stage is :flagged
   })
 }
@@ -133,10 +129,8 @@ test "a notice needs updating once it doesn't name the product in its cans"
   play(() => {
     cannery = sample_cannery()
     cannery.publish("D-41")
-    sheet = cannery.ann.send(Server.batches.sheet_of(cannery.id("B-3")))
-    change = Edit.of(sheet, Sheet { ..sheet, product: "Baby food" })
-    _ = cannery.ann.send(Server.batches.correct(cannery.id("B-3"), change, "Misread the label"))
-    office = cannery.manager.open_tab("/desk/deliveries/{cannery.id("D-41")}")
+    cannery.correct("B-3", (edit sheet) => sheet.product = "Baby food")
+    office = cannery.open_delivery(cannery.manager, "D-41")
     expect office.is_visible("Notice needs updating")
     expect office.texts(css(".difference strong")) == ["Products to name: Baby food"]
 
@@ -146,8 +140,7 @@ test "a notice needs updating once it doesn't name the product in its cans"
     expect anonymous().send(Server.shoppers.notices())[0].products
       == ["Baby food", "Cut green beans", "Mixed vegetables"]
 
-    undoing = Edit.of(Sheet { ..sheet, product: "Baby food" }, sheet)
-    _ = cannery.ann.send(Server.batches.correct(cannery.id("B-3"), undoing, "It was right"))
+    cannery.correct("B-3", (edit sheet) => sheet.product = "Cut green beans")
     wait(15s)
     expect office.texts(css(".difference strong")) == ["Products to take off: Baby food"]
   })
@@ -158,13 +151,13 @@ test "a finding that comes while a manager is writing the notice stops their fir
   play(() => {
     cannery = sample_cannery()
     id = cannery.id("D-41")
-    cannery.ann.send(Server.recalls.raise_flag(id, "It smells odd."))
+    cannery.flag("D-41", "It smells odd.")
     cannery.manager.send(Server.recalls.dismiss_flag(id, Seen.of(1), "That was the drain."))
-    cannery.ann.send(Server.recalls.raise_flag(id, "Grit in a crate."))
-    tab = cannery.manager.open_tab("/desk/deliveries/{id}")
+    cannery.flag("D-41", "Grit in a crate.")
+    tab = cannery.open_delivery(cannery.manager, "D-41")
     tab.click("Publish a notice")
     tab.type("What shoppers should do", "Rinse the beans well.")
-    cannery.ann.send(Server.recalls.raise_flag(id, "The lab found a toxin too."))
+    cannery.flag("D-41", "The lab found a toxin too.")
     wait(15s)
     tab.click("Publish to shoppers")
     expect anonymous().send(Server.shoppers.notices()).is_empty()
@@ -177,20 +170,14 @@ test "a finding that comes while a manager is writing the notice stops their fir
 
 // ## While a notice is in force
 
-// The whole of the replies that a shopper gets about the sample's recall.
-fn public_replies() -> List<Text> {
-  checks = [2100, 4000].map(can => anonymous().post_call(Server.shoppers.check("{can}")).body)
-  checks + [anonymous().post_call(Server.shoppers.notices()).body]
-}
-
 test "a finding during a recall stops a withdrawal, and waits beside the notice until it's dismissed"
     with scenarios, test_tabs {
   play(() => {
     cannery = sample_cannery()
     cannery.publish("D-41")
-    (id, as_published) = (cannery.id("D-41"), public_replies())
-    address = "/desk/deliveries/{id}"
-    (lab, office) = (cannery.ann.open_tab(address), cannery.manager.open_tab(address))
+    (id, as_published) = (cannery.id("D-41"), shoppers_replies())
+    (lab, office) =
+      (cannery.open_delivery(cannery.ann, "D-41"), cannery.open_delivery(cannery.manager, "D-41"))
     office.click("Withdraw")
     office.type("What should shoppers be told?", "It was a false alarm.")
     lab.click("Add a finding")
@@ -200,7 +187,7 @@ test "a finding during a recall stops a withdrawal, and waits beside the notice 
     office.click("Withdraw notice")
     expect office.texts(css("dialog q")) == ["Second test found toxin"]
     office.click("Cancel")
-    expect public_replies() == as_published and verdict_on(2100) is :recalled
+    expect shoppers_replies() == as_published and verdict_on(2100) is :recalled
 
     desk = cannery.manager.open_tab("/desk")
     expect desk.texts(css(".recall .badge"))
@@ -215,7 +202,7 @@ test "a finding during a recall stops a withdrawal, and waits beside the notice 
     expect desk.texts(css("td .badge")) == badges
     expect verdict_on(2100) is :recalled and verdict_on(4000) is :being_checked
 
-    as_corrected = public_replies()
+    as_corrected = shoppers_replies()
     expect not lab.is_visible("Dismiss the findings")
     expect cannery.ann.send(Server.recalls.dismiss_flag(id, Seen.of(2), "It's nothing")) fails e
       and e.kind is :forbidden
@@ -224,7 +211,7 @@ test "a finding during a recall stops a withdrawal, and waits beside the notice 
     office.type("Why are they being dismissed?", "The notice already says not to eat them.")
     office.click("Dismiss findings")
     expect office.texts(css(".recall :is(h2, .badge, q)")) == ["Notice needs updating"]
-    expect public_replies() == as_corrected
+    expect shoppers_replies() == as_corrected
       and anonymous().send(Server.shoppers.notice(id)).version == 1
   })
 }
@@ -234,9 +221,9 @@ test "each decision on a notice in force lists the findings, is stopped by a new
   play(() => {
     cannery = sample_cannery()
     id = cannery.id("D-41")
-    cannery.ann.send(Server.recalls.raise_flag(id, "Glass"))
+    cannery.flag("D-41", "Glass")
     cannery.publish("D-41")
-    cannery.ann.send(Server.recalls.raise_flag(id, "Grit"))
+    cannery.flag("D-41", "Grit")
     (opener, question, accept, outcome) = each(
       ("Update the notice", "What's wrong", "Publish to shoppers", "Notice published"),
       ("Withdraw", "What should shoppers be told?", "Withdraw notice", "Notice withdrawn"),
@@ -248,11 +235,11 @@ test "each decision on a notice in force lists the findings, is stopped by a new
       ),
     )
 
-    tab = cannery.manager.open_tab("/desk/deliveries/{id}")
+    tab = cannery.open_delivery(cannery.manager, "D-41")
     tab.click(opener)
     expect tab.texts(css("dialog q")) == ["Grit"]
     tab.type(question, "Careful words")
-    cannery.ann.send(Server.recalls.raise_flag(id, "Toxin"))
+    cannery.flag("D-41", "Toxin")
     wait(each(0s, 15s))
     tab.click(accept)
     expect tab.texts(css("dialog q")) == ["Grit", "Toxin"]
@@ -291,9 +278,7 @@ fn reassurance(number: Int) -> Text {
 
 // The worst finding comes first, and the others would fill a phone's window.
 fn raise_findings(cannery: Cannery, code: Str) {
-  for finding in [Text(toxin), reassurance(1), reassurance(2)] {
-    cannery.ann.send(Server.recalls.raise_flag(cannery.id(code), finding))
-  }
+  for finding in [Text(toxin), reassurance(1), reassurance(2)] { cannery.flag(code, finding) }
 }
 
 test "a flagged delivery's panel lists every waiting finding, oldest first"
@@ -301,7 +286,7 @@ test "a flagged delivery's panel lists every waiting finding, oldest first"
   play(() => {
     cannery = sample_cannery()
     raise_findings(cannery, "D-40")
-    tab = cannery.manager.open_tab("/desk/deliveries/{cannery.id("D-40")}")
+    tab = cannery.open_delivery(cannery.manager, "D-40")
     expect tab.texts(css(".recall q")) == [toxin, reassurance(1), reassurance(2)]
   })
 }
@@ -311,7 +296,7 @@ test "on a phone, a flagged delivery's dialogs open at their titles" with scenar
   play(() => {
     cannery = sample_cannery()
     raise_findings(cannery, "D-40")
-    tab = cannery.manager.open_tab("/desk/deliveries/{cannery.id("D-40")}")
+    tab = cannery.open_delivery(cannery.manager, "D-40")
     tab.resize(390, 664)
     for opener in ["It's a false alarm", "Publish a notice"] {
       tab.click(opener)
@@ -329,7 +314,7 @@ test "a notice's dialogs open at their titles, with the cans to take off"
     cannery.publish("D-41")
     cannery.set_cleaned("B-3", true)
     raise_findings(cannery, "D-41")
-    tab = cannery.manager.open_tab("/desk/deliveries/{cannery.id("D-41")}")
+    tab = cannery.open_delivery(cannery.manager, "D-41")
     for (width, height) in [(390, 664), (1366, 650)] {
       tab.resize(width, height)
       tab.click("Update the notice")

@@ -12,6 +12,7 @@
 //     B-9    C     no       D-41, B-7's      6000-6099  by the delivery and by leftovers
 //     B-10   B     yes      D-42             6100-6999
 import calls { Edit, ExportCall, Seen }
+import test_tabs { BrowserTab }
 import time
 import server/scenarios { TestClient, anonymous }
 import ../share/cans { CanRange }
@@ -24,6 +25,7 @@ import ./shoppers { Verdict }
 import ./batches
 import ./deliveries
 import ./destinations
+import ./recalls
 import ./returns
 import ./shipment_lists
 import ./store_calls
@@ -75,16 +77,36 @@ pub fn Cannery.record(
   @ids[sheet.code] = @ann.send(Server.batches.record(sheet))
 }
 
-// Ann corrects whether a batch's tank was cleaned first.
+// The call that would make this change to a batch's sheet.
+pub fn Cannery.correction(self, code: Str, change: fn(edit Sheet)) -> ExportCall<Sheet> {
+  saved = @ann.send(Server.batches.sheet_of(@id(code)))
+  var sheet = copy saved
+  change(edit sheet)
+  Server.batches.correct(@id(code), Edit.of(saved, sheet), "Checked against the log")
+}
+
+pub fn Cannery.correct(self, code: Str, change: fn(edit Sheet)) {
+  _ = @ann.send(@correction(code, change))
+}
+
 pub fn Cannery.set_cleaned(self, code: Str, was_cleaned: Bool) {
-  sheet = @ann.send(Server.batches.sheet_of(@id(code)))
-  change = Edit.of(sheet, Sheet { ..sheet, was_cleaned })
-  _ = @ann.send(Server.batches.correct(@id(code), change, "Checked against the cleaning log"))
+  @correct(code, (edit sheet) => sheet.was_cleaned = was_cleaned)
 }
 
 pub fn Cannery.remove(self, code: Str) {
   sheet = @ann.send(Server.batches.sheet_of(@id(code)))
   @ann.send(Server.batches.remove(@id(code), Seen.of(sheet), "Entered twice"))
+}
+
+// Ann flags a delivery, or adds a finding to it.
+pub fn Cannery.flag(self, code: Str, finding: Str) {
+  @ann.send(Server.recalls.raise_flag(@id(code), finding))
+}
+
+pub fn Cannery.delivery_address(self, code: Str) -> Text { "/desk/deliveries/{@id(code)}" }
+
+pub fn Cannery.open_delivery(self, person: TestClient, code: Str) -> BrowserTab {
+  person.open_tab(@delivery_address(code))
 }
 
 // The call that would publish a delivery's notice, as this person sees it now.
@@ -192,13 +214,6 @@ fn Cannery.details_of(self, label: Str) -> Details {
   history.versions.last()?.details.details else panic("a history has an entry")
 }
 
-// Ann corrects a batch's cans.
-pub fn Cannery.set_cans(self, code: Str, first: Int, last: Int) {
-  sheet = @ann.send(Server.batches.sheet_of(@id(code)))
-  change = Edit.of(sheet, Sheet { ..sheet, cans: CanRange { first, last } })
-  _ = @ann.send(Server.batches.correct(@id(code), change, "Checked against the filler's count"))
-}
-
 // The call that would record telling a store, as this person sees its row now.
 pub fn telling(person: TestClient, id: Text, store_id: Text) -> ExportCall<()> {
   shown = person.send(Server.destinations.of_delivery(id))
@@ -223,7 +238,7 @@ pub fn Cannery.take_back(self, first: Int, last: Int) -> Text {
 // The server's whole replies to a shopper, for some cans, for a case and for the list of notices.
 pub fn shoppers_replies() -> List<Text> {
   shopper = anonymous()
-  typed: List<Text> = ["2250", "3000", "4600", "5500"]
+  typed: List<Text> = ["2100", "2250", "3000", "4000", "4600", "5500"]
   replies = typed.map(can => shopper.post_call(Server.shoppers.check(can)))
     + [shopper.post_call(Server.shoppers.check_case("1000", "6999"))]
     + [shopper.post_call(Server.shoppers.notices())]

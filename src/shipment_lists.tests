@@ -1,6 +1,7 @@
 import calls { Edit, Seen }
 import test_tabs { css }
 import server/scenarios { kill, start, wait }
+import ../share/cans { CanRange }
 import ./main { play }
 import ./people { invited }
 import ./sample { cannery_with_shipments }
@@ -57,7 +58,7 @@ test "a shipment outlasts its batch, says which cans no batch has, and can't add
     with scenarios, test_tabs {
   play(() => {
     cannery = cannery_with_shipments()
-    cannery.set_cans("B-3", 2500, 2799)
+    cannery.correct("B-3", (edit it) => it.cans = CanRange { first: 2500, last: 2799 })
     tab = cannery.ann.open_tab("/desk/shipments")
     expect tab.texts(css(".mark")) == ["No batch has 2800–2899"]
     tab.click("2600–3599")

@@ -5,7 +5,6 @@ import server/scenarios
 import ./main { play }
 import ./people { invited }
 import ./sample { cannery_with_shipments }
-import ./recalls
 import ./shipment_lists
 
 test "a shipment is refused for the lowest can that no batch has, or that's been shipped"
@@ -91,7 +90,7 @@ test "the form says why a shipment is refused, and only warns of a flagged deliv
     with scenarios, test_tabs {
   play(() => {
     cannery = cannery_with_shipments()
-    cannery.ann.send(Server.recalls.raise_flag(cannery.id("D-41"), "Glass"))
+    cannery.flag("D-41", "Glass")
     tab = cannery.ann.open_tab("/desk")
     tab.click("Shipments")
     fill_in(tab, "Cedar Foods", 4900, 6010)

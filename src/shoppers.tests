@@ -103,13 +103,12 @@ test "the newest notice comes first, and each names only the products that it co
 test "the whole reply for a can is the same whatever went into its batch" with scenarios {
   play(() => {
     cannery = sample_cannery()
-    (id, checking) = (cannery.id("B-4"), Server.shoppers.check("3000"))
+    checking = Server.shoppers.check("3000")
     at_first = anonymous().post_call(checking)
     expect at_first.text_at("verdict") == "clear"
 
-    sheet = cannery.ann.send(Server.batches.sheet_of(id))
-    change = Edit.of(sheet, cannery.sheet(4, "B", true, ["D-40", "B-1"], 2900, 3499))
-    _ = cannery.ann.send(Server.batches.correct(id, change, "Misread the sheet"))
+    remixed = cannery.sheet(4, "B", true, ["D-40", "B-1"], 2900, 3499)
+    cannery.correct("B-4", (edit sheet) => sheet = remixed)
     expect anonymous().post_call(checking).body == at_first.body
   })
 }

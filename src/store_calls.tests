@@ -125,7 +125,7 @@ test "a store is told until its row gains cans, and is then to call about just t
     with scenarios, test_tabs {
   play(() => {
     cannery = cannery_with_shipments()
-    tab = cannery.ann.open_tab("/desk/deliveries/{cannery.id("D-41")}")
+    tab = cannery.open_delivery(cannery.ann, "D-41")
     expect standings(tab).is_empty() and not tab.is_visible("Record a call")
     cannery.publish("D-41")
     wait(15s)
@@ -155,7 +155,7 @@ test "the first press is stopped if the store's cans have changed, and the secon
   play(() => {
     cannery = cannery_with_shipments()
     cannery.publish("D-41")
-    tab = cannery.ann.open_tab("/desk/deliveries/{cannery.id("D-41")}")
+    tab = cannery.open_delivery(cannery.ann, "D-41")
     timing = each(Timing.before_opening, :while_open, :after_the_press)
     if timing is not :before_opening { tab.click("Record a call to Alder Market") }
     if timing is :after_the_press {
@@ -184,7 +184,7 @@ test "the first press is stopped if the store's row has gone, and come back with
     var cannery = cannery_with_shipments()
     cannery.ship("Cedar", 4500, 4599)
     cannery.publish("D-41")
-    tab = cannery.ann.open_tab("/desk/deliveries/{cannery.id("D-41")}")
+    tab = cannery.open_delivery(cannery.ann, "D-41")
     tab.click("Record a call to Cedar Foods")
     cannery.manager.send(cannery.unshipment("4500–4599"))
     wait(10s)
@@ -212,7 +212,7 @@ test "a call stays listed, and stops counting, after a withdrawal or once it's s
     (viewer, _) = invited("vic")
     cannery.publish("D-41")
     cannery.ship("Alder", 3600, 3699)
-    tab = cannery.ann.open_tab("/desk/deliveries/{cannery.id("D-41")}")
+    tab = cannery.open_delivery(cannery.ann, "D-41")
     record_call(tab, "Alder Market")
     cannery.withdraw("D-41")
     cannery.publish("D-41")
@@ -241,7 +241,7 @@ test "a withdrawal while the dialog is open stops the first press, though the no
   play(() => {
     cannery = cannery_with_shipments()
     cannery.publish("D-41")
-    tab = cannery.ann.open_tab("/desk/deliveries/{cannery.id("D-41")}")
+    tab = cannery.open_delivery(cannery.ann, "D-41")
     tab.click("Record a call to Alder Market")
     cannery.withdraw("D-41")
     wait(15s)
@@ -259,7 +259,7 @@ test "a store's sheet has the notice's words and its own ranges, and names nobod
   play(() => {
     (cannery, (viewer, _)) = (cannery_with_shipments(), invited("vic"))
     cannery.publish("D-41")
-    tab = viewer.open_tab("/desk/deliveries/{cannery.id("D-41")}")
+    tab = cannery.open_delivery(viewer, "D-41")
     tab.click("Sheet for Birch Grocers")
     expect tab.texts(css(".poster :is(h1, p, li)")) == [
       "Product recall",
@@ -286,7 +286,7 @@ test "a sheet marks the cans that its notice lacks, and goes when that's withdra
     cannery = cannery_with_shipments()
     cannery.publish("D-41")
     cannery.set_cleaned("B-6", false)
-    tab = cannery.ann.open_tab("/desk/deliveries/{cannery.id("D-41")}")
+    tab = cannery.open_delivery(cannery.ann, "D-41")
     tab.click("Sheet for Alder Market")
     expect tab.texts(css(".poster :is(li, .mark)"))
       == ["2000–2199", "3700–3999", "Not on the notice yet: 3800–3999"]

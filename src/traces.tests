@@ -6,14 +6,11 @@ import ./records { Sheet }
 import ./tanks
 import ./sample { Cannery, sample_cannery }
 
-fn open_trace(cannery: Cannery) -> BrowserTab {
-  cannery.ann.open_tab("/desk/deliveries/{cannery.id("D-41")}")
-}
-
 test "a trace shows its totals, its ranges, and why each batch is caught or spared"
     with scenarios, test_tabs {
   play(() => {
-    tab = open_trace(sample_cannery())
+    cannery = sample_cannery()
+    tab = cannery.open_delivery(cannery.ann, "D-41")
     expect tab.texts(css(".stats dd")) == ["5", "1,500", "Tank C"]
     expect tab.texts(css(".ranges li")) == ["2000–2899", "3500–3799", "4500–4699", "6000–6099"]
     expect tab.texts(css(".caught a")) == ["B-2", "B-3", "B-5", "B-7", "B-9"]
@@ -36,7 +33,7 @@ test "a trace shows its totals, its ranges, and why each batch is caught or spar
 test "an open trace follows a correction to the records" with scenarios, test_tabs {
   play(() => {
     cannery = sample_cannery()
-    tab = open_trace(cannery)
+    tab = cannery.open_delivery(cannery.ann, "D-41")
     cannery.set_cleaned("B-6", false)
     wait(15s)
     expect tab.texts(css(".stats dd")) == ["7", "2,500", "Tank A, Tank C"]
@@ -47,7 +44,8 @@ test "an open trace follows a correction to the records" with scenarios, test_ta
 test "the map puts each batch in its tank's lane, and joins it to its causes"
     with scenarios, test_tabs {
   play(() => {
-    tab = open_trace(sample_cannery())
+    cannery = sample_cannery()
+    tab = cannery.open_delivery(cannery.ann, "D-41")
     expect tab.texts(css(".lane-name")) == ["Tank A", "Tank B", "Tank C"]
     expect tab.texts(css(".batch")) == ["B-2", "B-3", "B-5", "B-6", "B-7", "B-9", "B-10"]
     expect tab.texts(css(".batch.direct")) == ["B-2", "B-9"]
@@ -79,7 +77,7 @@ test "on a phone the map opens at its start with full-size text, however long it
       }
     }
 
-    tab = open_trace(cannery)
+    tab = cannery.open_delivery(cannery.ann, "D-41")
     for (width, height) in [(844, 390), (360, 740)] {
       tab.resize(width, height)
       wait(1s)
@@ -110,7 +108,7 @@ test "a long trace lists every batch, and draws its map when asked" with scenari
       }))
     }
 
-    tab = open_trace(cannery)
+    tab = cannery.open_delivery(cannery.ann, "D-41")
     expect tab.count(css(".batch")) == 0
     tab.click("Draw the map of 307 batches")
     expect tab.count(css(".batch")) == 307
