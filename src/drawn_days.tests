@@ -1,9 +1,10 @@
 // Plays a drawn day's work on the sample cannery and on the model in ledger.tests. The server has
 // to accept just what the model does, and then tell shoppers and staff the same.
 import calls { Edit, Seen }
-import server/scenarios { Reply, anonymous, kill, start }
+import server/scenarios { anonymous, kill, start }
 import ../share/cans { CanRange }
-import ./ledger { Coverage, Folder, Ledger }
+import ./drawn_play { is_saved, ledger_of }
+import ./ledger { Coverage, Ledger }
 import ./main { play }
 import ./records { Sheet }
 import ./sample { Cannery, publication, sample_cannery, withdrawal }
@@ -42,12 +43,7 @@ type Action =
 type Actions = List<Action> where it.size <= 12
 
 // `cans` has both ends of every range that's been used, and `saves` says which calls were accepted.
-type Day {
-  cannery: Cannery,
-  ledger: Ledger = Ledger {},
-  cans: Set<Int> = Set(),
-  saves: List<Bool> = [],
-}
+type Day { cannery: Cannery, ledger: Ledger, cans: Set<Int> = Set(), saves: List<Bool> = [] }
 
 fn Day.tank_ids(self) -> List<Text> { ["A", "B", "C"].map(letter => @cannery.id("Tank {letter}")) }
 fn Day.delivery_id(self, lot: Lot) -> Text { @cannery.id("D-{lot}") }
@@ -83,13 +79,6 @@ fn Day.tweaked(self, original: Sheet, tweak: Tweak) -> Sheet {
   sheet
 }
 
-// A refusal has to be the mutation's own. One that's left to `State.rules` would be a 500.
-fn Day.expect_saved(edit self, reply: Reply, is_valid: Bool) -> Bool {
-  expect reply.status() / 100 == if is_valid { 2 } else { 4 }
-  @saves.push(is_valid)
-  is_valid
-}
-
 fn Day.change(edit self, change: Change, is_by_manager: Bool = false) -> Bool {
   person = if is_by_manager { copy @cannery.manager } else { copy @cannery.ann }
   var next = copy @ledger
@@ -122,9 +111,10 @@ fn Day.change(edit self, change: Change, is_by_manager: Bool = false) -> Bool {
     }
   }
 
-  is_saved = @expect_saved(reply, is_possible and next.is_sound())
-  if is_saved { @ledger = next }
-  is_saved
+  is_accepted = is_saved(reply, is_possible and next.is_sound())
+  @saves.push(is_accepted)
+  if is_accepted { @ledger = next }
+  is_accepted
 }
 
 fn Day.decide(edit self, decision: Decision, lot: Lot, meanwhile: Change? = none) {
@@ -146,7 +136,9 @@ fn Day.decide(edit self, decision: Decision, lot: Lot, meanwhile: Change? = none
   }
 
   // Every decision answers the flag, so none may be made on a screen that missed a finding.
-  if not @expect_saved(reply, is_valid and not has_new_flag) { return }
+  is_accepted = is_saved(reply, is_valid and not has_new_flag)
+  @saves.push(is_accepted)
+  if not is_accepted { return }
   @ledger.folders[id].findings = []
   if decision is :publish { @ledger.folders[id].versions.push(shown) }
   if decision is :withdraw { @ledger.folders[id].versions.push(Coverage {}) }
@@ -238,14 +230,8 @@ fn Day.compare_for_staff(self) {
 
 // Returns whether each call was accepted.
 fn work_through(actions: [Action]) -> List<Bool> {
-  var day = Day { cannery: sample_cannery() }
-  for name, id in copy day.cannery.ids {
-    if name.starts_with("D-") { day.ledger.folders[id] = Folder {} }
-    if name.starts_with("B-") {
-      day.ledger.sheets[id] = day.cannery.ann.send(Server.batches.sheet_of(id))
-    }
-  }
-
+  cannery = sample_cannery()
+  var day = Day { cannery, ledger: ledger_of(cannery) }
   for action in actions {
     match action {
       :by_staff(change) => _ = day.change(change)

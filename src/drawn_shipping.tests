@@ -3,7 +3,8 @@
 // just what the model does, and then show the same rows.
 import server/scenarios { Reply, kill, start }
 import ../share/cans { CanRange }
-import ./ledger { Coverage, Folder, Ledger }
+import ./drawn_play { is_saved, ledger_of }
+import ./ledger { Coverage, Ledger }
 import ./main { play }
 import ./sample {
   Cannery, cannery_with_shipments, publication, shoppers_replies, telling, withdrawal,
@@ -52,7 +53,7 @@ data Told {
 
 type Day {
   cannery: Cannery,
-  ledger: Ledger = Ledger {},
+  ledger: Ledger,
   sent: List<Sent> = [],
   returned: List<Returned> = [],
   told: List<Told> = [],
@@ -100,12 +101,6 @@ fn Day.obstacle(self, had: [Int], wanted: [Int]) -> Int? {
 }
 
 // ## Playing
-
-// A refusal has to be the mutation's own. One that's left to `State.rules` would be a 500.
-fn is_saved(reply: Reply, is_valid: Bool) -> Bool {
-  expect reply.status() / 100 == if is_valid { 2 } else { 4 }
-  is_valid
-}
 
 fn is_saved_unless(reply: Reply, obstacle: Int?) -> Bool {
   if obstacle is some(hundred) { expect reply.contains("an {hundred * 100}") }
@@ -250,14 +245,8 @@ fn Day.compare(self, lot: Lot) {
 }
 
 fn work_through(actions: [Action]) {
-  var day = Day { cannery: cannery_with_shipments() }
-  for name, id in copy day.cannery.ids {
-    if name.starts_with("D-") { day.ledger.folders[id] = Folder {} }
-    if name.starts_with("B-") {
-      day.ledger.sheets[id] = day.cannery.ann.send(Server.batches.sheet_of(id))
-    }
-  }
-
+  cannery = cannery_with_shipments()
+  var day = Day { cannery, ledger: ledger_of(cannery) }
   sample: List<(Shop, Int, Int)> = [(0, 10, 21), (0, 37, 39), (1, 22, 25), (1, 26, 35), (2, 40, 43)]
   for (shop, first, last) in sample {
     span = Span { first, last }
