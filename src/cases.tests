@@ -283,7 +283,7 @@ test "a case's answer fits on a phone, even with the longest numbers and product
 }
 
 // Whether all of it is in a window of this height.
-fn is_in_view(tab: BrowserTab, target: Str, height: Int) -> Bool {
+fn is_in_window(tab: BrowserTab, target: Str, height: Int) -> Bool {
   box = tab.bounding_boxes(target)[0]
   0.0 <= box.y and box.y + box.height <= F64(height) + 0.5
 }
@@ -300,14 +300,14 @@ test "on a phone, a press brings a case's answer into view, and later checks lea
     tab = open_tab("/")
     tab.resize(390, 664)
     _ = ask(tab, "2888", "2911")
-    expect is_in_view(tab, css("h2", text: "12 of these 24 cans are recalled"), 664)
+    expect is_in_window(tab, css("h2", text: "12 of these 24 cans are recalled"), 664)
 
     scroll_to_top(tab)
     wait(1m)
     expect tab.bounding_box(css("header")).y == 0.0
 
     expect ask(tab, "2911", "2888") == ["The last number is lower than the first."]
-    expect is_in_view(tab, css(".case-checker .alert"), 664)
+    expect is_in_window(tab, css(".case-checker .alert"), 664)
   })
 }
 
@@ -331,7 +331,7 @@ fn shows_answer(tab: BrowserTab, first: Str, last: Str, height: Int) -> Bool {
   tab.scroll_by(button, 0.0, box.y + box.height - F64(height))
   tab.click(button)
   wait(10s)
-  is_in_view(tab, css("{checker} [role=status] :is(h2, .alert)"), height)
+  is_in_window(tab, css("{checker} [role=status] :is(h2, .alert)"), height)
 }
 
 test "every answer and refusal starts in view after a press, and nothing later moves the page"

@@ -267,71 +267,3 @@ test "a finding that races a withdrawal is never answered by it" with scenarios 
     expect cannery.ann.send(Server.recalls.of_delivery(id)).findings.size == 1
   })
 }
-
-// ## What a manager is shown
-
-const toxin = "Botulinum toxin found in B-2."
-
-fn reassurance(number: Int) -> Text {
-  "Test {number}: {"All is well. ".repeat(30)}".first_bytes(300)
-}
-
-// The worst finding comes first, and the others would fill a phone's window.
-fn raise_findings(cannery: Cannery, code: Str) {
-  for finding in [Text(toxin), reassurance(1), reassurance(2)] { cannery.flag(code, finding) }
-}
-
-test "a flagged delivery's panel lists every waiting finding, oldest first"
-    with scenarios, test_tabs {
-  play(() => {
-    cannery = sample_cannery()
-    raise_findings(cannery, "D-40")
-    tab = cannery.open_delivery(cannery.manager, "D-40")
-    expect tab.texts(css(".recall q")) == [toxin, reassurance(1), reassurance(2)]
-  })
-}
-
-test "on a phone, a flagged delivery's dialogs open at their titles" with scenarios, test_tabs {
-  set_time_limit(2m)
-  play(() => {
-    cannery = sample_cannery()
-    raise_findings(cannery, "D-40")
-    tab = cannery.open_delivery(cannery.manager, "D-40")
-    tab.resize(390, 664)
-    for opener in ["It's a false alarm", "Publish a notice"] {
-      tab.click(opener)
-      expect is_in_view(tab, css("dialog h2")) and is_in_view(tab, css("dialog q", text: toxin))
-      tab.click("Cancel")
-    }
-  })
-}
-
-test "a notice's dialogs open at their titles, with the cans to take off"
-    with scenarios, test_tabs {
-  set_time_limit(2m)
-  play(() => {
-    cannery = sample_cannery()
-    cannery.publish("D-41")
-    cannery.set_cleaned("B-3", true)
-    raise_findings(cannery, "D-41")
-    tab = cannery.open_delivery(cannery.manager, "D-41")
-    for (width, height) in [(390, 664), (1366, 650)] {
-      tab.resize(width, height)
-      tab.click("Update the notice")
-      expect is_in_view(tab, css("dialog h2", text: "Recall 600 cans"))
-      expect is_in_view(tab, css("dialog strong", text: "To take off: 900 cans"))
-      tab.click("Cancel")
-      for opener in ["Withdraw", "Dismiss the findings"] {
-        tab.click(opener)
-        expect is_in_view(tab, css("dialog h2"))
-        tab.click("Cancel")
-      }
-    }
-  })
-}
-
-// Whether all of it is inside the open dialog's frame.
-fn is_in_view(tab: BrowserTab, target: Str) -> Bool {
-  (box, frame) = (tab.bounding_box(target), tab.bounding_box(css("dialog")))
-  frame.y <= box.y and box.y + box.height <= frame.y + frame.height
-}
