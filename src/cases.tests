@@ -98,18 +98,18 @@ test "the server refuses too many cans, ends in the wrong order, and what isn't 
 // ## The page
 
 // The headings, ranges, products and refusals in a case's answer, from the top.
-fn shown(tab: BrowserTab) -> List<Text> {
+pub fn shown(tab: BrowserTab) -> List<Text> {
   tab.texts(css(".case-checker [role=status] :is(h2, li, .alert)"))
 }
 
-fn ask(tab: BrowserTab, first: Str, last: Str) -> List<Text> {
+pub fn ask(tab: BrowserTab, first: Str, last: Str) -> List<Text> {
   tab.type("First can", first)
   tab.type("Last can", last)
   tab.click("Check these cans")
   shown(tab)
 }
 
-fn is_green(tab: BrowserTab) -> Bool { tab.count(css(".case-checker .answer.clear")) > 0 }
+pub fn is_green(tab: BrowserTab) -> Bool { tab.count(css(".case-checker .answer.clear")) > 0 }
 
 // The answer has the advice and a link for each of these deliveries' notices, and no others.
 fn shows_notices(tab: BrowserTab, cannery: Cannery, codes: [Str]) -> Bool {
@@ -359,68 +359,5 @@ test "every answer and refusal starts in view after a press, and nothing later m
     tab.hide()
     tab.show()
     expect is_green(tab) and tab.bounding_box(css("header")).y == 0.0
-  })
-}
-
-// ## A page that's left open
-
-const no_answer = "The server can't be reached, so we can't tell you whether these cans are safe."
-
-test "an open case follows a publication and a withdrawal within half a minute"
-    with scenarios, test_tabs {
-  play(() => {
-    cannery = sample_cannery()
-    tab = open_tab("/")
-    at_first = ask(tab, "2888", "2911")
-    cannery.publish("D-41")
-    wait(31s)
-    expect shown(tab) == ["12 of these 24 cans are recalled", "2888–2899"]
-    cannery.withdraw("D-41")
-    wait(31s)
-    expect shown(tab) == at_first and is_green(tab)
-  })
-}
-
-test "without the server, a green case is taken down, and a warning vouches for no other can"
-    with scenarios, test_tabs {
-  play(() => {
-    sample_cannery().publish("D-41")
-    (reassured, warned) = (open_tab("/"), open_tab("/", browser: "phone"))
-    (all_clear, warning) = (ask(reassured, "1000", "1023"), ask(warned, "2888", "2911"))
-    kill()
-    wait(1m)
-    expect shown(reassured) == [no_answer]
-    expect shown(warned)[0].contains("any can which isn't listed here")
-      and shown(warned)[1..] == warning
-
-    start([])
-    wait(1m)
-    expect shown(reassured) == all_clear and shown(warned) == warning
-  })
-}
-
-test "an old green case goes at once on a return to the tab, or another press"
-    with scenarios, test_tabs {
-  play(() => {
-    cannery = sample_cannery()
-    tab = open_tab("/")
-    _ = ask(tab, "2888", "2911")
-    expect is_green(tab)
-    cannery.publish("D-41")
-    kill()
-    if each(true, false) {
-      tab.hide()
-      wait(1h)
-      tab.show()
-    } else {
-      tab.click("Check these cans")
-    }
-
-    expect not is_green(tab)
-    wait(1m)
-    expect shown(tab) == [no_answer]
-    start([])
-    wait(1m)
-    expect shown(tab) == ["12 of these 24 cans are recalled", "2888–2899"]
   })
 }

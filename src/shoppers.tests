@@ -6,7 +6,7 @@ import ./records { Sheet }
 import ./sample { sample_cannery }
 import ./batches
 
-fn ask(tab: BrowserTab, typed: Str) -> Text {
+pub fn ask(tab: BrowserTab, typed: Str) -> Text {
   tab.type("Can number", typed)
   tab.click("Check")
   tab.texts(css(".answer h2")).join("")
@@ -110,163 +110,6 @@ test "the whole reply for a can is the same whatever went into its batch" with s
     remixed = cannery.sheet(4, "B", true, ["D-40", "B-1"], 2900, 3499)
     cannery.correct("B-4", (edit sheet) => sheet = remixed)
     expect anonymous().post_call(checking).body == at_first.body
-  })
-}
-
-// ## A page that's left open
-
-fn answers(tab: BrowserTab) -> List<Text> { tab.texts(css(".answer h2")) }
-
-test "an open page follows a publication, a correction and a withdrawal within half a minute"
-    with scenarios, test_tabs {
-  set_time_limit(2m)
-  play(() => {
-    cannery = sample_cannery()
-    tab = open_tab("/")
-    expect ask(tab, "2500") == "Can 2500 is not recalled"
-    cannery.publish("D-41")
-    wait(31s)
-    expect answers(tab) == ["Can 2500 is recalled"]
-    expect not tab.is_visible("No recall notice is in force.")
-      and tab.count(css(".in-force article")) == 1
-
-    expect ask(tab, "3800") == "Can 3800 is not recalled"
-    wait(1h)
-    expect answers(tab) == ["Can 3800 is not recalled"]
-    cannery.set_cleaned("B-6", false)
-    wait(31s)
-    expect answers(tab) == ["Can 3800 is being checked"]
-
-    cannery.withdraw("D-41")
-    wait(31s)
-    expect answers(tab) == ["Can 3800 is not recalled"]
-      and tab.is_visible("No recall notice is in force.")
-  })
-}
-
-test "an open notice follows its later versions" with scenarios, test_tabs {
-  play(() => {
-    cannery = sample_cannery()
-    cannery.publish("D-41")
-    cannery.withdraw("D-41")
-    tab = open_tab("/notices/{cannery.id("D-41")}")
-    expect tab.is_visible("Recall withdrawn")
-    cannery.set_cleaned("B-6", false)
-    cannery.publish("D-41")
-    wait(31s)
-    expect tab.texts(css(".poster .ranges li")) == ["2000–2899", "3500–4999", "6000–6099"]
-  })
-}
-
-test "a page that loses the server takes down its all-clear, and keeps a warning"
-    with scenarios, test_tabs {
-  play(() => {
-    cannery = sample_cannery()
-    (reassured, warned) = (open_tab("/"), open_tab("/", browser: "phone"))
-    expect ask(reassured, "2500") == "Can 2500 is not recalled"
-    reassured.set_network(:offline)
-    cannery.publish("D-41")
-    expect ask(warned, "2500") == "Can 2500 is recalled"
-    warned.set_network(:offline)
-    wait(1m)
-    expect answers(reassured).is_empty() and answers(warned) == ["Can 2500 is recalled"]
-    expect not reassured.is_visible("No recall notice is in force.")
-      and reassured.has_text(css(".checker"), "The server can't be reached")
-
-    // The page's own warning lasts as long as the outage.
-    expect reassured.has_text(css("main"), "couldn't be brought up to date")
-      and not reassured.is_visible("Dismiss")
-
-    reassured.set_network(:ok)
-    wait(31s)
-    expect answers(reassured) == ["Can 2500 is recalled"]
-  })
-}
-
-test "an all-clear is taken down while the server is stopped" with scenarios, test_tabs {
-  play(() => {
-    _ = sample_cannery()
-    tab = open_tab("/")
-    expect ask(tab, "2500") == "Can 2500 is not recalled"
-    kill()
-    wait(1m)
-    expect answers(tab).is_empty() and not tab.is_visible("No recall notice is in force.")
-    start([])
-    wait(1m)
-    expect answers(tab) == ["Can 2500 is not recalled"]
-      and tab.is_visible("No recall notice is in force.")
-  })
-}
-
-test "an old all-clear goes at once on a return to the tab, or another press of Check"
-    with scenarios, test_tabs {
-  play(() => {
-    cannery = sample_cannery()
-    tab = open_tab("/")
-    expect ask(tab, "2500") == "Can 2500 is not recalled"
-    cannery.publish("D-41")
-    kill()
-    if each(true, false) {
-      tab.hide()
-      wait(1h)
-      tab.show()
-    } else {
-      tab.click("Check")
-    }
-
-    expect answers(tab).is_empty()
-    start([])
-    wait(31s)
-    expect answers(tab) == ["Can 2500 is recalled"]
-  })
-}
-
-test "a notice that's back in force isn't shown as withdrawn by a page that has lost the server"
-    with scenarios, test_tabs {
-  play(() => {
-    cannery = sample_cannery()
-    cannery.publish("D-41")
-    cannery.withdraw("D-41")
-    tab = open_tab("/notices/{cannery.id("D-41")}")
-    tab.set_network(:offline)
-    cannery.publish("D-41")
-    wait(1m)
-    expect not tab.is_visible("Recall withdrawn")
-    expect tab.has_text(css(".alert"), "can't tell you whether this recall is in force")
-  })
-}
-
-// All that a screen says, apart from its warnings about the connection.
-fn statements(tab: BrowserTab) -> List<Text> {
-  tab.texts(css(":is(section, article) :is(h1, h2, h3, li, p):not(.alert)"))
-}
-
-test "a page that missed a recall says nothing that a fresh one wouldn't, and then catches up"
-    with scenarios, test_tabs {
-  play(() => {
-    cannery = sample_cannery()
-    poster: Text = "/notices/{cannery.id("D-41")}"
-    (is_poster, was_withdrawn) = each((false, false), (false, true), (true, true))
-    if was_withdrawn {
-      cannery.publish("D-41")
-      cannery.withdraw("D-41")
-    }
-
-    address = if is_poster { poster } else { "/" }
-    stale = open_tab(address)
-    if not is_poster { _ = ask(stale, "2500") }
-    stale.set_network(:offline)
-    cannery.publish("D-41")
-    wait(1m)
-
-    fresh = open_tab(address, browser: "phone")
-    if not is_poster { _ = ask(fresh, "2500") }
-    truth = statements(fresh)
-    expect statements(stale).filter(line => not truth.has(line)) == []
-
-    stale.set_network(:ok)
-    wait(31s)
-    expect statements(stale) == truth
   })
 }
 
