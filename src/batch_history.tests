@@ -7,7 +7,7 @@ import ./desk
 import ./main { play }
 import ./people { invited }
 import ./recalls
-import ./sample { sample_cannery }
+import ./sample { cannery_with_shipments, sample_cannery }
 
 test "a correction shows on the batch, with who made it, why, and what it changed"
     with scenarios, test_tabs {
@@ -30,6 +30,30 @@ test "a correction shows on the batch, with who made it, why, and what it change
     expect tab.texts(css(".timeline strong")) == ["Manager corrected it", "Ann recorded it"]
     expect tab.texts(css(".change"))
       == ["Cleaning: cleaned first → not cleaned first", "Cans: 3500–3799 → 3500–3700"]
+  })
+}
+
+test "a correction of several parts lists just those, in the sheet's order"
+    with scenarios, test_tabs {
+  play(() => {
+    cannery = cannery_with_shipments()
+    cannery.correct("B-5", (edit sheet) => {
+      sheet.code = "B-5a"
+      sheet.product = "Bean salad"
+      sheet.tank_id = cannery.id("Tank C")
+      sheet.delivery_ids = [cannery.id("D-40"), cannery.id("D-42")]
+      sheet.leftover_ids = []
+    })
+
+    expect cannery.ann.open_tab("/desk/batches/{cannery.id("B-5")}").texts(css(".change")) == [
+      "Code: B-5 → B-5a",
+      "Product: Mixed vegetables → Bean salad",
+      "Tank: Tank B → Tank C",
+      "Deliveries: D-42 → D-40, D-42",
+      "Leftovers: B-3 → none",
+    ]
+    expect cannery.open_delivery(cannery.ann, "D-41").texts(css(".ranges li"))
+      == ["2000–2899", "6000–6099"]
   })
 }
 

@@ -9,7 +9,7 @@ import ./account { sign_in_by_form }
 import ./deliveries { Delivery }
 import ./main { play }
 import ./roles { Role }
-import ./sample { sample_cannery, verdict_on }
+import ./sample { cannery_with_shipments, sample_cannery, verdict_on }
 import ./batch_lists
 
 test "each mistake on a sheet is explained" with scenarios {
@@ -269,6 +269,18 @@ test "batches can be put in order of their cans" with scenarios, test_tabs {
     cannery.record(11, "A", true, ["D-40"], 5000, 5999)
     tab = cannery.ann.open_tab("/desk/batches?sort=-cans")
     expect tab.texts(css(".row-link"))[..4] == ["B-10", "B-9", "B-11", "B-8"]
+  })
+}
+
+test "batches of one product are in the order that they started, or in just the reverse"
+    with scenarios, test_tabs {
+  play(() => {
+    tab = cannery_with_shipments().ann.open_tab("/desk/batches")
+    codes: List<Text> = ["B-1", "B-2", "B-3", "B-6", "B-4", "B-5", "B-7", "B-8", "B-9", "B-10"]
+    tab.click("Product")
+    expect tab.texts(css(".row-link")) == codes
+    tab.click("Product")
+    expect tab.texts(css(".row-link")) == codes.reversed()
   })
 }
 

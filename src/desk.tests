@@ -1,11 +1,12 @@
 import calls { Edit }
 import test_tabs { css, open_tab }
 import server/scenarios { wait }
-import ./account { sign_in_by_form }
+import ./account { sign_in_by_form, signed_in }
 import ./main { play }
 import ./people { invited }
 import ./sample { cannery_with_shipments, publication, sample_cannery }
-import ./deliveries
+import ./deliveries { Delivery }
+import ./stores { Store }
 import ./batches
 import ./returns
 
@@ -15,6 +16,18 @@ test "staff reach an empty desk from the shoppers' page" with scenarios, test_ta
     tab.click("Staff")
     sign_in_by_form(tab, "manager", "a-password")
     expect tab.is_visible("No delivery is under suspicion.")
+  })
+}
+
+test "an empty server says what has to be added first" with scenarios, test_tabs {
+  play(() => {
+    tab = signed_in("manager").open_tab("/desk/tanks")
+    expect tab.is_visible("No tanks have been added yet.")
+    tab.visit("/desk/batches/new")
+    expect tab.texts(css(".alert")) == ["A batch needs a tank. Add one first."]
+    tab.visit("/desk/shipments")
+    expect tab.texts(css(".alert")) == ["A shipment needs a store. Add one first."]
+      and not tab.is_visible("Record a shipment")
   })
 }
 
@@ -145,5 +158,33 @@ test "each recall in force shows how many stores are to call, and how many cans 
     cannery.withdraw("D-41")
     wait(15s)
     expect tab.count(css(".follow-up")) == 0
+  })
+}
+
+test "the latest corrections of every kind are listed newest first, and only a delivery's are spelled out"
+    with scenarios, test_tabs {
+  play(() => {
+    cannery = cannery_with_shipments()
+    (ann, store_id, delivery_id) = (cannery.ann, cannery.id("Birch"), cannery.id("D-42"))
+    cannery.set_cleaned("B-4", false)
+    wait(1m)
+    store = Store { name: "Birch Grocers", contact: "Bea, 555-0102" }
+    new_contact = Edit.of(store, Store { ..store, contact: "Bo, 555-0199" })
+    _ = ann.send(Server.stores.correct(store_id, new_contact, "Bea has left"))
+    wait(1m)
+    delivery = ann.send(Server.deliveries.one(delivery_id))
+    new_supplier = Edit.of(delivery, Delivery { ..delivery, supplier: "Hill Farm" })
+    _ = ann.send(Server.deliveries.correct(delivery_id, new_supplier, "Misread the note"))
+    wait(1m)
+    ann.send(cannery.unshipment("4000–4399"))
+
+    tab = ann.open_tab("/desk")
+    expect tab.texts(css(".timeline strong")) == [
+      "Ann removed shipment 4000–4399",
+      "Ann corrected delivery D-42",
+      "Ann corrected store Birch Grocers",
+      "Ann corrected B-4",
+    ]
+    expect tab.texts(css(".change")) == ["Supplier: Ash Farm → Hill Farm"]
   })
 }

@@ -3,6 +3,7 @@ import test_tabs { BrowserTab, css }
 import server/scenarios
 import ./account { sign_in_by_form }
 import ./main { play }
+import ./people { id_of }
 import ./sample { cannery_with_shipments, sample_cannery }
 
 // `opener` is the button or link that leads to the form.
@@ -65,6 +66,29 @@ test "signing out erases a draft, and the message about that can be dismissed"
     tab.visit("/desk/batches/new")
     sign_in_by_form(tab, "ann", "a-password")
     expect tab.value("Product") == ""
+  })
+}
+
+test "a finding outlasts its tab, but not its author's sign-in" with scenarios, test_tabs {
+  play(() => {
+    cannery = cannery_with_shipments()
+    first_tab = cannery.open_delivery(cannery.ann, "D-41")
+    first_tab.click("Flag as suspect")
+    first_tab.type("What was found?", "Toxin in B-2")
+    first_tab.close()
+
+    was_disabled = each(false, true)
+    if was_disabled {
+      ann_id = id_of(cannery.manager, "Ann")
+      for is_disabled in [true, false] {
+        cannery.manager.send(Server.people.set_disabled(ann_id, is_disabled))
+      }
+    }
+
+    tab = cannery.open_delivery(cannery.ann, "D-41")
+    if was_disabled { sign_in_by_form(tab, "ann", "a-password") }
+    tab.click("Flag as suspect")
+    expect tab.value("What was found?") == if was_disabled { "" } else { "Toxin in B-2" }
   })
 }
 

@@ -4,7 +4,7 @@ import ./main { play }
 import ./batches
 import ./records { Sheet }
 import ./tanks
-import ./sample { Cannery, sample_cannery }
+import ./sample { cannery_with_shipments, sample_cannery }
 
 test "a trace shows its totals, its ranges, and why each batch is caught or spared"
     with scenarios, test_tabs {
@@ -27,6 +27,19 @@ test "a trace shows its totals, its ranges, and why each batch is caught or spar
     expect tab.texts(css(".spared a")) == ["B-6", "B-10"]
     expect tab.texts(css(".spared .causes p"))
       == ["Tank A was cleaned after B-3", "Tank B was cleaned after B-7"]
+  })
+}
+
+test "a delivery that no batch has used can be flagged, and has nothing to publish or to show"
+    with scenarios, test_tabs {
+  play(() => {
+    var cannery = cannery_with_shipments()
+    cannery.receive("D-43", "Peas", "Hill Farm")
+    tab = cannery.open_delivery(cannery.manager, "D-43")
+    expect tab.is_visible("Not under suspicion")
+      and tab.is_visible("No batch on record has used this delivery.")
+      and tab.is_visible("Flag as suspect")
+    expect not tab.is_visible("Publish a notice") and not tab.is_visible("Where the cans went")
   })
 }
 
