@@ -66,7 +66,7 @@ def run_recalls():
     expected = {"id": bad, "to_call": 100, "shipped": caught * CANS_PER_BATCH, "back": caught // 2 * 400}
     assert expected in call("desk/progress")
 
-    open_screen("the desk", ["desk/open_recalls", "desk/progress", "desk/recent_amendments", "tanks/list"])
+    open_screen("the desk", ["desk/open_recalls", "desk/progress", "desk/latest_corrections", "tanks/list"])
     parts = ["traces", "recalls", "destinations", "store_calls"]
     open_screen("a delivery", [f"{part}/of_delivery" for part in parts] + ["notices/proposal"], id=bad)
     query = {"search": "", "filter": "", "sort": "", "page": 1, "page_size": 1_000}

@@ -4,11 +4,10 @@
 import calls
 import server/backend { User }
 import server/private_rows { Private }
-import server/store { Row, Table }
 import ../share/cans { CanNumber, CanRange }
 import ./records {
-  Batch, Call, Correction, Entry, Flag, Notice, Return, Revision, SavedDelivery, SavedStore,
-  Shipment, Store, Tank,
+  Batch, Call, DeliveryCorrection, Flag, History, Notice, Return, SavedDelivery, SavedStore, Sheet,
+  Shipment, Store, Tank, Version, Versioned,
 }
 import ./roles { Role }
 import ./state { State }
@@ -59,23 +58,11 @@ pub fn delivery(db: State, user: User, id: Str) -> SavedDelivery {
 }
 
 // Oldest first.
-pub fn corrections(db: State, _user: User, delivery_id: Str) -> List<Correction> {
-  db.corrections.all().under(delivery_id).values()
-}
-
-// Oldest first.
 pub fn batches(db: State, _user: User) -> List<Batch> { db.batches_in_order() }
 
 pub fn batch(db: State, _user: User, id: Str) -> Batch {
   db.batches.get(id)
     else fail calls.not_found("That batch isn't on record. It may have been removed.")
-}
-
-// Oldest first. A batch that has been removed still has one.
-pub fn history(db: State, _user: User, batch_id: Str) -> List<Entry> {
-  entries = db.history.all().under(batch_id).values()
-  if entries.is_empty() { fail calls.not_found("That batch isn't on record.") }
-  entries
 }
 
 // Oldest first.
@@ -88,25 +75,6 @@ pub fn ever_suspected(db: State, _user: User) -> Set<Text> {
   Set.of(db.flags.all().keys().map(((id, _)) => copy id) + db.notices.all().keys())
 }
 
-// Every correction and removal of a batch, with the batch's id.
-pub fn amendments(db: State, _user: User) -> List<(Text, Entry)> { later_entries(db.history) }
-
-// Leaves out each record's first entry, which only says that it was recorded.
-fn later_entries<T: Copy + Owned + Row>(entries: Table<(Text, Int), T>) -> List<(Text, T)> {
-  var found = List<(Text, T)>()
-  for row in entries.all() {
-    (id, place) = row.key()
-    if place > 0 { found.push((id, row.value())) }
-  }
-
-  found
-}
-
-// Every correction of a delivery, with the delivery's id.
-pub fn all_corrections(db: State, _user: User) -> List<(Text, Correction)> {
-  db.corrections.all().map(row => (copy row.key().0, row.value()))
-}
-
 pub fn stores(db: State, _user: User) -> Map<Text, SavedStore> {
   claim every id: Text { result.get(id) == db.stores.row(id) }
 
@@ -115,18 +83,6 @@ pub fn stores(db: State, _user: User) -> Map<Text, SavedStore> {
 
 pub fn store(db: State, _user: User, id: Str) -> Store {
   db.stores.get(id)?.details else fail calls.not_found("That store isn't on record.")
-}
-
-// Oldest first.
-pub fn store_history(db: State, _user: User, id: Str) -> List<Revision<Store>> {
-  entries = db.store_history.all().under(id).values()
-  if entries.is_empty() { fail calls.not_found("That store isn't on record.") }
-  entries
-}
-
-// Every correction of a store, with the store's id.
-pub fn store_amendments(db: State, _user: User) -> List<(Text, Revision<Store>)> {
-  later_entries(db.store_history)
 }
 
 // With their ids, in the order that they were recorded.
@@ -142,18 +98,6 @@ pub fn shipments(db: State, _user: User) -> List<(Text, Shipment)> {
 pub fn shipment(db: State, _user: User, id: Str) -> Shipment {
   db.shipments.get(id)
     else fail calls.not_found("That shipment isn't on record. It may have been removed.")
-}
-
-// Oldest first. A shipment that has been removed still has one.
-pub fn shipment_history(db: State, _user: User, id: Str) -> List<Revision<Shipment>> {
-  entries = db.shipment_history.all().under(id).values()
-  if entries.is_empty() { fail calls.not_found("That shipment isn't on record.") }
-  entries
-}
-
-// Every correction and removal of a shipment, with the shipment's id.
-pub fn shipment_amendments(db: State, _user: User) -> List<(Text, Revision<Shipment>)> {
-  later_entries(db.shipment_history)
 }
 
 // With their keys, oldest first.
@@ -182,6 +126,60 @@ pub fn returns(db: State, _user: User) -> List<(Text, Return)> {
 
 pub fn one_return(db: State, _user: User, id: Str) -> Return {
   db.returns.get(id) else fail calls.not_found("That return isn't on record.")
+}
+
+// ## Reading a history
+// Each is oldest first. A batch or a shipment that has been removed still has one.
+
+pub fn batch_history(db: State, _user: User, id: Str) -> List<Version<Sheet>> {
+  versions_in(db.batch_history, id) else fail calls.not_found("That batch isn't on record.")
+}
+
+pub fn store_history(db: State, _user: User, id: Str) -> List<Version<Store>> {
+  versions_in(db.store_history, id) else fail calls.not_found("That store isn't on record.")
+}
+
+pub fn shipment_history(db: State, _user: User, id: Str) -> List<Version<Shipment>> {
+  versions_in(db.shipment_history, id) else fail calls.not_found("That shipment isn't on record.")
+}
+
+pub fn delivery_history(db: State, _user: User, id: Str) -> List<DeliveryCorrection> {
+  db.delivery_history.all().under(id).values()
+}
+
+fn versions_in<T: Versioned>(history: History<T>, id: Str) -> List<Version<T>>? {
+  versions = history.all().under(id).values()
+  if versions.is_empty() { none } else { versions }
+}
+
+// ## Reading every correction of one kind
+// Each comes with its record's id. A removal counts as a correction.
+
+pub fn batch_corrections(db: State, _user: User) -> List<(Text, Version<Sheet>)> {
+  corrections_in(db.batch_history)
+}
+
+pub fn store_corrections(db: State, _user: User) -> List<(Text, Version<Store>)> {
+  corrections_in(db.store_history)
+}
+
+pub fn shipment_corrections(db: State, _user: User) -> List<(Text, Version<Shipment>)> {
+  corrections_in(db.shipment_history)
+}
+
+pub fn delivery_corrections(db: State, _user: User) -> List<(Text, DeliveryCorrection)> {
+  db.delivery_history.all().map(row => (copy row.key().0, row.value()))
+}
+
+// Leaves out each record's first version, which only says that it was recorded.
+fn corrections_in<T: Versioned>(history: History<T>) -> List<(Text, Version<T>)> {
+  var found = List<(Text, Version<T>)>()
+  for row in history.all() {
+    (id, place) = row.key()
+    if place > 0 { found.push((id, row.value())) }
+  }
+
+  found
 }
 
 // ## What's public

@@ -57,7 +57,7 @@ test "a correction of several parts lists just those, in the sheet's order"
   })
 }
 
-test "a correction that changes nothing leaves no entry" with scenarios, test_tabs {
+test "a correction that changes nothing adds no version" with scenarios, test_tabs {
   play(() => {
     cannery = sample_cannery()
     id = cannery.id("B-4")
@@ -181,7 +181,7 @@ test "however people rename themselves, every history still has the name that th
     versions = ann.send(Server.batch_history.versions(cannery.id("B-3")))
     events = ann.send(Server.recalls.of_delivery(delivery_id)).events
     authors = versions.map(it => copy it.author)
-      + ann.send(Server.desk.recent_amendments()).map(it => copy it.author)
+      + ann.send(Server.desk.latest_corrections()).map(it => copy it.author)
       + events.map(it => copy it.author)
     expect authors.map(author => joining_name_in(author)) == ["Ann", "Ann", "Ann", "Ann", "Manager"]
   })

@@ -2,7 +2,8 @@
 import calls { Edit, Seen }
 import server/backend { Tx, User }
 import ./access
-import ./records { Batch, Entry, EntryKind }
+import ./histories
+import ./records { Batch }
 import ./sheet_checks { check_sheet }
 import ./state { State }
 
@@ -15,7 +16,7 @@ export mutation record(_user: User, edit db: State, edit tx: Tx, sheet: Sheet) -
   id = tx.new_id()
   check_sheet(db, tx.now, id, sheet)
   db.batches.insert(id, Batch { id, sheet })
-  add_to_history(edit db, tx, id, :recorded, sheet, "")
+  histories.add(edit db.batch_history, tx, id, :recorded, sheet, "")
   id
 }
 
@@ -43,7 +44,7 @@ export mutation correct(
   }
 
   db.batches.put(id, Batch { id, sheet })
-  add_to_history(edit db, tx, id, :corrected, sheet, reason)
+  histories.add(edit db.batch_history, tx, id, :corrected, sheet, reason)
   sheet
 }
 
@@ -64,10 +65,5 @@ export mutation remove(
   }
 
   db.batches.remove(id)
-  add_to_history(edit db, tx, id, :removed, saved.sheet, reason)
-}
-
-fn add_to_history(edit db: State, tx: Tx, id: Text, kind: EntryKind, sheet: Sheet, reason: Str) {
-  entry = Entry { kind, sheet, reason, author_id: tx.user_id, at: tx.now }
-  db.history.insert((id, db.history.count_under(id)), entry)
+  histories.add(edit db.batch_history, tx, id, :removed, saved.sheet, reason)
 }

@@ -10,7 +10,7 @@ import ./access
 import ./days
 import ./look_alikes { look_of }
 import ./recalls { Stage }
-import ./records { Correction, Reason, SavedDelivery }
+import ./records { DeliveryCorrection, Reason, SavedDelivery }
 import ./searches
 import ./state { cannery, State }
 
@@ -80,7 +80,7 @@ export mutation correct(
   if details.code != saved.details.code { check_code(user, db, id, details.code) }
   days.check_has_come(details.received_on, tx.now, field: "received_on")
   saved.details = details
-  correction = Correction {
+  correction = DeliveryCorrection {
     before: db.deliveries.get(id) else panic("it was just read"),
     after: Private(cannery, saved),
     reason: Private(cannery, Text(reason)),
@@ -89,7 +89,7 @@ export mutation correct(
   }
 
   db.deliveries.put(id, correction.after)
-  db.corrections.insert((id, db.corrections.count_under(id)), correction)
+  db.delivery_history.insert((id, db.delivery_history.count_under(id)), correction)
   details
 }
 

@@ -2,7 +2,7 @@
 import server/backend { User }
 import ./access
 import ./account
-import ./records { Correction, Delivery }
+import ./records { DeliveryCorrection, Delivery }
 import ./state { State }
 
 pub data ShownCorrection {
@@ -15,10 +15,10 @@ pub data ShownCorrection {
 
 // Oldest first.
 export query corrections(user: User, db: State, id: Text) -> List<ShownCorrection> {
-  access.corrections(db, user, id).map(correction => shown(user, db, correction))
+  access.delivery_history(db, user, id).map(correction => shown(user, db, correction))
 }
 
-pub fn shown(user: User, db: State, correction: Correction) -> ShownCorrection {
+pub fn shown(user: User, db: State, correction: DeliveryCorrection) -> ShownCorrection {
   ShownCorrection {
     before: access.inside(user, correction.before).details,
     after: access.inside(user, correction.after).details,

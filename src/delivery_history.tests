@@ -98,10 +98,10 @@ test "of two people who correct a delivery at once, one is refused and the other
     })
 
     saved = cannery.ann.send(Server.deliveries.one(id))
-    [entry] =
+    [correction] =
       cannery.ann.send(Server.delivery_history.corrections(id)) else panic("there should be one")
-    expect entry.before == delivery and entry.after == saved
-    expect entry.author == if saved.code == "X-0" { "Ann" } else { "Manager" }
+    expect correction.before == delivery and correction.after == saved
+    expect correction.author == if saved.code == "X-0" { "Ann" } else { "Manager" }
   })
 }
 
@@ -117,7 +117,7 @@ test "the desk lists the latest ten corrections, whether of batches or of delive
       _ = cannery.ann.send(Server.deliveries.correct(id, change, "A slip"))
     }
 
-    codes = cannery.ann.send(Server.desk.recent_amendments()).map(it => match it.change {
+    codes = cannery.ann.send(Server.desk.latest_corrections()).map(it => match it.change {
       :batch(code, _) => copy code
       :delivery(_, after) => Text(after.code)
       else => panic("nothing else was corrected")

@@ -7,7 +7,7 @@ import ./delivery_history { ShownCorrection }
 import ./destinations
 import ./explaining
 import ./recalls { Stage }
-import ./records { Delivery, EntryKind, Revision }
+import ./records { Delivery, Version, VersionKind }
 import ./state { State }
 import ./tracing
 
@@ -71,46 +71,40 @@ export query progress(user: User, db: State) -> List<Progress> {
 }
 
 pub type Change =
-  | batch(code: Text, kind: EntryKind)
+  | batch(code: Text, kind: VersionKind)
   | delivery(before: Delivery, after: Delivery)
   | store(name: Text)
-  | shipment(cans: CanRange, kind: EntryKind)
+  | shipment(cans: CanRange, kind: VersionKind)
 
 // `id` is that of the record which was changed.
-pub data Amendment { id: Text, change: Change, reason: Text, author: Text, at: Moment }
+pub data ListedCorrection { id: Text, change: Change, reason: Text, author: Text, at: Moment }
 
-const max_amendments = 10
+const max_corrections = 10
 
 // A correction can shrink a trace, so the desk shows who has made the latest ones.
-export query recent_amendments(user: User, db: State) -> List<Amendment> {
-  to_batches = access.amendments(db, user).map(((id, entry)) => Amendment {
-    id,
-    change: :batch(entry.sheet.code, entry.kind),
-    reason: entry.reason,
-    author: account.name_of(db, entry.author_id),
-    at: entry.at,
-  })
+export query latest_corrections(user: User, db: State) -> List<ListedCorrection> {
+  to_batches = access.batch_corrections(db, user)
+    .map(((id, version)) => listed(db, id, version, :batch(version.details.code, version.kind)))
 
-  to_deliveries = access.all_corrections(db, user).map(((id, correction)) => {
+  to_deliveries = access.delivery_corrections(db, user).map(((id, correction)) => {
     ShownCorrection { before, after, reason, author, at } =
       delivery_history.shown(user, db, correction)
-    Amendment { id, change: :delivery(before, after), reason, author, at }
+    ListedCorrection { id, change: :delivery(before, after), reason, author, at }
   })
 
-  to_stores = access.store_amendments(db, user)
-    .map(((id, entry)) => amendment_of(db, id, entry, :store(entry.details.name)))
+  to_stores = access.store_corrections(db, user)
+    .map(((id, version)) => listed(db, id, version, :store(version.details.name)))
 
-  to_shipments = access.shipment_amendments(db, user)
-    .map(((id, entry)) => amendment_of(db, id, entry, :shipment(entry.details.cans, entry.kind)))
+  to_shipments = access.shipment_corrections(db, user)
+    .map(((id, version)) => listed(db, id, version, :shipment(version.details.cans, version.kind)))
 
-  var newest = (to_batches + to_deliveries + to_stores + to_shipments)
-    .sorted_by(amendment => amendment.at)
-    .reversed()
-  newest.truncate(max_amendments)
+  var newest =
+    (to_batches + to_deliveries + to_stores + to_shipments).sorted_by(it => it.at).reversed()
+  newest.truncate(max_corrections)
   newest
 }
 
-fn amendment_of<T: Owned>(db: State, id: Text, entry: Revision<T>, change: Change) -> Amendment {
-  author = account.name_of(db, entry.author_id)
-  Amendment { id, change, reason: entry.reason, author, at: entry.at }
+fn listed<T: Owned>(db: State, id: Text, version: Version<T>, change: Change) -> ListedCorrection {
+  author = account.name_of(db, version.author_id)
+  ListedCorrection { id, change, reason: version.reason, author, at: version.at }
 }

@@ -9,7 +9,9 @@ pub fn ledger_of(cannery: Cannery) -> Ledger {
   var filled = Ledger {}
   for name, id in cannery.ids {
     if name.starts_with("D-") { filled.folders[id] = Folder {} }
-    if name.starts_with("B-") { filled.sheets[id] = cannery.ann.send(Server.batches.sheet_of(id)) }
+    if name.starts_with("B-") {
+      filled.sheets[id] = cannery.ann.send(Server.batches.sheet_of(id))
+    }
   }
 
   filled

@@ -9,7 +9,6 @@ import ./main { play }
 import ./sample {
   Cannery, cannery_with_shipments, publication, shoppers_replies, telling, withdrawal,
 }
-import ./batches
 import ./desk
 import ./destinations
 import ./returns

@@ -14,11 +14,11 @@ pub type Status = Int where 400 <= it <= 504
 pub type Seconds = Int where 0 <= it <= 70
 
 // What a page may say that would reassure a shopper, and the queries that it learns that from.
-pub table AllClear  | words: Str                          | queries: [Str] {
-  can           | "Can 2250 is not recalled"          | ["check"]
-  case          | "None of these 24 cans is recalled" | ["check_case"]
-  none_in_force | "No recall notice is in force."     | ["notices"]
-  withdrawal    | "A second test found nothing."      | ["notice", "notices"]
+pub table AllClear | words: Str                          | queries: [Str] {
+  can              | "Can 2250 is not recalled"          | ["check"]
+  case             | "None of these 24 cans is recalled" | ["check_case"]
+  none_in_force    | "No recall notice is in force."     | ["notices"]
+  withdrawal       | "A second test found nothing."      | ["notice", "notices"]
 }
 
 // The fault is for the calls whose names end in `only`. `given` has the last time that each

@@ -42,10 +42,10 @@ pub fn secrets_change_no_reply(edit db: State, other: State, question: Question)
 
   before = reply_to(db, question)
   db.deliveries = copy other.deliveries
-  db.corrections = copy other.corrections
+  db.delivery_history = copy other.delivery_history
   db.flags = copy other.flags
   db.tanks = copy other.tanks
-  db.history = copy other.history
+  db.batch_history = copy other.batch_history
   db.names = copy other.names
   db.joining_names = copy other.joining_names
   db.inviters = copy other.inviters

@@ -1,6 +1,7 @@
 // What the cannery writes down. A form shows the message that follows each `where`.
 import time
 import server/private_rows { Private }
+import server/store
 import ../share/cans { CanRange }
 
 // A short name that's painted on a tank, or written on a delivery note or a batch sheet.
@@ -14,15 +15,6 @@ pub type Reason = Text
 pub data Tank { name: Code }
 pub data Delivery { code: Code, produce: Name, supplier: Name, received_on: time.Date }
 pub data SavedDelivery { details: Delivery }
-
-// One entry in a delivery's history, with its row before and after.
-pub data Correction {
-  before: Private<SavedDelivery>,
-  after: Private<SavedDelivery>,
-  reason: Private<Text>,
-  author_id: Text,
-  at: Moment,
-}
 
 pub type Ids = List<Text>
   where it.size <= 50 and Set.of(it).size == it.size, "Choose up to 50, each only once."
@@ -50,12 +42,6 @@ pub fn Sheet.has_can(self, number: Int) -> Bool {
 }
 
 pub data Batch { id: Text, sheet: Sheet }
-
-pub type EntryKind = recorded | corrected | removed
-
-// One entry in a batch's history. It has the sheet as it was saved, or as it was when it was
-// removed.
-pub data Entry { kind: EntryKind, sheet: Sheet, reason: Text, author_id: Text, at: Moment }
 
 // Someone raised a flag on a delivery, or a manager dismissed one. `notice_versions` is how many
 // versions its notice had then, since any later one answers the flag.
@@ -120,16 +106,6 @@ pub data Store { name: Name, contact: Contact }
 pub data SavedStore { details: Store }
 pub data Shipment { store_id: Text, shipped_on: time.Date, cans: CanRange }
 
-// One entry in a store's or a shipment's history. It has the details as they were saved, or as they
-// were when it was removed.
-pub data Revision<T: Owned> {
-  kind: EntryKind,
-  details: T,
-  reason: Text,
-  author_id: Text,
-  at: Moment,
-}
-
 // Someone struck out a call or a return that was a mistake.
 pub data Strike { reason: Text, author_id: Text, at: Moment }
 
@@ -148,3 +124,38 @@ pub data Call {
 
 // These cans came back. Which store sent each is worked out from the shipments.
 pub data Return { cans: CanRange, author_id: Text, at: Moment, strike: Strike? = none }
+
+// ## Histories
+
+// The versions of every batch, of every store or of every shipment. The key is the record's id, and
+// the version's place in its history, from 0.
+pub type History<T: Versioned> = store.Table<(Text, Int), Version<T>>
+
+pub type VersionKind = recorded | corrected | removed
+
+// `details` are the record's as they were saved, or as they were when it was removed.
+pub data Version<T: Owned> {
+  kind: VersionKind,
+  details: T,
+  reason: Text,
+  author_id: Text,
+  at: Moment,
+}
+
+// Earlier releases saved a batch's `details` under another name, which is kept so that they and
+// this one can read each other's data.
+pub trait Versioned: store.Row + Copy + Equal + Owned { const saved_as: Str = "details" }
+
+pub Sheet is Versioned { saved_as = "sheet" }
+pub Store is Versioned
+pub Shipment is Versioned
+pub Version<T: Versioned> is store.Row { details as T.saved_as }
+
+// A delivery's history has only its corrections, so each has the row from before as well as after.
+pub data DeliveryCorrection {
+  before: Private<SavedDelivery>,
+  after: Private<SavedDelivery>,
+  reason: Private<Text>,
+  author_id: Text,
+  at: Moment,
+}

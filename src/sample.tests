@@ -211,7 +211,7 @@ pub fn Cannery.unshipment(self, label: Str) -> ExportCall<()> {
 
 fn Cannery.details_of(self, label: Str) -> Details {
   history = @ann.send(Server.shipment_lists.history(@id(label)))
-  history.versions.last()?.details.details else panic("a history has an entry")
+  history.versions.last()?.details.details else panic("a history has a version")
 }
 
 // The call that would record telling a store, as this person sees its row now.

@@ -6,7 +6,7 @@ import extra/data_table { Query, ServerPage }
 import server/backend { User }
 import ../share/cans { CanRange }
 import ./access
-import ./revisions { Version }
+import ./histories { ShownVersion }
 import ./searches
 import ./shipments { Details }
 import ./state { State }
@@ -59,17 +59,17 @@ export query list(user: User, db: State, query: Query) -> ServerPage<ShipmentRow
 pub data ShownShipment { details: Details, store: Text }
 
 // `versions` is oldest first, so the last is the shipment as it is now.
-pub data History { versions: List<Version<ShownShipment>>, unbatched: List<CanRange> }
+pub data ShipmentHistory { versions: List<ShownVersion<ShownShipment>>, unbatched: List<CanRange> }
 
-export query history(user: User, db: State, id: Text) -> History {
-  entries = access.shipment_history(db, user, id)
-  versions = entries.map(entry => {
-    store = access.store(db, user, entry.details.store_id).name
-    revisions.shown(db, entry, ShownShipment {
-      details: shipments.details_of(entry.details),
+export query history(user: User, db: State, id: Text) -> ShipmentHistory {
+  saved = access.shipment_history(db, user, id)
+  versions = saved.map(version => {
+    store = access.store(db, user, version.details.store_id).name
+    histories.shown(db, version, ShownShipment {
+      details: shipments.details_of(version.details),
       store,
     })
   })
 
-  History { versions, unbatched: db.unbatched(entries[entries.size - 1].details.cans) }
+  ShipmentHistory { versions, unbatched: db.unbatched(saved[saved.size - 1].details.cans) }
 }

@@ -89,7 +89,7 @@ test "a viewer, or someone who hasn't seen a correction, can't change a shipment
     expect viewer.send(late_removal) fails e and e.kind is :forbidden
     expect viewer.send(late_correction) fails e and e.kind is :forbidden
 
-    // The second changes nothing, so it adds no entry.
+    // The second changes nothing, so it adds no version.
     for _ in 0..2 {
       _ = cannery.ann.send(cannery.reshipment("4000–4399", cannery.shipment("Birch", 4000, 4399)))
     }

@@ -5,8 +5,8 @@ import server/backend { Tx, User }
 import ../share/cans { CanNumber, CanRange, covers }
 import ./access
 import ./days
-import ./records { EntryKind, Reason, Shipment }
-import ./revisions
+import ./histories
+import ./records { Reason, Shipment }
 import ./state { State }
 import ./stock
 
@@ -24,7 +24,7 @@ export mutation record(user: User, edit db: State, edit tx: Tx, details: Details
   id = tx.new_id()
   shipment = checked(user, db, tx.now, details, had: [])
   db.shipments.insert(id, shipment)
-  add_to_history(edit db, tx, id, :recorded, shipment, "")
+  histories.add(edit db.shipment_history, tx, id, :recorded, shipment, "")
   id
 }
 
@@ -51,7 +51,7 @@ export mutation correct(
   shipment = checked(user, db, tx.now, details, had: [saved.cans])
   check_none_back(db, saved.cans, keeps: [shipment.cans])
   db.shipments.put(id, shipment)
-  add_to_history(edit db, tx, id, :corrected, shipment, reason)
+  histories.add(edit db.shipment_history, tx, id, :corrected, shipment, reason)
   details
 }
 
@@ -69,7 +69,7 @@ export mutation remove(
   seen.check_unchanged(details_of(saved))
   check_none_back(db, saved.cans, keeps: [])
   db.shipments.remove(id)
-  add_to_history(edit db, tx, id, :removed, saved, reason)
+  histories.add(edit db.shipment_history, tx, id, :removed, saved, reason)
 }
 
 pub fn details_of(shipment: Shipment) -> Details {
@@ -142,16 +142,4 @@ fn check_none_back(db: State, had: CanRange, keeps: [CanRange]) {
       "Can {dropped.first} has come back, so it has to stay shipped. If that return was a mistake, strike it out first."
     )
   }
-}
-
-fn add_to_history(
-  edit db: State,
-  tx: Tx,
-  id: Text,
-  kind: EntryKind,
-  shipment: Shipment,
-  reason: Str,
-) {
-  place = db.shipment_history.count_under(id)
-  db.shipment_history.insert((id, place), revisions.entry(tx, kind, shipment, reason))
 }

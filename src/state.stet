@@ -9,8 +9,8 @@ import ./indexes {
   BatchIndexes, DeliveryIndexes, ReturnIndexes, ShipmentIndexes, StoreIndexes, TankIndexes,
 }
 import ./records {
-  Batch, Call, Correction, Entry, Flag, Notice, Return, Revision, SavedDelivery, SavedStore, Sheet,
-  Shipment, Store, Strike, Tank,
+  Batch, Call, DeliveryCorrection, Flag, History, Notice, Return, SavedDelivery, SavedStore, Sheet,
+  Shipment, Store, Strike, Tank, Version,
 }
 import ./roles { Role }
 import ./stock
@@ -24,7 +24,7 @@ pub type UserName = Text
 // in.
 pub const cannery = "cannery"
 
-// Each table's key is its row's id, unless a comment says otherwise.
+// Each table's key is its row's id, unless a comment says otherwise or it's a `History`.
 pub type State {
   // By user id. Show these to others, and not email addresses.
   pub names: store.Table<Text, UserName> = store.Table(),
@@ -39,30 +39,27 @@ pub type State {
     store.Table(),
 
   // By the delivery's id, and the correction's place in its history, from 0.
-  pub corrections: store.Table<(Text, Int), Correction> = store.Table(),
+  pub delivery_history: store.Table<(Text, Int), DeliveryCorrection> = store.Table(),
   pub batches: store.Table<Text, Batch, store.InMemory, BatchIndexes> = store.Table(),
-
-  // By the batch's id, and the entry's place in its history, from 0.
-  pub history: store.Table<(Text, Int), Entry> = store.Table(),
+  pub batch_history: History<Sheet> = store.Table(),
   pub notices: store.Table<Text, Notice> = store.Table(),  // by the delivery's id
 
   // By the delivery's id, and the flag's place among that delivery's, from 0.
   pub flags: store.Table<(Text, Int), Flag> = store.Table(),
   pub stores: store.Table<Text, SavedStore, store.InMemory, StoreIndexes> = store.Table(),
-
-  // By the store's id, and the entry's place in its history, from 0.
-  pub store_history: store.Table<(Text, Int), Revision<Store>> = store.Table(),
+  pub store_history: History<Store> = store.Table(),
   pub shipments: store.Table<Text, Shipment, store.InMemory, ShipmentIndexes> = store.Table(),
-
-  // By the shipment's id, and the entry's place in its history, from 0.
-  pub shipment_history: store.Table<(Text, Int), Revision<Shipment>> = store.Table(),
+  pub shipment_history: History<Shipment> = store.Table(),
 
   // By the delivery's id, and the call's place among that delivery's, from 0.
   pub calls: store.Table<(Text, Int), Call> = store.Table(),
   pub returns: store.Table<Text, Return, store.InMemory, ReturnIndexes> = store.Table(),
 }
 
-pub State is store.Tables
+// These two tables are saved under the names that earlier releases gave them.
+pub State is store.Tables {
+  batch_history as "history", delivery_history as "corrections"
+}
 
 pub const database = saved_state.Database<State>.new()
 
@@ -90,9 +87,9 @@ pub State is saved_state.Stored {
       inviters: _,
       tanks,
       deliveries,
-      corrections,
+      delivery_history,
       batches,
-      history,
+      batch_history,
       notices,
       flags,
       stores,
@@ -138,9 +135,9 @@ pub State is saved_state.Stored {
     proved require kept_small
 
     is_in_history = batches.all_changes(before.batches, (id, _, batch) => {
-      entry = history.get((id, before.history.count_under(id))) else return false
+      entry = batch_history.get((id, before.batch_history.count_under(id))) else return false
       is_faithful = if batch is some(saved) {
-        entry.sheet == saved.sheet and entry.kind is not :removed
+        entry.details == saved.sheet and entry.kind is not :removed
       } else {
         entry.kind is :removed
       }
@@ -153,12 +150,13 @@ pub State is saved_state.Stored {
 
     kept_history = tx.keeps_rule(
       "a batch's history is never rewritten",
-      history.all_old_rows(before.history, _ => false),
+      batch_history.all_old_rows(before.batch_history, _ => false),
     )
     proved require kept_history
 
-    are_real = history.all_changes(before.history, (key, _, _) => {
-      key.1 == before.history.count_under(key.0) and batches.get(key.0) != before.batches.get(key.0)
+    are_real = batch_history.all_changes(before.batch_history, (key, _, _) => {
+      key.1 == before.batch_history.count_under(key.0)
+        and batches.get(key.0) != before.batches.get(key.0)
     })
 
     kept_real = tx.keeps_rule("a batch's history has only real changes", are_real)
@@ -167,7 +165,7 @@ pub State is saved_state.Stored {
     // `invariants` stops a delivery from being removed.
     is_in_corrections = deliveries.all_changes(before.deliveries, (id, old_row, row) => {
       if old_row is none or row is none { return true }
-      entry = corrections.get((id, before.corrections.count_under(id))) else return false
+      entry = delivery_history.get((id, before.delivery_history.count_under(id))) else return false
       entry.before == old_row
         and entry.after == row
         and entry.author_id == tx.user_id
@@ -180,12 +178,12 @@ pub State is saved_state.Stored {
 
     kept_corrections = tx.keeps_rule(
       "a delivery's history is never rewritten",
-      corrections.all_old_rows(before.corrections, _ => false),
+      delivery_history.all_old_rows(before.delivery_history, _ => false),
     )
     proved require kept_corrections
 
-    are_real_corrections = corrections.all_changes(before.corrections, (key, _, _) => {
-      key.1 == before.corrections.count_under(key.0)
+    are_real_corrections = delivery_history.all_changes(before.delivery_history, (key, _, _) => {
+      key.1 == before.delivery_history.count_under(key.0)
         and before.deliveries.has(key.0)
         and deliveries.get(key.0) != before.deliveries.get(key.0)
     })
@@ -412,7 +410,7 @@ pub State is saved_state.Stored {
 
 // Whether the entry says what became of a row, who did that and when.
 fn is_true_entry<T: Owned + Equal>(
-  entry: Revision<T>,
+  entry: Version<T>,
   old_row: T?,
   row: T?,
   user_id: Str,

@@ -23,24 +23,24 @@ fn sheet_at(hour: Int) -> Sheet {
   }
 }
 
-fn entry_for(sheet: Sheet) -> Entry {
-  Entry { kind: :recorded, sheet, reason: "", author_id: "ann", at: Moment.epoch() }
+fn anns_version<T: Owned>(kind: records.VersionKind, take details: T) -> Version<T> {
+  Version { kind, details, reason: "", author_id: "ann", at: Moment.epoch() }
 }
 
 // Saves a batch and its history, without any of a mutation's checks.
 pub fn force_batch(edit db: State, id: Text, sheet: Sheet) {
   db.batches.put(id, Batch { id, sheet })
-  db.history.insert((id, db.history.count_under(id)), entry_for(sheet))
+  db.batch_history.insert((id, db.batch_history.count_under(id)), anns_version(:recorded, sheet))
 }
 
 fn force_removal(edit db: State, id: Text) {
   db.batches.remove(id)
-  db.history.insert((id, 1), Entry { ..entry_for(sheet_at(1)), kind: :removed })
+  db.batch_history.insert((id, 1), anns_version(:removed, sheet_at(1)))
 }
 
-fn correction_to(code: records.Code) -> Correction {
+fn correction_to(code: records.Code) -> DeliveryCorrection {
   reason = Private(cannery, Text("A slip"))
-  Correction {
+  DeliveryCorrection {
     before: beans("D-1"),
     after: beans(code),
     reason,
@@ -50,9 +50,9 @@ fn correction_to(code: records.Code) -> Correction {
 }
 
 // Changes the delivery's code to D-2, and puts this in its history.
-fn force_correction(edit db: State, correction: Correction) {
+fn force_correction(edit db: State, correction: DeliveryCorrection) {
   db.deliveries.put("beans", beans("D-2"))
-  db.corrections.insert(("beans", db.corrections.count_under("beans")), correction)
+  db.delivery_history.insert(("beans", db.delivery_history.count_under("beans")), correction)
 }
 
 fn edition_up_to(last: Int) -> Edition {
@@ -76,16 +76,12 @@ fn raised_flag() -> Flag {
   }
 }
 
-fn revision<T: Owned>(kind: records.EntryKind, take details: T) -> Revision<T> {
-  Revision { kind, details, reason: "", author_id: "ann", at: Moment.epoch() }
-}
-
 fn store_called(name: records.Name) -> Store { Store { name, contact: "555-0101" } }
 
 fn force_store(edit db: State, id: Text, name: records.Name) {
-  entry = revision(if db.stores.has(id) { :corrected } else { :recorded }, store_called(name))
-  db.stores.put(id, SavedStore { details: entry.details })
-  db.store_history.insert((id, db.store_history.count_under(id)), entry)
+  version = anns_version(if db.stores.has(id) { :corrected } else { :recorded }, store_called(name))
+  db.stores.put(id, SavedStore { details: version.details })
+  db.store_history.insert((id, db.store_history.count_under(id)), version)
 }
 
 fn to_alder(first: Int, last: Int) -> Shipment {
@@ -97,9 +93,9 @@ fn to_alder(first: Int, last: Int) -> Shipment {
 }
 
 fn force_shipment(edit db: State, id: Text, shipment: Shipment) {
-  entry = revision(if db.shipments.has(id) { :corrected } else { :recorded }, shipment)
+  version = anns_version(if db.shipments.has(id) { :corrected } else { :recorded }, shipment)
   db.shipments.put(id, shipment)
-  db.shipment_history.insert((id, db.shipment_history.count_under(id)), entry)
+  db.shipment_history.insert((id, db.shipment_history.count_under(id)), version)
 }
 
 fn call_to_alder() -> Call {
@@ -127,7 +123,7 @@ pub fn sample_state() -> State {
   var sample = State {}
   sample.tanks.insert("tank", Tank { name: "Tank A" })
   sample.deliveries.insert("beans", beans("D-1"))
-  sample.corrections.insert(("beans", 0), Correction {
+  sample.delivery_history.insert(("beans", 0), DeliveryCorrection {
     ..correction_to("D-1"),
     before: beans("D-0"),
   })
@@ -197,22 +193,24 @@ test "a viewer can't record a batch" {
 test "each change to a batch goes in its history, as it was made" {
   rule = "each change to a batch goes in its history"
   expect broken_rule(:manager, db => db.batches.remove("second")) == rule
-  true_entry = entry_for(sheet_at(3))
-  entry = each(
-    entry_for(sheet_at(4)),
-    Entry { ..true_entry, kind: :removed },
-    Entry { ..true_entry, author_id: "bo" },
-    Entry { ..true_entry, at: Moment.epoch() + 1h },
+  true_one = anns_version(:recorded, sheet_at(3))
+  version = each(
+    anns_version(:recorded, sheet_at(4)),
+    Version { ..true_one, kind: :removed },
+    Version { ..true_one, author_id: "bo" },
+    Version { ..true_one, at: Moment.epoch() + 1h },
   )
   expect broken_rule(:manager, db => {
     db.batches.put("new", Batch { id: "new", sheet: sheet_at(3) })
-    db.history.put(("new", 0), entry)
+    db.batch_history.put(("new", 0), version)
   }) == rule
 }
 
 test "a batch's history is never rewritten" {
-  expect broken_rule(:manager, db => db.history.put(("first", 0), entry_for(sheet_at(9))))
-    == "a batch's history is never rewritten"
+  expect broken_rule(
+    :manager,
+    db => db.batch_history.put(("first", 0), anns_version(:recorded, sheet_at(9))),
+  ) == "a batch's history is never rewritten"
 }
 
 test "a batch's history has only real changes" {
@@ -220,7 +218,7 @@ test "a batch's history has only real changes" {
   expect broken_rule(:manager, db => force_batch(edit db, "first", sheet_at(1))) == rule
   expect broken_rule(:manager, db => {
     force_batch(edit db, "new", sheet_at(3))
-    db.history.insert(each(("new", 1), ("other", 0)), entry_for(sheet_at(3)))
+    db.batch_history.insert(each(("new", 1), ("other", 0)), anns_version(:recorded, sheet_at(3)))
   }) == rule
 }
 
@@ -230,18 +228,19 @@ test "each change to a delivery goes in its history, as it was made" {
   true_one = correction_to("D-2")
   correction = each(
     correction_to("D-3"),
-    Correction { ..true_one, before: beans("D-3") },
-    Correction { ..true_one, author_id: "bo" },
-    Correction { ..true_one, at: Moment.epoch() + 1h },
+    DeliveryCorrection { ..true_one, before: beans("D-3") },
+    DeliveryCorrection { ..true_one, author_id: "bo" },
+    DeliveryCorrection { ..true_one, at: Moment.epoch() + 1h },
   )
   expect broken_rule(:manager, db => force_correction(edit db, correction)) == rule
 }
 
 test "a delivery's history is never rewritten, and has only real changes" {
   rule = "a delivery's history is never rewritten"
-  expect broken_rule(:manager, db => db.corrections.put(("beans", 0), correction_to("D-2"))) == rule
-  expect broken_rule(:manager, db => db.corrections.remove(("beans", 0))) == rule
-  expect broken_rule(:manager, db => db.corrections.put(("beans", 1), correction_to("D-1")))
+  expect broken_rule(:manager, db => db.delivery_history.put(("beans", 0), correction_to("D-2")))
+    == rule
+  expect broken_rule(:manager, db => db.delivery_history.remove(("beans", 0))) == rule
+  expect broken_rule(:manager, db => db.delivery_history.put(("beans", 1), correction_to("D-1")))
     == "a delivery's history has only real changes"
 }
 
@@ -395,27 +394,26 @@ test "a change to a store leaves the notices and the batches alone" {
 test "a store's history has each change as it was made, and nothing else" {
   rule = "a store's history has each change to it, and nothing else, for good"
   renamed = SavedStore { details: store_called("Birch") }
-  true_entry = revision(:corrected, renamed.details)
+  true_one = anns_version(:corrected, renamed.details)
   expect broken_rule(:manager, db => db.stores.put("alder", renamed)) == rule
-  expect broken_rule(:manager, db => db.store_history.put(("alder", each(0, 1)), true_entry))
-    == rule
+  expect broken_rule(:manager, db => db.store_history.put(("alder", each(0, 1)), true_one)) == rule
   expect broken_rule(:manager, db => db.store_history.remove(("alder", 0))) == rule
-  entry = each(
-    revision(:corrected, store_called("Cedar")),
-    Revision { ..true_entry, kind: :recorded },
-    Revision { ..true_entry, author_id: "bo" },
-    Revision { ..true_entry, at: Moment.epoch() + 1h },
+  version = each(
+    anns_version(:corrected, store_called("Cedar")),
+    Version { ..true_one, kind: :recorded },
+    Version { ..true_one, author_id: "bo" },
+    Version { ..true_one, at: Moment.epoch() + 1h },
   )
   expect broken_rule(:manager, db => {
     db.stores.put("alder", renamed)
-    db.store_history.put(("alder", 1), entry)
+    db.store_history.put(("alder", 1), version)
   }) == rule
 }
 
 test "a store can't be removed" {
   expect broken_rule(:manager, db => {
     db.stores.remove("alder")
-    db.store_history.put(("alder", 1), revision(:removed, store_called("Alder")))
+    db.store_history.put(("alder", 1), anns_version(:removed, store_called("Alder")))
   }) == "stores stay on record"
 }
 
@@ -427,20 +425,20 @@ test "a viewer can't change a shipment" {
 
 test "a shipment's history has each change as it was made, and nothing else" {
   rule = "a shipment's history has each change to it, and nothing else, for good"
-  true_entry = revision(:removed, to_alder(150, 199))
+  true_one = anns_version(:removed, to_alder(150, 199))
   expect broken_rule(:manager, db => db.shipments.remove("crate")) == rule
   expect broken_rule(:manager, db => db.shipments.put("crate", to_alder(150, 200))) == rule
-  expect broken_rule(:manager, db => db.shipment_history.put(("crate", each(0, 1)), true_entry))
+  expect broken_rule(:manager, db => db.shipment_history.put(("crate", each(0, 1)), true_one))
     == rule
-  entry = each(true_entry, revision(:removed, to_alder(150, 200)), Revision {
-    ..true_entry,
+  version = each(true_one, anns_version(:removed, to_alder(150, 200)), Version {
+    ..true_one,
     kind: :corrected,
   })
 
   expect broken_rule(:manager, db => {
     db.shipments.remove("crate")
-    db.shipment_history.put(("crate", 1), entry)
-  }) == if entry == true_entry { none } else { rule }
+    db.shipment_history.put(("crate", 1), version)
+  }) == if version == true_one { none } else { rule }
 }
 
 test "a shipment's store is on record, and no can is in two shipments" {

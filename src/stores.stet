@@ -4,9 +4,9 @@ import fields
 import unicode
 import server/backend { Tx, User }
 import ./access
+import ./histories { ShownVersion }
 import ./look_alikes { look_of }
-import ./records { EntryKind, Reason, SavedStore }
-import ./revisions { Version }
+import ./records { Reason, SavedStore }
 import ./state { State }
 
 pub type Store = records.Store
@@ -27,8 +27,8 @@ export query list(user: User, db: State) -> List<ListedStore> {
 }
 
 // Oldest first, so the last is the store as it is now.
-export query versions(user: User, db: State, id: Text) -> List<Version<Store>> {
-  access.store_history(db, user, id).map(entry => revisions.shown(db, entry, entry.details))
+export query versions(user: User, db: State, id: Text) -> List<ShownVersion<Store>> {
+  access.store_history(db, user, id).map(saved => histories.shown(db, saved, saved.details))
 }
 
 export mutation add(_user: User, edit db: State, edit tx: Tx, store: Store) -> Text {
@@ -36,7 +36,7 @@ export mutation add(_user: User, edit db: State, edit tx: Tx, store: Store) -> T
   id = tx.new_id()
   check_name(db, id, store.name)
   db.stores.insert(id, SavedStore { details: store })
-  add_to_history(edit db, tx, id, :recorded, store, "")
+  histories.add(edit db.store_history, tx, id, :recorded, store, "")
   id
 }
 
@@ -54,7 +54,7 @@ export mutation correct(
   if store == saved { return store }
   if store.name != saved.name { check_name(db, id, store.name) }
   db.stores.put(id, SavedStore { details: store })
-  add_to_history(edit db, tx, id, :corrected, store, reason)
+  histories.add(edit db.store_history, tx, id, :corrected, store, reason)
   store
 }
 
@@ -70,9 +70,4 @@ fn check_name(db: State, id: Str, name: Str) {
       fail calls.invalid("There's already a store called {other.details.name}.", field: "name")
     }
   }
-}
-
-fn add_to_history(edit db: State, tx: Tx, id: Text, kind: EntryKind, store: Store, reason: Str) {
-  place = db.store_history.count_under(id)
-  db.store_history.insert((id, place), revisions.entry(tx, kind, store, reason))
 }

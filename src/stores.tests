@@ -53,7 +53,7 @@ test "correcting a store takes a reason, goes in its history and is listed on th
   })
 }
 
-test "a store's correction that changes nothing adds no entry" with scenarios {
+test "a store's correction that changes nothing adds no version" with scenarios {
   play(() => {
     cannery = cannery_with_stores()
     id = cannery.id("Alder")

@@ -3,24 +3,26 @@ import calls
 import locale
 import ../../share/cans
 import ../../src/account
-import ../../src/batch_history { Version }
+import ../../src/batch_history { ShownSheet }
 import ../../src/batches { Sheet }
 import ../../src/desk
 import ./layout { Desk }
 import ./ranges { count_cans }
 import ./reason_dialog { ReasonDialog }
+import ./version_history { VersionHistory }
 
 view BatchScreen(id: Text) at "/desk/batches/{id}" in Desk {
   live me = await Server.account.me()
   live versions = await Server.batch_history.versions(id)
   live recalls = await Server.desk.open_recalls()
   live latest = @versions[@versions.size - 1]
+  live sheet = @latest.details.sheet
 
-  <title>"Batch {@latest.sheet.code}"</title>
+  <title>"Batch {@sheet.code}"</title>
   <header>
-    <hgroup><h1>"Batch {@latest.sheet.code}"</h1><p>{@latest.sheet.product}</p></hgroup>
+    <hgroup><h1>"Batch {@sheet.code}"</h1><p>{@sheet.product}</p></hgroup>
     if @me.may_record and @latest.kind is not :removed {
-      <BatchButtons id={id} sheet={@latest.sheet}/>
+      <BatchButtons id={id} sheet={@sheet}/>
     }
   </header>
   if @latest.kind is :removed {
@@ -34,15 +36,8 @@ view BatchScreen(id: Text) at "/desk/batches/{id}" in Desk {
       </span>
     </p>
   }
-  <Facts version={@latest}/>
-  <section>
-    <h2>"History"</h2>
-    <ol class="timeline">
-      for i, version in reverse @versions key i {
-        <HistoryEntry version={version} previous={@versions.get(i - 1)}/>
-      }
-    </ol>
-  </section>
+  <Facts shown={@latest.details}/>
+  <VersionHistory versions={@versions} parts_of={parts_of}/>
 }
 
 view BatchButtons(id: Str, sheet: Sheet) {
@@ -64,18 +59,18 @@ view BatchButtons(id: Str, sheet: Sheet) {
   }
 }
 
-view Facts(version: Version) {
-  live sheet = version.sheet
+view Facts(shown: ShownSheet) {
+  live sheet = shown.sheet
 
   <dl class="facts card">
     <div><dt>"Started"</dt><dd>{locale.date_time(@sheet.started_at)}</dd></div>
-    <div><dt>"Tank"</dt><dd>"{version.tank}, {cleaning(@sheet)}"</dd></div>
+    <div><dt>"Tank"</dt><dd>"{shown.tank}, {cleaning(@sheet)}"</dd></div>
     <div>
       <dt>"Made from"</dt>
-      for link in version.deliveries {
+      for link in shown.deliveries {
         <dd><a href="/desk/deliveries/{link.id}">{link.code}</a></dd>
       }
-      for link in version.leftovers {
+      for link in shown.leftovers {
         <dd><a href="/desk/batches/{link.id}">{link.code}</a> " leftovers"</dd>
       }
     </div>
@@ -88,37 +83,16 @@ view Facts(version: Version) {
   </dl>
 }
 
-view HistoryEntry(version: Version, previous: Version?) {
-  <li>
-    <strong>"{version.author} {version.kind.name} it"</strong>
-    <small>{locale.date_time(version.at)}</small>
-    if not version.reason.is_empty() { <q>{version.reason}</q> }
-    if previous is some(earlier) {
-      for change in changes(earlier, version) { <p class="change">{change}</p> }
-    }
-  </li>
-}
-
-fn changes(earlier: Version, later: Version) -> List<Text> {
-  earlier_parts = parts_of(earlier)
-  var found = List<Text>()
-  for i, (label, text) in parts_of(later) {
-    if text != earlier_parts[i].1 { found.push("{label}: {earlier_parts[i].1} → {text}") }
-  }
-
-  found
-}
-
-fn parts_of(version: Version) -> List<(Text, Text)> {
-  sheet = version.sheet
+fn parts_of(shown: ShownSheet) -> List<(Text, Text)> {
+  sheet = shown.sheet
   [
     ("Code", sheet.code),
     ("Product", sheet.product),
     ("Started", locale.date_time(sheet.started_at)),
-    ("Tank", version.tank),
+    ("Tank", shown.tank),
     ("Cleaning", cleaning(sheet)),
-    ("Deliveries", codes(version.deliveries)),
-    ("Leftovers", codes(version.leftovers)),
+    ("Deliveries", codes(shown.deliveries)),
+    ("Leftovers", codes(shown.leftovers)),
     ("Cans", cans.label_of(sheet.cans)),
   ]
 }

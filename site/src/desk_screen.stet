@@ -1,6 +1,6 @@
 // The desk's first screen: the recalls that are open, and the latest changes to the records.
 import locale
-import ../../src/desk { Amendment, OpenRecall, Progress }
+import ../../src/desk { ListedCorrection, OpenRecall, Progress }
 import ../../src/tanks { ListedTank }
 import ./delivery_corrections { DeliveryChanges }
 import ./layout { Desk }
@@ -10,7 +10,7 @@ import ./trace_report { Totals }
 view DeskScreen() at "/desk" in Desk {
   live recalls = await Server.desk.open_recalls()
   live progress = await Server.desk.progress()
-  live amendments = await Server.desk.recent_amendments()
+  live corrections = await Server.desk.latest_corrections()
   live all_tanks = await Server.tanks.list()
 
   <title>"Recalls"</title>
@@ -32,11 +32,11 @@ view DeskScreen() at "/desk" in Desk {
       all_tanks={@all_tanks}
     />
   }
-  if not @amendments.is_empty() {
+  if not @corrections.is_empty() {
     <section>
       <h2>"Latest corrections"</h2>
       <ol class="timeline">
-        for i, amendment in @amendments key i { <AmendmentRow amendment={amendment}/> }
+        for i, correction in @corrections key i { <CorrectionRow correction={correction}/> }
       </ol>
     </section>
   }
@@ -71,29 +71,29 @@ view ProgressLine(progress: Progress) {
   </div>
 }
 
-view AmendmentRow(amendment: Amendment) {
+view CorrectionRow(correction: ListedCorrection) {
   <li>
     <strong>
-      match amendment.change {
+      match correction.change {
         :batch(code, kind) => {
-          "{amendment.author} {kind.name} " <a href="/desk/batches/{amendment.id}">{code}</a>
+          "{correction.author} {kind.name} " <a href="/desk/batches/{correction.id}">{code}</a>
         }
         :delivery(_, after) => {
-          "{amendment.author} corrected delivery "
-          <a href="/desk/deliveries/{amendment.id}">{after.code}</a>
+          "{correction.author} corrected delivery "
+          <a href="/desk/deliveries/{correction.id}">{after.code}</a>
         }
         :store(name) => {
-          "{amendment.author} corrected store " <a href="/desk/stores/{amendment.id}">{name}</a>
+          "{correction.author} corrected store " <a href="/desk/stores/{correction.id}">{name}</a>
         }
         :shipment(range, kind) => {
-          "{amendment.author} {kind.name} shipment "
-          <a href="/desk/shipments/{amendment.id}">{range.label()}</a>
+          "{correction.author} {kind.name} shipment "
+          <a href="/desk/shipments/{correction.id}">{range.label()}</a>
         }
       }
     </strong>
-    <small>{locale.date_time(amendment.at)}</small>
-    <q>{amendment.reason}</q>
-    if amendment.change is :delivery(before, after) {
+    <small>{locale.date_time(correction.at)}</small>
+    <q>{correction.reason}</q>
+    if correction.change is :delivery(before, after) {
       <DeliveryChanges before={before} after={after}/>
     }
   </li>

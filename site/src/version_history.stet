@@ -1,10 +1,10 @@
-// The history of a store or a shipment, newest first.
+// The history of a batch, a store or a shipment, newest first.
 import locale
-import ../../src/revisions { Version }
+import ../../src/histories { ShownVersion }
 
 // `parts_of` gives a label and a text for each of the details, always in the same order.
 pub view VersionHistory<T: Owned + Copy + Equal>(
-  versions: [Version<T>],
+  versions: [ShownVersion<T>],
   parts_of: fn(T) -> List<(Text, Text)>,
 ) {
   <section>
