@@ -1,7 +1,7 @@
 // These tests break each rule on purpose. The mutations never do, so nothing else would notice if a
 // rule were weakened or removed.
 import time
-import ./records { Delivery, Edition, Wording }
+import ./records { Delivery, Edition, Strike, Version, Wording }
 
 fn beans(code: records.Code) -> Private<SavedDelivery> {
   received_on = time.date(Moment.epoch())
@@ -29,13 +29,15 @@ fn anns_version<T: Owned>(kind: records.VersionKind, take details: T) -> Version
 
 // Saves a batch and its history, without any of a mutation's checks.
 pub fn force_batch(edit db: State, id: Text, sheet: Sheet) {
+  version = anns_version(if db.batches.has(id) { :corrected } else { :recorded }, sheet)
   db.batches.put(id, Batch { id, sheet })
-  db.batch_history.insert((id, db.batch_history.count_under(id)), anns_version(:recorded, sheet))
+  db.batch_history.insert((id, db.batch_history.count_under(id)), version)
 }
 
 fn force_removal(edit db: State, id: Text) {
+  removed = db.batches.get(id) else panic("it isn't in the sample")
   db.batches.remove(id)
-  db.batch_history.insert((id, 1), anns_version(:removed, sheet_at(1)))
+  db.batch_history.insert((id, 1), anns_version(:removed, removed.sheet))
 }
 
 fn correction_to(code: records.Code) -> DeliveryCorrection {
