@@ -101,7 +101,6 @@ pub spec fn is_merged(ranges: [CanRange]) -> Bool {
 // Returns the shortest list of ranges that has the same cans.
 pub fn merge(ranges: [CanRange]) -> List<CanRange> {
   claim every number: Int { covers(result, number) == covers(ranges, number) }
-  claim every i in 1..result.size { result[i - 1].last + 1 < result[i].first }
   claim is_merged(result)
 
   in_order = ranges.sorted_by(range => range.first)

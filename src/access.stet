@@ -11,6 +11,7 @@ import ./records {
 }
 import ./roles { Role }
 import ./state { State }
+import ./stock
 
 // Recording covers tanks, deliveries, batches, flags and all that's about the stores. Deciding is
 // what becomes of a recall.
@@ -194,7 +195,7 @@ pub fn notices(db: State) -> Map<Text, Notice> {
 
 // This is all that a shopper learns about a batch. It's on their can's label too.
 pub fn product_in(db: State, number: CanNumber) -> Text? {
-  claim if db.has_separate_cans() {
+  claim if stock.has_separate_cans(db) {
     every id: Text {
       if db.batches.row(id) is some(saved) and saved.sheet.has_can(number) {
         result == saved.sheet.product
@@ -206,7 +207,7 @@ pub fn product_in(db: State, number: CanNumber) -> Text? {
     db.batches.row(id) is some(saved) and saved.sheet.has_can(number)
   }
 
-  db.batch_with_cans(CanRange { first: number, last: number })?.sheet.product
+  stock.batch_with_cans(db, CanRange { first: number, last: number })?.sheet.product
 }
 
 // The same for a case. It has a product once for each of its batches that has any of the cans.

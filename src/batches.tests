@@ -11,6 +11,7 @@ import ./main { play }
 import ./roles { Role }
 import ./sample { cannery_with_shipments, sample_cannery, verdict_on }
 import ./batch_lists
+import ./stock
 
 test "each mistake on a sheet is explained" with scenarios {
   play(() => {
@@ -89,7 +90,8 @@ test "a larger batch from an earlier release can be removed or corrected to fit"
   }
 
   saved_state.run_rules(before, db, edit tx)
-  expect tx.broken_rule is none and db.batch_with_cans(CanRange { first: 300, last: 300 }) is none
+  expect tx.broken_rule is none
+    and stock.batch_with_cans(db, CanRange { first: 300, last: 300 }) is none
 }
 
 // ## Through the page

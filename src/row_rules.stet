@@ -58,7 +58,7 @@ fn has_own_cans(db: State, id: Text) -> Bool {
 
   saved = db.batches.get(id) else return true
   is_shared =
-    saved.sheet.cans is some(range) and db.batch_with_cans(range, except_id: id) is not none
+    saved.sheet.cans is some(range) and stock.batch_with_cans(db, range, except_id: id) is not none
   saved.id == id and not is_shared
 }
 
@@ -108,7 +108,7 @@ pub fn for_returns(before: State, after: State, edit checks: Checks) {
 // makes one.
 pub fn prove_kept(before: State, after: State, tx: Tx) {
   if not tx.skips_proof {
-    proved require if before.has_separate_cans() { after.has_separate_cans() }
+    proved require if stock.has_separate_cans(before) { stock.has_separate_cans(after) }
     proved require if has_all_sources(before) { has_all_sources(after) }
     proved require if has_separate_starts(before) { has_separate_starts(after) }
     proved require if stock.has_separate_shipments(before) { stock.has_separate_shipments(after) }
@@ -149,7 +149,7 @@ spec fn has_separate_starts(db: State) -> Bool {
 }
 
 pub proof fn new_state_is_valid() {
-  claim State {}.has_separate_cans()
+  claim stock.has_separate_cans(State {})
     and has_all_sources(State {})
     and has_separate_starts(State {})
     and stock.is_sound(State {})

@@ -6,6 +6,7 @@ import ../share/cans { CanRange }
 import ./look_alikes { look_of }
 import ./records { Sheet }
 import ./state { State }
+import ./stock
 
 // A clock on the factory floor may be a little ahead of the server's.
 const clock_allowance = 10m
@@ -44,7 +45,7 @@ fn check_cans(db: State, id: Text, range: CanRange) {
     )
   }
 
-  if db.batch_with_cans(range, except_id: id) is some(other) {
+  if stock.batch_with_cans(db, range, except_id: id) is some(other) {
     fail calls.invalid(
       "Cans {cans.label_of(other.sheet.cans)} already belong to {other.sheet.code}.",
       field: "cans.first",

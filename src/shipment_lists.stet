@@ -10,6 +10,7 @@ import ./histories { ShownVersion }
 import ./searches
 import ./shipments { Details }
 import ./state { State }
+import ./stock
 
 // `unbatched` are those of its cans that no batch has any more.
 pub data ShipmentRow {
@@ -49,7 +50,7 @@ export query list(user: User, db: State, query: Query) -> ServerPage<ShipmentRow
     store: access.store(db, user, shipment.store_id).name,
     shipped_on: shipment.shipped_on,
     cans: shipment.cans,
-    unbatched: db.unbatched(shipment.cans),
+    unbatched: stock.unbatched(db, shipment.cans),
   })
 
   ServerPage { rows, total: page.total, query: page.query }
@@ -71,5 +72,5 @@ export query history(user: User, db: State, id: Text) -> ShipmentHistory {
     })
   })
 
-  ShipmentHistory { versions, unbatched: db.unbatched(saved[saved.size - 1].details.cans) }
+  ShipmentHistory { versions, unbatched: stock.unbatched(db, saved[saved.size - 1].details.cans) }
 }

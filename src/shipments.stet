@@ -14,9 +14,9 @@ import ./stock
 pub data Details { store_id: Text?, shipped_on: time.Date, cans: CanRange }
 
 export mutation record(user: User, edit db: State, edit tx: Tx, details: Details) -> Text {
-  claim if succeeds and (old db).has_separate_cans() {
+  claim if succeeds and stock.has_separate_cans(old db) {
     every number: Int {
-      if details.cans.has(number) { (old db).is_batched(number) }
+      if details.cans.has(number) { stock.is_batched(old db, number) }
     }
   }
 
@@ -37,10 +37,10 @@ export mutation correct(
   reason: Reason,
 ) -> Details {
   claim if succeeds
-      and (old db).has_separate_cans()
+      and stock.has_separate_cans(old db)
       and (old db).shipments.row(id) is some(before) {
     db.shipments.row(id)?.cans == result.cans and every number: Int {
-      if result.cans.has(number) { before.cans.has(number) or (old db).is_batched(number) }
+      if result.cans.has(number) { before.cans.has(number) or stock.is_batched(old db, number) }
     }
   }
 
@@ -100,17 +100,17 @@ fn checked(user: User, db: State, now: Moment, details: Details, had: [CanRange]
 }
 
 fn lowest_refused(db: State, range: CanRange, had: [CanRange]) -> CanNumber? {
-  claim if db.has_separate_cans() and stock.has_separate_shipments(db) {
+  claim if stock.has_separate_cans(db) and stock.has_separate_shipments(db) {
     cans.is_lowest(result, number => {
       range.has(number)
         and not covers(had, number)
-        and (not db.is_batched(number) or stock.is_shipped(db, number))
+        and (not stock.is_batched(db, number) or stock.is_shipped(db, number))
     })
   }
 
-  claim if db.has_separate_cans() and result is none {
+  claim if stock.has_separate_cans(db) and result is none {
     every number: Int {
-      if range.has(number) { covers(had, number) or db.is_batched(number) }
+      if range.has(number) { covers(had, number) or stock.is_batched(db, number) }
     }
   }
 
@@ -123,7 +123,7 @@ fn lowest_refused(db: State, range: CanRange, had: [CanRange]) -> CanNumber? {
     }
   }
 
-  cans.without(db.unbatched(range) + stock.shipped(db, range), had).first()?.first
+  cans.without(stock.unbatched(db, range) + stock.shipped(db, range), had).first()?.first
 }
 
 // Refuses to take a can that has come back out of its shipment.

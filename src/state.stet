@@ -4,7 +4,7 @@ import server/members
 import server/private_rows { Private }
 import server/saved_state
 import server/store
-import ../share/cans { CanNumber, CanRange, covers, overlap }
+import ../share/cans { CanRange, covers }
 import ./change_rules
 import ./indexes {
   BatchIndexes, DeliveryIndexes, ReturnIndexes, ShipmentIndexes, StoreIndexes, TankIndexes,
@@ -185,110 +185,4 @@ pub fn State.users_of_leftovers(self, source_id: Text) -> List<Batch> {
   claim every batch in result { batch.sheet.leftover_ids.has(source_id) }
 
   @batches.all().values().filter(batch => batch.sheet.leftover_ids.has(source_id))
-}
-
-// Returns a batch that has any of these cans. Batches' ranges don't overlap, so it either ends
-// among them, or is the next to end after them.
-pub fn State.batch_with_cans(self, range: CanRange, except_id: Str? = none) -> Batch? {
-  // The invariant and a sheet's check both call this, so only these claims would notice a mistake
-  // in it.
-  claim if result is some(found) {
-    found.id != except_id
-      and found.sheet.cans is some(theirs)
-      and overlap(theirs, range)
-      and any id: Text { @batches.row(id) == found }
-  }
-
-  claim if @has_separate_cans() and result is none {
-    every id: Text {
-      if @batches.row(id) is some(batch) and id != except_id and batch.sheet.cans is some(theirs) {
-        not overlap(theirs, range)
-      }
-    }
-  }
-
-  // This much is true even if batches do overlap.
-  claim if result is none {
-    every id: Text {
-      if @batches.row(id) is some(batch)
-          and batch.id != except_id
-          and batch.sheet.cans is some(theirs) {
-        not range.has(theirs.last)
-      }
-    }
-  }
-
-  furthest = @next_last_can(range.last) else range.last
-  for nearby_id in @ids_ending_in(range.first, furthest) {
-    nearby = @batches.get(nearby_id) else panic("an index only has saved rows")
-    theirs = nearby.sheet.cans else panic("that index only has batches with cans")
-    if nearby.id != except_id and theirs.first <= range.last { return nearby }
-  }
-
-  none
-}
-
-// Returns those of these cans that no batch has.
-pub fn State.unbatched(self, range: CanRange) -> List<CanRange> {
-  claim cans.is_merged(result)
-  claim if @has_separate_cans() {
-    every number: Int {
-      covers(result, number) == (range.has(number) and not @is_batched(number))
-    }
-  }
-
-  var batched = List<CanRange>()
-  for id in @ids_ending_in(range.first, @next_last_can(range.last) else range.last) {
-    batched.push(@batches.get(id)?.sheet.cans else panic("that index only has batches with cans"))
-  }
-
-  cans.without([range], batched)
-}
-
-pub spec fn State.is_batched(self, number: Int) -> Bool {
-  any id: Text {
-    @batches.row(id) is some(batch) and batch.sheet.has_can(number)
-  }
-}
-
-fn State.next_last_can(self, number: CanNumber) -> CanNumber? {
-  claim if result is some(last) {
-    last > number and any id: Text {
-      @batches.row(id) is some(batch) and batch.sheet.cans?.last == last
-    }
-  } else {
-    every id: Text {
-      if @batches.row(id)?.sheet.cans is some(range) { range.last <= number }
-    }
-  }
-
-  @batches.all_by(it => it.last_can).from(number + 1).limit(1).values().first()?.sheet.cans?.last
-}
-
-fn State.ids_ending_in(self, low: Int, high: Int) -> List<Text> {
-  claim every id in result {
-    @batches.row(id)?.sheet.cans is some(range) and low <= range.last <= high
-  }
-
-  claim every id: Text {
-    if @batches.row(id)?.sheet.cans is some(range) and low <= range.last <= high { result.has(id) }
-  }
-
-  @batches.all_by(it => it.last_can).from(low).through(high).keys()
-}
-
-// No can number belongs to two batches, and each batch is saved under its own id.
-pub spec fn State.has_separate_cans(self) -> Bool {
-  every id: Text {
-    if @batches.row(id) is some(batch) {
-      batch.id == id and every other_id: Text {
-        if @batches.row(other_id) is some(other)
-            and other_id != id
-            and batch.sheet.cans is some(ours)
-            and other.sheet.cans is some(theirs) {
-          not overlap(ours, theirs)
-        }
-      }
-    }
-  }
 }

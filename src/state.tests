@@ -10,7 +10,7 @@ fn beans(code: records.Code) -> Private<SavedDelivery> {
 }
 
 // A batch that starts at that hour, and has the hundred cans from that hundred on.
-fn sheet_at(hour: Int) -> Sheet {
+pub fn sheet_at(hour: Int) -> Sheet {
   Sheet {
     code: "B-{hour}",
     product: "Beans",
@@ -283,38 +283,19 @@ test "no batch is saved with over a million cans" {
     == if last == 1_000_299 { none } else { "no batch is saved with over a million cans" }
 }
 
-type Spot = Int where 1 <= it <= 24
+pub type Spot = Int where 1 <= it <= 24
 
 // Short ranges among few numbers, so that they often touch or overlap.
-fn short_range(start: Spot, length: Spot) -> CanRange {
+pub fn short_range(start: Spot, length: Spot) -> CanRange {
   CanRange { first: start, last: start + length % 4 }
 }
 
-fn share_a_can(a: CanRange, b: CanRange) -> Bool {
+pub fn share_a_can(a: CanRange, b: CanRange) -> Bool {
   for number in a.first..=a.last {
     if b.has(number) { return true }
   }
 
   false
-}
-
-test "the lookup of a range's batch agrees with trying every can" (
-  drawn: List<(Spot, Spot)>,
-  ends: (Spot, Spot),
-  excepted: Spot,
-) {
-  var db = State {}, ranges = List<CanRange>()
-  for (start, length) in drawn {
-    cans = short_range(start, length)
-    if ranges.any(other => share_a_can(cans, other)) { continue }
-    ranges.push(cans)
-    force_batch(edit db, "{cans.first}", Sheet { ..sheet_at(ranges.size), cans })
-  }
-
-  wanted = CanRange { first: min(ends.0, ends.1), last: max(ends.0, ends.1) }
-  lowest =
-    ranges.filter(it => it.first != excepted and share_a_can(it, wanted)).min_by(it => it.first)
-  expect db.batch_with_cans(wanted, except_id: "{excepted}")?.sheet.cans == lowest
 }
 
 test "a change that adds several batches is refused just if two of them share a can" (

@@ -2,6 +2,7 @@
 import ../share/cans { CanRange, covers, is_merged }
 import ./access
 import ./state { State }
+import ./stock
 import ./tracing
 
 // A can is `being_checked` if the records catch it, and a manager has yet to add it to the notice.
@@ -9,11 +10,11 @@ pub type Verdict = recalled | being_checked | clear | unknown
 
 pub fn judge(db: State, number: Int) -> Verdict {
   claim (result is :recalled) == is_on_a_notice(db, number)
-  claim (result is :unknown) == not (is_on_a_notice(db, number) or is_on_record(db, number))
+  claim (result is :unknown) == not (is_on_a_notice(db, number) or stock.is_batched(db, number))
 
   // The worst mistake would be a false all-clear.
   claim (result is :clear)
-    == (is_on_record(db, number) and not is_on_a_notice(db, number) and every id: Text {
+    == (stock.is_batched(db, number) and not is_on_a_notice(db, number) and every id: Text {
       if db.notices.row(id) is some(notice) and notice.current.withdrawal is none {
         not covers(tracing.affected_cans(db.batches_in_order(), id), number)
       }
@@ -106,11 +107,5 @@ pub spec fn is_recalled(db: State, number: Int) -> Bool {
 spec fn is_on_a_notice(db: State, number: Int) -> Bool {
   any id: Text {
     db.notices.row(id) is some(notice) and covers(notice.current.ranges, number)
-  }
-}
-
-spec fn is_on_record(db: State, number: Int) -> Bool {
-  any id: Text {
-    db.batches.row(id) is some(batch) and batch.sheet.has_can(number)
   }
 }
