@@ -8,7 +8,7 @@ import server/backend { Tx, User }
 import server/private_rows { Private }
 import ./access
 import ./days
-import ./look_alikes { look_of }
+import ./look_alikes
 import ./recalls { Stage }
 import ./records { DeliveryCorrection, Reason, SavedDelivery }
 import ./searches
@@ -77,7 +77,7 @@ export mutation correct(
   var saved = access.delivery(db, user, id)
   details = change.over(saved.details)
   if details == saved.details { return details }
-  if details.code != saved.details.code { check_code(user, db, id, details.code) }
+  check_code(user, db, id, details.code)
   days.check_has_come(details.received_on, tx.now, field: "received_on")
   saved.details = details
   correction = DeliveryCorrection {
@@ -94,14 +94,17 @@ export mutation correct(
 }
 
 fn check_code(user: User, db: State, id: Str, code: Str) {
-  claim fails == any other_id: Text {
-    other_id != id
-      and db.deliveries.row(other_id) is some(other)
-      and look_of(access.inside(user, other).details.code) == look_of(code)
-  }
+  claim fails
+    == look_alikes.is_taken(db.deliveries, row => access.inside(user, row).details.code, id, code)
 
-  namesakes = db.deliveries.all_with_key(it => it.look, look_of(code)).keys()
-  if namesakes.any(other_id => other_id != id) {
+  namesake = look_alikes.namesake(
+    db.deliveries,
+    it => it.look,
+    row => access.inside(user, row).details.code,
+    id,
+    code,
+  )
+  if namesake is not none {
     fail calls.invalid("Delivery {code} is already on record.", field: "code")
   }
 }

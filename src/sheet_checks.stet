@@ -3,7 +3,7 @@
 import calls
 import time
 import ../share/cans { CanRange }
-import ./look_alikes { look_of }
+import ./look_alikes
 import ./records { Sheet }
 import ./state { State }
 import ./stock
@@ -18,21 +18,18 @@ const earliest_year = 2000
 const max_cans = 1_000_000
 
 pub fn check_sheet(db: State, now: Moment, id: Text, sheet: Sheet) {
-  if db.batches.get(id)?.sheet.code != sheet.code { check_code(db, id, sheet.code) }
+  check_code(db, id, sheet.code)
   check_start(db, now, id, sheet)
   check_ingredients(db, id, sheet)
   if sheet.cans is some(range) { check_cans(db, id, range) }
 }
 
 fn check_code(db: State, id: Str, code: Str) {
-  claim fails == any other_id: Text {
-    other_id != id
-      and db.batches.row(other_id) is some(other)
-      and look_of(other.sheet.code) == look_of(code)
-  }
+  claim fails == look_alikes.is_taken(db.batches, batch => copy batch.sheet.code, id, code)
 
-  namesakes = db.batches.all_with_key(it => it.look, look_of(code)).keys()
-  if namesakes.any(other_id => other_id != id) {
+  namesake =
+    look_alikes.namesake(db.batches, it => it.look, batch => copy batch.sheet.code, id, code)
+  if namesake is not none {
     fail calls.invalid("Batch {code} is already on record.", field: "code")
   }
 }

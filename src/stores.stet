@@ -5,7 +5,7 @@ import unicode
 import server/backend { Tx, User }
 import ./access
 import ./histories { ShownVersion }
-import ./look_alikes { look_of }
+import ./look_alikes
 import ./records { Reason, SavedStore }
 import ./state { State }
 
@@ -52,22 +52,17 @@ export mutation correct(
   saved = access.store(db, user, id)
   store = change.over(saved)
   if store == saved { return store }
-  if store.name != saved.name { check_name(db, id, store.name) }
+  check_name(db, id, store.name)
   db.stores.put(id, SavedStore { details: store })
   histories.add(edit db.store_history, tx, id, :corrected, store, reason)
   store
 }
 
 fn check_name(db: State, id: Str, name: Str) {
-  claim fails == any other_id: Text {
-    other_id != id
-      and db.stores.row(other_id) is some(other)
-      and look_of(other.details.name) == look_of(name)
-  }
+  claim fails == look_alikes.is_taken(db.stores, row => copy row.details.name, id, name)
 
-  for (other_id, other) in db.stores.all_with_key(it => it.look, look_of(name)).to_list() {
-    if other_id != id {
-      fail calls.invalid("There's already a store called {other.details.name}.", field: "name")
-    }
+  namesake = look_alikes.namesake(db.stores, it => it.look, row => copy row.details.name, id, name)
+  if namesake is some(other) {
+    fail calls.invalid("There's already a store called {other.details.name}.", field: "name")
   }
 }

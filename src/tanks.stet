@@ -2,7 +2,7 @@
 import calls { Edit }
 import server/backend { Tx, User }
 import ./access
-import ./look_alikes { look_of }
+import ./look_alikes
 import ./records { Code, Tank }
 import ./state { State }
 
@@ -30,21 +30,16 @@ export mutation rename(
   access.permit(tx.role, :record)
   saved = access.tank(db, user, id)
   new_name = name.over(saved.name)
-  if new_name != saved.name { check_name(db, id, new_name) }
+  check_name(db, id, new_name)
   db.tanks.put(id, Tank { name: new_name })
   new_name
 }
 
 fn check_name(db: State, id: Str, name: Str) {
-  claim fails == any other_id: Text {
-    other_id != id
-      and db.tanks.row(other_id) is some(other)
-      and look_of(other.name) == look_of(name)
-  }
+  claim fails == look_alikes.is_taken(db.tanks, tank => copy tank.name, id, name)
 
-  for (other_id, other) in db.tanks.all_with_key(it => it.look, look_of(name)).to_list() {
-    if other_id != id {
-      fail calls.invalid("There's already a tank called {other.name}.", field: "name")
-    }
+  namesake = look_alikes.namesake(db.tanks, it => it.look, tank => copy tank.name, id, name)
+  if namesake is some(other) {
+    fail calls.invalid("There's already a tank called {other.name}.", field: "name")
   }
 }
