@@ -18,7 +18,6 @@
 .sign-in-again[open] { display: grid; gap: 1rem }
 .sign-in-again > .row { order: -1 }
 .sign-in-again::backdrop { background: var(--background) }
-fieldset[name=code] { display: contents }
 
 /* What shoppers see */
 .storefront { --gutter: max(1.25rem, (100% - 50rem) / 2); font-size: 1rem; overflow-wrap: anywhere }

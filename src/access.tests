@@ -5,7 +5,7 @@ import server/request_search
 import server/scenarios { TestClient, anonymous }
 import server/two_worlds
 import ../share/cans { CanRange }
-import ./account { joined, signed_in }
+import ./account { signed_in }
 import ./main { play }
 import ./people { invited }
 import ./records { Delivery, Sheet, Store }
@@ -123,7 +123,7 @@ const not_for_viewers: List<Text> = [
 // This is called for each of two users, on one server. If the test can't make an export work, it
 // prints a line to add here, and a release waits for that.
 fn set_up_users(name: Str) -> Customer {
-  (user, signed_out, manager) = (joined(name), joined("old-{name}"), signed_in("manager"))
+  (user, signed_out, manager) = (invited(name).0, invited("old-{name}").0, signed_in("manager"))
   expect signed_out.post("/_calls/sign_out", "").status() == 204
   ((clerk, _), (leaver, leaver_id)) =
     (invited("clerk-{name}", :quality), invited("left-{name}", :quality))

@@ -54,7 +54,6 @@ pub fn add(edit router: backend.Router) {
   tanks.add_routes(edit router)
   traces.add_routes(edit router)
   backend.add_sign_out(edit router, database)
-  router.background(() => account_mail.send_codes(database))
   router.background(() => account_mail.send_links(database))
 }
 
