@@ -2,7 +2,8 @@
 import editing { Draft }
 import widgets/toasts
 import ../../src/account
-import ./layout { Desk, Field }
+import ./form_parts { Field }
+import ./layout { Desk }
 
 view AccountScreen() at "/account" in Desk {
   live me = await Server.account.me()

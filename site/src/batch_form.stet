@@ -5,7 +5,8 @@ import router
 import widgets/toasts
 import ../../src/batches { Sheet }
 import ../../src/tanks
-import ./layout { Desk, Field }
+import ./form_parts { Field, FormButtons }
+import ./layout { Desk }
 import ./sheet_fields { SheetFields }
 
 view NewBatchScreen() at "/desk/batches/new" in Desk {
@@ -34,18 +35,7 @@ view NewBatchScreen() at "/desk/batches/new" in Desk {
   >
     <SheetFields sheet={edit @draft} all_tanks={@all_tanks}/>
     <drafts.Autosave name="batch sheet"/>
-    <footer>
-      <button
-        type="button"
-        on.click={
-          form.reset()
-          router.push("/desk/batches")
-        }
-      >
-        "Cancel"
-      </button>
-      <button class="primary">"Save batch"</button>
-    </footer>
+    <FormButtons save="Save batch" on.cancel={router.push("/desk/batches")}/>
   </form>
 }
 
@@ -68,17 +58,6 @@ view CorrectBatchScreen(id: Text) at "/desk/batches/{id}/correct" in Desk {
     <SheetFields sheet={edit @draft} all_tanks={@all_tanks}/>
     <Field label="Why is it being corrected?" name="reason" required/>
     <drafts.Autosave name="batch sheet"/>
-    <footer>
-      <button
-        type="button"
-        on.click={
-          form.reset()
-          router.push("/desk/batches/{id}")
-        }
-      >
-        "Cancel"
-      </button>
-      <button class="primary">"Save correction"</button>
-    </footer>
+    <FormButtons save="Save correction" on.cancel={router.push("/desk/batches/{id}")}/>
   </form>
 }

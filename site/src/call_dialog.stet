@@ -6,7 +6,7 @@ import widgets/dialog { Dialog }
 import ../../share/cans { CanRange }
 import ../../src/destinations { StoreRow }
 import ../../src/store_calls { Note }
-import ./layout { FormButtons, StartHere }
+import ./form_parts { FormButtons, StartHere }
 import ./ranges { count_cans, OffNotice, Ranges, Stamps }
 
 // A caller may read the ranges out from the row and only then open the dialog, so a change from

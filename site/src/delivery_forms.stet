@@ -4,7 +4,7 @@ import editing { Draft }
 import locale
 import widgets/dialog { Dialog }
 import ../../src/deliveries { Delivery }
-import ./layout { Field, FormButtons }
+import ./form_parts { Field, FormButtons }
 
 pub view NewDeliveryDialog(on.close) {
   var today = locale.local_date(Clock.now())

@@ -2,7 +2,8 @@
 // page.
 import ../../src/people { Person }
 import ../../src/roles { Role }
-import ./layout { Desk, Field }
+import ./form_parts { Field }
+import ./layout { Desk }
 
 view PeopleScreen() at "/desk/people" in Desk {
   live everyone = await Server.people.list()

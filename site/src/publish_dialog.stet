@@ -8,7 +8,7 @@ import ../../share/cans
 import ../../src/notices { Proposal, Wording }
 import ../../src/recalls { Recall }
 import ./findings { Findings }
-import ./layout { Field, StartHere }
+import ./form_parts { Field, FormButtons, StartHere }
 import ./ranges { count_cans, Ranges }
 
 pub view PublishDialog(id: Str, seen: Seen<Proposal>, wording: Wording, recall: Recall, on.close) {
@@ -45,18 +45,7 @@ pub view PublishDialog(id: Str, seen: Seen<Proposal>, wording: Wording, recall: 
         </label>
       </div>
       <drafts.Autosave name="notice"/>
-      <footer>
-        <button
-          type="button"
-          on.click={
-            form.reset()
-            on.close()
-          }
-        >
-          "Cancel"
-        </button>
-        <button class="danger">"Publish to shoppers"</button>
-      </footer>
+      <FormButtons save="Publish to shoppers" is_dangerous on.cancel={on.close()}/>
     </form>
   </Dialog>
 }

@@ -1,7 +1,7 @@
 // Ranges of can numbers, as staff and shoppers both see them.
 import editing { Draft }
-import ../../share/cans { CanRange }
-import ./layout { Field }
+import ../../share/cans { CanNumber, CanRange }
+import ./form_parts { Field }
 
 pub view Ranges(ranges: [CanRange], label: Str) {
   <ul class="ranges" aria-label={label}>
@@ -34,13 +34,13 @@ pub fn count_cans(ranges: [CanRange]) -> Text {
 // Gives "2000–2199, 3700–3799".
 pub fn list_cans(ranges: [CanRange]) -> Text { ranges.map(range => range.label()).join(", ") }
 
-// The two ends of a range, in a form.
-pub view RangeFields(edit range: Draft<CanRange>) {
-  <Field label="First can" inputmode="numeric" value={edit @range.first} required/>
-  <Field label="Last can" inputmode="numeric" value={edit @range.last} required/>
+// The two ends of a range, in a form. It takes them apart, since a batch's range is optional.
+pub view RangeFields(edit first: Draft<CanNumber>, edit last: Draft<CanNumber>) {
+  <Field label="First can" inputmode="numeric" value={edit @first} required/>
+  <Field label="Last can" inputmode="numeric" value={edit @last} required/>
   <output class="muted whole-row">
-    if @range.value() is some(typed) {
-      "That's {count_cans([typed])}."
+    if @first.value() is some(first) and @last.value() is some(last) and first <= last {
+      "That's {count_cans([CanRange { first, last }])}."
     } else {
       "The first and the last are both included."
     }

@@ -5,7 +5,7 @@ import widgets/dialog { Dialog }
 import ../../src/batches { Reason }
 import ../../src/recalls { Event }
 import ./findings { Findings }
-import ./layout { StartHere }
+import ./form_parts { FormButtons, StartHere }
 
 // `findings` are those that accepting would answer. A screen that asks the same of several records
 // gives each a `draft_name`.
@@ -53,18 +53,7 @@ pub view ReasonDialog(
         </label>
       </div>
       <drafts.Autosave name={draft_name else accept}/>
-      <footer>
-        <button
-          type="button"
-          on.click={
-            form.reset()
-            on.close()
-          }
-        >
-          "Cancel"
-        </button>
-        <button class="danger">{accept}</button>
-      </footer>
+      <FormButtons save={accept} is_dangerous on.cancel={on.close()}/>
     </form>
   </Dialog>
 }

@@ -1,7 +1,7 @@
 // All that has been decided about a delivery, newest first.
 import locale
 import ../../src/recalls { Event }
-import ./ranges { count_cans }
+import ./ranges { count_cans, list_cans }
 
 pub view RecallHistory(events: [Event]) {
   <section>
@@ -13,7 +13,7 @@ pub view RecallHistory(events: [Event]) {
           <small>{locale.date_time(entry.at)}</small>
           <q>{entry.text}</q>
           if not entry.ranges.is_empty() {
-            <p>{entry.ranges.map(range => range.label()).join(", ")}</p>
+            <p>{list_cans(entry.ranges)}</p>
           }
         </li>
       }

@@ -7,7 +7,8 @@ import widgets/dialog { Dialog }
 import ../../share/cans { CanRange }
 import ../../src/account
 import ../../src/returns { ReturnRow }
-import ./layout { Desk, FormButtons }
+import ./form_parts { FormButtons }
+import ./layout { Desk }
 import ./ranges { count_cans, RangeFields }
 import ./striking { StrikeDialog, StruckOut }
 
@@ -102,7 +103,7 @@ view NewReturnDialog(on.close) {
         <h2>"New return"</h2><p>"Each can counts for the store that it was shipped to."</p>
       </hgroup>
       <drafts.Autosave name="return"/>
-      <RangeFields range={edit @draft}/>
+      <RangeFields first={edit @draft.first} last={edit @draft.last}/>
       <FormButtons save="Save return" on.cancel={on.close()}/>
     </form>
   </Dialog>

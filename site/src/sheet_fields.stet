@@ -7,8 +7,8 @@ import ../../src/batch_lists { Ingredient }
 import ../../src/batches { Ids, Sheet }
 import ../../src/desk
 import ../../src/tanks { ListedTank }
-import ./layout { Field }
-import ./ranges { count_cans }
+import ./form_parts { Field }
+import ./ranges { RangeFields }
 
 pub view SheetFields(edit sheet: Draft<Sheet>, all_tanks: List<ListedTank>) {
   <fieldset>
@@ -79,15 +79,7 @@ pub view SheetFields(edit sheet: Draft<Sheet>, all_tanks: List<ListedTank>) {
       </small>
     </div>
     if @sheet.cans.is_on() {
-      <Field label="First can" inputmode="numeric" value={edit @sheet.cans.first} required/>
-      <Field label="Last can" inputmode="numeric" value={edit @sheet.cans.last} required/>
-      <output class="muted whole-row">
-        if @sheet.cans.value() is some(range) {
-          "That's {count_cans([range])}."
-        } else {
-          "The first and the last are both included."
-        }
-      </output>
+      <RangeFields first={edit @sheet.cans.first} last={edit @sheet.cans.last}/>
     }
   </fieldset>
   <Warnings sheet={@sheet}/>

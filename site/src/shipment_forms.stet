@@ -10,7 +10,7 @@ import ../../share/cans { CanRange }
 import ../../src/desk
 import ../../src/shipments { Details }
 import ../../src/stores { ListedStore }
-import ./layout { Field, FormButtons }
+import ./form_parts { Field, FormButtons }
 import ./ranges { list_cans, RangeFields }
 
 pub view NewShipmentDialog(all_stores: [ListedStore], on.close) {
@@ -78,7 +78,7 @@ view ShipmentFields(edit details: Draft<Details>, all_stores: [ListedStore]) {
     />
   </div>
   <Field label="Shipped on" type="date" max={@today} value={edit @details.shipped_on} required/>
-  <RangeFields range={edit @details.cans}/>
+  <RangeFields first={edit @details.cans.first} last={edit @details.cans.last}/>
   if @details.cans.value() is some(range) {
     for recall in (@recalls else []) { <Warnings range={range} recall={recall}/> }
   }

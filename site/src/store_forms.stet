@@ -3,7 +3,7 @@ import drafts
 import editing { Draft }
 import widgets/dialog { Dialog }
 import ../../src/stores { Store }
-import ./layout { Field, FormButtons }
+import ./form_parts { Field, FormButtons }
 
 pub view NewStoreDialog(on.close) {
   var draft = Draft<Store>.blank()
