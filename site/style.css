@@ -79,6 +79,7 @@ form.batch-sheet { max-width: 48rem; gap: 1.75rem }
 .difference .ranges li { padding: .15rem .5rem; font-size: .9rem }
 .releases .ranges li { border-color: var(--input); background: var(--card); color: var(--foreground) }
 dialog.publishing { width: 40rem }
+hgroup.plain > p { margin-block: .75rem }
 #start-here { outline: none; scroll-margin-top: 2rem }
 
 /* Stores and shipments */

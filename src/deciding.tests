@@ -117,3 +117,22 @@ fn is_in_dialog(tab: BrowserTab, target: Str) -> Bool {
   (box, frame) = (tab.bounding_box(target), tab.bounding_box(css("dialog")))
   frame.y <= box.y and box.y + box.height <= frame.y + frame.height
 }
+
+test "a reason's dialog starts in its field unless it has findings, and a later one leaves the focus"
+    with scenarios, test_tabs {
+  play(() => {
+    cannery = sample_cannery()
+    cannery.publish("D-41")
+    tab = cannery.open_delivery(cannery.manager, "D-41")
+    tab.resize(390, 664)
+    tab.click("Withdraw")
+    expect tab.is_focused("What should shoppers be told?")
+    cannery.flag("D-41", toxin)
+    wait(15s)
+    expect is_in_dialog(tab, css("dialog q")) and tab.is_focused("What should shoppers be told?")
+
+    tab.click("Cancel")
+    tab.click("Withdraw")
+    expect tab.is_focused(css("dialog h2"))
+  })
+}

@@ -6,7 +6,7 @@ import widgets/dialog { Dialog }
 import ../../share/cans { CanRange }
 import ../../src/destinations { StoreRow }
 import ../../src/store_calls { Note }
-import ./form_parts { FormButtons, StartHere }
+import ./form_parts { DialogTitle, FormButtons }
 import ./ranges { count_cans, OffNotice, Ranges, Stamps }
 
 // A caller may read the ranges out from the row and only then open the dialog, so a change from
@@ -47,7 +47,9 @@ view CallDialog(
         on.close()
       }
     >
-      <StartHere title="Call to {row.name}"><p class="contact">{row.contact}</p></StartHere>
+      <DialogTitle title="Call to {row.name}" is_vouching>
+        <p class="contact">{row.contact}</p>
+      </DialogTitle>
       <div class="told-of">
         <p>"Save this once you've told them of all {count_cans(seen.value)}."</p>
         <Ranges ranges={seen.value} label="Cans to tell them of"/>

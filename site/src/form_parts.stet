@@ -5,15 +5,20 @@ import notices { Notices }
 // the div.
 pub view Field(label: Str, ...input) {<div><label>{label} <input .../></label></div>}
 
-// Starts a dialog whose button vouches for all that's in it. The dialog opens here, and a press
-// that's stopped comes back here for the reason, so the way to the button passes everything.
-pub view StartHere(title: Str, takes_focus: Bool = true, children: view()) {
-  <hgroup><h2 id="start-here" tabindex="-1" autofocus={takes_focus}>{title}</h2>children()</hgroup>
-  <Notices
-    fields_shown_elsewhere
-    class="form-error"
-    on.mount={Window.scroll_into_view("start-here")}
-  />
+// A dialog's title, and a paragraph about it. The dialog opens here, unless a later field takes the
+// focus. If its button vouches for all that's in it, a press that's stopped comes back here for the
+// reason, so that the way to the button passes everything.
+pub view DialogTitle(title: Str, is_vouching: Bool, children: view()) {
+  <hgroup class.plain={not is_vouching}>
+    <h2 id="start-here" tabindex="-1" autofocus>{title}</h2>children()
+  </hgroup>
+  if is_vouching {
+    <Notices
+      fields_shown_elsewhere
+      class="form-error"
+      on.mount={Window.scroll_into_view("start-here")}
+    />
+  }
 }
 
 // The end of a form. Canceling erases its draft.

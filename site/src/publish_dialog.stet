@@ -8,7 +8,7 @@ import ../../share/cans
 import ../../src/notices { Proposal, Wording }
 import ../../src/recalls { Recall }
 import ./findings { Findings }
-import ./form_parts { Field, FormButtons, StartHere }
+import ./form_parts { DialogTitle, Field, FormButtons }
 import ./ranges { count_cans, Ranges }
 
 pub view PublishDialog(id: Str, seen: Seen<Proposal>, wording: Wording, recall: Recall, on.close) {
@@ -25,9 +25,9 @@ pub view PublishDialog(id: Str, seen: Seen<Proposal>, wording: Wording, recall: 
         on.close()
       }
     >
-      <StartHere title="Recall {count_cans(@proposal.ranges)}">
+      <DialogTitle title="Recall {count_cans(@proposal.ranges)}" is_vouching>
         <p>{@proposal.products.join(", ")}</p>
-      </StartHere>
+      </DialogTitle>
       <Ranges ranges={@proposal.ranges} label="Cans that the notice will cover"/>
       if not recall.covered.is_empty() {
         <Differences recall={recall} proposal={@proposal}/>

@@ -5,7 +5,7 @@ import widgets/dialog { Dialog }
 import ../../src/batches { Reason }
 import ../../src/recalls { Event }
 import ./findings { Findings }
-import ./form_parts { FormButtons, StartHere }
+import ./form_parts { DialogTitle, FormButtons }
 
 // `findings` are those that accepting would answer. A screen that asks the same of several records
 // gives each a `draft_name`.
@@ -21,8 +21,8 @@ pub view ReasonDialog(
 ) {
   var draft = Draft<Reason>.blank()
 
-  // A finding that comes later mustn't take the focus from someone who is typing.
-  var opened_with_findings = not findings.is_empty()
+  // This is settled as it opens, so that findings which come or go later don't move the focus.
+  var starts_in_field = findings.is_empty()
 
   fn give(reason: Reason) { await on.accept(reason) }
 
@@ -36,20 +36,13 @@ pub view ReasonDialog(
         on.close()
       }
     >
-      if findings.is_empty() {
-        <h2>{title}</h2>
-        <p class="muted">children()</p>
-      } else {
-        <StartHere title={title} takes_focus={@opened_with_findings}><p>children()</p></StartHere>
-      }
+      <DialogTitle title={title} is_vouching={not findings.is_empty()}>
+        <p>children()</p>
+      </DialogTitle>
       <Findings findings={findings}/>
       <div>
         <label>
-          {question} <textarea
-            value={edit @draft}
-            required
-            autofocus={not @opened_with_findings}
-          ></textarea>
+          {question} <textarea value={edit @draft} required autofocus={@starts_in_field}></textarea>
         </label>
       </div>
       <drafts.Autosave name={draft_name else accept}/>
