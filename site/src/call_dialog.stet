@@ -9,41 +9,35 @@ import ../../src/store_calls { Note }
 import ./form_parts { DialogTitle, FormButtons }
 import ./ranges { count_cans, OffNotice, Ranges, Stamps }
 
-// A caller may read the ranges out from the row and only then open the dialog, so a change from
-// before that has to stop their press too. `row` is none while the store has none of the cans, and
-// this has to stay through that, or it would forget what the caller was shown.
-pub view Calling(id: Str, row: StoreRow?, last_withdrawal: Int, is_open: Bool, on.close) {
+// Remembers the cans that a caller was shown in a store's row, and gives them to `dialog`. A caller
+// may read them out and only then open the dialog, so a change from before that has to stop their
+// press too. This forgets when it goes, so draw it while the dialog is shut, and while there's no
+// row.
+pub view RememberShownCans(row: StoreRow?, dialog: view(Seen<List<CanRange>>)) {
   live decision = calls.deciding_on(row?.ranges else List<CanRange>())
 
-  if is_open {
-    <CallDialog
-      id={id}
-      store={row}
-      seen={@decision.seen}
-      last_withdrawal={last_withdrawal}
-      on.close={on.close()}
-    />
-  }
+  dialog(@decision.seen)
 }
 
-view CallDialog(
+// This stays open, with its note, but isn't drawn while `current_row` is none.
+pub view CallDialog(
   id: Str,
-  store: StoreRow?,
-  seen: Seen<List<CanRange>>,
+  current_row: StoreRow?,
+  shown_cans: Seen<List<CanRange>>,
   last_withdrawal: Int,
   on.close,
 ) {
   live withdrawal = calls.deciding_on(last_withdrawal)
   var draft = Draft<Note>.blank()
 
-  row = store else return
+  row = current_row else return
 
   <Dialog aria-label="Call to {row.name}" on.close={on.close()}>
     <form
       edits={edit @draft}
       key={row.id}
       on.submit={
-        await Server.store_calls.record(id, row.id, seen, @withdrawal.seen, form)
+        await Server.store_calls.record(id, row.id, shown_cans, @withdrawal.seen, form)
         on.close()
       }
     >
@@ -51,8 +45,8 @@ view CallDialog(
         <p class="contact">{row.contact}</p>
       </DialogTitle>
       <div class="told-of">
-        <p>"Save this once you've told them of all {count_cans(seen.value)}."</p>
-        <Ranges ranges={seen.value} label="Cans to tell them of"/>
+        <p>"Save this once you've told them of all {count_cans(shown_cans.value)}."</p>
+        <Ranges ranges={shown_cans.value} label="Cans to tell them of"/>
         if not row.unheard.is_empty() and row.unheard != row.ranges {
           <p class="mark">"New to them: " <Stamps ranges={row.unheard}/></p>
         }

@@ -3,7 +3,7 @@ import fields
 import extra/data_table { Query }
 import ../../share/cans { CanRange }
 import ../../src/destinations { Destinations, StoreRow }
-import ./call_dialog { Calling }
+import ./call_dialog { CallDialog, RememberShownCans }
 import ./long_list { most_at_once }
 import ./ranges { OffNotice, Stamps }
 
@@ -26,8 +26,8 @@ pub view WhereCansWent(id: Str, destinations: Destinations, may_record: Bool) {
   live rows = Map.of(destinations.stores, row => (copy row.id, copy row))
   var calling_id: Text? = none
 
-  // Every store that has had a row. These keep their order when the rows change theirs, so that an
-  // open dialog isn't moved.
+  // Every store that has had a row, so that its cans are remembered while that's away. These keep
+  // their order when the rows change theirs, so that an open dialog isn't moved.
   var store_ids = Set<Text>()
 
   task note_stores {
@@ -45,13 +45,19 @@ pub view WhereCansWent(id: Str, destinations: Destinations, may_record: Bool) {
     />
   }
   for store_id in @store_ids {
-    <Calling
-      id={id}
-      row={@rows.get(store_id)}
-      last_withdrawal={destinations.last_withdrawal}
-      is_open={@calling_id == store_id}
-      on.close={@calling_id = none}
-    />
+    <RememberShownCans row={@rows.get(store_id)}>
+      view dialog(shown_cans) {
+        if @calling_id == store_id {
+          <CallDialog
+            id={id}
+            current_row={@rows.get(store_id)}
+            shown_cans={shown_cans}
+            last_withdrawal={destinations.last_withdrawal}
+            on.close={@calling_id = none}
+          />
+        }
+      }
+    </RememberShownCans>
   }
 }
 
