@@ -24,7 +24,7 @@ There are none.
 - Every change to a batch, a store or a shipment, and every correction of a delivery, stays in its history with the old and new details, who made it and when. A correction or a removal takes a reason. A history is never rewritten, and a correction that changes nothing isn't added to it.
 
 ### Findings and notices
-- Shoppers hear nothing of a flag, a finding or a dismissal. A flagged delivery's cans stay clear until a manager publishes.
+- Shoppers hear nothing of a flag, a finding or a dismissal. So a can that's clear stays so, though its delivery is flagged, until a manager publishes.
 - A finding waits until a manager publishes, withdraws the notice, or dismisses the findings with a reason. Meanwhile the desk shows that recall as waiting for a manager, without hiding that its notice is in force or needs updating.
 - A manager never answers a finding without being shown it. The delivery's panel and each of those dialogs list every waiting finding, oldest first, and one that arrives meanwhile stops the first press.
 - Those dialogs, and a call's, open at their titles, and a press that's stopped goes back there for the reason. So the way to the button passes each finding and each change of cans.

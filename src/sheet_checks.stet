@@ -1,4 +1,4 @@
-// Says what's wrong with a batch's sheet, at the field that it's in. `State.invariants` would stop
+// Says what's wrong with a batch's sheet, at the field that it's in. row_rules.stet would stop
 // most of these too, but couldn't tell the person why.
 import calls
 import time

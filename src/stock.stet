@@ -96,7 +96,7 @@ fn ids_ending_in<V: HoldsCans, By: Indexes<Text, V> + ByLastCan>(
 
 // Returns a batch that has any of these cans.
 pub fn batch_with_cans(db: State, range: CanRange, except_id: Str? = none) -> Batch? {
-  // The invariant and a sheet's check both call this, so only these claims would notice a mistake
+  // A row rule and a sheet's check both call this, so only these claims would notice a mistake
   // in it.
   claim if result is some(found) {
     found.id != except_id
